@@ -1,0 +1,169 @@
+// One goat's tastes, appetite and digestion. It's all whole numbers, and other modules can change a
+// Goat only through these methods.
+import ./food { Food, food_count }
+import ./taste { Taste, least_liking }
+
+pub const most_hunger = 100
+pub const very_hungry = 80
+const hunger_per_second = 2
+const fill_per_mouthful = 4
+
+// A bitter mouthful takes a while to hurt, and a good one stays in mind for longer than that. So a
+// stomachache can fall on foods that were eaten before the culprit, as well as after it.
+pub const seconds_to_ache = 5
+pub const seconds_to_settle = 11
+
+// A stomachache takes this much off a food's liking, for each recent mouthful of it.
+pub const blame_per_mouthful = 18
+
+// Each night, a dislike fades by this much.
+const nightly_forgiveness = 12
+
+pub type Hunger = Int where 0 <= it <= most_hunger
+
+// One mouthful, `age` seconds after it was swallowed.
+pub data Meal { food: Food, is_bitter: Bool, age: Int = 0 }
+
+// `tastes` and `eaten` have an entry for each Food.
+pub type Goat {
+  tastes: [Taste; food_count],
+  eaten: [Int; food_count] = [0; food_count],
+  pub readonly recent_meals: List<Meal> = [],
+  pub readonly hunger: Hunger = 40,
+}
+  // Whatever a goat has just eaten is familiar to it, so it has a liking that an ache can lower.
+  claim every meal in @recent_meals { @tastes[Int(meal.food)].is_familiar() }
+
+pub fn Goat.new(tastes: [Taste; food_count]) -> Goat { Goat { tastes } }
+
+pub fn Goat.taste(self, food: Food) -> Taste { @tastes[Int(food)] }
+
+pub fn Goat.mouthfuls_of(self, food: Food) -> Int { @eaten[Int(food)] }
+
+pub fn Goat.mouthfuls(self) -> Int { @eaten.sum() }
+
+pub fn Goat.is_very_hungry(self) -> Bool { @hunger >= very_hungry }
+
+pub fn Goat.recent_mouthfuls_of(self, food: Food) -> Int {
+  @recent_meals.count(meal => meal.food == food)
+}
+
+pub fn Goat.will_eat(self, food: Food) -> Bool {
+  match @taste(food) {
+    :unknown => @is_very_hungry()
+    :seen(_) => true
+    :tried(liking) => liking > 0
+  }
+}
+
+// A kid learns from its mother's milk. It shares her likes and dislikes, but hasn't seen what she
+// has seen.
+pub fn Goat.kid(self) -> Goat {
+  claim every food: Food {
+    result.taste(food) == (if @taste(food).is_familiar() { @taste(food) } else { Taste.unknown })
+  }
+
+  claim every food: Food { result.mouthfuls_of(food) == 0 }
+
+  var tastes = [Taste.unknown; food_count]
+  for food in Food.all {
+    if @taste(food).is_familiar() { tastes[Int(food)] = @taste(food) }
+  }
+
+  Goat { tastes }
+}
+
+pub fn Goat.swallow(edit self, food: Food, is_bitter: Bool) {
+  proved require @will_eat(food)
+
+  claim @mouthfuls_of(food) == old @mouthfuls_of(food) + 1
+  claim @recent_meals == old @recent_meals + [Meal { food, is_bitter }]
+  claim @taste(food).is_liked()
+  claim every other: Food {
+    if other != food {
+      @taste(other) == (old self).taste(other)
+        and @mouthfuls_of(other) == (old self).mouthfuls_of(other)
+    }
+  }
+
+  @tastes[Int(food)] = @taste(food).after_tasting()
+  @eaten[Int(food)] += 1
+  @recent_meals.push(Meal { food, is_bitter })
+  @hunger = max(@hunger - fill_per_mouthful, 0)
+}
+
+pub fn Goat.watch(edit self, food: Food) { @tastes[Int(food)] = @taste(food).after_watching() }
+
+// One second passes. Returns true if it brings a stomachache.
+pub fn Goat.digest(edit self) -> Bool {
+  claim result == (old @recent_meals).any(meal => meal.is_bitter and meal.age >= seconds_to_ache)
+
+  // A liking falls only in a stomachache, and only for a food in the recent meals.
+  claim every food: Food {
+    if @taste(food).liking() < (old self).taste(food).liking() {
+      result and (old @recent_meals).any(meal => meal.food == food)
+    }
+  }
+
+  // And every one of those does fall, unless it can't fall any further.
+  claim if result {
+    every meal in old @recent_meals {
+      @taste(meal.food).liking() < (old self).taste(meal.food).liking()
+        or @taste(meal.food).liking() == least_liking
+    }
+  }
+
+  // Digestion tells a goat nothing about a food that it hasn't just eaten.
+  claim every food: Food {
+    (old @recent_meals).any(meal => meal.food == food) or @taste(food) == (old self).taste(food)
+  }
+
+  claim @eaten == old @eaten
+
+  @hunger = min(@hunger + hunger_per_second, most_hunger)
+  aches = @recent_meals.any(meal => meal.is_bitter and meal.age >= seconds_to_ache)
+  if aches { @blame_recent_meals() } else { @settle_old_meals() }
+  aches
+}
+
+// A goat can't tell which mouthful was the bad one, so they all share the blame.
+fn Goat.blame_recent_meals(edit self) {
+  for food in Food.all {
+    blame = @recent_mouthfuls_of(food) * blame_per_mouthful
+    @tastes[Int(food)] = @taste(food).changed_by(-blame)
+  }
+
+  @recent_meals.clear()
+}
+
+fn Goat.settle_old_meals(edit self) {
+  var unsettled = List<Meal>()
+  for meal in @recent_meals {
+    if meal.age < seconds_to_settle {
+      unsettled.push(Meal { ..meal, age: meal.age + 1 })
+    } else {
+      @tastes[Int(meal.food)] = @tastes[Int(meal.food)].changed_by(meal.food.goodness)
+    }
+  }
+
+  @recent_meals = unsettled
+}
+
+// Dislikes fade overnight, so one bad day doesn't put a goat off a good food for life.
+pub fn Goat.sleep(edit self) {
+  claim every food: Food {
+    if (old self).taste(food).is_familiar() and not (old self).taste(food).is_liked() {
+      @taste(food).liking() > (old self).taste(food).liking()
+    } else {
+      @taste(food) == (old self).taste(food)
+    }
+  }
+
+  claim @eaten == old @eaten
+
+  for food in Food.all {
+    if not @taste(food).is_liked() {
+      @tastes[Int(food)] = @taste(food).changed_by(nightly_forgiveness)
+    }
+  }
+}
