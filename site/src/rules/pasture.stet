@@ -1,0 +1,206 @@
+// All the plants and all the goats. Other modules decide where goats walk and what they try to eat,
+// but they can only change a Pasture through these methods, so the rules here hold whatever they
+// do.
+import ./food { Food, food_count }
+import ./goat { Goat }
+import ./plant { Plant }
+import ./plots { Plot, plot_count, steps_between }
+
+// A goat can bite a plant that's this many steps away, and see what a companion eats from this far.
+pub const reach = 1
+pub const sight = 3
+
+// `stands` has the plot that each goat is on. `supplied` counts all the mouthfuls of each Food that
+// there have ever been.
+pub type Pasture {
+  pub readonly plants: List<Plant>,
+  pub readonly goats: List<Goat>,
+  pub readonly stands: List<Plot>,
+  supplied: [Int; food_count],
+} where plants.size == plot_count and stands.size == goats.size
+  // Every mouthful is either still on a plant or credited to a goat.
+  claim every food: Food {
+    standing(@plants, food) + eaten(@goats, food) == @supplied[Int(food)]
+  }
+
+spec fn standing(plants: [Plant], food: Food) -> Int {
+  plants.sum(plant => plant.mouthfuls_of(food))
+}
+
+spec fn eaten(goats: [Goat], food: Food) -> Int { goats.sum(goat => goat.mouthfuls_of(food)) }
+
+pub fn Pasture.new(take plants: List<Plant>) -> Pasture {
+  require plants.size == plot_count
+
+  var supplied = [0; food_count]
+  for food in Food.all {
+    supplied[Int(food)] = plants.sum(plant => plant.mouthfuls_of(food))
+  }
+
+  Pasture { plants, goats: [], stands: [], supplied }
+}
+
+pub fn Pasture.standing(self, food: Food) -> Int { @plants.sum(plant => plant.mouthfuls_of(food)) }
+
+pub fn Pasture.living_plants(self, food: Food) -> Int {
+  @plants.count(plant => plant.food == food and not plant.is_bare())
+}
+
+// A goat may bring mouthfuls with it, from another hillside.
+pub fn Pasture.admit(edit self, goat: Goat, plot: Plot) {
+  claim @goats == old @goats + [goat] and @plants == old @plants
+
+  @goats.push(goat)
+  @stands.push(plot)
+  for food in Food.all { @supplied[Int(food)] += goat.mouthfuls_of(food) }
+}
+
+pub fn Pasture.move(edit self, id: Size, plot: Plot) {
+  require id < @goats.size
+  claim @goats == old @goats and @plants == old @plants
+
+  @stands[id] = plot
+}
+
+// ## Eating
+
+pub fn Pasture.can_see(self, watcher: Size, eater: Size) -> Bool {
+  require watcher < @goats.size and eater < @goats.size
+
+  watcher != eater and steps_between(@stands[watcher], @stands[eater]) <= sight
+}
+
+// The goat takes one mouthful from a plot, and its companions watch. Returns false if it can't or
+// won't.
+pub fn Pasture.bite(edit self, id: Size, plot: Plot) -> Bool {
+  require id < @goats.size
+  spec before = old self
+  spec food = before.plants[plot].food
+  spec eater = before.goats[id]
+
+  claim result
+    == (before.plants[plot].size > 0
+      and steps_between(before.stands[id], plot) <= reach
+      and eater.will_eat(food))
+  claim if not result { identical(self, before) }
+
+  // An unfamiliar plant is sampled only in great hunger, or after seeing it eaten, and a familiar
+  // one is eaten only if it's liked.
+  claim if result and not eater.taste(food).is_familiar() {
+    eater.hunger >= 80 or eater.taste(food) is :seen(_)
+  }
+
+  claim if result and eater.taste(food) is :tried(liking) { liking > 0 }
+
+  // The mouthful comes off this plant alone, and goes to this goat alone.
+  claim if result {
+    @plants[plot] == Plant { ..before.plants[plot], size: before.plants[plot].size - 1 }
+  }
+
+  claim every other in 0..plot_count { other == plot or @plants[other] == before.plants[other] }
+  claim @goats.size == before.goats.size and @supplied == before.supplied
+  claim if result {
+    every other in 0..@goats.size {
+      every kind: Food {
+        @goats[other].mouthfuls_of(kind)
+          == before.goats[other].mouthfuls_of(kind)
+            + (if other == id and kind == food { 1 } else { 0 })
+      }
+    }
+  }
+
+  // Only the goats that are in sight learn from it, and only about this food.
+  claim if result {
+    every other in 0..@goats.size {
+      every kind: Food {
+        if kind == food and before.can_see(other, id) {
+          @goats[other].taste(kind) == before.goats[other].taste(kind).after_watching()
+        } else if kind != food or other != id {
+          @goats[other].taste(kind) == before.goats[other].taste(kind)
+        }
+      }
+    }
+  }
+
+  plant = @plants[plot]
+  if plant.is_bare() or steps_between(@stands[id], plot) > reach { return false }
+  if not @goats[id].will_eat(plant.food) { return false }
+
+  @plants[plot].size -= 1
+  @goats[id].swallow(plant.food, plant.is_bitter())
+  @show_companions(id, plant.food)
+  true
+}
+
+fn Pasture.show_companions(edit self, eater: Size, food: Food) {
+  require eater < @goats.size
+
+  for watcher in 0..@goats.size {
+    if @can_see(watcher, eater) { @goats[watcher].watch(food) }
+  }
+}
+
+// One second passes for a goat. Returns true if it brings a stomachache.
+pub fn Pasture.digest(edit self, id: Size) -> Bool {
+  require id < @goats.size
+  claim @plants == old @plants and @supplied == old @supplied
+  claim every other in 0..@goats.size { other == id or @goats[other] == (old @goats)[other] }
+
+  @goats[id].digest()
+}
+
+pub fn Pasture.sleep(edit self, id: Size) {
+  require id < @goats.size
+  claim @plants == old @plants and @supplied == old @supplied
+  claim every other in 0..@goats.size { other == id or @goats[other] == (old @goats)[other] }
+
+  @goats[id].sleep()
+}
+
+// ## Growing
+
+// A living plant puts on one mouthful, unless it's fully grown. One that was eaten to the ground
+// stays dead.
+pub fn Pasture.grow(edit self, plot: Plot) {
+  spec before = (old @plants)[plot]
+
+  claim @plants[plot].size
+    == before.size + (if 0 < before.size < before.food.full_size { 1 } else { 0 })
+  claim @plants[plot].food == before.food and @goats == old @goats
+  claim every other in 0..plot_count { other == plot or @plants[other] == (old @plants)[other] }
+
+  plant = @plants[plot]
+  if plant.is_bare() or plant.size == plant.food.full_size { return }
+  @plants[plot].size += 1
+  @supplied[Int(plant.food)] += 1
+}
+
+// A seedling comes up, if the plot is bare.
+pub fn Pasture.sow(edit self, plot: Plot, food: Food) {
+  // No plant is ever replaced, and no tree is ever added or brought back to life.
+  claim every other in 0..plot_count {
+    spec before = (old @plants)[other]
+    if other == plot and before.is_bare() and not before.is_tree() and food != :apple {
+      @plants[other] == Plant { food, size: 1 }
+    } else {
+      @plants[other] == before
+    }
+  }
+
+  claim @goats == old @goats
+
+  if not @plants[plot].is_bare() or @plants[plot].is_tree() or food == :apple { return }
+  @plants[plot] = Plant { food, size: 1 }
+  @supplied[Int(food)] += 1
+}
+
+// Paints a living tree with bitter wash. Returns false if there's none there that needs it.
+pub fn Pasture.wash(edit self, plot: Plot) -> Bool {
+  claim every other in 0..plot_count { @plants[other].size == (old @plants)[other].size }
+  claim @goats == old @goats
+
+  plant = @plants[plot]
+  if not plant.is_tree() or plant.is_bare() or plant.is_washed { return false }
+  @plants[plot].is_washed = true
+  true
+}

@@ -1,0 +1,54 @@
+import ./plant { bare }
+import ./plots { plot_at }
+import ./taste { Taste }
+
+const thistle_plot = plot_at(10, 10)
+const tree_plot = plot_at(11, 10)
+
+// Goat 0 likes thistles and apple leaves, and stands beside both. Goats 1 and 2 know nothing, and
+// stand just in sight of it and just out of sight.
+fn small_pasture() -> Pasture {
+  var plants = List.filled(plot_count, bare)
+  plants[thistle_plot] = Plant.grown(:thistle)
+  plants[tree_plot] = Plant { food: :apple, size: 2 }
+
+  var pasture = Pasture(plants)
+  teacher = Goat([:unknown, :unknown, :tried(50), :unknown, :unknown, :tried(50)])
+  pasture.admit(teacher, plot_at(10, 11))
+  pasture.admit(Goat([Taste.unknown; food_count]), plot_at(13, 11))
+  pasture.admit(Goat([Taste.unknown; food_count]), plot_at(14, 11))
+  pasture
+}
+
+test "a goat that saw a thistle eaten will sample it, and one that was too far away won't" {
+  var pasture = small_pasture()
+  expect pasture.bite(0, thistle_plot)
+  expect not pasture.bite(1, thistle_plot)  // It's out of reach.
+
+  for id in 1..=2 { pasture.move(id, thistle_plot) }
+  expect not pasture.bite(2, thistle_plot)
+  expect pasture.bite(1, thistle_plot)
+  expect pasture.standing(:thistle) == 4
+  expect pasture.goats.map(goat => goat.mouthfuls()) == [1, 1, 0]
+}
+
+test "a stripped tree stays dead, and nothing else takes its plot" {
+  var pasture = small_pasture()
+  expect pasture.bite(0, tree_plot) and pasture.bite(0, tree_plot)
+  expect not pasture.bite(0, tree_plot)
+  pasture.grow(tree_plot)
+  pasture.sow(tree_plot, :clover)
+  expect pasture.plants[tree_plot] == Plant { food: :apple, size: 0 }
+  expect pasture.living_plants(:apple) == 0 and not pasture.wash(tree_plot)
+}
+
+test "a tree's leaves give a stomachache only once it's washed" {
+  var pasture = small_pasture()
+  expect pasture.bite(0, tree_plot)
+  for _ in 0..15 { expect not pasture.digest(0) }
+
+  expect pasture.wash(tree_plot) and not pasture.wash(tree_plot) and not pasture.wash(thistle_plot)
+  expect pasture.bite(0, tree_plot)
+  for _ in 0..5 { expect not pasture.digest(0) }
+  expect pasture.digest(0)
+}
