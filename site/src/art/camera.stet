@@ -1,0 +1,37 @@
+// The part of the picture that the canvas shows.
+import shading { Camera2d, Vec2, clamp, vec2 }
+
+// The whole hill, with its walls and some sky.
+const top_left = vec2(-1.5, -8.0)
+const bottom_right = vec2(53.5, 20.2)
+
+// A narrow window shows only part of the hill's width, so that the goats are still big enough.
+const tallest_view: F32 = 36
+
+// `aspect` is the canvas's width over its height.
+pub type Camera { middle: Vec2 = vec2(26, 6), aspect: F32 = 2 }
+
+pub fn Camera.new() -> Camera { Camera {} }
+
+pub fn Camera.resize(edit self, aspect: F32) {
+  @aspect = aspect
+  @stay_on_the_hill()
+}
+
+fn Camera.size(self) -> Vec2 {
+  whole = bottom_right - top_left
+  vec2(@aspect, 1) * clamp(whole.x / @aspect, whole.y, tallest_view)
+}
+
+pub fn Camera.view(self) -> Camera2d { Camera2d { top_left: @middle - @size() / 2, size: @size() } }
+
+// A view that's wider than the hill is centered on it, and one that's taller shows more sky.
+fn Camera.stay_on_the_hill(edit self) {
+  half = @size() / 2
+  slack = max((bottom_right.x - top_left.x) / 2 - half.x, 0)
+  center = (top_left.x + bottom_right.x) / 2
+  @middle = vec2(
+    clamp(@middle.x, center - slack, center + slack),
+    min(max(@middle.y, top_left.y + half.y), bottom_right.y - half.y),
+  )
+}
