@@ -3,7 +3,7 @@ import browser
 import gpu
 import graphics
 import ./art/camera { Camera }
-import ./art/scene
+import ./art/scene { Scene }
 import ./life/world { World }
 
 var screen: HTMLCanvasElement? = none
@@ -27,6 +27,7 @@ task find_gpu {
 task play {
   run while @has_gpu == true and @screen is some(canvas)
 
+  var scene = Scene(@world)
   var last_frame = await Window.next_frame()
   loop {
     now = await Window.next_frame()
@@ -38,6 +39,7 @@ task play {
 
     graphics.resize_to_display(canvas)
     @camera.resize(F32(canvas.width) / F32(max(canvas.height, 1)))
+    scene.follow(@world, seconds)
     scene.draw(@world, @camera, canvas)
   }
 }

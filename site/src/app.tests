@@ -2,6 +2,10 @@
 import shading { Vec2, vec2 }
 import test_tabs { BrowserTab, TestColor, css, open_blank_tab, open_tab, wait }
 import ./art/slope
+import ./life/ground { root_of }
+import ./rules/food { Food }
+import ./rules/plant { Plant }
+import ./rules/plots { plot_count, plots_around }
 
 with test_tabs
 
@@ -40,6 +44,54 @@ fn color_at(tab: BrowserTab, picture: Vec2) -> TestColor {
 
 fn color_above(tab: BrowserTab, ground: Vec2, height: F32 = 0) -> TestColor {
   color_at(tab, slope.to_picture(ground) - vec2(0, height))
+}
+
+// Whether any of a few pixels around a place has a color that passes the test.
+fn shows_near(
+  tab: BrowserTab,
+  ground: Vec2,
+  height: F32,
+  is_wanted: fn(TestColor) -> Bool,
+) -> Bool {
+  for k in 0..40 {
+    offset = shading.direction(F32(k) * 2.4) * (F32(k).sqrt() * 0.09)
+    if is_wanted(color_at(tab, slope.to_picture(ground) - vec2(0, height) + offset)) { return true }
+  }
+
+  false
+}
+
+// The root of a grown plant that has only its own kind around it, on the first hillside.
+fn heart_of_patch(food: Food) -> Vec2 {
+  plants = World(1).pasture.plants
+  for plot in reverse 0..plot_count {
+    is_surrounded = plots_around(plot, 1).all(other => plants[other] == Plant.grown(food))
+    if is_surrounded { return root_of(plot) }
+  }
+
+  panic("There's no patch of {food.label}.")
+}
+
+fn trees() -> List<Vec2> {
+  var roots = List<Vec2>()
+  for plot, plant in World(1).pasture.plants {
+    if plant.is_tree() { roots.push(root_of(plot)) }
+  }
+
+  roots
+}
+
+fn is_red(color: TestColor) -> Bool { color.r > 170 and color.g < 90 and color.b < 90 }
+
+test "each kind of plant is drawn where it grows" {
+  set_time_limit(3m)
+  tab = open_game()
+  expect shows_near(tab, heart_of_patch(:bramble), 0.5, c => c.r < 60 and c.g > c.r + 30)
+  expect shows_near(tab, heart_of_patch(:thistle), 0.8, c => c.b > 180 and c.r > c.g + 40)
+  expect shows_near(tab, heart_of_patch(:bracken), 0.6, c => c.r > 170 and c.r > c.g + 50)
+  expect shows_near(tab, heart_of_patch(:ragwort), 0.7, c => c.r > 210 and c.g > 190 and c.b < 90)
+  expect shows_near(tab, vec2(13, 27), 0.3, c => c.r < 110 and c.g > 120)
+  for tree in trees() { expect shows_near(tab, tree, 2.4, is_red) }
 }
 
 test "the sky is blue, the verge is green and the lane is dusty, until night falls" {

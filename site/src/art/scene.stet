@@ -1,24 +1,44 @@
-// Draws the world.
+// Draws the world, from the top of the hill to the bottom, so that near things cover far ones.
 import browser
 import gpu
-import graphics { Frame }
-import shading { black, transparent }
+import graphics { Frame, RenderPass }
+import shading { Rgb, black, transparent }
 import ../life/world { World }
+import ../rules/plots { row_of, rows }
 import ./camera { Camera }
+import ./marks { Mark }
 import ./sky { Sky }
+import ./trees
 import ./turf
+import ./undergrowth { Undergrowth }
 
-pub fn draw(world: World, camera: Camera, canvas: HTMLCanvasElement) {
+// What's kept from one frame to the next. It's lost with the GPU, and made again from the world.
+pub type Scene { undergrowth: Undergrowth, turf_colors: List<Rgb> }
+
+pub fn Scene.new(world: World) -> Scene {
+  var undergrowth = Undergrowth()
+  undergrowth.follow(world.pasture.plants, 1)
+  Scene { undergrowth, turf_colors: world.pasture.plants.map(turf.color_under) }
+}
+
+// The world changes a mouthful at a time, and the scene follows it smoothly.
+pub fn Scene.follow(edit self, world: World, seconds: F32) {
+  @undergrowth.follow(world.pasture.plants, min(seconds * 6, 1))
+  for plot, plant in world.pasture.plants {
+    @turf_colors[plot] = @turf_colors[plot].mix(turf.color_under(plant), min(seconds * 1.5, 1))
+  }
+}
+
+pub fn Scene.draw(self, world: World, camera: Camera, canvas: HTMLCanvasElement) {
   var frame = Frame(canvas)
   view = camera.view()
   blur = view.size.y / F32(frame.height)
   sky = Sky(F32(world.time), world.time_of_day())
-  turf_colors = gpu.Buffer.of(world.pasture.plants.map(turf.color_under))
 
   // The land is drawn in plain colors, and then lit all at once.
   land = frame.render_to_texture(frame.width, frame.height, transparent, (edit pass) => {
     pass.camera = view
-    pass.fill_with_alpha(:alpha, pixel => turf.color_at(pixel.position_2d(), turf_colors, blur))
+    @draw_land(edit pass, world, blur)
   })
 
   frame.render_to_screen(black, (edit pass) => {
@@ -29,4 +49,34 @@ pub fn draw(world: World, camera: Camera, canvas: HTMLCanvasElement) {
       unlit.rgb() * sky.light_at(at) + behind
     })
   })
+}
+
+fn Scene.draw_land(self, edit pass: RenderPass, world: World, blur: F32) {
+  turf_colors = gpu.Buffer.of(@turf_colors)
+  pass.fill_with_alpha(:alpha, pixel => turf.color_at(pixel.position_2d(), turf_colors, blur))
+  for row, figures in figures_by_row(world) {
+    @undergrowth.draw_row(edit pass, row, F32(world.time), blur)
+    draw_marks(edit pass, figures, blur)
+  }
+}
+
+fn figures_by_row(world: World) -> List<List<Mark>> {
+  var figures = List.filled(rows, List<Mark>())
+  for plot, plant in world.pasture.plants {
+    if plant.is_tree() {
+      figures[row_of(plot)].append(trees.paint(plant, plot, F32(world.time)))
+    }
+  }
+
+  figures
+}
+
+fn draw_marks(edit pass: RenderPass, marks: [Mark], blur: F32) {
+  if marks.is_empty() { return }
+  pass.draw_quads(
+    gpu.Buffer.of(marks),
+    :alpha,
+    mark => mark.quad(blur),
+    (pixel, mark) => mark.color_at(pixel.position_2d(), blur),
+  )
 }

@@ -5,12 +5,12 @@ import ../rules/plant { Plant }
 import ../rules/plots { columns, hill_rows, lane_rows, plot_count, rows }
 import ./slope
 
-const meadow = srgb(0x93c450)
+const meadow = srgb(0x8dbb52)
 const stubble = srgb(0xcdb474)
 const lane_dust = srgb(0xe3cfa0)
 
 // There's one for each Food.
-const undergrowth = [meadow, srgb(0x3b4434), srgb(0x7d9c94), srgb(0x9a5c2c), srgb(0xb9b23e), meadow]
+const undergrowth = [meadow, srgb(0x3b4434), srgb(0x5f8578), srgb(0x63401f), srgb(0x9ca23a), meadow]
 
 pub fn color_under(plant: Plant) -> Rgb {
   if plant.is_tree() { return meadow }
