@@ -1,15 +1,27 @@
 // Everything that lives on the hillside, and the passing of time.
 import random { Rng }
-import shading
+import shading { Vec2, vec2 }
+import ../rules/goat { Goat }
 import ../rules/pasture { Pasture }
 import ../rules/plots { plot_count }
+import ./appetite { most_tempting }
+import ./body { Body }
+import ./breed { Breed }
+import ./ground { inside_walls, plot_under, root_of, somewhere_near }
+import ./herd { Herd }
 import ./hillside
+import ./walker { Walker }
 
 pub const day_seconds = 90.0
+const ache_seconds: F32 = 5
+const elbow_room: F32 = 1.1
 
-// The plots take turns to grow, and `growth_turns` counts the turns that have been taken.
+// There's a Body for each of the pasture's goats, and a Herd for each Breed. The plots take turns
+// to grow, and `growth_turns` counts the turns that have been taken.
 pub type World {
   pub readonly pasture: Pasture,
+  pub readonly bodies: List<Body> = [],
+  pub readonly herds: List<Herd>,
   pub readonly time: F64 = 0.0,
   growth_turns: Int = 0,
   rng: Rng,
@@ -18,21 +30,119 @@ pub type World {
 pub fn World.new(seed: Int) -> World {
   var rng = random.new(seed)
   pasture = Pasture(hillside.overgrown(edit rng))
-  World { pasture, rng }
+  var world = World { pasture, herds: Breed.all.map(Herd.waiting), rng }
+
+  // The first herd has already been brought to the nearest brambles.
+  world.herds[0].camp = world.nearest_bramble(vec2(22, 22)) else world.herds[0].camp
+  for breed in Breed.all {
+    for _ in 0..breed.head_count { world.add_goat(breed, breed.raise_goat(edit world.rng)) }
+  }
+
+  world
 }
+
+fn World.add_goat(edit self, breed: Breed, goat: Goat) {
+  at = inside_walls(@herd(breed).camp + somewhere_near(edit @rng, Vec2.zero(), 1) * vec2(3.5, 1.4))
+  walker = Walker { at, facing: if @rng.chance(0.5) { 1 } else { -1 } }
+  @bodies.push(Body { id: @bodies.size, breed, walker })
+  @pasture.admit(goat, plot_under(at))
+}
+
+pub fn World.herd(self, breed: Breed) -> Herd { @herds[Int(breed)] }
+
+pub fn World.goats_of(self, breed: Breed) -> List<Goat> {
+  @bodies.filter(body => body.breed == breed).map(body => @pasture.goats[body.id])
+}
+
+pub fn World.brambles(self) -> List<Vec2> {
+  var roots = List<Vec2>()
+  for plot, plant in @pasture.plants {
+    if plant.mouthfuls_of(:bramble) > 0 { roots.push(root_of(plot)) }
+  }
+
+  roots
+}
+
+pub fn World.nearest_bramble(self, to: Vec2) -> Vec2? {
+  @brambles().min_by(root => (root - to).length())
+}
+
+// ## Time
 
 // This runs from 0.0 to 1.0 between one morning and the next.
 pub fn World.time_of_day(self) -> F32 { shading.fract(F32(@time / day_seconds)) }
 
 // Moves the world on by a step, which should be a tenth of a second or less.
 pub fn World.step(edit self, seconds: F32) {
+  before = @time
   @time += seconds
+  if @has_chimed(before, 1.0) { @digest() }
+  if @has_chimed(before, 3.0) { @look_for_grazing() }
+  if @has_chimed(before, day_seconds) { @wake_up() }
+
   @grow_plants()
+  for edit herd in @herds { herd.drift(seconds) }
+  for id in 0..@bodies.size { @step_goat(id, seconds) }
+  @make_room(seconds)
+}
+
+// Whether a clock that chimes at this interval has done so since an earlier time.
+fn World.has_chimed(self, since: F64, interval: F64) -> Bool {
+  (@time / interval).floor() > (since / interval).floor()
 }
 
 fn World.grow_plants(edit self) {
   while F64(@growth_turns) < @time * plot_count {
     hillside.grow_for_a_second(edit @pasture, edit @rng, @growth_turns % plot_count)
     @growth_turns += 1
+  }
+}
+
+fn World.digest(edit self) {
+  for edit body in @bodies {
+    if @pasture.digest(body.id) { body.begin(:aching, ache_seconds) }
+  }
+}
+
+fn World.wake_up(edit self) {
+  for body in @bodies { @pasture.sleep(body.id) }
+}
+
+// ## Moving about
+
+// The goats take turns at random to say where their herd should go.
+fn World.look_for_grazing(edit self) {
+  for breed in Breed.all {
+    herd = @herd(breed)
+    if not herd.is_on_hill() { continue }
+    scout = @rng.choice(@goats_of(breed)) else continue
+    plot = most_tempting(scout, herd.camp, herd.horizon().plots(), @pasture.plants, edit @rng)
+    @herds[Int(breed)].heading_for = plot.map(root_of)
+  }
+}
+
+fn World.step_goat(edit self, id: Size, seconds: F32) {
+  herd = @herd(@bodies[id].breed)
+  if @bodies[id].is_undecided() {
+    taken = @bodies.filter_map(body => body.plot_in_mind())
+    @bodies[id].decide(herd, taken, @pasture, edit @rng)
+  }
+
+  @bodies[id].act(edit @pasture, edit @rng, seconds)
+}
+
+// A goat that has no plant in mind steps out of the others' way.
+fn World.make_room(edit self, seconds: F32) {
+  places = @bodies.map(body => body.walker.at)
+  for edit body in @bodies {
+    if body.plot_in_mind() is not none { continue }
+    for place in places {
+      away = places[body.id] - place
+      overlap = elbow_room - away.length()
+      if overlap > 0 {
+        body.walker.at =
+          inside_walls(body.walker.at + away.normalize_or_zero() * (overlap * seconds * 2))
+      }
+    }
   }
 }

@@ -1,0 +1,115 @@
+// Where a goat is and what it's doing. Its tastes and its stomach are in the Pasture, under the same
+// `id`.
+import random { Rng }
+import shading { Vec2, mix, vec2 }
+import ../rules/pasture { Pasture }
+import ../rules/plots { Plot, hill_rows, lane_rows }
+import ./appetite { most_tempting }
+import ./breed { Breed }
+import ./ground { between, inside_walls, plot_under, root_of, somewhere_near }
+import ./herd { Herd }
+import ./walker { Walker }
+
+const walking_speed: F32 = 1.7
+const seconds_per_bite: F32 = 0.8
+
+// A goat lies down to chew the cud once its hunger is this low.
+const well_fed = 6
+
+pub type Activity =
+  | looking_around
+  | strolling(to: Vec2)
+  | approaching(plot: Plot)
+  | eating(plot: Plot, bites_left: Int)
+  | resting
+  | aching
+
+// `patience` is the number of seconds until it next does something. `stoop` and `slump` ease up to
+// 1.0 as it puts its head down and as it lies down.
+pub data Body {
+  id: Size,
+  breed: Breed,
+  walker: Walker,
+  activity: Activity = :looking_around,
+  patience: F32 = 0,
+  stoop: F32 = 0,
+  slump: F32 = 0,
+}
+
+pub fn Body.name(self) -> Text { breed.names[@id % breed.names.size] }
+
+// The plot that it's eating from, or is on its way to.
+pub fn Body.plot_in_mind(self) -> Plot? {
+  match @activity {
+    :approaching(plot) | :eating(plot, _) => plot
+    else => none
+  }
+}
+
+pub fn Body.begin(edit self, activity: Activity, patience: F32) {
+  (@activity, @patience) = (activity, patience)
+}
+
+// `taken` has the plots that other goats have in mind.
+pub fn Body.decide(edit self, herd: Herd, taken: [Plot], pasture: Pasture, edit rng: Rng) {
+  goat = pasture.goats[@id]
+  if goat.hunger <= well_fed and @walker.distance_to(herd.camp) < herd.range().radius + 1 {
+    return @begin(:resting, between(edit rng, 5, 10))
+  }
+
+  // There's room for any number of goats around a tree.
+  free = herd.range().plots().filter(plot => pasture.plants[plot].is_tree() or not taken.has(plot))
+  if most_tempting(goat, @walker.at, free, pasture.plants, edit rng) is some(plot) {
+    return @begin(:approaching(plot), 8)
+  }
+
+  @begin(:strolling(inside_walls(somewhere_near(edit rng, herd.camp, 2.5))), 4)
+}
+
+pub fn Body.is_undecided(self) -> Bool { @activity == :looking_around and @patience <= 0 }
+
+pub fn Body.act(edit self, edit pasture: Pasture, edit rng: Rng, seconds: F32) {
+  @patience -= seconds
+  match @activity {
+    :strolling(to) => {
+      @walker.walk_to(to, walking_speed * 0.7, seconds)
+      if @walker.distance_to(to) < 0.4 { @patience = 0 }
+    }
+    :approaching(plot) => @approach(plot, edit rng, seconds)
+    :eating(plot, bites_left) => @eat(plot, bites_left, edit pasture, seconds)
+    :looking_around | :resting | :aching => @walker.stand(seconds)
+  }
+
+  if @patience <= 0 and @activity != :looking_around {
+    @begin(:looking_around, between(edit rng, 0.1, 0.7))
+  }
+
+  pasture.move(@id, plot_under(@walker.at))
+  @ease_posture(seconds)
+}
+
+// It stops short on its own side of the plant, so that its mouth is over it.
+fn Body.approach(edit self, plot: Plot, edit rng: Rng, seconds: F32) {
+  root = root_of(plot)
+  spot = inside_walls(root + vec2(if @walker.at.x < root.x { -0.7 } else { 0.7 }, 0.15))
+  @walker.walk_to(spot, walking_speed, seconds)
+  if @walker.distance_to(spot) < 0.25 { @begin(:eating(plot, rng.between(3, 6)), seconds_per_bite) }
+}
+
+fn Body.eat(edit self, plot: Plot, bites_left: Int, edit pasture: Pasture, seconds: F32) {
+  @walker.stand(seconds)
+  @walker.turn_to(root_of(plot), seconds)
+  if @patience > 0 { return }
+
+  // A first taste is only a nibble.
+  is_new = not pasture.goats[@id].taste(pasture.plants[plot].food).is_familiar()
+  if not pasture.bite(@id, plot) { return }
+  if bites_left > 1 and not pasture.plants[plot].is_bare() and pasture.goats[@id].hunger > 0 {
+    @begin(:eating(plot, if is_new { 1 } else { bites_left - 1 }), seconds_per_bite)
+  }
+}
+
+fn Body.ease_posture(edit self, seconds: F32) {
+  @stoop = mix(@stoop, if @activity is :eating(_, _) { 1 } else { 0 }, min(seconds * 7, 1))
+  @slump = mix(@slump, if @activity is :resting | :aching { 1 } else { 0 }, min(seconds * 4, 1))
+}

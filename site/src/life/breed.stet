@@ -1,0 +1,42 @@
+// The four herds that are for hire, and what they were raised on.
+import random { Rng }
+import ../rules/food { Food, food_count }
+import ../rules/goat { Goat }
+import ../rules/taste { Taste }
+
+pub table Breed | label: Str | head_count: Int | upbringing: Str {
+  toggenburg | "Toggenburgs" | 4 | "Hedgerow goats. They know their job, but there are few of them."
+  saanen     | "Saanens"     | 8 | "Dairy goats. They've never eaten anything but clover."
+  bagot      | "Bagots"      | 5 | "Moorland goats, raised on thistles and bracken."
+  guernsey   | "Guernseys"   | 6 | "They love brambles, but they grew up in an orchard."
+}
+
+// The food is unfamiliar if this is none.
+table usual_liking(breed: Breed, food: Food) -> Int? {
+  _           | :clover  => 50
+  :toggenburg | :bramble => 80
+  :toggenburg | :ragwort => -80
+  :bagot      | :thistle => 80
+  :bagot      | :bracken => 55
+  :guernsey   | :bramble => 65
+  :guernsey   | :apple   => 70
+  _           | _        => none
+}
+
+// No two goats had quite the same upbringing.
+pub fn Breed.raise_goat(self, edit rng: Rng) -> Goat {
+  var tastes = [Taste.unknown; food_count]
+  for food in Food.all {
+    liking = usual_liking(self, food) else continue
+    tastes[Int(food)] = Taste.tried(0).changed_by(liking + rng.between(-15, 15))
+  }
+
+  Goat(tastes)
+}
+
+pub const names: List<Text> = [
+  "Mabel", "Hazel", "Nutmeg", "Truffle", "Daisy", "Pearl", "Snowdrop", "Blanche", "Ivy", "Dora",
+  "Tilly", "Marge", "Magpie", "Domino", "Sloe", "Inky", "Juniper", "Honey", "Pippin", "Saffron",
+  "Biscuit", "Marigold", "Toffee", "Button", "Sprout", "Pickle", "Midge", "Fig", "Bean", "Wren",
+  "Pebble", "Moss", "Crumb", "Tansy", "Poppy", "Olive", "Nib", "Fern", "Dot", "Barley",
+]

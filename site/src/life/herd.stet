@@ -1,0 +1,29 @@
+// A herd stays around its camp, which drifts toward whatever its goats would like to eat next.
+import shading { Vec2, vec2 }
+import ../rules/plots { columns, hill_rows, lane_rows }
+import ./appetite { Range }
+import ./breed { Breed }
+
+const drift_per_second: F32 = 0.14
+
+pub data Herd { breed: Breed, camp: Vec2, heading_for: Vec2? = none }
+
+// Each herd has its own stretch of the verge, out of sight of the others.
+pub fn Herd.waiting(breed: Breed) -> Herd {
+  x = (F32(Int(breed)) + 0.5) * columns / F32(Breed.all.size)
+  Herd { breed, camp: vec2(x, hill_rows + lane_rows + 1.8) }
+}
+
+pub fn Herd.is_on_hill(self) -> Bool { @camp.y < hill_rows }
+
+// Where its goats graze, and how far they look for the next place.
+pub fn Herd.range(self) -> Range { Range { middle: @camp, radius: 4.2 } }
+
+pub fn Herd.horizon(self) -> Range { Range { middle: @camp, radius: 8 } }
+
+pub fn Herd.drift(edit self, seconds: F32) {
+  goal = @heading_for else return
+  if (goal - @camp).length() > 1.5 {
+    @camp += (goal - @camp).normalize_or_zero() * (drift_per_second * seconds)
+  }
+}
