@@ -2,6 +2,7 @@
 import shading { Vec2, vec2 }
 import test_tabs { BrowserTab, TestColor, css, open_blank_tab, open_tab, wait }
 import ./art/slope
+import ./life/breed { Breed }
 import ./life/ground { root_of }
 import ./rules/food { Food }
 import ./rules/plant { Plant }
@@ -46,19 +47,16 @@ fn color_above(tab: BrowserTab, ground: Vec2, height: F32 = 0) -> TestColor {
   color_at(tab, slope.to_picture(ground) - vec2(0, height))
 }
 
-// Whether any of a few pixels around a place has a color that passes the test.
-fn shows_near(
-  tab: BrowserTab,
-  ground: Vec2,
-  height: F32,
-  is_wanted: fn(TestColor) -> Bool,
-) -> Bool {
+// Forty pixels from a small circle, whose middle is this high above a place on the ground.
+fn colors_near(tab: BrowserTab, ground: Vec2, height: F32) -> List<TestColor> {
+  (x, y) = pixel_of(tab, slope.to_picture(ground) - vec2(0, height))
+  var colors = List<TestColor>()
   for k in 0..40 {
-    offset = shading.direction(F32(k) * 2.4) * (F32(k).sqrt() * 0.09)
-    if is_wanted(color_at(tab, slope.to_picture(ground) - vec2(0, height) + offset)) { return true }
+    offset = shading.direction(F32(k) * 2.4) * (F32(k).sqrt() * 1.6)
+    colors.push(tab.color_at(css("canvas"), x + offset.x, y + offset.y))
   }
 
-  false
+  colors
 }
 
 // The root of a grown plant that has only its own kind around it, on the first hillside.
@@ -86,12 +84,35 @@ fn is_red(color: TestColor) -> Bool { color.r > 170 and color.g < 90 and color.b
 test "each kind of plant is drawn where it grows" {
   set_time_limit(3m)
   tab = open_game()
-  expect shows_near(tab, heart_of_patch(:bramble), 0.5, c => c.r < 60 and c.g > c.r + 30)
-  expect shows_near(tab, heart_of_patch(:thistle), 0.8, c => c.b > 180 and c.r > c.g + 40)
-  expect shows_near(tab, heart_of_patch(:bracken), 0.6, c => c.r > 170 and c.r > c.g + 50)
-  expect shows_near(tab, heart_of_patch(:ragwort), 0.7, c => c.r > 210 and c.g > 190 and c.b < 90)
-  expect shows_near(tab, vec2(13, 27), 0.3, c => c.r < 110 and c.g > 120)
-  for tree in trees() { expect shows_near(tab, tree, 2.4, is_red) }
+  expect colors_near(tab, heart_of_patch(:bramble), 0.5).any(c => c.r < 60 and c.g > c.r + 30)
+  expect colors_near(tab, heart_of_patch(:thistle), 0.8).any(c => c.b > 180 and c.r > c.g + 40)
+  expect colors_near(tab, heart_of_patch(:bracken), 0.6).any(c => c.r > 170 and c.r > c.g + 50)
+  expect colors_near(tab, heart_of_patch(:ragwort), 0.7)
+    .any(c => c.r > 210 and c.g > 190 and c.b < 90)
+  expect colors_near(tab, vec2(13, 27), 0.3).any(c => c.r < 110 and c.g > 120)
+  for tree in trees() { expect colors_near(tab, tree, 2.4).any(is_red) }
+}
+
+fn is_coat_of(breed: Breed, c: TestColor) -> Bool {
+  match breed {
+    :toggenburg => 130 < c.r < 195 and c.r > c.g + 35 and c.g > c.b + 20 and c.b > 60
+    :saanen => min(c.r, c.b) > 195
+    :bagot => max(c.r, max(c.g, c.b)) < 70 and c.b > c.g
+    :guernsey => c.r > 195 and c.r > c.g + 35 and c.g > c.b + 60
+  }
+}
+
+// A clover's flower is white too, but it's much smaller than a goat.
+fn shows_goat(tab: BrowserTab, ground: Vec2, breed: Breed) -> Bool {
+  colors_near(tab, ground, 0.7).count(color => is_coat_of(breed, color)) >= 4
+}
+
+test "every goat is drawn where it stands, in its herd's coat" {
+  set_time_limit(3m)
+  tab = open_game()
+  for body in World(1).bodies { expect shows_goat(tab, body.walker.at, body.breed) }
+
+  for breed in Breed.all { expect not shows_goat(tab, vec2(5, 27), breed) }
 }
 
 test "the sky is blue, the verge is green and the lane is dusty, until night falls" {

@@ -81,3 +81,17 @@ pub fn Sketch.shadow(edit self, half_width: F32) {
     rgb(0.01, 0.03, 0.03).with_alpha(0.5),
   )
 }
+
+// Draws a line round all that's been painted so far, by putting a fatter copy of it behind.
+pub fn Sketch.outline(edit self, width: F32, color: Rgb) {
+  (hazes, solids) =
+    (@marks.filter(mark => mark.shape == :haze), @marks.filter(mark => mark.shape != :haze))
+  behind = solids.map(mark => Mark {
+    ..mark,
+    from_radius: mark.from_radius + width,
+    to_radius: mark.to_radius + width,
+    color: color.opaque(),
+  })
+
+  @marks = hazes + behind + solids
+}

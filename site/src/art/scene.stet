@@ -2,10 +2,11 @@
 import browser
 import gpu
 import graphics { Frame, RenderPass }
-import shading { Rgb, black, transparent }
+import shading { Rgb, Vec2, black, transparent }
 import ../life/world { World }
 import ../rules/plots { row_of, rows }
 import ./camera { Camera }
+import ./goats
 import ./marks { Mark }
 import ./sky { Sky }
 import ./trees
@@ -68,8 +69,18 @@ fn figures_by_row(world: World) -> List<List<Mark>> {
     }
   }
 
+  for body in world.bodies.sorted_by(body => body.walker.at.y) {
+    is_browsing_tree = body.activity is :eating(plot, _) and world.pasture.plants[plot].is_tree()
+    figures[row_in_front(body.walker.at)].append(
+      goats.paint(body, is_browsing_tree, F32(world.time))
+    )
+  }
+
   figures
 }
+
+// A figure is drawn a row later than it should be, so that a thicket hides only its legs.
+fn row_in_front(at: Vec2) -> Int { (at.y + 1).to_int_clamped(0, rows - 1) }
 
 fn draw_marks(edit pass: RenderPass, marks: [Mark], blur: F32) {
   if marks.is_empty() { return }

@@ -30,7 +30,7 @@ pub fn paint(tree: Plant, plot: Plot, time: F32) -> List<Mark> {
 
   // A dark backing makes the crown stand out from the grass.
   if not tree.is_bare() {
-    sketch.dot(crown + sway, F32(tree.size).sqrt() * 0.16, deep_leaf)
+    sketch.dot(crown + sway, F32(tree.size).sqrt() * 0.14, deep_leaf)
   }
 
   for k in 0..tree.size { paint_spray(edit sketch, k, plot, sway, tree.is_washed) }

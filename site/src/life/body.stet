@@ -1,5 +1,5 @@
-// Where a goat is and what it's doing. Its tastes and its stomach are in the Pasture, under the same
-// `id`.
+// Where a goat is and what it's doing. Its tastes and its stomach are in the Pasture, under the
+// same `id`.
 import random { Rng }
 import shading { Vec2, mix, vec2 }
 import ../rules/pasture { Pasture }

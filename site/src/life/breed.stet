@@ -4,11 +4,11 @@ import ../rules/food { Food, food_count }
 import ../rules/goat { Goat }
 import ../rules/taste { Taste }
 
-pub table Breed | label: Str | head_count: Int | upbringing: Str {
-  toggenburg | "Toggenburgs" | 4 | "Hedgerow goats. They know their job, but there are few of them."
-  saanen     | "Saanens"     | 8 | "Dairy goats. They've never eaten anything but clover."
-  bagot      | "Bagots"      | 5 | "Moorland goats, raised on thistles and bracken."
-  guernsey   | "Guernseys"   | 6 | "They love brambles, but they grew up in an orchard."
+pub table Breed | label: Str    | head_count: Int | upbringing: Str {
+  toggenburg    | "Toggenburgs" | 4               | "Hedgerow goats. They know their job, but there are few of them."
+  saanen        | "Saanens"     | 8               | "Dairy goats. They've never eaten anything but clover."
+  bagot         | "Bagots"      | 5               | "Moorland goats, raised on thistles and bracken."
+  guernsey      | "Guernseys"   | 6               | "They love brambles, but they grew up in an orchard."
 }
 
 // The food is unfamiliar if this is none.
