@@ -1,7 +1,9 @@
 // These tests open the page in a tab that has a GPU, and look at what it draws.
 import shading { Vec2, vec2 }
 import test_tabs { BrowserTab, TestColor, css, open_blank_tab, open_tab, wait }
+import ./art/camera { Camera }
 import ./art/slope
+import ./life/world { World }
 import ./life/breed { Breed }
 import ./life/ground { root_of }
 import ./rules/food { Food }
@@ -113,6 +115,41 @@ test "every goat is drawn where it stands, in its herd's coat" {
   for body in World(1).bodies { expect shows_goat(tab, body.walker.at, body.breed) }
 
   for breed in Breed.all { expect not shows_goat(tab, vec2(5, 27), breed) }
+}
+
+fn press(tab: BrowserTab, ground: Vec2, height: F32 = 0) {
+  (x, y) = pixel_of(tab, slope.to_picture(ground) - vec2(0, height))
+  tab.point_at(css("canvas"), x, y)
+  tab.pointer_down()
+}
+
+fn tap(tab: BrowserTab, ground: Vec2, height: F32 = 0) {
+  press(tab, ground, height)
+  tab.pointer_up()
+}
+
+fn is_blue(color: TestColor) -> Bool { color.b > 140 and color.b > color.r + 70 }
+
+// The Guernseys' flag and ring are this color.
+fn is_teal(color: TestColor) -> Bool { color.g > color.r + 40 and color.b > color.r + 30 }
+
+test "pressing a goat chooses its herd, and pressing the ground brings it there behind the bucket" {
+  set_time_limit(3m)
+  tab = open_game()
+  goal = vec2(31, 17)
+  expect colors_near(tab, vec2(14, 24), 1.0).any(is_blue)  // These are the goatherd's dungarees.
+  expect not colors_near(tab, goal, 1.0).any(is_blue)
+
+  guernsey = World(1).bodies.last() else panic("There are no goats.")
+  tap(tab, guernsey.walker.at, 0.6)
+  press(tab, goal)
+  play_for(tab, 9s)
+  expect colors_near(tab, goal, 1.0).any(is_blue)
+  expect colors_near(tab, goal - vec2(0.5, 0), 0.7).any(is_red)
+  expect colors_near(tab, goal + vec2(0.4, 0), 2.1).any(is_teal)
+  expect colors_near(tab, goal + vec2(4.2, 0), 0).any(is_teal)
+  expect [vec2(-2, 0), vec2(2, 0), vec2(0, 2)].any(step => shows_goat(tab, goal + step, :guernsey))
+  expect not shows_goat(tab, guernsey.walker.at, :guernsey)
 }
 
 test "the sky is blue, the verge is green and the lane is dusty, until night falls" {

@@ -25,6 +25,9 @@ fn Camera.size(self) -> Vec2 {
 
 pub fn Camera.view(self) -> Camera2d { Camera2d { top_left: @middle - @size() / 2, size: @size() } }
 
+// The place in the picture for a point from (0, 0) to (1, 1) across the canvas.
+pub fn Camera.place_of(self, uv: Vec2) -> Vec2 { @middle + (uv - 0.5) * @size() }
+
 // A view that's wider than the hill is centered on it, and one that's taller shows more sky.
 fn Camera.stay_on_the_hill(edit self) {
   half = @size() / 2

@@ -3,9 +3,12 @@ import browser
 import gpu
 import graphics { Frame, RenderPass }
 import shading { Rgb, Vec2, black, transparent }
+import ../life/breed { Breed }
+import ../life/ground { plot_under }
 import ../life/world { World }
 import ../rules/plots { row_of, rows }
 import ./camera { Camera }
+import ./goatherd
 import ./goats
 import ./marks { Mark }
 import ./sky { Sky }
@@ -30,7 +33,7 @@ pub fn Scene.follow(edit self, world: World, seconds: F32) {
   }
 }
 
-pub fn Scene.draw(self, world: World, camera: Camera, canvas: HTMLCanvasElement) {
+pub fn Scene.draw(self, world: World, camera: Camera, chosen: Breed, canvas: HTMLCanvasElement) {
   var frame = Frame(canvas)
   view = camera.view()
   blur = view.size.y / F32(frame.height)
@@ -49,6 +52,8 @@ pub fn Scene.draw(self, world: World, camera: Camera, canvas: HTMLCanvasElement)
       behind = if unlit.a < 1 { sky.color_at(at, blur) * (1 - unlit.a) } else { black }
       unlit.rgb() * sky.light_at(at) + behind
     })
+
+    draw_marks(edit pass, signs(world, chosen), blur)
   })
 }
 
@@ -62,21 +67,29 @@ fn Scene.draw_land(self, edit pass: RenderPass, world: World, blur: F32) {
 }
 
 fn figures_by_row(world: World) -> List<List<Mark>> {
+  time = F32(world.time)
   var figures = List.filled(rows, List<Mark>())
   for plot, plant in world.pasture.plants {
-    if plant.is_tree() {
-      figures[row_of(plot)].append(trees.paint(plant, plot, F32(world.time)))
-    }
+    if plant.is_tree() { figures[row_of(plot)].append(trees.paint(plant, plot, time)) }
   }
 
   for body in world.bodies.sorted_by(body => body.walker.at.y) {
     is_browsing_tree = body.activity is :eating(plot, _) and world.pasture.plants[plot].is_tree()
-    figures[row_in_front(body.walker.at)].append(
-      goats.paint(body, is_browsing_tree, F32(world.time))
-    )
+    figures[row_in_front(body.walker.at)].append(goats.paint(body, is_browsing_tree, time))
+  }
+
+  figures[row_in_front(world.goatherd.walker.at)].append(goatherd.paint(world.goatherd, time))
+  for herd in world.herds {
+    at = world.destination_of(herd.breed).camp
+    figures[row_of(plot_under(at))].append(goatherd.paint_flag(herd.breed, at, time))
   }
 
   figures
+}
+
+// These are for the player, so they're drawn over everything and aren't dimmed at night.
+fn signs(world: World, chosen: Breed) -> List<Mark> {
+  goatherd.paint_range(world.destination_of(chosen), F32(world.time))
 }
 
 // A figure is drawn a row later than it should be, so that a thicket hides only its legs.

@@ -1,7 +1,7 @@
 // Where a goat is and what it's doing. Its tastes and its stomach are in the Pasture, under the
 // same `id`.
 import random { Rng }
-import shading { Vec2, mix, vec2 }
+import shading { Vec2, direction, mix, vec2 }
 import ../rules/pasture { Pasture }
 import ../rules/plots { Plot, hill_rows, lane_rows }
 import ./appetite { most_tempting }
@@ -11,6 +11,7 @@ import ./herd { Herd }
 import ./walker { Walker }
 
 const walking_speed: F32 = 1.7
+const trotting_speed: F32 = 5.2
 const seconds_per_bite: F32 = 0.8
 
 // A goat lies down to chew the cud once its hunger is this low.
@@ -19,6 +20,7 @@ const well_fed = 6
 pub type Activity =
   | looking_around
   | strolling(to: Vec2)
+  | trotting(to: Vec2)
   | approaching(plot: Plot)
   | eating(plot: Plot, bites_left: Int)
   | resting
@@ -52,10 +54,10 @@ pub fn Body.begin(edit self, activity: Activity, patience: F32) {
 
 // `taken` has the plots that other goats have in mind.
 pub fn Body.decide(edit self, herd: Herd, taken: [Plot], pasture: Pasture, edit rng: Rng) {
+  if @walker.distance_to(herd.camp) > herd.range().radius + 1.5 { return @hurry_to(herd.camp) }
+
   goat = pasture.goats[@id]
-  if goat.hunger <= well_fed and @walker.distance_to(herd.camp) < herd.range().radius + 1 {
-    return @begin(:resting, between(edit rng, 5, 10))
-  }
+  if goat.hunger <= well_fed { return @begin(:resting, between(edit rng, 3, 7)) }
 
   // There's room for any number of goats around a tree.
   free = herd.range().plots().filter(plot => pasture.plants[plot].is_tree() or not taken.has(plot))
@@ -66,15 +68,20 @@ pub fn Body.decide(edit self, herd: Herd, taken: [Plot], pasture: Pasture, edit 
   @begin(:strolling(inside_walls(somewhere_near(edit rng, herd.camp, 2.5))), 4)
 }
 
+// Each goat has its own place in the crowd. One that has a stomachache isn't going anywhere.
+pub fn Body.hurry_to(edit self, middle: Vec2) {
+  if @activity == :aching { return }
+  place = middle + direction(F32(@id) * 2.4) * (1.4 + shading.random(@id) * 1.3)
+  @begin(:trotting(inside_walls(place)), 2)
+}
+
 pub fn Body.is_undecided(self) -> Bool { @activity == :looking_around and @patience <= 0 }
 
 pub fn Body.act(edit self, edit pasture: Pasture, edit rng: Rng, seconds: F32) {
   @patience -= seconds
   match @activity {
-    :strolling(to) => {
-      @walker.walk_to(to, walking_speed * 0.7, seconds)
-      if @walker.distance_to(to) < 0.4 { @patience = 0 }
-    }
+    :strolling(to) => @go_to(to, walking_speed * 0.7, seconds)
+    :trotting(to) => @go_to(to, trotting_speed, seconds)
     :approaching(plot) => @approach(plot, edit rng, seconds)
     :eating(plot, bites_left) => @eat(plot, bites_left, edit pasture, seconds)
     :looking_around | :resting | :aching => @walker.stand(seconds)
@@ -86,6 +93,11 @@ pub fn Body.act(edit self, edit pasture: Pasture, edit rng: Rng, seconds: F32) {
 
   pasture.move(@id, plot_under(@walker.at))
   @ease_posture(seconds)
+}
+
+fn Body.go_to(edit self, place: Vec2, speed: F32, seconds: F32) {
+  @walker.walk_to(place, speed, seconds)
+  if @walker.distance_to(place) < 0.4 { @patience = 0 }
 }
 
 // It stops short on its own side of the plant, so that its mouth is over it.

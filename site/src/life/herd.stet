@@ -4,6 +4,7 @@ import ../rules/plots { columns, hill_rows, lane_rows }
 import ./appetite { Range }
 import ./breed { Breed }
 
+const verge_middle: F32 = hill_rows + lane_rows + 1.8
 const drift_per_second: F32 = 0.14
 
 pub data Herd { breed: Breed, camp: Vec2, heading_for: Vec2? = none }
@@ -11,10 +12,16 @@ pub data Herd { breed: Breed, camp: Vec2, heading_for: Vec2? = none }
 // Each herd has its own stretch of the verge, out of sight of the others.
 pub fn Herd.waiting(breed: Breed) -> Herd {
   x = (F32(Int(breed)) + 0.5) * columns / F32(Breed.all.size)
-  Herd { breed, camp: vec2(x, hill_rows + lane_rows + 1.8) }
+  Herd { breed, camp: vec2(x, verge_middle) }
 }
 
 pub fn Herd.is_on_hill(self) -> Bool { @camp.y < hill_rows }
+
+// There's nothing to eat in the lane, so a herd that's left there goes on down to the verge.
+pub fn Herd.settle_at(edit self, at: Vec2) {
+  @camp = if at.y < hill_rows { at } else { vec2(at.x, verge_middle) }
+  @heading_for = none
+}
 
 // Where its goats graze, and how far they look for the next place.
 pub fn Herd.range(self) -> Range { Range { middle: @camp, radius: 4.2 } }

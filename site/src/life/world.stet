@@ -7,6 +7,7 @@ import ../rules/plots { plot_count }
 import ./appetite { most_tempting }
 import ./body { Body }
 import ./breed { Breed }
+import ./goatherd { Errand, Goatherd }
 import ./ground { inside_walls, plot_under, root_of, somewhere_near }
 import ./herd { Herd }
 import ./hillside
@@ -22,6 +23,7 @@ pub type World {
   pub readonly pasture: Pasture,
   pub readonly bodies: List<Body> = [],
   pub readonly herds: List<Herd>,
+  pub readonly goatherd: Goatherd = Goatherd(),
   pub readonly time: F64 = 0.0,
   growth_turns: Int = 0,
   rng: Rng,
@@ -50,6 +52,16 @@ fn World.add_goat(edit self, breed: Breed, goat: Goat) {
 
 pub fn World.herd(self, breed: Breed) -> Herd { @herds[Int(breed)] }
 
+// The herd as it will be once the goatherd has finished leading it.
+pub fn World.destination_of(self, breed: Breed) -> Herd {
+  var herd = @herd(breed)
+  if @goatherd.errands.first_where(errand => errand.breed == breed) is some(errand) {
+    herd.settle_at(errand.goal)
+  }
+
+  herd
+}
+
 pub fn World.goats_of(self, breed: Breed) -> List<Goat> {
   @bodies.filter(body => body.breed == breed).map(body => @pasture.goats[body.id])
 }
@@ -67,6 +79,23 @@ pub fn World.nearest_bramble(self, to: Vec2) -> Vec2? {
   @brambles().min_by(root => (root - to).length())
 }
 
+// The goat whose body covers this part of the ground, as seen from the foot of the hill.
+pub fn World.goat_at(self, at: Vec2) -> Size? {
+  feet = at + vec2(0, 0.85)
+  body = try @bodies.min_by(body => body.walker.distance_to(feet))
+  if body.walker.distance_to(feet) < 0.8 { body.id } else { none }
+}
+
+// ## The player
+
+// The goatherd fetches a herd and leads it to a place. She keeps it at her heels until she's told
+// to put down the bucket.
+pub fn World.lead(edit self, breed: Breed, to: Vec2) {
+  @goatherd.send(Errand { breed, goal: inside_walls(to) })
+}
+
+pub fn World.put_down_bucket(edit self) { @goatherd.put_down_bucket() }
+
 // ## Time
 
 // This runs from 0.0 to 1.0 between one morning and the next.
@@ -81,6 +110,7 @@ pub fn World.step(edit self, seconds: F32) {
   if @has_chimed(before, day_seconds) { @wake_up() }
 
   @grow_plants()
+  @goatherd.step(edit @herds, seconds)
   for edit herd in @herds { herd.drift(seconds) }
   for id in 0..@bodies.size { @step_goat(id, seconds) }
   @make_room(seconds)
@@ -123,7 +153,9 @@ fn World.look_for_grazing(edit self) {
 
 fn World.step_goat(edit self, id: Size, seconds: F32) {
   herd = @herd(@bodies[id].breed)
-  if @bodies[id].is_undecided() {
+  if @goatherd.is_followed_by(herd.breed) {
+    @bodies[id].hurry_to(@goatherd.walker.at - @goatherd.walker.velocity * 0.25)
+  } else if @bodies[id].is_undecided() {
     taken = @bodies.filter_map(body => body.plot_in_mind())
     @bodies[id].decide(herd, taken, @pasture, edit @rng)
   }

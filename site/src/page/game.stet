@@ -1,0 +1,42 @@
+// The state of the page, and all that a player can do to it.
+import shading { Vec2 }
+import ../art/camera { Camera }
+import ../art/slope
+import ../life/breed { Breed }
+import ../life/world { World }
+
+pub var world = World(1)
+pub var camera = Camera()
+pub var chosen_herd = Breed.saanen
+
+// This is where a press is holding the bucket, from (0, 0) to (1, 1) across the canvas.
+var bucket_held_at: Vec2? = none
+
+// Moves the game on by one frame.
+pub fn advance(seconds: F32, aspect: F32) {
+  @camera.resize(aspect)
+  if @bucket_held_at is some(uv) {
+    @world.lead(@chosen_herd, slope.to_ground(@camera.place_of(uv)))
+  }
+
+  @world.step(seconds)
+}
+
+pub fn choose_herd(breed: Breed) { @chosen_herd = breed }
+
+// Pressing a goat chooses its herd, and pressing anywhere else leads the chosen herd there.
+pub fn press(uv: Vec2) {
+  at = slope.to_ground(@camera.place_of(uv))
+  if @world.goat_at(at) is some(id) { return choose_herd(@world.bodies[id].breed) }
+  @world.lead(@chosen_herd, at)
+  @bucket_held_at = uv
+}
+
+pub fn drag(uv: Vec2) {
+  if @bucket_held_at is not none { @bucket_held_at = uv }
+}
+
+pub fn release() {
+  @bucket_held_at = none
+  @world.put_down_bucket()
+}
