@@ -3,7 +3,8 @@ import shading { Vec2, vec2 }
 import test_tabs { BrowserTab, TestColor, css, open_blank_tab, open_tab, wait }
 import ./art/camera { Camera }
 import ./art/slope
-import ./life/world { World }
+import ./life/world { World, run_for, send }
+import ./life/body { Body }
 import ./life/breed { Breed }
 import ./life/ground { root_of }
 import ./rules/food { Food }
@@ -11,6 +12,9 @@ import ./rules/plant { Plant }
 import ./rules/plots { plot_count, plots_around }
 
 with test_tabs
+
+// The world has taken this many steps by the time that open_game returns.
+const frames_to_open = 3
 
 fn open_game() -> BrowserTab {
   tab = open_blank_tab()
@@ -147,9 +151,39 @@ test "pressing a goat chooses its herd, and pressing the ground brings it there 
   expect colors_near(tab, goal, 1.0).any(is_blue)
   expect colors_near(tab, goal - vec2(0.5, 0), 0.7).any(is_red)
   expect colors_near(tab, goal + vec2(0.4, 0), 2.1).any(is_teal)
-  expect colors_near(tab, goal + vec2(4.2, 0), 0).any(is_teal)
+  expect colors_near(tab, goal + vec2(4.8, 0), 0).any(is_teal)
   expect [vec2(-2, 0), vec2(2, 0), vec2(0, 2)].any(step => shows_goat(tab, goal + step, :guernsey))
   expect not shows_goat(tab, guernsey.walker.at, :guernsey)
+}
+
+fn is_deep_in_thought(body: Body) -> Bool { (body.thought?.age else 0) > 0.5 }
+
+test "a goat that's learning has a bubble over its head, and so does one that's very hungry" {
+  set_time_limit(3m)
+  tab = open_game()
+  var twin = World(1)
+  for _ in 0..frames_to_open { twin.step(0.1) }
+
+  tap(tab, vec2(24, 19))
+  send(edit twin, :saanen, vec2(24, 19))
+  while not twin.bodies.any(is_deep_in_thought) {
+    twin.step(0.1)
+    wait(100ms)
+  }
+
+  play_for(tab, 0s)
+  for _ in 0..2 { twin.step(0.1) }
+  pupil = twin.bodies.first_where(is_deep_in_thought) else panic("Nobody is thinking.")
+  expect colors_near(tab, pupil.walker.at, 2.5).count(color => color.b > 210) > 12
+
+  press(tab, vec2(8, 24))
+  twin.lead(:saanen, vec2(8, 24))
+  play_for(tab, 40s)
+  run_for(edit twin, 40)
+  for body in twin.bodies.filter(body => body.breed == :saanen) {
+    expect colors_near(tab, body.walker.at, 2.1)
+      .any(c => c.r > 215 and 160 < c.g < 205 and c.b < 125)
+  }
 }
 
 test "the sky is blue, the verge is green and the lane is dusty, until night falls" {

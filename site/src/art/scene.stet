@@ -7,6 +7,7 @@ import ../life/breed { Breed }
 import ../life/ground { plot_under }
 import ../life/world { World }
 import ../rules/plots { row_of, rows }
+import ./bubbles
 import ./camera { Camera }
 import ./goatherd
 import ./goats
@@ -89,7 +90,9 @@ fn figures_by_row(world: World) -> List<List<Mark>> {
 
 // These are for the player, so they're drawn over everything and aren't dimmed at night.
 fn signs(world: World, chosen: Breed) -> List<Mark> {
-  goatherd.paint_range(world.destination_of(chosen), F32(world.time))
+  var marks = goatherd.paint_range(world.destination_of(chosen), F32(world.time))
+  for body in world.bodies { marks.append(bubbles.paint(body, world)) }
+  marks
 }
 
 // A figure is drawn a row later than it should be, so that a thicket hides only its legs.

@@ -7,9 +7,6 @@ import ../rules/plant { Plant }
 import ../rules/plots { Plot, plots_around, zone_of }
 import ./ground { between, plot_under, root_of }
 
-// One glimpse of a companion's meal isn't enough to tempt a goat that has other things to eat.
-pub const sightings_to_tempt = 4
-
 // Goats are browsers, and would rather reach up than down.
 table relish(food: Food) -> F32 {
   :clover => 0.22
@@ -22,7 +19,7 @@ pub fn appeal(goat: Goat, food: Food) -> F32 {
   if not goat.will_eat(food) { return 0 }
   interest = match goat.taste(food) {
     :tried(liking) => liking + 20
-    :seen(times) if times >= sightings_to_tempt => times * 5
+    :seen(times) if times >= goat.caution => 45
     else => if goat.is_very_hungry() { 15 } else { 0 }
   }
 

@@ -2,12 +2,14 @@
 // same `id`.
 import random { Rng }
 import shading { Vec2, direction, mix, vec2 }
+import ../rules/food { Food }
 import ../rules/pasture { Pasture }
 import ../rules/plots { Plot, hill_rows, lane_rows }
 import ./appetite { most_tempting }
 import ./breed { Breed }
 import ./ground { between, inside_walls, plot_under, root_of, somewhere_near }
 import ./herd { Herd }
+import ./thought { Idea, Thought, thought_seconds }
 import ./walker { Walker }
 
 const walking_speed: F32 = 1.7
@@ -36,6 +38,7 @@ pub data Body {
   patience: F32 = 0,
   stoop: F32 = 0,
   slump: F32 = 0,
+  thought: Thought? = none,
 }
 
 pub fn Body.name(self) -> Text { breed.names[@id % breed.names.size] }
@@ -50,6 +53,10 @@ pub fn Body.plot_in_mind(self) -> Plot? {
 
 pub fn Body.begin(edit self, activity: Activity, patience: F32) {
   (@activity, @patience) = (activity, patience)
+}
+
+pub fn Body.think(edit self, idea: Idea?) {
+  if idea is some(new_idea) { @thought = Thought { idea: new_idea } }
 }
 
 // `taken` has the plots that other goats have in mind.
@@ -77,13 +84,15 @@ pub fn Body.hurry_to(edit self, middle: Vec2) {
 
 pub fn Body.is_undecided(self) -> Bool { @activity == :looking_around and @patience <= 0 }
 
-pub fn Body.act(edit self, edit pasture: Pasture, edit rng: Rng, seconds: F32) {
+// Returns the food that it took a mouthful of, if any.
+pub fn Body.act(edit self, edit pasture: Pasture, edit rng: Rng, seconds: F32) -> Food? {
   @patience -= seconds
+  var mouthful: Food? = none
   match @activity {
     :strolling(to) => @go_to(to, walking_speed * 0.7, seconds)
     :trotting(to) => @go_to(to, trotting_speed, seconds)
     :approaching(plot) => @approach(plot, edit rng, seconds)
-    :eating(plot, bites_left) => @eat(plot, bites_left, edit pasture, seconds)
+    :eating(plot, bites_left) => mouthful = @eat(plot, bites_left, edit pasture, seconds)
     :looking_around | :resting | :aching => @walker.stand(seconds)
   }
 
@@ -93,6 +102,8 @@ pub fn Body.act(edit self, edit pasture: Pasture, edit rng: Rng, seconds: F32) {
 
   pasture.move(@id, plot_under(@walker.at))
   @ease_posture(seconds)
+  @age_thought(seconds)
+  mouthful
 }
 
 fn Body.go_to(edit self, place: Vec2, speed: F32, seconds: F32) {
@@ -108,17 +119,27 @@ fn Body.approach(edit self, plot: Plot, edit rng: Rng, seconds: F32) {
   if @walker.distance_to(spot) < 0.25 { @begin(:eating(plot, rng.between(3, 6)), seconds_per_bite) }
 }
 
-fn Body.eat(edit self, plot: Plot, bites_left: Int, edit pasture: Pasture, seconds: F32) {
+fn Body.eat(edit self, plot: Plot, bites_left: Int, edit pasture: Pasture, seconds: F32) -> Food? {
   @walker.stand(seconds)
   @walker.turn_to(root_of(plot), seconds)
-  if @patience > 0 { return }
+  if @patience > 0 { return none }
+
+  food = pasture.plants[plot].food
+  is_new = not pasture.goats[@id].taste(food).is_familiar()
+  if not pasture.bite(@id, plot) { return none }
+  if is_new { @think(:sampling(food)) }
 
   // A first taste is only a nibble.
-  is_new = not pasture.goats[@id].taste(pasture.plants[plot].food).is_familiar()
-  if not pasture.bite(@id, plot) { return }
   if bites_left > 1 and not pasture.plants[plot].is_bare() and pasture.goats[@id].hunger > 0 {
     @begin(:eating(plot, if is_new { 1 } else { bites_left - 1 }), seconds_per_bite)
   }
+
+  food
+}
+
+fn Body.age_thought(edit self, seconds: F32) {
+  if edit @thought is some(thought) { thought.age += seconds }
+  if (@thought?.age else 0) > thought_seconds { @thought = none }
 }
 
 fn Body.ease_posture(edit self, seconds: F32) {

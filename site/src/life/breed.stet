@@ -31,7 +31,7 @@ pub fn Breed.raise_goat(self, edit rng: Rng) -> Goat {
     tastes[Int(food)] = Taste.tried(0).changed_by(liking + rng.between(-15, 15))
   }
 
-  Goat(tastes)
+  Goat(tastes, caution: rng.between(6, 50))
 }
 
 pub const names: List<Text> = [

@@ -24,7 +24,9 @@ pub fn Herd.settle_at(edit self, at: Vec2) {
 }
 
 // Where its goats graze, and how far they look for the next place.
-pub fn Herd.range(self) -> Range { Range { middle: @camp, radius: 4.2 } }
+pub fn Herd.range(self) -> Range {
+  Range { middle: @camp, radius: if @is_on_hill() { 4.8 } else { 4.0 } }
+}
 
 pub fn Herd.horizon(self) -> Range { Range { middle: @camp, radius: 8 } }
 

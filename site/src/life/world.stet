@@ -11,6 +11,7 @@ import ./goatherd { Errand, Goatherd }
 import ./ground { inside_walls, plot_under, root_of, somewhere_near }
 import ./herd { Herd }
 import ./hillside
+import ./thought
 import ./walker { Walker }
 
 pub const day_seconds = 90.0
@@ -44,7 +45,10 @@ pub fn World.new(seed: Int) -> World {
 }
 
 fn World.add_goat(edit self, breed: Breed, goat: Goat) {
-  at = inside_walls(@herd(breed).camp + somewhere_near(edit @rng, Vec2.zero(), 1) * vec2(3.5, 1.4))
+  // A new herd stands in two staggered lines.
+  k = @goats_of(breed).size
+  offset = vec2(F32(k) - F32(breed.head_count) / 2, F32(k % 2) * 2 - 0.8)
+  at = inside_walls(somewhere_near(edit @rng, @herd(breed).camp + offset, 0.3))
   walker = Walker { at, facing: if @rng.chance(0.5) { 1 } else { -1 } }
   @bodies.push(Body { id: @bodies.size, breed, walker })
   @pasture.admit(goat, plot_under(at))
@@ -130,7 +134,9 @@ fn World.grow_plants(edit self) {
 
 fn World.digest(edit self) {
   for edit body in @bodies {
+    before = copy @pasture.goats[body.id]
     if @pasture.digest(body.id) { body.begin(:aching, ache_seconds) }
+    body.think(thought.after_digesting(before, @pasture.goats[body.id]))
   }
 }
 
@@ -160,7 +166,12 @@ fn World.step_goat(edit self, id: Size, seconds: F32) {
     @bodies[id].decide(herd, taken, @pasture, edit @rng)
   }
 
-  @bodies[id].act(edit @pasture, edit @rng, seconds)
+  food = @bodies[id].act(edit @pasture, edit @rng, seconds) else return
+  for edit watcher in @bodies {
+    if @pasture.can_see(watcher.id, id) {
+      watcher.think(thought.after_watching(@pasture.goats[watcher.id], food, id))
+    }
+  }
 }
 
 // A goat that has no plant in mind steps out of the others' way.

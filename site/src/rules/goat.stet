@@ -24,17 +24,19 @@ pub type Hunger = Int where 0 <= it <= most_hunger
 // One mouthful, `age` seconds after it was swallowed.
 pub data Meal { food: Food, is_bitter: Bool, age: Int = 0 }
 
-// `tastes` and `eaten` have an entry for each Food.
+// `tastes` and `eaten` have an entry for each Food. `caution` is how many mouthfuls of a new food
+// the goat likes to see eaten before it goes looking for some.
 pub type Goat {
   tastes: [Taste; food_count],
   eaten: [Int; food_count] = [0; food_count],
   pub readonly recent_meals: List<Meal> = [],
   pub readonly hunger: Hunger = 40,
+  pub readonly caution: Int,
 }
   // Whatever a goat has just eaten is familiar to it, so it has a liking that an ache can lower.
   claim every meal in @recent_meals { @tastes[Int(meal.food)].is_familiar() }
 
-pub fn Goat.new(tastes: [Taste; food_count]) -> Goat { Goat { tastes } }
+pub fn Goat.new(tastes: [Taste; food_count], caution: Int = 20) -> Goat { Goat { tastes, caution } }
 
 pub fn Goat.taste(self, food: Food) -> Taste { @tastes[Int(food)] }
 
@@ -70,7 +72,7 @@ pub fn Goat.kid(self) -> Goat {
     if @taste(food).is_familiar() { tastes[Int(food)] = @taste(food) }
   }
 
-  Goat { tastes }
+  Goat { tastes, caution: @caution }
 }
 
 pub fn Goat.swallow(edit self, food: Food, is_bitter: Bool) {

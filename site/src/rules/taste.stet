@@ -2,7 +2,7 @@
 
 pub const least_liking = -100
 pub const most_liking = 100
-pub const most_sightings = 12
+pub const most_sightings = 60
 
 // A goat starts out mildly in favor of whatever it has just sampled.
 pub const first_impression = 15
