@@ -1,4 +1,4 @@
-// The young apple trees, which show every leaf that they have left.
+// The young apple trees, whose crowns thin as they're eaten.
 import shading { Vec2, direction, random, sin, srgb, vec2 }
 import ../life/ground { root_of }
 import ../rules/plant { Plant }
@@ -25,16 +25,17 @@ const golden_angle: F32 = 2.4
 pub fn paint(tree: Plant, plot: Plot, time: F32) -> List<Mark> {
   var sketch = Sketch { origin: slope.to_picture(root_of(plot)), scale: 1.12 }
   sway = vec2(if tree.is_bare() { 0 } else { sin(time * 1.3 + F32(plot)) * 0.05 }, 0)
-  sketch.shadow(0.5 + F32(tree.size) * 0.022)
+  sprays = (tree.size * 2).ceil_div(3)
+  sketch.shadow(0.5 + F32(sprays) * 0.022)
   paint_wood(edit sketch, tree, sway)
 
   // A dark backing makes the crown stand out from the grass.
   if not tree.is_bare() {
-    sketch.dot(crown + sway, F32(tree.size).sqrt() * 0.14, deep_leaf)
+    sketch.dot(crown + sway, F32(sprays).sqrt() * 0.14, deep_leaf)
   }
 
-  for k in 0..tree.size { paint_spray(edit sketch, k, plot, sway, tree.is_washed) }
-  for k in 0..tree.size / 4 {
+  for k in 0..sprays { paint_spray(edit sketch, k, plot, sway, tree.is_washed) }
+  for k in 0..sprays / 4 {
     at = crown + direction(F32(k) * golden_angle + F32(plot)) * (F32(k + 1).sqrt() * 0.28) + sway
     if k % 2 == 0 { sketch.dot(at, 0.12, apple_red) } else { sketch.dot(at, 0.085, blossom) }
   }
@@ -55,7 +56,7 @@ fn paint_wood(edit sketch: Sketch, tree: Plant, sway: Vec2) {
   }
 }
 
-// Each mouthful is a spray of two leaves, and the outer ones are eaten first.
+// A spray is two leaves. The outer ones are eaten first.
 fn paint_spray(edit sketch: Sketch, k: Int, plot: Plot, sway: Vec2, is_washed: Bool) {
   angle = F32(k) * golden_angle + F32(plot)
   offset = direction(angle) * (F32(k).sqrt() * 0.125) * vec2(1, 0.88)

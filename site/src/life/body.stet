@@ -14,7 +14,7 @@ import ./walker { Walker }
 
 const walking_speed: F32 = 1.7
 const trotting_speed: F32 = 5.2
-const seconds_per_bite: F32 = 0.8
+const seconds_per_bite: F32 = 0.65
 
 // A goat lies down to chew the cud once its hunger is this low.
 const well_fed = 6

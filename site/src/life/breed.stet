@@ -7,7 +7,7 @@ import ../rules/taste { Taste }
 pub table Breed | label: Str    | head_count: Int | upbringing: Str {
   toggenburg    | "Toggenburgs" | 4               | "Hedgerow goats. They know their job, but there are few of them."
   saanen        | "Saanens"     | 8               | "Dairy goats. They've never eaten anything but clover."
-  bagot         | "Bagots"      | 5               | "Moorland goats, raised on thistles and bracken."
+  bagot         | "Bagots"      | 5               | "Moorland goats, raised on thistles. They'll try ragwort, too."
   guernsey      | "Guernseys"   | 6               | "They love brambles, but they grew up in an orchard."
 }
 
@@ -18,6 +18,7 @@ table usual_liking(breed: Breed, food: Food) -> Int? {
   :toggenburg | :ragwort => -80
   :bagot      | :thistle => 80
   :bagot      | :bracken => 55
+  :bagot      | :ragwort => 20
   :guernsey   | :bramble => 65
   :guernsey   | :apple   => 70
   _           | _        => none

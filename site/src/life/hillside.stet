@@ -92,7 +92,7 @@ table seeding_chance(food: Food) -> F64 {
 const stray_clover_chance = 0.012
 
 // The verge grows fast enough to keep a waiting herd from going hungry.
-const verge_growth_chance = 0.25
+const verge_growth_chance = 0.5
 
 pub fn grow_for_a_second(edit pasture: Pasture, edit rng: Rng, plot: Plot) {
   match zone_of(plot) {

@@ -2,6 +2,7 @@
 import random { Rng }
 import shading { Vec2, vec2 }
 import ../rules/goat { Goat }
+import ../rules/job { Job, Survey }
 import ../rules/pasture { Pasture }
 import ../rules/plots { plot_count }
 import ./appetite { most_tempting }
@@ -25,6 +26,7 @@ pub type World {
   pub readonly bodies: List<Body> = [],
   pub readonly herds: List<Herd>,
   pub readonly goatherd: Goatherd = Goatherd(),
+  pub readonly job: Job,
   pub readonly time: F64 = 0.0,
   growth_turns: Int = 0,
   rng: Rng,
@@ -33,7 +35,8 @@ pub type World {
 pub fn World.new(seed: Int) -> World {
   var rng = random.new(seed)
   pasture = Pasture(hillside.overgrown(edit rng))
-  var world = World { pasture, herds: Breed.all.map(Herd.waiting), rng }
+  job = Job { at_start: survey(pasture), now: survey(pasture) }
+  var world = World { pasture, job, herds: Breed.all.map(Herd.waiting), rng }
 
   // The first herd has already been brought to the nearest brambles.
   world.herds[0].camp = world.nearest_bramble(vec2(22, 22)) else world.herds[0].camp
@@ -42,6 +45,14 @@ pub fn World.new(seed: Int) -> World {
   }
 
   world
+}
+
+fn survey(pasture: Pasture) -> Survey {
+  Survey {
+    brambles: pasture.standing(:bramble),
+    thistles: pasture.standing(:thistle),
+    trees: pasture.living_plants(:apple),
+  }
 }
 
 fn World.add_goat(edit self, breed: Breed, goat: Goat) {
@@ -109,7 +120,11 @@ pub fn World.time_of_day(self) -> F32 { shading.fract(F32(@time / day_seconds)) 
 pub fn World.step(edit self, seconds: F32) {
   before = @time
   @time += seconds
-  if @has_chimed(before, 1.0) { @digest() }
+  if @has_chimed(before, 1.0) {
+    @digest()
+    @keep_accounts()
+  }
+
   if @has_chimed(before, 3.0) { @look_for_grazing() }
   if @has_chimed(before, day_seconds) { @wake_up() }
 
@@ -138,6 +153,13 @@ fn World.digest(edit self) {
     if @pasture.digest(body.id) { body.begin(:aching, ache_seconds) }
     body.think(thought.after_digesting(before, @pasture.goats[body.id]))
   }
+}
+
+// The books are closed once the job is over, though the goats go on eating.
+fn World.keep_accounts(edit self) {
+  if @job.outcome() is not none { return }
+  @job.now = survey(@pasture)
+  @job.herd_seconds += @herds.count(herd => herd.is_on_hill())
 }
 
 fn World.wake_up(edit self) {

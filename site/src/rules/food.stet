@@ -8,7 +8,7 @@ pub table Food | label: Str     | full_size: Int | goodness: Int {
   thistle      | "thistles"     | 6              | 4
   bracken      | "bracken"      | 6              | 2
   ragwort      | "ragwort"      | 5              | 0
-  apple        | "apple leaves" | 40             | 6
+  apple        | "apple leaves" | 60             | 6
 }
 
 pub const food_count = 6

@@ -6,7 +6,7 @@ import ./taste { Taste, least_liking }
 pub const most_hunger = 100
 pub const very_hungry = 80
 const hunger_per_second = 2
-const fill_per_mouthful = 4
+const fill_per_mouthful = 3
 
 // A bitter mouthful takes a while to hurt, and a good one stays in mind for longer than that. So a
 // stomachache can fall on foods that were eaten before the culprit, as well as after it.

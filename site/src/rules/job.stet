@@ -1,0 +1,72 @@
+// The landowner's terms, and the bill. Money is in whole pounds.
+
+pub const bramble_fee = 600
+pub const thistle_bonus = 200
+pub const fine_per_tree = 80
+pub const seconds_per_pound_of_hire = 8
+
+// The landowner sends the goats home once this many trees have died.
+pub const trees_to_be_dismissed = 4
+
+// A star is given for clearing this percentage of the thistles.
+pub const thistles_for_a_star = 75
+
+pub type Percent = Int where 0 <= it <= 100
+
+// What's standing on the hill. The weeds are counted in mouthfuls.
+pub data Survey { brambles: Size, thistles: Size, trees: Size }
+
+// `herd_seconds` adds up the time that each herd has spent on the hill.
+pub data Job { at_start: Survey, now: Survey, herd_seconds: Size = 0 }
+
+pub type Outcome = cleared | dismissed
+
+// A weed that has spread counts as not cleared at all.
+pub fn percent_cleared(at_start: Size, left: Size) -> Percent {
+  claim (result == 100) == (left == 0)
+  claim if 0 < left <= at_start { result == (at_start - left) * 100 / at_start }
+  claim if left > at_start { result == 0 }
+
+  if left == 0 { return 100 }
+  if left >= at_start { return 0 }
+  (at_start - left) * 100 / at_start
+}
+
+pub fn Job.brambles_cleared(self) -> Percent { percent_cleared(@at_start.brambles, @now.brambles) }
+
+pub fn Job.thistles_cleared(self) -> Percent { percent_cleared(@at_start.thistles, @now.thistles) }
+
+pub fn Job.trees_lost(self) -> Size { max(@at_start.trees - @now.trees, 0) }
+
+// This is none while the job goes on.
+pub fn Job.outcome(self) -> Outcome? {
+  // A job is never called finished while a bramble stands.
+  claim (result == Outcome.cleared) == (@now.brambles == 0 and @at_start.trees - @now.trees < 4)
+  claim (result == Outcome.dismissed) == (@at_start.trees - @now.trees >= 4)
+
+  if @trees_lost() >= trees_to_be_dismissed { return Outcome.dismissed }
+  if @now.brambles == 0 { Outcome.cleared } else { none }
+}
+
+pub fn Job.stars(self) -> Int {
+  if @outcome() != Outcome.cleared { return 0 }
+  1 + [@trees_lost() == 0, @thistles_cleared() >= thistles_for_a_star].count(is_earned => is_earned)
+}
+
+pub data Bill { brambles: Int, thistles: Int, fines: Int, hire: Int }
+
+pub fn Job.bill(self) -> Bill {
+  // The landowner never pays the whole fee for part of the work, or fines for a living tree.
+  claim (result.brambles == bramble_fee) == (@now.brambles == 0)
+  claim 0 <= result.brambles <= bramble_fee and 0 <= result.thistles <= thistle_bonus
+  claim (result.fines == 0) == (@now.trees >= @at_start.trees)
+
+  Bill {
+    brambles: bramble_fee * @brambles_cleared() / 100,
+    thistles: thistle_bonus * @thistles_cleared() / 100,
+    fines: fine_per_tree * @trees_lost(),
+    hire: @herd_seconds / seconds_per_pound_of_hire,
+  }
+}
+
+pub fn Bill.total(self) -> Int { @brambles + @thistles - @fines - @hire }

@@ -1,0 +1,14 @@
+fn job_with(brambles: Size, thistles: Size, trees: Size) -> Job {
+  at_start = Survey { brambles: 2000, thistles: 800, trees: 10 }
+  Job { at_start, now: Survey { brambles, thistles, trees }, herd_seconds: 805 }
+}
+
+expect job_with(500, 600, 9).bill() == Bill { brambles: 450, thistles: 50, fines: 80, hire: 100 }
+expect job_with(500, 600, 9).bill().total() == 320
+expect job_with(1, 900, 10).bill() == Bill { brambles: 594, thistles: 0, fines: 0, hire: 100 }
+
+expect job_with(1, 0, 10).stars() == 0
+expect job_with(0, 0, 6).stars() == 0
+expect job_with(0, 201, 7).stars() == 1
+expect job_with(0, 201, 10).stars() == 2
+expect job_with(0, 200, 10).stars() == 3
