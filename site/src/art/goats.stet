@@ -33,14 +33,18 @@ data Pose { hip: Vec2, shoulder: Vec2, head: Vec2, nose: Vec2, gait: F32, swing:
 
 pub fn paint(body: Body, is_browsing_tree: Bool, time: F32) -> List<Mark> {
   walker = body.walker
-  scale = 0.98 + random(body.id) * 0.14
+  scale = (0.98 + random(body.id) * 0.14) * mix(0.56, 1, body.growth)
   facing = if walker.facing < 0 { min(walker.facing, -0.3) } else { max(walker.facing, 0.3) }
   var sketch = Sketch { origin: slope.to_picture(walker.at), scale, facing }
   sketch.shadow(0.85)
 
+  // A kid skips along.
+  sketch.origin.y -= sin(walker.stride * 2.1).abs() * saturate(walker.velocity.length()) * (1 - body.growth) * 0.4
+
   own_time = time + F32(body.id) * 1.7
   pose = if is_browsing_tree { rearing(body, own_time) } else { on_all_fours(body, own_time) }
   var coat = coat_of(body.breed)
+  coat.horn_length *= body.growth
   if body.activity == :aching { coat.front = coat.front.mix(queasy, 0.5 * body.slump) }
 
   paint_body(edit sketch, pose, coat, own_time)

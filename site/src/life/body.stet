@@ -7,13 +7,14 @@ import ../rules/pasture { Pasture }
 import ../rules/plots { Plot, hill_rows, lane_rows }
 import ./appetite { most_tempting }
 import ./breed { Breed }
-import ./ground { between, inside_walls, plot_under, root_of, somewhere_near }
+import ./ground { between, inside_walls, root_of, somewhere_near }
 import ./herd { Herd }
 import ./thought { Idea, Thought, thought_seconds }
 import ./walker { Walker }
 
 const walking_speed: F32 = 1.7
 const trotting_speed: F32 = 5.2
+const seconds_to_grow_up: F32 = 200
 const seconds_per_bite: F32 = 0.65
 
 // A goat lies down to chew the cud once its hunger is this low.
@@ -29,10 +30,13 @@ pub type Activity =
   | aching
 
 // `patience` is the number of seconds until it next does something. `stoop` and `slump` ease up to
-// 1.0 as it puts its head down and as it lies down.
+// 1.0 as it puts its head down and as it lies down. A kid's `growth` starts at 0.0.
 pub data Body {
   id: Size,
+  name: Text,
   breed: Breed,
+  mother: Text? = none,
+  growth: F32 = 1,
   walker: Walker,
   activity: Activity = :looking_around,
   patience: F32 = 0,
@@ -41,7 +45,7 @@ pub data Body {
   thought: Thought? = none,
 }
 
-pub fn Body.name(self) -> Text { breed.names[@id % breed.names.size] }
+pub fn Body.is_grown(self) -> Bool { @growth >= 1 }
 
 // The plot that it's eating from, or is on its way to.
 pub fn Body.plot_in_mind(self) -> Plot? {
@@ -59,8 +63,8 @@ pub fn Body.think(edit self, idea: Idea?) {
   if idea is some(new_idea) { @thought = Thought { idea: new_idea } }
 }
 
-// `taken` has the plots that other goats have in mind.
-pub fn Body.decide(edit self, herd: Herd, taken: [Plot], pasture: Pasture, edit rng: Rng) {
+// It looks for food `near` a place. `taken` has the plots that other goats have in mind.
+pub fn Body.decide(edit self, herd: Herd, near: Vec2, taken: [Plot], pasture: Pasture, edit rng: Rng) {
   if @walker.distance_to(herd.camp) > herd.range().radius + 1.5 { return @hurry_to(herd.camp) }
 
   goat = pasture.goats[@id]
@@ -68,7 +72,7 @@ pub fn Body.decide(edit self, herd: Herd, taken: [Plot], pasture: Pasture, edit 
 
   // There's room for any number of goats around a tree.
   free = herd.range().plots().filter(plot => pasture.plants[plot].is_tree() or not taken.has(plot))
-  if most_tempting(goat, @walker.at, free, pasture.plants, edit rng) is some(plot) {
+  if most_tempting(goat, near, free, pasture.plants, edit rng) is some(plot) {
     return @begin(:approaching(plot), 8)
   }
 
@@ -87,6 +91,7 @@ pub fn Body.is_undecided(self) -> Bool { @activity == :looking_around and @patie
 // Returns the food that it took a mouthful of, if any.
 pub fn Body.act(edit self, edit pasture: Pasture, edit rng: Rng, seconds: F32) -> Food? {
   @patience -= seconds
+  @growth = min(@growth + seconds / seconds_to_grow_up, 1)
   var mouthful: Food? = none
   match @activity {
     :strolling(to) => @go_to(to, walking_speed * 0.7, seconds)
@@ -100,7 +105,6 @@ pub fn Body.act(edit self, edit pasture: Pasture, edit rng: Rng, seconds: F32) -
     @begin(:looking_around, between(edit rng, 0.1, 0.7))
   }
 
-  pasture.move(@id, plot_under(@walker.at))
   @ease_posture(seconds)
   @age_thought(seconds)
   mouthful

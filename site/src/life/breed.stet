@@ -34,10 +34,3 @@ pub fn Breed.raise_goat(self, edit rng: Rng) -> Goat {
 
   Goat(tastes, caution: rng.between(6, 50))
 }
-
-pub const names: List<Text> = [
-  "Mabel", "Hazel", "Nutmeg", "Truffle", "Daisy", "Pearl", "Snowdrop", "Blanche", "Ivy", "Dora",
-  "Tilly", "Marge", "Magpie", "Domino", "Sloe", "Inky", "Juniper", "Honey", "Pippin", "Saffron",
-  "Biscuit", "Marigold", "Toffee", "Button", "Sprout", "Pickle", "Midge", "Fig", "Bean", "Wren",
-  "Pebble", "Moss", "Crumb", "Tansy", "Poppy", "Olive", "Nib", "Fern", "Dot", "Barley",
-]

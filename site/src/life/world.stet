@@ -8,6 +8,7 @@ import ../rules/plots { plot_count }
 import ./appetite { most_tempting }
 import ./body { Body }
 import ./breed { Breed }
+import ./family
 import ./goatherd { Errand, Goatherd }
 import ./ground { inside_walls, plot_under, root_of, somewhere_near }
 import ./herd { Herd }
@@ -33,6 +34,31 @@ pub type World {
 }
 
 pub fn World.new(seed: Int) -> World {
+  var world = World.without_goats(seed)
+  for breed in Breed.all {
+    for _ in 0..breed.head_count {
+      goat = breed.raise_goat(edit world.rng)
+      world.line_up(goat, family.unused_name(world.bodies), breed, none)
+    }
+  }
+
+  world
+}
+
+// Each herd moves on at its old strength, with all that it has learned. Its eldest goats retire.
+pub fn World.next_hillside(self, seed: Int) -> World {
+  var world = World.without_goats(seed)
+  for breed in Breed.all {
+    members = @bodies.filter(body => body.breed == breed)
+    for body in members[members.size - breed.head_count..] {
+      world.line_up(@pasture.goats[body.id], body.name, breed, body.mother)
+    }
+  }
+
+  world
+}
+
+fn World.without_goats(seed: Int) -> World {
   var rng = random.new(seed)
   pasture = Pasture(hillside.overgrown(edit rng))
   job = Job { at_start: survey(pasture), now: survey(pasture) }
@@ -40,10 +66,6 @@ pub fn World.new(seed: Int) -> World {
 
   // The first herd has already been brought to the nearest brambles.
   world.herds[0].camp = world.nearest_bramble(vec2(22, 22)) else world.herds[0].camp
-  for breed in Breed.all {
-    for _ in 0..breed.head_count { world.add_goat(breed, breed.raise_goat(edit world.rng)) }
-  }
-
   world
 }
 
@@ -55,15 +77,21 @@ fn survey(pasture: Pasture) -> Survey {
   }
 }
 
-fn World.add_goat(edit self, breed: Breed, goat: Goat) {
-  // A new herd stands in two staggered lines.
+// A new herd stands in two staggered lines.
+fn World.line_up(edit self, goat: Goat, name: Str, breed: Breed, mother: Text?) {
   k = @goats_of(breed).size
   offset = vec2(F32(k) - F32(breed.head_count) / 2, F32(k % 2) * 2 - 0.8)
   at = inside_walls(somewhere_near(edit @rng, @herd(breed).camp + offset, 0.3))
   walker = Walker { at, facing: if @rng.chance(0.5) { 1 } else { -1 } }
-  @bodies.push(Body { id: @bodies.size, breed, walker })
-  @pasture.admit(goat, plot_under(at))
+  @admit(goat, Body { id: @bodies.size, name, breed, mother, walker })
 }
+
+fn World.admit(edit self, goat: Goat, body: Body) {
+  @pasture.admit(goat, plot_under(body.walker.at))
+  @bodies.push(body)
+}
+
+// ## Questions
 
 pub fn World.herd(self, breed: Breed) -> Herd { @herds[Int(breed)] }
 
@@ -126,6 +154,7 @@ pub fn World.step(edit self, seconds: F32) {
   }
 
   if @has_chimed(before, 3.0) { @look_for_grazing() }
+  if @has_chimed(before, family.seconds_between_births) { @give_birth() }
   if @has_chimed(before, day_seconds) { @wake_up() }
 
   @grow_plants()
@@ -133,6 +162,7 @@ pub fn World.step(edit self, seconds: F32) {
   for edit herd in @herds { herd.drift(seconds) }
   for id in 0..@bodies.size { @step_goat(id, seconds) }
   @make_room(seconds)
+  for body in @bodies { @pasture.move(body.id, plot_under(body.walker.at)) }
 }
 
 // Whether a clock that chimes at this interval has done so since an earlier time.
@@ -162,6 +192,20 @@ fn World.keep_accounts(edit self) {
   @job.herd_seconds += @herds.count(herd => herd.is_on_hill())
 }
 
+fn World.give_birth(edit self) {
+  mother = family.choose_mother(@bodies, @pasture.goats, edit @rng) else return
+  kid = Body {
+    id: @bodies.size,
+    name: family.unused_name(@bodies),
+    breed: mother.breed,
+    mother: mother.name,
+    growth: 0,
+    walker: Walker { at: inside_walls(mother.walker.at + vec2(0, 0.6)) },
+  }
+
+  @admit(@pasture.goats[mother.id].kid(), kid)
+}
+
 fn World.wake_up(edit self) {
   for body in @bodies { @pasture.sleep(body.id) }
 }
@@ -185,7 +229,8 @@ fn World.step_goat(edit self, id: Size, seconds: F32) {
     @bodies[id].hurry_to(@goatherd.walker.at - @goatherd.walker.velocity * 0.25)
   } else if @bodies[id].is_undecided() {
     taken = @bodies.filter_map(body => body.plot_in_mind())
-    @bodies[id].decide(herd, taken, @pasture, edit @rng)
+    near = (family.guardian_of(@bodies[id], @bodies) else @bodies[id]).walker.at
+    @bodies[id].decide(herd, near, taken, @pasture, edit @rng)
   }
 
   food = @bodies[id].act(edit @pasture, edit @rng, seconds) else return

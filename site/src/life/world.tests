@@ -82,3 +82,50 @@ test "a herd that's led to the lane, or over the wall, waits on the verge" {
   run_for(edit world, 15)
   expect not world.herd(:toggenburg).is_on_hill() and is_gathered(world, :toggenburg, vec2(0, 27))
 }
+
+test "a kid is born with its mother's likings, and keeps close to her" {
+  var world = World(1)
+  while world.bodies.size == 23 { world.step(0.1) }
+  kid = copy world.bodies[23]
+  mother = copy family.guardian_of(kid, world.bodies) else panic("The kid has no mother.")
+  expect kid.breed == mother.breed
+  for food in Food.all {
+    expect world.pasture.goats[23].taste(food).liking()
+      == world.pasture.goats[mother.id].taste(food).liking()
+  }
+
+  var apart: F32 = 0
+  for _ in 0..100 {
+    run_for(edit world, 1)
+    apart += world.bodies[23].walker.distance_to(world.bodies[mother.id].walker.at) / 100
+  }
+
+  expect apart < 2.5
+}
+
+test "the herds stop growing, and take their youngest goats and their tastes to the next hillside" {
+  var world = World(1)
+  send(edit world, :saanen, world.herd(:toggenburg).camp)
+  run_for(edit world, 700)
+  expect world.bodies.size == family.most_goats
+
+  next = world.next_hillside(2)
+  expect next.bodies.size == 23 and Set.of(next.bodies.map(body => body.name)).size == 23
+  expect next.bodies.count(body => body.mother is not none) > 8
+  expect fans_of(next, :saanen, :bramble) >= 6
+  expect next.job.brambles_cleared() == 0
+}
+
+test "however the herds are led, the rules' view of each goat matches the one that's drawn" (
+  orders: [(Breed, i8, i8); 6],
+) {
+  var world = World(3)
+  for (breed, x, y) in orders {
+    send(edit world, breed, vec2(F32(x), F32(y)))
+    run_for(edit world, 2)
+    for body in world.bodies {
+      expect inside_walls(body.walker.at) == body.walker.at
+      expect world.pasture.stands[body.id] == plot_under(body.walker.at)
+    }
+  }
+}

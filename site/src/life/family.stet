@@ -1,0 +1,34 @@
+// Kids, their mothers and their names.
+import random { Rng }
+import ../rules/goat { Goat }
+import ./body { Body }
+
+pub const most_goats = 36
+pub const seconds_between_births = 45.0
+
+const names: List<Text> = [
+  "Mabel", "Hazel", "Nutmeg", "Truffle", "Daisy", "Pearl", "Snowdrop", "Blanche", "Ivy", "Dora",
+  "Tilly", "Marge", "Magpie", "Domino", "Sloe", "Inky", "Juniper", "Honey", "Pippin", "Saffron",
+  "Biscuit", "Marigold", "Toffee", "Button", "Sprout", "Pickle", "Midge", "Fig", "Bean", "Wren",
+  "Pebble", "Moss", "Crumb", "Tansy", "Poppy", "Olive", "Nib", "Fern", "Dot", "Barley",
+]
+
+expect names.size >= most_goats
+
+pub fn unused_name(bodies: [Body]) -> Text {
+  names.first_where(name => bodies.all(body => body.name != name)) else panic("No names are left.")
+}
+
+// A mother has to be grown, well fed, and not still looking after her last kid.
+pub fn choose_mother(bodies: [Body], goats: [Goat], edit rng: Rng) -> Body? {
+  if bodies.size >= most_goats { return none }
+  rng.choice(bodies.filter(body => {
+    body.is_grown() and goats[body.id].hunger < 50
+      and bodies.all(kid => kid.is_grown() or kid.mother != body.name)
+  }))
+}
+
+// A kid stays by its mother until it's grown.
+pub fn guardian_of(kid: Body, bodies: [Body]) -> read Body? {
+  if kid.is_grown() { none } else { bodies.first_where(body => kid.mother == body.name) }
+}
