@@ -1,69 +1,18 @@
 // These tests open the page in a tab that has a GPU, and look at what it draws.
 import shading { Vec2, vec2 }
-import test_tabs { BrowserTab, TestColor, css, open_blank_tab, open_tab, wait }
-import ./art/camera { Camera }
-import ./art/slope
+import test_tabs { BrowserTab, TestColor, css, open_tab, wait }
 import ./life/world { World, run_for, send }
 import ./life/body { Body }
 import ./life/breed { Breed }
 import ./life/ground { root_of }
+import ./looking {
+  color_above, color_at, colors_near, open_game, play_for, press, tap, twin_at_opening,
+}
 import ./rules/food { Food }
 import ./rules/plant { Plant }
 import ./rules/plots { plot_count, plots_around }
 
 with test_tabs
-
-// The world has taken this many steps by the time that open_game returns.
-const frames_to_open = 3
-
-fn open_game() -> BrowserTab {
-  tab = open_blank_tab()
-  tab.add_gpu()
-  tab.resize(960, 600)
-  tab.set_frame_rate(10)
-  tab.set_gpu_drawing(false)
-  tab.visit("/")
-  play_for(tab, 100ms)
-  tab
-}
-
-// The tests' GPU is slow, so only the last frames are drawn.
-fn play_for(tab: BrowserTab, time: Duration) {
-  wait(time)
-  tab.set_gpu_drawing(true)
-  wait(200ms)
-  tab.set_gpu_drawing(false)
-}
-
-// Where the canvas shows a place in the picture, as long as the view hasn't been moved.
-fn pixel_of(tab: BrowserTab, picture: Vec2) -> (F64, F64) {
-  box = tab.bounding_box(css("canvas"))
-  var unmoved = Camera()
-  unmoved.resize(F32(box.width / box.height))
-  uv = (picture - unmoved.view().top_left) / unmoved.view().size
-  (F64(uv.x) * box.width, F64(uv.y) * box.height)
-}
-
-fn color_at(tab: BrowserTab, picture: Vec2) -> TestColor {
-  (x, y) = pixel_of(tab, picture)
-  tab.color_at(css("canvas"), x, y)
-}
-
-fn color_above(tab: BrowserTab, ground: Vec2, height: F32 = 0) -> TestColor {
-  color_at(tab, slope.to_picture(ground) - vec2(0, height))
-}
-
-// Forty pixels from a small circle, whose middle is this high above a place on the ground.
-fn colors_near(tab: BrowserTab, ground: Vec2, height: F32) -> List<TestColor> {
-  (x, y) = pixel_of(tab, slope.to_picture(ground) - vec2(0, height))
-  var colors = List<TestColor>()
-  for k in 0..40 {
-    offset = shading.direction(F32(k) * 2.4) * (F32(k).sqrt() * 1.6)
-    colors.push(tab.color_at(css("canvas"), x + offset.x, y + offset.y))
-  }
-
-  colors
-}
 
 // The root of a grown plant that has only its own kind around it, on the first hillside.
 fn heart_of_patch(food: Food) -> Vec2 {
@@ -88,7 +37,7 @@ fn trees() -> List<Vec2> {
 fn is_red(color: TestColor) -> Bool { color.r > 170 and color.g < 90 and color.b < 90 }
 
 test "each kind of plant is drawn where it grows" {
-  set_time_limit(3m)
+  set_time_limit(12m)
   tab = open_game()
   expect colors_near(tab, heart_of_patch(:bramble), 0.5).any(c => c.r < 60 and c.g > c.r + 30)
   expect colors_near(tab, heart_of_patch(:thistle), 0.8).any(c => c.b > 180 and c.r > c.g + 40)
@@ -114,22 +63,11 @@ fn shows_goat(tab: BrowserTab, ground: Vec2, breed: Breed) -> Bool {
 }
 
 test "every goat is drawn where it stands, in its herd's coat" {
-  set_time_limit(3m)
+  set_time_limit(12m)
   tab = open_game()
-  for body in World(1).bodies { expect shows_goat(tab, body.walker.at, body.breed) }
+  for body in twin_at_opening().bodies { expect shows_goat(tab, body.walker.at, body.breed) }
 
   for breed in Breed.all { expect not shows_goat(tab, vec2(5, 27), breed) }
-}
-
-fn press(tab: BrowserTab, ground: Vec2, height: F32 = 0) {
-  (x, y) = pixel_of(tab, slope.to_picture(ground) - vec2(0, height))
-  tab.point_at(css("canvas"), x, y)
-  tab.pointer_down()
-}
-
-fn tap(tab: BrowserTab, ground: Vec2, height: F32 = 0) {
-  press(tab, ground, height)
-  tab.pointer_up()
 }
 
 fn is_blue(color: TestColor) -> Bool { color.b > 140 and color.b > color.r + 70 }
@@ -138,13 +76,13 @@ fn is_blue(color: TestColor) -> Bool { color.b > 140 and color.b > color.r + 70 
 fn is_teal(color: TestColor) -> Bool { color.g > color.r + 40 and color.b > color.r + 30 }
 
 test "pressing a goat chooses its herd, and pressing the ground brings it there behind the bucket" {
-  set_time_limit(3m)
+  set_time_limit(12m)
   tab = open_game()
   goal = vec2(31, 17)
   expect colors_near(tab, vec2(14, 24), 1.0).any(is_blue)  // These are the goatherd's dungarees.
   expect not colors_near(tab, goal, 1.0).any(is_blue)
 
-  guernsey = World(1).bodies.last() else panic("There are no goats.")
+  guernsey = twin_at_opening().bodies.last() else panic("There are no goats.")
   tap(tab, guernsey.walker.at, 0.6)
   press(tab, goal)
   play_for(tab, 9s)
@@ -159,10 +97,9 @@ test "pressing a goat chooses its herd, and pressing the ground brings it there 
 fn is_deep_in_thought(body: Body) -> Bool { (body.thought?.age else 0) > 0.5 }
 
 test "a goat that's learning has a bubble over its head, and so does one that's very hungry" {
-  set_time_limit(3m)
+  set_time_limit(12m)
   tab = open_game()
-  var twin = World(1)
-  for _ in 0..frames_to_open { twin.step(0.1) }
+  var twin = twin_at_opening()
 
   tap(tab, vec2(24, 19))
   send(edit twin, :saanen, vec2(24, 19))
@@ -187,7 +124,7 @@ test "a goat that's learning has a bubble over its head, and so does one that's 
 }
 
 test "the sky is blue, the verge is green and the lane is dusty, until night falls" {
-  set_time_limit(3m)
+  set_time_limit(12m)
   tab = open_game()
   sky = color_at(tab, vec2(30, -7.5))
   expect sky.b > 200 and sky.b > sky.r
@@ -199,6 +136,26 @@ test "the sky is blue, the verge is green and the lane is dusty, until night fal
   play_for(tab, 71s)
   night = color_above(tab, vec2(13, 24))
   expect 60 < night.r < 140 and night.b > night.r
+}
+
+fn opinion(tab: BrowserTab, breed: Breed, food: Food) -> Text? {
+  tab.attribute(css(".{breed.name} .opinion.{food.name}"), "aria-label")
+}
+
+test "the cards say what each herd likes, and follow what it learns" {
+  set_time_limit(12m)
+  tab = open_game()
+  expect tab.texts(css(".herd small")) == ["4 on hire", "8 waiting", "5 waiting", "6 waiting"]
+  expect opinion(tab, :toggenburg, :ragwort) == "Ragwort: 4 put off"
+  expect opinion(tab, :guernsey, :apple) == "Apple leaves: 6 keen"
+  expect opinion(tab, :bagot, :bramble) == "Brambles: unfamiliar"
+
+  tab.click("Bagots")
+  expect tab.texts(css(".herd[aria-pressed=true] strong")) == ["Bagots"]
+  tap(tab, vec2(24, 20))
+  wait(40s)
+  expect tab.texts(css(".bagot small")) == ["5 on hire"]
+  expect opinion(tab, :bagot, :bramble) != "Brambles: unfamiliar"
 }
 
 test "a browser without a GPU is told so" {

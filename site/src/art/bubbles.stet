@@ -1,5 +1,4 @@
 // Paints what a goat is thinking.
-import random
 import shading { Rgb, Vec2, sin, smoothstep, srgb, vec2 }
 import ../life/body { Body }
 import ../life/thought { Idea, thought_seconds }
@@ -72,10 +71,9 @@ fn paint_bubble(edit sketch: Sketch, half_width: F32, color: Rgb) {
 }
 
 fn paint_food(edit sketch: Sketch, food: Food, x: F32) {
-  var rng = random.new(2)
-  var picture = Sketch { origin: sketch.place(vec2(x, height - 0.36)), scale: sketch.scale * 0.62 }
-  weeds.paint(edit picture, food, edit rng)
-  sketch.marks.append(picture.marks)
+  sketch.marks.append(
+    weeds.specimen(food, sketch.place(vec2(x, height - 0.36)), sketch.scale * 0.62)
+  )
 }
 
 fn paint_question(edit sketch: Sketch, at: Vec2) {

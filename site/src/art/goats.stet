@@ -3,6 +3,7 @@ import math { pi }
 import shading { Rgb, Vec2, cos, direction, mix, random, saturate, sin, srgb, vec2 }
 import ../life/body { Body }
 import ../life/breed { Breed }
+import ../life/walker { Walker }
 import ./marks { Mark, Sketch }
 import ./slope
 
@@ -39,7 +40,8 @@ pub fn paint(body: Body, is_browsing_tree: Bool, time: F32) -> List<Mark> {
   sketch.shadow(0.85)
 
   // A kid skips along.
-  sketch.origin.y -= sin(walker.stride * 2.1).abs() * saturate(walker.velocity.length()) * (1 - body.growth) * 0.4
+  sketch.origin.y -= sin(walker.stride * 2.1).abs() * saturate(walker.velocity.length())
+    * (1 - body.growth) * 0.4
 
   own_time = time + F32(body.id) * 1.7
   pose = if is_browsing_tree { rearing(body, own_time) } else { on_all_fours(body, own_time) }
@@ -47,11 +49,23 @@ pub fn paint(body: Body, is_browsing_tree: Bool, time: F32) -> List<Mark> {
   coat.horn_length *= body.growth
   if body.activity == :aching { coat.front = coat.front.mix(queasy, 0.5 * body.slump) }
 
-  paint_body(edit sketch, pose, coat, own_time)
-  paint_head(edit sketch, pose, coat, own_time)
+  paint_goat(edit sketch, pose, coat, own_time)
+  sketch.marks
+}
+
+// A goat that's standing still, with its feet at (0, 0).
+pub fn portrait(breed: Breed) -> List<Mark> {
+  var sketch = Sketch { origin: Vec2.zero() }
+  model = Body { id: 0, name: "", breed, walker: Walker { at: Vec2.zero() } }
+  paint_goat(edit sketch, on_all_fours(model, 0), coat_of(breed), 0)
+  sketch.marks
+}
+
+fn paint_goat(edit sketch: Sketch, pose: Pose, coat: Coat, time: F32) {
+  paint_body(edit sketch, pose, coat, time)
+  paint_head(edit sketch, pose, coat, time)
   sketch.outline(0.035, ink)
   paint_face(edit sketch, pose)
-  sketch.marks
 }
 
 fn on_all_fours(body: Body, time: F32) -> Pose {

@@ -4,7 +4,7 @@ import random { Rng }
 import shading { Vec2, direction, srgb, vec2 }
 import ../life/ground { between }
 import ../rules/food { Food }
-import ./marks { Sketch }
+import ./marks { Mark, Sketch }
 
 const clover_green = srgb(0x4f9e42)
 const clover_pale = srgb(0xa9d95e)
@@ -36,6 +36,24 @@ pub fn paint(edit sketch: Sketch, food: Food, edit rng: Rng) {
     :ragwort => ragwort(edit sketch, edit rng)
     :apple => apple_twig(edit sketch)
   }
+}
+
+// One plant that stands for its kind.
+pub fn specimen(food: Food, origin: Vec2, scale: F32) -> List<Mark> {
+  var sketch = Sketch { origin, scale: scale * (if food == :clover { 1.5 } else { 1.0 }) }
+  var rng = random.new(2)
+  if food == :clover { clover_leaf(edit sketch) } else { paint(edit sketch, food, edit rng) }
+  sketch.marks
+}
+
+fn clover_leaf(edit sketch: Sketch) {
+  middle = vec2(0, 0.42)
+  sketch.line(vec2(0.06, 0), middle, 0.025, clover_green)
+  for lobe in 0..3 {
+    sketch.dot(middle + leaning(F32(lobe) * 2.1, 0.18), 0.15, clover_green)
+  }
+
+  sketch.dot(middle, 0.06, clover_pale)
 }
 
 // A span that leans from upright by an angle in radians.

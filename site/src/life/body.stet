@@ -64,7 +64,14 @@ pub fn Body.think(edit self, idea: Idea?) {
 }
 
 // It looks for food `near` a place. `taken` has the plots that other goats have in mind.
-pub fn Body.decide(edit self, herd: Herd, near: Vec2, taken: [Plot], pasture: Pasture, edit rng: Rng) {
+pub fn Body.decide(
+  edit self,
+  herd: Herd,
+  near: Vec2,
+  taken: [Plot],
+  pasture: Pasture,
+  edit rng: Rng,
+) {
   if @walker.distance_to(herd.camp) > herd.range().radius + 1.5 { return @hurry_to(herd.camp) }
 
   goat = pasture.goats[@id]

@@ -23,7 +23,8 @@ pub fn unused_name(bodies: [Body]) -> Text {
 pub fn choose_mother(bodies: [Body], goats: [Goat], edit rng: Rng) -> Body? {
   if bodies.size >= most_goats { return none }
   rng.choice(bodies.filter(body => {
-    body.is_grown() and goats[body.id].hunger < 50
+    body.is_grown()
+      and goats[body.id].hunger < 50
       and bodies.all(kid => kid.is_grown() or kid.mother != body.name)
   }))
 }

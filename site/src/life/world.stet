@@ -166,7 +166,7 @@ pub fn World.step(edit self, seconds: F32) {
 }
 
 // Whether a clock that chimes at this interval has done so since an earlier time.
-fn World.has_chimed(self, since: F64, interval: F64) -> Bool {
+pub fn World.has_chimed(self, since: F64, interval: F64) -> Bool {
   (@time / interval).floor() > (since / interval).floor()
 }
 

@@ -4,8 +4,10 @@ import ../art/camera { Camera }
 import ../art/slope
 import ../life/breed { Breed }
 import ../life/world { World }
+import ./census { Census }
 
 pub var world = World(1)
+pub var census = Census(@world)
 pub var camera = Camera()
 pub var chosen_herd = Breed.saanen
 
@@ -19,7 +21,9 @@ pub fn advance(seconds: F32, aspect: F32) {
     @world.lead(@chosen_herd, slope.to_ground(@camera.place_of(uv)))
   }
 
+  before = @world.time
   @world.step(seconds)
+  if @world.has_chimed(before, 0.5) { @census = Census(@world) }
 }
 
 pub fn choose_herd(breed: Breed) { @chosen_herd = breed }

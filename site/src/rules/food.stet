@@ -12,3 +12,5 @@ pub table Food | label: Str     | full_size: Int | goodness: Int {
 }
 
 pub const food_count = 6
+
+pub fn Food.title(self) -> Text { @label[..1].upper_ascii() + @label[1..] }

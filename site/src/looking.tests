@@ -1,0 +1,74 @@
+// Helpers for opening the page in a tab that has a GPU, pressing the hillside, and looking at it.
+import shading { Vec2, vec2 }
+import test_tabs { BrowserTab, TestColor, css, open_blank_tab, wait }
+import ./art/camera { Camera }
+import ./art/slope
+import ./life/world { World }
+
+pub fn open_game() -> BrowserTab {
+  tab = open_blank_tab()
+  tab.add_gpu()
+  tab.resize(960, 600)
+  tab.set_frame_rate(10)
+  tab.set_gpu_drawing(false)
+  tab.visit("/")
+  play_for(tab, 100ms)
+  tab
+}
+
+// A copy of the page's world as it is when open_game returns. Given the same orders at the same
+// times, it says where everything in the picture should be.
+pub fn twin_at_opening() -> World {
+  var twin = World(1)
+  for _ in 0..3 { twin.step(0.1) }
+  twin
+}
+
+// The tests' GPU is slow, so only the last frames are drawn.
+pub fn play_for(tab: BrowserTab, time: Duration) {
+  wait(time)
+  tab.set_gpu_drawing(true)
+  wait(200ms)
+  tab.set_gpu_drawing(false)
+}
+
+// Where the canvas shows a place in the picture, as long as the view hasn't been moved.
+pub fn pixel_of(tab: BrowserTab, picture: Vec2) -> (F64, F64) {
+  box = tab.bounding_box(css("canvas"))
+  var unmoved = Camera()
+  unmoved.resize(F32(box.width / box.height))
+  uv = (picture - unmoved.view().top_left) / unmoved.view().size
+  (F64(uv.x) * box.width, F64(uv.y) * box.height)
+}
+
+pub fn color_at(tab: BrowserTab, picture: Vec2) -> TestColor {
+  (x, y) = pixel_of(tab, picture)
+  tab.color_at(css("canvas"), x, y)
+}
+
+pub fn color_above(tab: BrowserTab, ground: Vec2, height: F32 = 0) -> TestColor {
+  color_at(tab, slope.to_picture(ground) - vec2(0, height))
+}
+
+// Forty pixels from a small circle, whose middle is this high above a place on the ground.
+pub fn colors_near(tab: BrowserTab, ground: Vec2, height: F32) -> List<TestColor> {
+  (x, y) = pixel_of(tab, slope.to_picture(ground) - vec2(0, height))
+  var colors = List<TestColor>()
+  for k in 0..40 {
+    offset = shading.direction(F32(k) * 2.4) * (F32(k).sqrt() * 1.6)
+    colors.push(tab.color_at(css("canvas"), x + offset.x, y + offset.y))
+  }
+
+  colors
+}
+
+pub fn press(tab: BrowserTab, ground: Vec2, height: F32 = 0) {
+  (x, y) = pixel_of(tab, slope.to_picture(ground) - vec2(0, height))
+  tab.point_at(css("canvas"), x, y)
+  tab.pointer_down()
+}
+
+pub fn tap(tab: BrowserTab, ground: Vec2, height: F32 = 0) {
+  press(tab, ground, height)
+  tab.pointer_up()
+}

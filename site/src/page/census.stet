@@ -1,0 +1,62 @@
+// A summary of the world, for the page's text. It changes far less often than the world does.
+import ../life/breed { Breed }
+import ../life/world { World }
+import ../rules/food { Food }
+import ../rules/goat { Goat }
+
+// How many of a herd's goats like a food, have only seen it eaten, and have gone off it.
+pub data Opinion { key food: Food, fans: Int, curious: Int, wary: Int }
+
+pub data HerdCensus {
+  key breed: Breed,
+  head_count: Int,
+  very_hungry: Int,
+  is_on_hill: Bool,
+  opinions: List<Opinion>,
+}
+
+pub data Census { herds: List<HerdCensus> }
+
+pub fn Census.new(world: World) -> Census {
+  Census { herds: Breed.all.map(breed => count_herd(world, breed)) }
+}
+
+pub fn Census.herd(self, breed: Breed) -> read HerdCensus { @herds[Int(breed)] }
+
+fn count_herd(world: World, breed: Breed) -> HerdCensus {
+  goats = world.goats_of(breed)
+  HerdCensus {
+    breed,
+    head_count: goats.size,
+    very_hungry: goats.count(goat => goat.is_very_hungry()),
+    is_on_hill: world.herd(breed).is_on_hill(),
+    opinions: Food.all.map(food => poll(goats, food)),
+  }
+}
+
+fn poll(goats: [Goat], food: Food) -> Opinion {
+  tastes = goats.map(goat => goat.taste(food))
+  Opinion {
+    food,
+    fans: tastes.count(taste => taste.is_liked()),
+    curious: tastes.count(taste => taste is :seen(_)),
+    wary: tastes.count(taste => taste.is_familiar() and not taste.is_liked()),
+  }
+}
+
+pub fn HerdCensus.status(self) -> Text {
+  if @very_hungry > 0 { return "{@very_hungry} of {@head_count} very hungry" }
+  "{@head_count} {if @is_on_hill { "on hire" } else { "waiting" }}"
+}
+
+pub fn Opinion.summary(self) -> Text {
+  parts = [(@fans, "keen"), (@curious, "curious"), (@wary, "put off")]
+    .filter(((count, _)) => count > 0)
+    .map(((count, word)) => "{count} {word}")
+  "{@food.title()}: {if parts.is_empty() { "unfamiliar" } else { parts.join(", ") }}"
+}
+
+expect Opinion { food: :apple, fans: 2, curious: 0, wary: 1 }.summary()
+  == "Apple leaves: 2 keen, 1 put off"
+
+expect Opinion { food: :clover, fans: 0, curious: 0, wary: 0 }.summary() == "Clover: unfamiliar"

@@ -1,0 +1,45 @@
+// A card for each herd, which shows what it believes and chooses it to be led.
+import ./census { HerdCensus, Opinion }
+import ./game
+import ./pictures { FoodPicture, GoatPicture }
+
+pub view HerdCards() {
+  <div class="herds" role="group" aria-label="Herds">
+    for herd in game.census.herds { <HerdCard herd={herd}/> }
+  </div>
+}
+
+view HerdCard(herd: HerdCensus) {
+  <button
+    class="plain herd {herd.breed.name}"
+    aria-label={herd.breed.label}
+    aria-pressed={game.chosen_herd == herd.breed}
+    on.click={game.choose_herd(herd.breed)}
+  >
+    <GoatPicture breed={herd.breed}/>
+    <strong>{herd.breed.label}</strong>
+    <small class.danger={herd.very_hungry > 0}>{herd.status()}</small>
+    <span class="opinions">
+      for opinion in herd.opinions {
+        <OpinionBar opinion={opinion} head_count={herd.head_count}/>
+      }
+    </span>
+  </button>
+}
+
+view OpinionBar(opinion: Opinion, head_count: Int) {
+  <span
+    class="opinion {opinion.food.name}"
+    class.liked={opinion.fans > 0}
+    role="img"
+    aria-label={opinion.summary()}
+    data-tip={opinion.summary()}
+  >
+    <FoodPicture food={opinion.food}/>
+    <span class="bar">
+      <span class="keen" style.width="{opinion.fans * 100 / head_count}%"></span>
+      <span class="curious" style.width="{opinion.curious * 100 / head_count}%"></span>
+      <span class="wary" style.width="{opinion.wary * 100 / head_count}%"></span>
+    </span>
+  </span>
+}
