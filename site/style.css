@@ -20,6 +20,30 @@ main { position: fixed; inset: 0; display: grid; grid-template: minmax(0, 1fr) a
 canvas { position: absolute; inset: 0; width: 100%; height: 100%; touch-action: none; cursor: pointer; }
 .no-gpu { position: absolute; inset: 45% 0 auto; text-align: center; }
 
+/* The job and the controls float over the sky. */
+
+.stage > header { position: absolute; inset: 10px 12px auto; display: flex; flex-wrap: wrap; gap: 6px; justify-content: space-between; align-items: start; pointer-events: none; }
+.stage > header > * { pointer-events: auto; }
+.job { display: flex; gap: 18px; align-items: center; padding: 5px 16px; border-radius: 14px; background: var(--paper); box-shadow: 0 2px 10px #0003; white-space: nowrap; }
+.job h1 { display: grid; font-size: 1.15rem; line-height: 1.2; }
+.job small { font: 0.72rem/1.2 var(--font-sans); color: var(--muted-foreground); }
+.figure { display: grid; grid-template-columns: auto auto; align-items: center; line-height: 1.2; font-variant-numeric: tabular-nums; }
+.figure .food-picture { grid-row: span 2; margin-right: 6px; }
+.figure.pay { grid-template-columns: minmax(3em, auto); }
+
+.controls { display: flex; gap: 6px; margin-left: auto; }
+.controls button { box-shadow: 0 2px 8px #0003; }
+.controls button:not(.primary) { background: var(--paper); }
+.controls button[aria-pressed="true"] { background: var(--soil); color: var(--paper); }
+
+dialog { background: var(--paper); }
+.bill { width: 26rem; }
+.bill dl { display: grid; gap: 0.3rem; }
+.bill dl div { display: flex; justify-content: space-between; }
+.bill dl div:last-child { padding-top: 0.4rem; border-top: 1px solid var(--border); font-weight: 700; }
+.stars svg { width: 2.4rem; height: 2.4rem; color: #c9c2ad; }
+.stars .earned svg { color: #c98a00; fill: #ffc933; }
+
 /* The herds */
 
 main > footer { padding: 8px 12px 10px; background: var(--soil); }
@@ -65,5 +89,8 @@ button.herd[aria-pressed="true"] { background: var(--paper); box-shadow: 0 0 0 3
 }
 
 @media (max-width: 700px) {
+  .job { flex: 1 0 100%; gap: 8px; justify-content: space-between; padding: 5px 10px; font-size: 0.8rem; }
+  .job h1, .figure .food-picture { display: none; }
+  .figure { grid-template-columns: auto; }
   .herds { grid-template-columns: repeat(2, minmax(0, 1fr)); gap: 8px; }
 }

@@ -1,6 +1,6 @@
 // These tests open the page in a tab that has a GPU, and look at what it draws.
 import shading { Vec2, vec2 }
-import test_tabs { BrowserTab, TestColor, css, open_tab, wait }
+import test_tabs { BrowserTab, TestColor, becomes_true, css, open_tab, wait }
 import ./life/world { World, run_for, send }
 import ./life/body { Body }
 import ./life/breed { Breed }
@@ -156,6 +156,50 @@ test "the cards say what each herd likes, and follow what it learns" {
   wait(40s)
   expect tab.texts(css(".bagot small")) == ["5 on hire"]
   expect opinion(tab, :bagot, :bramble) != "Brambles: unfamiliar"
+}
+
+fn figures(tab: BrowserTab) -> List<Text> { tab.texts(css(".figure b")) }
+
+test "the job's figures follow the work, at the pace that's chosen" {
+  set_time_limit(12m)
+  tab = open_game()
+  expect figures(tab) == ["0% gone", "0% gone", "10 of 10", "£0"]
+
+  tab.click("Pause")
+  wait(10s)
+  expect figures(tab) == ["0% gone", "0% gone", "10 of 10", "£0"]
+
+  tab.click("Fast forward")
+  wait(25s)
+  var twin = twin_at_opening()
+  run_for(edit twin, 100)
+  percent = twin.job.brambles_cleared()
+  expect percent > 3 and tab.texts(css(".day")) == ["Hill 1, day 2"]
+  expect figures(tab) == ["{percent}% gone", "0% gone", "10 of 10", "£{percent * 6 - 12}"]
+}
+
+test "the Guernseys strip four trees, the landowner sends the bill, and the next hill is fresh" {
+  set_time_limit(12m)
+  tab = open_game()
+  tab.click("Guernseys")
+  tab.click("Fast forward")
+  for k, tree in trees()[..4] {
+    tap(tab, tree)
+    expect becomes_true(30s, () => figures(tab)[2] == "{9 - k} of 10")
+  }
+
+  expect tab.is_visible("The landowner has seen the orchard")
+  expect tab.texts(css(".bill dt"))[2] == "4 trees lost"
+    and tab.texts(css(".bill dd"))[2] == "−£320"
+  expect tab.attribute(css(".stars"), "aria-label") == "0 of 3 stars"
+
+  tab.click("Stay and watch")
+  play_for(tab, 0s)
+  expect not colors_near(tab, trees()[0], 2.4).any(is_red)
+
+  tab.click("Next hill")
+  expect tab.texts(css(".day")) == ["Hill 2, day 1"]
+  expect figures(tab) == ["0% gone", "0% gone", "10 of 10", "£0"]
 }
 
 test "a browser without a GPU is told so" {

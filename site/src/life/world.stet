@@ -141,6 +141,8 @@ pub fn World.put_down_bucket(edit self) { @goatherd.put_down_bucket() }
 
 // ## Time
 
+pub fn World.day(self) -> Int { (@time / day_seconds).floor().to_int_clamped() + 1 }
+
 // This runs from 0.0 to 1.0 between one morning and the next.
 pub fn World.time_of_day(self) -> F32 { shading.fract(F32(@time / day_seconds)) }
 

@@ -3,6 +3,7 @@ import ../life/breed { Breed }
 import ../life/world { World }
 import ../rules/food { Food }
 import ../rules/goat { Goat }
+import ../rules/job { Job }
 
 // How many of a herd's goats like a food, have only seen it eaten, and have gone off it.
 pub data Opinion { key food: Food, fans: Int, curious: Int, wary: Int }
@@ -15,10 +16,14 @@ pub data HerdCensus {
   opinions: List<Opinion>,
 }
 
-pub data Census { herds: List<HerdCensus> }
+pub data Census { day: Int, job: Job, herds: List<HerdCensus> }
 
 pub fn Census.new(world: World) -> Census {
-  Census { herds: Breed.all.map(breed => count_herd(world, breed)) }
+  Census {
+    day: world.day(),
+    job: world.job,
+    herds: Breed.all.map(breed => count_herd(world, breed)),
+  }
 }
 
 pub fn Census.herd(self, breed: Breed) -> read HerdCensus { @herds[Int(breed)] }

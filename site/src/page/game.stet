@@ -6,10 +6,21 @@ import ../life/breed { Breed }
 import ../life/world { World }
 import ./census { Census }
 
+pub table Pace | steps_per_frame: Int {
+  paused       | 0
+  steady       | 1
+  fast         | 4
+}
+
+pub var hillside_number = 1
 pub var world = World(1)
 pub var census = Census(@world)
 pub var camera = Camera()
 pub var chosen_herd = Breed.saanen
+pub var pace = Pace.steady
+
+var has_seen_bill = false
+pub live is_bill_open = @census.job.outcome() is not none and not @has_seen_bill
 
 // This is where a press is holding the bucket, from (0, 0) to (1, 1) across the canvas.
 var bucket_held_at: Vec2? = none
@@ -22,8 +33,21 @@ pub fn advance(seconds: F32, aspect: F32) {
   }
 
   before = @world.time
-  @world.step(seconds)
+  for _ in 0..@pace.steps_per_frame { @world.step(seconds) }
   if @world.has_chimed(before, 0.5) { @census = Census(@world) }
+}
+
+pub fn toggle_pace(pace_wanted: Pace) {
+  @pace = if @pace == pace_wanted { :steady } else { pace_wanted }
+}
+
+pub fn close_bill() { @has_seen_bill = true }
+
+pub fn move_on() {
+  @hillside_number += 1
+  @world = @world.next_hillside(@hillside_number)
+  @census = Census(@world)
+  (@pace, @has_seen_bill, @bucket_held_at) = (Pace.steady, false, none)
 }
 
 pub fn choose_herd(breed: Breed) { @chosen_herd = breed }

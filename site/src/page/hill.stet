@@ -24,6 +24,7 @@ task find_gpu {
 
 task play {
   run while @has_gpu == true and @screen is some(canvas)
+  restart on game.hillside_number
 
   var scene = Scene(game.world)
   var last_frame = await Window.next_frame()

@@ -1,0 +1,29 @@
+// The buttons in the top corner.
+import icons { Icon }
+import ./game
+
+pub view Controls() {
+  <nav class="controls" aria-label="Controls">
+    if game.census.job.outcome() is not none and not game.is_bill_open {
+      <button class="primary" on.click={game.move_on()}>"Next hill"</button>
+    }
+    <Toggle
+      label="Pause"
+      icon={icons.pause}
+      is_on={game.pace == :paused}
+      on.click={game.toggle_pace(:paused)}
+    />
+    <Toggle
+      label="Fast forward"
+      icon={icons.fast_forward}
+      is_on={game.pace == :fast}
+      on.click={game.toggle_pace(:fast)}
+    />
+  </nav>
+}
+
+view Toggle(label: Str, icon: icons.Drawing, is_on: Bool, ...button) {
+  <button class="icon" aria-label={label} data-tip={label} aria-pressed={is_on} ...>
+    <Icon name={icon}/>
+  </button>
+}

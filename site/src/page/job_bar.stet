@@ -1,0 +1,91 @@
+// How the job is going, and the bill at the end of it.
+import icons { Icon }
+import widgets/dialog { Dialog }
+import ../life/hillside { tree_count }
+import ../rules/food { Food }
+import ../rules/job { Job, Outcome, Percent, thistles_for_a_star }
+import ./game
+import ./pictures { FoodPicture }
+
+fn pounds(amount: Int) -> Text {
+  if amount < 0 { "−£{-amount}" } else { "£{amount}" }
+}
+
+pub view JobBar() {
+  live job = game.census.job
+
+  <section class="job" aria-label="The job">
+    <h1>
+      "Goats for Hire"
+      <small class="day">"Hill {game.hillside_number}, day {game.census.day}"</small>
+    </h1>
+    <Progress
+      food={:bramble}
+      percent={@job.brambles_cleared()}
+      tip="Clear them all to finish the job"
+    />
+    <Progress
+      food={:thistle}
+      percent={@job.thistles_cleared()}
+      tip="Clear {thistles_for_a_star}% for a star"
+    />
+    <div
+      class="figure trees"
+      class.danger={@job.trees_lost() > 0}
+      data-tip="Spare them all for a star"
+    >
+      <FoodPicture food={:apple}/>
+      <small>"Trees"</small>
+      <b>"{@job.now.trees} of {tree_count}"</b>
+    </div>
+    <div
+      class="figure pay"
+      data-tip="Your fee so far, less fines and the hire of each herd on the hill"
+    >
+      <small>"Earned"</small>
+      <b>{pounds(@job.bill().total())}</b>
+    </div>
+  </section>
+}
+
+view Progress(food: Food, percent: Percent, tip: Str) {
+  <div class="figure {food.name}" data-tip={tip}>
+    <FoodPicture food={food}/>
+    <small>{food.title()}</small>
+    <b>"{percent}% gone"</b>
+  </div>
+}
+
+pub view FinalBill(job: Job, on.close) {
+  bill = job.bill()
+  is_cleared = job.outcome() == Outcome.cleared
+
+  <Dialog aria-label="The bill" class="bill" on.close={on.close()}>
+    <h2>
+      if is_cleared { "The brambles are gone" } else { "The landowner has seen the orchard" }
+    </h2>
+    <p class="stars" role="img" aria-label="{job.stars()} of 3 stars">
+      for star in 1..=3 {
+        <span class.earned={star <= job.stars()}><Icon name={icons.star}/></span>
+      }
+    </p>
+    <dl>
+      <BillLine label="Brambles, {job.brambles_cleared()}% gone" amount={bill.brambles}/>
+      <BillLine label="Thistles, {job.thistles_cleared()}% gone" amount={bill.thistles}/>
+      <BillLine label="{job.trees_lost().with_noun("tree", "trees")} lost" amount={-bill.fines}/>
+      <BillLine label="Hire of goats" amount={-bill.hire}/>
+      <BillLine label="Earned" amount={bill.total()}/>
+    </dl>
+    <p class="muted">
+      "The herds will take all that they've learned to the next hill, good and bad."
+    </p>
+    <div class="row">
+      <button on.click={on.close()}>"Stay and watch"</button>
+      <button class="primary end" on.click={game.move_on()}>"Next hill"</button>
+    </div>
+  </Dialog>
+}
+
+view BillLine(label: Str, amount: Int) {
+  <div><dt>{label}</dt><dd>{pounds(amount)}</dd></div>
+}
