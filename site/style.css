@@ -18,6 +18,7 @@ main { position: fixed; inset: 0; display: grid; grid-template: minmax(0, 1fr) a
 
 .stage { position: relative; background: #bfe0f2; }
 canvas { position: absolute; inset: 0; width: 100%; height: 100%; touch-action: none; cursor: pointer; }
+canvas.washing { cursor: crosshair; }
 .no-gpu { position: absolute; inset: 45% 0 auto; text-align: center; }
 
 /* The job and the controls float over the sky. */

@@ -202,6 +202,24 @@ test "the Guernseys strip four trees, the landowner sends the bill, and the next
   expect figures(tab) == ["0% gone", "0% gone", "10 of 10", "£0"]
 }
 
+test "a washed tree is painted blue, and the Guernseys who eat from it go off apple leaves" {
+  set_time_limit(12m)
+  tab = open_game()
+  tree = trees().last() else panic("There are no trees.")
+  expect not colors_near(tab, tree, 0.4).any(is_blue)
+
+  tab.click("Bitter wash")
+  tap(tab, tree, 2.4)
+  expect tab.texts(css(".wash")) == ["Wash × 2"]
+  play_for(tab, 0s)
+  expect colors_near(tab, tree, 0.4).any(is_blue)
+
+  tab.click("Guernseys")
+  tab.click("Fast forward")
+  tap(tab, tree)
+  expect becomes_true(15s, () => opinion(tab, :guernsey, :apple) == "Apple leaves: 6 put off")
+}
+
 test "a browser without a GPU is told so" {
   expect open_tab("/").is_visible("This page needs WebGPU.")
 }

@@ -1,10 +1,11 @@
 // Everything that lives on the hillside, and the passing of time.
 import random { Rng }
 import shading { Vec2, vec2 }
+import ../rules/food { Food }
 import ../rules/goat { Goat }
 import ../rules/job { Job, Survey }
 import ../rules/pasture { Pasture }
-import ../rules/plots { plot_count }
+import ../rules/plots { Plot, plot_count }
 import ./appetite { most_tempting }
 import ./body { Body }
 import ./breed { Breed }
@@ -28,6 +29,7 @@ pub type World {
   pub readonly herds: List<Herd>,
   pub readonly goatherd: Goatherd = Goatherd(),
   pub readonly job: Job,
+  pub readonly pots_of_wash: Size = 3,
   pub readonly time: F64 = 0.0,
   growth_turns: Int = 0,
   rng: Rng,
@@ -109,17 +111,17 @@ pub fn World.goats_of(self, breed: Breed) -> List<Goat> {
   @bodies.filter(body => body.breed == breed).map(body => @pasture.goats[body.id])
 }
 
-pub fn World.brambles(self) -> List<Vec2> {
-  var roots = List<Vec2>()
+pub fn World.plots_with(self, food: Food) -> List<Plot> {
+  var found = List<Plot>()
   for plot, plant in @pasture.plants {
-    if plant.mouthfuls_of(:bramble) > 0 { roots.push(root_of(plot)) }
+    if plant.mouthfuls_of(food) > 0 { found.push(plot) }
   }
 
-  roots
+  found
 }
 
 pub fn World.nearest_bramble(self, to: Vec2) -> Vec2? {
-  @brambles().min_by(root => (root - to).length())
+  @plots_with(:bramble).map(root_of).min_by(root => (root - to).length())
 }
 
 // The goat whose body covers this part of the ground, as seen from the foot of the hill.
@@ -138,6 +140,17 @@ pub fn World.lead(edit self, breed: Breed, to: Vec2) {
 }
 
 pub fn World.put_down_bucket(edit self) { @goatherd.put_down_bucket() }
+
+// Paints the tree whose trunk or crown covers this part of the ground. Returns false if there's no
+// wash left, or no tree there that needs it.
+pub fn World.wash_tree(edit self, at: Vec2) -> Bool {
+  middle = at + vec2(0, 2.2)
+  tree = @plots_with(:apple).min_by(plot => (root_of(plot) - middle).length()) else return false
+  if @pots_of_wash == 0 or (root_of(tree) - middle).length() > 3.2 { return false }
+  if not @pasture.wash(tree) { return false }
+  @pots_of_wash -= 1
+  true
+}
 
 // ## Time
 

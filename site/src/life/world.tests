@@ -1,5 +1,3 @@
-import ../rules/food { Food }
-
 pub fn run_for(edit world: World, seconds: Int) {
   for _ in 0..seconds * 10 { world.step(0.1) }
 }
@@ -128,4 +126,24 @@ test "however the herds are led, the rules' view of each goat matches the one th
       expect world.pasture.stands[body.id] == plot_under(body.walker.at)
     }
   }
+}
+
+test "a washed tree survives the Guernseys, and puts most of them off apple leaves" {
+  var world = World(each(1..=8))
+  tree = root_of(world.plots_with(:apple).last() else panic("There are no trees."))
+  expect world.wash_tree(tree) and not world.wash_tree(tree)
+  send(edit world, :guernsey, tree)
+  run_for(edit world, 40)
+  expect eaten_by(world, :guernsey, :apple) > 10
+  expect world.job.trees_lost() == 0 and fans_of(world, :guernsey, :apple) <= 1
+}
+
+test "there's wash for three trees, and a miss wastes none" {
+  var world = World(1), washed = 0
+  expect not world.wash_tree(vec2(20, 27))
+  for tree in world.plots_with(:apple) {
+    if world.wash_tree(root_of(tree)) { washed += 1 }
+  }
+
+  expect washed == 3 and world.pasture.plants.count(plant => plant.is_washed) == 3
 }

@@ -16,12 +16,13 @@ pub data HerdCensus {
   opinions: List<Opinion>,
 }
 
-pub data Census { day: Int, job: Job, herds: List<HerdCensus> }
+pub data Census { day: Int, job: Job, pots_of_wash: Int, herds: List<HerdCensus> }
 
 pub fn Census.new(world: World) -> Census {
   Census {
     day: world.day(),
     job: world.job,
+    pots_of_wash: world.pots_of_wash,
     herds: Breed.all.map(breed => count_herd(world, breed)),
   }
 }

@@ -7,6 +7,17 @@ pub view Controls() {
     if game.census.job.outcome() is not none and not game.is_bill_open {
       <button class="primary" on.click={game.move_on()}>"Next hill"</button>
     }
+    <button
+      class="wash"
+      aria-label="Bitter wash"
+      data-tip="Paint a tree, so that its leaves give a stomachache"
+      aria-pressed={game.is_washing}
+      disabled={game.census.pots_of_wash == 0}
+      on.click={game.toggle_wash()}
+    >
+      <Icon name={icons.paintbrush}/>
+      "Wash × {game.census.pots_of_wash}"
+    </button>
     <Toggle
       label="Pause"
       icon={icons.pause}

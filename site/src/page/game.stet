@@ -17,6 +17,7 @@ pub var world = World(1)
 pub var census = Census(@world)
 pub var camera = Camera()
 pub var chosen_herd = Breed.saanen
+pub var is_washing = false
 pub var pace = Pace.steady
 
 var has_seen_bill = false
@@ -41,13 +42,15 @@ pub fn toggle_pace(pace_wanted: Pace) {
   @pace = if @pace == pace_wanted { :steady } else { pace_wanted }
 }
 
+pub fn toggle_wash() { @is_washing = not @is_washing and @world.pots_of_wash > 0 }
+
 pub fn close_bill() { @has_seen_bill = true }
 
 pub fn move_on() {
   @hillside_number += 1
   @world = @world.next_hillside(@hillside_number)
   @census = Census(@world)
-  (@pace, @has_seen_bill, @bucket_held_at) = (Pace.steady, false, none)
+  (@pace, @has_seen_bill, @is_washing, @bucket_held_at) = (Pace.steady, false, false, none)
 }
 
 pub fn choose_herd(breed: Breed) { @chosen_herd = breed }
@@ -55,9 +58,16 @@ pub fn choose_herd(breed: Breed) { @chosen_herd = breed }
 // Pressing a goat chooses its herd, and pressing anywhere else leads the chosen herd there.
 pub fn press(uv: Vec2) {
   at = slope.to_ground(@camera.place_of(uv))
+  if @is_washing { return wash_tree(at) }
   if @world.goat_at(at) is some(id) { return choose_herd(@world.bodies[id].breed) }
   @world.lead(@chosen_herd, at)
   @bucket_held_at = uv
+}
+
+// A miss leaves the brush in hand, for another try.
+fn wash_tree(at: Vec2) {
+  @is_washing = not @world.wash_tree(at)
+  @census = Census(@world)
 }
 
 pub fn drag(uv: Vec2) {

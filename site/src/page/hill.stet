@@ -50,6 +50,7 @@ pub view Hill() {
   <canvas
     role="img"
     aria-label="An overgrown hillside with apple trees and goats. Press to lead the chosen herd."
+    class.washing={game.is_washing}
     on.mount={@screen = element}
     on.pointerdown={if event.button == 0 { game.press(uv_of(event)) }}
     on.pointermove={game.drag(uv_of(event))}

@@ -10,11 +10,11 @@ const fill_per_mouthful = 3
 
 // A bitter mouthful takes a while to hurt, and a good one stays in mind for longer than that. So a
 // stomachache can fall on foods that were eaten before the culprit, as well as after it.
-pub const seconds_to_ache = 5
+pub const seconds_to_ache = 4
 pub const seconds_to_settle = 11
 
 // A stomachache takes this much off a food's liking, for each recent mouthful of it.
-pub const blame_per_mouthful = 18
+pub const blame_per_mouthful = 25
 
 // Each night, a dislike fades by this much.
 const nightly_forgiveness = 12

@@ -44,10 +44,10 @@ test "a stomachache blames the innocent brambles too, but not the clover that ha
   feed(edit goat, :clover)
   _ = digest_for(edit goat, 12)
   for food in [Food.bramble, :bramble, :ragwort] { feed(edit goat, food) }
-  expect digest_for(edit goat, 5) == 0
+  expect digest_for(edit goat, 4) == 0
   expect digest_for(edit goat, 20) == 1
-  expect goat.taste(:ragwort) == :tried(-3)
-  expect goat.taste(:bramble) == :tried(44)
+  expect goat.taste(:ragwort) == :tried(-10)
+  expect goat.taste(:bramble) == :tried(30)
   expect goat.taste(:clover) == :tried(62)
 }
 

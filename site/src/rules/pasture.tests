@@ -49,6 +49,6 @@ test "a tree's leaves give a stomachache only once it's washed" {
 
   expect pasture.wash(tree_plot) and not pasture.wash(tree_plot) and not pasture.wash(thistle_plot)
   expect pasture.bite(0, tree_plot)
-  for _ in 0..5 { expect not pasture.digest(0) }
+  for _ in 0..4 { expect not pasture.digest(0) }
   expect pasture.digest(0)
 }
