@@ -37,6 +37,11 @@ canvas.washing { cursor: crosshair; }
 .controls button:not(.primary) { background: var(--paper); }
 .controls button[aria-pressed="true"] { background: var(--soil); color: var(--paper); }
 
+/* News mustn't get in the way of leading a herd. */
+.toasts { --toasts-inset: 54px 12px auto auto; pointer-events: none; }
+.toast { padding-block: 0.3rem; background: var(--paper); font-size: 0.85rem; pointer-events: none; }
+.toast button { pointer-events: auto; }
+
 dialog { background: var(--paper); }
 .bill { width: 26rem; }
 .bill dl { display: grid; gap: 0.3rem; }
@@ -47,7 +52,11 @@ dialog { background: var(--paper); }
 
 /* The herds */
 
-main > footer { padding: 8px 12px 10px; background: var(--soil); }
+main > footer { padding: 0 12px 10px; background: var(--soil); }
+
+/* Its height is fixed, so that the hillside doesn't jump when the words change. */
+.advice { display: grid; place-content: center; height: 2.3rem; max-width: none; margin: 0; color: var(--paper); line-height: 1.2; text-align: center; }
+.advice.urgent { color: #ffc2a8; font-weight: 700; }
 .herds { display: grid; grid-template-columns: repeat(4, minmax(0, 340px)); gap: 10px; justify-content: center; }
 .toggenburg { --ribbon: #e5484d; }
 .saanen { --ribbon: #3b8df0; }
@@ -93,5 +102,7 @@ button.herd[aria-pressed="true"] { background: var(--paper); box-shadow: 0 0 0 3
   .job { flex: 1 0 100%; gap: 8px; justify-content: space-between; padding: 5px 10px; font-size: 0.8rem; }
   .job h1, .figure .food-picture { display: none; }
   .figure { grid-template-columns: auto; }
+  .advice { height: 3.3rem; font-size: 0.8rem; }
+  .toasts { --toasts-inset: 104px 12px auto; }
   .herds { grid-template-columns: repeat(2, minmax(0, 1fr)); gap: 8px; }
 }

@@ -1,5 +1,7 @@
 // The page's layout.
+import widgets/toasts { ToastList }
 import widgets/tooltips { Tooltips }
+import ./page/advice { advise }
 import ./page/controls { Controls }
 import ./page/game
 import ./page/herd_cards { HerdCards }
@@ -7,15 +9,21 @@ import ./page/hill { Hill }
 import ./page/job_bar { FinalBill, JobBar }
 
 view Page() {
+  live advice = advise(game.census, game.chosen_herd, game.is_washing)
+
   <main class="light">
     <div class="stage">
       <Hill/>
       <header><JobBar/><Controls/></header>
     </div>
-    <footer><HerdCards/></footer>
+    <footer>
+      <p class="advice" class.urgent={@advice.is_urgent}>{@advice.text}</p>
+      <HerdCards/>
+    </footer>
     if game.is_bill_open {
       <FinalBill job={game.census.job} on.close={game.close_bill()}/>
     }
+    <ToastList/>
     <Tooltips/>
   </main>
 }

@@ -220,6 +220,30 @@ test "a washed tree is painted blue, and the Guernseys who eat from it go off ap
   expect becomes_true(15s, () => opinion(tab, :guernsey, :apple) == "Apple leaves: 6 put off")
 }
 
+fn advice(tab: BrowserTab) -> Text { tab.texts(css(".advice")).join("") }
+
+test "the first advice works, and the news says so" {
+  set_time_limit(12m)
+  tab = open_game()
+  expect advice(tab)
+    .ends_with("Press the hill beside the Toggenburgs, and they'll learn by watching.")
+  tap(tab, vec2(24, 20))
+  expect becomes_true(45s, () => tab.is_visible("The Saanens have taken to brambles."))
+}
+
+test "a raid on a tree sets off an alarm" {
+  set_time_limit(12m)
+  tab = open_game()
+  tree = trees().last() else panic("There are no trees.")
+  expect not colors_near(tab, tree, 4.3).any(is_red)
+
+  tab.click("Guernseys")
+  tap(tab, tree)
+  play_for(tab, 9s)
+  expect advice(tab) == "The Guernseys are eating a tree! Lead them away, or wash it."
+  expect colors_near(tab, tree, 4.3).any(is_red)
+}
+
 test "a browser without a GPU is told so" {
   expect open_tab("/").is_visible("This page needs WebGPU.")
 }

@@ -1,9 +1,8 @@
 // Paints the goatherd, and the flags that mark where each herd has been left.
-import math { pi, tau }
+import math { pi }
 import shading { Vec2, cos, direction, saturate, sin, srgb, vec2, white }
 import ../life/breed { Breed }
 import ../life/goatherd { Goatherd }
-import ../life/herd { Herd }
 import ./goats { coat_of }
 import ./marks { Mark, Sketch }
 import ./slope
@@ -93,26 +92,4 @@ pub fn paint_flag(breed: Breed, at: Vec2, time: F32) -> List<Mark> {
   sketch.taper(vec2(0.16, 2.08), vec2(0.85, 2.02 + flutter), 0.19, 0.01, coat_of(breed).ribbon)
   sketch.outline(0.03, white)
   sketch.marks
-}
-
-// A ring of dashes around the ground that a herd will graze.
-pub fn paint_range(herd: Herd, time: F32) -> List<Mark> {
-  var sketch = Sketch { origin: Vec2.zero() }
-  for k in 0..32 {
-    angle = F32(k) * tau / 32 + time * 0.08
-    sketch.line(
-      on_ring(herd, angle),
-      on_ring(herd, angle + 0.07),
-      0.045,
-      coat_of(herd.breed).ribbon,
-    )
-  }
-
-  sketch.outline(0.035, white)
-  sketch.marks
-}
-
-// A sketch's y runs up, where the picture's runs down.
-fn on_ring(herd: Herd, angle: F32) -> Vec2 {
-  slope.to_picture(herd.camp + direction(angle) * herd.range().radius) * vec2(1, -1)
 }

@@ -7,11 +7,11 @@ import ../life/breed { Breed }
 import ../life/ground { plot_under }
 import ../life/world { World }
 import ../rules/plots { row_of, rows }
-import ./bubbles
 import ./camera { Camera }
 import ./goatherd
 import ./goats
 import ./marks { Mark }
+import ./signs
 import ./sky { Sky }
 import ./trees
 import ./turf
@@ -54,7 +54,8 @@ pub fn Scene.draw(self, world: World, camera: Camera, chosen: Breed, canvas: HTM
       unlit.rgb() * sky.light_at(at) + behind
     })
 
-    draw_marks(edit pass, signs(world, chosen), blur)
+    // Signs are drawn over everything, and aren't dimmed at night.
+    draw_marks(edit pass, signs.paint(world, chosen), blur)
   })
 }
 
@@ -75,7 +76,7 @@ fn figures_by_row(world: World) -> List<List<Mark>> {
   }
 
   for body in world.bodies.sorted_by(body => body.walker.at.y) {
-    is_browsing_tree = body.activity is :eating(plot, _) and world.pasture.plants[plot].is_tree()
+    is_browsing_tree = world.tree_being_eaten_by(body) is not none
     figures[row_in_front(body.walker.at)].append(goats.paint(body, is_browsing_tree, time))
   }
 
@@ -86,13 +87,6 @@ fn figures_by_row(world: World) -> List<List<Mark>> {
   }
 
   figures
-}
-
-// These are for the player, so they're drawn over everything and aren't dimmed at night.
-fn signs(world: World, chosen: Breed) -> List<Mark> {
-  var marks = goatherd.paint_range(world.destination_of(chosen), F32(world.time))
-  for body in world.bodies { marks.append(bubbles.paint(body, world)) }
-  marks
 }
 
 // A figure is drawn a row later than it should be, so that a thicket hides only its legs.

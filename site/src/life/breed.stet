@@ -5,10 +5,10 @@ import ../rules/goat { Goat }
 import ../rules/taste { Taste }
 
 pub table Breed | label: Str    | head_count: Int | upbringing: Str {
-  toggenburg    | "Toggenburgs" | 4               | "Hedgerow goats. They know their job, but there are few of them."
-  saanen        | "Saanens"     | 8               | "Dairy goats. They've never eaten anything but clover."
-  bagot         | "Bagots"      | 5               | "Moorland goats, raised on thistles. They'll try ragwort, too."
-  guernsey      | "Guernseys"   | 6               | "They love brambles, but they grew up in an orchard."
+  toggenburg    | "Toggenburgs" | 4               | "Hedgerow goats. They know their job, but they're few."
+  saanen        | "Saanens"     | 8               | "Dairy goats, raised on nothing but clover."
+  bagot         | "Bagots"      | 5               | "Moorland goats, raised on thistles and bracken."
+  guernsey      | "Guernseys"   | 6               | "Fine bramble eaters, but they grew up in an orchard."
 }
 
 // The food is unfamiliar if this is none.

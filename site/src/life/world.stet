@@ -124,6 +124,11 @@ pub fn World.nearest_bramble(self, to: Vec2) -> Vec2? {
   @plots_with(:bramble).map(root_of).min_by(root => (root - to).length())
 }
 
+pub fn World.tree_being_eaten_by(self, body: Body) -> Plot? {
+  :eating(plot, _) = body.activity else return none
+  if @pasture.plants[plot].is_tree() { plot } else { none }
+}
+
 // The goat whose body covers this part of the ground, as seen from the foot of the hill.
 pub fn World.goat_at(self, at: Vec2) -> Size? {
   feet = at + vec2(0, 0.85)

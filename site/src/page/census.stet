@@ -1,4 +1,5 @@
 // A summary of the world, for the page's text. It changes far less often than the world does.
+import ../life/body { Body }
 import ../life/breed { Breed }
 import ../life/world { World }
 import ../rules/food { Food }
@@ -16,7 +17,16 @@ pub data HerdCensus {
   opinions: List<Opinion>,
 }
 
-pub data Census { day: Int, job: Job, pots_of_wash: Int, herds: List<HerdCensus> }
+// `births` has the names of each kid and its mother. `tree_raiders` is a herd that's after a tree
+// that hasn't been washed.
+pub data Census {
+  day: Int,
+  job: Job,
+  pots_of_wash: Int,
+  herds: List<HerdCensus>,
+  births: List<(Text, Text)>,
+  tree_raiders: Breed?,
+}
 
 pub fn Census.new(world: World) -> Census {
   Census {
@@ -24,10 +34,17 @@ pub fn Census.new(world: World) -> Census {
     job: world.job,
     pots_of_wash: world.pots_of_wash,
     herds: Breed.all.map(breed => count_herd(world, breed)),
+    births: world.bodies.filter_map(body => (body.name, try body.mother)),
+    tree_raiders: world.bodies.first_where(body => is_raiding(world, body))?.breed,
   }
 }
 
 pub fn Census.herd(self, breed: Breed) -> read HerdCensus { @herds[Int(breed)] }
+
+fn is_raiding(world: World, body: Body) -> Bool {
+  plant = world.pasture.plants[body.plot_in_mind() else return false]
+  plant.is_tree() and not plant.is_washed
+}
 
 fn count_herd(world: World, breed: Breed) -> HerdCensus {
   goats = world.goats_of(breed)
@@ -49,6 +66,8 @@ fn poll(goats: [Goat], food: Food) -> Opinion {
     wary: tastes.count(taste => taste.is_familiar() and not taste.is_liked()),
   }
 }
+
+pub fn HerdCensus.fans_of(self, food: Food) -> Int { @opinions[Int(food)].fans }
 
 pub fn HerdCensus.status(self) -> Text {
   if @very_hungry > 0 { return "{@very_hungry} of {@head_count} very hungry" }

@@ -1,10 +1,12 @@
 // The state of the page, and all that a player can do to it.
 import shading { Vec2 }
+import widgets/toasts
 import ../art/camera { Camera }
 import ../art/slope
 import ../life/breed { Breed }
 import ../life/world { World }
 import ./census { Census }
+import ./news { Reporter }
 
 pub table Pace | steps_per_frame: Int {
   paused       | 0
@@ -15,6 +17,7 @@ pub table Pace | steps_per_frame: Int {
 pub var hillside_number = 1
 pub var world = World(1)
 pub var census = Census(@world)
+var reporter = Reporter(@census)
 pub var camera = Camera()
 pub var chosen_herd = Breed.saanen
 pub var is_washing = false
@@ -35,7 +38,14 @@ pub fn advance(seconds: F32, aspect: F32) {
 
   before = @world.time
   for _ in 0..@pace.steps_per_frame { @world.step(seconds) }
-  if @world.has_chimed(before, 0.5) { @census = Census(@world) }
+  if @world.has_chimed(before, 0.5) { take_census() }
+}
+
+fn take_census() {
+  @census = Census(@world)
+  for story in @reporter.read(@census) {
+    toasts.show(story.text, kind: if story.is_bad { :warning } else { :success })
+  }
 }
 
 pub fn toggle_pace(pace_wanted: Pace) {
@@ -50,6 +60,7 @@ pub fn move_on() {
   @hillside_number += 1
   @world = @world.next_hillside(@hillside_number)
   @census = Census(@world)
+  @reporter = Reporter(@census)
   (@pace, @has_seen_bill, @is_washing, @bucket_held_at) = (Pace.steady, false, false, none)
 }
 
@@ -67,7 +78,7 @@ pub fn press(uv: Vec2) {
 // A miss leaves the brush in hand, for another try.
 fn wash_tree(at: Vec2) {
   @is_washing = not @world.wash_tree(at)
-  @census = Census(@world)
+  take_census()
 }
 
 pub fn drag(uv: Vec2) {

@@ -1,0 +1,32 @@
+import ../life/world { World }
+
+// The first census, but with this many of the eight Saanens keen on brambles.
+fn census_with(fans: Int) -> Census {
+  var census = Census(World(1))
+  census.herds[Int(Breed.saanen)].opinions[Int(Food.bramble)].fans = fans
+  census
+}
+
+test "a herd's change of habit is told once, however it wavers" {
+  var reporter = Reporter(census_with(0)), told = List<(Int, Story)>()
+  for fans in [0, 5, 6, 5, 7, 3, 2, 3] {
+    for story in reporter.read(census_with(fans)) { told.push((fans, story)) }
+  }
+
+  expect told == [
+    (6, Story { text: "The Saanens have taken to brambles." }),
+    (2, Story { text: "The Saanens have gone off brambles.", is_bad: true }),
+  ]
+}
+
+test "a birth and a dead tree are each told once" {
+  var census = census_with(0)
+  var reporter = Reporter(census)
+  census.births.push(("Button", "Mabel"))
+  census.job.now.trees = 9
+  expect reporter.read(census).map(story => story.text) == [
+    "A young tree has been stripped, and has died.",
+    "Mabel has had a kid, Button, who shares her tastes.",
+  ]
+  expect reporter.read(census).is_empty()
+}
