@@ -26,7 +26,7 @@ canvas.washing { cursor: crosshair; }
 .stage > header { position: absolute; inset: 10px 12px auto; display: flex; flex-wrap: wrap; gap: 6px; justify-content: space-between; align-items: start; pointer-events: none; }
 .stage > header > * { pointer-events: auto; }
 .job { display: flex; gap: 18px; align-items: center; padding: 5px 16px; border-radius: 14px; background: var(--paper); box-shadow: 0 2px 10px #0003; white-space: nowrap; }
-.job h1 { display: grid; font-size: 1.15rem; line-height: 1.2; }
+.job h1 { display: grid; font-size: 1.15rem; line-height: 1.2; margin: 0; }
 .job small { font: 0.72rem/1.2 var(--font-sans); color: var(--muted-foreground); }
 .figure { display: grid; grid-template-columns: auto auto; align-items: center; line-height: 1.2; font-variant-numeric: tabular-nums; }
 .figure .food-picture { grid-row: span 2; margin-right: 6px; }

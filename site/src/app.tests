@@ -133,8 +133,16 @@ test "the sky is blue, the verge is green and the lane is dusty, until night fal
   lane = color_above(tab, vec2(13, 24))
   expect lane.r > lane.g > lane.b > 120
 
+  // The wall.
+  expect colors_near(tab, vec2(52.9, 10), 0.3).any(c => c.r > 120 and (c.r - c.b).abs() < 30)
+
+  // The roof.
+  expect colors_near(tab, vec2(39.5, -1.7), 1.7).any(c => c.r > 150 and c.r > c.g + 60)
+
   play_for(tab, 71s)
-  night = color_above(tab, vec2(13, 24))
+  lamplit = color_above(tab, vec2(13, 24))
+  expect lamplit.r > 200 and lamplit.r > lamplit.b
+  night = color_above(tab, vec2(2, 24))
   expect 60 < night.r < 140 and night.b > night.r
 }
 

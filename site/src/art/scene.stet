@@ -2,28 +2,35 @@
 import browser
 import gpu
 import graphics { Frame, RenderPass }
-import shading { Rgb, Vec2, black, transparent }
+import shading { Rgb, Vec2, black, transparent, vec2 }
 import ../life/breed { Breed }
 import ../life/ground { plot_under }
 import ../life/world { World }
 import ../rules/plots { row_of, rows }
+import ./air
 import ./camera { Camera }
 import ./goatherd
 import ./goats
 import ./marks { Mark }
+import ./scenery
 import ./signs
 import ./sky { Sky }
+import ./slope
 import ./trees
 import ./turf
 import ./undergrowth { Undergrowth }
 
 // What's kept from one frame to the next. It's lost with the GPU, and made again from the world.
-pub type Scene { undergrowth: Undergrowth, turf_colors: List<Rgb> }
+pub type Scene { scenery: gpu.Buffer<Mark>, undergrowth: Undergrowth, turf_colors: List<Rgb> }
 
 pub fn Scene.new(world: World) -> Scene {
   var undergrowth = Undergrowth()
   undergrowth.follow(world.pasture.plants, 1)
-  Scene { undergrowth, turf_colors: world.pasture.plants.map(turf.color_under) }
+  Scene {
+    scenery: gpu.Buffer.of(scenery.paint()),
+    undergrowth,
+    turf_colors: world.pasture.plants.map(turf.color_under),
+  }
 }
 
 // The world changes a mouthful at a time, and the scene follows it smoothly.
@@ -39,6 +46,7 @@ pub fn Scene.draw(self, world: World, camera: Camera, chosen: Breed, canvas: HTM
   view = camera.view()
   blur = view.size.y / F32(frame.height)
   sky = Sky(F32(world.time), world.time_of_day())
+  lantern = slope.to_picture(world.goatherd.walker.at) - vec2(0, 0.6)
 
   // The land is drawn in plain colors, and then lit all at once.
   land = frame.render_to_texture(frame.width, frame.height, transparent, (edit pass) => {
@@ -51,8 +59,10 @@ pub fn Scene.draw(self, world: World, camera: Camera, chosen: Breed, canvas: HTM
     pass.fill(pixel => {
       (at, unlit) = (pixel.position_2d(), pixel.sample(land, pixel.uv))
       behind = if unlit.a < 1 { sky.color_at(at, blur) * (1 - unlit.a) } else { black }
-      unlit.rgb() * sky.light_at(at) + behind
+      unlit.rgb() * sky.light_at(at, lantern) + behind
     })
+
+    draw_marks(edit pass, air.paint(world, sky), blur)
 
     // Signs are drawn over everything, and aren't dimmed at night.
     draw_marks(edit pass, signs.paint(world, chosen), blur)
@@ -62,6 +72,7 @@ pub fn Scene.draw(self, world: World, camera: Camera, chosen: Breed, canvas: HTM
 fn Scene.draw_land(self, edit pass: RenderPass, world: World, blur: F32) {
   turf_colors = gpu.Buffer.of(@turf_colors)
   pass.fill_with_alpha(:alpha, pixel => turf.color_at(pixel.position_2d(), turf_colors, blur))
+  draw_buffer(edit pass, @scenery, blur)
   for row, figures in figures_by_row(world) {
     @undergrowth.draw_row(edit pass, row, F32(world.time), blur)
     draw_marks(edit pass, figures, blur)
@@ -93,9 +104,12 @@ fn figures_by_row(world: World) -> List<List<Mark>> {
 fn row_in_front(at: Vec2) -> Int { (at.y + 1).to_int_clamped(0, rows - 1) }
 
 fn draw_marks(edit pass: RenderPass, marks: [Mark], blur: F32) {
-  if marks.is_empty() { return }
+  if not marks.is_empty() { draw_buffer(edit pass, gpu.Buffer.of(marks), blur) }
+}
+
+fn draw_buffer(edit pass: RenderPass, marks: gpu.Buffer<Mark>, blur: F32) {
   pass.draw_quads(
-    gpu.Buffer.of(marks),
+    marks,
     :alpha,
     mark => mark.quad(blur),
     (pixel, mark) => mark.color_at(pixel.position_2d(), blur),

@@ -31,10 +31,12 @@ pub fn Sky.new(time: F32, time_of_day: F32) -> Sky {
   Sky { time, night, dusk, orb, is_moon, light }
 }
 
-// The light on the land, which is dimmer where a cloud's shadow is drifting over.
-pub fn Sky.light_at(self, at: Vec2) -> Rgb {
+// The light on the land, which is dimmer where a cloud's shadow is drifting over. At night,
+// the goatherd carries a lantern.
+pub fn Sky.light_at(self, at: Vec2, lantern: Vec2) -> Rgb {
   cloud = smoothstep(0.55, 0.8, noise(at * vec2(0.07, 0.13) - vec2(@time * 0.03, 3)))
-  @light * white.mix(rgb(0.68, 0.74, 0.88), cloud * (1 - @night))
+  glow = rgb(1.1, 0.62, 0.08) * exp(-((at - lantern) * vec2(1, 1.4)).length_squared() / 16)
+  @light * white.mix(rgb(0.68, 0.74, 0.88), cloud * (1 - @night)) + glow * @night
 }
 
 // `blur` is the size of a pixel.

@@ -27,7 +27,7 @@ pub fn color_at(picture: Vec2, colors: gpu.Buffer<Rgb>, blur: F32) -> Rgba {
   if coverage == 0 { return transparent }
 
   ragged = at + (vec2(noise(at * 1.9), noise(at * 1.9 + 17)) - 0.5) * 0.8
-  outside = max(max(-at.x, at.x - columns), -ragged.y)
+  outside = max(max(-ragged.x, ragged.x - columns), -ragged.y) - 0.5
   grass = blend_plots(ragged, colors).mix(meadow * 0.85, smoothstep(-0.3, 0.3, outside))
   mottling = 0.8 + noise(at * 0.35) * 0.22 + noise(picture * vec2(7, 3.5)) * 0.14
   sunlit_crest = 1 + smoothstep(3, slope.crest, at.y) * 0.3
