@@ -55,7 +55,7 @@ dialog { background: var(--paper); }
 main > footer { padding: 0 12px 10px; background: var(--soil); }
 
 /* Its height is fixed, so that the hillside doesn't jump when the words change. */
-.advice { display: grid; place-content: center; height: 2.3rem; max-width: none; margin: 0; color: var(--paper); line-height: 1.2; text-align: center; }
+.advice { display: grid; place-content: center; height: 36px; max-width: none; margin: 0; color: var(--paper); line-height: 1.2; text-align: center; }
 .advice.urgent { color: #ffc2a8; font-weight: 700; }
 .herds { display: grid; grid-template-columns: repeat(4, minmax(0, 340px)); gap: 10px; justify-content: center; }
 .toggenburg { --ribbon: #e5484d; }

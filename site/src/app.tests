@@ -101,8 +101,7 @@ test "a goat that's learning has a bubble over its head, and so does one that's 
   tab = open_game()
   var twin = twin_at_opening()
 
-  tap(tab, vec2(24, 19))
-  send(edit twin, :saanen, vec2(24, 19))
+  send(edit twin, :saanen, tap(tab, vec2(24, 19)))
   while not twin.bodies.any(is_deep_in_thought) {
     twin.step(0.1)
     wait(100ms)
@@ -111,10 +110,12 @@ test "a goat that's learning has a bubble over its head, and so does one that's 
   play_for(tab, 0s)
   for _ in 0..2 { twin.step(0.1) }
   pupil = twin.bodies.first_where(is_deep_in_thought) else panic("Nobody is thinking.")
-  expect colors_near(tab, pupil.walker.at, 2.5).count(color => color.b > 210) > 12
 
-  press(tab, vec2(8, 24))
-  twin.lead(:saanen, vec2(8, 24))
+  // The bubble is over the goat's head, and has a question mark on its right side.
+  bubble = colors_near(tab, pupil.walker.at + vec2(pupil.walker.facing * 0.4 + 0.45, 0), 2.4)
+  expect bubble.count(color => min(color.r, color.b) > 210) > 12 and bubble.any(is_blue)
+
+  twin.lead(:saanen, press(tab, vec2(8, 24)))
   play_for(tab, 40s)
   run_for(edit twin, 40)
   for body in twin.bodies.filter(body => body.breed == :saanen) {

@@ -33,12 +33,17 @@ pub fn play_for(tab: BrowserTab, time: Duration) {
   tab.set_gpu_drawing(false)
 }
 
+fn unmoved_camera(tab: BrowserTab) -> Camera {
+  box = tab.bounding_box(css("canvas"))
+  var camera = Camera()
+  camera.resize(F32(box.width.round() / box.height.round()))
+  camera
+}
+
 // Where the canvas shows a place in the picture, as long as the view hasn't been moved.
 pub fn pixel_of(tab: BrowserTab, picture: Vec2) -> (F64, F64) {
-  box = tab.bounding_box(css("canvas"))
-  var unmoved = Camera()
-  unmoved.resize(F32(box.width / box.height))
-  uv = (picture - unmoved.view().top_left) / unmoved.view().size
+  (box, view) = (tab.bounding_box(css("canvas")), unmoved_camera(tab).view())
+  uv = (picture - view.top_left) / view.size
   (F64(uv.x) * box.width, F64(uv.y) * box.height)
 }
 
@@ -63,13 +68,20 @@ pub fn colors_near(tab: BrowserTab, ground: Vec2, height: F32) -> List<TestColor
   colors
 }
 
-pub fn press(tab: BrowserTab, ground: Vec2, height: F32 = 0) {
+// A pointer lands on a whole pixel, so this returns the place on the ground that was really
+// pressed.
+pub fn press(tab: BrowserTab, ground: Vec2, height: F32 = 0) -> ignorable Vec2 {
   (x, y) = pixel_of(tab, slope.to_picture(ground) - vec2(0, height))
-  tab.point_at(css("canvas"), x, y)
+  tab.point_at(css("canvas"), x.round(), y.round())
   tab.pointer_down()
+
+  box = tab.bounding_box(css("canvas"))
+  uv = vec2(F32(x.round() / box.width), F32(y.round() / box.height))
+  slope.to_ground(unmoved_camera(tab).place_of(uv))
 }
 
-pub fn tap(tab: BrowserTab, ground: Vec2, height: F32 = 0) {
-  press(tab, ground, height)
+pub fn tap(tab: BrowserTab, ground: Vec2, height: F32 = 0) -> ignorable Vec2 {
+  pressed = press(tab, ground, height)
   tab.pointer_up()
+  pressed
 }

@@ -35,6 +35,7 @@ pub fn paint(tree: Plant, plot: Plot, time: F32) -> List<Mark> {
   }
 
   for k in 0..sprays { paint_spray(edit sketch, k, plot, sway, tree.is_washed) }
+  sketch.outline(0.035, deep_leaf * 0.5)
   for k in 0..sprays / 4 {
     at = crown + direction(F32(k) * golden_angle + F32(plot)) * (F32(k + 1).sqrt() * 0.28) + sway
     if k % 2 == 0 { sketch.dot(at, 0.12, apple_red) } else { sketch.dot(at, 0.085, blossom) }

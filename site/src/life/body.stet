@@ -12,10 +12,10 @@ import ./herd { Herd }
 import ./thought { Idea, Thought, thought_seconds }
 import ./walker { Walker }
 
-const walking_speed: F32 = 1.7
+const walking_speed: F32 = 2.1
 const trotting_speed: F32 = 5.2
 const seconds_to_grow_up: F32 = 200
-const seconds_per_bite: F32 = 0.65
+const seconds_per_bite: F32 = 0.5
 
 // A goat lies down to chew the cud once its hunger is this low.
 const well_fed = 6
@@ -77,9 +77,7 @@ pub fn Body.decide(
   goat = pasture.goats[@id]
   if goat.hunger <= well_fed { return @begin(:resting, between(edit rng, 3, 7)) }
 
-  // There's room for any number of goats around a tree.
-  free = herd.range().plots().filter(plot => pasture.plants[plot].is_tree() or not taken.has(plot))
-  if most_tempting(goat, near, free, pasture.plants, edit rng) is some(plot) {
+  if most_tempting(goat, near, herd.range(), taken, pasture.plants, edit rng) is some(plot) {
     return @begin(:approaching(plot), 8)
   }
 
@@ -125,7 +123,8 @@ fn Body.go_to(edit self, place: Vec2, speed: F32, seconds: F32) {
 // It stops short on its own side of the plant, so that its mouth is over it.
 fn Body.approach(edit self, plot: Plot, edit rng: Rng, seconds: F32) {
   root = root_of(plot)
-  spot = inside_walls(root + vec2(if @walker.at.x < root.x { -0.7 } else { 0.7 }, 0.15))
+  own_place = shading.random(@id + plot) * 0.9 - 0.3
+  spot = inside_walls(root + vec2(if @walker.at.x < root.x { -0.7 } else { 0.7 }, own_place))
   @walker.walk_to(spot, walking_speed, seconds)
   if @walker.distance_to(spot) < 0.25 { @begin(:eating(plot, rng.between(3, 6)), seconds_per_bite) }
 }

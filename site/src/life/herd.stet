@@ -6,8 +6,15 @@ import ./breed { Breed }
 
 const verge_middle: F32 = hill_rows + lane_rows + 1.8
 const drift_per_second: F32 = 0.14
+const hungry_drift_per_second: F32 = 0.6
 
-pub data Herd { breed: Breed, camp: Vec2, heading_for: Vec2? = none }
+// A herd `is_short_of_food` when most of its goats are well on the way to being very hungry.
+pub data Herd {
+  breed: Breed,
+  camp: Vec2,
+  heading_for: Vec2? = none,
+  is_short_of_food: Bool = false,
+}
 
 // Each herd has its own stretch of the verge, out of sight of the others.
 pub fn Herd.waiting(breed: Breed) -> Herd {
@@ -33,6 +40,7 @@ pub fn Herd.horizon(self) -> Range { Range { middle: @camp, radius: 8 } }
 pub fn Herd.drift(edit self, seconds: F32) {
   goal = @heading_for else return
   if (goal - @camp).length() > 1.5 {
-    @camp += (goal - @camp).normalize_or_zero() * (drift_per_second * seconds)
+    speed = if @is_short_of_food { hungry_drift_per_second } else { drift_per_second }
+    @camp += (goal - @camp).normalize_or_zero() * (speed * seconds)
   }
 }

@@ -1,10 +1,12 @@
 // These tests play whole jobs, as a person might.
 import ../rules/job { Outcome }
 import ./breed { Breed }
+import ./ground { root_of }
 import ./world { World, fans_of, run_for, send }
 
-// Every few seconds, each herd that has run out of brambles is led to some more.
-fn work(edit world: World, herds: [Breed], seconds: Int) {
+// Every few seconds, each herd that has run out of brambles is led to some more. A careful player
+// also washes any tree that's being eaten.
+fn work(edit world: World, herds: [Breed], seconds: Int, is_careful: Bool) {
   for _ in 0..seconds / 5 {
     if world.job.outcome() is not none { return }
     for breed in herds {
@@ -13,21 +15,29 @@ fn work(edit world: World, herds: [Breed], seconds: Int) {
       if (bramble - camp).length() > 3 { send(edit world, breed, bramble) }
     }
 
+    for tree in world.bodies.filter_map(body => world.tree_being_eaten_by(body)) {
+      if is_careful { _ = world.wash_tree(root_of(tree)) }
+    }
+
     run_for(edit world, 5)
   }
 }
 
 // The herds begin in the Toggenburgs' company, where they can learn about brambles.
-fn play(seed: Int, herds: [Breed], seconds: Int) -> World {
+fn play(seed: Int, herds: [Breed], seconds: Int, is_careful: Bool = false) -> World {
   var world = World(seed)
   for breed in herds { send(edit world, breed, world.herd(:toggenburg).camp) }
-  work(edit world, herds, seconds)
+  work(edit world, herds, seconds, is_careful)
   world
 }
 
-test "the Toggenburgs can't clear a hill in ten minutes alone, but can with two herds of pupils" {
+test "the Toggenburgs can't clear a hill in ten minutes alone" {
   expect play(2, [:toggenburg], 600).job.brambles_cleared() < 60
-  expect play(2, [:toggenburg, :saanen, :bagot], 600).job.outcome() == Outcome.cleared
+}
+
+test "a careful player can clear each of the first eight hills in ten minutes" {
+  world = play(each(1..=8), [:toggenburg, :saanen, :bagot], 600, is_careful: true)
+  expect world.job.outcome() == Outcome.cleared
 }
 
 test "the Guernseys teach the others to eat apple leaves, and the job is lost" {

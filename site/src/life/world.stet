@@ -19,6 +19,7 @@ import ./walker { Walker }
 
 pub const day_seconds = 90.0
 const ache_seconds: F32 = 5
+const peckish = 50
 const elbow_room: F32 = 1.1
 
 // There's a Body for each of the pasture's goats, and a Herd for each Breed. The plots take turns
@@ -235,11 +236,13 @@ fn World.wake_up(edit self) {
 // The goats take turns at random to say where their herd should go.
 fn World.look_for_grazing(edit self) {
   for breed in Breed.all {
-    herd = @herd(breed)
+    goats = @goats_of(breed)
+    edit herd = @herds[Int(breed)]
+    herd.is_short_of_food = goats.count(goat => goat.hunger > peckish) * 2 > goats.size
     if not herd.is_on_hill() { continue }
-    scout = @rng.choice(@goats_of(breed)) else continue
-    plot = most_tempting(scout, herd.camp, herd.horizon().plots(), @pasture.plants, edit @rng)
-    @herds[Int(breed)].heading_for = plot.map(root_of)
+    scout = @rng.choice(goats) else continue
+    plot = most_tempting(scout, herd.camp, herd.horizon(), [], @pasture.plants, edit @rng)
+    herd.heading_for = plot.map(root_of)
   }
 }
 

@@ -24,6 +24,12 @@ pub fn advise(census: Census, chosen: Breed, is_washing: Bool) -> Advice {
     }
   }
 
+  if census.herds.first_where(herd => herd.is_short_of_food) is some(herd) {
+    return Advice {
+      text: "The {herd.breed.label} are getting hungry. Lead them to something that they like.",
+    }
+  }
+
   Advice { text: "{chosen.upbringing} {next_step(census, chosen)}" }
 }
 

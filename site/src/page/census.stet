@@ -13,6 +13,7 @@ pub data HerdCensus {
   key breed: Breed,
   head_count: Int,
   very_hungry: Int,
+  is_short_of_food: Bool,
   is_on_hill: Bool,
   opinions: List<Opinion>,
 }
@@ -52,6 +53,7 @@ fn count_herd(world: World, breed: Breed) -> HerdCensus {
     breed,
     head_count: goats.size,
     very_hungry: goats.count(goat => goat.is_very_hungry()),
+    is_short_of_food: world.herd(breed).is_short_of_food,
     is_on_hill: world.herd(breed).is_on_hill(),
     opinions: Food.all.map(food => poll(goats, food)),
   }
