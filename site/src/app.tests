@@ -2,6 +2,7 @@
 import shading { Vec2, vec2 }
 import test_tabs { BrowserTab, TestColor, becomes_true, css, open_tab, wait }
 import ./life/world { World, run_for, send }
+import ./art/slope
 import ./life/body { Body }
 import ./life/breed { Breed }
 import ./life/ground { root_of }
@@ -251,6 +252,39 @@ test "a raid on a tree sets off an alarm" {
   play_for(tab, 9s)
   expect advice(tab) == "The Guernseys are eating a tree! Lead them away, or wash it."
   expect colors_near(tab, tree, 4.3).any(is_red)
+}
+
+test "zooming in enlarges the picture about its middle, and a press still lands where it seems to" {
+  set_time_limit(12m)
+  tab = open_game()
+  tab.click("Zoom in")
+  middle = vec2(26, 6.1)
+  tree = trees().min_by(root => (slope.to_picture(root) - middle).length()) else panic("No trees.")
+  enlarged = slope.to_ground(middle + (slope.to_picture(tree) - middle) * 2)
+
+  tab.click("Bitter wash")
+  tap(tab, enlarged)
+  play_for(tab, 0s)
+  expect colors_near(tab, enlarged, 0.8).any(is_blue)
+    and not colors_near(tab, tree, 0.4).any(is_blue)
+}
+
+test "two fingers move the view without leading a herd, and one finger leads it" {
+  set_time_limit(12m)
+  tab = open_game(has_touch_screen: true)
+  tab.finger_down(css("canvas"), 400, 200, finger: 1)
+  tab.finger_down(css("canvas"), 500, 200, finger: 2)
+  tab.finger_move(css("canvas"), 600, 200, finger: 2)
+  tab.finger_up(finger: 2)
+  tab.finger_move(css("canvas"), 380, 200, finger: 1)
+  tab.finger_up(finger: 1)
+  wait(8s)
+  expect tab.texts(css(".saanen small")) == ["8 waiting"] and not tab.is_disabled("Zoom out")
+
+  tab.finger_down(css("canvas"), 400, 200)
+  tab.finger_up()
+  wait(8s)
+  expect tab.texts(css(".saanen small")) == ["8 on hire"]
 }
 
 test "a browser without a GPU is told so" {

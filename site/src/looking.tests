@@ -5,8 +5,9 @@ import ./art/camera { Camera }
 import ./art/slope
 import ./life/world { World }
 
-pub fn open_game() -> BrowserTab {
+pub fn open_game(has_touch_screen: Bool = false) -> BrowserTab {
   tab = open_blank_tab()
+  if has_touch_screen { tab.add_touch_screen() }
   tab.add_gpu()
   tab.resize(960, 600)
   tab.set_frame_rate(10)

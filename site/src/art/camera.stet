@@ -8,8 +8,10 @@ const bottom_right = vec2(53.5, 20.2)
 // A narrow window shows only part of the hill's width, so that the goats are still big enough.
 const tallest_view: F32 = 36
 
+pub const most_zoom: F32 = 4
+
 // `aspect` is the canvas's width over its height.
-pub type Camera { middle: Vec2 = vec2(26, 6), aspect: F32 = 2 }
+pub type Camera { middle: Vec2 = vec2(21, 6), aspect: F32 = 2, pub readonly zoom: F32 = 1 }
 
 pub fn Camera.new() -> Camera { Camera {} }
 
@@ -20,13 +22,33 @@ pub fn Camera.resize(edit self, aspect: F32) {
 
 fn Camera.size(self) -> Vec2 {
   whole = bottom_right - top_left
-  vec2(@aspect, 1) * clamp(whole.x / @aspect, whole.y, tallest_view)
+  vec2(@aspect, 1) * clamp(whole.x / @aspect, whole.y, tallest_view) / @zoom
 }
 
 pub fn Camera.view(self) -> Camera2d { Camera2d { top_left: @middle - @size() / 2, size: @size() } }
 
 // The place in the picture for a point from (0, 0) to (1, 1) across the canvas.
 pub fn Camera.place_of(self, uv: Vec2) -> Vec2 { @middle + (uv - 0.5) * @size() }
+
+// What's under this point of the canvas stays under it, unless an edge of the hill stops it.
+pub fn Camera.zoom_about(edit self, uv: Vec2, factor: F32) {
+  place = @place_of(uv)
+  @zoom = clamp(@zoom * factor, 1, most_zoom)
+  @middle = place - (uv - 0.5) * @size()
+  @stay_on_the_hill()
+}
+
+// Drags the picture by a fraction of the canvas.
+pub fn Camera.drag(edit self, by: Vec2) {
+  @middle -= by * @size()
+  @stay_on_the_hill()
+}
+
+// It doesn't move if the place is already well in view.
+pub fn Camera.bring_into_view(edit self, place: Vec2) {
+  if ((place - @middle) / @size()).max_abs_component() > 0.4 { @middle = place }
+  @stay_on_the_hill()
+}
 
 // A view that's wider than the hill is centered on it, and one that's taller shows more sky.
 fn Camera.stay_on_the_hill(edit self) {

@@ -33,12 +33,18 @@ var bucket_held_at: Vec2? = none
 pub fn advance(seconds: F32, aspect: F32) {
   @camera.resize(aspect)
   if @bucket_held_at is some(uv) {
-    @world.lead(@chosen_herd, slope.to_ground(@camera.place_of(uv)))
+    @camera.drag(uv.map(edge_push) * seconds)
+    carry_bucket_to(uv)
   }
 
   before = @world.time
   for _ in 0..@pace.steps_per_frame { @world.step(seconds) }
   if @world.has_chimed(before, 0.5) { take_census() }
+}
+
+// Holding the bucket near an edge of the canvas scrolls the view.
+fn edge_push(along: F32) -> F32 {
+  (max(0.1 - along, 0) - max(along - 0.9, 0)).clamp(-0.1, 0.1) * 5
 }
 
 fn take_census() {
@@ -64,15 +70,26 @@ pub fn move_on() {
   (@pace, @has_seen_bill, @is_washing, @bucket_held_at) = (Pace.steady, false, false, none)
 }
 
-pub fn choose_herd(breed: Breed) { @chosen_herd = breed }
+pub fn choose_herd(breed: Breed) {
+  @chosen_herd = breed
+  @camera.bring_into_view(slope.to_picture(@world.herd(breed).camp))
+}
+
+pub fn move_view(about: Vec2, drag_by: Vec2, zoom_by: F32) {
+  @camera.drag(drag_by)
+  @camera.zoom_about(about, zoom_by)
+}
 
 // Pressing a goat chooses its herd, and pressing anywhere else leads the chosen herd there.
 pub fn press(uv: Vec2) {
   at = slope.to_ground(@camera.place_of(uv))
-  if @is_washing { return wash_tree(at) }
-  if @world.goat_at(at) is some(id) { return choose_herd(@world.bodies[id].breed) }
-  @world.lead(@chosen_herd, at)
-  @bucket_held_at = uv
+  if @is_washing {
+    wash_tree(at)
+  } else if @world.goat_at(at) is some(id) and @world.bodies[id].breed != @chosen_herd {
+    @chosen_herd = @world.bodies[id].breed
+  } else {
+    carry_bucket_to(uv)
+  }
 }
 
 // A miss leaves the brush in hand, for another try.
@@ -81,8 +98,9 @@ fn wash_tree(at: Vec2) {
   take_census()
 }
 
-pub fn drag(uv: Vec2) {
-  if @bucket_held_at is not none { @bucket_held_at = uv }
+pub fn carry_bucket_to(uv: Vec2) {
+  @bucket_held_at = uv
+  @world.lead(@chosen_herd, slope.to_ground(@camera.place_of(uv)))
 }
 
 pub fn release() {

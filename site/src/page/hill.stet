@@ -3,8 +3,11 @@ import browser
 import gpu
 import graphics
 import shading { Vec2, vec2 }
+import extra/zoomable/buttons { Buttons }
+import ../art/camera { most_zoom }
 import ../art/scene { Scene }
 import ./game
+import ./pointer
 
 var screen: HTMLCanvasElement? = none
 var has_gpu: Bool? = none
@@ -41,21 +44,27 @@ task play {
   }
 }
 
-// From (0, 0) to (1, 1) across the canvas.
-fn uv_of(event: PointerEvent) -> Vec2 {
-  vec2(F32(event.x / max(event.width, 1.0)), F32(event.y / max(event.height, 1.0)))
-}
-
 pub view Hill() {
+  live zoom = game.camera.zoom
+
   <canvas
     role="img"
     aria-label="An overgrown hillside with apple trees and goats. Press to lead the chosen herd."
     class.washing={game.is_washing}
     on.mount={@screen = element}
-    on.pointerdown={if event.button == 0 { game.press(uv_of(event)) }}
-    on.pointermove={game.drag(uv_of(event))}
-    on.pointerup={game.release()}
-    on.pointercancel={game.release()}
+    tabindex="0"
+    on.pointerdown={pointer.press(event)}
+    on.pointermove={pointer.move(event)}
+    on.pointerup={pointer.lift(event)}
+    on.pointercancel={pointer.cancel(event)}
+    on.wheel.prevent={pointer.turn_wheel(event)}
+    on.contextmenu.prevent={}
+    on.keydown={pointer.press_key(event)}
   ></canvas>
+  <Buttons
+    can_zoom_in={@zoom < most_zoom}
+    can_zoom_out={@zoom > 1}
+    on.zoom={game.move_view(vec2(0.5, 0.5), Vec2.zero(), F32(value))}
+  />
   if @has_gpu == false { <p class="no-gpu">"This page needs WebGPU."</p> }
 }

@@ -1,0 +1,18 @@
+test "what's under the pointer stays under it in a zoom" {
+  var camera = Camera()
+  camera.resize(1.95)
+  before = camera.place_of(vec2(0.3, 0.6))
+  camera.zoom_about(vec2(0.3, 0.6), 2.5)
+  expect (camera.place_of(vec2(0.3, 0.6)) - before).length() < 0.001
+}
+
+test "no gestures can lose the hill" (shape: u8, gestures: List<(i8, i8, u8)>) {
+  var camera = Camera()
+  camera.resize(0.3 + F32(shape) / 64)
+  for (x, y, zoom) in gestures {
+    camera.drag(vec2(F32(x), F32(y)) / 50)
+    camera.zoom_about(vec2(0.2, 0.9), F32(zoom) / 64)
+    middle = camera.place_of(vec2(0.5, 0.5))
+    expect top_left.x < middle.x < bottom_right.x and top_left.y < middle.y < bottom_right.y
+  }
+}

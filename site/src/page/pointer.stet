@@ -1,0 +1,69 @@
+// One pointer carries the bucket. The wheel, the arrow keys, two fingers, or a drag with another
+// mouse button move the view.
+import shading { Vec2, vec2 }
+import extra/gestures { Motion, Pointers }
+import ./game
+
+var pointers = Pointers()
+
+// What the gesture that's under way is doing. A finger is `undecided` until it moves or lifts,
+// since it may be the first of two.
+type Purpose = undecided | carrying | looking | spent
+
+var purpose = Purpose.spent
+
+// From (0, 0) to (1, 1) across the canvas.
+fn uv_of(event: PointerEvent) -> Vec2 { fraction_of(event.x, event.y, event.width, event.height) }
+
+fn fraction_of(x: F64, y: F64, width: F64, height: F64) -> Vec2 {
+  vec2(F32(x / max(width, 1.0)), F32(y / max(height, 1.0)))
+}
+
+pub fn press(event: PointerEvent) {
+  @pointers.press(event)
+  if @pointers.count() > 1 or event.button != 0 {
+    game.release()
+    @purpose = :looking
+  } else if event.touch {
+    @purpose = :undecided
+  } else {
+    take_hold(event)
+  }
+}
+
+fn take_hold(event: PointerEvent) {
+  @purpose = if game.is_washing { :spent } else { :carrying }
+  game.press(uv_of(event))
+}
+
+pub fn move(event: PointerEvent) {
+  motion = @pointers.move(event) else return
+  match @purpose {
+    :undecided => take_hold(event)
+    :carrying => game.carry_bucket_to(uv_of(event))
+    :looking => look(motion, event.width, event.height)
+    :spent => {}
+  }
+}
+
+pub fn lift(event: PointerEvent) {
+  if @pointers.lift(event) and @purpose == :undecided { take_hold(event) }
+  game.release()
+}
+
+pub fn cancel(event: PointerEvent) {
+  @pointers.cancel(event)
+  game.release()
+}
+
+pub fn turn_wheel(event: PointerEvent) {
+  look(gestures.wheel(event, always_zooms: true), event.width, event.height)
+}
+
+// A key moves the view by the same fraction, whatever the canvas's size.
+pub fn press_key(event: KeyEvent) { look(gestures.key(event, 600, 600) else return, 600, 600) }
+
+fn look(motion: Motion, width: F64, height: F64) {
+  about = fraction_of(motion.x, motion.y, width, height)
+  game.move_view(about, fraction_of(motion.dx, motion.dy, width, height), F32(motion.scale))
+}
