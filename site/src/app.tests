@@ -287,6 +287,19 @@ test "two fingers move the view without leading a herd, and one finger leads it"
   expect tab.texts(css(".saanen small")) == ["8 on hire"]
 }
 
+fn is_gray(c: TestColor) -> Bool { max(c.r, max(c.g, c.b)) - min(c.r, min(c.g, c.b)) < 25 }
+
+test "as a herd sees it, only the plants that it likes keep their color" {
+  set_time_limit(12m)
+  tab = open_game()
+  tab.click("Bagots")
+  tab.click("See as the herd does")
+  play_for(tab, 2s)
+  expect colors_near(tab, vec2(32, 9), 0.5).all(is_gray)  // These brambles have no goats in them.
+  expect colors_near(tab, trees()[0], 2.4).all(is_gray)
+  expect colors_near(tab, heart_of_patch(:thistle), 0.8).any(c => c.b > 180 and c.r > c.g + 40)
+}
+
 test "a browser without a GPU is told so" {
   expect open_tab("/").is_visible("This page needs WebGPU.")
 }

@@ -47,7 +47,9 @@ pub fn paint(body: Body, is_browsing_tree: Bool, time: F32) -> List<Mark> {
   pose = if is_browsing_tree { rearing(body, own_time) } else { on_all_fours(body, own_time) }
   var coat = coat_of(body.breed)
   coat.horn_length *= body.growth
-  if body.activity == :aching { coat.front = coat.front.mix(queasy, 0.5 * body.slump) }
+  if body.activity == :aching {
+    (coat.front, coat.back) = (coat.front.mix(queasy, 0.2), coat.back.mix(queasy, 0.5))
+  }
 
   paint_goat(edit sketch, pose, coat, own_time)
   sketch.marks

@@ -1,5 +1,6 @@
 // Everything that stands on the ground is painted from three kinds of brush mark.
 import shading { Quad, Rgb, Rgba, Vec2, mix, rgb, saturate, smoothstep, vec2 }
+import ./lens
 
 // A limb has round ends, a leaf has pointed ones, and a haze is an oval that fades out.
 pub type Shape = limb | leaf | haze
@@ -36,6 +37,10 @@ pub fn Mark.color_at(self, at: Vec2, blur: F32) -> Rgba {
   // A mark that's thinner than a pixel is drawn fainter.
   coverage = saturate((width - offset.length()) / blur + 0.5) * min(width * 2 / blur, 1)
   (@color.rgb() * shade).with_alpha(@color.a * coverage)
+}
+
+pub fn Mark.faded(self, fading: F32) -> Mark {
+  Mark { ..self, color: lens.fade(@color.rgb(), fading).with_alpha(@color.a) }
 }
 
 // A drawing that's being made. Its own places have y running up from `origin`, and x running the

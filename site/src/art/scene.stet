@@ -6,11 +6,12 @@ import shading { Rgb, Vec2, black, transparent, vec2 }
 import ../life/breed { Breed }
 import ../life/ground { plot_under }
 import ../life/world { World }
-import ../rules/plots { row_of, rows }
+import ../rules/plots { plot_count, row_of, rows }
 import ./air
 import ./camera { Camera }
 import ./goatherd
 import ./goats
+import ./lens { Lens }
 import ./marks { Mark }
 import ./scenery
 import ./signs
@@ -21,23 +22,26 @@ import ./turf
 import ./undergrowth { Undergrowth }
 
 // What's kept from one frame to the next. It's lost with the GPU, and made again from the world.
-pub type Scene { scenery: gpu.Buffer<Mark>, undergrowth: Undergrowth, turf_colors: List<Rgb> }
-
-pub fn Scene.new(world: World) -> Scene {
-  var undergrowth = Undergrowth()
-  undergrowth.follow(world.pasture.plants, 1)
-  Scene {
-    scenery: gpu.Buffer.of(scenery.paint()),
-    undergrowth,
-    turf_colors: world.pasture.plants.map(turf.color_under),
-  }
+pub type Scene {
+  scenery: gpu.Buffer<Mark>,
+  undergrowth: Undergrowth,
+  turf_colors: List<Rgb> = List.filled(plot_count, black),
+  lens: Lens = Lens(),
 }
 
-// The world changes a mouthful at a time, and the scene follows it smoothly.
-pub fn Scene.follow(edit self, world: World, seconds: F32) {
-  @undergrowth.follow(world.pasture.plants, min(seconds * 6, 1))
+pub fn Scene.new(world: World) -> Scene {
+  var scene = Scene { scenery: gpu.Buffer.of(scenery.paint()), undergrowth: Undergrowth() }
+  scene.follow(world, none, 1)
+  scene
+}
+
+// The world changes a mouthful at a time, and the scene follows it smoothly. It catches up entirely
+// in a second. With `seen_by`, the plants are colored by what that herd believes.
+pub fn Scene.follow(edit self, world: World, seen_by: Breed?, seconds: F32) {
+  @lens.follow(world, seen_by, min(seconds * 10, 1))
+  @undergrowth.follow(world.pasture.plants, @lens, min(seconds * 6, 1))
   for plot, plant in world.pasture.plants {
-    @turf_colors[plot] = @turf_colors[plot].mix(turf.color_under(plant), min(seconds * 1.5, 1))
+    @turf_colors[plot] = @turf_colors[plot].mix(turf.color_under(plant, @lens), min(seconds * 3, 1))
   }
 }
 
@@ -73,17 +77,19 @@ fn Scene.draw_land(self, edit pass: RenderPass, world: World, blur: F32) {
   turf_colors = gpu.Buffer.of(@turf_colors)
   pass.fill_with_alpha(:alpha, pixel => turf.color_at(pixel.position_2d(), turf_colors, blur))
   draw_buffer(edit pass, @scenery, blur)
-  for row, figures in figures_by_row(world) {
+  for row, figures in figures_by_row(world, @lens) {
     @undergrowth.draw_row(edit pass, row, F32(world.time), blur)
     draw_marks(edit pass, figures, blur)
   }
 }
 
-fn figures_by_row(world: World) -> List<List<Mark>> {
+fn figures_by_row(world: World, lens: Lens) -> List<List<Mark>> {
   time = F32(world.time)
   var figures = List.filled(rows, List<Mark>())
   for plot, plant in world.pasture.plants {
-    if plant.is_tree() { figures[row_of(plot)].append(trees.paint(plant, plot, time)) }
+    if not plant.is_tree() { continue }
+    tree = trees.paint(plant, plot, time).map(mark => mark.faded(lens.fading_of(:apple)))
+    figures[row_of(plot)].append(tree)
   }
 
   for body in world.bodies.sorted_by(body => body.walker.at.y) {

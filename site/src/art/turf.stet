@@ -3,6 +3,7 @@ import gpu
 import shading { Rgb, Rgba, Vec2, floor, noise, sin, smoothstep, srgb, transparent, vec2 }
 import ../rules/plant { Plant }
 import ../rules/plots { columns, hill_rows, lane_rows, plot_count, rows }
+import ./lens { Lens, fade }
 import ./slope
 
 const meadow = srgb(0x8dbb52)
@@ -12,12 +13,13 @@ const lane_dust = srgb(0xe3cfa0)
 // There's one for each Food.
 const undergrowth = [meadow, srgb(0x3b4434), srgb(0x5f8578), srgb(0x63401f), srgb(0x9ca23a), meadow]
 
-pub fn color_under(plant: Plant) -> Rgb {
+pub fn color_under(plant: Plant, lens: Lens) -> Rgb {
   if plant.is_tree() { return meadow }
   if plant.is_bare() { return stubble }
   fullness = F32(plant.size) / F32(plant.food.full_size)
   least: F32 = if plant.food == :clover { 0.6 } else { 0.3 }
-  stubble.mix(undergrowth[Int(plant.food)], min(least + fullness, 1))
+  color = stubble.mix(undergrowth[Int(plant.food)], min(least + fullness, 1))
+  fade(color, lens.fading_of(plant.food))
 }
 
 // `colors` has one for each plot, and `blur` is the size of a pixel. It's clear above the skyline.

@@ -8,6 +8,7 @@ import ../life/ground { root_of }
 import ../rules/food { Food }
 import ../rules/plant { Plant }
 import ../rules/plots { Plot, columns, plot_count }
+import ./lens { Lens }
 import ./marks { Mark, Sketch }
 import ./slope
 import ./weeds
@@ -20,7 +21,14 @@ data Sprig { mark: Mark, appears_at: F32 }
 
 // One plant as it's shown. `fullness` runs from 0.0 to 1.0, and lags behind the plant's real size.
 // `rustle` is high just after a bite.
-data Tuft { root: Vec2, facing: F32, first_sprig: u32 = 0, fullness: F32 = 0, rustle: F32 = 0 }
+data Tuft {
+  root: Vec2,
+  facing: F32,
+  first_sprig: u32 = 0,
+  fullness: F32 = 0,
+  rustle: F32 = 0,
+  fading: F32 = 0,
+}
 
 pub type Undergrowth { sprigs: gpu.Buffer<Sprig>, tufts: List<Tuft> }
 
@@ -51,7 +59,7 @@ fn sketch_every_weed() -> List<Sprig> {
 }
 
 // Moves each plant this `share` of the way to its real size.
-pub fn Undergrowth.follow(edit self, plants: [Plant], share: F32) {
+pub fn Undergrowth.follow(edit self, plants: [Plant], lens: Lens, share: F32) {
   for plot, plant in plants {
     edit tuft = @tufts[plot]
     fullness = if plant.is_tree() { 0 } else { F32(plant.size) / F32(plant.food.full_size) }
@@ -59,7 +67,9 @@ pub fn Undergrowth.follow(edit self, plants: [Plant], share: F32) {
     tuft.fullness += (fullness - tuft.fullness) * share
 
     // The last mouthful of a plant shrinks away as the plant that it was.
-    if not plant.is_bare() { tuft.first_sprig = first_sprig(plant.food, plot) }
+    if plant.is_bare() { continue }
+    tuft.first_sprig = first_sprig(plant.food, plot)
+    tuft.fading = lens.fading_of(plant.food)
   }
 }
 
@@ -103,7 +113,7 @@ fn Tuft.grow(self, sprig: Sprig, time: F32) -> Mark? {
   gust = sin(time * 0.9 - @root.x * 0.25 + @root.y * 0.2) * 0.5 + 0.5
   lean =
     sin(time * 2.3 - @root.x * 0.9) * (0.02 + gust * gust * 0.08) + sin(time * 28) * @rustle * 0.25
-  mark = sprig.mark
+  mark = sprig.mark.faded(@fading)
   Mark {
     ..mark,
     from: @place(mark.from * scale, lean),

@@ -19,6 +19,12 @@ pub view Controls() {
       "Wash × {game.census.pots_of_wash}"
     </button>
     <Toggle
+      label="See as the herd does"
+      icon={icons.eye}
+      is_on={game.is_seeing_as_herd}
+      on.click={game.toggle_herd_view()}
+    />
+    <Toggle
       label="Pause"
       icon={icons.pause}
       is_on={game.pace == :paused}

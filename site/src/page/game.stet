@@ -21,6 +21,7 @@ var reporter = Reporter(@census)
 pub var camera = Camera()
 pub var chosen_herd = Breed.saanen
 pub var is_washing = false
+pub var is_seeing_as_herd = false
 pub var pace = Pace.steady
 
 var has_seen_bill = false
@@ -59,6 +60,8 @@ pub fn toggle_pace(pace_wanted: Pace) {
 }
 
 pub fn toggle_wash() { @is_washing = not @is_washing and @world.pots_of_wash > 0 }
+
+pub fn toggle_herd_view() { @is_seeing_as_herd = not @is_seeing_as_herd }
 
 pub fn close_bill() { @has_seen_bill = true }
 

@@ -39,7 +39,7 @@ task play {
     last_frame = now
     graphics.resize_to_display(canvas)
     game.advance(seconds, F32(canvas.width) / F32(max(canvas.height, 1)))
-    scene.follow(game.world, seconds)
+    scene.follow(game.world, if game.is_seeing_as_herd { game.chosen_herd } else { none }, seconds)
     scene.draw(game.world, game.camera, game.chosen_herd, canvas)
   }
 }
