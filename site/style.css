@@ -42,7 +42,10 @@ canvas.washing { cursor: crosshair; }
 .toast { padding-block: 0.3rem; background: var(--paper); font-size: 0.85rem; pointer-events: none; }
 .toast button { pointer-events: auto; }
 
-dialog { background: var(--paper); }
+dialog { --background: var(--paper); --card: var(--paper); background: var(--paper); }
+dialog h2 { font: 700 1.4rem var(--font-heading); }
+.book { width: 62rem; }
+.book td { padding-block: 0.25rem; }
 .bill { width: 26rem; }
 .bill dl { display: grid; gap: 0.3rem; }
 .bill dl div { display: flex; justify-content: space-between; }

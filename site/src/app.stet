@@ -4,6 +4,7 @@ import widgets/tooltips { Tooltips }
 import ./page/advice { advise }
 import ./page/controls { Controls }
 import ./page/game
+import ./page/herd_book { HerdBook }
 import ./page/herd_cards { HerdCards }
 import ./page/hill { Hill }
 import ./page/job_bar { FinalBill, JobBar }
@@ -23,6 +24,7 @@ view Page() {
     if game.is_bill_open {
       <FinalBill job={game.census.job} on.close={game.close_bill()}/>
     }
+    if game.reading == game.Reading.herd_book { <HerdBook on.close={game.open(none)}/> }
     <ToastList/>
     <Tooltips/>
   </main>

@@ -300,6 +300,26 @@ test "as a herd sees it, only the plants that it likes keep their color" {
   expect colors_near(tab, heart_of_patch(:thistle), 0.8).any(c => c.b > 180 and c.r > c.g + 40)
 }
 
+test "the herd book has each goat's own likings and mouthfuls, and the world waits while it's open" {
+  set_time_limit(12m)
+  tab = open_game()
+  tab.click("Fast forward")
+  wait(12s)
+  tab.click("Herd book")
+  wait(5s)
+
+  var twin = twin_at_opening()
+  run_for(edit twin, 48)
+  expect tab.attribute(css(".book table"), "aria-rowcount") == "25"  // That's with the heading.
+  tab.click("Herd")
+  mabel = twin.pasture.goats[0]
+  (clover, bramble, ragwort) = (mabel.taste(:clover), mabel.taste(:bramble), mabel.taste(:ragwort))
+  cells = tab.texts(css(".book tbody tr > *"))
+  row = cells.find("Mabel") else panic("Mabel isn't in the book.")
+  expect cells[row..row + 10].join("|")
+    == "Mabel|Toggenburgs||{clover.liking()}|{bramble.liking()}|||{ragwort.liking()}||{mabel.mouthfuls()}"
+}
+
 test "a browser without a GPU is told so" {
   expect open_tab("/").is_visible("This page needs WebGPU.")
 }

@@ -18,29 +18,30 @@ pub view Controls() {
       <Icon name={icons.paintbrush}/>
       "Wash × {game.census.pots_of_wash}"
     </button>
-    <Toggle
+    <IconButton
       label="See as the herd does"
       icon={icons.eye}
-      is_on={game.is_seeing_as_herd}
+      aria-pressed={game.is_seeing_as_herd}
       on.click={game.toggle_herd_view()}
     />
-    <Toggle
+    <IconButton
       label="Pause"
       icon={icons.pause}
-      is_on={game.pace == :paused}
+      aria-pressed={game.pace == :paused}
       on.click={game.toggle_pace(:paused)}
     />
-    <Toggle
+    <IconButton
       label="Fast forward"
       icon={icons.fast_forward}
-      is_on={game.pace == :fast}
+      aria-pressed={game.pace == :fast}
       on.click={game.toggle_pace(:fast)}
     />
+    <IconButton label="Herd book" icon={icons.book_open} on.click={game.open(:herd_book)}/>
   </nav>
 }
 
-view Toggle(label: Str, icon: icons.Drawing, is_on: Bool, ...button) {
-  <button class="icon" aria-label={label} data-tip={label} aria-pressed={is_on} ...>
+view IconButton(label: Str, icon: icons.Drawing, ...button) {
+  <button class="icon" aria-label={label} data-tip={label} ...>
     <Icon name={icon}/>
   </button>
 }

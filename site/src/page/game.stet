@@ -14,6 +14,9 @@ pub table Pace | steps_per_frame: Int {
   fast         | 4
 }
 
+// The world waits while one of these is open.
+pub type Reading = herd_book
+
 pub var hillside_number = 1
 pub var world = World(1)
 pub var census = Census(@world)
@@ -22,6 +25,7 @@ pub var camera = Camera()
 pub var chosen_herd = Breed.saanen
 pub var is_washing = false
 pub var is_seeing_as_herd = false
+pub var reading: Reading? = none
 pub var pace = Pace.steady
 
 var has_seen_bill = false
@@ -38,6 +42,7 @@ pub fn advance(seconds: F32, aspect: F32) {
     carry_bucket_to(uv)
   }
 
+  if @reading is not none { return }
   before = @world.time
   for _ in 0..@pace.steps_per_frame { @world.step(seconds) }
   if @world.has_chimed(before, 0.5) { take_census() }
@@ -62,6 +67,8 @@ pub fn toggle_pace(pace_wanted: Pace) {
 pub fn toggle_wash() { @is_washing = not @is_washing and @world.pots_of_wash > 0 }
 
 pub fn toggle_herd_view() { @is_seeing_as_herd = not @is_seeing_as_herd }
+
+pub fn open(pages: Reading?) { @reading = pages }
 
 pub fn close_bill() { @has_seen_bill = true }
 
