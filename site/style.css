@@ -44,6 +44,13 @@ canvas.washing { cursor: crosshair; }
 
 dialog { --background: var(--paper); --card: var(--paper); background: var(--paper); }
 dialog h2 { font: 700 1.4rem var(--font-heading); }
+.help { width: 48rem; font-size: 0.9rem; }
+.help p, .help li { max-width: none; }
+.key { display: flex; flex-wrap: wrap; gap: 4px 14px; }
+.key i { display: inline-block; width: 20px; height: 8px; margin-right: 5px; border-radius: 4px; }
+.plants { display: grid; grid-template-columns: repeat(auto-fit, minmax(17rem, 1fr)); gap: 6px 18px; }
+.plants p { display: grid; grid-template-columns: 30px 1fr; gap: 8px; align-items: center; margin: 0; }
+.help dl.shortcuts { display: block; columns: 13rem; }
 .book { width: 62rem; }
 .book td { padding-block: 0.25rem; }
 .bill { width: 26rem; }

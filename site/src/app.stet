@@ -2,8 +2,10 @@
 import widgets/toasts { ToastList }
 import widgets/tooltips { Tooltips }
 import ./page/advice { advise }
+import ./page/commands
 import ./page/controls { Controls }
 import ./page/game
+import ./page/help { Help }
 import ./page/herd_book { HerdBook }
 import ./page/herd_cards { HerdCards }
 import ./page/hill { Hill }
@@ -12,7 +14,7 @@ import ./page/job_bar { FinalBill, JobBar }
 view Page() {
   live advice = advise(game.census, game.chosen_herd, game.is_washing)
 
-  <main class="light">
+  <main class="light" on.keydown={commands.press(event)}>
     <div class="stage">
       <Hill/>
       <header><JobBar/><Controls/></header>
@@ -25,6 +27,7 @@ view Page() {
       <FinalBill job={game.census.job} on.close={game.close_bill()}/>
     }
     if game.reading == game.Reading.herd_book { <HerdBook on.close={game.open(none)}/> }
+    if game.reading == game.Reading.help { <Help on.close={game.open(none)}/> }
     <ToastList/>
     <Tooltips/>
   </main>

@@ -320,6 +320,40 @@ test "the herd book has each goat's own likings and mouthfuls, and the world wai
     == "Mabel|Toggenburgs||{clover.liking()}|{bramble.liking()}|||{ragwort.liking()}||{mabel.mouthfuls()}"
 }
 
+test "the keys choose a herd, pause, and open the help" {
+  tab = open_tab("/")
+  tab.press("4")
+  tab.press("p")
+  expect tab.texts(css(".herd[aria-pressed=true] strong")) == ["Guernseys"]
+  expect tab.attribute("Pause", "aria-pressed") == "true"
+
+  tab.press("?")
+  expect tab.has_text(css(".help"), "Lose 4 trees and you're sent home.")
+  tab.click("Close")
+  expect tab.count(css(".help")) == 0
+}
+
+test "on a phone, the hill has most of the screen and every control fits" {
+  set_time_limit(12m)
+  tab = open_game()
+  tab.resize(360, 740)
+  expect tab.bounding_box(css("canvas")).height > 480
+  for box in tab.bounding_boxes(css("button, .figure, .advice")) {
+    expect box.x >= 0 and box.x + box.width <= 360 and box.y + box.height <= 740
+  }
+}
+
+test "the job goes on from where it was after the GPU is lost" {
+  set_time_limit(12m)
+  tab = open_game()
+  tree = trees().last() else panic("There are no trees.")
+  tab.click("Bitter wash")
+  tap(tab, tree)
+  tab.lose_gpu(missing_for: 1s)
+  play_for(tab, 5s)
+  expect colors_near(tab, tree, 0.4).any(is_blue)
+}
+
 test "a browser without a GPU is told so" {
   expect open_tab("/").is_visible("This page needs WebGPU.")
 }

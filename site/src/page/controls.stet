@@ -37,6 +37,7 @@ pub view Controls() {
       on.click={game.toggle_pace(:fast)}
     />
     <IconButton label="Herd book" icon={icons.book_open} on.click={game.open(:herd_book)}/>
+    <IconButton label="How to play" icon={icons.circle_question_mark} on.click={game.open(:help)}/>
   </nav>
 }
 

@@ -15,7 +15,7 @@ pub table Pace | steps_per_frame: Int {
 }
 
 // The world waits while one of these is open.
-pub type Reading = herd_book
+pub type Reading = herd_book | help
 
 pub var hillside_number = 1
 pub var world = World(1)

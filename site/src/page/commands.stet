@@ -1,0 +1,33 @@
+// The keyboard's shortcuts.
+import widgets/shortcuts { Command, Listener }
+import ../life/breed { Breed }
+import ./game
+
+pub type Action = choose(Breed) | wash | see_as_herd | pause | fast_forward | open(game.Reading)
+
+pub const all: List<Command<Action>> = [
+  Command { id: :choose(:toggenburg), label: "Toggenburgs", keys: "1" },
+  Command { id: :choose(:saanen), label: "Saanens", keys: "2" },
+  Command { id: :choose(:bagot), label: "Bagots", keys: "3" },
+  Command { id: :choose(:guernsey), label: "Guernseys", keys: "4" },
+  Command { id: :wash, label: "Bitter wash", keys: "w" },
+  Command { id: :see_as_herd, label: "See as the herd does", keys: "e" },
+  Command { id: :pause, label: "Pause", keys: "p" },
+  Command { id: :fast_forward, label: "Fast forward", keys: "f" },
+  Command { id: :open(:herd_book), label: "Herd book", keys: "b" },
+  Command { id: :open(:help), label: "How to play", keys: "?" },
+]
+
+var listener = Listener()
+
+pub fn press(event: KeyEvent) {
+  chosen = @listener.press(event, all) else return
+  match chosen {
+    :choose(breed) => game.choose_herd(breed)
+    :wash => game.toggle_wash()
+    :see_as_herd => game.toggle_herd_view()
+    :pause => game.toggle_pace(:paused)
+    :fast_forward => game.toggle_pace(:fast)
+    :open(reading) => game.open(reading)
+  }
+}
