@@ -35,6 +35,7 @@ pub type Goat {
 }
   // Whatever a goat has just eaten is familiar to it, so it has a liking that an ache can lower.
   claim every meal in @recent_meals { @tastes[Int(meal.food)].is_familiar() }
+  claim every meal in @recent_meals { 0 <= meal.age <= seconds_to_settle }
 
 pub fn Goat.new(tastes: [Taste; food_count], caution: Int = 20) -> Goat { Goat { tastes, caution } }
 
@@ -51,6 +52,12 @@ pub fn Goat.recent_mouthfuls_of(self, food: Food) -> Int {
 }
 
 pub fn Goat.will_eat(self, food: Food) -> Bool {
+  claim if @taste(food).is_familiar() {
+    result == (@taste(food).liking() > 0)
+  } else {
+    result == (@hunger >= 80 or @taste(food) is :seen(_))
+  }
+
   match @taste(food) {
     :unknown => @is_very_hungry()
     :seen(_) => true
@@ -121,6 +128,13 @@ pub fn Goat.digest(edit self) -> Bool {
   }
 
   claim @eaten == old @eaten
+
+  // A meal stops being recent once it has settled or been blamed.
+  claim if result {
+    @recent_meals.is_empty()
+  } else {
+    every meal in @recent_meals { (old @recent_meals).has(Meal { ..meal, age: meal.age - 1 }) }
+  }
 
   @hunger = min(@hunger + hunger_per_second, most_hunger)
   aches = @recent_meals.any(meal => meal.is_bitter and meal.age >= seconds_to_ache)

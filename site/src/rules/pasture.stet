@@ -2,9 +2,9 @@
 // but they can only change a Pasture through these methods, so the rules here hold whatever they
 // do.
 import ./food { Food, food_count }
-import ./goat { Goat }
+import ./goat { Goat, Meal }
 import ./plant { Plant }
-import ./plots { Plot, plot_count, steps_between }
+import ./plots { Plot, column_of, plot_count, row_of, steps_between }
 
 // A goat can bite a plant that's this many steps away, and see what a companion eats from this far.
 pub const reach = 1
@@ -66,6 +66,10 @@ pub fn Pasture.move(edit self, id: Size, plot: Plot) {
 
 pub fn Pasture.can_see(self, watcher: Size, eater: Size) -> Bool {
   require watcher < @goats.size and eater < @goats.size
+  spec across = column_of(@stands[watcher]) - column_of(@stands[eater])
+  spec down = row_of(@stands[watcher]) - row_of(@stands[eater])
+
+  claim result == (watcher != eater and -3 <= across <= 3 and -3 <= down <= 3)
 
   watcher != eater and steps_between(@stands[watcher], @stands[eater]) <= sight
 }
@@ -109,6 +113,18 @@ pub fn Pasture.bite(edit self, id: Size, plot: Plot) -> Bool {
     }
   }
 
+  // It joins this goat's recent meals, and puts no goat off anything.
+  claim if result {
+    @goats[id].recent_meals
+      == eater.recent_meals + [Meal { food, is_bitter: before.plants[plot].is_bitter() }]
+  }
+
+  claim every other in 0..@goats.size {
+    other == id or @goats[other].recent_meals == before.goats[other].recent_meals
+  }
+
+  claim @goats[id].taste(food).liking() >= eater.taste(food).liking()
+
   // Only the goats that are in sight learn from it, and only about this food.
   claim if result {
     every other in 0..@goats.size {
@@ -145,6 +161,13 @@ pub fn Pasture.digest(edit self, id: Size) -> Bool {
   require id < @goats.size
   claim @plants == old @plants and @supplied == old @supplied
   claim every other in 0..@goats.size { other == id or @goats[other] == (old @goats)[other] }
+  claim every food: Food {
+    spec before = (old @goats)[id]
+    if @goats[id].taste(food) != before.taste(food) {
+      before.recent_meals.any(meal => meal.food == food)
+        and (result or @goats[id].taste(food).liking() > before.taste(food).liking())
+    }
+  }
 
   @goats[id].digest()
 }
@@ -153,6 +176,11 @@ pub fn Pasture.sleep(edit self, id: Size) {
   require id < @goats.size
   claim @plants == old @plants and @supplied == old @supplied
   claim every other in 0..@goats.size { other == id or @goats[other] == (old @goats)[other] }
+  claim every food: Food {
+    spec before = (old @goats)[id].taste(food)
+    @goats[id].taste(food) == before
+      or (before.is_familiar() and @goats[id].taste(food).liking() > before.liking())
+  }
 
   @goats[id].sleep()
 }
@@ -196,7 +224,10 @@ pub fn Pasture.sow(edit self, plot: Plot, food: Food) {
 
 // Paints a living tree with bitter wash. Returns false if there's none there that needs it.
 pub fn Pasture.wash(edit self, plot: Plot) -> Bool {
-  claim every other in 0..plot_count { @plants[other].size == (old @plants)[other].size }
+  claim every other in 0..plot_count {
+    @plants[other] == Plant { ..(old @plants)[other], is_washed: @plants[other].is_washed }
+  }
+
   claim @goats == old @goats
 
   plant = @plants[plot]
