@@ -1,10 +1,15 @@
 // A herd stays around its camp, which drifts toward whatever its goats would like to eat next.
+import random { Rng }
 import shading { Vec2, vec2 }
+import ../rules/goat { Goat }
+import ../rules/plant { Plant }
 import ../rules/plots { columns, hill_rows, lane_rows }
-import ./appetite { Range }
+import ./appetite { Range, most_tempting }
 import ./breed { Breed }
+import ./ground { root_of }
 
 const verge_middle: F32 = hill_rows + lane_rows + 1.8
+const peckish = 50
 const drift_per_second: F32 = 0.14
 const hungry_drift_per_second: F32 = 0.6
 
@@ -35,7 +40,15 @@ pub fn Herd.range(self) -> Range {
   Range { middle: @camp, radius: if @is_on_hill() { 4.8 } else { 4.0 } }
 }
 
-pub fn Herd.horizon(self) -> Range { Range { middle: @camp, radius: 8 } }
+fn Herd.horizon(self) -> Range { Range { middle: @camp, radius: 8 } }
+
+// The goats take turns at random to say where their herd should go.
+pub fn Herd.look_ahead(edit self, goats: [Goat], plants: [Plant], edit rng: Rng) {
+  @is_short_of_food = goats.count(goat => goat.hunger > peckish) * 2 > goats.size
+  if not @is_on_hill() { return }
+  scout = rng.choice(goats) else return
+  @heading_for = most_tempting(scout, @camp, @horizon(), [], plants, edit rng).map(root_of)
+}
 
 pub fn Herd.drift(edit self, seconds: F32) {
   goal = @heading_for else return

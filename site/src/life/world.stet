@@ -6,9 +6,9 @@ import ../rules/goat { Goat }
 import ../rules/job { Job, Survey }
 import ../rules/pasture { Pasture }
 import ../rules/plots { Plot, plot_count }
-import ./appetite { most_tempting }
 import ./body { Body }
 import ./breed { Breed }
+import ./crowd
 import ./family
 import ./goatherd { Errand, Goatherd }
 import ./ground { inside_walls, plot_under, root_of, somewhere_near }
@@ -19,8 +19,6 @@ import ./walker { Walker }
 
 pub const day_seconds = 90.0
 const ache_seconds: F32 = 5
-const peckish = 50
-const elbow_room: F32 = 1.1
 
 // There's a Body for each of the pasture's goats, and a Herd for each Breed. The plots take turns
 // to grow, and `growth_turns` counts the turns that have been taken.
@@ -130,13 +128,6 @@ pub fn World.tree_being_eaten_by(self, body: Body) -> Plot? {
   if @pasture.plants[plot].is_tree() { plot } else { none }
 }
 
-// The goat whose body covers this part of the ground, as seen from the foot of the hill.
-pub fn World.goat_at(self, at: Vec2) -> Size? {
-  feet = at + vec2(0, 0.85)
-  body = try @bodies.min_by(body => body.walker.distance_to(feet))
-  if body.walker.distance_to(feet) < 0.8 { body.id } else { none }
-}
-
 // ## The player
 
 // The goatherd fetches a herd and leads it to a place. She keeps it at her heels until she's told
@@ -182,7 +173,7 @@ pub fn World.step(edit self, seconds: F32) {
   @goatherd.step(edit @herds, seconds)
   for edit herd in @herds { herd.drift(seconds) }
   for id in 0..@bodies.size { @step_goat(id, seconds) }
-  @make_room(seconds)
+  crowd.make_room(edit @bodies, seconds)
   for body in @bodies { @pasture.move(body.id, plot_under(body.walker.at)) }
 }
 
@@ -233,16 +224,10 @@ fn World.wake_up(edit self) {
 
 // ## Moving about
 
-// The goats take turns at random to say where their herd should go.
 fn World.look_for_grazing(edit self) {
   for breed in Breed.all {
     goats = @goats_of(breed)
-    edit herd = @herds[Int(breed)]
-    herd.is_short_of_food = goats.count(goat => goat.hunger > peckish) * 2 > goats.size
-    if not herd.is_on_hill() { continue }
-    scout = @rng.choice(goats) else continue
-    plot = most_tempting(scout, herd.camp, herd.horizon(), [], @pasture.plants, edit @rng)
-    herd.heading_for = plot.map(root_of)
+    @herds[Int(breed)].look_ahead(goats, @pasture.plants, edit @rng)
   }
 }
 
@@ -260,22 +245,6 @@ fn World.step_goat(edit self, id: Size, seconds: F32) {
   for edit watcher in @bodies {
     if @pasture.can_see(watcher.id, id) {
       watcher.think(thought.after_watching(@pasture.goats[watcher.id], food, id))
-    }
-  }
-}
-
-// A goat that has no plant in mind steps out of the others' way.
-fn World.make_room(edit self, seconds: F32) {
-  places = @bodies.map(body => body.walker.at)
-  for edit body in @bodies {
-    if body.plot_in_mind() is not none { continue }
-    for place in places {
-      away = places[body.id] - place
-      overlap = elbow_room - away.length()
-      if overlap > 0 {
-        body.walker.at =
-          inside_walls(body.walker.at + away.normalize_or_zero() * (overlap * seconds * 2))
-      }
     }
   }
 }

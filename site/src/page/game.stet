@@ -4,6 +4,7 @@ import widgets/toasts
 import ../art/camera { Camera }
 import ../art/slope
 import ../life/breed { Breed }
+import ../life/crowd { goat_covering }
 import ../life/world { World }
 import ./census { Census }
 import ./news { Reporter }
@@ -90,13 +91,14 @@ pub fn move_view(about: Vec2, drag_by: Vec2, zoom_by: F32) {
   @camera.zoom_about(about, zoom_by)
 }
 
-// Pressing a goat chooses its herd, and pressing anywhere else leads the chosen herd there.
+// Pressing another herd's goat chooses that herd, and pressing anywhere else leads the chosen herd
+// there.
 pub fn press(uv: Vec2) {
   at = slope.to_ground(@camera.place_of(uv))
   if @is_washing {
     wash_tree(at)
-  } else if @world.goat_at(at) is some(id) and @world.bodies[id].breed != @chosen_herd {
-    @chosen_herd = @world.bodies[id].breed
+  } else if goat_covering(@world.bodies, at)?.breed is some(breed) and breed != @chosen_herd {
+    @chosen_herd = breed
   } else {
     carry_bucket_to(uv)
   }
