@@ -78,6 +78,7 @@ button.herd {
   grid-template-columns: 58px auto 1fr;
   align-items: baseline;
   gap: 0 8px;
+  height: 74px;
   padding: 5px 10px 8px 6px;
   border-left: 6px solid var(--ribbon);
   border-radius: 10px;
@@ -112,7 +113,7 @@ button.herd[aria-pressed="true"] { background: var(--paper); box-shadow: 0 0 0 3
   .job { flex: 1 0 100%; gap: 8px; justify-content: space-between; padding: 5px 10px; font-size: 0.8rem; }
   .job h1, .figure .food-picture { display: none; }
   .figure { grid-template-columns: auto; }
-  .advice { height: 3.3rem; font-size: 0.8rem; }
+  .advice { height: 52px; font-size: 0.8rem; }
   .toasts { --toasts-inset: 104px 12px auto; }
   .herds { grid-template-columns: repeat(2, minmax(0, 1fr)); gap: 8px; }
 }

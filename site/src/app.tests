@@ -354,6 +354,54 @@ test "the job goes on from where it was after the GPU is lost" {
   expect colors_near(tab, tree, 0.4).any(is_blue)
 }
 
+// Leads each working herd on if it has run out of brambles, in both the page and its twin, and then
+// lets eight seconds pass in fast forward.
+fn take_a_turn(tab: BrowserTab, edit twin: World) {
+  for breed in [Breed.toggenburg, :saanen, :bagot] {
+    camp = twin.destination_of(breed).camp
+    bramble = twin.nearest_bramble(camp) else continue
+
+    // A press on a goat would choose its herd.
+    is_near_a_goat = twin.bodies.any(body => body.walker.distance_to(bramble + vec2(0, 0.85)) < 1)
+    if (bramble - camp).length() < 3 or is_near_a_goat { continue }
+    tab.click(breed.label)
+    send(edit twin, breed, tap(tab, bramble))
+  }
+
+  wait(2s)
+  run_for(edit twin, 8)
+  expect figures(tab)[..2]
+    == ["{twin.job.brambles_cleared()}% gone", "{twin.job.thistles_cleared()}% gone"]
+}
+
+test "a whole job can be won with the bucket, and the last brambles are pointed out" {
+  set_time_limit(20m)
+  tab = open_game()
+  var twin = twin_at_opening()
+  tab.click("Fast forward")
+  for breed in [Breed.saanen, :bagot] {
+    tab.click(breed.label)
+    send(edit twin, breed, tap(tab, vec2(24, 20)))
+  }
+
+  while twin.plots_with(:bramble).size > 14 and twin.job.outcome() is none {
+    take_a_turn(tab, edit twin)
+  }
+
+  tab.click("Pause")
+  play_for(tab, 0s)
+  expect twin.plots_with(:bramble).any(plot => {
+    colors_near(tab, root_of(plot), 1.6).any(c => 100 < c.r < 135 and c.g < 45 and c.b > 70)
+  })
+
+  tab.click("Fast forward")
+  while twin.job.outcome() is none { take_a_turn(tab, edit twin) }
+  expect tab.is_visible("The brambles are gone")
+  expect tab.texts(css(".bill dd"))[0] == "£600"
+  expect tab.texts(css(".bill dd"))[4] == "£{twin.job.bill().total()}"
+  expect tab.attribute(css(".stars"), "aria-label") == "{twin.job.stars()} of 3 stars"
+}
+
 test "a browser without a GPU is told so" {
   expect open_tab("/").is_visible("This page needs WebGPU.")
 }

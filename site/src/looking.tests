@@ -21,7 +21,6 @@ pub fn open_game(has_touch_screen: Bool = false) -> BrowserTab {
 // times, it says where everything in the picture should be.
 pub fn twin_at_opening() -> World {
   var twin = World(1)
-  twin.step(0)  // The page's first frame takes no time.
   for _ in 0..3 { twin.step(0.1) }
   twin
 }

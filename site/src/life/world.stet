@@ -158,6 +158,9 @@ pub fn World.time_of_day(self) -> F32 { shading.fract(F32(@time / day_seconds)) 
 
 // Moves the world on by a step, which should be a tenth of a second or less.
 pub fn World.step(edit self, seconds: F32) {
+  // A browser can give two frames the same time, and nothing should happen between them.
+  if seconds <= 0 { return }
+
   before = @time
   @time += seconds
   if @has_chimed(before, 1.0) {
