@@ -55,7 +55,7 @@ dialog h2 { font: 700 1.4rem var(--font-heading); }
 .book td { padding-block: 0.25rem; }
 .bill { width: 26rem; }
 .bill dl { display: grid; gap: 0.3rem; }
-.bill dl div { display: flex; justify-content: space-between; }
+.bill dl div { display: flex; align-items: baseline; justify-content: space-between; }
 .bill dl div:last-child { padding-top: 0.4rem; border-top: 1px solid var(--border); font-weight: 700; }
 .stars svg { width: 2.4rem; height: 2.4rem; color: #c9c2ad; }
 .stars .earned svg { color: #c98a00; fill: #ffc933; }

@@ -15,8 +15,10 @@ const names: List<Text> = [
 
 expect names.size >= most_goats
 
+// A retired mother's name is given out last, since her daughters' entries still mention her.
 pub fn unused_name(bodies: [Body]) -> Text {
-  names.first_where(name => bodies.all(body => body.name != name)) else panic("No names are left.")
+  unused = names.filter(name => bodies.all(body => body.name != name))
+  unused.min_by(name => bodies.count(body => body.mother == name)) else panic("No names are left.")
 }
 
 // A mother has to be grown, well fed, and not still looking after her last kid.

@@ -5,6 +5,10 @@ import ./census { Census }
 pub data Advice { text: Text, is_urgent: Bool = false }
 
 pub fn advise(census: Census, chosen: Breed, is_washing: Bool) -> Advice {
+  if census.job.outcome() is not none {
+    return Advice { text: "This job is over. Stay as long as you like, or go on to the next hill." }
+  }
+
   if is_washing {
     return Advice {
       text: "Press a tree to paint it. Goats that eat from it will blame all their recent meals.",

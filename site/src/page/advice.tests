@@ -14,4 +14,7 @@ test "the most pressing advice comes first" {
   census.tree_raiders = Breed.toggenburg
   expect advise(census, :saanen, false).is_urgent
   expect advise(census, :saanen, true).text.starts_with("Press a tree")
+
+  census.job.now.brambles = 0
+  expect advise(census, :saanen, true).text.starts_with("This job is over.")
 }

@@ -38,6 +38,9 @@ var bucket_held_at: Vec2? = none
 // Moves the game on by one frame.
 pub fn advance(seconds: F32, aspect: F32) {
   @camera.resize(aspect)
+
+  // A dialog can open in the middle of a press, and then the canvas may never hear it end.
+  if @is_bill_open or @reading is not none { release() }
   if @bucket_held_at is some(uv) {
     @camera.drag(uv.map(edge_push) * seconds)
     carry_bucket_to(uv)

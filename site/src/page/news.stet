@@ -22,7 +22,7 @@ pub fn Reporter.read(edit self, census: Census) -> List<Story> {
   }
 
   for (kid, mother) in census.births[@last.births.size..] {
-    stories.push(Story { text: "{mother} has had a kid, {kid}, who shares her tastes." })
+    stories.push(Story { text: "{kid} is born, with {mother}'s tastes." })
   }
 
   @last = census

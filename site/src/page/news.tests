@@ -24,9 +24,7 @@ test "a birth and a dead tree are each told once" {
   var reporter = Reporter(census)
   census.births.push(("Button", "Mabel"))
   census.job.now.trees = 9
-  expect reporter.read(census).map(story => story.text) == [
-    "A young tree has been stripped, and has died.",
-    "Mabel has had a kid, Button, who shares her tastes.",
-  ]
+  expect reporter.read(census).map(story => story.text)
+    == ["A young tree has been stripped, and has died.", "Button is born, with Mabel's tastes."]
   expect reporter.read(census).is_empty()
 }
