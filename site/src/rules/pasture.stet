@@ -2,9 +2,10 @@
 // but they can only change a Pasture through these methods, so the rules here hold whatever they
 // do.
 import ./food { Food, food_count }
-import ./goat { Goat, Meal }
+import ./goat { Goat, Meal, seconds_to_ache }
 import ./plant { Plant }
 import ./plots { Plot, column_of, plot_count, row_of, steps_between }
+import ./taste { least_liking }
 
 // A goat can bite a plant that's this many steps away, and see what a companion eats from this far.
 pub const reach = 1
@@ -161,6 +162,15 @@ pub fn Pasture.digest(edit self, id: Size) -> Bool {
   require id < @goats.size
   claim @plants == old @plants and @supplied == old @supplied
   claim every other in 0..@goats.size { other == id or @goats[other] == (old @goats)[other] }
+  claim result
+    == (old @goats)[id].recent_meals.any(meal => meal.is_bitter and meal.age >= seconds_to_ache)
+  claim if result {
+    every meal in (old @goats)[id].recent_meals {
+      @goats[id].taste(meal.food).liking() < (old @goats)[id].taste(meal.food).liking()
+        or @goats[id].taste(meal.food).liking() == least_liking
+    }
+  }
+
   claim every food: Food {
     spec before = (old @goats)[id]
     if @goats[id].taste(food) != before.taste(food) {
