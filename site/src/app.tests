@@ -402,6 +402,42 @@ test "a whole job can be won with the bucket, and the last brambles are pointed 
   expect tab.attribute(css(".stars"), "aria-label") == "{twin.job.stars()} of 3 stars"
 }
 
+fn is_feeling_sick(body: Body) -> Bool {
+  is_deep_in_thought(body) and body.thought?.idea is some(:queasy(_))
+}
+
+test "eaten brambles leave bare earth, a kid is drawn, and a goat with a stomachache shows it" {
+  set_time_limit(12m)
+  tab = open_game()
+  var twin = twin_at_opening()
+  tab.click("Fast forward")
+  send(edit twin, :saanen, tap(tab, vec2(24, 20)))
+  wait(11s)
+  run_for(edit twin, 44)
+
+  // The Bagots are brought to the ragwort, which some of them still think is food.
+  tab.click("Bagots")
+  send(edit twin, :bagot, tap(tab, heart_of_patch(:ragwort)))
+  tab.click("Fast forward")
+  while not twin.bodies.any(is_feeling_sick) {
+    twin.step(0.1)
+    wait(100ms)
+  }
+
+  tab.click("Pause")
+  play_for(tab, 1s)
+  patient = twin.bodies.first_where(is_feeling_sick) else panic("Nobody is sick.")
+  expect colors_near(tab, patient.walker.at + vec2(patient.walker.facing * 0.4, 0), 2.5)
+    .any(c => c.g > 215 and c.g > c.r + 15 and c.r > c.b + 35 and c.b > 130)
+
+  kid = twin.bodies.last_where(body => not body.is_grown()) else panic("There's no kid.")
+  expect colors_near(tab, kid.walker.at, 0.4).any(color => is_coat_of(kid.breed, color))
+
+  cleared = World(1).plots_with(:bramble).filter(plot => twin.pasture.plants[plot].is_bare())
+  earth = cleared.map(plot => color_above(tab, root_of(plot), 0.3)).count(c => c.r > c.g > 130)
+  expect cleared.size > 10 and earth > cleared.size / 3
+}
+
 test "a browser without a GPU is told so" {
   expect open_tab("/").is_visible("This page needs WebGPU.")
 }
