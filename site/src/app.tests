@@ -7,7 +7,7 @@ import ./life/body { Body }
 import ./life/breed { Breed }
 import ./life/ground { root_of }
 import ./looking {
-  color_above, color_at, colors_near, open_game, play_for, press, tap, twin_at_opening,
+  color_above, color_at, colors_near, open_game, pixel_of, play_for, press, tap, twin_at_opening,
 }
 import ./rules/food { Food }
 import ./rules/plant { Plant }
@@ -46,6 +46,9 @@ test "each kind of plant is drawn where it grows" {
   expect colors_near(tab, heart_of_patch(:ragwort), 0.7)
     .any(c => c.r > 210 and c.g > 190 and c.b < 90)
   expect colors_near(tab, vec2(13, 27), 0.3).any(c => c.r < 110 and c.g > 120)
+
+  // No grass shows.
+  expect not colors_near(tab, heart_of_patch(:thistle), 0).any(c => c.g > c.b + 60)
   for tree in trees() { expect colors_near(tab, tree, 2.4).any(is_red) }
 }
 
@@ -76,7 +79,7 @@ fn is_blue(color: TestColor) -> Bool { color.b > 140 and color.b > color.r + 70 
 // The Guernseys' flag and ring are this color.
 fn is_teal(color: TestColor) -> Bool { color.g > color.r + 40 and color.b > color.r + 30 }
 
-test "pressing a goat chooses its herd, and pressing the ground brings it there behind the bucket" {
+test "pressing a goat chooses its herd, and dragging brings it along behind the bucket" {
   set_time_limit(12m)
   tab = open_game()
   goal = vec2(31, 17)
@@ -84,8 +87,10 @@ test "pressing a goat chooses its herd, and pressing the ground brings it there 
   expect not colors_near(tab, goal, 1.0).any(is_blue)
 
   guernsey = twin_at_opening().bodies.last() else panic("There are no goats.")
-  tap(tab, guernsey.walker.at, 0.6)
-  press(tab, goal)
+  press(tab, guernsey.walker.at, 0.6)
+  (x, y) = pixel_of(tab, slope.to_picture(goal))
+  tab.point_at(css("canvas"), x - 50, y)
+  tab.point_at(css("canvas"), x, y)
   play_for(tab, 9s)
   expect colors_near(tab, goal, 1.0).any(is_blue)
   expect colors_near(tab, goal - vec2(0.5, 0), 0.7).any(is_red)
@@ -434,8 +439,9 @@ test "eaten brambles leave bare earth, a kid is drawn, and a goat with a stomach
   expect colors_near(tab, kid.walker.at, 0.4).any(color => is_coat_of(kid.breed, color))
 
   cleared = World(1).plots_with(:bramble).filter(plot => twin.pasture.plants[plot].is_bare())
-  earth = cleared.map(plot => color_above(tab, root_of(plot), 0.3)).count(c => c.r > c.g > 130)
-  expect cleared.size > 10 and earth > cleared.size / 3
+  colors = cleared.map(plot => color_above(tab, root_of(plot), 0.3))
+  expect cleared.size > 10 and colors.count(c => c.r > c.g > 130) > cleared.size / 3
+  expect colors.count(c => c.r < 90 and c.g > c.r + 20) <= cleared.size / 10
 }
 
 test "a browser without a GPU is told so" {
