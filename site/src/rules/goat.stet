@@ -1,7 +1,8 @@
 // One goat's tastes, appetite and digestion. It's all whole numbers, and other modules can change a
-// Goat only through these methods.
+// Goat only through these methods. The claims spell out their numbers, so that a slip in a constant
+// can't change the rule along with the code.
 import ./food { Food, food_count }
-import ./taste { Taste, least_liking }
+import ./taste { Taste }
 
 pub const most_hunger = 100
 pub const very_hungry = 80
@@ -33,11 +34,28 @@ pub type Goat {
   pub readonly hunger: Hunger = 40,
   pub readonly caution: Int,
 }
-  // Whatever a goat has just eaten is familiar to it, so it has a liking that an ache can lower.
-  claim every meal in @recent_meals { @tastes[Int(meal.food)].is_familiar() }
-  claim every meal in @recent_meals { 0 <= meal.age <= seconds_to_settle }
+  // A goat likes whatever it has just eaten, so there's always a liking that an ache can lower.
+  claim every meal in @recent_meals { @tastes[Int(meal.food)].is_liked() }
+  // A bitter mouthful never gets old enough to settle.
+  claim every meal in @recent_meals {
+    0 <= meal.age <= (if meal.is_bitter { 4 } else { 11 })
+  }
+  // Only eating and the passing of a second change what's in its stomach.
+  claim every pub method except [swallow, digest] {
+    @hunger == old @hunger and @recent_meals == old @recent_meals
+  }
 
-pub fn Goat.new(tastes: [Taste; food_count], caution: Int = 20) -> Goat { Goat { tastes, caution } }
+pub fn Goat.new(tastes: [Taste; food_count], caution: Int = 20) -> Goat {
+  claim result.is_fresh()
+  claim every food: Food { result.taste(food) == tastes[Int(food)] }
+
+  Goat { tastes, caution }
+}
+
+// A goat starts life well short of very hungry, with nothing eaten and nothing to blame.
+pub spec fn Goat.is_fresh(self) -> Bool {
+  @hunger == 40 and @recent_meals.is_empty() and every food: Food { @mouthfuls_of(food) == 0 }
+}
 
 pub fn Goat.taste(self, food: Food) -> Taste { @tastes[Int(food)] }
 
@@ -45,7 +63,11 @@ pub fn Goat.mouthfuls_of(self, food: Food) -> Int { @eaten[Int(food)] }
 
 pub fn Goat.mouthfuls(self) -> Int { @eaten.sum() }
 
-pub fn Goat.is_very_hungry(self) -> Bool { @hunger >= very_hungry }
+pub fn Goat.is_very_hungry(self) -> Bool {
+  claim result == (@hunger >= 80)
+
+  @hunger >= very_hungry
+}
 
 pub fn Goat.recent_mouthfuls_of(self, food: Food) -> Int {
   @recent_meals.count(meal => meal.food == food)
@@ -72,7 +94,7 @@ pub fn Goat.kid(self) -> Goat {
     result.taste(food) == (if @taste(food).is_familiar() { @taste(food) } else { Taste.unknown })
   }
 
-  claim every food: Food { result.mouthfuls_of(food) == 0 }
+  claim result.is_fresh()
 
   var tastes = [Taste.unknown; food_count]
   for food in Food.all {
@@ -87,6 +109,7 @@ pub fn Goat.swallow(edit self, food: Food, is_bitter: Bool) {
 
   claim @mouthfuls_of(food) == old @mouthfuls_of(food) + 1
   claim @recent_meals == old @recent_meals + [Meal { food, is_bitter }]
+  claim @hunger == max(old @hunger - 3, 0)
   claim @taste(food).is_liked()
   claim every other: Food {
     if other != food {
@@ -105,7 +128,8 @@ pub fn Goat.watch(edit self, food: Food) { @tastes[Int(food)] = @taste(food).aft
 
 // One second passes. Returns true if it brings a stomachache.
 pub fn Goat.digest(edit self) -> Bool {
-  claim result == (old @recent_meals).any(meal => meal.is_bitter and meal.age >= seconds_to_ache)
+  claim result == (old @recent_meals).any(meal => meal.is_bitter and meal.age == 4)
+  claim @hunger == min(old @hunger + 2, 100)
 
   // A liking falls only in a stomachache, and only for a food in the recent meals.
   claim every food: Food {
@@ -114,11 +138,10 @@ pub fn Goat.digest(edit self) -> Bool {
     }
   }
 
-  // And every one of those does fall, unless it can't fall any further.
+  // And every one of those does fall.
   claim if result {
     every meal in old @recent_meals {
       @taste(meal.food).liking() < (old self).taste(meal.food).liking()
-        or @taste(meal.food).liking() == least_liking
     }
   }
 
@@ -129,11 +152,11 @@ pub fn Goat.digest(edit self) -> Bool {
 
   claim @eaten == old @eaten
 
-  // A meal stops being recent once it has settled or been blamed.
+  // A meal stops being recent once it has settled or been blamed, and no sooner.
   claim if result {
     @recent_meals.is_empty()
   } else {
-    every meal in @recent_meals { (old @recent_meals).has(Meal { ..meal, age: meal.age - 1 }) }
+    @recent_meals == a_second_later(old @recent_meals)
   }
 
   @hunger = min(@hunger + hunger_per_second, most_hunger)
@@ -142,17 +165,23 @@ pub fn Goat.digest(edit self) -> Bool {
   aches
 }
 
+// The meals that are still recent after a second without a stomachache.
+pub spec fn a_second_later(meals: [Meal]) -> [Meal] {
+  meals.filter(meal => meal.age < 11).map(meal => Meal { ..meal, age: meal.age + 1 })
+}
+
 // A goat can't tell which mouthful was the bad one, so they all share the blame.
 fn Goat.blame_recent_meals(edit self) {
+  meals = replace(edit @recent_meals, [])
   for food in Food.all {
-    blame = @recent_mouthfuls_of(food) * blame_per_mouthful
+    blame = meals.count(meal => meal.food == food) * blame_per_mouthful
     @tastes[Int(food)] = @taste(food).changed_by(-blame)
   }
-
-  @recent_meals.clear()
 }
 
 fn Goat.settle_old_meals(edit self) {
+  proved require every meal in @recent_meals { not meal.is_bitter or meal.age < seconds_to_ache }
+
   var unsettled = List<Meal>()
   for meal in @recent_meals {
     if meal.age < seconds_to_settle {

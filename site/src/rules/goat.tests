@@ -69,3 +69,22 @@ test "a kid has its mother's likings, but not her curiosity" {
   kid = bramble_eater().kid()
   expect kid.taste(:bramble) == :tried(80) and kid.taste(:ragwort) == :unknown
 }
+
+test "a bitter mouthful hurts in five seconds, even if morning comes first" {
+  seconds_to_morning = each(0..=4)
+  var goat = bramble_eater()
+  feed(edit goat, :ragwort)
+  expect digest_for(edit goat, seconds_to_morning) == 0
+  goat.sleep()
+  expect digest_for(edit goat, 4 - seconds_to_morning) == 0 and goat.digest()
+  expect goat.taste(:ragwort) == :tried(-10) and goat.hunger == 47
+}
+
+test "a meal is blamed for a stomachache up to twelve seconds later, but not thirteen" {
+  (seconds_apart, liking) = each((7, 55), (8, 84))
+  var goat = bramble_eater()
+  feed(edit goat, :bramble)
+  _ = digest_for(edit goat, seconds_apart)
+  feed(edit goat, :ragwort)
+  expect digest_for(edit goat, 5) == 1 and goat.taste(:bramble) == :tried(liking)
+}

@@ -2,10 +2,9 @@
 // but they can only change a Pasture through these methods, so the rules here hold whatever they
 // do.
 import ./food { Food, food_count }
-import ./goat { Goat, Meal, seconds_to_ache }
+import ./goat { Goat, Meal, a_second_later }
 import ./plant { Plant }
 import ./plots { Plot, column_of, plot_count, row_of, steps_between }
-import ./taste { least_liking }
 
 // A goat can bite a plant that's this many steps away, and see what a companion eats from this far.
 pub const reach = 1
@@ -114,14 +113,17 @@ pub fn Pasture.bite(edit self, id: Size, plot: Plot) -> Bool {
     }
   }
 
-  // It joins this goat's recent meals, and puts no goat off anything.
+  // It fills this goat's stomach alone, and puts no goat off anything.
   claim if result {
     @goats[id].recent_meals
       == eater.recent_meals + [Meal { food, is_bitter: before.plants[plot].is_bitter() }]
   }
 
+  claim if result { @goats[id].hunger == max(eater.hunger - 3, 0) }
   claim every other in 0..@goats.size {
-    other == id or @goats[other].recent_meals == before.goats[other].recent_meals
+    other == id
+      or (@goats[other].recent_meals == before.goats[other].recent_meals
+        and @goats[other].hunger == before.goats[other].hunger)
   }
 
   claim @goats[id].taste(food).liking() >= eater.taste(food).liking()
@@ -160,19 +162,25 @@ fn Pasture.show_companions(edit self, eater: Size, food: Food) {
 // One second passes for a goat. Returns true if it brings a stomachache.
 pub fn Pasture.digest(edit self, id: Size) -> Bool {
   require id < @goats.size
+  spec before = (old @goats)[id]
+
   claim @plants == old @plants and @supplied == old @supplied
   claim every other in 0..@goats.size { other == id or @goats[other] == (old @goats)[other] }
-  claim result
-    == (old @goats)[id].recent_meals.any(meal => meal.is_bitter and meal.age >= seconds_to_ache)
+  claim @goats[id].hunger == min(before.hunger + 2, 100)
+  claim result == before.recent_meals.any(meal => meal.is_bitter and meal.age == 4)
   claim if result {
-    every meal in (old @goats)[id].recent_meals {
-      @goats[id].taste(meal.food).liking() < (old @goats)[id].taste(meal.food).liking()
-        or @goats[id].taste(meal.food).liking() == least_liking
+    @goats[id].recent_meals.is_empty()
+  } else {
+    @goats[id].recent_meals == a_second_later(before.recent_meals)
+  }
+
+  claim if result {
+    every meal in before.recent_meals {
+      @goats[id].taste(meal.food).liking() < before.taste(meal.food).liking()
     }
   }
 
   claim every food: Food {
-    spec before = (old @goats)[id]
     if @goats[id].taste(food) != before.taste(food) {
       before.recent_meals.any(meal => meal.food == food)
         and (result or @goats[id].taste(food).liking() > before.taste(food).liking())
