@@ -22,6 +22,61 @@ pub type Pasture {
   claim every food: Food {
     standing(@plants, food) + eaten(@goats, food) == @supplied[Int(food)]
   }
+  // The rest say which method may make each kind of change, so they also bind any that's added
+  // later.
+  claim every pub method {
+    keeps_every_goat(old self, self) and keeps_every_plant(old self, self)
+  }
+  claim every pub method except [bite] { nothing_is_eaten(old self, self) }
+  claim every pub method except [digest] { no_liking_falls(old self, self) }
+  claim every pub method except [bite, digest] { stomachs_are_unchanged(old self, self) }
+  claim every pub method except [admit, move] { @stands == old @stands }
+  claim every pub method except [wash] {
+    every plot in 0..plot_count { @plants[plot].is_washed == (old @plants)[plot].is_washed }
+  }
+
+// No goat leaves, or forgets a food that it has tried.
+spec fn keeps_every_goat(before: Pasture, after: Pasture) -> Bool {
+  before.goats.size <= after.goats.size and every id, goat in before.goats {
+    every food: Food {
+      if goat.taste(food).is_familiar() { after.goats[id].taste(food).is_familiar() }
+    }
+  }
+}
+
+// A living plant isn't replaced, no tree is added or taken away, and a stripped tree stays dead.
+spec fn keeps_every_plant(before: Pasture, after: Pasture) -> Bool {
+  every plot, was in before.plants {
+    spec now = after.plants[plot]
+    (now.food == was.food or (was.size == 0 and was.food != :apple and now.food != :apple))
+      and (if was.food == :apple and was.size == 0 { now.size == 0 })
+  }
+}
+
+// No plant shrinks, no goat's count changes, and no goat sees or samples anything new.
+spec fn nothing_is_eaten(before: Pasture, after: Pasture) -> Bool {
+  (every plot, was in before.plants { after.plants[plot].size >= was.size })
+    and every id, goat in before.goats {
+      every food: Food {
+        after.goats[id].mouthfuls_of(food) == goat.mouthfuls_of(food)
+          and (goat.taste(food).is_familiar() or after.goats[id].taste(food) == goat.taste(food))
+      }
+    }
+}
+
+spec fn no_liking_falls(before: Pasture, after: Pasture) -> Bool {
+  every id, goat in before.goats {
+    every food: Food {
+      after.goats[id].taste(food).liking() >= goat.taste(food).liking()
+    }
+  }
+}
+
+spec fn stomachs_are_unchanged(before: Pasture, after: Pasture) -> Bool {
+  every id, goat in before.goats {
+    after.goats[id].hunger == goat.hunger and after.goats[id].recent_meals == goat.recent_meals
+  }
+}
 
 spec fn standing(plants: [Plant], food: Food) -> Int {
   plants.sum(plant => plant.mouthfuls_of(food))
@@ -31,6 +86,7 @@ spec fn eaten(goats: [Goat], food: Food) -> Int { goats.sum(goat => goat.mouthfu
 
 pub fn Pasture.new(take plants: List<Plant>) -> Pasture {
   require plants.size == plot_count
+  claim result.plants == plants and result.goats.is_empty()
 
   var supplied = [0; food_count]
   for food in Food.all {
@@ -48,7 +104,8 @@ pub fn Pasture.living_plants(self, food: Food) -> Int {
 
 // A goat may bring mouthfuls with it, from another hillside.
 pub fn Pasture.admit(edit self, goat: Goat, plot: Plot) {
-  claim @goats == old @goats + [goat] and @plants == old @plants
+  claim @goats == old @goats + [goat] and @stands == old @stands + [plot]
+  claim @plants == old @plants
 
   @goats.push(goat)
   @stands.push(plot)
@@ -58,6 +115,9 @@ pub fn Pasture.admit(edit self, goat: Goat, plot: Plot) {
 pub fn Pasture.move(edit self, id: Size, plot: Plot) {
   require id < @goats.size
   claim @goats == old @goats and @plants == old @plants
+  claim every other, was in old @stands {
+    @stands[other] == (if other == id { plot } else { was })
+  }
 
   @stands[id] = plot
 }
@@ -81,10 +141,14 @@ pub fn Pasture.bite(edit self, id: Size, plot: Plot) -> Bool {
   spec before = old self
   spec food = before.plants[plot].food
   spec eater = before.goats[id]
+  spec across = column_of(before.stands[id]) - column_of(plot)
+  spec down = row_of(before.stands[id]) - row_of(plot)
+  spec is_bitter = food == :ragwort or (food == :apple and before.plants[plot].is_washed)
 
   claim result
     == (before.plants[plot].size > 0
-      and steps_between(before.stands[id], plot) <= reach
+      and -1 <= across <= 1
+      and -1 <= down <= 1
       and eater.will_eat(food))
   claim if not result { identical(self, before) }
 
@@ -115,8 +179,7 @@ pub fn Pasture.bite(edit self, id: Size, plot: Plot) -> Bool {
 
   // It fills this goat's stomach alone, and puts no goat off anything.
   claim if result {
-    @goats[id].recent_meals
-      == eater.recent_meals + [Meal { food, is_bitter: before.plants[plot].is_bitter() }]
+    @goats[id].recent_meals == eater.recent_meals + [Meal { food, is_bitter, age: 0 }]
   }
 
   claim if result { @goats[id].hunger == max(eater.hunger - 3, 0) }
@@ -196,8 +259,11 @@ pub fn Pasture.sleep(edit self, id: Size) {
   claim every other in 0..@goats.size { other == id or @goats[other] == (old @goats)[other] }
   claim every food: Food {
     spec before = (old @goats)[id].taste(food)
-    @goats[id].taste(food) == before
-      or (before.is_familiar() and @goats[id].taste(food).liking() > before.liking())
+    if before is :tried(liking) and liking <= 0 {
+      @goats[id].taste(food).liking() > liking
+    } else {
+      @goats[id].taste(food) == before
+    }
   }
 
   @goats[id].sleep()
@@ -242,8 +308,12 @@ pub fn Pasture.sow(edit self, plot: Plot, food: Food) {
 
 // Paints a living tree with bitter wash. Returns false if there's none there that needs it.
 pub fn Pasture.wash(edit self, plot: Plot) -> Bool {
-  claim every other in 0..plot_count {
-    @plants[other] == Plant { ..(old @plants)[other], is_washed: @plants[other].is_washed }
+  spec before = (old @plants)[plot]
+
+  claim result == (before.food == :apple and before.size > 0 and not before.is_washed)
+  claim every other, was in old @plants {
+    @plants[other]
+      == (if result and other == plot { Plant { ..was, is_washed: true } } else { was })
   }
 
   claim @goats == old @goats

@@ -52,3 +52,29 @@ test "a tree's leaves give a stomachache only once it's washed" {
   for _ in 0..4 { expect not pasture.digest(0) }
   expect pasture.digest(0)
 }
+
+test "a goat reaches the eight plots around it, and no farther" {
+  (column, row) = (each(8..=12), each(8..=12))
+  var pasture = small_pasture()
+  pasture.move(0, plot_at(column, row))
+  expect pasture.bite(0, thistle_plot) == (9 <= column <= 11 and 9 <= row <= 11)
+}
+
+test "ragwort is the only plant that gives a stomachache unless it's washed" {
+  food = each(Food.clover, :bramble, :thistle, :bracken, :ragwort, :apple)
+  var pasture = Pasture(List.filled(plot_count, Plant.grown(food))), aches = 0
+  pasture.admit(Goat([Taste.tried(50); food_count]), 0)
+  expect pasture.bite(0, 0)
+  for _ in 0..15 {
+    if pasture.digest(0) { aches += 1 }
+  }
+
+  expect aches == (if food == :ragwort { 1 } else { 0 })
+}
+
+test "a washed tree is still washed after it's been eaten from and has grown back" {
+  var pasture = small_pasture()
+  expect pasture.wash(tree_plot) and pasture.bite(0, tree_plot)
+  for _ in 0..100 { pasture.grow(tree_plot) }
+  expect pasture.plants[tree_plot] == Plant { food: :apple, size: 60, is_washed: true }
+}

@@ -1,9 +1,10 @@
 // What grows on one plot.
 import ./food { Food }
 
-// `size` is in mouthfuls, and a plot is bare when that's 0. A plant that `is_washed` has been
+// `size` is in mouthfuls, and a plot is bare when that's 0. A tree that `is_washed` has been
 // painted with a bitter wash.
-pub data Plant { food: Food, size: Int, is_washed: Bool = false } where 0 <= size <= food.full_size
+pub data Plant { food: Food, size: Int, is_washed: Bool = false }
+  where 0 <= size <= food.full_size and (food == :apple or not is_washed)
 
 pub const bare = Plant { food: :clover, size: 0 }
 

@@ -19,10 +19,16 @@ pub type Taste = unknown | seen(Sightings) | tried(Liking)
 
 // An unfamiliar food is neither liked nor disliked.
 pub fn Taste.liking(self) -> Liking {
+  claim if self is :tried(liking) { result == liking } else { result == 0 }
+
   if self is :tried(liking) { liking } else { 0 }
 }
 
-pub fn Taste.is_familiar(self) -> Bool { self is :tried(_) }
+pub fn Taste.is_familiar(self) -> Bool {
+  claim result == (self is not :unknown and self is not :seen(_))
+
+  self is :tried(_)
+}
 
 pub fn Taste.is_liked(self) -> Bool { @liking() > 0 }
 
@@ -34,6 +40,9 @@ pub fn Taste.after_watching(self) -> Taste {
   // Watching makes a goat curious, but only eating makes a food familiar.
   claim result is not :unknown and result.is_familiar() == @is_familiar()
   claim result.liking() >= @liking()
+
+  // A dislike fades in company.
+  claim if self is :tried(liking) and liking <= 0 { result.liking() > liking }
 
   match self {
     :unknown => :seen(1)
