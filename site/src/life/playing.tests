@@ -40,6 +40,20 @@ test "a careful player can clear each of the first eight hills in ten minutes" {
   expect world.job.outcome() == Outcome.cleared
 }
 
+test "Bagots that are led from thistle to thistle earn the bonus for them" {
+  var world = World(1)
+  for _ in 0..30 {
+    camp = world.destination_of(:bagot).camp
+    thistle = world.plots_with(:thistle).map(root_of).min_by(root => (root - camp).length())
+    send(edit world, :bagot, thistle else break)
+    run_for(edit world, 10)
+  }
+
+  (at_start, left) = (World(1).pasture.standing(:thistle), world.pasture.standing(:thistle))
+  percent = (at_start - left) * 100 / at_start
+  expect percent > 30 and world.job.bill().thistles == percent * 2
+}
+
 test "the Guernseys teach the others to eat apple leaves, and the job is lost" {
   world = play(2, [:toggenburg, :saanen, :bagot, :guernsey], 600)
   expect world.job.outcome() == Outcome.dismissed

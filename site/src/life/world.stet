@@ -5,6 +5,7 @@ import ../rules/food { Food }
 import ../rules/goat { Goat }
 import ../rules/job { Job, Survey }
 import ../rules/pasture { Pasture }
+import ../rules/plant { Plant }
 import ../rules/plots { Plot, plot_count }
 import ./body { Body }
 import ./breed { Breed }
@@ -33,8 +34,29 @@ pub type World {
   growth_turns: Int = 0,
   rng: Rng,
 }
+  // The books only ever record what was really standing, and stay closed once the job is over.
+  claim every method { @job.at_start == old @job.at_start }
+  claim every method {
+    @job.now == old @job.now or is_survey_of(@job.now, old @pasture.plants)
+  }
+  claim every method { (old @job).outcome() is none or @job == old @job }
+
+spec fn is_survey_of(found: Survey, plants: [Plant]) -> Bool {
+  found.brambles == plants.sum(plant => plant.mouthfuls_of(:bramble))
+    and found.thistles == plants.sum(plant => plant.mouthfuls_of(:thistle))
+    and found.trees == plants.count(plant => plant.food == :apple and plant.size > 0)
+}
+
+// Nothing has been cleared, lost or spent yet.
+spec fn World.is_new_job(self) -> Bool {
+  is_survey_of(@job.at_start, @pasture.plants)
+    and @job.now == @job.at_start
+    and @job.herd_seconds == 0
+}
 
 pub fn World.new(seed: Int) -> World {
+  claim result.is_new_job()
+
   var world = World.without_goats(seed)
   for breed in Breed.all {
     for _ in 0..breed.head_count {
@@ -48,6 +70,8 @@ pub fn World.new(seed: Int) -> World {
 
 // Each herd moves on at its old strength, with all that it has learned. Its eldest goats retire.
 pub fn World.next_hillside(self, seed: Int) -> World {
+  claim result.is_new_job()
+
   var world = World.without_goats(seed)
   for breed in Breed.all {
     members = @bodies.filter(body => body.breed == breed)
@@ -193,6 +217,8 @@ fn World.grow_plants(edit self) {
 }
 
 fn World.digest(edit self) {
+  claim @pasture.plants == old @pasture.plants
+
   for edit body in @bodies {
     before = copy @pasture.goats[body.id]
     if @pasture.digest(body.id) { body.begin(:aching, ache_seconds) }
@@ -202,6 +228,8 @@ fn World.digest(edit self) {
 
 // The books are closed once the job is over, though the goats go on eating.
 fn World.keep_accounts(edit self) {
+  claim if (old @job).outcome() is none { is_survey_of(@job.now, @pasture.plants) }
+
   if @job.outcome() is not none { return }
   @job.now = survey(@pasture)
   @job.herd_seconds += @herds.count(herd => herd.is_on_hill())

@@ -147,3 +147,13 @@ test "there's wash for three trees, and a miss wastes none" {
 
   expect washed == 3 and world.pasture.plants.count(plant => plant.is_washed) == 3
 }
+
+test "the survey counts the mouthfuls of brambles and of thistles, and the living trees" {
+  var plants = List.filled(plot_count, Plant.grown(:bracken))
+  for plot, food in [Food.bramble, :bramble, :thistle, :ragwort, :clover, :apple, :apple] {
+    plants[plot] = Plant { food, size: 3 }
+  }
+
+  plants[7] = Plant { food: :apple, size: 0 }
+  expect survey(Pasture(plants)) == Survey { brambles: 6, thistles: 3, trees: 2 }
+}

@@ -49,6 +49,12 @@ pub fn Job.outcome(self) -> Outcome? {
 }
 
 pub fn Job.stars(self) -> Int {
+  spec is_cleared = @now.brambles == 0 and @at_start.trees - @now.trees < 4
+  spec for_trees = if @now.trees >= @at_start.trees { 1 } else { 0 }
+  spec for_thistles = if @now.thistles * 4 <= @at_start.thistles { 1 } else { 0 }
+
+  claim result == (if is_cleared { 1 + for_trees + for_thistles } else { 0 })
+
   if @outcome() != Outcome.cleared { return 0 }
   1 + [@trees_lost() == 0, @thistles_cleared() >= thistles_for_a_star].count(is_earned => is_earned)
 }
@@ -57,9 +63,15 @@ pub data Bill { brambles: Int, thistles: Int, fines: Int, hire: Int }
 
 pub fn Job.bill(self) -> Bill {
   // The landowner never pays the whole fee for part of the work, or fines for a living tree.
-  claim (result.brambles == bramble_fee) == (@now.brambles == 0)
-  claim 0 <= result.brambles <= bramble_fee and 0 <= result.thistles <= thistle_bonus
+  claim (result.brambles == 600) == (@now.brambles == 0)
+  claim (result.thistles == 200) == (@now.thistles == 0)
+  claim 0 <= result.brambles <= 600 and 0 <= result.thistles <= 200
   claim (result.fines == 0) == (@now.trees >= @at_start.trees)
+
+  claim result.brambles == 6 * percent_cleared(@at_start.brambles, @now.brambles)
+  claim result.thistles == 2 * percent_cleared(@at_start.thistles, @now.thistles)
+  claim result.fines == 80 * max(@at_start.trees - @now.trees, 0)
+  claim result.hire == @herd_seconds / 8
 
   Bill {
     brambles: bramble_fee * @brambles_cleared() / 100,
@@ -70,3 +82,13 @@ pub fn Job.bill(self) -> Bill {
 }
 
 pub fn Bill.total(self) -> Int { @brambles + @thistles - @fines - @hire }
+
+// Nobody is paid more, or gets more stars, for leaving weeds, losing trees or taking longer.
+pub proof fn worse_work_never_earns_more(better: Job, worse: Job) {
+  require better.at_start == worse.at_start and better.herd_seconds <= worse.herd_seconds
+  require better.now.brambles <= worse.now.brambles and better.now.thistles <= worse.now.thistles
+  require better.now.trees >= worse.now.trees
+
+  claim better.bill().total() >= worse.bill().total()
+  claim better.stars() >= worse.stars()
+}
