@@ -26,6 +26,8 @@ table usual_liking(breed: Breed, food: Food) -> Int? {
 
 // No two goats had quite the same upbringing.
 pub fn Breed.raise_goat(self, edit rng: Rng) -> Goat {
+  claim result.is_fresh() and every food: Food { result.taste(food) is not :seen(_) }
+
   var tastes = [Taste.unknown; food_count]
   for food in Food.all {
     liking = usual_liking(self, food) else continue

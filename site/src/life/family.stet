@@ -17,12 +17,18 @@ expect names.size >= most_goats
 
 // A retired mother's name is given out last, since her daughters' entries still mention her.
 pub fn unused_name(bodies: [Body]) -> Text {
+  claim every body in bodies { body.name != result }
+
   unused = names.filter(name => bodies.all(body => body.name != name))
   unused.min_by(name => bodies.count(body => body.mother == name)) else panic("No names are left.")
 }
 
 // A mother has to be grown, well fed, and not still looking after her last kid.
 pub fn choose_mother(bodies: [Body], goats: [Goat], edit rng: Rng) -> Body? {
+  claim if result is some(mother) {
+    bodies.size < 36 and any body in bodies { identical(body, mother) }
+  }
+
   if bodies.size >= most_goats { return none }
   rng.choice(bodies.filter(body => {
     body.is_grown()

@@ -34,6 +34,12 @@ pub type World {
   growth_turns: Int = 0,
   rng: Rng,
 }
+  // A body's `id` finds its own goat, and its name is its own, so a kid's `mother` is never in
+  // doubt.
+  claim @bodies.size == @pasture.goats.size and every id, body in @bodies { body.id == id }
+  claim every id, body in @bodies {
+    every earlier in 0..id { @bodies[earlier].name != body.name }
+  }
   // The books only ever record what was really standing, and stay closed once the job is over.
   claim every method { @job.at_start == old @job.at_start }
   claim every method {
@@ -57,6 +63,11 @@ spec fn World.is_new_job(self) -> Bool {
 pub fn World.new(seed: Int) -> World {
   claim result.is_new_job()
 
+  // No goat starts out with a reason to sample anything.
+  claim every goat in result.pasture.goats {
+    goat.is_fresh() and every food: Food { goat.taste(food) is not :seen(_) }
+  }
+
   var world = World.without_goats(seed)
   for breed in Breed.all {
     for _ in 0..breed.head_count {
@@ -72,18 +83,58 @@ pub fn World.new(seed: Int) -> World {
 pub fn World.next_hillside(self, seed: Int) -> World {
   claim result.is_new_job()
 
+  // The goats that arrive are just as they were when they left.
+  claim result.bodies.size == @movers().size
+  claim every id, was in @movers() {
+    is_same_goat(result.bodies[id], was) and result.pasture.goats[id] == @pasture.goats[was.id]
+  }
+
   var world = World.without_goats(seed)
-  for breed in Breed.all {
-    members = @bodies.filter(body => body.breed == breed)
-    for body in members[members.size - breed.head_count..] {
-      world.line_up(@pasture.goats[body.id], body.name, breed, body.mother)
+  movers = @movers()
+  for done, body in movers {
+    invariant world.is_new_job() and world.bodies.size == done
+    invariant every id in 0..done {
+      is_same_goat(world.bodies[id], movers[id])
+        and world.pasture.goats[id] == @pasture.goats[movers[id].id]
     }
+
+    world.line_up(@pasture.goats[body.id], body.name, body.breed, body.mother)
   }
 
   world
 }
 
+spec fn is_same_goat(a: Body, b: Body) -> Bool {
+  a.name == b.name and a.breed == b.breed and a.mother == b.mother
+}
+
+// The youngest goats of each herd, since the bodies are in the order of their births.
+fn World.movers(self) -> List<Body> {
+  claim every breed: Breed {
+    spec herd = @bodies.filter(body => body.breed == breed)
+    identical(result.filter(body => body.breed == breed), herd[herd.size - breed.head_count..])
+  }
+
+  claim every id, body in result {
+    every earlier in 0..id { result[earlier].name != body.name }
+  }
+
+  claim every body in result {
+    body.id < @bodies.size and is_same_goat(body, @bodies[body.id])
+  }
+
+  var movers = List<Body>()
+  for breed in Breed.all {
+    members = @bodies.filter(body => body.breed == breed)
+    movers.extend(members[members.size - breed.head_count..])
+  }
+
+  movers
+}
+
 fn World.without_goats(seed: Int) -> World {
+  claim result.is_new_job() and result.bodies.is_empty()
+
   var rng = random.new(seed)
   pasture = Pasture(hillside.overgrown(edit rng))
   job = Job { at_start: survey(pasture), now: survey(pasture) }
@@ -104,6 +155,13 @@ fn survey(pasture: Pasture) -> Survey {
 
 // A new herd stands in two staggered lines.
 fn World.line_up(edit self, goat: Goat, name: Str, breed: Breed, mother: Text?) {
+  proved require every body in @bodies { body.name != name }
+  spec id = old @bodies.size
+
+  claim @pasture.goats == old @pasture.goats + [goat] and @pasture.plants == old @pasture.plants
+  claim @job == old @job and every other, was in old @bodies { is_same_goat(@bodies[other], was) }
+  claim @bodies[id].name == name and @bodies[id].breed == breed and @bodies[id].mother == mother
+
   k = @goats_of(breed).size
   offset = vec2(F32(k) - F32(breed.head_count) / 2, F32(k % 2) * 2 - 0.8)
   at = inside_walls(somewhere_near(edit @rng, @herd(breed).camp + offset, 0.3))
@@ -112,6 +170,8 @@ fn World.line_up(edit self, goat: Goat, name: Str, breed: Breed, mother: Text?) 
 }
 
 fn World.admit(edit self, goat: Goat, body: Body) {
+  proved require body.id == @bodies.size and every other in @bodies { other.name != body.name }
+
   @pasture.admit(goat, plot_under(body.walker.at))
   @bodies.push(body)
 }
@@ -236,6 +296,19 @@ fn World.keep_accounts(edit self) {
 }
 
 fn World.give_birth(edit self) {
+  spec id = old @bodies.size
+
+  claim @bodies.size <= id + 1 and @pasture.goats[..id] == old @pasture.goats
+
+  // A kid joins the herd of the mother that it's named for, and has exactly her likes and dislikes.
+  claim if @bodies.size > id {
+    any parent in old @bodies {
+      @bodies[id].mother == parent.name
+        and @bodies[id].breed == parent.breed
+        and @pasture.goats[id].takes_after(@pasture.goats[parent.id])
+    }
+  }
+
   mother = family.choose_mother(@bodies, @pasture.goats, edit @rng) else return
   kid = Body {
     id: @bodies.size,

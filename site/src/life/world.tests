@@ -101,6 +101,29 @@ test "a kid is born with its mother's likings, and keeps close to her" {
   expect apart < 2.5
 }
 
+// Each goat has a different liking for brambles, so a kid can only be like one of them.
+fn world_of_individuals(seed: Int) -> World {
+  var world = World.without_goats(seed)
+  for id, body in World(seed).bodies {
+    goat = Goat([:tried(50), :tried(id * 8 - 90), :seen(2), :unknown, :unknown, :unknown])
+    world.line_up(goat, body.name, body.breed, none)
+  }
+
+  world
+}
+
+test "a kid takes after the mother that it's named for, and not the rest of her herd" {
+  var world = world_of_individuals(each(1..=3))
+  for id in 23..36 {
+    world.give_birth()
+    mother = world.bodies.find_where(body => world.bodies[id].mother == body.name)
+      else panic("The kid has no mother.")
+    kid = world.pasture.goats[id]
+    expect kid.taste(:bramble) == :tried(mother * 8 - 90) and kid.taste(:thistle) == :unknown
+    expect kid.hunger == 40 and world.bodies[id].breed == world.bodies[mother].breed
+  }
+}
+
 test "the herds stop growing, and take their youngest goats and their tastes to the next hillside" {
   var world = World(1)
   send(edit world, :saanen, world.herd(:toggenburg).camp)
@@ -112,6 +135,14 @@ test "the herds stop growing, and take their youngest goats and their tastes to 
   expect next.bodies.count(body => body.mother is not none) > 8
   expect fans_of(next, :saanen, :bramble) >= 6
   expect next.job.brambles_cleared() == 0
+  expect Breed.all.map(breed => next.goats_of(breed).size) == [4, 8, 5, 6]
+
+  // What a goat has only seen, and the mouthfuls that it has taken, go with it too.
+  expect next.pasture.goats.any(goat => Food.all.any(food => goat.taste(food) is :seen(_)))
+  for body in next.bodies {
+    id = world.bodies.find_where(was => was.name == body.name) else panic("It's a stranger.")
+    expect next.pasture.goats[body.id] == world.pasture.goats[id]
+  }
 }
 
 test "however the herds are led, the rules' view of each goat matches the one that's drawn" (

@@ -89,12 +89,15 @@ pub fn Goat.will_eat(self, food: Food) -> Bool {
 
 // A kid learns from its mother's milk. It shares her likes and dislikes, but hasn't seen what she
 // has seen.
-pub fn Goat.kid(self) -> Goat {
-  claim every food: Food {
-    result.taste(food) == (if @taste(food).is_familiar() { @taste(food) } else { Taste.unknown })
+pub spec fn Goat.takes_after(self, mother: Goat) -> Bool {
+  @is_fresh() and every food: Food {
+    @taste(food)
+      == (if mother.taste(food) is :tried(_) { mother.taste(food) } else { Taste.unknown })
   }
+}
 
-  claim result.is_fresh()
+pub fn Goat.kid(self) -> Goat {
+  claim result.takes_after(self)
 
   var tastes = [Taste.unknown; food_count]
   for food in Food.all {
