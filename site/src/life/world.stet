@@ -40,6 +40,8 @@ pub type World {
   claim every id, body in @bodies {
     every earlier in 0..id { @bodies[earlier].name != body.name }
   }
+  // Each pot of wash is either in hand or on a tree.
+  claim @pots_of_wash + @pasture.plants.count(plant => plant.is_washed) == 3
   // The books only ever record what was really standing, and stay closed once the job is over.
   claim every method { @job.at_start == old @job.at_start }
   claim every method {
@@ -225,6 +227,8 @@ pub fn World.put_down_bucket(edit self) { @goatherd.put_down_bucket() }
 // Paints the tree whose trunk or crown covers this part of the ground. Returns false if there's no
 // wash left, or no tree there that needs it.
 pub fn World.wash_tree(edit self, at: Vec2) -> Bool {
+  claim @pots_of_wash == old @pots_of_wash - (if result { 1 } else { 0 })
+
   middle = at + vec2(0, 2.2)
   tree = @plots_with(:apple).min_by(plot => (root_of(plot) - middle).length()) else return false
   if @pots_of_wash == 0 or (root_of(tree) - middle).length() > 3.2 { return false }
@@ -242,6 +246,19 @@ pub fn World.time_of_day(self) -> F32 { shading.fract(F32(@time / day_seconds)) 
 
 // Moves the world on by a step, which should be a tenth of a second or less.
 pub fn World.step(edit self, seconds: F32) {
+  // Digestion and the books follow the seconds, and sleep follows the days.
+  claim World.digest.calls.size == once_if_past(old @time, @time, 1.0)
+  claim World.keep_accounts.calls.size == once_if_past(old @time, @time, 1.0)
+  claim World.wake_up.calls.size == once_if_past(old @time, @time, 90.0)
+  claim never uses Pasture.digest except [World.digest]
+  claim never uses Pasture.sleep except [World.wake_up]
+  claim never uses Pasture.admit except [World.give_birth]
+
+  // The rules judge reach and sight from where the goats are drawn.
+  claim if seconds > 0 {
+    every id, body in @bodies { @pasture.stands[id] == plot_under(body.walker.at) }
+  }
+
   // A browser can give two frames the same time, and nothing should happen between them.
   if seconds <= 0 { return }
 
@@ -264,6 +281,10 @@ pub fn World.step(edit self, seconds: F32) {
   for body in @bodies { @pasture.move(body.id, plot_under(body.walker.at)) }
 }
 
+spec fn once_if_past(from: F64, to: F64, interval: F64) -> Int {
+  if (to / interval).floor() > (from / interval).floor() { 1 } else { 0 }
+}
+
 // Whether a clock that chimes at this interval has done so since an earlier time.
 pub fn World.has_chimed(self, since: F64, interval: F64) -> Bool {
   (@time / interval).floor() > (since / interval).floor()
@@ -279,11 +300,27 @@ fn World.grow_plants(edit self) {
 fn World.digest(edit self) {
   claim @pasture.plants == old @pasture.plants
 
-  for edit body in @bodies {
+  // Each goat digests for one second, and is seen to suffer if that brings a stomachache.
+  claim every id, was in old @pasture.goats { has_digested(was, @pasture.goats[id], @bodies[id]) }
+
+  for done, edit body in @bodies {
+    invariant every id, was in old @pasture.goats {
+      if id < done {
+        has_digested(was, @pasture.goats[id], @bodies[id])
+      } else {
+        @pasture.goats[id] == was
+      }
+    }
+
     before = copy @pasture.goats[body.id]
     if @pasture.digest(body.id) { body.begin(:aching, ache_seconds) }
     body.think(thought.after_digesting(before, @pasture.goats[body.id]))
   }
+}
+
+spec fn has_digested(was: Goat, now: Goat, body: Body) -> Bool {
+  spec aches = was.recent_meals.any(meal => meal.is_bitter and meal.age == 4)
+  now.hunger == min(was.hunger + 2, 100) and (not aches or body.activity == :aching)
 }
 
 // The books are closed once the job is over, though the goats go on eating.
@@ -323,6 +360,14 @@ fn World.give_birth(edit self) {
 }
 
 fn World.wake_up(edit self) {
+  claim every id, was in old @pasture.goats {
+    every food: Food {
+      if was.taste(food) is :tried(liking) and liking <= 0 {
+        @pasture.goats[id].taste(food).liking() > liking
+      }
+    }
+  }
+
   for body in @bodies { @pasture.sleep(body.id) }
 }
 

@@ -188,3 +188,18 @@ test "the survey counts the mouthfuls of brambles and of thistles, and the livin
   plants[7] = Plant { food: :apple, size: 0 }
   expect survey(Pasture(plants)) == Survey { brambles: 6, thistles: 3, trees: 2 }
 }
+
+test "a dislike fades once each morning, however quickly the frames come" {
+  frames_a_second = each(10, 60, 144)
+  var world = World.without_goats(1)
+  world.line_up(
+    Goat([:tried(50), :unknown, :unknown, :unknown, :tried(-80), :unknown]),
+    "Mabel",
+    :saanen,
+    none,
+  )
+  for (time, day, liking) in [(89.9, 1, -80), (90.0, 2, -68), (179.9, 2, -68), (180.0, 3, -56)] {
+    while world.time < time { world.step(1 / F32(frames_a_second)) }
+    expect world.day() == day and world.pasture.goats[0].taste(:ragwort) == :tried(liking)
+  }
+}
