@@ -59,8 +59,11 @@ pub fn Body.begin(edit self, activity: Activity, patience: F32) {
   (@activity, @patience) = (activity, patience)
 }
 
+// A stomachache's bubble is the player's only sight of what was blamed, so it isn't interrupted.
 pub fn Body.think(edit self, idea: Idea?) {
-  if idea is some(new_idea) { @thought = Thought { idea: new_idea } }
+  new_idea = idea else return
+  if @thought?.idea is some(:queasy(_)) and new_idea is not :queasy(_) { return }
+  @thought = Thought { idea: new_idea }
 }
 
 // It looks for food `near` a place. `taken` has the plots that other goats have in mind.
