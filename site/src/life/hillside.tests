@@ -4,7 +4,7 @@ test "every hillside has its trees, plenty of brambles, and some of each weed" (
   var rng = random.new(seed)
   pasture = Pasture(overgrown(edit rng))
   expect pasture.living_plants(:apple) == tree_count
-  expect 200 < pasture.living_plants(:bramble) < 450
+  expect 246 <= pasture.living_plants(:bramble) <= 459  // These are the ends over all 65,536 seeds.
   for weed in [Food.thistle, :bracken, :ragwort] { expect pasture.living_plants(weed) > 15 }
 }
 

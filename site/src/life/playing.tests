@@ -24,19 +24,25 @@ fn work(edit world: World, herds: [Breed], seconds: Int, is_careful: Bool) {
 }
 
 // The herds begin in the Toggenburgs' company, where they can learn about brambles.
-fn play(seed: Int, herds: [Breed], seconds: Int, is_careful: Bool = false) -> World {
-  var world = World(seed)
+fn play(take world: World, herds: [Breed], seconds: Int, is_careful: Bool = false) -> World {
   for breed in herds { send(edit world, breed, world.herd(:toggenburg).camp) }
   work(edit world, herds, seconds, is_careful)
   world
 }
 
 test "the Toggenburgs can't clear a hill in ten minutes alone" {
-  expect play(2, [:toggenburg], 600).job.brambles_cleared() < 60
+  expect play(World(2), [:toggenburg], 600).job.brambles_cleared() < 60
 }
 
 test "a careful player can clear each of the first eight hills in ten minutes" {
-  world = play(each(1..=8), [:toggenburg, :saanen, :bagot], 600, is_careful: true)
+  world = play(World(each(1..=8)), [:toggenburg, :saanen, :bagot], 600, is_careful: true)
+  expect world.job.outcome() == Outcome.cleared
+}
+
+test "a careful player can clear the two most overgrown hills in ten minutes" {
+  start = World(each(2832, 53975))
+  expect start.pasture.living_plants(:bramble) > 450
+  world = play(start, [:toggenburg, :saanen, :bagot], 600, is_careful: true)
   expect world.job.outcome() == Outcome.cleared
 }
 
@@ -55,7 +61,7 @@ test "Bagots that are led from thistle to thistle earn the bonus for them" {
 }
 
 test "the Guernseys teach the others to eat apple leaves, and the job is lost" {
-  world = play(2, [:toggenburg, :saanen, :bagot, :guernsey], 600)
+  world = play(World(2), [:toggenburg, :saanen, :bagot, :guernsey], 600)
   expect world.job.outcome() == Outcome.dismissed
   expect fans_of(world, :saanen, :apple) > 0
 }
@@ -65,7 +71,7 @@ test "hire is charged only for herds on the hill, and only until the job is over
   run_for(edit world, 80)
   expect world.job.bill().hire == 10
 
-  world = play(2, [:toggenburg, :saanen, :bagot, :guernsey], 600)
+  world = play(World(2), [:toggenburg, :saanen, :bagot, :guernsey], 600)
   closed = copy world.job
   run_for(edit world, 30)
   expect world.job == closed
