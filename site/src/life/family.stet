@@ -2,6 +2,7 @@
 import random { Rng }
 import ../rules/goat { Goat }
 import ./body { Body }
+import ./breed { Breed }
 
 pub const most_goats = 36
 pub const seconds_between_births = 45.0
@@ -10,17 +11,20 @@ const names: List<Text> = [
   "Mabel", "Hazel", "Nutmeg", "Truffle", "Daisy", "Pearl", "Snowdrop", "Blanche", "Ivy", "Dora",
   "Tilly", "Marge", "Magpie", "Domino", "Sloe", "Inky", "Juniper", "Honey", "Pippin", "Saffron",
   "Biscuit", "Marigold", "Toffee", "Button", "Sprout", "Pickle", "Midge", "Fig", "Bean", "Wren",
-  "Pebble", "Moss", "Crumb", "Tansy", "Poppy", "Olive", "Nib", "Fern", "Dot", "Barley",
+  "Pebble", "Moss", "Crumb", "Tansy", "Poppy", "Olive", "Nib", "Fern", "Dot", "Barley", "Willow",
+  "Myrtle", "Sorrel", "Ginger", "Pansy", "Bonnie", "Maud", "Peggy", "Flossie", "Hattie", "Acorn",
+  "Conker", "Damson", "Muffin", "Treacle", "Lark", "Linnet", "Posy", "Twig", "Winnie",
 ]
 
-expect names.size >= most_goats
+// Each goat that came from the last hill may have left a mother there.
+expect Set.of(names).size >= most_goats + Breed.all.sum(breed => breed.head_count)
 
-// A retired mother's name is given out last, since her daughters' entries still mention her.
+// A retired mother's name isn't given out while a daughter's entry still mentions her.
 pub fn unused_name(bodies: [Body]) -> Text {
-  claim every body in bodies { body.name != result }
+  claim every body in bodies { body.name != result and body.mother != result }
 
-  unused = names.filter(name => bodies.all(body => body.name != name))
-  unused.min_by(name => bodies.count(body => body.mother == name)) else panic("No names are left.")
+  names.first_where(name => bodies.all(body => body.name != name and body.mother != name))
+    else panic("No names are left.")
 }
 
 // A mother has to be grown, well fed, and not still looking after her last kid.

@@ -39,6 +39,22 @@ test "a careful player can clear each of the first eight hills in ten minutes" {
   expect world.job.outcome() == Outcome.cleared
 }
 
+// The herd book finds a mother by her name, so that must never come to mean a younger goat.
+fn are_mothers_elders(world: World) -> Bool {
+  world.bodies.all(body => world.bodies[body.id..].all(younger => body.mother != younger.name))
+}
+
+test "a careful player can clear the first eight hills in a row, with the herds from the hill before" {
+  set_time_limit(120s)
+  var world = World(1)
+  for hill in 1..=8 {
+    if hill > 1 { world = world.next_hillside(hill) }
+    world = play(world, [:toggenburg, :saanen, :bagot], 600, is_careful: true)
+    expect (hill, world.job.outcome()) == (hill, some(Outcome.cleared))
+    expect (hill, are_mothers_elders(world)) == (hill, true)
+  }
+}
+
 test "a careful player can clear the two most overgrown hills in ten minutes" {
   start = World(each(2832, 53975))
   expect start.pasture.living_plants(:bramble) > 450
