@@ -157,6 +157,14 @@ fn opinion(tab: BrowserTab, breed: Breed, food: Food) -> Text? {
   tab.attribute(css(".{breed.name} .opinion.{food.name}"), "aria-label")
 }
 
+// The percentages of a bar that are filled as keen, curious and put off.
+fn bar(tab: BrowserTab, breed: Breed, food: Food) -> List<Int> {
+  ["keen", "curious", "wary"].map(part => {
+    style = tab.attribute(css(".{breed.name} .opinion.{food.name} .{part}"), "style") else ""
+    style.replace("width:", "").replace("%", "").replace(";", "").trim().to_int() else -1
+  })
+}
+
 test "the cards say what each herd likes, and follow what it learns" {
   set_time_limit(12m)
   tab = open_game()
@@ -171,6 +179,19 @@ test "the cards say what each herd likes, and follow what it learns" {
   wait(40s)
   expect tab.texts(css(".bagot small")) == ["5 on hire"]
   expect opinion(tab, :bagot, :bramble) != "Brambles: unfamiliar"
+}
+
+test "a card's bar shows the shares of its goats that are keen, curious and put off" {
+  set_time_limit(12m)
+  tab = open_game()
+  expect bar(tab, :toggenburg, :bramble) == [100, 0, 0]
+  expect bar(tab, :toggenburg, :ragwort) == [0, 0, 100]
+  expect bar(tab, :saanen, :bramble) == [0, 0, 0]
+
+  // While the bucket is held, the Saanens can watch but not eat.
+  press(tab, vec2(24, 20))
+  expect becomes_true(30s, () => opinion(tab, :saanen, :bramble) == "Brambles: 8 curious")
+  expect bar(tab, :saanen, :bramble) == [0, 100, 0]
 }
 
 fn figures(tab: BrowserTab) -> List<Text> { tab.texts(css(".figure b")) }
@@ -215,6 +236,11 @@ test "the Guernseys strip four trees, the landowner sends the bill, and the next
   tab.click("Next hill")
   expect tab.texts(css(".day")) == ["Hill 2, day 1"]
   expect figures(tab) == ["0% gone", "0% gone", "10 of 10", "£0"]
+
+  // These are the same goats, who bring their mouthfuls with them.
+  tab.click("Herd book")
+  mouthfuls = tab.texts(css(".book tbody tr > :last-child")).filter_map(text => text.to_int())
+  expect mouthfuls.sum() > 4 * 60
 }
 
 test "a washed tree is painted blue, and the Guernseys who eat from it go off apple leaves" {
@@ -325,6 +351,24 @@ test "the herd book has each goat's own likings and mouthfuls, and the world wai
     == "Mabel|Toggenburgs||{clover.liking()}|{bramble.liking()}|||{ragwort.liking()}||{mabel.mouthfuls()}"
 }
 
+test "the herd book puts every goat's liking for each food under that food's heading" {
+  tab = open_tab("/")
+  tab.click("Herd book")
+  expect tab.texts(css(".book thead th")).join("|")
+    == "Goat|Herd|Mother|Clover|Brambles|Thistles|Bracken|Ragwort|Apple leaves|Mouthfuls"
+
+  world = World(1)
+  rows = tab.texts(css(".book tbody tr > *")).chunks(10).map(cells => cells.join("|"))
+  expect rows.size == 23
+  for body in world.bodies {
+    likings = Food.all.map(food => {
+      if world.pasture.goats[body.id].taste(food) is :tried(liking) { "{liking}" } else { "" }
+    })
+
+    expect rows.has("{body.name}|{body.breed.label}||{likings.join("|")}|0")
+  }
+}
+
 test "the keys choose a herd, pause, and open the help" {
   tab = open_tab("/")
   tab.press("4")
@@ -405,6 +449,12 @@ test "a whole job can be won with the bucket, and the last brambles are pointed 
   expect tab.texts(css(".bill dd"))[0] == "£600"
   expect tab.texts(css(".bill dd"))[4] == "£{twin.job.bill().total()}"
   expect tab.attribute(css(".stars"), "aria-label") == "{twin.job.stars()} of 3 stars"
+  expect tab.count(css(".stars .earned")) == twin.job.stars()
+
+  (thistles, hire) = (twin.job.thistles_cleared(), twin.job.herd_seconds / 8)
+  expect thistles > 0 and tab.texts(css(".bill dt"))[1] == "Thistles, {thistles}% gone"
+  expect tab.texts(css(".bill dd"))[1] == "£{thistles * 2}"
+  expect tab.texts(css(".bill dd"))[3] == "−£{hire}"
 }
 
 fn is_feeling_sick(body: Body) -> Bool {

@@ -60,6 +60,11 @@ fn count_herd(world: World, breed: Breed) -> HerdCensus {
 }
 
 fn poll(goats: [Goat], food: Food) -> Opinion {
+  claim result.food == food
+  claim result.fans == goats.count(goat => goat.taste(food) is :tried(liking) and liking > 0)
+  claim result.wary == goats.count(goat => goat.taste(food) is :tried(liking) and liking <= 0)
+  claim result.curious == goats.count(goat => goat.taste(food) is :seen(_))
+
   tastes = goats.map(goat => goat.taste(food))
   Opinion {
     food,
