@@ -28,9 +28,18 @@ pub fn unused_name(bodies: [Body]) -> Text {
 }
 
 // A mother has to be grown, well fed, and not still looking after her last kid.
+spec fn may_bear(body: Body, bodies: [Body], goats: [Goat]) -> Bool {
+  body.growth >= 1 and goats[body.id].hunger < 50 and every kid in bodies {
+    if kid.mother == body.name { kid.growth >= 1 }
+  }
+}
+
 pub fn choose_mother(bodies: [Body], goats: [Goat], edit rng: Rng) -> Body? {
+  proved require every body in bodies { body.id < goats.size }
+  claim (result is none)
+    == (bodies.size >= 36 or not bodies.any(body => may_bear(body, bodies, goats)))
   claim if result is some(mother) {
-    bodies.size < 36 and any body in bodies { identical(body, mother) }
+    may_bear(mother, bodies, goats) and any body in bodies { identical(body, mother) }
   }
 
   if bodies.size >= most_goats { return none }

@@ -31,3 +31,15 @@ test "brambles creep into the bare ground beside them" {
 
   expect pasture.living_plants(:bramble) > before + 20
 }
+
+test "a nibbled tree grows back, and a stripped one never does" {
+  var plants = List.filled(plot_count, Plant.grown(:bramble))
+  (plants[0], plants[1]) = (Plant { food: :apple, size: 1 }, Plant { food: :apple, size: 0 })
+
+  var rng = random.new(1), pasture = Pasture(plants)
+  for _ in 0..1000 {
+    for plot in 0..2 { grow_for_a_second(edit pasture, edit rng, plot) }
+  }
+
+  expect pasture.plants[..2] == [Plant.grown(:apple), Plant { food: :apple, size: 0 }]
+}

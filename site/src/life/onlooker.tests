@@ -4,9 +4,9 @@
 import shading { Vec2, vec2 }
 import ../rules/food { Food }
 import ../rules/goat { Goat }
-import ../rules/taste { Taste }
 import ./breed { Breed }
 import ./ground { root_of }
+import ./thought { Idea }
 import ./world { World, send }
 
 // `second` is the whole second in which it was swallowed.
@@ -22,6 +22,7 @@ data Onlooker {
   ragwort_aches: Int = 0,
   wash_aches: Int = 0,
   innocents_blamed: Int = 0,
+  curious_bubbles: Int = 0,
 }
 
 fn whole_seconds(world: World) -> Int { world.time.floor().to_int_clamped() }
@@ -39,6 +40,7 @@ fn Onlooker.watch(edit self, edit world: World, seconds: Int, frame: F32 = 0.1) 
     for id in 0..before.bodies.size { @check_digestion(before, world, id) }
     @check_eating(before, world)
     for id, goat in world.pasture.goats { @check_notes(goat, id) }
+    for id in 0..before.bodies.size { @check_bubble(before, world, id) }
   }
 }
 
@@ -121,6 +123,29 @@ fn Onlooker.check_notes(self, goat: Goat, id: Int) {
   }
 }
 
+fn has_eaten(before: World, after: World, id: Int, food: Food) -> Bool {
+  after.pasture.goats[id].mouthfuls_of(food) > before.pasture.goats[id].mouthfuls_of(food)
+}
+
+// A first taste gets a bubble, and a curious one points to a goat in sight that's eating the food.
+fn Onlooker.check_bubble(edit self, before: World, after: World, id: Int) {
+  (was, thought) = (before.bodies[id].thought, after.bodies[id].thought)
+  is_new = thought?.idea != was?.idea or (thought?.age else 0) < (was?.age else 0)
+  if is_new and thought?.idea is some(:curious(food, teacher)) {
+    expect teacher != id and has_eaten(before, after, teacher, food)
+    expect plots_apart(before.bodies[id].walker.at, before.bodies[teacher].walker.at) <= 3
+    @curious_bubbles += 1
+    return
+  }
+
+  for food in Food.all {
+    if has_eaten(before, after, id, food)
+        and before.pasture.goats[id].taste(food) is not :tried(_) {
+      expect thought?.idea == Idea.sampling(food)
+    }
+  }
+}
+
 fn middle_of(world: World, food: Food) -> Vec2 {
   plots = world.plots_with(food)
   root_of(plots[plots.size / 2])
@@ -143,7 +168,7 @@ test "the brief's rules hold through mixing, starving, ragwort and a washed tree
   onlooker.watch(edit world, 110, frame: frame)
   expect onlooker.sampled_in_hunger > 0 and onlooker.sampled_by_example > 0
   expect onlooker.ragwort_aches > 0 and onlooker.wash_aches > 0 and onlooker.innocents_blamed > 0
-  expect world.bodies.size == 27
+  expect onlooker.curious_bubbles > 0 and world.bodies.size == 27
 }
 
 type Order = lead(Breed, u8, u8) | hold(Breed, u8, u8) | wash(u8)

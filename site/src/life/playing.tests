@@ -1,4 +1,5 @@
 // These tests play whole jobs, as a person might.
+import shading { vec2 }
 import ../rules/job { Outcome }
 import ./breed { Breed }
 import ./ground { root_of }
@@ -86,6 +87,16 @@ test "hire is charged only for herds on the hill, and only until the job is over
   var world = World(1)
   run_for(edit world, 80)
   expect world.job.bill().hire == 10
+
+  // Two more herds come up, and one stops just short of the hill.
+  for (breed, y) in [(Breed.saanen, F32(10)), (:bagot, 22), (:guernsey, 23.5)] {
+    send(edit world, breed, vec2(40, y))
+  }
+
+  run_for(edit world, 16)
+  hire = world.job.bill().hire
+  run_for(edit world, 16)
+  expect world.job.bill().hire == hire + 6
 
   world = play(World(2), [:toggenburg, :saanen, :bagot, :guernsey], 600)
   closed = copy world.job

@@ -253,6 +253,8 @@ pub fn World.step(edit self, seconds: F32) {
   claim never uses Pasture.digest except [World.digest]
   claim never uses Pasture.sleep except [World.wake_up]
   claim never uses Pasture.admit except [World.give_birth]
+  claim never uses Pasture.grow except [World.grow_plants]
+  claim never uses Pasture.sow except [World.grow_plants]
 
   // The rules judge reach and sight from where the goats are drawn.
   claim if seconds > 0 {
@@ -325,7 +327,10 @@ spec fn has_digested(was: Goat, now: Goat, body: Body) -> Bool {
 
 // The books are closed once the job is over, though the goats go on eating.
 fn World.keep_accounts(edit self) {
-  claim if (old @job).outcome() is none { is_survey_of(@job.now, @pasture.plants) }
+  claim if (old @job).outcome() is none {
+    is_survey_of(@job.now, @pasture.plants)
+      and @job.herd_seconds == old @job.herd_seconds + @herds.count(herd => herd.camp.y < 23)
+  }
 
   if @job.outcome() is not none { return }
   @job.now = survey(@pasture)

@@ -172,6 +172,7 @@ test "a washed tree survives the Guernseys, and puts most of them off apple leav
 test "there's wash for three trees, and a miss wastes none" {
   var world = World(1), washed = 0
   expect not world.wash_tree(vec2(20, 27))
+  expect not world.wash_tree(root_of(world.plots_with(:apple)[0]) + vec2(0, 1.5))
   for tree in world.plots_with(:apple) {
     if world.wash_tree(root_of(tree)) { washed += 1 }
   }

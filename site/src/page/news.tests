@@ -28,3 +28,11 @@ test "a birth and a dead tree are each told once" {
     == ["A young tree has been stripped, and has died.", "Button is born, with Mabel's tastes."]
   expect reporter.read(census).is_empty()
 }
+
+test "a new taste is bad news only if it's for apple leaves or ragwort" {
+  var census = census_with(0)
+  var reporter = Reporter(census)
+  for edit opinion in census.herds[Int(Breed.saanen)].opinions { opinion.fans = 8 }
+  expect reporter.read(census).filter(story => story.is_bad).map(story => story.text)
+    == ["The Saanens have taken to ragwort.", "The Saanens have taken to apple leaves."]
+}
