@@ -28,7 +28,7 @@ pub fn unused_name(bodies: [Body]) -> Text {
 }
 
 // A mother has to be grown, well fed, and not still looking after her last kid.
-spec fn may_bear(body: Body, bodies: [Body], goats: [Goat]) -> Bool {
+pub spec fn may_bear(body: Body, bodies: [Body], goats: [Goat]) -> Bool {
   body.growth >= 1 and goats[body.id].hunger < 50 and every kid in bodies {
     if kid.mother == body.name { kid.growth >= 1 }
   }

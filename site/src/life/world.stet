@@ -110,13 +110,15 @@ spec fn is_same_goat(a: Body, b: Body) -> Bool {
   a.name == b.name and a.breed == b.breed and a.mother == b.mother
 }
 
-// The youngest goats of each herd, since the bodies are in the order of their births.
-fn World.movers(self) -> List<Body> {
-  claim every breed: Breed {
-    spec herd = @bodies.filter(body => body.breed == breed)
-    identical(result.filter(body => body.breed == breed), herd[herd.size - breed.head_count..])
-  }
+// A herd's bodies are in the order of their births.
+spec fn has_youngest_of(breed: Breed, movers: [Body], bodies: [Body]) -> Bool {
+  spec herd = bodies.filter(body => body.breed == breed)
+  herd.size >= breed.head_count
+    and identical(movers.filter(body => body.breed == breed), herd[herd.size - breed.head_count..])
+}
 
+fn World.movers(self) -> List<Body> {
+  claim every breed: Breed { has_youngest_of(breed, result, @bodies) }
   claim every id, body in result {
     every earlier in 0..id { result[earlier].name != body.name }
   }
@@ -126,7 +128,13 @@ fn World.movers(self) -> List<Body> {
   }
 
   var movers = List<Body>()
-  for breed in Breed.all {
+  for done, breed in Breed.all {
+    // The proof is far quicker if it takes the herds one at a time.
+    invariant every body in movers { Int(body.breed) < done }
+    invariant every other: Breed {
+      Int(other) >= done or has_youngest_of(other, movers, @bodies)
+    }
+
     members = @bodies.filter(body => body.breed == breed)
     movers.extend(members[members.size - breed.head_count..])
   }
@@ -246,9 +254,12 @@ pub fn World.time_of_day(self) -> F32 { shading.fract(F32(@time / day_seconds)) 
 
 // Moves the world on by a step, which should be a tenth of a second or less.
 pub fn World.step(edit self, seconds: F32) {
-  // Digestion and the books follow the seconds, and sleep follows the days.
+  claim if seconds > 0 { identical(@time, old @time + F64(seconds)) }
+
+  // Digestion, the books, births and sleep each keep to their own clock.
   claim World.digest.calls.size == once_if_past(old @time, @time, 1.0)
   claim World.keep_accounts.calls.size == once_if_past(old @time, @time, 1.0)
+  claim World.give_birth.calls.size == once_if_past(old @time, @time, 45.0)
   claim World.wake_up.calls.size == once_if_past(old @time, @time, 90.0)
   claim never uses Pasture.digest except [World.digest]
   claim never uses Pasture.sleep except [World.wake_up]
@@ -339,8 +350,11 @@ fn World.keep_accounts(edit self) {
 
 fn World.give_birth(edit self) {
   spec id = old @bodies.size
+  spec is_due = id < 36
+    and any body in old @bodies { family.may_bear(body, old @bodies, old @pasture.goats) }
 
-  claim @bodies.size <= id + 1 and @pasture.goats[..id] == old @pasture.goats
+  claim @bodies.size == id + (if is_due { 1 } else { 0 })
+  claim @pasture.goats[..id] == old @pasture.goats
 
   // A kid joins the herd of the mother that it's named for, and has exactly her likes and dislikes.
   claim if @bodies.size > id {
