@@ -25,29 +25,63 @@ You can also zoom, pause and fast forward, and `?` lists the keys. Nothing is sa
 
 ## The rules, and how they're checked
 Plants and goats' tastes are whole numbers in a `Pasture`, which the rest of the program can change
-only through its methods. These rules are **proved** of it:
+only through its methods. These rules are **proved** of it. Claims on the type say which method may
+make each kind of change, so one that's added later can't go around them.
 
-- **Every mouthful is subtracted from one plant and credited to one goat.** A bite changes no other
-  plant and no other goat's count. For each kind of plant, what's standing and what's been eaten
-  always add up to all that has been supplied.
+- **Every mouthful is subtracted from one plant and credited to one goat.** The plant is on the
+  goat's plot or one of the eight around it. Nothing but a bite shrinks a plant or changes a goat's
+  count. For each kind of plant, what's standing and what's been eaten always add up to all that has
+  been supplied.
 - **A goat samples an unfamiliar plant only when it's very hungry, or after seeing it eaten.** A
   familiar one it eats only if it likes it. A bite within reach that meets those terms always
-  succeeds. It teaches just the goats within three plots, and only about that plant.
+  succeeds. It teaches just the goats within three plots, and only about that plant. Nothing else
+  counts as seeing a plant eaten.
+- **Hunger** rises by 2 a second, up to 100, and falls by 3 a mouthful. Nothing else changes it. A
+  goat is very hungry from 80.
 - **A stomachache lowers a goat's liking only for foods in its recent meals,** and lowers it for each
-  of those that isn't already at the bottom. It comes only from a bitter mouthful. Eating, watching,
-  sleeping and a meal that sits well never lower a liking.
-- **A new kid has exactly its mother's likes and dislikes.**
-- **Growing, seeding and washing never bring a stripped tree back,** or replace a living plant.
+  of those. Nothing else ever lowers a liking. A meal stays recent for twelve seconds of digestion,
+  or until a stomachache.
+- **Ragwort and washed trees are bitter, and nothing else is.** A stomachache comes in the fifth
+  second after a bitter mouthful that's still recent, and at no other time.
+- **A washed tree stays washed, and a stripped one stays dead.** No living plant is ever replaced.
 
-It's also proved of the bill that a job counts as cleared, and earns the whole bramble fee, only if
-the survey finds no brambles, and that there's no fine unless it finds a tree missing.
+These are **proved** of the `World` that runs the pasture, and of the page's figures:
 
-The rest is **only tested**. That includes where goats walk and what they choose, that the pasture
-is told where each one stands and which is a kid's mother, taking the survey, the sums on the bill,
-and all that's drawn or written on the page. Some tests play whole jobs, and show that the first
-eight hills can be cleared. Those in site/src/app.tests open the page with a software GPU, press it,
-read its text, and look in the picture for the plants, goats, goatherd, bubbles and signs. Nothing
-checks the insects or the smoke, and it hasn't been run on a real GPU.
+- **Time.** A step that passes a whole second has every goat digest once, and one that passes a
+  morning makes every dislike fade. After each step, the pasture has each goat on the plot under its
+  body. Finding the plot under a place is only tested.
+- **A kid has exactly the likes and dislikes of the mother that it's named for,** and joins her herd.
+  Kids, and the goats of a new game, start with a hunger of 40 and have seen nothing eaten. No two
+  goats have the same name.
+- **Each herd's youngest goats reach the next hill unchanged,** with all that they've tried, seen and
+  eaten.
+- **The books** count the brambles, thistles and living trees that are standing, and the herds whose
+  camps are above the lane. They're made up once a second, and never change after the job is over.
+- **The bill.** A job counts as cleared, and earns the whole bramble fee, only if the books show no
+  brambles. Each of the four charges, and the stars, follow the landowner's terms, and worse work
+  never earns more. Adding the four up is only tested.
+- **Wash.** The pots in hand and the washed trees always add up to three. That a press washes the
+  tree under it is only tested.
+- **A poll of a herd** counts the goats that are keen on a food, curious about it and put off it.
+  That the card is given the right herd's goats, and shows those counts, is only tested.
+
+A proof says nothing about a call that panics, and none says that the page never does. A few limits
+are **checked at run time**, where they aren't proved: that a plant's size is in range, that only a
+tree is washed, that a goat's number is a real one, and that a name is left for a kid.
+
+The rest is **only tested**. That includes where goats walk and what they choose, how far a liking
+moves, the layout of a hill and how it grows, and all that's drawn or written on the page.
+
+- life/onlooker.tests keeps its own notes from where goats stand and what they eat, and checks the
+  brief's three rules and the thought bubbles after every step, under scripted and random orders.
+- life/playing.tests plays whole jobs. A careful player clears the first eight hills in a row, with
+  the herds from the hill before. That's one route: herds that have learned to like apple leaves can
+  lose the hills that follow, and no test says that they can always be cured.
+- app.tests opens the page with a software GPU, presses it, reads its text, and looks in the picture
+  for the plants, goats, goatherd, bubbles and signs. Many of those compare the page with a twin that
+  runs the same code, so they check the page and not the rules.
+
+Nothing checks the insects or the smoke, and it hasn't been run on a real GPU.
 
 ## Where the brief was silent
 - A companion is any goat in sight, whichever herd it's from. A goat may try a plant after one
@@ -55,7 +89,9 @@ checks the insects or the smoke, and it hasn't been run on a real GPU.
 - A meal is recent for about twelve seconds, or until a stomachache.
 - A dislike fades a little each day, and in the company of goats that eat the stuff. Hunger doesn't
   overcome one, and no goat ever starves.
-- A kid is born every 45 seconds or so, until there are 36 goats.
+- A kid is born every 45 seconds, until there are 36 goats, if there's a grown, well-fed goat that
+  has no kid at heel. It's never given a name that the herd book still has as someone's mother.
+- A stomachache's bubble stays up for its full time, even if the goat grows curious meanwhile.
 
 ## The code
 It's all in site/src, and each folder uses only those above it.
