@@ -103,3 +103,22 @@ test "hire is charged only for herds on the hill, and only until the job is over
   run_for(edit world, 30)
   expect world.job == closed
 }
+
+test "a herd that waits on the verge for eight nights doesn't take to the ragwort that it disliked" {
+  var world = World(1)
+  send(edit world, :toggenburg, vec2(5, 26))
+  run_for(edit world, 8 * 90 + 1)
+  expect fans_of(world, :toggenburg, :ragwort) == 0
+}
+
+test "a careful player can cure herds that learned to eat apple leaves, and clear the next four hills" {
+  set_time_limit(120s)
+  var world = play(World(2), [:toggenburg, :saanen, :bagot, :guernsey], 600)
+  expect world.job.outcome() == Outcome.dismissed
+  for hill in 3..=6 {
+    world = play(world.next_hillside(hill), [:toggenburg, :saanen, :bagot], 600, is_careful: true)
+    expect (hill, world.job.outcome()) == (hill, some(Outcome.cleared))
+  }
+
+  for breed in [Breed.toggenburg, :saanen, :bagot] { expect fans_of(world, breed, :apple) == 0 }
+}
