@@ -28,6 +28,7 @@ pub type Pasture {
     keeps_every_goat(old self, self) and keeps_every_plant(old self, self)
   }
   claim every pub method except [bite] { nothing_is_eaten(old self, self) }
+  claim every pub method except [bite] { no_taste_is_acquired(old self, self) }
   claim every pub method except [digest] { no_liking_falls(old self, self) }
   claim every pub method except [bite, digest] { stomachs_are_unchanged(old self, self) }
   claim every pub method except [admit, move] { @stands == old @stands }
@@ -62,6 +63,15 @@ spec fn nothing_is_eaten(before: Pasture, after: Pasture) -> Bool {
           and (goat.taste(food).is_familiar() or after.goats[id].taste(food) == goat.taste(food))
       }
     }
+}
+
+// No goat comes to like a food. That takes a mouthful, whether its own or a companion's.
+spec fn no_taste_is_acquired(before: Pasture, after: Pasture) -> Bool {
+  every id, goat in before.goats {
+    every food: Food {
+      goat.taste(food).liking() > 0 or after.goats[id].taste(food).liking() <= 0
+    }
+  }
 }
 
 spec fn no_liking_falls(before: Pasture, after: Pasture) -> Bool {
