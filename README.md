@@ -87,8 +87,8 @@ Nothing checks the insects or the smoke, and it hasn't been run on a real GPU.
 - A companion is any goat in sight, whichever herd it's from. A goat may try a plant after one
   sighting, but each has its own caution, and waits for more unless it's very hungry.
 - A meal is recent for about twelve seconds, or until a stomachache.
-- A dislike fades a little each day, and in the company of goats that eat the stuff. Hunger doesn't
-  overcome one, and no goat ever starves.
+- A dislike fades a little each night, as far as a liking of 0. Only the company of goats that eat
+  the stuff brings the liking back. Hunger doesn't overcome a dislike, and no goat ever starves.
 - A kid is born every 45 seconds, until there are 36 goats, if there's a grown, well-fed goat that
   has no kid at heel. It's never given a name that the herd book still has as someone's mother.
 - A stomachache's bubble stays up for its full time, even if the goat grows curious meanwhile.

@@ -381,7 +381,7 @@ fn World.give_birth(edit self) {
 fn World.wake_up(edit self) {
   claim every id, was in old @pasture.goats {
     every food: Food {
-      if was.taste(food) is :tried(liking) and liking <= 0 {
+      if was.taste(food) is :tried(liking) and liking < 0 {
         @pasture.goats[id].taste(food).liking() > liking
       }
     }

@@ -37,7 +37,7 @@ pub view Help(on.close) {
       </li>
       <li>
         <b>"Digestion. "</b>
-        "A stomachache (✕) turns a goat against all that it has just eaten. A washed tree gives one. Dislikes fade a little each night."
+        "A stomachache (✕) turns a goat against all that it has just eaten. A washed tree gives one. Dislikes fade each night, but only company brings a liking back."
       </li>
       <li><b>"Mothers. "</b>"A kid is born with its mother's likes and dislikes."</li>
     </ul>

@@ -197,11 +197,12 @@ fn Goat.settle_old_meals(edit self) {
   @recent_meals = unsettled
 }
 
-// Dislikes fade overnight, so one bad day doesn't put a goat off a good food for life.
+// Dislikes fade overnight, but only as far as indifference. From there, the sight of one mouthful
+// will talk a goat round, so one bad day needn't put it off a good food for life.
 pub fn Goat.sleep(edit self) {
   claim every food: Food {
-    if (old self).taste(food).is_familiar() and not (old self).taste(food).is_liked() {
-      @taste(food).liking() > (old self).taste(food).liking()
+    if (old self).taste(food) is :tried(liking) and liking < 0 {
+      @taste(food).is_familiar() and liking < @taste(food).liking() <= 0
     } else {
       @taste(food) == (old self).taste(food)
     }
@@ -210,8 +211,8 @@ pub fn Goat.sleep(edit self) {
   claim @eaten == old @eaten
 
   for food in Food.all {
-    if not @taste(food).is_liked() {
-      @tastes[Int(food)] = @taste(food).changed_by(nightly_forgiveness)
+    if @taste(food) is :tried(liking) and liking < 0 {
+      @tastes[Int(food)] = :tried(min(liking + nightly_forgiveness, 0))
     }
   }
 }

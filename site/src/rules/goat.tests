@@ -51,7 +51,7 @@ test "a stomachache blames the innocent brambles too, but not the clover that ha
   expect goat.taste(:clover) == :tried(62)
 }
 
-test "hunger doesn't overcome a dislike, but a few nights or some company do" {
+test "hunger doesn't overcome a dislike, nights wear it down, and company turns it into a liking" {
   var goat = Goat([Taste.tried(-20); food_count])
   _ = digest_for(edit goat, 60)
   expect not goat.will_eat(:clover)
@@ -59,9 +59,12 @@ test "hunger doesn't overcome a dislike, but a few nights or some company do" {
   for _ in 0..100 { goat.watch(:bramble) }
   expect goat.taste(:bramble) == :tried(30)
 
-  goat.sleep()
-  expect not goat.will_eat(:clover)
-  goat.sleep()
+  for liking in [-8, 0, 0] {
+    goat.sleep()
+    expect goat.taste(:clover) == :tried(liking) and not goat.will_eat(:clover)
+  }
+
+  goat.watch(:clover)
   expect goat.will_eat(:clover)
 }
 

@@ -269,7 +269,7 @@ pub fn Pasture.sleep(edit self, id: Size) {
   claim every other in 0..@goats.size { other == id or @goats[other] == (old @goats)[other] }
   claim every food: Food {
     spec before = (old @goats)[id].taste(food)
-    if before is :tried(liking) and liking <= 0 {
+    if before is :tried(liking) and liking < 0 {
       @goats[id].taste(food).liking() > liking
     } else {
       @goats[id].taste(food) == before
