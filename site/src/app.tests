@@ -214,15 +214,22 @@ test "the job's figures follow the work, at the pace that's chosen" {
   expect figures(tab) == ["{percent}% gone", "0% gone", "10 of 10", "£{percent * 6 - 12}"]
 }
 
-test "the Guernseys strip four trees, the landowner sends the bill, and the next hill is fresh" {
-  set_time_limit(12m)
-  tab = open_game()
+fn strip_four_trees(tab: BrowserTab) {
   tab.click("Guernseys")
   tab.click("Fast forward")
   for k, tree in trees()[..4] {
     tap(tab, tree)
     expect becomes_true(30s, () => figures(tab)[2] == "{9 - k} of 10")
   }
+}
+
+test "the Guernseys strip four trees, the landowner sends the bill, and the next hill is fresh" {
+  set_time_limit(12m)
+  tab = open_game()
+  strip_four_trees(tab)
+  day = tab.texts(css(".day"))
+  wait(25s)
+  expect tab.texts(css(".day")) == day
 
   expect tab.is_visible("The landowner has seen the orchard")
   expect tab.texts(css(".bill dt"))[2] == "4 trees lost"
