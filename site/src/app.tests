@@ -250,6 +250,29 @@ test "the Guernseys strip four trees, the landowner sends the bill, and the next
   expect mouthfuls.sum() > 4 * 60
 }
 
+// Twelve seconds of fast forward are enough for a kid to be born, which shows on its herd's card.
+fn does_time_pass(tab: BrowserTab) -> Bool {
+  before = tab.texts(css(".day, .herd small"))
+  wait(12s)
+  tab.texts(css(".day, .herd small")) != before
+}
+
+test "the world waits behind every dialog, and goes on once it's closed" {
+  set_time_limit(12m)
+  tab = open_game()
+  dialog = each("Herd book", "How to play", "The bill")
+  if dialog == "The bill" {
+    strip_four_trees(tab)
+  } else {
+    tab.click("Fast forward")
+    tab.click(dialog)
+  }
+
+  expect tab.attribute(css("dialog"), "aria-label") == dialog and not does_time_pass(tab)
+  tab.press("escape")
+  expect tab.count(css("dialog")) == 0 and does_time_pass(tab)
+}
+
 test "a washed tree is painted blue, and the Guernseys who eat from it go off apple leaves" {
   set_time_limit(12m)
   tab = open_game()
