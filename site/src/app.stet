@@ -23,11 +23,13 @@ view Page() {
       <p class="advice" class.urgent={@advice.is_urgent}>{@advice.text}</p>
       <HerdCards/>
     </footer>
-    if game.is_bill_open {
-      <FinalBill job={game.census.job} on.close={game.close_bill()}/>
+    if game.reading is some(reading) {
+      match reading {
+        :herd_book => <HerdBook on.close={game.open(none)}/>
+        :help => <Help on.close={game.open(none)}/>
+        :bill => <FinalBill job={game.census.job} on.close={game.open(none)}/>
+      }
     }
-    if game.reading == game.Reading.herd_book { <HerdBook on.close={game.open(none)}/> }
-    if game.reading == game.Reading.help { <Help on.close={game.open(none)}/> }
     <ToastList/>
     <Tooltips/>
   </main>

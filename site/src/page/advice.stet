@@ -6,7 +6,9 @@ pub data Advice { text: Text, is_urgent: Bool = false }
 
 pub fn advise(census: Census, chosen: Breed, is_washing: Bool) -> Advice {
   if census.job.outcome() is not none {
-    return Advice { text: "This job is over. Stay as long as you like, or go on to the next hill." }
+    return Advice {
+      text: "This job is over. The goats are still learning, and will take it all to the next hill.",
+    }
   }
 
   if is_washing {

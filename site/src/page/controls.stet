@@ -4,7 +4,7 @@ import ./game
 
 pub view Controls() {
   <nav class="controls" aria-label="Controls">
-    if game.census.job.outcome() is not none and not game.is_bill_open {
+    if game.census.job.outcome() is not none and game.reading != game.Reading.bill {
       <button class="primary" on.click={game.move_on()}>"Next hill"</button>
     }
     <button

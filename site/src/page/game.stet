@@ -15,8 +15,8 @@ pub table Pace | steps_per_frame: Int {
   fast         | 4
 }
 
-// The world waits while one of these is open.
-pub type Reading = herd_book | help
+// The page's dialogs. No herd can be led while one is open, so the world waits.
+pub type Reading = herd_book | help | bill
 
 pub var hillside_number = 1
 pub var world = World(1)
@@ -29,9 +29,6 @@ pub var is_seeing_as_herd = false
 pub var reading: Reading? = none
 pub var pace = Pace.steady
 
-var has_seen_bill = false
-pub live is_bill_open = @census.job.outcome() is not none and not @has_seen_bill
-
 // This is where a press is holding the bucket, from (0, 0) to (1, 1) across the canvas.
 var bucket_held_at: Vec2? = none
 
@@ -40,13 +37,12 @@ pub fn advance(seconds: F32, aspect: F32) {
   @camera.resize(aspect)
 
   // A dialog can open in the middle of a press, and then the canvas may never hear it end.
-  if @is_bill_open or @reading is not none { release() }
+  if @reading is not none { return release() }
   if @bucket_held_at is some(uv) {
     @camera.drag(uv.map(edge_push) * seconds)
     carry_bucket_to(uv)
   }
 
-  if @reading is not none { return }
   before = @world.time
   for _ in 0..@pace.steps_per_frame { @world.step(seconds) }
   if @world.has_chimed(before, 0.5) { take_census() }
@@ -58,6 +54,7 @@ fn edge_push(along: F32) -> F32 {
 }
 
 fn take_census() {
+  if @census.job.outcome() is none and @world.job.outcome() is not none { open(:bill) }
   @census = Census(@world)
   for story in @reporter.read(@census) {
     toasts.show(story.text, kind: if story.is_bad { :warning } else { :success })
@@ -74,14 +71,12 @@ pub fn toggle_herd_view() { @is_seeing_as_herd = not @is_seeing_as_herd }
 
 pub fn open(pages: Reading?) { @reading = pages }
 
-pub fn close_bill() { @has_seen_bill = true }
-
 pub fn move_on() {
   @hillside_number += 1
   @world = @world.next_hillside(@hillside_number)
   @census = Census(@world)
   @reporter = Reporter(@census)
-  (@pace, @has_seen_bill, @is_washing, @bucket_held_at) = (Pace.steady, false, false, none)
+  (@pace, @reading, @is_washing, @bucket_held_at) = (Pace.steady, none, false, none)
 }
 
 pub fn choose_herd(breed: Breed) {
