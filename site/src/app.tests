@@ -231,6 +231,10 @@ test "the Guernseys strip four trees, the landowner sends the bill, and the next
   wait(25s)
   expect tab.texts(css(".day")) == day
 
+  // The bill comes without warning, so a press that was meant for the hill may land beside it.
+  tab.point_at(css(".bill"), -100, 50)
+  tab.pointer_down()
+  tab.pointer_up()
   expect tab.is_visible("The landowner has seen the orchard")
   expect tab.texts(css(".bill dt"))[2] == "4 trees lost"
     and tab.texts(css(".bill dd"))[2] == "−£320"
