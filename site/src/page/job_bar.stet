@@ -1,6 +1,6 @@
 // How the job is going, and the bill at the end of it.
 import icons { Icon }
-import widgets/dialog { Dialog }
+import widgets/dialog { AlertDialog }
 import ../life/hillside { tree_count }
 import ../rules/food { Food }
 import ../rules/job { Job, Outcome, Percent, thistles_for_a_star }
@@ -56,11 +56,12 @@ view Progress(food: Food, percent: Percent, tip: Str) {
   </div>
 }
 
+// It opens while the player is pressing the hill, so a press beside it mustn't close it.
 pub view FinalBill(job: Job, on.close) {
   bill = job.bill()
   is_cleared = job.outcome() == Outcome.cleared
 
-  <Dialog aria-label="The bill" class="bill" on.close={on.close()}>
+  <AlertDialog aria-label="The bill" class="bill" on.close={on.close()}>
     <h2>
       if is_cleared { "The brambles are gone" } else { "The landowner has seen the orchard" }
     </h2>
@@ -83,7 +84,7 @@ pub view FinalBill(job: Job, on.close) {
       <button on.click={on.close()}>"Stay and watch"</button>
       <button class="primary end" on.click={game.move_on()}>"Next hill"</button>
     </div>
-  </Dialog>
+  </AlertDialog>
 }
 
 view BillLine(label: Str, amount: Int) {
