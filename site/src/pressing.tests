@@ -1,13 +1,62 @@
 // These tests work the bucket and the brush, with each thing that a player may have to press with.
-import test_tabs { css, wait }
-import ./looking { open_game }
+import shading { Vec2, vec2 }
+import test_tabs { BrowserTab, css, wait }
+import ./art/slope
+import ./life/ground { root_of }
+import ./life/world { World }
+import ./looking { open_game, pixel_of, press }
 
 with test_tabs
+
+type Device = mouse | finger
+
+fn Device.press(self, tab: BrowserTab, ground: Vec2) {
+  (x, y) = pixel_of(tab, slope.to_picture(ground))
+  match self {
+    :mouse => press(tab, ground)
+    :finger => tab.finger_down(css("canvas"), x, y)
+  }
+}
+
+fn Device.lift(self, tab: BrowserTab) {
+  match self {
+    :mouse => tab.pointer_up()
+    :finger => tab.finger_up()
+  }
+}
+
+fn saanens(tab: BrowserTab) -> Text { tab.texts(css(".saanen small")).join("") }
+
+test "every device can lead a herd, hold it until it's very hungry, let it go, and wash a tree" {
+  set_time_limit(12m)
+  device = each(Device.mouse, :finger)
+  tab = open_game(has_touch_screen: device == :finger)
+  tab.click("Fast forward")
+  device.press(tab, vec2(8, 20))
+  device.lift(tab)
+  wait(2s)
+  expect saanens(tab) == "8 on hire"
+
+  device.press(tab, vec2(8, 27))
+  wait(8s)
+  expect saanens(tab) == "8 of 8 very hungry"
+  device.lift(tab)
+  wait(5s)
+  expect saanens(tab).ends_with(" waiting")
+
+  // The herd stays where it is, since this press holds the brush.
+  tab.click("Bitter wash")
+  device.press(tab, root_of(World(1).plots_with(:apple)[0]))
+  wait(2s)
+  device.lift(tab)
+  wait(2s)
+  expect tab.texts(css(".wash")) == ["Wash × 2"] and saanens(tab).ends_with(" waiting")
+}
 
 test "a finger that rests on the hill calls the herd, without having to move" {
   set_time_limit(12m)
   tab = open_game(has_touch_screen: true)
   tab.finger_down(css("canvas"), 400, 200)
   wait(5s)
-  expect tab.texts(css(".saanen small")) == ["8 on hire"]
+  expect saanens(tab) == "8 on hire"
 }
