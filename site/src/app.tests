@@ -338,7 +338,9 @@ test "two fingers move the view without leading a herd, and one finger leads it"
   set_time_limit(12m)
   tab = open_game(has_touch_screen: true)
   tab.finger_down(css("canvas"), 400, 200, finger: 1)
+  wait(200ms)
   tab.finger_down(css("canvas"), 500, 200, finger: 2)
+  wait(1s)
   tab.finger_move(css("canvas"), 600, 200, finger: 2)
   tab.finger_up(finger: 2)
   tab.finger_move(css("canvas"), 380, 200, finger: 1)

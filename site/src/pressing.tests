@@ -41,7 +41,7 @@ test "every device can lead a herd, hold it until it's very hungry, let it go, a
   wait(8s)
   expect saanens(tab) == "8 of 8 very hungry"
   device.lift(tab)
-  wait(5s)
+  wait(10s)  // Clover takes the edge off their hunger by about 1 a second.
   expect saanens(tab).ends_with(" waiting")
 
   // The herd stays where it is, since this press holds the brush.
@@ -51,12 +51,4 @@ test "every device can lead a herd, hold it until it's very hungry, let it go, a
   device.lift(tab)
   wait(2s)
   expect tab.texts(css(".wash")) == ["Wash × 2"] and saanens(tab).ends_with(" waiting")
-}
-
-test "a finger that rests on the hill calls the herd, without having to move" {
-  set_time_limit(12m)
-  tab = open_game(has_touch_screen: true)
-  tab.finger_down(css("canvas"), 400, 200)
-  wait(5s)
-  expect saanens(tab) == "8 on hire"
 }

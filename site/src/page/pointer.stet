@@ -6,11 +6,13 @@ import ./game
 
 var pointers = Pointers()
 
-// What the gesture that's under way is doing. A finger is `undecided` until it moves or lifts,
-// since it may be the first of two.
+// What the gesture that's under way is doing. A finger is `undecided` until it moves, lifts or has
+// rested for a moment, since it may be the first of two.
 type Purpose = undecided | carrying | looking | spent
 
 var purpose = Purpose.spent
+
+const time_for_a_second_finger = 400ms
 
 // From (0, 0) to (1, 1) across the canvas.
 fn uv_of(event: PointerEvent) -> Vec2 { fraction_of(event.x, event.y, event.width, event.height) }
@@ -26,20 +28,28 @@ pub fn press(event: PointerEvent) {
     @purpose = :looking
   } else if event.touch {
     @purpose = :undecided
+    take_hold_if_left_alone(uv_of(event))
   } else {
-    take_hold(event)
+    take_hold(uv_of(event))
   }
 }
 
-fn take_hold(event: PointerEvent) {
+action take_hold_if_left_alone(uv: Vec2) {
+  restart if running
+
+  await sleep(time_for_a_second_finger)
+  if @purpose == :undecided and @pointers.count() == 1 { take_hold(uv) }
+}
+
+fn take_hold(uv: Vec2) {
   @purpose = if game.is_washing { :spent } else { :carrying }
-  game.press(uv_of(event))
+  game.press(uv)
 }
 
 pub fn move(event: PointerEvent) {
   motion = @pointers.move(event) else return
   match @purpose {
-    :undecided => take_hold(event)
+    :undecided => take_hold(uv_of(event))
     :carrying => game.carry_bucket_to(uv_of(event))
     :looking => look(motion, event.width, event.height)
     :spent => {}
@@ -47,7 +57,7 @@ pub fn move(event: PointerEvent) {
 }
 
 pub fn lift(event: PointerEvent) {
-  if @pointers.lift(event) and @purpose == :undecided { take_hold(event) }
+  if @pointers.lift(event) and @purpose == :undecided { take_hold(uv_of(event)) }
   game.release()
 }
 
