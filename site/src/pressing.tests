@@ -52,3 +52,11 @@ test "every device can lead a herd, hold it until it's very hungry, let it go, a
   wait(2s)
   expect tab.texts(css(".wash")) == ["Wash × 2"] and saanens(tab).ends_with(" waiting")
 }
+
+test "Enter on the hill leads the chosen herd there" {
+  set_time_limit(12m)
+  tab = open_game()
+  tab.press_in(css("canvas"), "enter")
+  wait(5s)
+  expect saanens(tab) == "8 on hire"
+}
