@@ -8,13 +8,36 @@ import ./looking { open_game, pixel_of, press }
 
 with test_tabs
 
-type Device = mouse | finger
+type Device = mouse | finger | keyboard
+
+// Presses the arrow keys, as a player would, until the mark is as near to a pixel as it will go.
+fn aim_at(tab: BrowserTab, x: F64, y: F64) {
+  tab.focus(css("canvas"))
+  for _ in 0..40 {
+    mark = tab.bounding_box(css(".aim"))
+    (across, down) = (x - mark.x - mark.width / 2, y - mark.y - mark.height / 2)
+    if across.abs() < 10 and down.abs() < 10 { return }
+    if across.abs() >= 10 {
+      tab.press(if across < 0 { "left" } else { "right" })
+    }
+
+    if down.abs() >= 10 {
+      tab.press(if down < 0 { "up" } else { "down" })
+    }
+  }
+
+  panic("The keys can't reach it.")
+}
 
 fn Device.press(self, tab: BrowserTab, ground: Vec2) {
   (x, y) = pixel_of(tab, slope.to_picture(ground))
   match self {
     :mouse => press(tab, ground)
     :finger => tab.finger_down(css("canvas"), x, y)
+    :keyboard => {
+      aim_at(tab, x, y)
+      tab.key_down("space")
+    }
   }
 }
 
@@ -22,6 +45,7 @@ fn Device.lift(self, tab: BrowserTab) {
   match self {
     :mouse => tab.pointer_up()
     :finger => tab.finger_up()
+    :keyboard => tab.key_up("space")
   }
 }
 
@@ -29,7 +53,7 @@ fn saanens(tab: BrowserTab) -> Text { tab.texts(css(".saanen small")).join("") }
 
 test "every device can lead a herd, hold it until it's very hungry, let it go, and wash a tree" {
   set_time_limit(12m)
-  device = each(Device.mouse, :finger)
+  device = each(Device.mouse, :finger, :keyboard)
   tab = open_game(has_touch_screen: device == :finger)
   tab.click("Fast forward")
   device.press(tab, vec2(8, 20))
