@@ -19,6 +19,8 @@ main { position: fixed; inset: 0; display: grid; grid-template: minmax(0, 1fr) a
 .stage { position: relative; background: #bfe0f2; }
 canvas { position: absolute; inset: 0; width: 100%; height: 100%; touch-action: none; cursor: pointer; }
 canvas.washing { cursor: crosshair; }
+.aim { display: none; position: absolute; width: 22px; height: 22px; translate: -50% -50%; border: 3px solid #fff; border-radius: 50%; box-shadow: 0 0 0 2px var(--soil), inset 0 0 0 2px var(--soil); pointer-events: none; }
+canvas:focus-visible + .aim { display: block; }
 .no-gpu { position: absolute; inset: 45% 0 auto; text-align: center; }
 
 /* The job and the controls float over the sky. */
@@ -54,6 +56,7 @@ dialog h2 { font: 700 1.4rem var(--font-heading); }
 .book { width: 62rem; }
 .book td { padding-block: 0.25rem; }
 .bill { width: 26rem; }
+.bill h2 { outline: none; }
 .bill dl { display: grid; gap: 0.3rem; }
 .bill dl div { display: flex; align-items: baseline; justify-content: space-between; }
 .bill dl div:last-child { padding-top: 0.4rem; border-top: 1px solid var(--border); font-weight: 700; }

@@ -231,7 +231,8 @@ test "the Guernseys strip four trees, the landowner sends the bill, and the next
   wait(25s)
   expect tab.texts(css(".day")) == day
 
-  // The bill comes without warning, so a press that was meant for the hill may land beside it.
+  // The bill comes without warning, so it may get a key or a press that was meant for the hill.
+  tab.press("enter")
   tab.point_at(css(".bill"), -100, 50)
   tab.pointer_down()
   tab.pointer_up()

@@ -10,9 +10,9 @@ with test_tabs
 
 type Device = mouse | finger | keyboard
 
-// Presses the arrow keys, as a player would, until the mark is as near to a pixel as it will go.
+// Tabs to the hill, and presses the arrow keys until the mark is as near to a pixel as it will go.
 fn aim_at(tab: BrowserTab, x: F64, y: F64) {
-  tab.focus(css("canvas"))
+  while not tab.is_focused(css("canvas")) { tab.press("shift+tab") }
   for _ in 0..40 {
     mark = tab.bounding_box(css(".aim"))
     (across, down) = (x - mark.x - mark.width / 2, y - mark.y - mark.height / 2)
@@ -83,4 +83,21 @@ test "Enter on the hill leads the chosen herd there" {
   tab.press_in(css("canvas"), "enter")
   wait(5s)
   expect saanens(tab) == "8 on hire"
+}
+
+test "a held key carries the bucket where the arrows go, and drops it if the hill loses the focus" {
+  set_time_limit(12m)
+  tab = open_game()
+  tab.click("Fast forward")
+  expect not tab.is_visible(css(".aim"))
+  Device.keyboard.press(tab, vec2(8, 21))
+  wait(2s)
+  expect saanens(tab) == "8 on hire"
+
+  for _ in 0..4 { tab.press("down") }
+  wait(6s)
+  expect saanens(tab) == "8 of 8 very hungry"
+  tab.press("tab")
+  wait(10s)
+  expect saanens(tab).ends_with(" waiting")
 }

@@ -44,6 +44,15 @@ pub fn Camera.drag(edit self, by: Vec2) {
   @stay_on_the_hill()
 }
 
+// Moves a point of the canvas by a step across the picture, and centers the view on it as nearly
+// as the hill's edges allow. Returns where on the canvas it is then, which is never off its edge.
+pub fn Camera.track(edit self, uv: Vec2, step: Vec2) -> Vec2 {
+  place = @place_of(uv) + step
+  @middle = place
+  @stay_on_the_hill()
+  ((place - @middle) / @size() + 0.5).map(along => clamp(along, 0.02, 0.98))
+}
+
 // It doesn't move if the place is already well in view.
 pub fn Camera.bring_into_view(edit self, place: Vec2) {
   if ((place - @middle) / @size()).max_abs_component() > 0.4 { @middle = place }

@@ -1,3 +1,5 @@
+import ./slope
+
 test "what's under the pointer stays under it in a zoom" {
   var camera = Camera()
   camera.resize(1.95)
@@ -15,4 +17,17 @@ test "no gestures can lose the hill" (shape: u8, gestures: List<(i8, i8, u8)>) {
     middle = camera.place_of(vec2(0.5, 0.5))
     expect top_left.x < middle.x < bottom_right.x and top_left.y < middle.y < bottom_right.y
   }
+}
+
+test "steps can take a mark to any plot, and keep it in view" (shape: u8, zoom: u8, x: u8, y: u8) {
+  var camera = Camera(), uv = vec2(0.5, 0.5)
+  camera.resize(0.3 + F32(shape) / 64)
+  camera.zoom_about(vec2(0.2, 0.9), F32(zoom) / 64)
+  goal = slope.to_picture(vec2(F32(x % 52), F32(y % 29)) + 0.5)
+  for _ in 0..60 {
+    uv = camera.track(uv, (goal - camera.place_of(uv)).map(gap => clamp(gap.round(), -1, 1)))
+    expect 0 < uv.x < 1 and 0 < uv.y < 1
+  }
+
+  expect (camera.place_of(uv) - goal).max_abs_component() <= 0.51
 }

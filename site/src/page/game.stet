@@ -89,6 +89,8 @@ pub fn move_view(about: Vec2, drag_by: Vec2, zoom_by: F32) {
   @camera.zoom_about(about, zoom_by)
 }
 
+pub fn track(uv: Vec2, step: Vec2) -> Vec2 { @camera.track(uv, step) }
+
 // Pressing another herd's goat chooses that herd, and pressing anywhere else leads the chosen herd
 // there.
 pub fn press(uv: Vec2) {

@@ -26,6 +26,10 @@ pub view Help(on.close) {
       "Choose a herd, and press or drag on the hill to lead it there with the bucket. You pay for a herd "
       "while it's above the lane. Scroll or pinch to look closer."
     </p>
+    <p>
+      "With a keyboard, Tab to the hill and aim with the arrow keys. Space or Enter presses there, for as "
+      "long as you hold it, and + and − zoom."
+    </p>
     <ul>
       <li>
         <b>"Company. "</b>

@@ -1,4 +1,4 @@
-// The canvas: it draws the world on each frame, and passes the pointer to the game.
+// The canvas: it draws the world on each frame, and passes the pointer and the keys to the game.
 import browser
 import gpu
 import graphics
@@ -6,6 +6,7 @@ import shading { Vec2, vec2 }
 import extra/zoomable/buttons { Buttons }
 import ../art/camera { most_zoom }
 import ../art/scene { Scene }
+import ./aim
 import ./game
 import ./pointer
 
@@ -48,8 +49,8 @@ pub view Hill() {
   live zoom = game.camera.zoom
 
   <canvas
-    role="img"
-    aria-label="An overgrown hillside with apple trees and goats. Press to lead the chosen herd."
+    role="application"
+    aria-label="An overgrown hillside with apple trees and goats. Aim with the arrow keys, and press Space to lead the chosen herd."
     class.washing={game.is_washing}
     on.mount={@screen = element}
     tabindex="0"
@@ -59,8 +60,11 @@ pub view Hill() {
     on.pointercancel={pointer.cancel(event)}
     on.wheel.prevent={pointer.turn_wheel(event)}
     on.contextmenu.prevent={}
-    on.keydown={pointer.press_key(event)}
+    on.keydown={aim.press_key(event)}
+    on.keyup={aim.lift_key(event)}
+    on.blur={aim.let_go()}
   ></canvas>
+  <div class="aim" style.left="{aim.uv.x * 100}%" style.top="{aim.uv.y * 100}%"></div>
   <Buttons
     can_zoom_in={@zoom < most_zoom}
     can_zoom_out={@zoom > 1}

@@ -62,7 +62,8 @@ pub view FinalBill(job: Job, on.close) {
   is_cleared = job.outcome() == Outcome.cleared
 
   <AlertDialog aria-label="The bill" class="bill" on.close={on.close()}>
-    <h2>
+    // The focus starts here, so that a key that was meant for the hill presses no button.
+    <h2 tabindex="-1" autofocus>
       if is_cleared { "The brambles are gone" } else { "The landowner has seen the orchard" }
     </h2>
     <p class="stars" role="img" aria-label="{job.stars()} of 3 stars">

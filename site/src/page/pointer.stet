@@ -1,5 +1,5 @@
-// One pointer carries the bucket. The wheel, the arrow keys, two fingers, or a drag with another
-// mouse button move the view.
+// One pointer carries the bucket. The wheel, two fingers, or a drag with another mouse button move
+// the view.
 import shading { Vec2, vec2 }
 import extra/gestures { Motion, Pointers }
 import ./game
@@ -69,9 +69,6 @@ pub fn cancel(event: PointerEvent) {
 pub fn turn_wheel(event: PointerEvent) {
   look(gestures.wheel(event, always_zooms: true), event.width, event.height)
 }
-
-// A key moves the view by the same fraction, whatever the canvas's size.
-pub fn press_key(event: KeyEvent) { look(gestures.key(event, 600, 600) else return, 600, 600) }
 
 fn look(motion: Motion, width: F64, height: F64) {
   about = fraction_of(motion.x, motion.y, width, height)
