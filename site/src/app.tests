@@ -419,6 +419,14 @@ test "the keys choose a herd, pause, and open the help" {
   expect tab.count(css(".help")) == 0
 }
 
+test "a key that's held until it repeats pauses the game once" {
+  tab = open_tab("/")
+  tab.key_down("p")
+  tab.key_repeat("p")
+  tab.key_up("p")
+  expect tab.attribute("Pause", "aria-pressed") == "true"
+}
+
 test "on a phone, the hill has most of the screen and every control fits" {
   set_time_limit(12m)
   tab = open_game()
