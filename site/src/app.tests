@@ -9,6 +9,7 @@ import ./life/ground { root_of }
 import ./looking {
   color_above, color_at, colors_near, open_game, pixel_of, play_for, press, tap, twin_at_opening,
 }
+import ./page/commands
 import ./rules/food { Food }
 import ./rules/plant { Plant }
 import ./rules/plots { plot_count, plots_around }
@@ -419,12 +420,13 @@ test "the keys choose a herd, pause, and open the help" {
   expect tab.count(css(".help")) == 0
 }
 
-test "a key that's held until it repeats pauses the game once" {
+test "a shortcut does no more when its key repeats" {
+  key = commands.all[each(0..commands.all.size)].keys
   tab = open_tab("/")
-  tab.key_down("p")
-  tab.key_repeat("p")
-  tab.key_up("p")
-  expect tab.attribute("Pause", "aria-pressed") == "true"
+  tab.key_down(key)
+  after_one_press = tab.screen()
+  tab.key_repeat(key)
+  expect tab.screen() == after_one_press
 }
 
 test "on a phone, the hill has most of the screen and every control fits" {
