@@ -21,6 +21,7 @@ pub const all: List<Command<Action>> = [
 var listener = Listener()
 
 pub fn press(event: KeyEvent) {
+  if event.repeat { return }
   chosen = @listener.press(event, all) else return
   match chosen {
     :choose(breed) => game.choose_herd(breed)
