@@ -15,6 +15,9 @@ test "the most pressing advice comes first" {
   expect advise(census, :saanen, false).is_urgent
   expect advise(census, :saanen, true).text.starts_with("Press a tree")
 
+  census.pots_of_wash = 0
+  expect advise(census, :saanen, false).text == "The Toggenburgs are eating a tree! Lead them away."
+
   census.job.now.brambles = 0
   expect advise(census, :saanen, true).text.starts_with("This job is over.")
 }
