@@ -18,10 +18,8 @@ pub fn advise(census: Census, chosen: Breed, is_washing: Bool) -> Advice {
   }
 
   if census.tree_raiders is some(breed) {
-    return Advice {
-      text: "The {breed.label} are eating a tree! Lead them away, or wash it.",
-      is_urgent: true,
-    }
+    remedy = if census.pots_of_wash > 0 { "Lead them away, or wash it." } else { "Lead them away." }
+    return Advice { text: "The {breed.label} are eating a tree! {remedy}", is_urgent: true }
   }
 
   if census.herds.first_where(herd => herd.very_hungry > 0) is some(herd) {
