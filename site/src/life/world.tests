@@ -145,6 +145,15 @@ test "the herds stop growing, and take their youngest goats and their tastes to 
   }
 }
 
+test "a newborn is still a kid at its mother's heel on the next hillside" {
+  var world = World(1)
+  run_for(edit world, 46)
+  next = world.next_hillside(2)
+  kid = next.bodies.first_where(body => body.mother is not none) else panic("There's no kid.")
+  expect kid.growth == world.bodies[23].growth and not kid.is_grown()
+  expect family.guardian_of(kid, next.bodies)?.name == kid.mother
+}
+
 test "however the herds are led, the rules' view of each goat matches the one that's drawn" (
   orders: [(Breed, i8, i8); 6],
 ) {
