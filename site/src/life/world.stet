@@ -106,8 +106,20 @@ pub fn World.next_hillside(self, seed: Int) -> World {
   world
 }
 
+// They differ only in their number, where they stand and what they're doing.
 spec fn is_same_goat(a: Body, b: Body) -> Bool {
-  a.name == b.name and a.breed == b.breed and a.mother == b.mother
+  spec b_in_place_of_a = Body {
+    ..b,
+    id: a.id,
+    walker: a.walker,
+    activity: a.activity,
+    patience: a.patience,
+    stoop: a.stoop,
+    slump: a.slump,
+    thought: a.thought,
+  }
+
+  identical(a, b_in_place_of_a)
 }
 
 // A herd's bodies are in the order of their births.
