@@ -100,7 +100,7 @@ pub fn World.next_hillside(self, seed: Int) -> World {
         and world.pasture.goats[id] == @pasture.goats[movers[id].id]
     }
 
-    world.line_up(@pasture.goats[body.id], body.name, body.breed, body.mother)
+    world.line_up(@pasture.goats[body.id], body.name, body.breed, body.mother, growth: body.growth)
   }
 
   world
@@ -176,19 +176,20 @@ fn survey(pasture: Pasture) -> Survey {
 }
 
 // A new herd stands in two staggered lines.
-fn World.line_up(edit self, goat: Goat, name: Str, breed: Breed, mother: Text?) {
+fn World.line_up(edit self, goat: Goat, name: Str, breed: Breed, mother: Text?, growth: F32 = 1) {
   proved require every body in @bodies { body.name != name }
   spec id = old @bodies.size
 
   claim @pasture.goats == old @pasture.goats + [goat] and @pasture.plants == old @pasture.plants
   claim @job == old @job and every other, was in old @bodies { is_same_goat(@bodies[other], was) }
   claim @bodies[id].name == name and @bodies[id].breed == breed and @bodies[id].mother == mother
+  claim identical(@bodies[id].growth, growth)
 
   k = @goats_of(breed).size
   offset = vec2(F32(k) - F32(breed.head_count) / 2, F32(k % 2) * 2 - 0.8)
   at = inside_walls(somewhere_near(edit @rng, @herd(breed).camp + offset, 0.3))
   walker = Walker { at, facing: if @rng.chance(0.5) { 1 } else { -1 } }
-  @admit(goat, Body { id: @bodies.size, name, breed, mother, walker })
+  @admit(goat, Body { id: @bodies.size, name, breed, mother, growth, walker })
 }
 
 fn World.admit(edit self, goat: Goat, body: Body) {
