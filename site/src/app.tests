@@ -429,6 +429,31 @@ test "a shortcut does no more when its key repeats" {
   expect tab.screen() == after_one_press
 }
 
+// A card's bars are inside its button, so the herd book tells the keyboard what their tips say.
+test "the keyboard can bring up every tip, apart from those on the cards' bars" {
+  tab = open_tab("/")
+  var tips = Set<Text>()
+  for _ in 0..25 {
+    tab.press("tab")
+    wait(1s)
+    for tip in tab.texts(css("[role=tooltip]")) { tips.add(tip) }
+  }
+
+  expect tips.has("Spare them all for a star")
+  expect tips.size == tab.count(css("[data-tip]:not(.opinion, :disabled)"))
+}
+
+test "the herd book says which goats are curious about a food, as the tip on their card does" {
+  set_time_limit(12m)
+  tab = open_game()
+  press(tab, vec2(24, 20))
+  expect becomes_true(30s, () => opinion(tab, :saanen, :bramble) == "Brambles: 8 curious")
+  tab.press("b")
+  rows = tab.texts(css(".book tbody tr > *")).chunks(10).map(cells => cells[1] + " " + cells[4])
+  expect rows.count(row => row == "Saanens curious") == 8
+  expect rows.count(row => row == "Bagots ") == 5
+}
+
 test "on a phone, the hill has most of the screen and every control fits" {
   set_time_limit(12m)
   tab = open_game()
