@@ -42,6 +42,12 @@ fn liking(goat: Goat, food: Food) -> Int? {
   if goat.taste(food) is :tried(amount) { amount } else { none }
 }
 
+fn is_curious(name: Str, food: Food) -> Bool {
+  game.world.bodies.any(body => {
+    body.name == name and game.world.pasture.goats[body.id].taste(food) is :seen(_)
+  })
+}
+
 fn columns() -> List<data_table.Column> {
   [column("name", "Goat"), column("herd", "Herd"), column("mother", "Mother")]
     + Food.all.map(food => column(food.name, food.title(), numeric: true))
@@ -63,7 +69,8 @@ pub view HerdBook(on.close) {
       <h2>"Herd book"</h2><button class="end" on.click={on.close()}>"Close"</button>
     </div>
     <p class="muted">
-      "A liking runs from −100 to 100. A blank means that the goat has never tried it."
+      "A liking runs from −100 to 100. A blank means that the goat has never tried it, "
+      "and a curious goat has only seen it eaten."
     </p>
     <data_table.Table
       table={@table}
@@ -76,6 +83,8 @@ pub view HerdBook(on.close) {
         text = @table.cell_text(entry, field)
         if Food.from_name(field) is not none and text.to_int() is some(amount) {
           <span class="badge" class.success={amount > 0} class.danger={amount <= 0}>{text}</span>
+        } else if Food.from_name(field) is some(food) and is_curious(entry.name, food) {
+          <span class="muted">"curious"</span>
         } else {
           {text}
         }

@@ -32,6 +32,7 @@ pub view JobBar() {
     <div
       class="figure trees"
       class.danger={@job.trees_lost() > 0}
+      tabindex="0"
       data-tip="Spare them all for a star"
     >
       <FoodPicture food={:apple}/>
@@ -40,6 +41,7 @@ pub view JobBar() {
     </div>
     <div
       class="figure pay"
+      tabindex="0"
       data-tip="Your fee so far, less fines and the hire of each herd on the hill"
     >
       <small>"Earned"</small>
@@ -49,7 +51,7 @@ pub view JobBar() {
 }
 
 view Progress(food: Food, percent: Percent, tip: Str) {
-  <div class="figure {food.name}" data-tip={tip}>
+  <div class="figure {food.name}" tabindex="0" data-tip={tip}>
     <FoodPicture food={food}/>
     <small>{food.title()}</small>
     <b>"{percent}% gone"</b>
