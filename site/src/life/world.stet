@@ -48,6 +48,12 @@ pub type World {
     @job.now == old @job.now or is_survey_of(@job.now, old @pasture.plants)
   }
   claim every method { (old @job).outcome() is none or @job == old @job }
+  // Whatever the player does, only the passing of time changes a goat or a plant's size.
+  claim every pub method except [step] {
+    @pasture.goats == old @pasture.goats and every plot, was in old @pasture.plants {
+      @pasture.plants[plot].food == was.food and @pasture.plants[plot].size == was.size
+    }
+  }
 
 spec fn is_survey_of(found: Survey, plants: [Plant]) -> Bool {
   found.brambles == plants.sum(plant => plant.mouthfuls_of(:bramble))
@@ -279,6 +285,9 @@ pub fn World.step(edit self, seconds: F32) {
   claim never uses Pasture.admit except [World.give_birth]
   claim never uses Pasture.grow except [World.grow_plants]
   claim never uses Pasture.sow except [World.grow_plants]
+
+  // A new pasture would owe nothing to the old one, and so would get round its claims.
+  claim never uses Pasture.new
 
   // The rules judge reach and sight from where the goats are drawn.
   claim if seconds > 0 {
