@@ -566,6 +566,11 @@ test "eaten brambles leave bare earth, a kid is drawn, and a goat with a stomach
   expect colors.count(c => c.r < 90 and c.g > c.r + 20) <= cleared.size / 10
 }
 
+test "the page doesn't panic or hang when it's used at random" {
+  set_time_limit(12m)
+  open_game().run_random_steps(80)
+}
+
 test "a browser without a GPU is told so" {
   expect open_tab("/").is_visible("This page needs WebGPU.")
 }
