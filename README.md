@@ -9,6 +9,17 @@ spreads. So does a taste for apple leaves.
     stet prove   # proves the claims
     stet test    # runs the tests, which takes a few minutes, since many draw in Chromium
 
+## Questions for the owner
+- **Should a washed tree be safe?** The wash takes five seconds to hurt, and a washed tree sets off
+  no alarm. The first six Guernseys leave it alive, but nine or ten usually strip it, and so do six
+  if it's washed five seconds into their raid. The alarm could stay on, or goats could spit out
+  the last leaves.
+- **Should the herds be saved?** A reload loses every hill and all that the goats have learned. It's
+  also the only way to get fresh herds, so saving would need a "Start over" button.
+- **Should hunger bring back a food that a goat has gone off?** Only company does, so if every goat
+  went off brambles at once, no hill could be cleared. In ten hours of random play among ragwort and
+  washed trees, at least 14 goats were always open to them.
+
 ## What you can do
 - **Lead a herd.** Choose it by its card or by one of its goats, and press or drag on the hill. It
   grazes where you leave it, and drifts toward what it likes. You pay while it's above the lane.
@@ -21,12 +32,15 @@ spreads. So does a taste for apple leaves.
 - **Finish the job.** It ends when the last bramble is eaten, or the fourth tree dies. Each herd then
   takes its youngest goats, and their tastes, to the next hill.
 
-You can also zoom, pause and fast forward, and `?` lists the keys. Nothing is saved across a reload.
+You can also zoom, pause and fast forward, and `?` lists the keys. With a keyboard, Tab to the hill,
+aim with the arrows, and press with Space or Enter. The world waits while any dialog is open,
+including the bill. Nothing is saved across a reload.
 
 ## The rules, and how they're checked
 Plants and goats' tastes are whole numbers in a `Pasture`, which the rest of the program can change
 only through its methods. These rules are **proved** of it. Claims on the type say which method may
-make each kind of change, so one that's added later can't go around them.
+make each kind of change, so a method that's added later can't go around them. A plain function in
+pasture.stet could, and none there edits a Pasture.
 
 - **Every mouthful is subtracted from one plant and credited to one goat.** The plant is on the
   goat's plot or one of the eight around it. Nothing but a bite shrinks a plant or changes a goat's
@@ -36,6 +50,8 @@ make each kind of change, so one that's added later can't go around them.
   familiar one it eats only if it likes it. A bite within reach that meets those terms always
   succeeds. It teaches just the goats within three plots, and only about that plant. Nothing else
   counts as seeing a plant eaten.
+- **A goat comes to like a food only by eating it or seeing it eaten,** unless it was born or raised
+  liking it. Sleep wears a dislike down, but never turns it into a liking.
 - **Hunger** rises by 2 a second, up to 100, and falls by 3 a mouthful. Nothing else changes it. A
   goat is very hungry from 80.
 - **A stomachache lowers a goat's liking only for foods in its recent meals,** and lowers it for each
@@ -49,12 +65,13 @@ These are **proved** of the `World` that runs the pasture, and of the page's fig
 
 - **Time.** A step that passes a whole second has every goat digest once, and one that passes a
   morning makes every dislike fade. After each step, the pasture has each goat on the plot under its
-  body. Finding the plot under a place is only tested.
+  body. Finding the plot under a place is only tested, and so is its still being there when it bites.
+- **Nothing but a step changes a goat or a plant's size,** whatever the player does.
 - **A kid has exactly the likes and dislikes of the mother that it's named for,** and joins her herd.
   Kids, and the goats of a new game, start with a hunger of 40 and have seen nothing eaten. No two
   goats have the same name.
-- **Each herd's youngest goats reach the next hill unchanged,** with all that they've tried, seen and
-  eaten.
+- **Each herd's youngest goats reach the next hill unchanged,** at the same size, and with all
+  that they've tried, seen and eaten.
 - **The books** count the brambles, thistles and living trees that are standing, and the herds whose
   camps are above the lane. They're made up once a second, and never change after the job is over.
 - **The bill.** A job counts as cleared, and earns the whole bramble fee, only if the books show no
@@ -75,8 +92,10 @@ moves, the layout of a hill and how it grows, and all that's drawn or written on
 - life/onlooker.tests keeps its own notes from where goats stand and what they eat, and checks the
   brief's three rules and the thought bubbles after every step, under scripted and random orders.
 - life/playing.tests plays whole jobs. A careful player clears the first eight hills in a row, with
-  the herds from the hill before. That's one route: herds that have learned to like apple leaves can
-  lose the hills that follow, and no test says that they can always be cured.
+  the herds from the hill before. After a job that spreads a taste for apple leaves, she cures her
+  herds and clears the next four. Those are two routes, and no test says that herds can always be
+  cured.
+- pressing.tests leads, holds and washes with a mouse, a finger and the keyboard.
 - app.tests opens the page with a software GPU, presses it, reads its text, and looks in the picture
   for the plants, goats, goatherd, bubbles and signs. Many of those compare the page with a twin that
   runs the same code, so they check the page and not the rules.
