@@ -11,7 +11,7 @@ spreads. So does a taste for apple leaves.
 
 ## Questions for the owner
 - **Should a washed tree be safe?** The wash takes five seconds to hurt, and a washed tree sets off
-  no alarm. The first six Guernseys leave it alive, but nine or ten usually strip it, and so do six
+  no alarm. The first six Guernseys leave it alive, but nine or ten often strip it, and so do six
   if it's washed five seconds into their raid. The alarm could stay on, or goats could spit out
   the last leaves.
 - **Should the herds be saved?** A reload loses every hill and all that the goats have learned. It's
@@ -66,7 +66,8 @@ These are **proved** of the `World` that runs the pasture, and of the page's fig
 - **Time.** A step that passes a whole second has every goat digest once, and one that passes a
   morning makes every dislike fade. After each step, the pasture has each goat on the plot under its
   body. Finding the plot under a place is only tested, and so is its still being there when it bites.
-- **Nothing but a step changes a goat or a plant's size,** whatever the player does.
+- **Only a step changes a goat's tastes, stomach or count, or the size of a plant,** whatever the
+  player does.
 - **A kid has exactly the likes and dislikes of the mother that it's named for,** and joins her herd.
   Kids, and the goats of a new game, start with a hunger of 40 and have seen nothing eaten. No two
   goats have the same name.
