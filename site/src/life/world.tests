@@ -178,6 +178,73 @@ test "a washed tree survives the Guernseys, and puts most of them off apple leav
   expect world.job.trees_lost() == 0 and fans_of(world, :guernsey, :apple) <= 1
 }
 
+// The Guernseys are led to a tree, which is washed this long after their first bite.
+fn raid(edit world: World, tree: Plot, seconds_to_wash: Int) {
+  send(edit world, :guernsey, root_of(tree))
+  while eaten_by(world, :guernsey, :apple) == 0 { world.step(0.1) }
+  run_for(edit world, seconds_to_wash)
+  expect world.wash_tree(root_of(tree))
+}
+
+test "a tree that's washed in the middle of a raid keeps its last 6 mouthfuls" {
+  (hill, seconds_to_wash) = each((1, 5), (1, 3), (2, 3), (3, 3))
+  for tree in World(hill).plots_with(:apple) {
+    var world = World(hill)
+    raid(edit world, tree, seconds_to_wash)
+    for _ in 0..300 {
+      before = world.pasture.plants[tree].size
+      world.step(0.1)
+      expect world.pasture.plants[tree].size >= min(before, 6)
+    }
+
+    expect world.pasture.plants[tree].size > 0
+  }
+}
+
+test "any tree that's washed before the Guernseys come lives, and puts them off apple leaves" {
+  var world = World(1), sufferers = Set<Text>()
+  tree = world.plots_with(:apple)[each(0..10)]
+  expect world.wash_tree(root_of(tree))
+  send(edit world, :guernsey, root_of(tree))
+  for _ in 0..400 {
+    world.step(0.1)
+    expect world.pasture.plants[tree].size >= 6
+    for body in world.bodies {
+      if body.breed == :guernsey and body.activity == :aching { sufferers.add(body.name) }
+    }
+  }
+
+  expect (sufferers.size, fans_of(world, :guernsey, :apple)) == (6, 0)
+}
+
+test "keen goats graze around a tree that's washed at 3 mouthfuls, until it has grown to 7" {
+  var world = World(1)
+  tree = world.plots_with(:apple)[0]
+  var plants = copy world.pasture.plants
+  plants[tree].size = 3
+  (world.pasture, world.bodies) = (Pasture(plants), [])
+  world.herds[Int(Breed.guernsey)].camp = root_of(tree)
+  for name in ["Honey", "Pippin"] {
+    world.line_up(Breed.guernsey.raise_goat(edit world.rng), name, :guernsey, none)
+  }
+
+  expect world.wash_tree(root_of(tree))
+  expect world.pots_of_wash == 2 and world.pasture.plants[tree].size == 3
+  while world.pasture.plants[tree].size < 7 and world.time < 300 {
+    expect world.bodies.all(body => body.plot_in_mind() != tree)
+    expect eaten_by(world, :guernsey, :apple) == 0
+
+    // They'd otherwise drift off to another tree.
+    world.herds[Int(Breed.guernsey)].settle_at(root_of(tree))
+    world.step(0.1)
+  }
+
+  expect eaten_by(world, :guernsey, :clover) + eaten_by(world, :guernsey, :bramble) > 10
+  run_for(edit world, 8)
+  expect eaten_by(world, :guernsey, :apple) > 0
+  expect world.pasture.plants[tree].is_washed and world.pasture.plants[tree].size >= 6
+}
+
 test "there's wash for three trees, and a miss wastes none" {
   var world = World(1), washed = 0
   expect not world.wash_tree(vec2(20, 27))

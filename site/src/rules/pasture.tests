@@ -7,10 +7,10 @@ const tree_plot = plot_at(11, 10)
 
 // Goat 0 likes thistles and apple leaves, and stands beside both. Goats 1 and 2 know nothing, and
 // stand just in sight of it and just out of sight.
-fn small_pasture() -> Pasture {
+fn small_pasture(leaves: Int = 2) -> Pasture {
   var plants = List.filled(plot_count, bare)
   plants[thistle_plot] = Plant.grown(:thistle)
-  plants[tree_plot] = Plant { food: :apple, size: 2 }
+  plants[tree_plot] = Plant { food: :apple, size: leaves }
 
   var pasture = Pasture(plants)
   teacher = Goat([:unknown, :unknown, :tried(50), :unknown, :unknown, :tried(50)])
@@ -77,4 +77,30 @@ test "a washed tree is still washed after it's been eaten from and has grown bac
   expect pasture.wash(tree_plot) and pasture.bite(0, tree_plot)
   for _ in 0..100 { pasture.grow(tree_plot) }
   expect pasture.plants[tree_plot] == Plant { food: :apple, size: 60, is_washed: true }
+}
+
+// Goat 0 is keen and very hungry, and its tree has 7 mouthfuls.
+fn hungry_pasture() -> Pasture {
+  var pasture = small_pasture(leaves: 7)
+  while pasture.goats[0].hunger < 100 { _ = pasture.digest(0) }
+  pasture
+}
+
+test "a goat leaves a washed tree's last 6 mouthfuls, and the one that it took is bitter" {
+  var pasture = hungry_pasture()
+  expect pasture.wash(tree_plot) and pasture.bite(0, tree_plot)
+  expect pasture.plants[tree_plot].size == 6 and pasture.goats[1].taste(:apple) == :seen(1)
+
+  before = copy pasture
+  expect not pasture.bite(0, tree_plot)
+  expect pasture == before
+
+  for _ in 0..4 { expect not pasture.digest(0) }
+  expect pasture.digest(0)
+}
+
+test "a goat can take all 7 mouthfuls of a tree that isn't washed" {
+  var pasture = hungry_pasture()
+  for _ in 0..7 { expect pasture.bite(0, tree_plot) }
+  expect pasture.living_plants(:apple) == 0
 }
