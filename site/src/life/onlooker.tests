@@ -4,6 +4,7 @@
 import shading { Vec2, vec2 }
 import ../rules/food { Food }
 import ../rules/goat { Goat }
+import ../rules/plots { Plot }
 import ./breed { Breed }
 import ./ground { root_of }
 import ./thought { Idea }
@@ -23,6 +24,7 @@ data Onlooker {
   wash_aches: Int = 0,
   innocents_blamed: Int = 0,
   curious_bubbles: Int = 0,
+  steps_with_a_spent_tree: Int = 0,
 }
 
 fn whole_seconds(world: World) -> Int { world.time.floor().to_int_clamped() }
@@ -33,15 +35,17 @@ fn plots_apart(a: Vec2, b: Vec2) -> F32 {
 
 fn Onlooker.watch(edit self, edit world: World, seconds: Int, frame: F32 = 0.1) {
   until = world.time + F64(seconds)
-  while world.time < until {
-    before = copy world
-    world.step(frame)
-    while @notes.size < world.bodies.size { @notes.push(Notes {}) }
-    for id in 0..before.bodies.size { @check_digestion(before, world, id) }
-    @check_eating(before, world)
-    for id, goat in world.pasture.goats { @check_notes(goat, id) }
-    for id in 0..before.bodies.size { @check_bubble(before, world, id) }
-  }
+  while world.time < until { @watch_step(edit world, frame) }
+}
+
+fn Onlooker.watch_step(edit self, edit world: World, frame: F32) {
+  before = copy world
+  world.step(frame)
+  while @notes.size < world.bodies.size { @notes.push(Notes {}) }
+  for id in 0..before.bodies.size { @check_digestion(before, world, id) }
+  @check_eating(before, world)
+  for id, goat in world.pasture.goats { @check_notes(goat, id) }
+  for id in 0..before.bodies.size { @check_bubble(before, world, id) }
 }
 
 // A liking falls just when a bitter mouthful is five seconds old, for just the last twelve seconds'
@@ -103,6 +107,19 @@ fn Onlooker.check_eating(edit self, before: World, after: World) {
 
   // A plant may also have grown by a mouthful.
   expect every plot in 0..sizes.size { 0 <= after.pasture.plants[plot].size - sizes[plot] <= 1 }
+  for plot, plant in before.pasture.plants {
+    if not plant.is_washed { continue }
+    expect after.pasture.plants[plot].size >= min(plant.size, 6)
+    growth = after.pasture.plants[plot].size - sizes[plot]
+    if plant.size + growth <= 6 { @check_left_alone(after, plot) }
+  }
+}
+
+// No goat is eating from the tree or walking to it, and no herd is drifting toward it.
+fn Onlooker.check_left_alone(edit self, world: World, tree: Plot) {
+  expect world.bodies.all(body => body.plot_in_mind() != tree)
+  expect world.herds.all(herd => herd.heading_for != root_of(tree))
+  @steps_with_a_spent_tree += 1
 }
 
 fn birthplace(before: World, after: World, kid: Int) -> Vec2 {
@@ -169,6 +186,23 @@ test "the brief's rules hold through mixing, starving, ragwort and a washed tree
   expect onlooker.sampled_in_hunger > 0 and onlooker.sampled_by_example > 0
   expect onlooker.ragwort_aches > 0 and onlooker.wash_aches > 0 and onlooker.innocents_blamed > 0
   expect onlooker.curious_bubbles > 0 and world.bodies.size == 27
+}
+
+test "goats and herds turn away from a washed tree as soon as it's down to 6 mouthfuls" {
+  set_time_limit(120s)
+  var world = World(1), onlooker = Onlooker {}
+  tree = world.plots_with(:apple)[each(0..10)]
+  leaves_when_washed = each(3, 12)
+
+  // They're left a little way off, so that their camp is still drifting toward it.
+  send(edit world, :guernsey, root_of(tree) + vec2(0, 3))
+  while world.pasture.plants[tree].size > leaves_when_washed and world.time < 90 {
+    onlooker.watch_step(edit world, 0.1)
+  }
+
+  expect world.wash_tree(root_of(tree))
+  onlooker.watch(edit world, 15)
+  expect onlooker.steps_with_a_spent_tree > 0
 }
 
 type Order = lead(Breed, u8, u8) | hold(Breed, u8, u8) | wash(u8)

@@ -22,11 +22,14 @@ pub type Pasture {
   claim every food: Food {
     standing(@plants, food) + eaten(@goats, food) == @supplied[Int(food)]
   }
+  // A washed tree is never dead.
+  claim every plant in @plants { not plant.is_washed or plant.size > 0 }
   // The rest say which method may make each kind of change, so they also bind any that's added
   // later.
   claim every pub method {
     keeps_every_goat(old self, self) and keeps_every_plant(old self, self)
   }
+  claim every pub method { spares_washed_trees(old self, self) }
   claim every pub method except [bite] { nothing_is_eaten(old self, self) }
   claim every pub method except [bite] { no_taste_is_acquired(old self, self) }
   claim every pub method except [digest] { no_liking_falls(old self, self) }
@@ -51,6 +54,15 @@ spec fn keeps_every_plant(before: Pasture, after: Pasture) -> Bool {
     spec now = after.plants[plot]
     (now.food == was.food or (was.size == 0 and was.food != :apple and now.food != :apple))
       and (if was.food == :apple and was.size == 0 { now.size == 0 })
+  }
+}
+
+// A washed tree stays washed, and never loses any of its last 6 mouthfuls.
+spec fn spares_washed_trees(before: Pasture, after: Pasture) -> Bool {
+  every plot, was in before.plants {
+    if was.is_washed {
+      after.plants[plot].is_washed and after.plants[plot].size >= min(was.size, 6)
+    }
   }
 }
 
@@ -96,6 +108,7 @@ spec fn eaten(goats: [Goat], food: Food) -> Int { goats.sum(goat => goat.mouthfu
 
 pub fn Pasture.new(take plants: List<Plant>) -> Pasture {
   require plants.size == plot_count
+  proved require every plant in plants { not plant.is_washed or plant.size > 0 }
   claim result.plants == plants and result.goats.is_empty()
 
   var supplied = [0; food_count]
