@@ -10,10 +10,6 @@ spreads. So does a taste for apple leaves.
     stet test    # runs the tests, which takes a few minutes, since many draw in Chromium
 
 ## Questions for the owner
-- **Should a washed tree be safe?** The wash takes five seconds to hurt, and a washed tree sets off
-  no alarm. The first six Guernseys leave it alive, but nine or ten often strip it, and so do six
-  if it's washed five seconds into their raid. The alarm could stay on, or goats could spit out
-  the last leaves.
 - **Should the herds be saved?** A reload loses every hill and all that the goats have learned. It's
   also the only way to get fresh herds, so saving would need a "Start over" button.
 - **Should hunger bring back a food that a goat has gone off?** Only company does, so if every goat
@@ -26,7 +22,8 @@ spreads. So does a taste for apple leaves.
 - **Teach it,** by leaving it beside goats that eat something new. Or hold the bucket until it's
   very hungry, and let it loose on whatever you want it to try.
 - **Cure it.** You have bitter wash for three trees. Their leaves then give a stomachache, as
-  ragwort does, and a goat blames that on everything that it has just eaten.
+  ragwort does, and a goat blames that on everything that it has just eaten. A washed tree is safe:
+  while it has 6 mouthfuls or fewer, no goat bites it or goes to it, and no herd drifts toward it.
 - **See what it believes,** in thought bubbles, on its card and in the herd book. The eye button
   turns gray every plant that the chosen herd doesn't like.
 - **Finish the job.** It ends when the last bramble is eaten, or the fourth tree dies. Each herd then
@@ -48,8 +45,9 @@ pasture.stet could, and none there edits a Pasture.
   been supplied.
 - **A goat samples an unfamiliar plant only when it's very hungry, or after seeing it eaten.** A
   familiar one it eats only if it likes it. A bite within reach that meets those terms always
-  succeeds. It teaches just the goats within three plots, and only about that plant. Nothing else
-  counts as seeing a plant eaten.
+  succeeds, unless it's of a washed tree's last 6 mouthfuls. It teaches just the goats within three
+  plots, and only about that plant. Nothing else counts as seeing a plant eaten, and a refused bite
+  changes nothing.
 - **A goat comes to like a food only by eating it or seeing it eaten,** unless it was born or raised
   liking it. Sleep wears a dislike down, but never turns it into a liking.
 - **Hunger** rises by 2 a second, up to 100, and falls by 3 a mouthful. Nothing else changes it. A
@@ -59,7 +57,9 @@ pasture.stet could, and none there edits a Pasture.
   or until a stomachache.
 - **Ragwort and washed trees are bitter, and nothing else is.** A stomachache comes in the fifth
   second after a bitter mouthful that's still recent, and at no other time.
-- **A washed tree stays washed, and a stripped one stays dead.** No living plant is ever replaced.
+- **A washed tree never dies.** It stays washed, and loses none of its last 6 mouthfuls. Washing adds
+  no leaves. That goats and herds turn away from it then is only tested.
+- **A stripped tree stays dead,** and no living plant is ever replaced.
 
 These are **proved** of the `World` that runs the pasture, and of the page's figures:
 
@@ -91,7 +91,8 @@ The rest is **only tested**. That includes where goats walk and what they choose
 moves, the layout of a hill and how it grows, and all that's drawn or written on the page.
 
 - life/onlooker.tests keeps its own notes from where goats stand and what they eat, and checks the
-  brief's three rules and the thought bubbles after every step, under scripted and random orders.
+  brief's three rules, the washed trees and the thought bubbles after every step, under scripted and
+  random orders.
 - life/playing.tests plays whole jobs. A careful player clears the first eight hills in a row, with
   the herds from the hill before. After a job that spreads a taste for apple leaves, she cures her
   herds and clears the next four. Those are two routes, and no test says that herds can always be

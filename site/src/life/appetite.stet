@@ -51,7 +51,7 @@ pub fn most_tempting(
   var best: Plot? = none, best_score: F32 = 0
   for plot in range.plots() {
     plant = plants[plot]
-    if plant.is_bare() { continue }
+    if not plant.can_be_eaten() { continue }
 
     // There's room for any number of goats around a tree.
     room = if plant.is_tree() { 1 } else { elbow_room(plot, taken) }

@@ -100,6 +100,12 @@ pub fn Body.is_undecided(self) -> Bool { @activity == :looking_around and @patie
 pub fn Body.act(edit self, edit pasture: Pasture, edit rng: Rng, seconds: F32) -> Food? {
   @patience -= seconds
   @growth = min(@growth + seconds / seconds_to_grow_up, 1)
+
+  // A tree may have been washed, or eaten down, since the goat chose it.
+  if @plot_in_mind() is some(plot) and pasture.plants[plot].is_spared() {
+    @begin(:looking_around, 0)
+  }
+
   var mouthful: Food? = none
   match @activity {
     :strolling(to) => @go_to(to, walking_speed * 0.7, seconds)
@@ -143,7 +149,7 @@ fn Body.eat(edit self, plot: Plot, bites_left: Int, edit pasture: Pasture, secon
   if is_new { @think(:sampling(food)) }
 
   // A first taste is only a nibble.
-  if bites_left > 1 and not pasture.plants[plot].is_bare() and pasture.goats[@id].hunger > 0 {
+  if bites_left > 1 and pasture.plants[plot].can_be_eaten() and pasture.goats[@id].hunger > 0 {
     @begin(:eating(plot, if is_new { 1 } else { bites_left - 1 }), seconds_per_bite)
   }
 

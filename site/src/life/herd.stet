@@ -6,7 +6,7 @@ import ../rules/plant { Plant }
 import ../rules/plots { columns, hill_rows, lane_rows }
 import ./appetite { Range, most_tempting }
 import ./breed { Breed }
-import ./ground { root_of }
+import ./ground { plot_under, root_of }
 
 const verge_middle: F32 = hill_rows + lane_rows + 1.8
 const peckish = 50
@@ -50,9 +50,11 @@ pub fn Herd.look_ahead(edit self, goats: [Goat], plants: [Plant], edit rng: Rng)
   @heading_for = most_tempting(scout, @camp, @horizon(), [], plants, edit rng).map(root_of)
 }
 
-pub fn Herd.drift(edit self, seconds: F32) {
+pub fn Herd.drift(edit self, plants: [Plant], seconds: F32) {
   goal = @heading_for else return
-  if (goal - @camp).length() > 1.5 {
+  if plants[plot_under(goal)].is_spared() {
+    @heading_for = none
+  } else if (goal - @camp).length() > 1.5 {
     speed = if @is_short_of_food { hungry_drift_per_second } else { drift_per_second }
     @camp += (goal - @camp).normalize_or_zero() * (speed * seconds)
   }

@@ -310,7 +310,7 @@ pub fn World.step(edit self, seconds: F32) {
 
   @grow_plants()
   @goatherd.step(edit @herds, seconds)
-  for edit herd in @herds { herd.drift(seconds) }
+  for edit herd in @herds { herd.drift(@pasture.plants, seconds) }
   for id in 0..@bodies.size { @step_goat(id, seconds) }
   crowd.make_room(edit @bodies, seconds)
   for body in @bodies { @pasture.move(body.id, plot_under(body.walker.at)) }

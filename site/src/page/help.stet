@@ -3,6 +3,7 @@ import widgets/dialog { Dialog }
 import widgets/shortcuts
 import ../rules/food { Food }
 import ../rules/job { thistles_for_a_star, trees_to_be_dismissed }
+import ../rules/plant { spared_mouthfuls }
 import ./commands
 import ./pictures { FoodPicture }
 
@@ -41,7 +42,11 @@ pub view Help(on.close) {
       </li>
       <li>
         <b>"Digestion. "</b>
-        "A stomachache (✕) turns a goat against all that it has just eaten. A washed tree gives one. Dislikes fade each night, but only company brings a liking back."
+        "A stomachache (✕) turns a goat against all that it has just eaten. Dislikes fade each night, but only company brings a liking back."
+      </li>
+      <li>
+        <b>"Wash. "</b>
+        "A washed tree is safe: goats leave its last {spared_mouthfuls} mouthfuls, and what they do eat gives a stomachache."
       </li>
       <li><b>"Mothers. "</b>"A kid is born with its mother's likes and dislikes."</li>
     </ul>

@@ -169,7 +169,7 @@ pub fn Pasture.bite(edit self, id: Size, plot: Plot) -> Bool {
   spec is_bitter = food == :ragwort or (food == :apple and before.plants[plot].is_washed)
 
   claim result
-    == (before.plants[plot].size > 0
+    == (before.plants[plot].size > (if before.plants[plot].is_washed { 6 } else { 0 })
       and -1 <= across <= 1
       and -1 <= down <= 1
       and eater.will_eat(food))
@@ -228,7 +228,7 @@ pub fn Pasture.bite(edit self, id: Size, plot: Plot) -> Bool {
   }
 
   plant = @plants[plot]
-  if plant.is_bare() or steps_between(@stands[id], plot) > reach { return false }
+  if not plant.can_be_eaten() or steps_between(@stands[id], plot) > reach { return false }
   if not @goats[id].will_eat(plant.food) { return false }
 
   @plants[plot].size -= 1

@@ -43,7 +43,7 @@ test "a stripped tree stays dead, and nothing else takes its plot" {
 }
 
 test "a tree's leaves give a stomachache only once it's washed" {
-  var pasture = small_pasture()
+  var pasture = small_pasture(leaves: 8)
   expect pasture.bite(0, tree_plot)
   for _ in 0..15 { expect not pasture.digest(0) }
 
@@ -73,7 +73,7 @@ test "ragwort is the only plant that gives a stomachache unless it's washed" {
 }
 
 test "a washed tree is still washed after it's been eaten from and has grown back" {
-  var pasture = small_pasture()
+  var pasture = small_pasture(leaves: 7)
   expect pasture.wash(tree_plot) and pasture.bite(0, tree_plot)
   for _ in 0..100 { pasture.grow(tree_plot) }
   expect pasture.plants[tree_plot] == Plant { food: :apple, size: 60, is_washed: true }
