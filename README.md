@@ -55,6 +55,8 @@ pasture.stet could, and none there edits a Pasture.
 - **A stomachache lowers a goat's liking only for foods in its recent meals,** and lowers it for each
   of those. Nothing else ever lowers a liking. A meal stays recent for twelve seconds of digestion,
   or until a stomachache.
+- **A mouthful that sits well** for those twelve seconds raises the goat's liking for that food, by 2
+  for clover and bracken, 4 for brambles and thistles, and 6 for apple leaves, up to 100.
 - **Ragwort and washed trees are bitter, and nothing else is.** A stomachache comes in the fifth
   second after a bitter mouthful that's still recent, and at no other time.
 - **A washed tree never dies.** It stays washed, and loses none of its last 6 mouthfuls. Washing adds
@@ -88,7 +90,8 @@ are **checked at run time**, where they aren't proved: that a plant's size is in
 tree is washed, that a goat's number is a real one, and that a name is left for a kid.
 
 The rest is **only tested**. That includes where goats walk and what they choose, how far a liking
-moves, the layout of a hill and how it grows, and all that's drawn or written on the page.
+falls in a stomachache (25 for each recent mouthful) or moves in company or sleep, the layout of a
+hill and how it grows, and all that's drawn or written on the page.
 
 - life/onlooker.tests keeps its own notes from where goats stand and what they eat, and checks the
   brief's three rules, the washed trees and the thought bubbles after every step, under scripted and

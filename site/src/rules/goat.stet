@@ -148,6 +148,14 @@ pub fn Goat.digest(edit self) -> Bool {
     }
   }
 
+  // Otherwise each mouthful that's twelve seconds old has sat well, and raises the liking for it.
+  claim if not result {
+    every food: Food {
+      spec settled = (old @recent_meals).count(meal => meal.food == food and meal.age == 11)
+      @taste(food).liking() == min((old self).taste(food).liking() + settled * rise_for(food), 100)
+    }
+  }
+
   // Digestion tells a goat nothing about a food that it hasn't just eaten.
   claim every food: Food {
     (old @recent_meals).any(meal => meal.food == food) or @taste(food) == (old self).taste(food)
@@ -166,6 +174,15 @@ pub fn Goat.digest(edit self) -> Bool {
   aches = @recent_meals.any(meal => meal.is_bitter and meal.age >= seconds_to_ache)
   if aches { @blame_recent_meals() } else { @settle_old_meals() }
   aches
+}
+
+spec fn rise_for(food: Food) -> Int {
+  match food {
+    :clover | :bracken => 2
+    :bramble | :thistle => 4
+    :apple => 6
+    :ragwort => 0
+  }
 }
 
 // The meals that are still recent after a second without a stomachache.

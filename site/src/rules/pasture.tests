@@ -104,3 +104,22 @@ test "a goat can take all 7 mouthfuls of a tree that isn't washed" {
   for _ in 0..7 { expect pasture.bite(0, tree_plot) }
   expect pasture.living_plants(:apple) == 0
 }
+
+test "one mouthful moves a liking of 50 by that food's own amount" {
+  (food, is_washed, liking) = each(
+    (Food.clover, false, 52),
+    (Food.bramble, false, 54),
+    (Food.thistle, false, 54),
+    (Food.bracken, false, 52),
+    (Food.apple, false, 56),
+    (Food.ragwort, false, 25),
+    (Food.apple, true, 25),
+  )
+
+  var pasture = Pasture(List.filled(plot_count, Plant.grown(food)))
+  pasture.admit(Goat([Taste.tried(50); food_count]), 0)
+  if is_washed { expect pasture.wash(0) }
+  expect pasture.bite(0, 0)
+  for _ in 0..12 { _ = pasture.digest(0) }
+  expect pasture.goats[0].taste(food) == :tried(liking)
+}
