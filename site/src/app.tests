@@ -7,7 +7,7 @@ import ./life/body { Body }
 import ./life/breed { Breed }
 import ./life/ground { root_of }
 import ./looking {
-  color_above, color_at, colors_near, open_game, pixel_of, play_for, press, tap, twin_at_opening,
+  color_above, color_at, colors_near, is_coat_of, open_game, pixel_of, play_for, press, shows_goat, tap, twin_at_opening,
 }
 import ./page/commands
 import ./rules/food { Food }
@@ -51,20 +51,6 @@ test "each kind of plant is drawn where it grows" {
   // No grass shows.
   expect not colors_near(tab, heart_of_patch(:thistle), 0).any(c => c.g > c.b + 60)
   for tree in trees() { expect colors_near(tab, tree, 2.4).any(is_red) }
-}
-
-fn is_coat_of(breed: Breed, c: TestColor) -> Bool {
-  match breed {
-    :toggenburg => 130 < c.r < 195 and c.r > c.g + 35 and c.g > c.b + 20 and c.b > 60
-    :saanen => min(c.r, c.b) > 195
-    :bagot => max(c.r, max(c.g, c.b)) < 70 and c.b > c.g
-    :guernsey => c.r > 195 and c.r > c.g + 35 and c.g > c.b + 60
-  }
-}
-
-// A clover's flower is white too, but it's much smaller than a goat.
-fn shows_goat(tab: BrowserTab, ground: Vec2, breed: Breed) -> Bool {
-  colors_near(tab, ground, 0.7).count(color => is_coat_of(breed, color)) >= 4
 }
 
 test "every goat is drawn where it stands, in its herd's coat" {

@@ -3,6 +3,7 @@ import shading { Vec2, vec2 }
 import test_tabs { BrowserTab, TestColor, css, open_blank_tab, wait }
 import ./art/camera { Camera }
 import ./art/slope
+import ./life/breed { Breed }
 import ./life/world { World }
 
 pub fn open_game(has_touch_screen: Bool = false) -> BrowserTab {
@@ -66,6 +67,20 @@ pub fn colors_near(tab: BrowserTab, ground: Vec2, height: F32) -> List<TestColor
   }
 
   colors
+}
+
+pub fn is_coat_of(breed: Breed, c: TestColor) -> Bool {
+  match breed {
+    :toggenburg => 130 < c.r < 195 and c.r > c.g + 35 and c.g > c.b + 20 and c.b > 60
+    :saanen => min(c.r, c.b) > 195
+    :bagot => max(c.r, max(c.g, c.b)) < 70 and c.b > c.g
+    :guernsey => c.r > 195 and c.r > c.g + 35 and c.g > c.b + 60
+  }
+}
+
+// A clover's flower is white too, but it's much smaller than a goat.
+pub fn shows_goat(tab: BrowserTab, ground: Vec2, breed: Breed) -> Bool {
+  colors_near(tab, ground, 0.7).count(color => is_coat_of(breed, color)) >= 4
 }
 
 // A pointer lands on a whole pixel, so this returns the place on the ground that was really

@@ -4,7 +4,7 @@ import test_tabs { BrowserTab, css, wait }
 import ./art/slope
 import ./life/ground { root_of }
 import ./life/world { World }
-import ./looking { open_game, pixel_of, press }
+import ./looking { open_game, pixel_of, play_for, press, shows_goat }
 
 with test_tabs
 
@@ -41,6 +41,16 @@ fn Device.press(self, tab: BrowserTab, ground: Vec2) {
   }
 }
 
+// Moves it without pressing or lifting.
+fn Device.move(self, tab: BrowserTab, ground: Vec2) {
+  (x, y) = pixel_of(tab, slope.to_picture(ground))
+  match self {
+    :mouse => tab.point_at(css("canvas"), x, y)
+    :finger => tab.finger_move(css("canvas"), x, y)
+    :keyboard => aim_at(tab, x, y)
+  }
+}
+
 fn Device.lift(self, tab: BrowserTab) {
   match self {
     :mouse => tab.pointer_up()
@@ -50,6 +60,10 @@ fn Device.lift(self, tab: BrowserTab) {
 }
 
 fn saanens(tab: BrowserTab) -> Text { tab.texts(css(".saanen small")).join("") }
+
+fn guernseys(tab: BrowserTab) -> Text { tab.texts(css(".guernsey small")).join("") }
+
+fn chosen(tab: BrowserTab) -> Text { tab.texts(css(".herd[aria-pressed=true] strong")).join("") }
 
 test "every device can lead a herd, hold it until it's very hungry, let it go, and wash a tree" {
   set_time_limit(12m)
@@ -100,4 +114,31 @@ test "a held key carries the bucket where the arrows go, and drops it if the hil
   tab.press("tab")
   wait(10s)
   expect saanens(tab).ends_with(" waiting")
+}
+
+fn shows_saanens_around(tab: BrowserTab, ground: Vec2) -> Bool {
+  any k in 0..24 {
+    shows_goat(tab, ground + shading.direction(F32(k) * 2.4) * (F32(k).sqrt() * 0.7), :saanen)
+  }
+}
+
+test "choosing another herd puts the bucket down, and that herd waits for a new press" {
+  set_time_limit(12m)
+  device = each(Device.mouse, :finger, :keyboard)
+  tab = open_game(has_touch_screen: device == :finger)
+  (held_at, moved_to) = (vec2(14, 17), vec2(27, 12))
+  device.press(tab, held_at)
+  wait(1s)
+  tab.press("4")
+  device.move(tab, moved_to)
+  wait(7s)
+  device.lift(tab)
+  play_for(tab, 0s)
+  expect (chosen(tab), guernseys(tab), saanens(tab)) == ("Guernseys", "6 waiting", "8 on hire")
+  expect shows_saanens_around(tab, held_at) and not shows_saanens_around(tab, moved_to)
+
+  device.press(tab, moved_to)
+  device.lift(tab)
+  wait(7s)
+  expect guernseys(tab) == "6 on hire"
 }
