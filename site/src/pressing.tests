@@ -2,9 +2,10 @@
 import shading { Vec2, vec2 }
 import test_tabs { BrowserTab, css, wait }
 import ./art/slope
+import ./life/breed { Breed }
 import ./life/ground { root_of }
 import ./life/world { World }
-import ./looking { open_game, pixel_of, play_for, press, shows_goat }
+import ./looking { open_game, pixel_of, play_for, press, shows_goat, twin_at_opening }
 
 with test_tabs
 
@@ -141,4 +142,105 @@ test "choosing another herd puts the bucket down, and that herd waits for a new 
   device.lift(tab)
   wait(7s)
   expect guernseys(tab) == "6 on hire"
+}
+
+// A mouse that's holding the bucket isn't free to press a card, so then the keyboard does.
+fn choose_by_card(tab: BrowserTab, breed: Breed, holder: Device) {
+  if holder == :mouse { tab.press_in(breed.label, "enter") } else { tab.click(breed.label) }
+}
+
+// The game has to be paused at its opening. A press on this place lands on one of a herd's goats.
+fn goat_of(breed: Breed) -> Vec2 {
+  body = twin_at_opening().bodies.first_where(body => body.breed == breed) else panic("No goats.")
+  body.walker.at - vec2(0, 0.85)
+}
+
+type Moment = at_once | after_resting | after_dragging
+type Choice = by_key | by_card | away_and_back
+
+test "no press that began before a herd was chosen ever leads it" {
+  set_time_limit(12m)
+  device = each(Device.mouse, :finger, :keyboard)
+  tab = open_game(has_touch_screen: device == :finger)
+
+  tab.press("p")
+  for moment in Moment.all {
+    for choice in Choice.all {
+      // The Saanens are pressed up the hill, or the Guernseys along the lane.
+      (key, start) = if choice == :away_and_back {
+        ("4", vec2(26, 23.9))
+      } else {
+        ("2", vec2(26, 21))
+      }
+
+      tab.press(key)
+      device.press(tab, start)
+      if moment != :at_once { wait(500ms) }
+      if moment == :after_dragging { device.move(tab, start - vec2(2, 0)) }
+
+      if choice == :away_and_back { tab.press("2") }
+      if choice == :by_card { choose_by_card(tab, :guernsey, device) } else { tab.press("4") }
+      wait(500ms)
+      device.move(tab, vec2(26, 19))
+      wait(200ms)
+      device.lift(tab)
+      expect chosen(tab) == "Guernseys"
+
+      tab.press("f")
+      wait(3s)
+      tab.press("p")
+      expect (moment, choice, guernseys(tab).ends_with(" waiting")) == (moment, choice, true)
+    }
+  }
+}
+
+test "a drag from a goat leads its herd, unless another herd is chosen first" {
+  set_time_limit(12m)
+  device = each(Device.mouse, :finger, :keyboard)
+  tab = open_game(has_touch_screen: device == :finger)
+  tab.press("p")
+  for breed in [Breed.bagot, :saanen] {
+    device.press(tab, goat_of(breed))
+    wait(500ms)
+    expect chosen(tab) == breed.label
+    if breed == :bagot { tab.press("4") }
+    device.move(tab, vec2(26, 20))
+    device.lift(tab)
+  }
+
+  tab.press("f")
+  wait(3s)
+  expect tab.texts(css(".herd small")) == ["4 on hire", "8 on hire", "5 waiting", "6 waiting"]
+}
+
+test "a goat that's pressed while a key holds the bucket isn't fetched to it" {
+  set_time_limit(12m)
+  tab = open_game()
+  tab.press("p")
+  Device.keyboard.press(tab, vec2(26, 17))
+  Device.mouse.press(tab, goat_of(:guernsey))
+  tab.press("f")
+  tab.press("up")
+  wait(3s)
+  expect (chosen(tab), guernseys(tab), saanens(tab)) == ("Guernseys", "6 waiting", "8 on hire")
+}
+
+test "choosing the same herd leaves the bucket in hand, and where it was" {
+  set_time_limit(12m)
+  device = each(Device.mouse, :finger, :keyboard)
+  tab = open_game(has_touch_screen: device == :finger)
+
+  // The middle of the canvas is pressed. If the view moved to the Saanens, the verge would be
+  // there.
+  for _ in 0..2 { tab.click("Zoom in") }
+  tab.press("p")
+  device.press(tab, slope.to_ground(vec2(26, 6.1)))
+  wait(500ms)
+  tab.press("2")
+  choose_by_card(tab, :saanen, device)
+  tab.press("f")
+  wait(4s)
+  expect saanens(tab) == "8 on hire"
+  wait(6s)
+  expect saanens(tab) == "8 of 8 very hungry"
 }

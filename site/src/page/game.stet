@@ -80,6 +80,16 @@ pub fn move_on() {
 }
 
 pub fn choose_herd(breed: Breed) {
+  // Choosing a herd never moves it. Each frame leads the chosen herd to whatever is under a held
+  // bucket, so either the bucket is down, or the herd and that place are as they were.
+  claim @chosen_herd == breed and World.lead never called
+  claim if breed == old @chosen_herd {
+    identical(@bucket_held_at, old @bucket_held_at)
+  } else {
+    @bucket_held_at is none
+  }
+  claim @bucket_held_at is none or identical(@camera, old @camera)
+
   @chosen_herd = breed
   @camera.bring_into_view(slope.to_picture(@world.herd(breed).camp))
 }
