@@ -19,6 +19,8 @@ spreads. So does a taste for apple leaves.
 ## What you can do
 - **Lead a herd.** Choose it by its card or by one of its goats, and press or drag on the hill. It
   grazes where you leave it, and drifts toward what it likes. You pay while it's above the lane.
+  Choosing a different herd puts the bucket down: the one that you were leading goes on to where it
+  was, and the new one waits for a fresh press.
 - **Teach it,** by leaving it beside goats that eat something new. Or hold the bucket until it's
   very hungry, and let it loose on whatever you want it to try.
 - **Cure it.** You have bitter wash for three trees. Their leaves then give a stomachache, as
@@ -82,6 +84,9 @@ These are **proved** of the `World` that runs the pasture, and of the page's fig
   never earns more. Adding the four up is only tested.
 - **Wash.** The pots in hand and the washed trees always add up to three. That a press washes the
   tree under it is only tested.
+- **Choosing a herd by key or card gives it no order.** Choosing a different one ends the press
+  that's under way, and choosing the same one leaves the press and the view under it as they were.
+  That a press that has ended leads nobody is only tested.
 - **A poll of a herd** counts the goats that are keen on a food, curious about it and put off it.
   That the card is given the right herd's goats, and shows those counts, is only tested.
 
@@ -100,7 +105,8 @@ hill and how it grows, and all that's drawn or written on the page.
   the herds from the hill before. After a job that spreads a taste for apple leaves, she cures her
   herds and clears the next four. Those are two routes, and no test says that herds can always be
   cured.
-- pressing.tests leads, holds and washes with a mouse, a finger and the keyboard.
+- pressing.tests leads, holds and washes with a mouse, a finger and the keyboard, and chooses herds
+  at each stage of a press.
 - app.tests opens the page with a software GPU, presses it, reads its text, and looks in the picture
   for the plants, goats, goatherd, bubbles and signs. Many of those compare the page with a twin that
   runs the same code, so they check the page and not the rules.

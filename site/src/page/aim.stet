@@ -7,16 +7,14 @@ import ./game
 // From (0, 0) to (1, 1) across the canvas.
 pub var uv = vec2(0.5, 0.5)
 
-var is_carrying = false
-
 fn is_pressing_key(event: KeyEvent) -> Bool { event.key is " " | "Enter" }
 
 pub fn press_key(event: KeyEvent) {
   if not is_pressing_key(event) { return steer(event) }
   event.prevent_default()
   if event.repeat { return }
-  @is_carrying = not game.is_washing
-  game.press(@uv)
+  game.begin_press(:keyboard)
+  game.press(:keyboard, @uv)
 }
 
 // An arrow moves by a tenth of the frame that it's given, so here that's about one plot.
@@ -24,7 +22,7 @@ fn steer(event: KeyEvent) {
   motion = gestures.key(event, 10, 10) else return
   game.move_view(@uv, Vec2.zero(), F32(motion.scale))
   @uv = game.track(@uv, -vec2(F32(motion.dx), F32(motion.dy)))
-  if @is_carrying { game.carry_bucket_to(@uv) }
+  game.carry_bucket_to(:keyboard, @uv)
 }
 
 pub fn lift_key(event: KeyEvent) {
@@ -32,7 +30,4 @@ pub fn lift_key(event: KeyEvent) {
 }
 
 // The hill won't hear a key come up once it has lost the focus, so that calls this too.
-pub fn let_go() {
-  if @is_carrying { game.release() }
-  @is_carrying = false
-}
+pub fn let_go() { game.end_press(:keyboard) }

@@ -18,6 +18,12 @@ pub table Pace | steps_per_frame: Int {
 // The page's dialogs. No herd can be led while one is open, so the world waits.
 pub type Reading = herd_book | help | bill
 
+pub type Device = pointer | keyboard
+
+// `bucket_at` is where it's holding the bucket, from (0, 0) to (1, 1) across the canvas. That's none
+// while a finger is undecided, and until a press on a goat is dragged.
+data Press { device: Device, bucket_at: Vec2? = none }
+
 pub var hillside_number = 1
 pub var world = World(1)
 pub var census = Census(@world)
@@ -29,8 +35,8 @@ pub var is_seeing_as_herd = false
 pub var reading: Reading? = none
 pub var pace = Pace.steady
 
-// This is where a press is holding the bucket, from (0, 0) to (1, 1) across the canvas.
-var bucket_held_at: Vec2? = none
+// Only the press that's under way can lead a herd. The game may end it before its device is lifted.
+var held: Press? = none
 
 // Moves the game on by one frame.
 pub fn advance(seconds: F32, aspect: F32) {
@@ -38,9 +44,9 @@ pub fn advance(seconds: F32, aspect: F32) {
 
   // A dialog can open in the middle of a press, and then the canvas may never hear it end.
   if @reading is not none { return release() }
-  if @bucket_held_at is some(uv) {
+  if @held?.bucket_at is some(uv) {
     @camera.drag(uv.map(edge_push) * seconds)
-    carry_bucket_to(uv)
+    lead_to(uv)
   }
 
   before = @world.time
@@ -76,22 +82,20 @@ pub fn move_on() {
   @world = @world.next_hillside(@hillside_number)
   @census = Census(@world)
   @reporter = Reporter(@census)
-  (@pace, @reading, @is_washing, @bucket_held_at) = (Pace.steady, none, false, none)
+  (@pace, @reading, @is_washing) = (Pace.steady, none, false)
+  release()
 }
 
 pub fn choose_herd(breed: Breed) {
-  // Choosing a herd never moves it. Each frame leads the chosen herd to whatever is under a held
-  // bucket, so either the bucket is down, or the herd and that place are as they were.
+  // Choosing a herd never moves it. A press leads the chosen herd to whatever is under it, so either
+  // the press is over, or the herd and that place are as they were.
   claim @chosen_herd == breed and World.lead never called
-  claim if breed == old @chosen_herd {
-    identical(@bucket_held_at, old @bucket_held_at)
-  } else {
-    @bucket_held_at is none
-  }
-  claim @bucket_held_at is none or identical(@camera, old @camera)
+  claim if breed == old @chosen_herd { identical(@held, old @held) } else { @held is none }
+  claim @held is none or identical(@camera, old @camera)
 
+  if breed != @chosen_herd { release() }
   @chosen_herd = breed
-  @camera.bring_into_view(slope.to_picture(@world.herd(breed).camp))
+  if @held is none { @camera.bring_into_view(slope.to_picture(@world.herd(breed).camp)) }
 }
 
 pub fn move_view(about: Vec2, drag_by: Vec2, zoom_by: F32) {
@@ -101,16 +105,26 @@ pub fn move_view(about: Vec2, drag_by: Vec2, zoom_by: F32) {
 
 pub fn track(uv: Vec2, step: Vec2) -> Vec2 { @camera.track(uv, step) }
 
+// It takes over from any press that's under way.
+pub fn begin_press(device: Device) {
+  release()
+  @held = Press { device }
+}
+
+pub fn is_pressing(device: Device) -> Bool { @held?.device == device }
+
 // Pressing another herd's goat chooses that herd, and pressing anywhere else leads the chosen herd
 // there.
-pub fn press(uv: Vec2) {
+pub fn press(device: Device, uv: Vec2) {
+  if not is_pressing(device) { return }
   at = slope.to_ground(@camera.place_of(uv))
   if @is_washing {
+    release()
     wash_tree(at)
   } else if goat_covering(@world.bodies, at)?.breed is some(breed) and breed != @chosen_herd {
     @chosen_herd = breed
   } else {
-    carry_bucket_to(uv)
+    carry_bucket_to(device, uv)
   }
 }
 
@@ -120,12 +134,20 @@ fn wash_tree(at: Vec2) {
   take_census()
 }
 
-pub fn carry_bucket_to(uv: Vec2) {
-  @bucket_held_at = uv
-  @world.lead(@chosen_herd, slope.to_ground(@camera.place_of(uv)))
+pub fn carry_bucket_to(device: Device, uv: Vec2) {
+  if not is_pressing(device) { return }
+  @held = Press { device, bucket_at: uv }
+  lead_to(uv)
 }
 
+fn lead_to(uv: Vec2) { @world.lead(@chosen_herd, slope.to_ground(@camera.place_of(uv))) }
+
+pub fn end_press(device: Device) {
+  if is_pressing(device) { release() }
+}
+
+// Ends any press, and puts the bucket down. A herd that was being led goes on to where it was.
 pub fn release() {
-  @bucket_held_at = none
+  @held = none
   @world.put_down_bucket()
 }

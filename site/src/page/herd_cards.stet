@@ -9,11 +9,13 @@ pub view HerdCards() {
   </div>
 }
 
+// A click leaves the focus on the hill while a key is held there, or the bucket would be dropped.
 view HerdCard(herd: HerdCensus) {
   <button
     class="plain herd {herd.breed.name}"
     aria-label={herd.breed.label}
     aria-pressed={game.chosen_herd == herd.breed}
+    on.mousedown={if game.is_pressing(:keyboard) { event.prevent_default() }}
     on.click={game.choose_herd(herd.breed)}
   >
     <GoatPicture breed={herd.breed}/>

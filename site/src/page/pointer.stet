@@ -8,9 +8,9 @@ var pointers = Pointers()
 
 // What the gesture that's under way is doing. A finger is `undecided` until it moves, lifts or has
 // rested for a moment, since it may be the first of two.
-type Purpose = undecided | carrying | looking | spent
+type Purpose = undecided | pressing | looking
 
-var purpose = Purpose.spent
+var purpose = Purpose.looking
 
 const time_for_a_second_finger = 400ms
 
@@ -26,7 +26,11 @@ pub fn press(event: PointerEvent) {
   if @pointers.count() > 1 or event.button != 0 {
     game.release()
     @purpose = :looking
-  } else if event.touch {
+    return
+  }
+
+  game.begin_press(:pointer)
+  if event.touch {
     @purpose = :undecided
     take_hold_if_left_alone(uv_of(event))
   } else {
@@ -42,28 +46,27 @@ action take_hold_if_left_alone(uv: Vec2) {
 }
 
 fn take_hold(uv: Vec2) {
-  @purpose = if game.is_washing { :spent } else { :carrying }
-  game.press(uv)
+  @purpose = :pressing
+  game.press(:pointer, uv)
 }
 
 pub fn move(event: PointerEvent) {
   motion = @pointers.move(event) else return
   match @purpose {
     :undecided => take_hold(uv_of(event))
-    :carrying => game.carry_bucket_to(uv_of(event))
+    :pressing => game.carry_bucket_to(:pointer, uv_of(event))
     :looking => look(motion, event.width, event.height)
-    :spent => {}
   }
 }
 
 pub fn lift(event: PointerEvent) {
   if @pointers.lift(event) and @purpose == :undecided { take_hold(uv_of(event)) }
-  game.release()
+  game.end_press(:pointer)
 }
 
 pub fn cancel(event: PointerEvent) {
   @pointers.cancel(event)
-  game.release()
+  game.end_press(:pointer)
 }
 
 pub fn turn_wheel(event: PointerEvent) {
