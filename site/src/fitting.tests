@@ -1,5 +1,5 @@
 // These tests check that what a player needs is in sight, in windows of several sizes.
-import test_tabs { BoundingBox, BrowserTab, css, wait }
+import test_tabs { BoundingBox, BrowserTab, css, open_tab, wait }
 import ./life/world { World }
 import ./looking { open_game }
 
@@ -31,4 +31,21 @@ test "at 1280×800 the herd book shows all ten columns, before and after kids ar
     tab.click("Close")
     if goats == 23 { wait(23s) }
   }
+}
+
+test "in a window of any width, the herd book says so just when it has columns out of sight" {
+  set_time_limit(12m)
+  tab = open_tab("/")
+  tab.click("Herd book")
+  for width in 320..=1520 by 40 {
+    tab.resize(width, 800)
+    wait(100ms)
+    has_hint = tab.is_visible("Scroll sideways for more columns")
+    expect (width, has_hint) == (width, not shows_every_column(tab))
+  }
+
+  tab.resize(390, 780)
+  tab.scroll_by(css(".book .data-table"), 2000, 0)
+  last = tab.bounding_box(css(".book thead th:last-child"))
+  expect right_of(last) <= right_of(tab.bounding_box(css(".book")))
 }
