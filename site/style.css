@@ -53,7 +53,8 @@ dialog h2 { font: 700 1.4rem var(--font-heading); }
 .plants { display: grid; grid-template-columns: repeat(auto-fit, minmax(17rem, 1fr)); gap: 6px 18px; }
 .plants p { display: grid; grid-template-columns: 30px 1fr; gap: 8px; align-items: center; margin: 0; }
 .help dl.shortcuts { display: block; columns: 13rem; }
-.book { width: 62rem; }
+.book { width: 73rem; }
+.book .more { display: flex; gap: 6px; align-items: center; justify-content: end; max-width: none; font-weight: 700; }
 .book td { padding-block: 0.25rem; }
 .bill { width: 26rem; }
 .bill h2 { outline: none; }

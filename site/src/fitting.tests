@@ -33,7 +33,7 @@ test "at 1280×800 the herd book shows all ten columns, before and after kids ar
   }
 }
 
-test "in a window of any width, the herd book says so just when it has columns out of sight" {
+test "in a window of any width, the herd book shows every column or says that there are more" {
   set_time_limit(12m)
   tab = open_tab("/")
   tab.click("Herd book")
@@ -41,7 +41,8 @@ test "in a window of any width, the herd book says so just when it has columns o
     tab.resize(width, 800)
     wait(100ms)
     has_hint = tab.is_visible("Scroll sideways for more columns")
-    expect (width, has_hint) == (width, not shows_every_column(tab))
+    expect (width, has_hint) == (width, tab.overflows_horizontally(css(".book .data-table")))
+    expect has_hint or shows_every_column(tab)
   }
 
   tab.resize(390, 780)

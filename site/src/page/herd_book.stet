@@ -1,5 +1,7 @@
 // The herd book, which lists every goat's own tastes.
+import browser
 import fields
+import icons { Icon }
 import extra/data_table { column }
 import widgets/dialog { Dialog }
 import ../life/body { Body }
@@ -48,10 +50,17 @@ fn is_curious(name: Str, food: Food) -> Bool {
   })
 }
 
+// Each has room for its heading and the arrow that shows a sort.
 fn columns() -> List<data_table.Column> {
-  [column("name", "Goat"), column("herd", "Herd"), column("mother", "Mother")]
-    + Food.all.map(food => column(food.name, food.title(), numeric: true))
-    + [column("mouthfuls", "Mouthfuls", numeric: true)]
+  [
+    column("name", "Goat", width: 96),
+    column("herd", "Herd", width: 120),
+    column("mother", "Mother", width: 104),
+  ]
+    + Food.all.map(food => {
+      column(food.name, food.title(), width: if food == :apple { 128 } else { 104 }, numeric: true)
+    })
+    + [column("mouthfuls", "Mouthfuls", width: 112, numeric: true)]
 }
 
 pub view HerdBook(on.close) {
@@ -63,6 +72,11 @@ pub view HerdBook(on.close) {
     default_sort: "herd",
     is_paged: false,
   )
+  var has_more_columns = false
+
+  fn watch_width(frame: HTMLElement) {
+    ResizeObserver(_ => @has_more_columns = frame.scroll_width > frame.client_width).observe(frame)
+  }
 
   <Dialog aria-label="Herd book" class="book" on.close={on.close()}>
     <div class="row">
@@ -72,12 +86,16 @@ pub view HerdBook(on.close) {
       "A liking runs from −100 to 100. A blank means that the goat has never tried it, "
       "and a curious goat has only seen it eaten."
     </p>
+    if @has_more_columns {
+      <p class="more">"Scroll sideways for more columns"<Icon name={icons.move_horizontal}/></p>
+    }
     <data_table.Table
       table={@table}
       label="Goats"
       cards={false}
       class="pin-first"
       style.max-height="65vh"
+      on.mount={watch_width(element)}
     >
       view cell(entry, field) {
         text = @table.cell_text(entry, field)
