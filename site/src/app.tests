@@ -7,7 +7,7 @@ import ./life/body { Body }
 import ./life/breed { Breed }
 import ./life/ground { root_of }
 import ./looking {
-  color_above, color_at, colors_near, is_coat_of, open_game, pixel_of, play_for, press, shows_goat, tap, twin_at_opening,
+  color_above, color_at, colors_near, is_blue, is_coat_of, is_red, open_game, pixel_of, play_for, press, shows_goat, tap, twin_at_opening,
 }
 import ./page/commands
 import ./rules/food { Food }
@@ -36,8 +36,6 @@ fn trees() -> List<Vec2> {
   roots
 }
 
-fn is_red(color: TestColor) -> Bool { color.r > 170 and color.g < 90 and color.b < 90 }
-
 test "each kind of plant is drawn where it grows" {
   set_time_limit(12m)
   tab = open_game()
@@ -60,8 +58,6 @@ test "every goat is drawn where it stands, in its herd's coat" {
 
   for breed in Breed.all { expect not shows_goat(tab, vec2(5, 27), breed) }
 }
-
-fn is_blue(color: TestColor) -> Bool { color.b > 140 and color.b > color.r + 70 }
 
 // The Guernseys' flag and ring are this color.
 fn is_teal(color: TestColor) -> Bool { color.g > color.r + 40 and color.b > color.r + 30 }

@@ -1,7 +1,12 @@
 // These tests check that what a player needs is in sight, in windows of several sizes.
-import test_tabs { BoundingBox, BrowserTab, css, open_tab, wait }
+import shading { Vec2, vec2 }
+import test_tabs { BoundingBox, BrowserTab, TestColor, css, open_tab, wait }
+import ./art/slope
+import ./life/ground { root_of }
 import ./life/world { World }
-import ./looking { open_game }
+import ./looking {
+  colors_around, is_blue, is_coat_of, is_red, open_game, play_for, twin_at_opening,
+}
 
 with test_tabs
 
@@ -49,4 +54,73 @@ test "in a window of any width, the herd book shows every column or says that th
   tab.scroll_by(css(".book .data-table"), 2000, 0)
   last = tab.bounding_box(css(".book thead th:last-child"))
   expect right_of(last) <= right_of(tab.bounding_box(css(".book")))
+}
+
+// Where the canvas has a place that's this high above the ground, if it shows this many plots
+// across with the one at `middle` in its middle. This doesn't ask the camera.
+data Framing { canvas: BoundingBox, across: F64, middle: F64 }
+
+fn Framing.pixel(self, ground: Vec2, height: F32 = 0) -> (F64, F64) {
+  (place, scale) = (slope.to_picture(ground) - vec2(0, height), @canvas.width / @across)
+  (
+    @canvas.width / 2 + (F64(place.x) - @middle) * scale,
+    @canvas.height - (20.2 - F64(place.y)) * scale,
+  )
+}
+
+fn Framing.colors(self, tab: BrowserTab, ground: Vec2, height: F32) -> List<TestColor> {
+  (x, y) = @pixel(ground, height: height)
+  colors_around(tab, x, y)
+}
+
+fn whole_hill(tab: BrowserTab) -> Framing {
+  canvas = tab.bounding_box(css("canvas"))
+  Framing { canvas, across: max(55.0, 28.2 * canvas.width / canvas.height), middle: 26 }
+}
+
+fn is_stone(c: TestColor) -> Bool { c.r > 120 and (c.r - c.b).abs() < 30 }
+
+test "a phone opens on part of the hill, and its buttons or a pinch bring all of it into view" {
+  set_time_limit(12m)
+  way = each("Show all", "Zoom out", "a pinch")
+  tab = open_game(has_touch_screen: true, width: 390, height: 780)
+  tab.press("p")
+  twin = twin_at_opening()
+  trees = twin.plots_with(:apple).map(root_of)
+  opening = Framing { canvas: tab.bounding_box(css("canvas")), across: 25, middle: 21 }
+  for tree in trees.filter(tree => 10 < tree.x < 32) {
+    expect opening.colors(tab, tree, 2.4).any(is_red)
+  }
+
+  expect tab.is_enabled("Show all") and tab.is_enabled("Zoom out")
+  if way == "a pinch" {
+    tab.finger_down(css("canvas"), 40, 400, finger: 1)
+    tab.finger_down(css("canvas"), 340, 400, finger: 2)
+    for x in [240.0, 140.0, 80.0] { tab.finger_move(css("canvas"), x, 400, finger: 2) }
+    for finger in 1..=2 { tab.finger_up(finger: finger) }
+  } else {
+    for _ in 0..(if way == "Zoom out" { 2 } else { 1 }) { tab.click(way) }
+  }
+
+  play_for(tab, 0s)
+  expect tab.is_disabled("Show all") and tab.is_disabled("Zoom out")
+  whole = whole_hill(tab)
+  for wall in [vec2(-0.9, 10), vec2(52.9, 10)] {
+    (x, y) = whole.pixel(wall, height: 0.3)
+    expect is_stone(tab.color_at(css("canvas"), x, y))
+  }
+
+  for tree in trees { expect whole.colors(tab, tree, 2.4).any(c => c.r > c.g + 60) }
+  for body in twin.bodies {
+    expect whole.colors(tab, body.walker.at, 0.7).any(c => is_coat_of(body.breed, c))
+  }
+
+  tree = trees.max_by(tree => tree.x) else panic("There are no trees.")
+  expect not whole.colors(tab, tree, 0.4).any(is_blue)
+  tab.click("Bitter wash")
+  (x, y) = whole.pixel(tree, height: 2.4)
+  tab.finger_down(css("canvas"), x, y)
+  tab.finger_up()
+  play_for(tab, 0s)
+  expect tab.texts(css(".wash")) == ["Wash × 2"] and whole.colors(tab, tree, 0.4).any(is_blue)
 }

@@ -60,6 +60,10 @@ pub fn color_above(tab: BrowserTab, ground: Vec2, height: F32 = 0) -> TestColor 
 // Forty pixels from a small circle, whose middle is this high above a place on the ground.
 pub fn colors_near(tab: BrowserTab, ground: Vec2, height: F32) -> List<TestColor> {
   (x, y) = pixel_of(tab, slope.to_picture(ground) - vec2(0, height))
+  colors_around(tab, x, y)
+}
+
+pub fn colors_around(tab: BrowserTab, x: F64, y: F64) -> List<TestColor> {
   var colors = List<TestColor>()
   for k in 0..40 {
     offset = shading.direction(F32(k) * 2.4) * (F32(k).sqrt() * 1.6)
@@ -68,6 +72,10 @@ pub fn colors_near(tab: BrowserTab, ground: Vec2, height: F32) -> List<TestColor
 
   colors
 }
+
+pub fn is_red(color: TestColor) -> Bool { color.r > 170 and color.g < 90 and color.b < 90 }
+
+pub fn is_blue(color: TestColor) -> Bool { color.b > 140 and color.b > color.r + 70 }
 
 pub fn is_coat_of(breed: Breed, c: TestColor) -> Bool {
   match breed {
