@@ -31,3 +31,24 @@ test "steps can take a mark to any plot, and keep it in view" (shape: u8, zoom: 
 
   expect (camera.place_of(uv) - goal).max_abs_component() <= 0.51
 }
+
+// The side walls, the treetops of the woods behind, and the foot of the verge.
+fn shows_whole_hill(camera: Camera) -> Bool {
+  (first, last) = (camera.place_of(vec2(0, 0)), camera.place_of(vec2(1, 1)))
+  first.x < -1.2 and last.x > 53.2 and first.y < -7 and last.y > slope.to_picture(vec2(0, 29)).y
+}
+
+test "zooming all the way out shows the whole hill, in any window and from any view" (
+  shapes: (u8, u8),
+  x: i8,
+  y: i8,
+  zoom: u8,
+) {
+  var camera = Camera()
+  camera.resize(0.3 + F32(shapes.0) / 64)
+  camera.zoom_about(vec2(0.2, 0.9), F32(zoom) / 64)
+  camera.drag(vec2(F32(x), F32(y)) / 50)
+  camera.resize(0.3 + F32(shapes.1) / 64)
+  camera.zoom_about(vec2(0.5, 0.5), 0)
+  expect shows_whole_hill(camera)
+}
