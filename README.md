@@ -31,8 +31,9 @@ spreads. So does a taste for apple leaves.
 - **Finish the job.** It ends when the last bramble is eaten, or the fourth tree dies. Each herd then
   takes its youngest goats, and their tastes, to the next hill.
 
-You can also zoom, pause and fast forward, and `?` lists the keys. With a keyboard, Tab to the hill,
-aim with the arrows, and press with Space or Enter. The world waits while any dialog is open,
+You can also zoom, pause and fast forward, and `?` lists the keys. A narrow window opens on part of
+the hill, and "Show all" or a pinch brings in the rest. With a keyboard, Tab to the hill, aim with
+the arrows, and press with Space or Enter. The world waits while any dialog is open,
 including the bill. Nothing is saved across a reload.
 
 ## The rules, and how they're checked

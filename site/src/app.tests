@@ -399,6 +399,7 @@ test "the keys choose a herd, pause, and open the help" {
   tab.press("?")
   expect tab.has_text(css(".help"), "Lose 4 trees and you're sent home.")
   expect tab.has_text(css(".help"), "A washed tree is safe: goats leave its last 6 mouthfuls")
+  expect tab.has_text(css(".help"), "To move sideways, drag with two fingers")
   tab.click("Close")
   expect tab.count(css(".help")) == 0
 }

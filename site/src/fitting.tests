@@ -80,6 +80,14 @@ fn whole_hill(tab: BrowserTab) -> Framing {
 
 fn is_stone(c: TestColor) -> Bool { c.r > 120 and (c.r - c.b).abs() < 30 }
 
+// From this far off an apple is hardly more than a pixel, so every one of the crown's is looked at.
+fn shows_apple(tab: BrowserTab, crown: (F64, F64)) -> Bool {
+  any k in 0..121 {
+    color = tab.color_at(css("canvas"), crown.0 + F64(k % 11 - 5), crown.1 + F64(k / 11 - 5))
+    color.r > color.g + 60
+  }
+}
+
 test "a phone opens on part of the hill, and its buttons or a pinch bring all of it into view" {
   set_time_limit(12m)
   way = each("Show all", "Zoom out", "a pinch")
@@ -110,7 +118,7 @@ test "a phone opens on part of the hill, and its buttons or a pinch bring all of
     expect is_stone(tab.color_at(css("canvas"), x, y))
   }
 
-  for tree in trees { expect whole.colors(tab, tree, 2.4).any(c => c.r > c.g + 60) }
+  for tree in trees { expect shows_apple(tab, whole.pixel(tree, height: 2.4)) }
   for body in twin.bodies {
     expect whole.colors(tab, body.walker.at, 0.7).any(c => is_coat_of(body.breed, c))
   }

@@ -5,19 +5,25 @@ import shading { Camera2d, Vec2, clamp, vec2 }
 const top_left = vec2(-1.5, -8.0)
 const bottom_right = vec2(53.5, 20.2)
 
-// A narrow window shows only part of the hill's width, so that the goats are still big enough.
+// A narrow window opens on only part of the hill's width, so that the goats are still big enough.
 const tallest_view: F32 = 36
 
 pub const most_zoom: F32 = 4
 
-// `aspect` is the canvas's width over its height.
+// `aspect` is the canvas's width over its height. The view opens at a `zoom` of 1.
 pub type Camera { middle: Vec2 = vec2(21, 6), aspect: F32 = 2, pub readonly zoom: F32 = 1 }
 
 pub fn Camera.new() -> Camera { Camera {} }
 
 pub fn Camera.resize(edit self, aspect: F32) {
   @aspect = aspect
+  @zoom = max(@zoom, @least_zoom())
   @stay_on_the_hill()
+}
+
+// The zoom at which the whole hill just fits.
+pub fn Camera.least_zoom(self) -> F32 {
+  min(tallest_view * @aspect / (bottom_right.x - top_left.x), 1)
 }
 
 fn Camera.size(self) -> Vec2 {
@@ -33,7 +39,7 @@ pub fn Camera.place_of(self, uv: Vec2) -> Vec2 { @middle + (uv - 0.5) * @size() 
 // What's under this point of the canvas stays under it, unless an edge of the hill stops it.
 pub fn Camera.zoom_about(edit self, uv: Vec2, factor: F32) {
   place = @place_of(uv)
-  @zoom = clamp(@zoom * factor, 1, most_zoom)
+  @zoom = clamp(@zoom * factor, @least_zoom(), most_zoom)
   @middle = place - (uv - 0.5) * @size()
   @stay_on_the_hill()
 }
@@ -47,10 +53,14 @@ pub fn Camera.drag(edit self, by: Vec2) {
 // Moves a point of the canvas by a step across the picture, and centers the view on it as nearly
 // as the hill's edges allow. Returns where on the canvas it is then, which is never off its edge.
 pub fn Camera.track(edit self, uv: Vec2, step: Vec2) -> Vec2 {
-  place = @place_of(uv) + step
+  var place = @place_of(uv) + step
+
+  // A narrow window can have a great deal of sky, with nothing in it to aim at.
+  place.y = max(place.y, top_left.y)
   @middle = place
   @stay_on_the_hill()
-  ((place - @middle) / @size() + 0.5).map(along => clamp(along, 0.02, 0.98))
+  margin = 0.02 * min(@zoom, 1)
+  ((place - @middle) / @size() + 0.5).map(along => clamp(along, margin, 1 - margin))
 }
 
 // It doesn't move if the place is already well in view.

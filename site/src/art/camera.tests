@@ -15,7 +15,15 @@ test "no gestures can lose the hill" (shape: u8, gestures: List<(i8, i8, u8)>) {
     camera.drag(vec2(F32(x), F32(y)) / 50)
     camera.zoom_about(vec2(0.2, 0.9), F32(zoom) / 64)
     middle = camera.place_of(vec2(0.5, 0.5))
-    expect top_left.x < middle.x < bottom_right.x and top_left.y < middle.y < bottom_right.y
+    expect top_left.x < middle.x < bottom_right.x and middle.y < bottom_right.y
+
+    // Farther out than it opens, the view has the hill's whole height, under a tall sky.
+    if camera.zoom >= 1 {
+      expect top_left.y < middle.y
+    } else {
+      expect camera.place_of(vec2(0, 0)).y < top_left.y
+      expect (camera.place_of(vec2(1, 1)).y - bottom_right.y).abs() < 0.001
+    }
   }
 }
 

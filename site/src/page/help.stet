@@ -25,11 +25,15 @@ pub view Help(on.close) {
     </div>
     <p>
       "Choose a herd, and press or drag on the hill to lead it there with the bucket. You pay for a herd "
-      "while it's above the lane. Scroll or pinch to look closer."
+      "while it's above the lane. Scroll or pinch to look closer, or to see the whole hill."
     </p>
     <p>
-      "With a keyboard, Tab to the hill and aim with the arrow keys. Space or Enter presses there, for as "
-      "long as you hold it, and + and − zoom."
+      "To move sideways, drag with two fingers or the right mouse button, or carry the bucket to the "
+      "edge of the view."
+    </p>
+    <p>
+      "With a keyboard, Tab to the hill and aim with the arrow keys, and the view follows. Space or Enter "
+      "presses there, for as long as you hold it, and + and − zoom."
     </p>
     <ul>
       <li>

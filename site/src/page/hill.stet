@@ -47,6 +47,7 @@ task play {
 
 pub view Hill() {
   live zoom = game.camera.zoom
+  live least_zoom = game.camera.least_zoom()
 
   <canvas
     role="application"
@@ -67,7 +68,7 @@ pub view Hill() {
   <div class="aim" style.left="{aim.uv.x * 100}%" style.top="{aim.uv.y * 100}%"></div>
   <Buttons
     can_zoom_in={@zoom < most_zoom}
-    can_zoom_out={@zoom > 1}
+    can_zoom_out={@zoom > @least_zoom}
     on.zoom={game.move_view(vec2(0.5, 0.5), Vec2.zero(), F32(value))}
   />
   if @has_gpu == false { <p class="no-gpu">"This page needs WebGPU."</p> }
