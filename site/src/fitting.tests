@@ -132,3 +132,37 @@ test "a phone opens on part of the hill, and its buttons or a pinch bring all of
   play_for(tab, 0s)
   expect tab.texts(css(".wash")) == ["Wash × 2"] and whole.colors(tab, tree, 0.4).any(is_blue)
 }
+
+// The hill runs from wall to wall, and from its skyline to the foot of the verge.
+fn controls_over_hill(tab: BrowserTab) -> List<BoundingBox> {
+  whole = whole_hill(tab)
+  strips = List.filled_by(55, k => {
+    (x, top) = whole.pixel(vec2(F32(k) - 1, slope.crest))
+    (_, foot) = whole.pixel(vec2(F32(k) - 1, 29))
+    width = whole.canvas.width / whole.across
+    BoundingBox {
+      x: whole.canvas.x + x - width / 2,
+      y: whole.canvas.y + top,
+      width,
+      height: foot - top,
+    }
+  })
+
+  tab.bounding_boxes(css("button, .job")).filter(box => strips.any(strip => strip.overlaps(box)))
+}
+
+test "no control covers the hill or the verge while all of it shows" {
+  set_time_limit(12m)
+  (width, height) = each((1280, 800), (780, 390), (390, 780))
+  tab = open_game(width: width, height: height)
+  if width == 390 { tab.click("Show all") }
+  play_for(tab, 0s)
+
+  // The hill is drawn where this test takes it to be.
+  expect tab.is_disabled("Show all")
+  for tree in World(1).plots_with(:apple) {
+    expect shows_apple(tab, whole_hill(tab).pixel(root_of(tree), height: 2.4))
+  }
+
+  expect controls_over_hill(tab) == []
+}
