@@ -197,7 +197,7 @@ test "the job's figures follow the work, at the pace that's chosen" {
   expect figures(tab) == ["{percent}% gone", "0% gone", "10 of 10", "£{percent * 6 - 12}"]
 }
 
-fn strip_four_trees(tab: BrowserTab) {
+pub fn strip_four_trees(tab: BrowserTab) {
   tab.click("Guernseys")
   tab.click("Fast forward")
   for k, tree in trees()[..4] {

@@ -1,6 +1,7 @@
 // These tests check that what a player needs is in sight, in windows of several sizes.
 import shading { Vec2, vec2 }
 import test_tabs { BoundingBox, BrowserTab, TestColor, css, open_tab, wait }
+import ./app { strip_four_trees }
 import ./art/slope
 import ./life/ground { root_of }
 import ./life/world { World }
@@ -133,6 +134,9 @@ test "a phone opens on part of the hill, and its buttons or a pinch bring all of
   expect tab.texts(css(".wash")) == ["Wash × 2"] and whole.colors(tab, tree, 0.4).any(is_blue)
 }
 
+// News comes and goes, so its buttons aren't counted.
+const controls = "button:not(.toast button), .job"
+
 // The hill runs from wall to wall, and from its skyline to the foot of the verge.
 fn controls_over_hill(tab: BrowserTab) -> List<BoundingBox> {
   whole = whole_hill(tab)
@@ -148,7 +152,7 @@ fn controls_over_hill(tab: BrowserTab) -> List<BoundingBox> {
     }
   })
 
-  tab.bounding_boxes(css("button, .job")).filter(box => strips.any(strip => strip.overlaps(box)))
+  tab.bounding_boxes(css(controls)).filter(box => strips.any(strip => strip.overlaps(box)))
 }
 
 test "no control covers the hill or the verge while all of it shows" {
@@ -165,4 +169,33 @@ test "no control covers the hill or the verge while all of it shows" {
   }
 
   expect controls_over_hill(tab) == []
+}
+
+// Phones held both ways, tablets and desktops.
+const common_windows = [
+  (360, 740), (390, 780), (430, 932), (740, 360), (780, 390), (844, 390), (932, 430), (768, 1024),
+  (1024, 768), (1024, 500), (1280, 600), (1280, 800), (1366, 650), (1920, 1080),
+]
+
+test "in any common window every control is on the screen, apart, and clear of the hill" {
+  set_time_limit(12m)
+  tab = open_game()
+
+  // The end of a job adds a button.
+  if each(false, true) {
+    strip_four_trees(tab)
+    tab.click("Stay and watch")
+    expect tab.is_visible("Next hill")
+  }
+
+  tab.click("Pause")
+  for (width, height) in common_windows {
+    tab.resize(width, height)
+    expect (width, height, controls_over_hill(tab)) == (width, height, [])
+    boxes = tab.bounding_boxes(css(controls))
+    for k, box in boxes {
+      expect box.x >= 0 and right_of(box) <= F64(width) and box.y + box.height <= F64(height)
+      expect (width, height, boxes[..k].filter(other => other.overlaps(box))) == (width, height, [])
+    }
+  }
 }
