@@ -108,6 +108,8 @@ hill and how it grows, and all that's drawn or written on the page.
   cured.
 - pressing.tests leads, holds and washes with a mouse, a finger and the keyboard, and chooses herds
   at each stage of a press.
+- fitting.tests checks that the controls are clear of the hill in fourteen common windows, that a
+  phone can show all of it, and that the herd book shows every column or says that there are more.
 - app.tests opens the page with a software GPU, presses it, reads its text, and looks in the picture
   for the plants, goats, goatherd, bubbles and signs. Many of those compare the page with a twin that
   runs the same code, so they check the page and not the rules.

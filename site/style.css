@@ -34,10 +34,11 @@ canvas:focus-visible + .aim { display: block; }
 .figure .food-picture { grid-row: span 2; margin-right: 6px; }
 .figure.pay { grid-template-columns: minmax(3em, auto); }
 
-.controls { display: flex; gap: 6px; margin-left: auto; }
-.controls button { box-shadow: 0 2px 8px #0003; }
-.controls button:not(.primary) { background: var(--paper); }
-.controls button[aria-pressed="true"] { background: var(--soil); color: var(--paper); }
+.controls { display: flex; flex-wrap: wrap; gap: 6px; justify-content: end; margin-left: auto; }
+.stage .zoomable-buttons { position: static; gap: 6px; }
+.stage > header button { box-shadow: 0 2px 8px #0003; }
+.stage > header button:not(.primary) { background: var(--paper); }
+.stage > header button[aria-pressed="true"] { background: var(--soil); color: var(--paper); }
 
 /* News mustn't get in the way of leading a herd. */
 .toasts { --toasts-inset: 54px 12px auto auto; pointer-events: none; }
@@ -118,6 +119,22 @@ button.herd[aria-pressed="true"] { background: var(--paper); box-shadow: 0 0 0 3
   .job h1, .figure .food-picture { display: none; }
   .figure { grid-template-columns: auto; }
   .advice { height: 52px; font-size: 0.8rem; }
-  .toasts { --toasts-inset: 104px 12px auto; }
+  .stage .zoomable-buttons { margin-left: auto; }
+  .toasts { --toasts-inset: 132px 12px auto; }
   .herds { grid-template-columns: repeat(2, minmax(0, 1fr)); gap: 8px; }
+}
+
+/* A low, wide window has too little sky for the job and the controls, so they stand beside the hill. */
+@media (min-width: 701px) and (max-height: 560px) and (min-aspect-ratio: 7/4) {
+  .stage { display: grid; grid-template: "job hill controls" minmax(0, 1fr) "job hill zoom" auto / 132px minmax(0, 1fr) 124px; background: var(--soil); }
+  canvas, .aim { grid-area: hill; }
+  .stage > header { display: contents; }
+  .job { grid-area: job; flex-direction: column; gap: 0; align-items: start; justify-content: space-evenly; margin: 8px 8px 0; padding: 0 8px; }
+  .job h1 { font-size: 0.9rem; }
+  .figure { font-size: 0.8rem; }
+  .controls { grid-area: controls; align-self: start; justify-content: start; margin: 8px 8px 0; }
+  .controls button:not(.icon) { width: 100%; }
+  .stage .zoomable-buttons { grid-area: zoom; margin: 0 8px; }
+  .stage > header .controls button[aria-pressed="true"] { box-shadow: 0 0 0 2px var(--paper); }
+  .toasts { --toasts-inset: 0 130px auto auto; }
 }

@@ -3,7 +3,7 @@ import widgets/toasts { ToastList }
 import widgets/tooltips { Tooltips }
 import ./page/advice { advise }
 import ./page/commands
-import ./page/controls { Controls }
+import ./page/controls { Controls, ZoomButtons }
 import ./page/game
 import ./page/help { Help }
 import ./page/herd_book { HerdBook }
@@ -17,7 +17,7 @@ view Page() {
   <main class="light" on.keydown={commands.press(event)}>
     <div class="stage">
       <Hill/>
-      <header><JobBar/><Controls/></header>
+      <header><JobBar/><Controls/><ZoomButtons/></header>
     </div>
     <footer>
       <p class="advice" class.urgent={@advice.is_urgent}>{@advice.text}</p>

@@ -1,5 +1,8 @@
 // The buttons in the top corner.
 import icons { Icon }
+import shading { Vec2, vec2 }
+import extra/zoomable/buttons { Buttons }
+import ../art/camera { most_zoom }
 import ./game
 
 pub view Controls() {
@@ -39,6 +42,17 @@ pub view Controls() {
     <IconButton label="Herd book" icon={icons.book_open} on.click={game.open(:herd_book)}/>
     <IconButton label="How to play" icon={icons.circle_question_mark} on.click={game.open(:help)}/>
   </nav>
+}
+
+pub view ZoomButtons() {
+  live zoom = game.camera.zoom
+  live least_zoom = game.camera.least_zoom()
+
+  <Buttons
+    can_zoom_in={@zoom < most_zoom}
+    can_zoom_out={@zoom > @least_zoom}
+    on.zoom={game.move_view(vec2(0.5, 0.5), Vec2.zero(), F32(value))}
+  />
 }
 
 view IconButton(label: Str, icon: icons.Drawing, ...button) {

@@ -2,9 +2,6 @@
 import browser
 import gpu
 import graphics
-import shading { Vec2, vec2 }
-import extra/zoomable/buttons { Buttons }
-import ../art/camera { most_zoom }
 import ../art/scene { Scene }
 import ./aim
 import ./game
@@ -46,9 +43,6 @@ task play {
 }
 
 pub view Hill() {
-  live zoom = game.camera.zoom
-  live least_zoom = game.camera.least_zoom()
-
   <canvas
     role="application"
     aria-label="An overgrown hillside with apple trees and goats. Aim with the arrow keys, and press Space to lead the chosen herd."
@@ -66,10 +60,5 @@ pub view Hill() {
     on.blur={aim.let_go()}
   ></canvas>
   <div class="aim" style.left="{aim.uv.x * 100}%" style.top="{aim.uv.y * 100}%"></div>
-  <Buttons
-    can_zoom_in={@zoom < most_zoom}
-    can_zoom_out={@zoom > @least_zoom}
-    on.zoom={game.move_view(vec2(0.5, 0.5), Vec2.zero(), F32(value))}
-  />
   if @has_gpu == false { <p class="no-gpu">"This page needs WebGPU."</p> }
 }
