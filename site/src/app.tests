@@ -7,7 +7,8 @@ import ./life/body { Body }
 import ./life/breed { Breed }
 import ./life/ground { root_of }
 import ./looking {
-  color_above, color_at, colors_near, is_blue, is_coat_of, is_red, open_game, pixel_of, play_for, press, shows_goat, tap, twin_at_opening,
+  color_above, color_at, colors_near, is_blue, is_coat_of, is_red, open_game, pixel_of, play_for,
+  press, shows_goat, tap, twin_at_opening,
 }
 import ./page/commands
 import ./rules/food { Food }
@@ -206,6 +207,10 @@ pub fn strip_four_trees(tab: BrowserTab) {
   }
 }
 
+fn spoken_stars(tab: BrowserTab) -> List<Text> {
+  [1, 2, 3].map(k => tab.name_of(css(".stars > :nth-child({k})")))
+}
+
 test "the Guernseys strip four trees, the landowner sends the bill, and the next hill is fresh" {
   set_time_limit(12m)
   tab = open_game()
@@ -223,6 +228,8 @@ test "the Guernseys strip four trees, the landowner sends the bill, and the next
   expect tab.texts(css(".bill dt"))[2] == "4 trees lost"
     and tab.texts(css(".bill dd"))[2] == "−£320"
   expect tab.attribute(css(".stars"), "aria-label") == "0 of 3 stars"
+  expect tab.count(css(".stars .earned")) == 0
+  expect spoken_stars(tab).all(star => star.ends_with(": not earned"))
 
   tab.click("Stay and watch")
   play_for(tab, 0s)
@@ -459,18 +466,19 @@ test "the job goes on from where it was after the GPU is lost" {
   expect colors_near(tab, tree, 0.4).any(is_blue)
 }
 
-// Leads each working herd on if it has run out of brambles, in both the page and its twin, and then
+// Leads each working herd on if it has run out of its weed, in both the page and its twin, and then
 // lets eight seconds pass in fast forward.
-fn take_a_turn(tab: BrowserTab, edit twin: World) {
+fn take_a_turn(tab: BrowserTab, edit twin: World, weed_for_bagots: Food = :bramble) {
   for breed in [Breed.toggenburg, :saanen, :bagot] {
     camp = twin.destination_of(breed).camp
-    bramble = twin.nearest_bramble(camp) else continue
+    food = if breed == :bagot { weed_for_bagots } else { Food.bramble }
+    weed = twin.plots_with(food).map(root_of).min_by(root => (root - camp).length()) else continue
 
     // A press on a goat would choose its herd.
-    is_near_a_goat = twin.bodies.any(body => body.walker.distance_to(bramble + vec2(0, 0.85)) < 1)
-    if (bramble - camp).length() < 3 or is_near_a_goat { continue }
+    is_near_a_goat = twin.bodies.any(body => body.walker.distance_to(weed + vec2(0, 0.85)) < 1)
+    if (weed - camp).length() < 3 or is_near_a_goat { continue }
     tab.click(breed.label)
-    send(edit twin, breed, tap(tab, bramble))
+    send(edit twin, breed, tap(tab, weed))
   }
 
   wait(2s)
@@ -511,6 +519,41 @@ test "a whole job can be won with the bucket, and the last brambles are pointed 
   expect thistles > 0 and tab.texts(css(".bill dt"))[1] == "Thistles, {thistles}% gone"
   expect tab.texts(css(".bill dd"))[1] == "£{thistles * 2}"
   expect tab.texts(css(".bill dd"))[3] == "−£{hire}"
+}
+
+test "the bill lights the stars for brambles and thistles, and not the one for a lost tree" {
+  set_time_limit(20m)
+  tab = open_game()
+  var twin = twin_at_opening()
+  tab.click("Fast forward")
+  for (breed, to) in [
+    (Breed.saanen, vec2(24, 20)),
+    (Breed.bagot, vec2(24, 20)),
+    (Breed.guernsey, trees()[1]),
+  ] {
+    tab.click(breed.label)
+    send(edit twin, breed, tap(tab, to))
+  }
+
+  while twin.job.trees_lost() == 0 {
+    wait(500ms)
+    run_for(edit twin, 2)
+  }
+
+  send(edit twin, :guernsey, tap(tab, vec2(50, 24)))
+  while twin.job.outcome() is none {
+    weed = if twin.job.thistles_cleared() < 80 { Food.thistle } else { Food.bramble }
+    take_a_turn(tab, edit twin, weed_for_bagots: weed)
+  }
+
+  expect (twin.job.trees_lost(), twin.job.thistles_cleared()) == (1, 80)
+  expect tab.is_visible("The brambles are gone")
+  expect tab.attribute(css(".stars"), "aria-label") == "2 of 3 stars"
+  expect tab.texts(css(".stars > *"))
+    == ["Brambles cleared", "75% of thistles gone", "No tree lost"]
+  expect tab.texts(css(".stars .earned")) == ["Brambles cleared", "75% of thistles gone"]
+  expect spoken_stars(tab)
+    == ["Brambles cleared: earned", "75% of thistles gone: earned", "No tree lost: not earned"]
 }
 
 fn is_feeling_sick(body: Body) -> Bool {
