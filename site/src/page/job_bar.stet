@@ -3,7 +3,7 @@ import icons { Icon }
 import widgets/dialog { AlertDialog }
 import ../life/hillside { tree_count }
 import ../rules/food { Food }
-import ../rules/job { Job, Outcome, Percent, thistles_for_a_star }
+import ../rules/job { Job, Outcome, Percent, Star, thistles_for_a_star }
 import ./game
 import ./pictures { FoodPicture }
 
@@ -69,8 +69,8 @@ pub view FinalBill(job: Job, on.close) {
       if is_cleared { "The brambles are gone" } else { "The landowner has seen the orchard" }
     </h2>
     <p class="stars" role="img" aria-label="{job.stars()} of 3 stars">
-      for star in 1..=3 {
-        <span class.earned={star <= job.stars()}><Icon name={icons.star}/></span>
+      for star in Star.all {
+        <span class.earned={job.has_star(star)}><Icon name={icons.star}/></span>
       }
     </p>
     <dl>

@@ -20,6 +20,7 @@ pub data Survey { brambles: Size, thistles: Size, trees: Size }
 pub data Job { at_start: Survey, now: Survey, herd_seconds: Size = 0 }
 
 pub type Outcome = cleared | dismissed
+pub type Star = brambles | thistles | trees
 
 // A weed that has spread counts as not cleared at all.
 pub fn percent_cleared(at_start: Size, left: Size) -> Percent {
@@ -57,6 +58,20 @@ pub fn Job.stars(self) -> Int {
 
   if @outcome() != Outcome.cleared { return 0 }
   1 + [@trees_lost() == 0, @thistles_cleared() >= thistles_for_a_star].count(is_earned => is_earned)
+}
+
+pub fn Job.has_star(self, star: Star) -> Bool {
+  spec is_cleared = @now.brambles == 0 and @at_start.trees - @now.trees < 4
+  spec is_deserved = match star {
+    :brambles => true
+    :thistles => @now.thistles * 4 <= @at_start.thistles
+    :trees => @now.trees >= @at_start.trees
+  }
+
+  // Each star is for its own work, and a job that isn't cleared gets none.
+  claim result == (is_cleared and is_deserved)
+
+  Int(star) < @stars()
 }
 
 pub data Bill { brambles: Int, thistles: Int, fines: Int, hire: Int }

@@ -12,3 +12,10 @@ expect job_with(0, 0, 6).stars() == 0
 expect job_with(0, 201, 7).stars() == 1
 expect job_with(0, 201, 10).stars() == 2
 expect job_with(0, 200, 10).stars() == 3
+
+fn stars_of(job: Job) -> List<Star> { Star.all.filter(star => job.has_star(star)) }
+
+expect stars_of(job_with(0, 160, 9)) == [:brambles, :thistles]
+expect stars_of(job_with(0, 201, 10)) == [:brambles, :trees]
+expect stars_of(job_with(500, 160, 6)) == []
+expect stars_of(job_with(0, 160, 6)) == []
