@@ -29,7 +29,8 @@ spreads. So does a taste for apple leaves.
 - **See what it believes,** in thought bubbles, on its card and in the herd book. The eye button
   turns gray every plant that the chosen herd doesn't like.
 - **Finish the job.** It ends when the last bramble is eaten, or the fourth tree dies. Each herd then
-  takes its youngest goats, and their tastes, to the next hill.
+  takes its youngest goats, and their tastes, to the next hill. A cleared job earns a star for the
+  brambles, one if 75% of the thistles are gone, and one if no tree was lost. Any other earns none.
 
 You can also zoom, pause and fast forward, and `?` lists the keys. A narrow window opens on part of
 the hill, and "Show all" or a pinch brings in the rest. With a keyboard, Tab to the hill, aim with
@@ -81,8 +82,8 @@ These are **proved** of the `World` that runs the pasture, and of the page's fig
 - **The books** count the brambles, thistles and living trees that are standing, and the herds whose
   camps are above the lane. They're made up once a second, and never change after the job is over.
 - **The bill.** A job counts as cleared, and earns the whole bramble fee, only if the books show no
-  brambles. Each of the four charges, and the stars, follow the landowner's terms, and worse work
-  never earns more. Adding the four up is only tested.
+  brambles. Each of the four charges, and each star, follows the landowner's terms, and worse work
+  never earns more. Adding the four up, and putting the right label on a star, are only tested.
 - **Wash.** The pots in hand and the washed trees always add up to three. That a press washes the
   tree under it is only tested.
 - **Choosing a herd by key or card gives it no order.** Choosing a different one ends the press

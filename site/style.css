@@ -62,6 +62,9 @@ dialog h2 { font: 700 1.4rem var(--font-heading); }
 .bill dl { display: grid; gap: 0.3rem; }
 .bill dl div { display: flex; align-items: baseline; justify-content: space-between; }
 .bill dl div:last-child { padding-top: 0.4rem; border-top: 1px solid var(--border); font-weight: 700; }
+.stars { display: grid; grid-template-columns: repeat(3, 1fr); gap: 8px; color: var(--muted-foreground); font-size: 0.8rem; text-align: center; }
+.stars > span { display: grid; gap: 2px; align-content: start; justify-items: center; }
+.stars .earned { color: var(--foreground); }
 .stars svg { width: 2.4rem; height: 2.4rem; color: #c9c2ad; }
 .stars .earned svg { color: #c98a00; fill: #ffc933; }
 
@@ -137,4 +140,8 @@ button.herd[aria-pressed="true"] { background: var(--paper); box-shadow: 0 0 0 3
   .stage .zoomable-buttons { grid-area: zoom; margin: 0 8px; }
   .stage > header .controls button[aria-pressed="true"] { box-shadow: 0 0 0 2px var(--paper); }
   .toasts { --toasts-inset: 0 130px auto auto; }
+  .bill { width: 40rem; padding-block: 0.75rem; }
+  .bill dl { gap: 0; }
+  .stars > span { display: flex; gap: 6px; align-items: center; }
+  .stars svg { width: 1.6rem; height: 1.6rem; }
 }

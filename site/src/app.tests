@@ -514,6 +514,7 @@ test "a whole job can be won with the bucket, and the last brambles are pointed 
   expect tab.texts(css(".bill dd"))[4] == "£{twin.job.bill().total()}"
   expect tab.attribute(css(".stars"), "aria-label") == "{twin.job.stars()} of 3 stars"
   expect tab.count(css(".stars .earned")) == twin.job.stars()
+  expect tab.texts(css(".stars .earned")) == ["Brambles cleared", "No tree lost"]
 
   (thistles, hire) = (twin.job.thistles_cleared(), twin.job.herd_seconds / 8)
   expect thistles > 0 and tab.texts(css(".bill dt"))[1] == "Thistles, {thistles}% gone"

@@ -199,3 +199,16 @@ test "in any common window every control is on the screen, apart, and clear of t
     }
   }
 }
+
+test "the bill's stars and buttons are all in sight on a phone that's held sideways" {
+  set_time_limit(12m)
+  tab = open_game()
+  strip_four_trees(tab)
+  tab.resize(780, 390)
+  bill = tab.bounding_box(css(".bill"))
+  boxes = tab.bounding_boxes(css(".stars > *, .bill .row button"))
+  expect boxes.size == 5
+  for box in boxes {
+    expect box.y >= bill.y and box.y + box.height <= bill.y + bill.height
+  }
+}

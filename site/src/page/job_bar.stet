@@ -68,11 +68,12 @@ pub view FinalBill(job: Job, on.close) {
     <h2 tabindex="-1" autofocus>
       if is_cleared { "The brambles are gone" } else { "The landowner has seen the orchard" }
     </h2>
-    <p class="stars" role="img" aria-label="{job.stars()} of 3 stars">
+    <div class="stars" role="group" aria-label="{job.stars()} of 3 stars">
       for star in Star.all {
-        <span class.earned={job.has_star(star)}><Icon name={icons.star}/></span>
+        <BillStar label={reason_for(star)} is_earned={job.has_star(star)}/>
       }
-    </p>
+    </div>
+    if not is_cleared { <p class="muted">"Only a finished job earns stars."</p> }
     <dl>
       <BillLine label="Brambles, {job.brambles_cleared()}% gone" amount={bill.brambles}/>
       <BillLine label="Thistles, {job.thistles_cleared()}% gone" amount={bill.thistles}/>
@@ -88,6 +89,23 @@ pub view FinalBill(job: Job, on.close) {
       <button class="primary end" on.click={game.move_on()}>"Next hill"</button>
     </div>
   </AlertDialog>
+}
+
+fn reason_for(star: Star) -> Text {
+  match star {
+    :brambles => "Brambles cleared"
+    :thistles => "{thistles_for_a_star}% of thistles gone"
+    :trees => "No tree lost"
+  }
+}
+
+view BillStar(label: Str, is_earned: Bool) {
+  verdict = if is_earned { "earned" } else { "not earned" }
+
+  <span class.earned={is_earned} role="img" aria-label="{label}: {verdict}">
+    <Icon name={icons.star}/>
+    {label}
+  </span>
 }
 
 view BillLine(label: Str, amount: Int) {

@@ -56,8 +56,7 @@ pub fn Job.stars(self) -> Int {
 
   claim result == (if is_cleared { 1 + for_trees + for_thistles } else { 0 })
 
-  if @outcome() != Outcome.cleared { return 0 }
-  1 + [@trees_lost() == 0, @thistles_cleared() >= thistles_for_a_star].count(is_earned => is_earned)
+  Star.all.count(star => @has_star(star))
 }
 
 pub fn Job.has_star(self, star: Star) -> Bool {
@@ -71,7 +70,12 @@ pub fn Job.has_star(self, star: Star) -> Bool {
   // Each star is for its own work, and a job that isn't cleared gets none.
   claim result == (is_cleared and is_deserved)
 
-  Int(star) < @stars()
+  if @outcome() != Outcome.cleared { return false }
+  match star {
+    :brambles => true
+    :thistles => @thistles_cleared() >= thistles_for_a_star
+    :trees => @trees_lost() == 0
+  }
 }
 
 pub data Bill { brambles: Int, thistles: Int, fines: Int, hire: Int }
