@@ -6,7 +6,11 @@ import ./art/slope
 import ./life/breed { Breed }
 import ./life/world { World }
 
-pub fn open_game(has_touch_screen: Bool = false, width: Int = 960, height: Int = 600) -> BrowserTab {
+pub fn open_game(
+  has_touch_screen: Bool = false,
+  width: Int = 960,
+  height: Int = 600,
+) -> BrowserTab {
   tab = open_blank_tab()
   if has_touch_screen { tab.add_touch_screen() }
   tab.add_gpu()

@@ -20,8 +20,8 @@ pub type Reading = herd_book | help | bill
 
 pub type Device = pointer | keyboard
 
-// `bucket_at` is where it's holding the bucket, from (0, 0) to (1, 1) across the canvas. That's none
-// while a finger is undecided, and until a press on a goat is dragged.
+// `bucket_at` is where it's holding the bucket, from (0, 0) to (1, 1) across the canvas. That's
+// none while a finger is undecided, and until a press on a goat is dragged.
 data Press { device: Device, bucket_at: Vec2? = none }
 
 pub var hillside_number = 1
@@ -87,15 +87,17 @@ pub fn move_on() {
 }
 
 pub fn choose_herd(breed: Breed) {
-  // Choosing a herd never moves it. A press leads the chosen herd to whatever is under it, so either
-  // the press is over, or the herd and that place are as they were.
+  // Choosing a herd never moves it. A press leads the chosen herd to whatever is under it, so
+  // either the press is over, or the herd and that place are as they were.
   claim @chosen_herd == breed and World.lead never called
   claim if breed == old @chosen_herd { identical(@held, old @held) } else { @held is none }
   claim @held is none or identical(@camera, old @camera)
 
   if breed != @chosen_herd { release() }
   @chosen_herd = breed
-  if @held is none { @camera.bring_into_view(slope.to_picture(@world.herd(breed).camp)) }
+  if @held is none {
+    @camera.bring_into_view(slope.to_picture(@world.herd(breed).camp))
+  }
 }
 
 pub fn move_view(about: Vec2, drag_by: Vec2, zoom_by: F32) {
@@ -140,7 +142,9 @@ pub fn carry_bucket_to(device: Device, uv: Vec2) {
   lead_to(uv)
 }
 
-fn lead_to(uv: Vec2) { @world.lead(@chosen_herd, slope.to_ground(@camera.place_of(uv))) }
+fn lead_to(uv: Vec2) {
+  @world.lead(@chosen_herd, slope.to_ground(@camera.place_of(uv)))
+}
 
 pub fn end_press(device: Device) {
   if is_pressing(device) { release() }
