@@ -9,13 +9,6 @@ spreads. So does a taste for apple leaves.
     stet prove   # proves the claims
     stet test    # runs the tests, which takes a few minutes, since many draw in Chromium
 
-## Questions for the owner
-- **Should the herds be saved?** A reload loses every hill and all that the goats have learned. It's
-  also the only way to get fresh herds, so saving would need a "Start over" button.
-- **Should hunger bring back a food that a goat has gone off?** Only company does, so if every goat
-  went off brambles at once, no hill could be cleared. In ten hours of random play among ragwort and
-  washed trees, at least 14 goats were always open to them.
-
 ## What you can do
 - **Lead a herd.** Choose it by its card or by one of its goats, and press or drag on the hill. It
   grazes where you leave it, and drifts toward what it likes. You pay while it's above the lane.
@@ -35,7 +28,13 @@ spreads. So does a taste for apple leaves.
 You can also zoom, pause and fast forward, and `?` lists the keys. A narrow window opens on part of
 the hill, and "Show all" or a pinch brings in the rest. With a keyboard, Tab to the hill, aim with
 the arrows, and press with Space or Enter. The world waits while any dialog is open,
-including the bill. Nothing is saved across a reload.
+including the bill.
+
+## Limits
+- **Nothing is saved.** A reload loses every hill and all that the goats have learned, and it's the
+  way to get fresh herds.
+- **Hunger doesn't bring back a food that a goat has gone off.** Only company does, so if every goat
+  went off brambles at once, no hill could be cleared until a reload.
 
 ## The rules, and how they're checked
 Plants and goats' tastes are whole numbers in a `Pasture`, which the rest of the program can change
