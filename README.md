@@ -87,7 +87,7 @@ These are **proved** of the `World` that runs the pasture, and of the page's fig
   tree under it is only tested.
 - **Choosing a herd by key or card gives it no order.** Choosing a different one ends the press
   that's under way, and choosing the same one leaves the press and the view under it as they were.
-  That a press that has ended leads nobody is only tested.
+  That the bucket is then put down, and that the ended press leads nobody, are only tested.
 - **A poll of a herd** counts the goats that are keen on a food, curious about it and put off it.
   That the card is given the right herd's goats, and shows those counts, is only tested.
 

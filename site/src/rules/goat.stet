@@ -176,7 +176,7 @@ pub fn Goat.digest(edit self) -> Bool {
   aches
 }
 
-spec fn rise_for(food: Food) -> Int {
+pub spec fn rise_for(food: Food) -> Int {
   match food {
     :clover | :bracken => 2
     :bramble | :thistle => 4

@@ -2,7 +2,7 @@
 // but they can only change a Pasture through these methods, so the rules here hold whatever they
 // do.
 import ./food { Food, food_count }
-import ./goat { Goat, Meal, a_second_later }
+import ./goat { Goat, Meal, a_second_later, rise_for }
 import ./plant { Plant }
 import ./plots { Plot, column_of, plot_count, row_of, steps_between }
 
@@ -263,6 +263,14 @@ pub fn Pasture.digest(edit self, id: Size) -> Bool {
   claim if result {
     every meal in before.recent_meals {
       @goats[id].taste(meal.food).liking() < before.taste(meal.food).liking()
+    }
+  }
+
+  claim if not result {
+    every food: Food {
+      spec settled = before.recent_meals.count(meal => meal.food == food and meal.age == 11)
+      @goats[id].taste(food).liking()
+        == min(before.taste(food).liking() + settled * rise_for(food), 100)
     }
   }
 
