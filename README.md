@@ -16,25 +16,42 @@ spreads. So does a taste for apple leaves.
   was, and the new one waits for a fresh press.
 - **Teach it,** by leaving it beside goats that eat something new. Or hold the bucket until it's
   very hungry, and let it loose on whatever you want it to try.
-- **Cure it.** You have bitter wash for three trees. Their leaves then give a stomachache, as
+- **Cure it.** A pot of bitter wash paints one tree. Its leaves then give a stomachache, as
   ragwort does, and a goat blames that on everything that it has just eaten. A washed tree is safe:
   while it has 6 mouthfuls or fewer, no goat bites it or goes to it, and no herd drifts toward it.
 - **See what it believes,** in thought bubbles, on its card and in the herd book. The eye button
   turns gray every plant that the chosen herd doesn't like.
-- **Finish the job.** It ends when the last bramble is eaten, or the fourth tree dies. Each herd then
-  takes its youngest goats, and their tastes, to the next hill. A cleared job earns a star for the
-  brambles, one if 75% of the thistles are gone, and one if no tree was lost. Any other earns none.
+- **Finish the job.** It ends when the last bramble is eaten, or the fourth tree dies. A cleared job
+  earns a star for the brambles, one if 75% of the thistles are gone, and one if no tree was lost.
+  Any other earns none.
+- **Give it up,** from the menu. It's billed as the books stand, less a £50 forfeit.
+- **Save up for a farm.** Each bill goes into your purse, even into debt, and the ledger lists every
+  hill and purchase. The first bill that takes the purse to £2,000 earns the farm. Nothing is
+  deducted, and play goes on.
+- **Go to market,** by "Next hill". Each herd has to leave at its old strength of 4, 8, 5 or 6. Its
+  youngest are ticked, any other of its goats is free, and a fresh one is £20. The rest retire.
+  Nothing is paid until "Set off", which needs a purse that covers the cost, unless that's £0.
+- **Make the wash last.** You start with three pots, and unused ones come along. Each later hill
+  adds one free, and more are £40 each, but you never arrive with more than six.
 
 You can also zoom, pause and fast forward, and `?` lists the keys. A narrow window opens on part of
 the hill, and "Show all" or a pinch brings in the rest. With a keyboard, Tab to the hill, aim with
 the arrows, and press with Space or Enter. The world waits while any dialog is open,
 including the bill.
 
+## Saving
+The browser keeps the game when a job ends, when you enter the market, and when you set off.
+- A reload during a job restarts that hill, with the goats and pots that you arrived with. After the
+  job it opens the market, with the bill paid, and forgets what you had chosen there.
+- If the saved game can't be read or breaks a rule, the page says so and begins a new one. If a save
+  fails, it says so and plays on.
+- When another tab saves or starts over, this one stops, and offers only to load that game.
+- "Start over" erases it all. It's in the hill's menu and at the market, as the ledger is.
+
 ## Limits
-- **Nothing is saved.** A reload loses every hill and all that the goats have learned, and it's the
-  way to get fresh herds.
 - **Hunger doesn't bring back a food that a goat has gone off.** Only company does, so if every goat
-  went off brambles at once, no hill could be cleared until a reload.
+  went off brambles at once, no hill could be cleared without fresh goats. In debt, that can mean
+  starting over.
 
 ## The rules, and how they're checked
 Plants and goats' tastes are whole numbers in a `Pasture`, which the rest of the program can change
