@@ -1,4 +1,5 @@
 // The page's layout.
+import widgets/dialog { ConfirmDialog }
 import widgets/toasts { ToastList }
 import widgets/tooltips { Tooltips }
 import ./page/advice { advise }
@@ -30,6 +31,7 @@ view Page() {
         :bill => <FinalBill job={game.census.job} on.close={game.open(none)}/>
       }
     }
+    <ConfirmDialog/>
     <ToastList/>
     <Tooltips/>
   </main>

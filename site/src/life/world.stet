@@ -48,6 +48,7 @@ pub type World {
     @job.now == old @job.now or is_survey_of(@job.now, old @pasture.plants)
   }
   claim every method { (old @job).outcome() is none or @job == old @job }
+  claim every method except [give_up] { @job.is_given_up == old @job.is_given_up }
   // Whatever the player does, only the passing of time changes a goat or a plant's size.
   claim every pub method except [step] {
     @pasture.goats == old @pasture.goats and every plot, was in old @pasture.plants {
@@ -66,6 +67,7 @@ spec fn World.is_new_job(self) -> Bool {
   is_survey_of(@job.at_start, @pasture.plants)
     and @job.now == @job.at_start
     and @job.herd_seconds == 0
+    and not @job.is_given_up
 }
 
 pub fn World.new(seed: Int) -> World {
@@ -262,6 +264,13 @@ pub fn World.wash_tree(edit self, at: Vec2) -> Bool {
   if not @pasture.wash(tree) { return false }
   @pots_of_wash -= 1
   true
+}
+
+// Closes the books as they stand, unless the job is already over.
+pub fn World.give_up(edit self) {
+  claim if (old @job).outcome() is none { @job == Job { ..old @job, is_given_up: true } }
+
+  if @job.outcome() is none { @job.is_given_up = true }
 }
 
 // ## Time

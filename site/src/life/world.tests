@@ -280,3 +280,17 @@ test "a dislike fades once each morning, however quickly the frames come" {
     expect world.day() == day and world.pasture.goats[0].taste(:ragwort) == :tried(liking)
   }
 }
+
+test "giving up closes the books, and a job that's over can't be given up" {
+  var world = World(1)
+  run_for(edit world, 30)
+  books = copy world.job
+  world.give_up()
+  run_for(edit world, 30)
+  expect world.job == Job { ..books, is_given_up: true }
+
+  world.job = books
+  world.job.now.brambles = 0
+  world.give_up()
+  expect world.job.bill().forfeit == 0 and world.job.stars() > 0
+}

@@ -2,6 +2,7 @@
 import icons { Icon }
 import shading { Vec2, vec2 }
 import extra/zoomable/buttons { Buttons }
+import widgets/menus { Menu, MenuItem }
 import ../art/camera { most_zoom }
 import ./game
 
@@ -41,6 +42,14 @@ pub view Controls() {
     />
     <IconButton label="Herd book" icon={icons.book_open} on.click={game.open(:herd_book)}/>
     <IconButton label="How to play" icon={icons.circle_question_mark} on.click={game.open(:help)}/>
+    <Menu class="icon" aria-label="Menu">
+      view label() { <Icon name={icons.menu}/> }
+      if game.census.job.outcome() is none {
+        <MenuItem on.click={game.ask_to_give_up()}>
+          <Icon name={icons.flag}/>"Give up this job"
+        </MenuItem>
+      }
+    </Menu>
   </nav>
 }
 

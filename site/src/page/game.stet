@@ -1,11 +1,13 @@
 // The state of the page, and all that a player can do to it.
 import shading { Vec2 }
+import widgets/dialog
 import widgets/toasts
 import ../art/camera { Camera }
 import ../art/slope
 import ../life/breed { Breed }
 import ../life/crowd { goat_covering }
 import ../life/world { World }
+import ../rules/job { forfeit }
 import ./census { Census }
 import ./news { Reporter }
 
@@ -43,7 +45,7 @@ pub fn advance(seconds: F32, aspect: F32) {
   @camera.resize(aspect)
 
   // A dialog can open in the middle of a press, and then the canvas may never hear it end.
-  if @reading is not none { return release() }
+  if @reading is not none or ask_to_give_up.running { return release() }
   if @held?.bucket_at is some(uv) {
     @camera.drag(uv.map(edge_push) * seconds)
     lead_to(uv)
@@ -76,6 +78,20 @@ pub fn toggle_wash() { @is_washing = not @is_washing and @world.pots_of_wash > 0
 pub fn toggle_herd_view() { @is_seeing_as_herd = not @is_seeing_as_herd }
 
 pub fn open(pages: Reading?) { @reading = pages }
+
+pub action ask_to_give_up() {
+  skip if running
+
+  is_sure = await dialog.confirm(
+    "Give up this job?",
+    detail: "It's billed as the books stand, less a £{forfeit} forfeit, and earns no stars.",
+    accept: "Give up",
+    is_destructive: true,
+  )
+  if not is_sure { return }
+  @world.give_up()
+  take_census()
+}
 
 pub fn move_on() {
   @hillside_number += 1

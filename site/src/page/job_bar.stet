@@ -3,7 +3,7 @@ import icons { Icon }
 import widgets/dialog { AlertDialog }
 import ../life/hillside { tree_count }
 import ../rules/food { Food }
-import ../rules/job { Job, Outcome, Percent, Star, thistles_for_a_star }
+import ../rules/job { Job, Percent, Star, thistles_for_a_star }
 import ./game
 import ./pictures { FoodPicture }
 
@@ -61,24 +61,29 @@ view Progress(food: Food, percent: Percent, tip: Str) {
 // It opens while the player is pressing the hill, so a press beside it mustn't close it.
 pub view FinalBill(job: Job, on.close) {
   bill = job.bill()
-  is_cleared = job.outcome() == Outcome.cleared
+  outcome = job.outcome() else return
 
   <AlertDialog aria-label="The bill" class="bill" on.close={on.close()}>
     // The focus starts here, so that a key that was meant for the hill presses no button.
     <h2 tabindex="-1" autofocus>
-      if is_cleared { "The brambles are gone" } else { "The landowner has seen the orchard" }
+      match outcome {
+        :cleared => "The brambles are gone"
+        :dismissed => "The landowner has seen the orchard"
+        :given_up => "You've given up the job"
+      }
     </h2>
     <div class="stars" role="group" aria-label="{job.stars()} of 3 stars">
       for star in Star.all {
         <BillStar label={reason_for(star)} is_earned={job.has_star(star)}/>
       }
     </div>
-    if not is_cleared { <p class="muted">"Only a finished job earns stars."</p> }
+    if outcome != :cleared { <p class="muted">"Only a finished job earns stars."</p> }
     <dl>
       <BillLine label="Brambles, {job.brambles_cleared()}% gone" amount={bill.brambles}/>
       <BillLine label="Thistles, {job.thistles_cleared()}% gone" amount={bill.thistles}/>
       <BillLine label="{job.trees_lost().with_noun("tree", "trees")} lost" amount={-bill.fines}/>
       <BillLine label="Hire of goats" amount={-bill.hire}/>
+      if job.is_given_up { <BillLine label="Forfeit" amount={-bill.forfeit}/> }
       <BillLine label="Earned" amount={bill.total()}/>
     </dl>
     <p class="muted">

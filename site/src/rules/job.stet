@@ -4,6 +4,7 @@ pub const bramble_fee = 600
 pub const thistle_bonus = 200
 pub const fine_per_tree = 80
 pub const seconds_per_pound_of_hire = 8
+pub const forfeit = 50
 
 // The landowner sends the goats home once this many trees have died.
 pub const trees_to_be_dismissed = 4
@@ -17,9 +18,9 @@ pub type Percent = Int where 0 <= it <= 100
 pub data Survey { brambles: Size, thistles: Size, trees: Size }
 
 // `herd_seconds` adds up the time that each herd has spent on the hill.
-pub data Job { at_start: Survey, now: Survey, herd_seconds: Size = 0 }
+pub data Job { at_start: Survey, now: Survey, herd_seconds: Size = 0, is_given_up: Bool = false }
 
-pub type Outcome = cleared | dismissed
+pub type Outcome = cleared | dismissed | given_up
 pub type Star = brambles | thistles | trees
 
 // A weed that has spread counts as not cleared at all.
@@ -41,16 +42,20 @@ pub fn Job.trees_lost(self) -> Size { max(@at_start.trees - @now.trees, 0) }
 
 // This is none while the job goes on.
 pub fn Job.outcome(self) -> Outcome? {
-  // A job is never called finished while a bramble stands.
-  claim (result == Outcome.cleared) == (@now.brambles == 0 and @at_start.trees - @now.trees < 4)
-  claim (result == Outcome.dismissed) == (@at_start.trees - @now.trees >= 4)
+  spec trees_lost = @at_start.trees - @now.trees
 
+  // A job is never called finished while a bramble stands.
+  claim (result == Outcome.cleared) == (not @is_given_up and @now.brambles == 0 and trees_lost < 4)
+  claim (result == Outcome.dismissed) == (not @is_given_up and trees_lost >= 4)
+  claim (result == Outcome.given_up) == @is_given_up
+
+  if @is_given_up { return Outcome.given_up }
   if @trees_lost() >= trees_to_be_dismissed { return Outcome.dismissed }
   if @now.brambles == 0 { Outcome.cleared } else { none }
 }
 
 pub fn Job.stars(self) -> Int {
-  spec is_cleared = @now.brambles == 0 and @at_start.trees - @now.trees < 4
+  spec is_cleared = not @is_given_up and @now.brambles == 0 and @at_start.trees - @now.trees < 4
   spec for_trees = if @now.trees >= @at_start.trees { 1 } else { 0 }
   spec for_thistles = if @now.thistles * 4 <= @at_start.thistles { 1 } else { 0 }
 
@@ -60,7 +65,7 @@ pub fn Job.stars(self) -> Int {
 }
 
 pub fn Job.has_star(self, star: Star) -> Bool {
-  spec is_cleared = @now.brambles == 0 and @at_start.trees - @now.trees < 4
+  spec is_cleared = not @is_given_up and @now.brambles == 0 and @at_start.trees - @now.trees < 4
   spec is_deserved = match star {
     :brambles => true
     :thistles => @now.thistles * 4 <= @at_start.thistles
@@ -78,7 +83,7 @@ pub fn Job.has_star(self, star: Star) -> Bool {
   }
 }
 
-pub data Bill { brambles: Int, thistles: Int, fines: Int, hire: Int }
+pub data Bill { brambles: Int, thistles: Int, fines: Int, hire: Int, forfeit: Int = 0 }
 
 pub fn Job.bill(self) -> Bill {
   // The landowner never pays the whole fee for part of the work, or fines for a living tree.
@@ -91,22 +96,25 @@ pub fn Job.bill(self) -> Bill {
   claim result.thistles == 2 * percent_cleared(@at_start.thistles, @now.thistles)
   claim result.fines == 80 * max(@at_start.trees - @now.trees, 0)
   claim result.hire == @herd_seconds / 8
+  claim result.forfeit == (if @is_given_up { 50 } else { 0 })
 
   Bill {
     brambles: bramble_fee * @brambles_cleared() / 100,
     thistles: thistle_bonus * @thistles_cleared() / 100,
     fines: fine_per_tree * @trees_lost(),
     hire: @herd_seconds / seconds_per_pound_of_hire,
+    forfeit: if @is_given_up { forfeit } else { 0 },
   }
 }
 
-pub fn Bill.total(self) -> Int { @brambles + @thistles - @fines - @hire }
+pub fn Bill.total(self) -> Int { @brambles + @thistles - @fines - @hire - @forfeit }
 
-// Nobody is paid more, or gets more stars, for leaving weeds, losing trees or taking longer.
+// Nobody is paid more, or gets more stars, for leaving weeds, losing trees, taking longer or giving
+// up.
 pub proof fn worse_work_never_earns_more(better: Job, worse: Job) {
   require better.at_start == worse.at_start and better.herd_seconds <= worse.herd_seconds
   require better.now.brambles <= worse.now.brambles and better.now.thistles <= worse.now.thistles
-  require better.now.trees >= worse.now.trees
+  require better.now.trees >= worse.now.trees and (worse.is_given_up or not better.is_given_up)
 
   claim better.bill().total() >= worse.bill().total()
   claim better.stars() >= worse.stars()

@@ -19,3 +19,10 @@ expect stars_of(job_with(0, 160, 9)) == [:brambles, :thistles]
 expect stars_of(job_with(0, 201, 10)) == [:brambles, :trees]
 expect stars_of(job_with(500, 160, 6)) == []
 expect stars_of(job_with(0, 160, 6)) == []
+
+test "a job that's given up is billed as the books stand, less £50, and earns no stars" {
+  job = Job { ..job_with(1720, 800, 7), herd_seconds: 24 * 8, is_given_up: true }
+  expect job.bill() == Bill { brambles: 84, thistles: 0, fines: 240, hire: 24, forfeit: 50 }
+  expect (job.bill().total(), job.stars(), job.outcome()) == (-230, 0, some(Outcome.given_up))
+  expect stars_of(Job { ..job_with(1, 0, 10), is_given_up: true }) == []
+}

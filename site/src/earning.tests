@@ -1,0 +1,46 @@
+// These tests follow the money, from a job's bill to the purse and the ledger.
+import test_tabs { BrowserTab, css, open_tab, wait }
+import ./life/world { run_for }
+import ./looking { open_game, twin_at_opening }
+
+with test_tabs
+
+pub fn choose_from_menu(tab: BrowserTab, item: Str) {
+  tab.click("Menu")
+  tab.click(item)
+}
+
+pub fn give_up(tab: BrowserTab) {
+  choose_from_menu(tab, "Give up this job")
+  tab.click("Give up")
+}
+
+test "no time passes while I think of giving up, and the job goes on if I don't" {
+  set_time_limit(12m)
+  tab = open_game()
+  var twin = twin_at_opening()
+  tab.click("Fast forward")
+  wait(5s)
+  choose_from_menu(tab, "Give up this job")
+  wait(20s)
+  tab.click("Cancel")
+  expect tab.count(css("dialog")) == 0
+  wait(5s)
+  give_up(tab)
+
+  run_for(edit twin, 40)
+  brambles = twin.job.brambles_cleared() * 6
+  expect brambles > 0 and tab.is_visible("You've given up the job")
+  expect tab.texts(css(".bill dt"))[3..] == ["Hire of goats", "Forfeit", "Earned"]
+  expect tab.texts(css(".bill dd"))
+    == ["£{brambles}", "£0", "£0", "−£5", "−£50", "−£{55 - brambles}"]
+  expect tab.attribute(css(".stars"), "aria-label") == "0 of 3 stars"
+}
+
+test "a job can't be given up twice" {
+  tab = open_tab("/")
+  give_up(tab)
+  tab.click("Stay and watch")
+  tab.click("Menu")
+  expect not tab.is_visible("Give up this job") and tab.is_visible("Next hill")
+}
