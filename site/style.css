@@ -6,6 +6,7 @@
   --radius: 12px;
   --paper: #fffaf0;
   --soil: #33402a;
+  --gold: #ffe9a8;
   --keen: #3f9a2c;
   --curious: #4b9cf5;
   --wary: #dc3d43;
@@ -33,6 +34,8 @@ canvas:focus-visible + .aim { display: block; }
 .figure { display: grid; grid-template-columns: auto auto; align-items: center; line-height: 1.2; font-variant-numeric: tabular-nums; }
 .figure .food-picture { grid-row: span 2; margin-right: 6px; }
 .figure.pay { grid-template-columns: minmax(3em, auto); }
+.purse { display: grid; min-width: 3em; padding: 2px 10px; border-radius: 9px; background: var(--gold); line-height: 1.2; font-variant-numeric: tabular-nums; }
+.purse small { font: 0.72rem/1.2 var(--font-sans); color: var(--soil); }
 
 .controls { display: flex; flex-wrap: wrap; gap: 6px; justify-content: end; margin-left: auto; }
 .stage .zoomable-buttons { position: static; gap: 6px; }
@@ -57,6 +60,11 @@ dialog h2 { font: 700 1.4rem var(--font-heading); }
 .book { width: 73rem; }
 .book .more { display: flex; gap: 6px; align-items: center; justify-content: end; max-width: none; font-weight: 700; }
 .book td { padding-block: 0.25rem; }
+.ledger { width: 32rem; }
+.ledger td { padding-block: 0.25rem; }
+.star-count { color: #a87400; }
+.farm { display: flex; gap: 12px; align-items: center; max-width: none; padding: 10px 14px; border-radius: 12px; background: var(--gold); font-family: var(--font-heading); font-size: 1.05rem; }
+.farm svg { flex: none; width: 2rem; height: 2rem; color: #c25a3c; }
 .bill { width: 26rem; }
 .bill h2 { outline: none; }
 .bill dl { display: grid; gap: 0.3rem; }

@@ -11,6 +11,7 @@ import ./page/herd_book { HerdBook }
 import ./page/herd_cards { HerdCards }
 import ./page/hill { Hill }
 import ./page/job_bar { FinalBill, JobBar }
+import ./page/ledger_book { LedgerBook }
 
 view Page() {
   live advice = advise(game.census, game.chosen_herd, game.is_washing)
@@ -27,8 +28,9 @@ view Page() {
     if game.reading is some(reading) {
       match reading {
         :herd_book => <HerdBook on.close={game.open(none)}/>
+        :ledger => <LedgerBook book={game.ledger} on.close={game.open(none)}/>
         :help => <Help on.close={game.open(none)}/>
-        :bill => <FinalBill job={game.census.job} on.close={game.open(none)}/>
+        :bill => <FinalBill job={game.census.job} book={game.ledger} on.close={game.open(none)}/>
       }
     }
     <ConfirmDialog/>

@@ -44,3 +44,28 @@ test "a job can't be given up twice" {
   tab.click("Menu")
   expect not tab.is_visible("Give up this job") and tab.is_visible("Next hill")
 }
+
+pub fn purse(tab: BrowserTab) -> Text { tab.texts(css(".purse b")).join("") }
+
+// Opens the ledger, reads its lines and closes it.
+pub fn ledger_lines(tab: BrowserTab) -> List<Text> {
+  tab.press("l")
+  cells = tab.texts(css(".ledger tbody tr[aria-rowindex] > *"))
+  tab.click("Close")
+  cells.chunks(4).map(line => line.join("|"))
+}
+
+test "the purse starts at £0 with an empty ledger, and each bill goes into both" {
+  tab = open_tab("/")
+  expect purse(tab) == "£0" and ledger_lines(tab) == []
+  give_up(tab)
+  expect purse(tab) == "−£50" and tab.texts(css(".new-purse")) == ["−£50"]
+  tab.click("Next hill")
+  give_up(tab)
+  tab.click("Stay and watch")
+  expect purse(tab) == "−£100"
+  expect ledger_lines(tab) == ["Hill 1|☆☆☆|−£50|−£50", "Hill 2|☆☆☆|−£50|−£100"]
+
+  choose_from_menu(tab, "Ledger")
+  expect tab.is_visible("You have −£100. A farm of your own takes £2,000.")
+}

@@ -15,6 +15,7 @@ pub const all: List<Command<Action>> = [
   Command { id: :pause, label: "Pause", keys: "p" },
   Command { id: :fast_forward, label: "Fast forward", keys: "f" },
   Command { id: :open(:herd_book), label: "Herd book", keys: "b" },
+  Command { id: :open(:ledger), label: "Ledger", keys: "l" },
   Command { id: :open(:help), label: "How to play", keys: "?" },
 ]
 

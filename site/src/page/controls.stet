@@ -44,6 +44,7 @@ pub view Controls() {
     <IconButton label="How to play" icon={icons.circle_question_mark} on.click={game.open(:help)}/>
     <Menu class="icon" aria-label="Menu">
       view label() { <Icon name={icons.menu}/> }
+      <MenuItem on.click={game.open(:ledger)}><Icon name={icons.scroll_text}/>"Ledger"</MenuItem>
       if game.census.job.outcome() is none {
         <MenuItem on.click={game.ask_to_give_up()}>
           <Icon name={icons.flag}/>"Give up this job"

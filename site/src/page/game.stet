@@ -8,6 +8,7 @@ import ../life/breed { Breed }
 import ../life/crowd { goat_covering }
 import ../life/world { World }
 import ../rules/job { forfeit }
+import ../rules/ledger { Ledger }
 import ./census { Census }
 import ./news { Reporter }
 
@@ -18,7 +19,7 @@ pub table Pace | steps_per_frame: Int {
 }
 
 // The page's dialogs. No herd can be led while one is open, so the world waits.
-pub type Reading = herd_book | help | bill
+pub type Reading = herd_book | ledger | help | bill
 
 pub type Device = pointer | keyboard
 
@@ -27,6 +28,7 @@ pub type Device = pointer | keyboard
 data Press { device: Device, bucket_at: Vec2? = none }
 
 pub var hillside_number = 1
+pub var ledger = Ledger()
 pub var world = World(1)
 pub var census = Census(@world)
 var reporter = Reporter(@census)
@@ -62,7 +64,11 @@ fn edge_push(along: F32) -> F32 {
 }
 
 fn take_census() {
-  if @census.job.outcome() is none and @world.job.outcome() is not none { open(:bill) }
+  if @census.job.outcome() is none and @world.job.outcome() is not none {
+    @ledger.add_bill(@world.job)
+    open(:bill)
+  }
+
   @census = Census(@world)
   for story in @reporter.read(@census) {
     toasts.show(story.text, kind: if story.is_bad { :warning } else { :success })

@@ -4,12 +4,11 @@ import widgets/dialog { AlertDialog }
 import ../life/hillside { tree_count }
 import ../rules/food { Food }
 import ../rules/job { Job, Percent, Star, thistles_for_a_star }
+import ../rules/ledger { Ledger }
 import ./game
+import ./ledger_book { Purse }
+import ./money { pounds }
 import ./pictures { FoodPicture }
-
-fn pounds(amount: Int) -> Text {
-  if amount < 0 { "−£{-amount}" } else { "£{amount}" }
-}
 
 pub view JobBar() {
   live job = game.census.job
@@ -47,6 +46,7 @@ pub view JobBar() {
       <small>"Earned"</small>
       <b>{pounds(@job.bill().total())}</b>
     </div>
+    <Purse amount={game.ledger.purse()}/>
   </section>
 }
 
@@ -59,7 +59,7 @@ view Progress(food: Food, percent: Percent, tip: Str) {
 }
 
 // It opens while the player is pressing the hill, so a press beside it mustn't close it.
-pub view FinalBill(job: Job, on.close) {
+pub view FinalBill(job: Job, book: Ledger, on.close) {
   bill = job.bill()
   outcome = job.outcome() else return
 
@@ -86,7 +86,9 @@ pub view FinalBill(job: Job, on.close) {
       if job.is_given_up { <BillLine label="Forfeit" amount={-bill.forfeit}/> }
       <BillLine label="Earned" amount={bill.total()}/>
     </dl>
+    if book.has_just_earned_farm() { <Farm book={book}/> }
     <p class="muted">
+      "Your purse now has "<b class="new-purse">{pounds(book.purse())}</b>". "
       "The herds will take all that they've learned to the next hill, good and bad."
     </p>
     <div class="row">
@@ -94,6 +96,16 @@ pub view FinalBill(job: Job, on.close) {
       <button class="primary end" on.click={game.move_on()}>"Next hill"</button>
     </div>
   </AlertDialog>
+}
+
+view Farm(book: Ledger) {
+  (hills, stars) =
+    (book.hills().with_noun("hill", "hills"), book.stars().with_noun("star", "stars"))
+
+  <p class="farm">
+    <Icon name={icons.party_popper}/>
+    <span><b>"You've earned the farm, "</b>"in {hills} and with {stars}!"</span>
+  </p>
 }
 
 fn reason_for(star: Star) -> Text {
