@@ -7,17 +7,21 @@ import ./breed { Breed }
 pub const most_goats = 36
 pub const seconds_between_births = 45.0
 
-const names: List<Text> = [
+pub const names: List<Text> = [
   "Mabel", "Hazel", "Nutmeg", "Truffle", "Daisy", "Pearl", "Snowdrop", "Blanche", "Ivy", "Dora",
   "Tilly", "Marge", "Magpie", "Domino", "Sloe", "Inky", "Juniper", "Honey", "Pippin", "Saffron",
   "Biscuit", "Marigold", "Toffee", "Button", "Sprout", "Pickle", "Midge", "Fig", "Bean", "Wren",
   "Pebble", "Moss", "Crumb", "Tansy", "Poppy", "Olive", "Nib", "Fern", "Dot", "Barley", "Willow",
   "Myrtle", "Sorrel", "Ginger", "Pansy", "Bonnie", "Maud", "Peggy", "Flossie", "Hattie", "Acorn",
-  "Conker", "Damson", "Muffin", "Treacle", "Lark", "Linnet", "Posy", "Twig", "Winnie",
+  "Conker", "Damson", "Muffin", "Treacle", "Lark", "Linnet", "Posy", "Twig", "Winnie", "Agnes",
+  "Bluebell", "Caraway", "Cherry", "Cobweb", "Comfrey", "Cowslip", "Crumpet", "Dimple", "Edith",
+  "Elsie", "Fennel", "Freda", "Gertie", "Heather", "Holly", "Iris", "Jessie", "Kitty", "Lottie",
+  "Mallow", "Maple", "Millie", "Minnow", "Nancy", "Nettle", "Parsley", "Plum", "Primrose", "Quince",
+  "Rosie", "Rowan", "Sage", "Teasel", "Violet", "Yarrow",
 ]
 
-// Each goat that came from the last hill may have left a mother there.
-expect Set.of(names).size >= most_goats + Breed.all.sum(breed => breed.head_count)
+// Each goat at a market may have a mother who isn't there, and every place may get a fresh goat.
+expect Set.of(names).size >= 2 * most_goats + Breed.all.sum(breed => breed.head_count)
 
 // A retired mother's name isn't given out while a daughter's entry still mentions her.
 pub fn unused_name(bodies: [Body]) -> Text {

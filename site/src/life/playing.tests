@@ -3,7 +3,7 @@ import shading { vec2 }
 import ../rules/job { Outcome }
 import ./breed { Breed }
 import ./ground { root_of }
-import ./world { World, fans_of, run_for, send }
+import ./world { World, fans_of, next_hillside, run_for, send }
 
 // Every few seconds, each herd that has run out of brambles is led to some more. A careful player
 // also washes any tree that's being eaten.
@@ -49,7 +49,7 @@ test "a careful player can clear the first eight hills in a row, with the herds 
   set_time_limit(120s)
   var world = World(1)
   for hill in 1..=8 {
-    if hill > 1 { world = world.next_hillside(hill) }
+    if hill > 1 { world = next_hillside(world, hill) }
     world = play(world, [:toggenburg, :saanen, :bagot], 600, is_careful: true)
     expect (hill, world.job.outcome()) == (hill, some(Outcome.cleared))
     expect (hill, are_mothers_elders(world)) == (hill, true)
@@ -116,7 +116,7 @@ test "a careful player can cure herds that learned to eat apple leaves, and clea
   var world = play(World(2), [:toggenburg, :saanen, :bagot, :guernsey], 600)
   expect world.job.outcome() == Outcome.dismissed
   for hill in 3..=6 {
-    world = play(world.next_hillside(hill), [:toggenburg, :saanen, :bagot], 600, is_careful: true)
+    world = play(next_hillside(world, hill), [:toggenburg, :saanen, :bagot], 600, is_careful: true)
     expect (hill, world.job.outcome()) == (hill, some(Outcome.cleared))
   }
 

@@ -11,6 +11,7 @@ import ./body { Body }
 import ./breed { Breed }
 import ./crowd
 import ./family
+import ./flock { Flock, Member, Pots, first_pots }
 import ./goatherd { Errand, Goatherd }
 import ./ground { inside_walls, plot_under, root_of, somewhere_near }
 import ./herd { Herd }
@@ -29,7 +30,8 @@ pub type World {
   pub readonly herds: List<Herd>,
   pub readonly goatherd: Goatherd = Goatherd(),
   pub readonly job: Job,
-  pub readonly pots_of_wash: Size = 3,
+  pub readonly pots_of_wash: Pots,
+  pots_brought: Pots,
   pub readonly time: F64 = 0.0,
   growth_turns: Int = 0,
   rng: Rng,
@@ -41,7 +43,9 @@ pub type World {
     every earlier in 0..id { @bodies[earlier].name != body.name }
   }
   // Each pot of wash is either in hand or on a tree.
-  claim @pots_of_wash + @pasture.plants.count(plant => plant.is_washed) == 3
+  claim @pots_of_wash + @pasture.plants.count(plant => plant.is_washed) == @pots_brought
+  claim every method { @pots_brought == old @pots_brought }
+  claim every pub method except [wash_tree] { @pots_of_wash == old @pots_of_wash }
   // The books only ever record what was really standing, and stay closed once the job is over.
   claim every method { @job.at_start == old @job.at_start }
   claim every method {
@@ -71,7 +75,7 @@ spec fn World.is_new_job(self) -> Bool {
 }
 
 pub fn World.new(seed: Int) -> World {
-  claim result.is_new_job()
+  claim result.is_new_job() and result.pots_of_wash == 3
 
   // No goat starts out with a reason to sample anything.
   claim every goat in result.pasture.goats {
@@ -89,29 +93,54 @@ pub fn World.new(seed: Int) -> World {
   world
 }
 
-// Each herd moves on at its old strength, with all that it has learned. Its eldest goats retire.
-pub fn World.next_hillside(self, seed: Int) -> World {
-  claim result.is_new_job()
+// The hill is laid out by its seed alone, whoever arrives.
+pub fn World.arrive(seed: Int, flock: Flock) -> World {
+  claim result.is_new_job() and result.pots_of_wash == flock.pots
 
   // The goats that arrive are just as they were when they left.
-  claim result.bodies.size == @movers().size
-  claim every id, was in @movers() {
-    is_same_goat(result.bodies[id], was) and result.pasture.goats[id] == @pasture.goats[was.id]
-  }
+  claim result.bodies.size == flock.members.size
+  claim every id, member in flock.members { result.has_goat(id, member) }
 
-  var world = World.without_goats(seed)
-  movers = @movers()
-  for done, body in movers {
+  var world = World.without_goats(seed, pots: flock.pots)
+  for done, member in flock.members {
     invariant world.is_new_job() and world.bodies.size == done
-    invariant every id in 0..done {
-      is_same_goat(world.bodies[id], movers[id])
-        and world.pasture.goats[id] == @pasture.goats[movers[id].id]
-    }
+    invariant world.pots_of_wash == flock.pots
+    invariant every id in 0..done { world.has_goat(id, flock.members[id]) }
 
-    world.line_up(@pasture.goats[body.id], body.name, body.breed, body.mother, growth: body.growth)
+    world.line_up(member.goat, member.name, member.breed, member.mother, growth: member.growth)
   }
 
   world
+}
+
+// Every goat, and the wash that's left.
+pub fn World.flock(self) -> Flock {
+  claim result.pots == @pots_of_wash and result.members.size == @bodies.size
+  claim every id, member in result.members { @has_goat(id, member) }
+
+  members = @bodies.map(body => Member {
+    name: body.name,
+    breed: body.breed,
+    mother: body.mother,
+    growth: body.growth,
+    goat: @pasture.goats[body.id],
+  })
+
+  Flock(members, @pots_of_wash)
+}
+
+// It compares whole bodies, so that a field that's added to them can't be left behind.
+pub spec fn World.has_goat(self, id: Int, member: Member) -> Bool {
+  spec body = Body {
+    id: 0,
+    name: member.name,
+    breed: member.breed,
+    mother: member.mother,
+    growth: member.growth,
+    walker: @bodies[id].walker,
+  }
+
+  is_same_goat(@bodies[id], body) and @pasture.goats[id] == member.goat
 }
 
 // They differ only in their number, where they stand and what they're doing.
@@ -130,45 +159,14 @@ spec fn is_same_goat(a: Body, b: Body) -> Bool {
   identical(a, b_in_place_of_a)
 }
 
-// A herd's bodies are in the order of their births.
-spec fn has_youngest_of(breed: Breed, movers: [Body], bodies: [Body]) -> Bool {
-  spec herd = bodies.filter(body => body.breed == breed)
-  herd.size >= breed.head_count
-    and identical(movers.filter(body => body.breed == breed), herd[herd.size - breed.head_count..])
-}
-
-fn World.movers(self) -> List<Body> {
-  claim every breed: Breed { has_youngest_of(breed, result, @bodies) }
-  claim every id, body in result {
-    every earlier in 0..id { result[earlier].name != body.name }
-  }
-
-  claim every body in result {
-    body.id < @bodies.size and is_same_goat(body, @bodies[body.id])
-  }
-
-  var movers = List<Body>()
-  for done, breed in Breed.all {
-    // The proof is far quicker if it takes the herds one at a time.
-    invariant every body in movers { Int(body.breed) < done }
-    invariant every other: Breed {
-      Int(other) >= done or has_youngest_of(other, movers, @bodies)
-    }
-
-    members = @bodies.filter(body => body.breed == breed)
-    movers.extend(members[members.size - breed.head_count..])
-  }
-
-  movers
-}
-
-fn World.without_goats(seed: Int) -> World {
-  claim result.is_new_job() and result.bodies.is_empty()
+fn World.without_goats(seed: Int, pots: Pots = first_pots) -> World {
+  claim result.is_new_job() and result.bodies.is_empty() and result.pots_of_wash == pots
 
   var rng = random.new(seed)
   pasture = Pasture(hillside.overgrown(edit rng))
   job = Job { at_start: survey(pasture), now: survey(pasture) }
-  var world = World { pasture, job, herds: Breed.all.map(Herd.waiting), rng }
+  herds = Breed.all.map(Herd.waiting)
+  var world = World { pasture, job, herds, pots_of_wash: pots, pots_brought: pots, rng }
 
   // The first herd has already been brought to the nearest brambles.
   world.herds[0].camp = world.nearest_bramble(vec2(22, 22)) else world.herds[0].camp

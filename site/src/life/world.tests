@@ -1,3 +1,12 @@
+import ./market { Market }
+
+// The youngest goats move on, with enough wash bought to make three pots.
+pub fn next_hillside(world: World, seed: Int) -> World {
+  var market = Market(world.flock(), seed)
+  market.buy_pots(max(2 - world.pots_of_wash, 0))
+  World.arrive(seed, market.leavers())
+}
+
 pub fn run_for(edit world: World, seconds: Int) {
   for _ in 0..seconds * 10 { world.step(0.1) }
 }
@@ -130,7 +139,7 @@ test "the herds stop growing, and take their youngest goats and their tastes to 
   run_for(edit world, 700)
   expect world.bodies.size == family.most_goats
 
-  next = world.next_hillside(2)
+  next = next_hillside(world, 2)
   expect next.bodies.size == 23 and Set.of(next.bodies.map(body => body.name)).size == 23
   expect next.bodies.count(body => body.mother is not none) > 8
   expect fans_of(next, :saanen, :bramble) >= 6
@@ -148,7 +157,7 @@ test "the herds stop growing, and take their youngest goats and their tastes to 
 test "a newborn is still a kid at its mother's heel on the next hillside" {
   var world = World(1)
   run_for(edit world, 46)
-  next = world.next_hillside(2)
+  next = next_hillside(world, 2)
   kid = next.bodies.first_where(body => body.mother is not none) else panic("There's no kid.")
   expect kid.growth == world.bodies[23].growth and not kid.is_grown()
   expect family.guardian_of(kid, next.bodies)?.name == kid.mother

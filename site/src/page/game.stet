@@ -6,6 +6,7 @@ import ../art/camera { Camera }
 import ../art/slope
 import ../life/breed { Breed }
 import ../life/crowd { goat_covering }
+import ../life/market { Market }
 import ../life/world { World }
 import ../rules/job { forfeit }
 import ../rules/ledger { Ledger }
@@ -101,7 +102,7 @@ pub action ask_to_give_up() {
 
 pub fn move_on() {
   @hillside_number += 1
-  @world = @world.next_hillside(@hillside_number)
+  @world = World.arrive(@hillside_number, Market(@world.flock(), @hillside_number).leavers())
   @census = Census(@world)
   @reporter = Reporter(@census)
   (@pace, @reading, @is_washing) = (Pace.steady, none, false)

@@ -1,0 +1,35 @@
+// The goats and the wash that go from one hill to the next.
+import ../rules/goat { Goat }
+import ./breed { Breed }
+import ./family { most_goats }
+
+pub const first_pots = 3
+pub const most_pots = 6
+
+pub type Pots = Int where 0 <= it <= most_pots
+
+// All that there is to a goat, apart from where it stands and what it's doing.
+pub data Member { name: Text, breed: Breed, mother: Text?, growth: F32, goat: Goat }
+
+// Each herd's members are in the order of their births.
+pub type Flock { pub readonly members: List<Member>, pub readonly pots: Pots }
+  where members.size <= most_goats
+    and Breed.all.all(breed => head_count(members, breed) >= breed.head_count)
+  claim have_own_names(@members)
+
+pub spec fn have_own_names(members: [Member]) -> Bool {
+  every k, member in members {
+    every earlier in 0..k { members[earlier].name != member.name }
+  }
+}
+
+pub fn head_count(members: [Member], breed: Breed) -> Int {
+  members.count(member => member.breed == breed)
+}
+
+pub fn Flock.new(take members: List<Member>, pots: Pots) -> Flock {
+  proved require have_own_names(members)
+  claim identical(result.members, members) and result.pots == pots
+
+  Flock { members, pots }
+}
