@@ -33,3 +33,8 @@ pub fn Flock.new(take members: List<Member>, pots: Pots) -> Flock {
 
   Flock { members, pots }
 }
+
+// It's at just its old strength, and has at least the free pot.
+pub fn Flock.is_ready(self) -> Bool {
+  @pots >= 1 and Breed.all.all(breed => head_count(@members, breed) == breed.head_count)
+}

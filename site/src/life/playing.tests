@@ -2,6 +2,7 @@
 import shading { vec2 }
 import ../rules/job { Outcome }
 import ./breed { Breed }
+import ./career { Career, market_of, world_of }
 import ./ground { root_of }
 import ./world { World, fans_of, next_hillside, run_for, send }
 
@@ -47,13 +48,20 @@ fn are_mothers_elders(world: World) -> Bool {
 
 test "a careful player can clear the first eight hills in a row, with the herds from the hill before" {
   set_time_limit(120s)
-  var world = World(1)
+  var career = Career()
   for hill in 1..=8 {
-    if hill > 1 { world = next_hillside(world, hill) }
-    world = play(world, [:toggenburg, :saanen, :bagot], 600, is_careful: true)
+    world = play(world_of(career), [:toggenburg, :saanen, :bagot], 600, is_careful: true)
     expect (hill, world.job.outcome()) == (hill, some(Outcome.cleared))
     expect (hill, are_mothers_elders(world)) == (hill, true)
+
+    // She pays for enough wash to have three pots again.
+    career.end_job(world)
+    var market = market_of(career)
+    market.buy_pots(max(2 - market.pots_left, 0))
+    expect career.set_off(market)
   }
+
+  expect career.ledger.farm_entry() is not none
 }
 
 test "a careful player can clear the two most overgrown hills in ten minutes" {
