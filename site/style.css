@@ -117,6 +117,14 @@ button.herd[aria-pressed="true"] { background: var(--paper); box-shadow: 0 0 0 3
 .curious { background: var(--curious); }
 .wary { background: var(--wary); }
 
+/* The market */
+
+.stage[hidden] { display: none; }
+.market { grid-row: 1 / -1; display: grid; grid-template: "sky sky" auto "stalls till" minmax(0, 1fr) / minmax(0, 1fr) 16rem; }
+.market > header { grid-area: sky; display: flex; gap: 10px; align-items: center; }
+.stalls { grid-area: stalls; overflow-y: auto; }
+.till { grid-area: till; }
+
 @media (max-width: 1000px) {
   button.herd { grid-template-columns: auto 1fr; }
   .herd .goat-picture { display: none; }

@@ -12,25 +12,35 @@ import ./page/herd_cards { HerdCards }
 import ./page/hill { Hill }
 import ./page/job_bar { FinalBill, JobBar }
 import ./page/ledger_book { LedgerBook }
+import ./page/market_place { MarketPlace }
 
 view Page() {
   live advice = advise(game.census, game.chosen_herd, game.is_washing)
 
   <main class="light" on.keydown={commands.press(event)}>
-    <div class="stage">
+    // The canvas is only hidden, so that it still hears the end of a press that began on it.
+    <div class="stage" hidden={game.market is not none}>
       <Hill/>
-      <header><JobBar/><Controls/><ZoomButtons/></header>
+      if game.market is none { <header><JobBar/><Controls/><ZoomButtons/></header> }
     </div>
-    <footer>
-      <p class="advice" class.urgent={@advice.is_urgent}>{@advice.text}</p>
-      <HerdCards/>
-    </footer>
+    if game.market is some(market) {
+      <MarketPlace opened={market} key={game.arrivals}/>
+    } else {
+      <footer>
+        <p class="advice" class.urgent={@advice.is_urgent}>{@advice.text}</p>
+        <HerdCards/>
+      </footer>
+    }
     if game.reading is some(reading) {
       match reading {
         :herd_book => <HerdBook on.close={game.open(none)}/>
-        :ledger => <LedgerBook book={game.ledger} on.close={game.open(none)}/>
+        :ledger => <LedgerBook book={game.career.ledger} on.close={game.open(none)}/>
         :help => <Help on.close={game.open(none)}/>
-        :bill => <FinalBill job={game.census.job} book={game.ledger} on.close={game.open(none)}/>
+        :bill => <FinalBill
+          job={game.census.job}
+          book={game.career.ledger}
+          on.close={game.open(none)}
+        />
       }
     }
     <ConfirmDialog/>

@@ -236,6 +236,7 @@ test "the Guernseys strip four trees, the landowner sends the bill, and the next
   expect not colors_near(tab, trees()[0], 2.4).any(is_red)
 
   tab.click("Next hill")
+  tab.click("Set off")
   expect tab.texts(css(".day")) == ["Hill 2, day 1"]
   expect figures(tab) == ["0% gone", "0% gone", "10 of 10", "£0"]
 

@@ -61,6 +61,7 @@ test "the purse starts at £0 with an empty ledger, and each bill goes into both
   give_up(tab)
   expect purse(tab) == "−£50" and tab.texts(css(".new-purse")) == ["−£50"]
   tab.click("Next hill")
+  tab.click("Set off")
   give_up(tab)
   tab.click("Stay and watch")
   expect purse(tab) == "−£100"

@@ -9,7 +9,7 @@ import ./flock { Flock, Member, Pots, most_pots }
 // One of the player's own goats, or a fresh one that's for sale. It goes if it `is_ticked`.
 pub data Lot { member: Member, is_fresh: Bool, is_ticked: Bool }
 
-pub type Refusal = too_few(Breed) | too_many(Breed) | too_dear
+pub type Refusal = not_at_strength(Breed) | too_dear
 
 // The player's goats come first, in their order, so a fresh one counts as the youngest of its herd.
 pub type Market {
@@ -141,8 +141,7 @@ pub fn Market.refusals(self, ledger: Ledger) -> List<Refusal> {
 
   var refusals = List<Refusal>()
   for breed in Breed.all {
-    if @going(breed) < breed.head_count { refusals.push(:too_few(breed)) }
-    if @going(breed) > breed.head_count { refusals.push(:too_many(breed)) }
+    if @going(breed) != breed.head_count { refusals.push(:not_at_strength(breed)) }
   }
 
   if not ledger.can_afford(@purchase()) { refusals.push(:too_dear) }

@@ -80,11 +80,11 @@ test "the herds can't set off unless each is at strength and the purse covers th
   expect market.refusals(ledger_with(99)) == [:too_dear]
 
   market.tick("Marge", false)
-  expect market.refusals(ledger_with(100)) == [:too_few(:saanen)]
+  expect market.refusals(ledger_with(100)) == [:not_at_strength(:saanen)]
   market.add_fresh(:saanen)
   expect market.refusals(ledger_with(100)) == [:too_dear]
   market.tick("Daisy", true)
-  expect market.refusals(ledger_with(100)) == [:too_many(:saanen), :too_dear]
+  expect market.refusals(ledger_with(100)) == [:not_at_strength(:saanen), :too_dear]
   market.remove_fresh(:saanen)
   expect market.refusals(ledger_with(100)) == []
 }

@@ -24,6 +24,7 @@ var listener = Listener()
 pub fn press(event: KeyEvent) {
   if event.repeat { return }
   chosen = @listener.press(event, all) else return
+  if game.market is not none and chosen is not :open(:ledger | :help) { return }
   match chosen {
     :choose(breed) => game.choose_herd(breed)
     :wash => game.toggle_wash()

@@ -9,7 +9,7 @@ import ./game
 pub view Controls() {
   <nav class="controls" aria-label="Controls">
     if game.census.job.outcome() is not none and game.reading != game.Reading.bill {
-      <button class="primary" on.click={game.move_on()}>"Next hill"</button>
+      <button class="primary" on.click={game.go_to_market()}>"Next hill"</button>
     }
     <button
       class="wash"
@@ -65,7 +65,7 @@ pub view ZoomButtons() {
   />
 }
 
-view IconButton(label: Str, icon: icons.Drawing, ...button) {
+pub view IconButton(label: Str, icon: icons.Drawing, ...button) {
   <button class="icon" aria-label={label} data-tip={label} ...>
     <Icon name={icon}/>
   </button>

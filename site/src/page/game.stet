@@ -5,11 +5,11 @@ import widgets/toasts
 import ../art/camera { Camera }
 import ../art/slope
 import ../life/breed { Breed }
+import ../life/career { Career }
 import ../life/crowd { goat_covering }
 import ../life/market { Market }
 import ../life/world { World }
 import ../rules/job { forfeit }
-import ../rules/ledger { Ledger }
 import ./census { Census }
 import ./news { Reporter }
 
@@ -28,8 +28,13 @@ pub type Device = pointer | keyboard
 // none while a finger is undecided, and until a press on a goat is dragged.
 data Press { device: Device, bucket_at: Vec2? = none }
 
-pub var hillside_number = 1
-pub var ledger = Ledger()
+pub var career = Career()
+
+// The market as it opened, for as long as the player is there. The world is then the last hill's.
+pub var market: Market? = none
+
+// It counts the times that a hill or a market has been entered.
+pub var arrivals = 0
 pub var world = World(1)
 pub var census = Census(@world)
 var reporter = Reporter(@census)
@@ -66,7 +71,7 @@ fn edge_push(along: F32) -> F32 {
 
 fn take_census() {
   if @census.job.outcome() is none and @world.job.outcome() is not none {
-    @ledger.add_bill(@world.job)
+    @career.end_job(@world)
     open(:bill)
   }
 
@@ -100,9 +105,20 @@ pub action ask_to_give_up() {
   take_census()
 }
 
-pub fn move_on() {
-  @hillside_number += 1
-  @world = World.arrive(@hillside_number, Market(@world.flock(), @hillside_number).leavers())
+pub fn go_to_market() {
+  @career.end_job(@world)
+  arrive()
+}
+
+pub fn set_off(choices: Market) {
+  if @career.set_off(choices) { arrive() }
+}
+
+// Opens the career's market, or starts its job.
+fn arrive() {
+  @arrivals += 1
+  @market = @career.market()
+  if @career.world() is some(start) { @world = start }
   @census = Census(@world)
   @reporter = Reporter(@census)
   (@pace, @reading, @is_washing) = (Pace.steady, none, false)

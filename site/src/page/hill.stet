@@ -24,8 +24,8 @@ task find_gpu {
 }
 
 task play {
-  run while @has_gpu == true and @screen is some(canvas)
-  restart on game.hillside_number
+  run while @has_gpu == true and game.market is none and @screen is some(canvas)
+  restart on game.arrivals
 
   var scene = Scene(game.world)
   var last_frame = await Window.next_frame()

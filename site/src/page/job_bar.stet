@@ -16,7 +16,7 @@ pub view JobBar() {
   <section class="job" aria-label="The job">
     <h1>
       "Goats for Hire"
-      <small class="day">"Hill {game.hillside_number}, day {game.census.day}"</small>
+      <small class="day">"Hill {game.career.hill_number()}, day {game.census.day}"</small>
     </h1>
     <Progress
       food={:bramble}
@@ -46,7 +46,7 @@ pub view JobBar() {
       <small>"Earned"</small>
       <b>{pounds(@job.bill().total())}</b>
     </div>
-    <Purse amount={game.ledger.purse()}/>
+    <Purse amount={game.career.ledger.purse()}/>
   </section>
 }
 
@@ -89,11 +89,11 @@ pub view FinalBill(job: Job, book: Ledger, on.close) {
     if book.has_just_earned_farm() { <Farm book={book}/> }
     <p class="muted">
       "Your purse now has "<b class="new-purse">{pounds(book.purse())}</b>". "
-      "The herds will take all that they've learned to the next hill, good and bad."
+      "The market is next. The goats that you keep will take all that they've learned, good and bad."
     </p>
     <div class="row">
       <button on.click={on.close()}>"Stay and watch"</button>
-      <button class="primary end" on.click={game.move_on()}>"Next hill"</button>
+      <button class="primary end" on.click={game.go_to_market()}>"Next hill"</button>
     </div>
   </AlertDialog>
 }

@@ -1,0 +1,90 @@
+// The market between two hills, and its till.
+import icons { Icon }
+import ../life/breed { Breed }
+import ../life/flock { most_pots }
+import ../life/market { Market, Refusal }
+import ../rules/ledger { pot_price }
+import ./controls { IconButton }
+import ./game
+import ./ledger_book { Purse }
+import ./money { pounds }
+import ./pen { Pen }
+import ./stepper { Stepper }
+
+pub view MarketPlace(opened: Market) {
+  var choices = opened
+
+  <div class="market">
+    <header>
+      <hgroup>
+        <h1 tabindex="-1" autofocus>"The market"</h1>
+        <p>"On the way to hill {game.career.hill_number() + 1}"</p>
+      </hgroup>
+      <Purse amount={game.career.ledger.purse()}/>
+      <nav aria-label="Controls">
+        <IconButton label="Ledger" icon={icons.scroll_text} on.click={game.open(:ledger)}/>
+        <IconButton
+          label="How to play"
+          icon={icons.circle_question_mark}
+          on.click={game.open(:help)}
+        />
+      </nav>
+    </header>
+    <div class="stalls">
+      for breed in Breed.all { <Pen breed={breed} choices={edit @choices}/> }
+    </div>
+    <Till choices={edit @choices}/>
+  </div>
+}
+
+view Till(edit choices: Market) {
+  live cost = @choices.purchase().cost()
+  live purse = game.career.ledger.purse()
+  live refusals = @choices.refusals(game.career.ledger)
+
+  <section class="till" aria-label="The till">
+    <div class="offer">
+      <span>
+        <b>"Bitter wash, {pounds(pot_price)} a pot"</b>
+        <small>{note_on_wash(@choices)}</small>
+      </span>
+      <Stepper
+        noun="pot"
+        count={@choices.pots_bought}
+        most={@choices.most_pots_to_buy()}
+        on.more={@choices.buy_pots(@choices.pots_bought + 1)}
+        on.fewer={@choices.buy_pots(@choices.pots_bought - 1)}
+      />
+    </div>
+    <dl>
+      <div><dt>"Cost"</dt><dd>{pounds(@cost)}</dd></div>
+      <div><dt>"Left"</dt><dd class.danger={@purse < @cost}>{pounds(@purse - @cost)}</dd></div>
+      <div><dt>"Pots on arrival"</dt><dd>"{@choices.pots_on_arrival()}"</dd></div>
+    </dl>
+    <p id="refusals" role="status">
+      {@refusals.map(refusal => explain(refusal, @choices, @purse)).join(" ")}
+    </p>
+    <button
+      class="primary"
+      aria-disabled={not @refusals.is_empty()}
+      aria-describedby="refusals"
+      on.click={game.set_off(@choices)}
+    >
+      "Set off"
+    </button>
+  </section>
+}
+
+fn note_on_wash(choices: Market) -> Text {
+  if choices.pots_left == most_pots { return "You have {most_pots}, and can carry no more." }
+  "You have {choices.pots_left}, and get 1 free. You can carry {most_pots}."
+}
+
+fn explain(refusal: Refusal, choices: Market, purse: Int) -> Text {
+  match refusal {
+    :not_at_strength(breed) =>
+      "You need {breed.head_count} {breed.label}, not {choices.going(breed)}."
+    :too_dear =>
+      "Your purse has {pounds(purse)}, and can't cover {pounds(choices.purchase().cost())}."
+  }
+}

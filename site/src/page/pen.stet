@@ -1,0 +1,112 @@
+// One herd's pen at the market: who is going, what each likes, and the fresh goats for sale.
+import fields
+import icons { Icon }
+import extra/data_table { Column, column }
+import ../life/breed { Breed }
+import ../life/market { Lot, Market }
+import ../rules/food { Food }
+import ../rules/ledger { goat_price }
+import ../rules/taste { Taste }
+import ./money { pounds }
+import ./pictures { FoodPicture }
+import ./stepper { Stepper }
+
+// The table needs only this much, since its cells are drawn from the lots themselves.
+pub data Row { name: Text, lot: Int }
+
+pub Row is fields.Fields
+
+fn columns() -> List<Column> {
+  [column("name", "Goat", sortable: false)]
+    + Food.all.map(food => column(food.name, food.title(), sortable: false, has_data: false))
+}
+
+// A fresh goat isn't shown until she's been asked for.
+fn rows_of(lots: [Lot], breed: Breed) -> List<Row> {
+  var rows = List<Row>()
+  for k, lot in lots {
+    if lot.member.breed == breed and (lot.is_ticked or not lot.is_fresh) {
+      rows.push(Row { name: lot.member.name, lot: k })
+    }
+  }
+
+  rows
+}
+
+pub view Pen(breed: Breed, edit choices: Market) {
+  live table = data_table.table(rows_of(@choices.lots, breed), row => row.name, columns())
+  live going = @choices.going(breed)
+
+  <section class="pen {breed.name}" aria-label={breed.label}>
+    <header>
+      <h2>{breed.label}</h2>
+      <p class="strength" class.danger={@going != breed.head_count}>
+        "{@going} of {breed.head_count} going"
+      </p>
+    </header>
+    <data_table.Table table={@table} label="The {breed.label}' likings" cards={false}>
+      view header(_, heading) {
+        <th scope="col">
+          if Food.from_name(heading.field) is some(food) {
+            <FoodPicture food={food}/>
+          }
+          <span>{heading.label}</span>
+        </th>
+      }
+      view cell(row, field) {
+        lot = @choices.lots[row.lot]
+        if Food.from_name(field) is some(food) {
+          <Liking taste={lot.member.goat.taste(food)}/>
+        } else {
+          <GoatName lot={lot} on.tick={@choices.tick(row.name, value)}/>
+        }
+      }
+    </data_table.Table>
+    <div class="offer">
+      <span>
+        <b>"Fresh {breed.label}, {pounds(goat_price)} each"</b>
+        <small>{breed.upbringing}</small>
+      </span>
+      <Stepper
+        noun="fresh {breed.label[..breed.label.size - 1]}"
+        count={@choices.fresh_going(breed)}
+        most={breed.head_count}
+        on.more={@choices.add_fresh(breed)}
+        on.fewer={@choices.remove_fresh(breed)}
+      />
+    </div>
+  </section>
+}
+
+view GoatName(lot: Lot, on.tick: Bool) {
+  member = lot.member
+
+  <label class="goat">
+    if lot.is_fresh {
+      <span class="fresh" role="img" aria-label="Fresh"><Icon name={icons.sparkles}/></span>
+    } else {
+      <input
+        type="checkbox"
+        aria-label="Take {member.name}"
+        checked={lot.is_ticked}
+        on.change={on.tick(checked)}
+      />
+    }
+    <span class="name">{member.name}</span>
+    if member.goat.taste(:apple).is_liked() {
+      <span class="raider" role="img" aria-label="Likes apple leaves" data-tip="Likes apple leaves">
+        <Icon name={icons.apple}/>
+      </span>
+    }
+  </label>
+}
+
+view Liking(taste: Taste) {
+  match taste {
+    :tried(amount) => <span class="badge" class.success={amount > 0} class.danger={amount <= 0}>
+      "{amount}"
+    </span>
+    :seen(_) => <span class="badge seen" role="img" aria-label="curious">"?"</span>
+    :unknown => {}
+  }
+}
