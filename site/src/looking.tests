@@ -4,14 +4,18 @@ import test_tabs { BrowserTab, TestColor, css, open_blank_tab, wait }
 import ./art/camera { Camera }
 import ./art/slope
 import ./life/breed { Breed }
+import ./life/career { Career }
 import ./life/world { World }
+import ./page/saving
 
 pub fn open_game(
   has_touch_screen: Bool = false,
   width: Int = 960,
   height: Int = 600,
+  saved: Career? = none,
 ) -> BrowserTab {
   tab = open_blank_tab()
+  if saved is some(career) { tab.store(:local, saving.key, saving.encode(career)) }
   if has_touch_screen { tab.add_touch_screen() }
   tab.add_gpu()
   tab.resize(width, height)
@@ -19,6 +23,14 @@ pub fn open_game(
   tab.set_gpu_drawing(false)
   tab.visit("/")
   play_for(tab, 100ms)
+  tab
+}
+
+// It has no GPU, so no time passes on a hill.
+pub fn open_saved(career: Career) -> BrowserTab {
+  tab = open_blank_tab()
+  tab.store(:local, saving.key, saving.encode(career))
+  tab.visit("/")
   tab
 }
 

@@ -1,4 +1,5 @@
 // The four herds that are for hire, and what they were raised on.
+import json { Json }
 import random { Rng }
 import ../rules/food { Food, food_count }
 import ../rules/goat { Goat }
@@ -10,6 +11,8 @@ pub table Breed | label: Str    | head_count: Int | upbringing: Str {
   bagot         | "Bagots"      | 5               | "Moorland goats, raised on thistles and bracken."
   guernsey      | "Guernseys"   | 6               | "Fine bramble eaters, but they grew up in an orchard."
 }
+
+pub Breed is Json
 
 // The food is unfamiliar if this is none.
 table usual_liking(breed: Breed, food: Food) -> Int? {

@@ -1,4 +1,5 @@
 // The game from one hill to the next: what's been earned and spent, and what's being taken along.
+import json { Json }
 import ../rules/ledger { Ledger }
 import ./breed { Breed }
 import ./flock { Flock }
@@ -18,6 +19,9 @@ pub type Career { pub readonly ledger: Ledger, pub readonly stage: Stage }
   claim every k, entry in @ledger.entries {
     entry is :bill(_) or (k > 0 and @ledger.entries[k - 1] is :bill(_))
   }
+
+pub Stage is Json
+pub Career is Json
 
 pub fn Career.new() -> Career {
   claim result.stage is :first_hill and result.ledger.purse() == 0

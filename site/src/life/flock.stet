@@ -1,4 +1,6 @@
 // The goats and the wash that go from one hill to the next.
+import json { Json }
+import ../rules/food { Food }
 import ../rules/goat { Goat }
 import ./breed { Breed }
 import ./family { most_goats }
@@ -10,12 +12,25 @@ pub type Pots = Int where 0 <= it <= most_pots
 
 // All that there is to a goat, apart from where it stands and what it's doing.
 pub data Member { name: Text, breed: Breed, mother: Text?, growth: F32, goat: Goat }
+  where 0 <= growth <= 1 and mother != name and has_lawful_diet(goat)
+
+// A count has to leave room for adding up, and no goat lives to eat 2^31 mouthfuls.
+fn has_lawful_diet(goat: Goat) -> Bool {
+  Food.all.all(food => 0 <= goat.mouthfuls_of(food) <= i32.max_value())
+    and goat.recent_meals.all(
+      meal => meal.food == :apple or meal.is_bitter == (meal.food == :ragwort)
+    )
+}
 
 // Each herd's members are in the order of their births.
 pub type Flock { pub readonly members: List<Member>, pub readonly pots: Pots }
   where members.size <= most_goats
     and Breed.all.all(breed => head_count(members, breed) >= breed.head_count)
+  // allow(slow-guard): there are at most 36.
   claim have_own_names(@members)
+
+pub Member is Json
+pub Flock is Json
 
 pub spec fn have_own_names(members: [Member]) -> Bool {
   every k, member in members {

@@ -12,6 +12,7 @@ import ../life/world { World }
 import ../rules/job { forfeit }
 import ./census { Census }
 import ./news { Reporter }
+import ./saving
 
 pub table Pace | steps_per_frame: Int {
   paused       | 0
@@ -28,14 +29,14 @@ pub type Device = pointer | keyboard
 // none while a finger is undecided, and until a press on a goat is dragged.
 data Press { device: Device, bucket_at: Vec2? = none }
 
-pub var career = Career()
+pub var career = saving.saved_career() else Career()
 
-// The market as it opened, for as long as the player is there. The world is then the last hill's.
-pub var market: Market? = none
+// The market as it opened, for as long as the player is there. The world is then out of use.
+pub var market = @career.market()
 
 // It counts the times that a hill or a market has been entered.
 pub var arrivals = 0
-pub var world = World(1)
+pub var world = @career.world() else World(1)
 pub var census = Census(@world)
 var reporter = Reporter(@census)
 pub var camera = Camera()
@@ -47,6 +48,26 @@ pub var pace = Pace.steady
 
 // Only the press that's under way can lead a herd. The game may end it before its device is lifted.
 var held: Press? = none
+
+task check_saved_game { report_if_unreadable() }
+
+fn report_if_unreadable() {
+  if saving.saved_career() is none {
+    report("The saved game couldn't be read, so a new one has begun.")
+  }
+}
+
+fn save() {
+  if saving.save(@career) { return report.stop() }
+  report("The game couldn't be saved. You can play on, but a reload would lose this.")
+}
+
+// Unlike news, it stays until it's dismissed or out of date.
+action report(trouble: Text) {
+  restart if running
+
+  _ = await toasts.show_with_button(trouble, "OK", kind: :error, duration: 0s)
+}
 
 // Moves the game on by one frame.
 pub fn advance(seconds: F32, aspect: F32) {
@@ -72,6 +93,7 @@ fn edge_push(along: F32) -> F32 {
 fn take_census() {
   if @census.job.outcome() is none and @world.job.outcome() is not none {
     @career.end_job(@world)
+    save()
     open(:bill)
   }
 
@@ -108,10 +130,13 @@ pub action ask_to_give_up() {
 pub fn go_to_market() {
   @career.end_job(@world)
   arrive()
+  save()
 }
 
 pub fn set_off(choices: Market) {
-  if @career.set_off(choices) { arrive() }
+  if not @career.set_off(choices) { return }
+  arrive()
+  save()
 }
 
 // Opens the career's market, or starts its job.

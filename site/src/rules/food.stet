@@ -1,4 +1,5 @@
 // The six things that grow on the hillside.
+import json { Json }
 
 // `full_size` is how many mouthfuls a grown plant has. `goodness` is how much a mouthful that sits
 // well raises a goat's liking for more.
@@ -10,6 +11,8 @@ pub table Food | label: Str     | full_size: Int | goodness: Int {
   ragwort      | "ragwort"      | 5              | 0
   apple        | "apple leaves" | 60             | 6
 }
+
+pub Food is Json
 
 pub const food_count = 6
 

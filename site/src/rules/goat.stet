@@ -1,6 +1,7 @@
 // One goat's tastes, appetite and digestion. It's all whole numbers, and other modules can change a
 // Goat only through these methods. The claims spell out their numbers, so that a slip in a constant
 // can't change the rule along with the code.
+import json { Json }
 import ./food { Food, food_count }
 import ./taste { Taste }
 
@@ -44,6 +45,9 @@ pub type Goat {
   claim every pub method except [swallow, digest] {
     @hunger == old @hunger and @recent_meals == old @recent_meals
   }
+
+pub Meal is Json
+pub Goat is Json
 
 pub fn Goat.new(tastes: [Taste; food_count], caution: Int = 20) -> Goat {
   claim result.is_fresh()

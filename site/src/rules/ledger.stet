@@ -1,4 +1,5 @@
 // Every bill and purchase so far. The purse isn't kept apart from them, so it can't drift.
+import json { Json }
 import ./job { Job }
 
 pub const farm_price = 2000
@@ -28,9 +29,15 @@ pub fn Entry.amount(self) -> Int {
 
 pub type Ledger { pub readonly entries: List<Entry> }
   // No purchase ever took the purse below zero.
+  // allow(slow-guard): a hill takes minutes to play, and adds at most two entries.
   claim every k, entry in @entries {
     entry is :bill(_) or @entries[..k + 1].sum(earlier => earlier.amount()) >= 0
   }
+
+pub Payment is Json
+pub Purchase is Json
+pub Entry is Json
+pub Ledger is Json
 
 pub fn Ledger.new() -> Ledger {
   claim result.entries.is_empty()

@@ -1,4 +1,5 @@
 // What one goat believes about one food.
+import json { Json }
 
 pub const least_liking = -100
 pub const most_liking = 100
@@ -16,6 +17,8 @@ pub type Sightings = Int where 1 <= it <= most_sightings
 // A food is unfamiliar until it's been `tried`. `seen` counts the mouthfuls of it that the goat has
 // watched its companions take.
 pub type Taste = unknown | seen(Sightings) | tried(Liking)
+
+pub Taste is Json
 
 // An unfamiliar food is neither liked nor disliked.
 pub fn Taste.liking(self) -> Liking {
