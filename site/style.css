@@ -66,7 +66,7 @@ dialog h2 { font: 700 1.4rem var(--font-heading); }
 .farm { display: flex; gap: 12px; align-items: center; max-width: none; padding: 10px 14px; border-radius: 12px; background: var(--gold); font-family: var(--font-heading); font-size: 1.05rem; }
 .farm svg { flex: none; width: 2rem; height: 2rem; color: #c25a3c; }
 .bill { width: 26rem; }
-.bill h2 { outline: none; }
+.bill h2, .stopped h2, .market h1 { outline: none; }
 .bill dl { display: grid; gap: 0.3rem; }
 .bill dl div { display: flex; align-items: baseline; justify-content: space-between; }
 .bill dl div:last-child { padding-top: 0.4rem; border-top: 1px solid var(--border); font-weight: 700; }

@@ -1,5 +1,5 @@
 // The page's layout.
-import widgets/dialog { ConfirmDialog }
+import widgets/dialog { AlertDialog, ConfirmDialog }
 import widgets/toasts { ToastList }
 import widgets/tooltips { Tooltips }
 import ./page/advice { advise }
@@ -31,7 +31,9 @@ view Page() {
         <HerdCards/>
       </footer>
     }
-    if game.reading is some(reading) {
+    if game.is_stopped {
+      <Stopped/>
+    } else if game.reading is some(reading) {
       match reading {
         :herd_book => <HerdBook on.close={game.open(none)}/>
         :ledger => <LedgerBook book={game.career.ledger} on.close={game.open(none)}/>
@@ -47,4 +49,13 @@ view Page() {
     <ToastList/>
     <Tooltips/>
   </main>
+}
+
+// Nothing closes it but loading the other tab's game.
+view Stopped() {
+  <AlertDialog aria-label="Stopped" class="stopped" on.close={}>
+    <h2 tabindex="-1" autofocus>"The game has moved to another tab"</h2>
+    <p>"That tab has saved or started over, so this one has stopped."</p>
+    <button class="primary" on.click={game.load()}>"Load that game"</button>
+  </AlertDialog>
 }

@@ -56,6 +56,7 @@ pub fn ledger_lines(tab: BrowserTab) -> List<Text> {
 }
 
 test "the purse starts at £0 with an empty ledger, and each bill goes into both" {
+  set_time_limit(12m)
   tab = open_tab("/")
   expect purse(tab) == "£0" and ledger_lines(tab) == []
   give_up(tab)

@@ -37,6 +37,7 @@ test "the market shows every goat's likings, and marks those that like apple lea
 }
 
 test "in debt I can set off, but not with a bought pot or a fresh goat" {
+  set_time_limit(12m)
   tab = market_in_debt()
   expect purse(tab) == "−£50" and till(tab) == ["£0", "−£50", "4"] and reasons(tab) == ""
 

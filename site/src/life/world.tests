@@ -7,6 +7,9 @@ pub fn next_hillside(world: World, seed: Int) -> World {
   World.arrive(seed, market.leavers())
 }
 
+// It's as if the job had gone as these books say.
+pub fn with_books(world: World, job: Job) -> World { World { ..world, job } }
+
 pub fn run_for(edit world: World, seconds: Int) {
   for _ in 0..seconds * 10 { world.step(0.1) }
 }

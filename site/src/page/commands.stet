@@ -22,7 +22,7 @@ pub const all: List<Command<Action>> = [
 var listener = Listener()
 
 pub fn press(event: KeyEvent) {
-  if event.repeat { return }
+  if event.repeat or game.is_stopped { return }
   chosen = @listener.press(event, all) else return
   if game.market is not none and chosen is not :open(:ledger | :help) { return }
   match chosen {

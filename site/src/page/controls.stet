@@ -50,6 +50,9 @@ pub view Controls() {
           <Icon name={icons.flag}/>"Give up this job"
         </MenuItem>
       }
+      <MenuItem on.click={game.ask_to_start_over()}>
+        <Icon name={icons.rotate_ccw}/>"Start over"
+      </MenuItem>
     </Menu>
   </nav>
 }

@@ -1,5 +1,6 @@
 // The state of the page, and all that a player can do to it.
 import shading { Vec2 }
+import storage
 import widgets/dialog
 import widgets/toasts
 import ../art/camera { Camera }
@@ -46,35 +47,18 @@ pub var is_seeing_as_herd = false
 pub var reading: Reading? = none
 pub var pace = Pace.steady
 
+// Another tab has saved, so this one's game is out of date.
+pub var is_stopped = false
+
 // Only the press that's under way can lead a herd. The game may end it before its device is lifted.
 var held: Press? = none
-
-task check_saved_game { report_if_unreadable() }
-
-fn report_if_unreadable() {
-  if saving.saved_career() is none {
-    report("The saved game couldn't be read, so a new one has begun.")
-  }
-}
-
-fn save() {
-  if saving.save(@career) { return report.stop() }
-  report("The game couldn't be saved. You can play on, but a reload would lose this.")
-}
-
-// Unlike news, it stays until it's dismissed or out of date.
-action report(trouble: Text) {
-  restart if running
-
-  _ = await toasts.show_with_button(trouble, "OK", kind: :error, duration: 0s)
-}
 
 // Moves the game on by one frame.
 pub fn advance(seconds: F32, aspect: F32) {
   @camera.resize(aspect)
 
   // A dialog can open in the middle of a press, and then the canvas may never hear it end.
-  if @reading is not none or ask_to_give_up.running { return release() }
+  if is_waiting() { return release() }
   if @held?.bucket_at is some(uv) {
     @camera.drag(uv.map(edge_push) * seconds)
     lead_to(uv)
@@ -83,6 +67,10 @@ pub fn advance(seconds: F32, aspect: F32) {
   before = @world.time
   for _ in 0..@pace.steps_per_frame { @world.step(seconds) }
   if @world.has_chimed(before, 0.5) { take_census() }
+}
+
+fn is_waiting() -> Bool {
+  @reading is not none or @is_stopped or ask_to_give_up.running or ask_to_start_over.running
 }
 
 // Holding the bucket near an edge of the canvas scrolls the view.
@@ -218,4 +206,68 @@ pub fn end_press(device: Device) {
 pub fn release() {
   @held = none
   @world.put_down_bucket()
+}
+
+// ## Saving
+
+task check_saved_game { report_if_unreadable() }
+
+live other_tabs = storage.watch(saving.key, on.outside_change: stop_if_overtaken())
+
+fn save() {
+  if saving.save(@career) { return report.stop() }
+  report("The game couldn't be saved. You can play on, but a reload would lose this.")
+
+  // A tab that was asleep may not have heard of another's save.
+  stop_if_overtaken()
+}
+
+fn stop_if_overtaken() {
+  if not saving.is_overtaken() { return }
+  @is_stopped = true
+  ask_to_give_up.stop()
+  ask_to_start_over.stop()
+  report.stop()
+}
+
+pub fn load() {
+  saving.catch_up()
+  begin(saving.saved_career() else Career())
+  report_if_unreadable()
+}
+
+pub action ask_to_start_over() {
+  skip if running
+
+  is_sure = await dialog.confirm(
+    "Start over?",
+    detail: "This erases your purse, your ledger and all that your goats have learned.",
+    accept: "Erase it all",
+    is_destructive: true,
+  )
+  if not is_sure { return }
+  begin(Career())
+  if saving.erase() { return report.stop() }
+  report("The saved game couldn't be erased, so a reload may bring it back.")
+  stop_if_overtaken()
+}
+
+// All is as it would be if the page had just opened on this career.
+fn begin(career_to_play: Career) {
+  (@career, @is_stopped) = (career_to_play, false)
+  (@camera, @chosen_herd, @is_seeing_as_herd) = (Camera(), Breed.saanen, false)
+  arrive()
+}
+
+fn report_if_unreadable() {
+  if saving.saved_career() is none {
+    report("The saved game couldn't be read, so a new one has begun.")
+  }
+}
+
+// Unlike news, it stays until it's dismissed or out of date.
+action report(trouble: Text) {
+  restart if running
+
+  _ = await toasts.show_with_button(trouble, "OK", kind: :error, duration: 0s)
 }

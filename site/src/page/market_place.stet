@@ -23,6 +23,7 @@ pub view MarketPlace(opened: Market) {
       <Purse amount={game.career.ledger.purse()}/>
       <nav aria-label="Controls">
         <IconButton label="Ledger" icon={icons.scroll_text} on.click={game.open(:ledger)}/>
+        <IconButton label="Start over" icon={icons.rotate_ccw} on.click={game.ask_to_start_over()}/>
         <IconButton
           label="How to play"
           icon={icons.circle_question_mark}
