@@ -39,8 +39,8 @@ canvas:focus-visible + .aim { display: block; }
 
 .controls { display: flex; flex-wrap: wrap; gap: 6px; justify-content: end; margin-left: auto; }
 .stage .zoomable-buttons { position: static; gap: 6px; }
-.stage > header button { box-shadow: 0 2px 8px #0003; }
-.stage > header button:not(.primary) { background: var(--paper); }
+.stage > header button:not([role=menuitem]) { box-shadow: 0 2px 8px #0003; }
+.stage > header button:where(:not([role=menuitem])):not(.primary) { background: var(--paper); }
 .stage > header button[aria-pressed="true"] { background: var(--soil); color: var(--paper); }
 
 /* News mustn't get in the way of leading a herd. */
@@ -61,7 +61,8 @@ dialog h2 { font: 700 1.4rem var(--font-heading); }
 .book .more { display: flex; gap: 6px; align-items: center; justify-content: end; max-width: none; font-weight: 700; }
 .book td { padding-block: 0.25rem; }
 .ledger { width: 32rem; }
-.ledger td { padding-block: 0.25rem; }
+.ledger tr { --row-background: var(--paper); }
+.ledger th { background: var(--paper); }
 .star-count { color: #a87400; }
 .farm { display: flex; gap: 12px; align-items: center; max-width: none; padding: 10px 14px; border-radius: 12px; background: var(--gold); font-family: var(--font-heading); font-size: 1.05rem; }
 .farm svg { flex: none; width: 2rem; height: 2rem; color: #c25a3c; }
@@ -120,10 +121,83 @@ button.herd[aria-pressed="true"] { background: var(--paper); box-shadow: 0 0 0 3
 /* The market */
 
 .stage[hidden] { display: none; }
-.market { grid-row: 1 / -1; display: grid; grid-template: "sky sky" auto "stalls till" minmax(0, 1fr) / minmax(0, 1fr) 16rem; }
-.market > header { grid-area: sky; display: flex; gap: 10px; align-items: center; }
-.stalls { grid-area: stalls; overflow-y: auto; }
-.till { grid-area: till; }
+.market { grid-row: 1 / -1; display: grid; grid-template: "sky sky" 140px "stalls till" minmax(0, 1fr) / minmax(0, 1fr) 17rem; background: linear-gradient(#86b455 140px, #5f9140); }
+.market > header { grid-area: sky; position: relative; isolation: isolate; display: flex; gap: 6px; align-items: start; justify-content: space-between; padding: 10px 12px; background: linear-gradient(#8cc4ee, #e2f1f4); }
+.fair-picture { position: absolute; inset: auto 0 0; z-index: -1; width: 100%; height: 120px; }
+.market .sign { display: flex; gap: 18px; align-items: center; padding: 5px 6px 5px 16px; border-radius: 14px; background: var(--paper); box-shadow: 0 2px 10px #0003; white-space: nowrap; }
+.market h1 { display: grid; margin: 0; font-size: 1.15rem; line-height: 1.2; }
+.market h1 small { font: 0.72rem/1.2 var(--font-sans); color: var(--muted-foreground); }
+.market nav { display: flex; gap: 6px; }
+.market nav button { background: var(--paper); box-shadow: 0 2px 8px #0003; }
+
+.stalls { grid-area: stalls; position: relative; display: grid; grid-template-columns: repeat(auto-fit, minmax(min(27rem, 100%), 1fr)); grid-auto-rows: max-content; gap: 12px; padding: 6px 12px 12px; overflow-y: auto; }
+.legend { grid-column: 1 / -1; max-width: none; margin: 0; padding: 4px 12px; border-radius: 10px; background: var(--soil); color: var(--paper); font-size: 0.85rem; text-align: center; }
+.legend > span { display: inline-block; margin-left: 0.6em; }
+
+.pen, .till { --background: var(--paper); --card: var(--paper); border-radius: 14px; background: var(--paper); box-shadow: 0 2px 10px #0004; }
+.pen { display: flex; flex-direction: column; overflow: clip; }
+
+/* Each pen has an awning with a scalloped edge, in its herd's color. */
+.pen > header {
+  z-index: 1;
+  display: flex;
+  align-items: center;
+  justify-content: space-between;
+  margin-bottom: -10px;
+  padding: 6px 12px 14px;
+  background: repeating-linear-gradient(90deg, var(--ribbon) 0 28px, var(--paper) 0 56px);
+  mask: linear-gradient(#000 0 0) 0 0 / 100% calc(100% - 10px) no-repeat, radial-gradient(14px 10px at top, #000 96%, #0000) 0 100% / 28px 10.5px repeat-x;
+}
+.pen > header > * { margin: 0; padding: 1px 12px; border-radius: 8px; background: var(--paper); box-shadow: 0 1px 4px #0005; }
+.pen h2 { font: 700 1.1rem/1.4 var(--font-heading); }
+.strength { font-size: 0.85rem; font-weight: 700; }
+.paddock {
+  display: flex;
+  align-items: end;
+  justify-content: center;
+  height: 72px;
+  padding: 0 8px 5px;
+  background:
+    linear-gradient(#0000 30px, #b98f5c 0 34px, #0000 0 42px, #b98f5c 0 46px, #0000 0),
+    repeating-linear-gradient(90deg, #0000 0 25px, #8a6240 0 31px, #0000 0 56px) 0 25px / 100% 29px no-repeat,
+    linear-gradient(#bfe0f2, #e2f1f4 44px, #9cc463 0, #76a848);
+}
+.paddock > span { flex: 0 1 54px; min-width: 0; transform-origin: bottom; }
+.paddock .goat-picture { display: block; width: 100%; }
+.paddock .gap { filter: brightness(0); opacity: 0.18; }
+
+.pen .data-table { border: 0; border-radius: 0; }
+.pen tr { --row-background: var(--paper); }
+.pen table { width: 100%; min-width: 0; table-layout: fixed; }
+.pen th, .pen td { height: auto; padding: 1px 0; text-align: center; }
+.pen thead th { padding-top: 4px; background: var(--paper); font-size: 0.7rem; line-height: 1.1; white-space: normal; vertical-align: top; }
+.pen thead th:first-child { width: 8.2rem; padding: 4px 12px; text-align: left; vertical-align: bottom; }
+.pen thead .food-picture { display: block; width: 24px; margin: auto; }
+.pen tr:has(input:not(:checked)) { --row-background: #ece6d4; }
+.pen tr:has(input:not(:checked)) .name { color: var(--muted-foreground); text-decoration: line-through; }
+.pen .badge { padding-inline: 5px; }
+.goat { display: flex; gap: 7px; align-items: center; min-height: 28px; padding-left: 12px; }
+.fresh { display: flex; color: #a87400; }
+.raider { display: inline-flex; vertical-align: middle; }
+.raider svg { color: #8f1d16; fill: #f0362c; }
+.badge.seen { background: #dcebfd; color: #1a5fb4; }
+
+.offer { display: flex; gap: 4px 10px; align-items: center; justify-content: space-between; }
+.offer > span:first-child { display: grid; line-height: 1.25; }
+.offer small { color: var(--muted-foreground); font-size: 0.75rem; }
+.pen .offer { padding: 6px 12px; background: #f3ecd6; }
+.stepper { display: flex; flex: none; align-items: center; }
+.stepper button { background: #fff; box-shadow: 0 0 0 1px #0003; }
+.stepper output { width: 2em; font-weight: 700; text-align: center; }
+
+.till { grid-area: till; align-self: start; display: grid; gap: 12px; max-height: calc(100% - 18px); margin: 6px 12px 12px 0; padding: 14px; overflow-y: auto; }
+.till .offer { flex-wrap: wrap; row-gap: 8px; }
+.till dl { display: grid; gap: 4px; margin: 0; padding-top: 10px; border-top: 1px solid var(--border); }
+.till dl div { display: flex; align-items: baseline; justify-content: space-between; }
+.till dd { margin: 0; font-size: 1.1rem; font-weight: 700; font-variant-numeric: tabular-nums; }
+#refusals { order: 1; margin: 0; color: #b3261e; font-size: 0.85rem; line-height: 1.25; }
+#refusals:empty { position: absolute; }
+main:has(.market) .toasts { --toasts-inset: 54px auto auto 12px; }
 
 @media (max-width: 1000px) {
   button.herd { grid-template-columns: auto 1fr; }
@@ -141,6 +215,18 @@ button.herd[aria-pressed="true"] { background: var(--paper); box-shadow: 0 0 0 3
   .stage .zoomable-buttons { margin-left: auto; }
   .toasts { --toasts-inset: 132px 12px auto; }
   .herds { grid-template-columns: repeat(2, minmax(0, 1fr)); gap: 8px; }
+  .market { grid-template: "sky" 120px "stalls" minmax(0, 1fr) "till" auto / minmax(0, 1fr); }
+  .market .sign { gap: 10px; padding-left: 12px; }
+  .market nav button { padding-inline: 8px; }
+  .fair-picture { height: 80px; }
+  .stalls { padding-inline: 8px; }
+  .pen thead th { font-size: 0.55rem; }
+  .pen thead th:first-child { width: 7.2rem; font-size: 0.7rem; }
+  .goat { gap: 5px; padding-left: 8px; font-size: 0.85rem; }
+  .till { grid-template-columns: 1fr auto; gap: 6px 16px; align-items: center; max-height: none; margin: 0; padding: 8px 12px; border-radius: 14px 14px 0 0; }
+  .till .offer, #refusals { grid-column: 1 / -1; flex-wrap: nowrap; }
+  .till dl { display: flex; justify-content: space-between; padding: 0; border: 0; }
+  .till dl div { display: grid; line-height: 1.2; }
 }
 
 /* A low, wide window has too little sky for the job and the controls, so they stand beside the hill. */
@@ -150,14 +236,29 @@ button.herd[aria-pressed="true"] { background: var(--paper); box-shadow: 0 0 0 3
   .stage > header { display: contents; }
   .job { grid-area: job; flex-direction: column; gap: 0; align-items: start; justify-content: space-evenly; margin: 8px 8px 0; padding: 0 8px; }
   .job h1 { font-size: 0.9rem; }
-  .figure { font-size: 0.8rem; }
+  .figure, .job .purse { font-size: 0.8rem; }
   .controls { grid-area: controls; align-self: start; justify-content: start; margin: 8px 8px 0; }
   .controls button:not(.icon) { width: 100%; }
   .stage .zoomable-buttons { grid-area: zoom; margin: 0 8px; }
   .stage > header .controls button[aria-pressed="true"] { box-shadow: 0 0 0 2px var(--paper); }
   .toasts { --toasts-inset: 0 130px auto auto; }
   .bill { width: 40rem; padding-block: 0.75rem; }
-  .bill dl { gap: 0; }
+  .bill > * { margin-block: 0 0.35rem; }
+  .bill p { max-width: none; }
+  .bill dl { grid-template-columns: 1fr 1fr; gap: 0 2rem; }
+  .bill dl div:last-child { grid-column: 1 / -1; }
+  .farm { padding-block: 4px; }
   .stars > span { display: flex; gap: 6px; align-items: center; }
   .stars svg { width: 1.6rem; height: 1.6rem; }
+}
+
+@media (min-width: 560px) and (max-height: 560px) {
+  .market { grid-template: "sky till" 64px "stalls till" minmax(0, 1fr) / minmax(0, 1fr) 15rem; }
+  .market > header { padding-block: 8px; }
+  .fair-picture { height: 64px; }
+  .till { align-self: stretch; grid-template-columns: 1fr; align-content: start; gap: 8px; max-height: none; margin: 0; padding: 10px 12px; border-radius: 0; }
+  .till .offer { flex-wrap: wrap; }
+  .till dl { display: grid; gap: 0; padding-top: 4px; }
+  .till dl div { display: flex; }
+  #refusals { font-size: 0.75rem; }
 }

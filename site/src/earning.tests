@@ -52,7 +52,7 @@ pub fn ledger_lines(tab: BrowserTab) -> List<Text> {
   tab.press("l")
   cells = tab.texts(css(".ledger tbody tr[aria-rowindex] > *"))
   tab.click("Close")
-  cells.chunks(4).map(line => line.join("|"))
+  cells.chunks(3).map(line => line.join("|"))
 }
 
 test "the purse starts at £0 with an empty ledger, and each bill goes into both" {
@@ -66,7 +66,7 @@ test "the purse starts at £0 with an empty ledger, and each bill goes into both
   give_up(tab)
   tab.click("Stay and watch")
   expect purse(tab) == "−£100"
-  expect ledger_lines(tab) == ["Hill 1|☆☆☆|−£50|−£50", "Hill 2|☆☆☆|−£50|−£100"]
+  expect ledger_lines(tab) == ["Hill 1|☆☆☆|−£50", "Hill 2|☆☆☆|−£50"]
 
   choose_from_menu(tab, "Ledger")
   expect tab.is_visible("You have −£100. A farm of your own takes £2,000.")

@@ -3,11 +3,16 @@ import shading { Vec2, vec2 }
 import test_tabs { BoundingBox, BrowserTab, TestColor, css, open_tab, wait }
 import ./app { strip_four_trees }
 import ./art/slope
+import ./earning { give_up }
+import ./life/breed { Breed }
+import ./life/career { career_after, market_of }
 import ./life/ground { root_of }
+import ./life/market { largest_flock, replace_one }
 import ./life/world { World }
 import ./looking {
-  colors_around, is_blue, is_coat_of, is_red, open_game, play_for, twin_at_opening,
+  colors_around, is_blue, is_coat_of, is_red, open_game, open_saved, play_for, twin_at_opening,
 }
+import ./rules/ledger { cleared_job }
 
 with test_tabs
 
@@ -210,5 +215,69 @@ test "the bill's stars and buttons are all in sight on a phone that's held sidew
   expect boxes.size == 5
   for box in boxes {
     expect box.y >= bill.y and box.y + box.height <= bill.y + bill.height
+  }
+}
+
+fn is_within(box: BoundingBox, frame: BoundingBox) -> Bool {
+  box.x >= frame.x - 0.5
+    and right_of(box) <= right_of(frame) + 0.5
+    and box.y >= frame.y - 0.5
+    and box.y + box.height <= frame.y + frame.height + 0.5
+}
+
+test "in any common window the market's till is in sight, and no goat's line is cut off" {
+  set_time_limit(12m)
+  tab = open_saved(career_after([cleared_job(-1230)], largest_flock()))
+
+  // This gives it every reason to refuse.
+  for breed in ["Toggenburg", "Saanen", "Bagot", "Guernsey"] { tab.click("One more fresh {breed}") }
+  for (width, height) in common_windows {
+    tab.resize(width, height)
+    window = BoundingBox { x: 0, y: 0, width: F64(width), height: F64(height) }
+    boxes = tab.bounding_boxes(
+      css(".sign, .market nav button, .stalls, .till button, .till dl, #refusals")
+    )
+    for k, box in boxes {
+      expect (width, height, k, is_within(box, window)) == (width, height, k, true)
+      expect (width, height, boxes[..k].filter(other => other.overlaps(box))) == (width, height, [])
+    }
+
+    expect tab.bounding_box(css(".stalls")).height > 280
+    expect not tab.overflows_horizontally(css(".stalls"))
+    for breed in Breed.all {
+      expect not tab.overflows_horizontally(css(".pen.{breed.name} .data-table"))
+    }
+
+    // The Guernseys all have an apple after their names.
+    first_cell = tab.bounding_box(css(".pen.guernsey thead th:first-child"))
+    for mark in tab.bounding_boxes(css(".pen.guernsey .raider")) {
+      expect right_of(mark) <= right_of(first_cell) + 4 and mark.width > 12
+    }
+  }
+}
+
+test "a given-up job's bill and the ledger fit a desktop, and a phone that's held either way" {
+  set_time_limit(12m)
+  var career = career_after([cleared_job(560), cleared_job(560)], largest_flock())
+  var market = market_of(career)
+  for breed in Breed.all {
+    for _ in 0..breed.head_count { replace_one(edit market, breed) }
+  }
+
+  market.buy_pots(5)
+  expect career.set_off(market)
+  for (width, height) in [(1280, 800), (390, 780), (780, 390)] {
+    tab = open_saved(career)
+    tab.resize(width, height)
+    give_up(tab)
+    bill = tab.bounding_box(css(".bill"))
+    expect tab.bounding_boxes(css(".bill > :not(.toasts)")).all(box => is_within(box, bill))
+    tab.click("Stay and watch")
+
+    tab.press("l")
+    expect tab.is_visible("23 fresh goats, 5 pots")
+    expect not tab.overflows_horizontally(css(".ledger .data-table"))
+    expect is_within(tab.bounding_box(css(".ledger .data-table")), tab.bounding_box(css(".ledger")))
+    tab.close()
   }
 }

@@ -46,7 +46,7 @@ test "after a job, a reload opens the market with the bill paid and the goats as
   for _ in 0..2 {
     tab.reload()
     expect tab.is_visible("The market") and notices(tab) == []
-    expect purse(tab) == "−£50" and ledger_lines(tab) == ["Hill 1|☆☆☆|−£50|−£50"]
+    expect purse(tab) == "−£50" and ledger_lines(tab) == ["Hill 1|☆☆☆|−£50"]
     expect (tab.count(css(".goat")), till(tab)[2])
       == (if goes_to_market { (24, "3") } else { (23, "4") })
   }
@@ -94,7 +94,8 @@ test "if saving fails the page says so and plays on, and a later save has it all
   tab.click("Next hill")
   expect notices(tab) == []
   tab.reload()
-  expect ledger_lines(tab) == ["Hill 1|★★☆|£530|£530", "1 pot||−£40|£490", "Hill 2|☆☆☆|−£50|£440"]
+  expect purse(tab) == "£440"
+  expect ledger_lines(tab) == ["Hill 1|★★☆|£530", "1 pot||−£40", "Hill 2|☆☆☆|−£50"]
 }
 
 // It has £410 and five pots.
@@ -155,7 +156,7 @@ test "a tab stops when another's job ends, and loading brings up the market" {
 
   tab.click("Load that game")
   expect tab.is_visible("The market") and purse(tab) == "£910"
-  expect ledger_lines(tab) == ["Hill 1|★★☆|£490|£490", "2 pots||−£80|£410", "Hill 2|★★☆|£500|£910"]
+  expect ledger_lines(tab) == ["Hill 1|★★☆|£490", "2 pots||−£80", "Hill 2|★★☆|£500"]
 }
 
 test "each save stops the other tab, and loading stops nobody" {

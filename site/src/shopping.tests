@@ -58,7 +58,7 @@ test "in debt I can set off, but not with a bought pot or a fresh goat" {
   tab.click("Take Honey")
   tab.click("Set off")
   expect tab.texts(css(".day, .wash")) == ["Hill 2, day 1", "Wash × 4"]
-  expect ledger_lines(tab) == ["Hill 1|☆☆☆|−£50|−£50"]
+  expect ledger_lines(tab) == ["Hill 1|☆☆☆|−£50"]
 }
 
 test "the hill's keys do nothing at the market" {

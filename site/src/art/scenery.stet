@@ -34,7 +34,7 @@ pub fn paint() -> List<Mark> {
     marks.append(paint_oak(vec2(x, -1.9), between(edit rng, 0.5, 0.72), edit rng))
   }
 
-  marks.append(paint_cottage())
+  marks.append(paint_cottage(cottage_at))
   (left, right) = (vec2(-0.9, -0.8), vec2(columns + 0.9, -0.8))
   marks.append(paint_wall(left, right, edit rng))
   for corner in [left, right] {
@@ -65,7 +65,7 @@ fn scatter_woods(edit rng: Rng) -> List<Vec2> {
   places.sorted_by(at => at.y)
 }
 
-fn paint_oak(at: Vec2, scale: F32, edit rng: Rng) -> List<Mark> {
+pub fn paint_oak(at: Vec2, scale: F32, edit rng: Rng) -> List<Mark> {
   var sketch = Sketch { origin: slope.to_picture(at), scale }
   sketch.shadow(1.9)
   sketch.taper(vec2(0, 0), vec2(0, 1.5), 0.22, 0.15, bark)
@@ -101,8 +101,8 @@ fn paint_wall(from: Vec2, to: Vec2, edit rng: Rng) -> List<Mark> {
   sketch.marks
 }
 
-fn paint_cottage() -> List<Mark> {
-  var sketch = Sketch { origin: slope.to_picture(cottage_at) }
+pub fn paint_cottage(at: Vec2) -> List<Mark> {
+  var sketch = Sketch { origin: slope.to_picture(at) }
   sketch.shadow(2.4)
   paint_block(edit sketch, vec2(0.85, 2), vec2(0.22, 0.7), 0, pale_stone)
   paint_block(edit sketch, vec2(0, 0), vec2(1.5, 1.4), 0, whitewash)
@@ -117,7 +117,7 @@ fn paint_cottage() -> List<Mark> {
 
 // A block is built up from level courses. `size` is its half width and its height, and its top is
 // narrower by `inset` on each side.
-fn paint_block(edit sketch: Sketch, foot: Vec2, size: Vec2, inset: F32, color: Rgb) {
+pub fn paint_block(edit sketch: Sketch, foot: Vec2, size: Vec2, inset: F32, color: Rgb) {
   courses = (size.y / 0.11).to_int_clamped(1, 99)
   for k in 0..courses {
     along = F32(k) / F32(courses)

@@ -89,7 +89,7 @@ pub view FinalBill(job: Job, book: Ledger, on.close) {
     if book.has_just_earned_farm() { <Farm book={book}/> }
     <p class="muted">
       "Your purse now has "<b class="new-purse">{pounds(book.purse())}</b>". "
-      "The market is next. The goats that you keep will take all that they've learned, good and bad."
+      "Next you'll choose which goats go on, at the market."
     </p>
     <div class="row">
       <button on.click={on.close()}>"Stay and watch"</button>

@@ -17,15 +17,13 @@ pub view Purse(amount: Int) {
   </div>
 }
 
-// `purse` is what was in it afterward.
-pub data Line { number: Int, what: Text, stars: Int?, amount: Int, purse: Int }
+pub data Line { number: Int, what: Text, stars: Int?, amount: Int }
 
 pub Line is fields.Fields
 
 fn lines_of(book: Ledger) -> List<Line> {
-  var lines = List<Line>(), hill = 0, purse = 0
+  var lines = List<Line>(), hill = 0
   for number, entry in book.entries {
-    purse += entry.amount()
     (what, stars): (Text, Int?) = match entry {
       :bill(payment) => {
         hill += 1
@@ -34,7 +32,7 @@ fn lines_of(book: Ledger) -> List<Line> {
       :purchase(purchase) => (describe(purchase), none)
     }
 
-    lines.push(Line { number, what, stars, amount: entry.amount(), purse })
+    lines.push(Line { number, what, stars, amount: entry.amount() })
   }
 
   lines
@@ -61,7 +59,6 @@ pub view LedgerBook(book: Ledger, on.close) {
       column("what", "Entry", sortable: false),
       column("stars", "Stars", sortable: false, width: 64, numeric: true),
       column("amount", "Amount", sortable: false, width: 80, numeric: true),
-      column("purse", "Purse", sortable: false, width: 80, numeric: true),
     ],
     is_paged: false,
   )
@@ -93,7 +90,6 @@ pub view LedgerBook(book: Ledger, on.close) {
             </span>
           }
           "amount" => <span class.danger={line.amount < 0}>{pounds(line.amount)}</span>
-          "purse" => "{pounds(line.purse)}"
           else => "{line.what}"
         }
       }

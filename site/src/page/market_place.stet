@@ -9,6 +9,7 @@ import ./game
 import ./ledger_book { Purse }
 import ./money { pounds }
 import ./pen { Pen }
+import ./pictures { FairPicture }
 import ./stepper { Stepper }
 
 pub view MarketPlace(opened: Market) {
@@ -16,14 +17,21 @@ pub view MarketPlace(opened: Market) {
 
   <div class="market">
     <header>
-      <hgroup>
-        <h1 tabindex="-1" autofocus>"The market"</h1>
-        <p>"On the way to hill {game.career.hill_number() + 1}"</p>
-      </hgroup>
-      <Purse amount={game.career.ledger.purse()}/>
+      <FairPicture/>
+      <div class="sign">
+        <h1 tabindex="-1" autofocus>
+          <span>"The market"</span>
+          <small>"Before hill {game.career.hill_number() + 1}"</small>
+        </h1>
+        <Purse amount={game.career.ledger.purse()}/>
+      </div>
       <nav aria-label="Controls">
-        <IconButton label="Ledger" icon={icons.scroll_text} on.click={game.open(:ledger)}/>
-        <IconButton label="Start over" icon={icons.rotate_ccw} on.click={game.ask_to_start_over()}/>
+        <button aria-label="Ledger" on.click={game.open(:ledger)}>
+          <Icon name={icons.scroll_text}/><span class="wide-only">"Ledger"</span>
+        </button>
+        <button aria-label="Start over" on.click={game.ask_to_start_over()}>
+          <Icon name={icons.rotate_ccw}/><span class="wide-only">"Start over"</span>
+        </button>
         <IconButton
           label="How to play"
           icon={icons.circle_question_mark}
@@ -32,6 +40,11 @@ pub view MarketPlace(opened: Market) {
       </nav>
     </header>
     <div class="stalls">
+      <p class="legend">
+        "Tick the goats that go on, and the rest retire. "
+        <span><span class="raider"><Icon name={icons.apple}/></span>" likes apple leaves. "</span>
+        <span><span class="badge seen">"?"</span>" has only seen it eaten."</span>
+      </p>
       for breed in Breed.all { <Pen breed={breed} choices={edit @choices}/> }
     </div>
     <Till choices={edit @choices}/>
@@ -78,7 +91,7 @@ view Till(edit choices: Market) {
 
 fn note_on_wash(choices: Market) -> Text {
   if choices.pots_left == most_pots { return "You have {most_pots}, and can carry no more." }
-  "You have {choices.pots_left}, and get 1 free. You can carry {most_pots}."
+  "You have {choices.pots_left}, get 1 free, and can carry {most_pots}."
 }
 
 fn explain(refusal: Refusal, choices: Market, purse: Int) -> Text {

@@ -8,7 +8,7 @@ import ../rules/food { Food }
 import ../rules/ledger { goat_price }
 import ../rules/taste { Taste }
 import ./money { pounds }
-import ./pictures { FoodPicture }
+import ./pictures { FoodPicture, GoatPicture }
 import ./stepper { Stepper }
 
 // The table needs only this much, since its cells are drawn from the lots themselves.
@@ -44,6 +44,21 @@ pub view Pen(breed: Breed, edit choices: Market) {
         "{@going} of {breed.head_count} going"
       </p>
     </header>
+    <Paddock breed={breed} lots={@choices.lots}/>
+    // It's above the table, so that its buttons stay put as rows come and go.
+    <div class="offer">
+      <span>
+        <b>"Fresh {breed.label}, {pounds(goat_price)} each"</b>
+        <small>{breed.upbringing}</small>
+      </span>
+      <Stepper
+        noun="fresh {breed.label[..breed.label.size - 1]}"
+        count={@choices.fresh_going(breed)}
+        most={breed.head_count}
+        on.more={@choices.add_fresh(breed)}
+        on.fewer={@choices.remove_fresh(breed)}
+      />
+    </div>
     <data_table.Table table={@table} label="The {breed.label}' likings" cards={false}>
       view header(_, heading) {
         <th scope="col">
@@ -62,20 +77,19 @@ pub view Pen(breed: Breed, edit choices: Market) {
         }
       }
     </data_table.Table>
-    <div class="offer">
-      <span>
-        <b>"Fresh {breed.label}, {pounds(goat_price)} each"</b>
-        <small>{breed.upbringing}</small>
-      </span>
-      <Stepper
-        noun="fresh {breed.label[..breed.label.size - 1]}"
-        count={@choices.fresh_going(breed)}
-        most={breed.head_count}
-        on.more={@choices.add_fresh(breed)}
-        on.fewer={@choices.remove_fresh(breed)}
-      />
-    </div>
   </section>
+}
+
+// The goats that are going stand at the fence, with a gap for each place that's still to fill.
+view Paddock(breed: Breed, lots: [Lot]) {
+  going = lots.filter(lot => lot.is_ticked and lot.member.breed == breed)
+
+  <div class="paddock" aria-hidden="true">
+    for lot in going key lot.member.name {
+      <span style.scale={F64(0.56 + 0.44 * lot.member.growth)}><GoatPicture breed={breed}/></span>
+    }
+    for k in going.size..breed.head_count { <span class="gap"><GoatPicture breed={breed}/></span> }
+  </div>
 }
 
 view GoatName(lot: Lot, on.tick: Bool) {

@@ -1,5 +1,6 @@
 // Small pictures for the page, which are made of the same marks as the hillside's plants and goats.
 import shading
+import ../art/fair
 import ../art/goats
 import ../art/marks { Mark }
 import ../art/weeds
@@ -15,6 +16,19 @@ pub view FoodPicture(food: Food) {
 pub view GoatPicture(breed: Breed) {
   <svg class="goat-picture" viewBox="-0.85 -1.7 1.9 1.8" aria-hidden="true">
     for k, mark in goats.portrait(breed) key k { <Stroke mark={mark}/> }
+  </svg>
+}
+
+pub view FairPicture() {
+  <svg
+    class="fair-picture"
+    viewBox="-40 -4.6 80 5"
+    preserveAspectRatio="xMidYMax slice"
+    aria-hidden="true"
+  >
+    <path d="M -40 -2 Q -30 -4 -19 -2.2 T 2 -2.4 T 22 -2 T 40 -2.6 V 1 H -40" fill="#a4c8b0"/>
+    <path d="M -40 -1.4 Q -24 -0.6 -10 -1.4 T 14 -1.3 T 40 -1.4 V 1 H -40" fill="#86b455"/>
+    for k, mark in fair.paint() key k { <Stroke mark={mark}/> }
   </svg>
 }
 
