@@ -408,6 +408,9 @@ test "the keys choose a herd, pause, and open the help" {
   expect tab.has_text(css(".help"), "Lose 4 trees and you're sent home.")
   expect tab.has_text(css(".help"), "A washed tree is safe: goats leave its last 6 mouthfuls")
   expect tab.has_text(css(".help"), "To move sideways, drag with two fingers")
+  expect tab.has_text(css(".help"), "Reach £2,000 to earn a farm of your own.")
+  expect tab.has_text(css(".help"), "A fresh goat is £20")
+  expect tab.has_text(css(".help"), "A reload during a job restarts that hill")
   tab.click("Close")
   expect tab.count(css(".help")) == 0
 }

@@ -1,10 +1,13 @@
 // How to play.
 import widgets/dialog { Dialog }
 import widgets/shortcuts
+import ../life/flock { first_pots, most_pots }
 import ../rules/food { Food }
-import ../rules/job { thistles_for_a_star, trees_to_be_dismissed }
+import ../rules/job { forfeit, thistles_for_a_star, trees_to_be_dismissed }
+import ../rules/ledger { farm_price, goat_price, pot_price }
 import ../rules/plant { spared_mouthfuls }
 import ./commands
+import ./money { pounds }
 import ./pictures { FoodPicture }
 
 fn note_on(food: Food) -> Text {
@@ -65,6 +68,39 @@ pub view Help(on.close) {
         <p><FoodPicture food={food}/><span><b>"{food.title()}. "</b>{note_on(food)}</span></p>
       }
     </div>
+    <BetweenHills/>
     <shortcuts.Sheet commands={commands.all}/>
   </Dialog>
+}
+
+view BetweenHills() {
+  <h3>"From hill to hill"</h3>
+  <ul>
+    <li>
+      <b>"The purse. "</b>
+      "Each bill goes into it, even into debt, and the ledger lists it all. "
+      "Reach {pounds(farm_price)} to earn a farm of your own."
+    </li>
+    <li>
+      <b>"Giving up. "</b>
+      "The menu lets you give up a job. It's billed as it stands, less {pounds(forfeit)}, and earns no stars."
+    </li>
+    <li>
+      <b>"The market. "</b>
+      "It comes after each hill. Tick which goats go on, so that every herd is at its old strength, "
+      "and the rest retire. An apple marks those that like apple leaves. A fresh goat is "
+      "{pounds(goat_price)}, and knows only what her breed is raised on. Nothing is paid until you set off."
+    </li>
+    <li>
+      <b>"Pots of wash. "</b>
+      "You start with {first_pots}, and keep what you don't use. Each later hill adds one free, and more "
+      "are {pounds(pot_price)} each. You can carry {most_pots}."
+    </li>
+    <li>
+      <b>"Saving. "</b>
+      "This browser keeps the game when a job ends, when you enter the market and when you set off. "
+      "A reload during a job restarts that hill, and a save in another tab stops this one. "
+      "Start over, in the menu or at the market, erases it all."
+    </li>
+  </ul>
 }
