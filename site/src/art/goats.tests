@@ -23,3 +23,8 @@ test "a goat's head is at the end that it's facing, and goes down when it eats o
 test "a newborn kid is about half its mother's height" {
   expect 0.4 < reach_of(Body { ..nanny(), growth: 0 }).y / reach_of(nanny()).y < 0.6
 }
+
+test "a goat is drawn the same size on the next hill, where she has another number" {
+  // The first mark is her shadow, which doesn't move as she breathes.
+  expect paint(Body { ..nanny(), id: each(1..36) }, false, 0)[0] == paint(nanny(), false, 0)[0]
+}
