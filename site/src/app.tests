@@ -3,6 +3,7 @@ import shading { Vec2, vec2 }
 import test_tabs { BrowserTab, TestColor, becomes_true, css, open_tab, wait }
 import ./life/world { World, run_for, send }
 import ./art/slope
+import ./earning { ledger_lines, purse }
 import ./life/body { Body }
 import ./life/breed { Breed }
 import ./life/ground { root_of }
@@ -559,6 +560,15 @@ test "the bill lights the stars for brambles and thistles, and not the one for a
   expect tab.texts(css(".stars .earned")) == ["Brambles cleared", "75% of thistles gone"]
   expect spoken_stars(tab)
     == ["Brambles cleared: earned", "75% of thistles gone: earned", "No tree lost: not earned"]
+
+  // It's paid once, however long I watch and however often I reload.
+  pay = "£{600 + 160 - 80 - twin.job.herd_seconds / 8}"
+  expect tab.texts(css(".bill dd"))[4] == pay and purse(tab) == pay
+  tab.click("Stay and watch")
+  wait(15s)
+  for _ in 0..2 { tab.reload() }
+  expect tab.is_visible("The market") and purse(tab) == pay
+  expect ledger_lines(tab) == ["Hill 1|★★☆|{pay}"]
 }
 
 fn is_feeling_sick(body: Body) -> Bool {

@@ -1,7 +1,9 @@
 // These tests follow the money, from a job's bill to the purse and the ledger.
 import test_tabs { BrowserTab, css, open_tab, wait }
-import ./life/world { run_for }
+import ./life/career { career_after }
+import ./life/world { World, run_for }
 import ./looking { open_game, twin_at_opening }
+import ./rules/ledger { cleared_job }
 
 with test_tabs
 
@@ -70,4 +72,38 @@ test "the purse starts at £0 with an empty ledger, and each bill goes into both
 
   choose_from_menu(tab, "Ledger")
   expect tab.is_visible("You have −£100. A farm of your own takes £2,000.")
+}
+
+// The Toggenburgs work alone for long enough to earn more than the forfeit.
+fn earn_a_little(tab: BrowserTab) {
+  tab.click("Set off")
+  tab.click("Fast forward")
+  wait(60s)
+  give_up(tab)
+}
+
+fn pounds_in(text: Str) -> Int {
+  text.replace("£", "").replace(",", "").to_int() else panic("{text} isn't a sum in hand.")
+}
+
+test "the bill that takes the purse to £2,000 celebrates, and no later one does" {
+  set_time_limit(12m)
+  jobs = [cleared_job(500), cleared_job(500), cleared_job(499), cleared_job(500, trees_lost: 0)]
+  tab = open_game(width: 780, height: 390, saved: career_after(jobs, World(1).flock()))
+  earn_a_little(tab)
+  expect tab.texts(css(".farm")) == ["You've earned the farm, in 5 hills and with 9 stars!"]
+  expect pounds_in(purse(tab)) == 1999 + pounds_in(tab.texts(css(".bill dd"))[5])
+  expect not tab.bounding_boxes(css(".bill .row button")).any(box => box.y + box.height > 370)
+
+  // Shopping takes the purse just under, and the next bill takes it over again.
+  tab.reload()
+  for name in tab.texts(css(".guernsey .goat:has(:checked) .name")) {
+    if pounds_in(tab.texts(css(".till dd"))[1]) < 2000 { break }
+    tab.click("Take {name}")
+    tab.click("One more fresh Guernsey")
+  }
+
+  expect pounds_in(tab.texts(css(".till dd"))[1]) < 2000
+  earn_a_little(tab)
+  expect pounds_in(purse(tab)) >= 2000 and tab.count(css(".farm")) == 0
 }

@@ -1,8 +1,16 @@
 // These tests use the market's page.
-import test_tabs { BrowserTab, css, open_tab }
+import test_tabs { BrowserTab, css, open_tab, wait }
 import ./earning { give_up, ledger_lines, purse }
+import ./life/breed { Breed }
+import ./life/career { career_after }
+import ./life/flock { Pots }
+import ./life/ground { root_of }
+import ./life/market { flock_with, largest_flock }
 import ./life/world { World }
+import ./looking { open_game, open_saved, tap }
+import ./reloading { herd_book }
 import ./rules/food { Food }
+import ./rules/ledger { cleared_job }
 
 with test_tabs
 
@@ -68,4 +76,146 @@ test "the hill's keys do nothing at the market" {
   tab.click("Set off")
   expect tab.texts(css(".herd[aria-pressed=true] strong")) == ["Saanens"]
   expect tab.attribute("See as the herd does", "aria-pressed") == "false"
+}
+
+// There are ten Saanens, of whom Daisy is the eldest and Sprout the youngest.
+fn market_with(pay: Int, pots: Pots) -> BrowserTab {
+  open_saved(career_after([cleared_job(pay)], flock_with(pots)))
+}
+
+fn retiring(tab: BrowserTab) -> List<Text> {
+  tab.texts(css(".goat:has(input:not(:checked)) .name"))
+}
+
+fn go_shopping(tab: BrowserTab) {
+  for name in ["Daisy", "Sprout", "Honey", "Pippin"] { tab.click("Take {name}") }
+  for _ in 0..2 {
+    tab.click("One more fresh Guernsey")
+    tab.click("One more pot")
+  }
+}
+
+test "in debt I can still change which goats go" {
+  tab = market_with(-230, 3)
+  for name in ["Daisy", "Sprout"] { tab.click("Take {name}") }
+  expect purse(tab) == "−£230" and till(tab) == ["£0", "−£230", "4"]
+  tab.click("Set off")
+  expect tab.texts(css(".day, .purse b")) == ["Hill 2, day 1", "−£230"]
+}
+
+test "I arrive with just what the market showed, and a reload brings the same again" {
+  set_time_limit(12m)
+  tab = open_game(saved: career_after([cleared_job(530)], flock_with(2)))
+  go_shopping(tab)
+  tab.reload()
+  expect purse(tab) == "£530" and till(tab) == ["£0", "£530", "3"]
+  expect retiring(tab) == ["Daisy", "Pearl"]
+
+  go_shopping(tab)
+  wait(1m)  // No time passes here.
+  expect purse(tab) == "£530" and till(tab) == ["£120", "£410", "5"]
+  expect retiring(tab) == ["Pearl", "Sprout", "Honey", "Pippin"]
+  fresh = tab.texts(css("tr:has(.fresh) > *"))
+    .chunks(7)
+    .map(cells => { "{cells[0]}|Guernseys||{cells[1..].join("|")}|0" })
+
+  tab.click("Set off")
+  arrived = herd_book(tab)
+  daisy = flock_with(2).members[4].goat
+  expect arrived.size == 23 and fresh.size == 2 and fresh.all(line => arrived.has(line))
+  expect arrived.has("Daisy|Saanens||{daisy.taste(:clover).liking()}||||||{daisy.mouthfuls()}")
+  expect not arrived.any(line => line.starts_with("Sprout|"))
+  expect tab.texts(css(".day, .purse b, .wash")) == ["Hill 2, day 1", "£410", "Wash × 5"]
+
+  tab.click("Fast forward")
+  wait(15s)
+  tab.click("Bitter wash")
+  tap(tab, root_of(World(2).plots_with(:apple)[0]))
+  expect tab.texts(css(".wash")) == ["Wash × 4"] and herd_book(tab) != arrived
+
+  tab.reload()
+  expect herd_book(tab) == arrived
+  expect tab.texts(css(".day, .purse b, .wash")) == ["Hill 2, day 1", "£410", "Wash × 5"]
+  expect ledger_lines(tab) == ["Hill 1|★★☆|£530", "2 fresh goats, 2 pots||−£120"]
+}
+
+test "I can spend my last pound, and the market says why I can't spend more" {
+  tab = market_with(100, 0)
+  tab.click("One more pot")
+  for name in ["Honey", "Pippin", "Saffron", "Biscuit"] {
+    expect reasons(tab) == ""
+    tab.click("Take {name}")
+    tab.click("One more fresh Guernsey")
+  }
+
+  expect reasons(tab) == "Your purse has £100, and can't cover £120." and tab.is_disabled("Set off")
+  tab.click("Take Biscuit")
+  tab.click("One fresh Guernsey fewer")
+  for (name, count) in [("Ivy", 7), ("Daisy", 9)] {
+    tab.click("Take {name}")
+    expect reasons(tab) == "You need 8 Saanens, not {count}." and tab.is_disabled("Set off")
+    expect tab.texts(css(".saanen .strength")) == ["{count} of 8 going"]
+    tab.click("Take {name}")
+  }
+
+  tab.click("Set off")
+  expect tab.texts(css(".purse b, .wash")) == ["£0", "Wash × 2"]
+}
+
+test "with four pots left I can buy one, and with five or six none" {
+  (left, cost) = each((4, "£40"), (5, "£0"), (6, "£0"))
+  tab = market_with(530, left)
+  for _ in 0..3 { tab.press_in("One more pot", "enter") }
+  expect till(tab)[0] == cost and tab.is_disabled("One more pot")
+  tab.click("Set off")
+  expect tab.texts(css(".wash")) == ["Wash × 6"]
+}
+
+test "all 36 goats are shown, and all 23 places can be filled with fresh ones" {
+  flock = largest_flock()
+  tab = open_saved(career_after([cleared_job(460)], flock))
+  expect tab.count(css(".goat")) == 36
+  for member in flock.members[13..] {
+    tab.click("Take {member.name}")
+    tab.click("One more fresh {member.breed.label.strip_suffix("s") else ""}")
+  }
+
+  expect till(tab) == ["£460", "£0", "1"] and reasons(tab) == ""
+  expect Set.of(tab.texts(css(".goat .name"))).size == 36 + 23
+  for breed in Breed.all {
+    expect tab.count(css(".pen.{breed.name} .paddock svg")) == breed.head_count
+  }
+}
+
+fn tab_to(tab: BrowserTab, target: Str) {
+  for _ in 0..80 {
+    if tab.is_focused(target) { return }
+    tab.press("tab")
+  }
+
+  panic("Tab never reaches {target}.")
+}
+
+test "the keyboard alone can give up, shop, set off and start over" {
+  tab = market_with(530, 2)
+  expect tab.is_focused(css(".market h1"))
+  for target in ["One more fresh Bagot", "Take Magpie", "One more pot", "Set off"] {
+    tab_to(tab, target)
+    tab.press("space")
+  }
+
+  expect tab.texts(css(".day, .purse b, .wash")) == ["Hill 2, day 1", "£470", "Wash × 4"]
+  for (accept, purse_after) in [("Give up", "£420"), ("Erase it all", "£0")] {
+    tab_to(tab, "Menu")
+    for key in ["enter", "down", "enter"] { tab.press(key) }
+    tab_to(tab, accept)
+    tab.press("enter")
+    expect purse(tab) == purse_after
+    tab.press("escape")
+  }
+}
+
+test "the market doesn't panic or hang when it's used at random" {
+  set_time_limit(12m)
+  market_with(530, 2).run_random_steps(120)
 }
