@@ -207,10 +207,17 @@ main:has(.market) .toasts { --toasts-inset: 54px auto auto 12px; }
   .opinions { grid-column: 1 / -1; gap: 3px; }
 }
 
+/* There's sky for only one row here, so the pictures make way for the purse and the menu. */
+@media (max-width: 1200px) and (min-height: 561px) and (max-height: 700px) {
+  .figure { grid-template-columns: auto; }
+  .figure .food-picture { display: none; }
+}
+
 @media (max-width: 700px) {
   .job { flex: 1 0 100%; gap: 8px; justify-content: space-between; padding: 5px 10px; font-size: 0.8rem; }
   .job h1, .figure .food-picture { display: none; }
   .figure { grid-template-columns: auto; }
+  .job .purse { padding-inline: 5px; }
   .advice { height: 52px; font-size: 0.8rem; }
   .stage .zoomable-buttons { margin-left: auto; }
   .toasts { --toasts-inset: 132px 12px auto; }

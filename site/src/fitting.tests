@@ -179,7 +179,7 @@ test "no control covers the hill or the verge while all of it shows" {
 // Phones held both ways, tablets and desktops.
 const common_windows = [
   (360, 740), (390, 780), (430, 932), (740, 360), (780, 390), (844, 390), (932, 430), (768, 1024),
-  (1024, 768), (1024, 500), (1280, 600), (1280, 800), (1366, 650), (1920, 1080),
+  (1024, 768), (1024, 500), (1024, 600), (1280, 600), (1280, 800), (1366, 650), (1920, 1080),
 ]
 
 test "in any common window every control is on the screen, apart, and clear of the hill" {
