@@ -1,7 +1,8 @@
 // The page's layout.
-import widgets/dialog { AlertDialog, ConfirmDialog }
+import widgets/dialog { AlertDialog, ConfirmDialog, confirm }
 import widgets/toasts { ToastList }
 import widgets/tooltips { Tooltips }
+import ./life/world { World }
 import ./page/advice { advise }
 import ./page/commands
 import ./page/controls { Controls, ZoomButtons }
@@ -13,6 +14,11 @@ import ./page/hill { Hill }
 import ./page/job_bar { FinalBill, JobBar }
 import ./page/ledger_book { LedgerBook }
 import ./page/market_place { MarketPlace }
+import ./page/saving
+
+// Neither can be undone, so each needs a yes.
+claim before World.give_up(_) { confirm returned true }
+claim before saving.erase() { confirm returned true }
 
 view Page() {
   live advice = advise(game.census, game.chosen_herd, game.is_washing)

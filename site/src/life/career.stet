@@ -52,6 +52,12 @@ pub fn Career.world(self) -> World? {
 }
 
 pub fn Career.market(self) -> Market? {
+  claim (result is none) == (@stage is not :between_jobs(_))
+  claim if @stage is :between_jobs(flock) and result is some(market) {
+    market.pots_left == flock.pots
+      and every k, member in flock.members { identical(market.lots[k].member, member) }
+  }
+
   :between_jobs(flock) = @stage else return none
   Market(flock, @hill_number() + 1)
 }

@@ -22,6 +22,7 @@ pub type Market {
   }
   // No pot is paid for that couldn't be carried.
   claim @pots_bought == 0 or 0 < @pots_bought <= 5 - @pots_left
+  claim every pub method except [buy_pots] { @pots_bought == old @pots_bought }
   // Choosing changes no goat, and none of the wash that was brought.
   claim every pub method {
     @pots_left == old @pots_left and @lots.size == old @lots.size and every k, was in old @lots {

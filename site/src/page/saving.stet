@@ -15,6 +15,10 @@ pub fn encode(career: Career, stamp: Str = "") -> Text { json.encode(SavedGame {
 // It's none if the text is damaged, or breaks a `where` or a claim of any type in a Career.
 pub fn decode(text: Str) -> Career? { json.try_decode<SavedGame>(text)?.career }
 
+pub proof fn reads_back(career: Career, stamp: Text) {
+  claim decode(encode(career, stamp: stamp)) == career
+}
+
 // What this tab last read or wrote.
 var known_text = Storage.get(:local, key)
 

@@ -33,6 +33,8 @@ pub type Ledger { pub readonly entries: List<Entry> }
   claim every k, entry in @entries {
     entry is :bill(_) or @entries[..k + 1].sum(earlier => earlier.amount()) >= 0
   }
+  // Nothing that's been written is ever changed.
+  claim every pub method { @entries[..old @entries.size] == old @entries }
 
 pub Payment is Json
 pub Purchase is Json
@@ -54,9 +56,10 @@ pub fn Ledger.stars(self) -> Int {
 }
 
 pub fn Ledger.add_bill(edit self, job: Job) {
-  claim @entries.size == old @entries.size + 1 and @entries[..@entries.size - 1] == old @entries
+  claim @entries.size == old @entries.size + 1
   claim @entries.last() is some(:bill(payment)) and payment.stars == job.stars()
   claim @purse() == old @purse() + job.bill().total() and @hills() == old @hills() + 1
+  claim @stars() == old @stars() + job.stars()
 
   @entries.push(:bill(Payment { pay: i32(job.bill().total()), stars: job.stars() }))
 }
