@@ -172,6 +172,7 @@ button.herd[aria-pressed="true"] { background: var(--paper); box-shadow: 0 0 0 3
 .pen th, .pen td { height: auto; padding: 1px 0; text-align: center; }
 .pen thead th { padding-top: 4px; background: var(--paper); font-size: 0.7rem; line-height: 1.1; white-space: normal; vertical-align: top; }
 .pen thead th:first-child { width: 8.2rem; padding: 4px 12px; text-align: left; vertical-align: bottom; }
+.pen thead th:last-child { padding-right: 3px; }
 .pen thead .food-picture { display: block; width: 24px; margin: auto; }
 .pen tr:has(input:not(:checked)) { --row-background: #ece6d4; }
 .pen tr:has(input:not(:checked)) .name { color: var(--muted-foreground); text-decoration: line-through; }

@@ -41,7 +41,7 @@ pub view MarketPlace(opened: Market) {
     </header>
     <div class="stalls">
       <p class="legend">
-        "Tick the goats that go on, and the rest retire. "
+        "Tick who goes on, and the rest retire. The eldest are first. "
         <span><span class="raider"><Icon name={icons.apple}/></span>" likes apple leaves. "</span>
         <span><span class="badge seen">"?"</span>" has only seen it eaten."</span>
       </p>
