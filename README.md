@@ -37,7 +37,7 @@ spreads. So does a taste for apple leaves.
 You can also zoom, pause and fast forward, and `?` lists the keys. A narrow window opens on part of
 the hill, and "Show all" or a pinch brings in the rest. With a keyboard, Tab to the hill, aim with
 the arrows, and press with Space or Enter. The world waits while any dialog is open,
-including the bill.
+including the bill, and no time passes at the market.
 
 ## Saving
 The browser keeps the game when a job ends, when you enter the market, and when you set off.
@@ -52,6 +52,8 @@ The browser keeps the game when a job ends, when you enter the market, and when 
 - **Hunger doesn't bring back a food that a goat has gone off.** Only company does, so if every goat
   went off brambles at once, no hill could be cleared without fresh goats. In debt, that can mean
   starting over.
+- **A browser has no lock on its storage.** If two tabs save within a few milliseconds, the later
+  one wins and the other stops. A browser that's killed can lose its last minute's saves.
 
 ## The rules, and how they're checked
 Plants and goats' tastes are whole numbers in a `Pasture`, which the rest of the program can change
@@ -72,45 +74,74 @@ pasture.stet could, and none there edits a Pasture.
   liking it. Sleep wears a dislike down, but never turns it into a liking.
 - **Hunger** rises by 2 a second, up to 100, and falls by 3 a mouthful. Nothing else changes it. A
   goat is very hungry from 80.
-- **A stomachache lowers a goat's liking only for foods in its recent meals,** and lowers it for each
-  of those. Nothing else ever lowers a liking. A meal stays recent for twelve seconds of digestion,
-  or until a stomachache.
-- **A mouthful that sits well** for those twelve seconds raises the goat's liking for that food, by 2
-  for clover and bracken, 4 for brambles and thistles, and 6 for apple leaves, up to 100.
+- **A stomachache lowers a goat's liking only for foods in its recent meals,** and lowers it for
+  each of those. Nothing else ever lowers a liking. A meal stays recent for twelve seconds of
+  digestion, or until a stomachache.
+- **A mouthful that sits well** for those twelve seconds raises the goat's liking for that food, by
+  2 for clover and bracken, 4 for brambles and thistles, and 6 for apple leaves, up to 100.
 - **Ragwort and washed trees are bitter, and nothing else is.** A stomachache comes in the fifth
   second after a bitter mouthful that's still recent, and at no other time.
-- **A washed tree never dies.** It stays washed, and loses none of its last 6 mouthfuls. Washing adds
-  no leaves. That goats and herds turn away from it then is only tested.
+- **A washed tree never dies.** It stays washed, and loses none of its last 6 mouthfuls. Washing
+  adds no leaves. That goats and herds turn away from it then is only tested.
 - **A stripped tree stays dead,** and no living plant is ever replaced.
 
 These are **proved** of the `World` that runs the pasture, and of the page's figures:
 
 - **Time.** A step that passes a whole second has every goat digest once, and one that passes a
   morning makes every dislike fade. After each step, the pasture has each goat on the plot under its
-  body. Finding the plot under a place is only tested, and so is its still being there when it bites.
+  body. Finding the plot under a place is only tested, and so is its still being there when it
+  bites.
 - **Only a step changes a goat's tastes, stomach or count, or the size of a plant,** whatever the
   player does.
-- **A kid has exactly the likes and dislikes of the mother that it's named for,** and joins her herd.
-  Kids, and the goats of a new game, start with a hunger of 40 and have seen nothing eaten. No two
-  goats have the same name.
-- **Each herd's youngest goats reach the next hill unchanged,** at the same size, and with all
-  that they've tried, seen and eaten.
+- **A kid has exactly the likes and dislikes of the mother that it's named for,** and joins her
+  herd. Kids, and the goats of a new game, start with a hunger of 40 and have seen nothing eaten. No
+  two goats have the same name.
 - **The books** count the brambles, thistles and living trees that are standing, and the herds whose
   camps are above the lane. They're made up once a second, and never change after the job is over.
+  Giving up closes them as they stand.
 - **The bill.** A job counts as cleared, and earns the whole bramble fee, only if the books show no
-  brambles. Each of the four charges, and each star, follows the landowner's terms, and worse work
-  never earns more. Adding the four up, and putting the right label on a star, are only tested.
-- **Wash.** The pots in hand and the washed trees always add up to three. That a press washes the
-  tree under it is only tested.
+  brambles. Each charge, the forfeit and each star follow the landowner's terms, and worse work
+  never earns more. Adding them up, and putting the right label on a star, are only tested.
+- **Wash.** The pots in hand and the washed trees always add up to the pots that were brought, which
+  is three in a new game. That a press washes the tree under it is only tested.
 - **Choosing a herd by key or card gives it no order.** Choosing a different one ends the press
   that's under way, and choosing the same one leaves the press and the view under it as they were.
   That the bucket is then put down, and that the ended press leads nobody, are only tested.
 - **A poll of a herd** counts the goats that are keen on a food, curious about it and put off it.
   That the card is given the right herd's goats, and shows those counts, is only tested.
 
+These are **proved** of the `Career`, which goes from hill to hill, and of its ledger and market:
+
+- **The purse is the bills less the purchases.** Ending a job adds its bill just once, however often
+  it's ended, and setting off takes £20 for each fresh goat and £40 for each bought pot. No purchase
+  takes the purse below zero, and no entry in the ledger ever changes.
+- **Setting off** succeeds just when a job has ended, every herd is at strength, and the cost is £0
+  or the purse covers it. A refusal changes nothing. The reasons that are shown are only tested.
+- **The ticked goats, and no others, reach the next hill,** with the same name, mother, size,
+  tastes, stomach and count, and each herd in its order. The youngest are ticked at first. That a
+  goat is drawn at the same size is only tested.
+- **A fresh goat** is grown, has no mother, and has eaten and seen nothing. Her name isn't that of
+  any goat at the market, or of any mother of one, and she comes after the goats that were kept.
+  Her breed's likings, and the buttons that add and remove her, are only tested.
+- **The pots on arrival** are those that were left, one free unless there were six, and those that
+  were paid for. That's never more than six.
+- **The farm** is earned by an entry just when the purse is £2,000 or more after it, and never was
+  before.
+- **A saved game reads back as it was written.**
+- **The page gives up a job, or erases the game, only after a yes.**
+
+That the page ends the job, saves and loads at the right moments, and sets off with the choices from
+this career's own market, is only tested. So is all that two tabs do.
+
 A proof says nothing about a call that panics, and none says that the page never does. A few limits
 are **checked at run time**, where they aren't proved: that a plant's size is in range, that only a
-tree is washed, that a goat's number is a real one, and that a name is left for a kid.
+tree is washed, that a goat's number is a real one, that a name is left for a kid or a fresh goat,
+and that goats come to market with no herd under strength and no more than 36 in all.
+
+A saved game is **checked as it's read,** against the rules on every type in it. Those cover the
+number of pots and goats, each herd's strength, names, likings, hunger, stomachs and counts, the
+range of a bill's pay and stars, and that each purchase came after a bill and could be afforded. A
+game that was edited by hand and keeps to those is believed.
 
 The rest is **only tested**. That includes where goats walk and what they choose, how far a liking
 falls in a stomachache (25 for each recent mouthful) or moves in company or sleep, the layout of a
@@ -120,16 +151,21 @@ hill and how it grows, and all that's drawn or written on the page.
   brief's three rules, the washed trees and the thought bubbles after every step, under scripted and
   random orders.
 - life/playing.tests plays whole jobs. A careful player clears the first eight hills in a row, with
-  the herds from the hill before. After a job that spreads a taste for apple leaves, she cures her
-  herds and clears the next four. Those are two routes, and no test says that herds can always be
-  cured.
+  the herds from the hill before, and pays for enough wash to bring three pots to each. After a job
+  that spreads a taste for apple leaves, she cures her herds and clears the next four. Those are two
+  routes, and no test says that herds can always be cured.
+- life/career.tests makes random choices at four markets in a row, and keeps its own count of the
+  purse, the pots and the goats. page/saving.tests cuts saved games short and breaks their rules.
+- earning.tests, shopping.tests and reloading.tests give up, shop, reload, fill the storage, open a
+  second tab and start over, on the page.
 - pressing.tests leads, holds and washes with a mouse, a finger and the keyboard, and chooses herds
   at each stage of a press.
-- fitting.tests checks that the controls are clear of the hill in fourteen common windows, that a
-  phone can show all of it, and that the herd book shows every column or says that there are more.
+- fitting.tests checks that the controls are clear of the hill in fifteen common windows, that the
+  market fits them, that a phone can show all of the hill, and that the herd book shows every column
+  or says that there are more.
 - app.tests opens the page with a software GPU, presses it, reads its text, and looks in the picture
-  for the plants, goats, goatherd, bubbles and signs. Many of those compare the page with a twin that
-  runs the same code, so they check the page and not the rules.
+  for the plants, goats, goatherd, bubbles and signs. Many of those compare the page with a twin
+  that runs the same code, so they check the page and not the rules.
 
 Nothing checks the insects or the smoke, and it hasn't been run on a real GPU.
 
@@ -142,17 +178,25 @@ Nothing checks the insects or the smoke, and it hasn't been run on a real GPU.
 - A kid is born every 45 seconds, until there are 36 goats, if there's a grown, well-fed goat that
   has no kid at heel. It's never given a name that the herd book still has as someone's mother.
 - A stomachache's bubble stays up for its full time, even if the goat grows curious meanwhile.
+- A job that was lost or given up counts as a hill, in the ledger and toward the farm's tally.
+- A market's fresh goats are taken as they come, and a reload offers the same ones. Adding one
+  unticks nobody. Of those bought together, the last counts as the youngest.
+- All that's bought at one market is one line in the ledger, and buying nothing leaves none.
+- Opening or loading a game isn't a save, so it stops no other tab. An unreadable game stays in the
+  browser, and brings its notice again, until the next save.
 
 ## The code
 It's all in site/src, and each folder uses only those above it.
 
 | Folder | What's in it | Start with |
 |-|-|-|
-| rules/ | Tastes, digestion, mouthfuls and the bill, with their claims | pasture.stet |
-| life/ | Walking, choosing, growing, and being born | world.stet |
+| rules/ | Tastes, digestion, mouthfuls, the bill and the ledger, with their claims | pasture.stet |
+| life/ | Walking, choosing, growing, being born, and going to market | world.stet, career.stet |
 | art/ | The picture. It has no images: everything is painted from three kinds of brush mark | scene.stet |
-| page/ | The page's state, its input, and the cards and dialogs | game.stet |
+| page/ | The page's state, its input, saving, and the cards, market and dialogs | game.stet |
 
-The page uses Stet's look, icons, dialog, toasts, tooltips, shortcuts, data_table and gestures, and
-zoomable's buttons. It leaves `Zoomable` itself, which enlarges markup and pans on a drag. Here a
-drag carries the bucket, and a zoom has to draw the hill again to stay sharp.
+The page uses Stet's look, icons, dialog, toasts, tooltips, menus, shortcuts, data_table and
+gestures, and zoomable's buttons. It leaves `Zoomable` itself, which enlarges markup and pans on a
+drag. Here a drag carries the bucket, and a zoom has to draw the hill again to stay sharp. It also
+leaves `storage.slot`, which takes up another tab's save and writes over it, where this page has to
+stop.
