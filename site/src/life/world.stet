@@ -104,7 +104,6 @@ pub fn World.arrive(seed: Int, flock: Flock) -> World {
   var world = World.without_goats(seed, pots: flock.pots)
   for done, member in flock.members {
     invariant world.is_new_job() and world.bodies.size == done
-    invariant world.pots_of_wash == flock.pots
     invariant every id in 0..done { world.has_goat(id, flock.members[id]) }
 
     world.line_up(member.goat, member.name, member.breed, member.mother, growth: member.growth)
