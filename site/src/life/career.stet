@@ -15,6 +15,9 @@ pub type Career { pub readonly ledger: Ledger, pub readonly stage: Stage }
     :later_hill(flock) => not @ledger.entries.is_empty() and flock.is_ready()
     :between_jobs(_) => @ledger.entries.last() is some(:bill(_))
   }
+  claim every pub method {
+    @ledger.entries[..old @ledger.entries.size] == old @ledger.entries
+  }
   // There's at most one purchase after each bill.
   claim every k, entry in @ledger.entries {
     entry is :bill(_) or (k > 0 and @ledger.entries[k - 1] is :bill(_))
