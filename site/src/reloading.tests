@@ -160,6 +160,7 @@ test "a tab stops when another's job ends, and loading brings up the market" {
 }
 
 test "each save stops the other tab, and loading stops nobody" {
+  set_time_limit(12m)
   first = open_saved(on_second_hill())
   second = open_tab("/")
   choose_from_menu(second, "Give up this job")

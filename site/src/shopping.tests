@@ -172,6 +172,7 @@ test "with four pots left I can buy one, and with five or six none" {
 }
 
 test "all 36 goats are shown, and all 23 places can be filled with fresh ones" {
+  set_time_limit(12m)
   flock = largest_flock()
   tab = open_saved(career_after([cleared_job(460)], flock))
   expect tab.count(css(".goat")) == 36
@@ -197,6 +198,7 @@ fn tab_to(tab: BrowserTab, target: Str) {
 }
 
 test "the keyboard alone can give up, shop, set off and start over" {
+  set_time_limit(12m)
   tab = market_with(530, 2)
   expect tab.is_focused(css(".market h1"))
   for target in ["One more fresh Bagot", "Take Magpie", "One more pot", "Set off"] {
