@@ -21,6 +21,9 @@ spreads. So does a taste for apple leaves.
   while it has 6 mouthfuls or fewer, no goat bites it or goes to it, and no herd drifts toward it.
 - **See what it believes,** in thought bubbles, on its card and in the herd book. The eye button
   turns gray every plant that the chosen herd doesn't like.
+- **Name a goat,** by the pencil beside her name in the herd book, during a job or after it. It's
+  free, and changes nothing else. A name has 1 to 12 characters, once the spaces at its ends are
+  dropped. It can't be another goat's, or that of a retired mother who is still in the book.
 - **Finish the job.** It ends when the last bramble is eaten, or the fourth tree dies. A cleared job
   earns a star for the brambles, one if 75% of the thistles are gone, and one if no tree was lost.
   Any other earns none.
@@ -43,6 +46,7 @@ including the bill, and no time passes at the market.
 The browser keeps the game when a job ends, when you enter the market, and when you set off.
 - A reload during a job restarts that hill, with the goats and pots that you arrived with. After the
   job it opens the market, with the bill paid, and forgets what you had chosen there.
+- Renaming isn't a save. A new name is kept with the next one, so a reload before that undoes it.
 - If the saved game can't be read or breaks a rule, the page says so and begins a new one. If a save
   fails, it says so and plays on.
 - When another tab saves or starts over, this one stops, and offers only to load that game.
@@ -177,6 +181,12 @@ Nothing checks the insects or the smoke, and it hasn't been run on a real GPU.
   the stuff brings the liking back. Hunger doesn't overcome a dislike, and no goat ever starves.
 - A kid is born every 45 seconds, until there are 36 goats, if there's a grown, well-fed goat that
   has no kid at heel. It's never given a name that the herd book still has as someone's mother.
+- No two goats have the same name, and a mother's name means just one goat, so a renaming that would
+  break either rule is refused. Capitals count, so "daisy" isn't "Daisy". A character is what a
+  reader would call one, such as an accented letter or an emoji, however it was typed.
+- A renamed goat keeps the size that her first name gave her. While she's with you, no kid or fresh
+  goat is given that name, though you may give it to any goat. A newcomer whose name you've already
+  used takes the next on the list.
 - A stomachache's bubble stays up for its full time, even if the goat grows curious meanwhile.
 - A job that was lost or given up counts as a hill, in the ledger and toward the farm's tally.
 - A market's fresh goats are taken as they come, and a reload offers the same ones. Adding one
