@@ -1,6 +1,7 @@
 // Everything that lives on the hillside, and the passing of time.
 import random { Rng }
 import shading { Vec2, vec2 }
+import unicode
 import ../rules/food { Food }
 import ../rules/goat { Goat }
 import ../rules/job { Job, Survey }
@@ -16,6 +17,7 @@ import ./goatherd { Errand, Goatherd }
 import ./ground { inside_walls, plot_under, root_of, somewhere_near }
 import ./herd { Herd }
 import ./hillside
+import ./naming
 import ./thought
 import ./walker { Walker }
 
@@ -261,6 +263,20 @@ pub fn World.wash_tree(edit self, at: Vec2) -> Bool {
   if not @pasture.wash(tree) { return false }
   @pots_of_wash -= 1
   true
+}
+
+// Her kids call her by the new name too. Returns the reason if it's refused.
+pub fn World.rename(edit self, id: Size, typed: Str) -> naming.Refusal? {
+  name = unicode.trim(typed)
+  present = copy @bodies[id].name
+  if naming.refusal_of(name, present, @bodies) is some(refusal) { return refusal }
+
+  for edit body in @bodies {
+    if body.name == present { body.name = name }
+    if body.mother == present { body.mother = name }
+  }
+
+  none
 }
 
 // Closes the books as they stand, unless the job is already over.

@@ -1,0 +1,83 @@
+import ./family
+import ./market { Market, flock_with }
+import ./world { World, next_hillside, run_for }
+
+fn id_of(world: World, name: Str) -> Size {
+  world.bodies.find_where(body => body.name == name) else panic("There's no {name}.")
+}
+
+// Daisy has retired, but her kid Button is here, and so are Pearl and her kid Sprout.
+fn second_hill() -> World {
+  var market = Market(flock_with(2), 2)
+  market.tick("Pearl", true)
+  market.tick("Ivy", false)
+  World.arrive(2, market.leavers())
+}
+
+test "a name loses the spaces at its ends, and is otherwise kept as it was typed" {
+  (typed, name) = each(
+    ("  Old Meg ", "Old Meg"),
+    ("\u{a0}\tOld  Meg\u{3000}", "Old  Meg"),
+    ("X", "X"),
+    ("Zoë", "Zoë"),
+    ("<b>Bo</b>", "<b>Bo</b>"),
+    ("  Wilhelmina B  ", "Wilhelmina B"),
+    ("mabel", "mabel"),
+  )
+
+  var world = World(1)
+  expect world.rename(1, typed) is none and world.bodies[1].name == name
+}
+
+test "an accented letter or an emoji is one character, however it's typed" {
+  character = each("W", "ë", "e\u{308}", "山", "🐐", "🇬🇬", "👩\u{200d}🌾")
+  var world = World(1)
+  expect world.rename(1, character.repeat(12)) is none
+  expect world.rename(1, character.repeat(13)) == Refusal.too_long
+  expect world.bodies[1].name == character.repeat(12)
+}
+
+test "a refused name changes nothing" {
+  (typed, refusal) = each(
+    ("", Refusal.empty),
+    ("   ", :empty),
+    ("Wilhelmina II", :too_long),
+    (" Mabel ", :another_goats),
+    ("Pearl", :another_goats),
+    ("Zoe\u{308}", :another_goats),
+    ("Daisy", :retired_mothers),
+  )
+
+  var world = second_hill()
+  expect world.rename(id_of(world, "Hazel"), "Zoë") is none
+  before = copy world.bodies
+  expect world.rename(id_of(world, "Button"), typed) == refusal and world.bodies == before
+}
+
+test "a mother can be given her present name, however it's typed" {
+  var world = second_hill()
+  (pearl, before) = (id_of(world, "Pearl"), copy world.bodies)
+  expect world.rename(pearl, " Pearl ") is none and world.bodies == before
+  expect world.rename(pearl, "Zoë") is none and world.rename(pearl, "Zoe\u{308}") is none
+}
+
+test "a name is free once its goat has given it up, or has retired and left no kid" {
+  var world = second_hill()
+  (pearl, sprout) = (id_of(world, "Pearl"), id_of(world, "Sprout"))
+  expect world.rename(pearl, "Ivy") is none and world.rename(sprout, "Pearl") is none
+  expect (world.bodies[sprout].name, world.bodies[sprout].mother) == ("Pearl", "Ivy")
+}
+
+test "a kid keeps to her renamed mother until she's grown, on this hill and the next" {
+  var world = World(1)
+  run_for(edit world, 46)
+  mother = id_of(world, world.bodies[23].mother else panic("The kid has no mother."))
+  expect world.rename(mother, "Duchess") is none and world.bodies[23].mother == "Duchess"
+
+  next = next_hillside(world, 2)
+  expect family.guardian_of(next.bodies[id_of(next, "Button")], next.bodies)?.name == "Duchess"
+  while not world.bodies[23].is_grown() {
+    expect family.guardian_of(world.bodies[23], world.bodies)?.id == mother
+    run_for(edit world, 1)
+  }
+}
