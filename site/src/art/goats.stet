@@ -35,9 +35,9 @@ data Pose { hip: Vec2, shoulder: Vec2, head: Vec2, nose: Vec2, gait: F32, swing:
 pub fn paint(body: Body, is_browsing_tree: Bool, time: F32) -> List<Mark> {
   walker = body.walker
 
-  // Her build goes by her name, since her number changes from hill to hill.
-  scale =
-    (0.98 + random(body.name.bytes.sum(letter => Int(letter))) * 0.14) * mix(0.56, 1, body.growth)
+  // Her build goes by her first name, since her number changes from hill to hill.
+  build = random(body.first_name().bytes.sum(letter => Int(letter)))
+  scale = (0.98 + build * 0.14) * mix(0.56, 1, body.growth)
   facing = if walker.facing < 0 { min(walker.facing, -0.3) } else { max(walker.facing, 0.3) }
   var sketch = Sketch { origin: slope.to_picture(walker.at), scale, facing }
   sketch.shadow(0.85)

@@ -1,3 +1,5 @@
+import ../life/world { World, next_hillside, run_for }
+
 // The farthest that any of a goat's marks reaches, to the right of its feet and above them.
 fn reach_of(body: Body) -> Vec2 {
   feet = slope.to_picture(body.walker.at)
@@ -27,4 +29,20 @@ test "a newborn kid is about half its mother's height" {
 test "a goat is drawn the same size on the next hill, where she has another number" {
   // The first mark is her shadow, which doesn't move as she breathes.
   expect paint(Body { ..nanny(), id: each(1..36) }, false, 0)[0] == paint(nanny(), false, 0)[0]
+}
+
+fn portraits(world: World) -> List<List<Mark>> { world.bodies.map(body => paint(body, false, 0)) }
+
+test "renamed goats are drawn as they would have been, and so are later kids, on the next hill too" {
+  var plain = World(1), renamed = World(1)
+  expect paint(Body { ..plain.bodies[0], name: "Queenie" }, false, 0) != portraits(plain)[0]
+  for name in ["Queenie", "Bess"] {
+    for id in 0..23 { expect renamed.rename(id, "{name} {id}") is none }
+    expect portraits(renamed) == portraits(plain)
+  }
+
+  run_for(edit plain, 91)
+  run_for(edit renamed, 91)
+  expect plain.bodies.size == 25 and portraits(renamed) == portraits(plain)
+  expect portraits(next_hillside(renamed, 2)) == portraits(next_hillside(plain, 2))
 }

@@ -31,9 +31,11 @@ pub type Activity =
 
 // `patience` is the number of seconds until it next does something. `stoop` and `slump` ease up to
 // 1.0 as it puts its head down and as it lies down. A kid's `growth` starts at 0.0.
+// `birth_name` is none until it's renamed.
 pub data Body {
   id: Size,
   name: Text,
+  birth_name: Text? = none,
   breed: Breed,
   mother: Text? = none,
   growth: F32 = 1,
@@ -46,6 +48,8 @@ pub data Body {
 }
 
 pub fn Body.is_grown(self) -> Bool { @growth >= 1 }
+
+pub fn Body.first_name(self) -> Str { @birth_name else @name }
 
 // The plot that it's eating from, or is on its way to.
 pub fn Body.plot_in_mind(self) -> Plot? {

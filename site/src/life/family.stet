@@ -17,18 +17,27 @@ pub const names: List<Text> = [
   "Bluebell", "Caraway", "Cherry", "Cobweb", "Comfrey", "Cowslip", "Crumpet", "Dimple", "Edith",
   "Elsie", "Fennel", "Freda", "Gertie", "Heather", "Holly", "Iris", "Jessie", "Kitty", "Lottie",
   "Mallow", "Maple", "Millie", "Minnow", "Nancy", "Nettle", "Parsley", "Plum", "Primrose", "Quince",
-  "Rosie", "Rowan", "Sage", "Teasel", "Violet", "Yarrow",
+  "Rosie", "Rowan", "Sage", "Teasel", "Violet", "Yarrow", "Amber", "Aster", "Betsy", "Birdie",
+  "Briar", "Bunty", "Campion", "Celia", "Clara", "Cocoa", "Custard", "Dolly", "Dulcie", "Effie",
+  "Ember", "Enid", "Flora", "Fudge", "Greta", "Hetty", "Laurel", "Lilac", "Mavis", "Meadow", "Molly",
+  "Nell", "Opal", "Patch", "Polly", "Robin", "Ruby", "Sukey", "Thimble", "Tulip", "Vera",
 ]
 
-// Each goat at a market may have a mother who isn't there, and every place may get a fresh goat.
-expect Set.of(names).size >= 2 * most_goats + Breed.all.sum(breed => breed.head_count)
+// Each goat at a market may have a birth name too, and a mother who isn't there, and every place
+// may get a fresh goat.
+expect Set.of(names).size >= 3 * most_goats + Breed.all.sum(breed => breed.head_count)
 
-// A retired mother's name isn't given out while a daughter's entry still mentions her.
+// A retired mother's name isn't given out while a daughter's entry still mentions her. Nor is
+// a renamed goat's birth name, or renaming her would change what the next kid is called, and so its
+// build.
 pub fn unused_name(bodies: [Body]) -> Text {
-  claim every body in bodies { body.name != result and body.mother != result }
+  claim every body in bodies {
+    body.name != result and body.birth_name != result and body.mother != result
+  }
 
-  names.first_where(name => bodies.all(body => body.name != name and body.mother != name))
-    else panic("No names are left.")
+  names.first_where(name => {
+    bodies.all(body => body.name != name and body.birth_name != name and body.mother != name)
+  }) else panic("No names are left.")
 }
 
 // A mother has to be grown, well fed, and not still looking after her last kid.

@@ -11,7 +11,14 @@ pub const most_pots = 6
 pub type Pots = Int where 0 <= it <= most_pots
 
 // All that there is to a goat, apart from where it stands and what it's doing.
-pub data Member { name: Text, breed: Breed, mother: Text?, growth: F32, goat: Goat }
+pub data Member {
+  name: Text,
+  birth_name: Text? = none,
+  breed: Breed,
+  mother: Text?,
+  growth: F32,
+  goat: Goat,
+}
   where 0 <= growth <= 1 and mother != name and has_lawful_diet(goat)
 
 // A count has to leave room for adding up, and no goat lives to eat 2^31 mouthfuls.

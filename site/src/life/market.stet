@@ -70,15 +70,21 @@ spec fn is_newcomer(member: Member, flock: Flock) -> Bool {
     and member.mother is none
     and member.goat.is_fresh()
     and (every food: Food { member.goat.taste(food) is not :seen(_) })
-    and every other in flock.members { other.name != member.name and other.mother != member.name }
+    and every other in flock.members {
+      other.name != member.name and other.birth_name != member.name and other.mother != member.name
+    }
 }
 
 fn unused_name(lots: [Lot]) -> Text {
-  claim every lot in lots { lot.member.name != result and lot.member.mother != result }
+  claim every lot in lots {
+    lot.member.name != result and lot.member.birth_name != result and lot.member.mother != result
+  }
 
-  family.names.first_where(
-    name => lots.all(lot => lot.member.name != name and lot.member.mother != name)
-  ) else panic("No names are left.")
+  family.names.first_where(name => {
+    lots.all(lot => {
+      lot.member.name != name and lot.member.birth_name != name and lot.member.mother != name
+    })
+  }) else panic("No names are left.")
 }
 
 // ## Choosing

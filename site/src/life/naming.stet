@@ -6,10 +6,9 @@ pub const most_characters = 12
 
 pub type Refusal = empty | too_long | another_goats | retired_mothers
 
-// Why the goat that's now called `present` can't be called `name`. A kid finds its mother by name,
-// so no name in the herd book may come to mean two goats.
+// Why the goat that's now called `present` can't change it to `name`. A kid finds its mother by
+// name, so no name in the herd book may come to mean two goats.
 pub fn refusal_of(name: Str, present: Str, bodies: [Body]) -> Refusal? {
-  if name == present { return none }
   if name.is_empty() { return :empty }
   if unicode.grapheme_count(name) > most_characters { return :too_long }
   if bodies.any(body => is_taken_by(body.name, name, present)) { return :another_goats }

@@ -1,8 +1,9 @@
 import ./family
-import ./market { Market, flock_with }
-import ./world { World, next_hillside, run_for }
+import ./flock { Flock, Member }
+import ./market { Market, flock_with, largest_flock }
+import ./world { World, bear_kid, next_hillside, run_for }
 
-fn id_of(world: World, name: Str) -> Size {
+pub fn id_of(world: World, name: Str) -> Size {
   world.bodies.find_where(body => body.name == name) else panic("There's no {name}.")
 }
 
@@ -79,5 +80,58 @@ test "a kid keeps to her renamed mother until she's grown, on this hill and the 
   while not world.bodies[23].is_grown() {
     expect family.guardian_of(world.bodies[23], world.bodies)?.id == mother
     run_for(edit world, 1)
+  }
+}
+
+test "no kid or fresh goat is given a name that I've used, or a renamed goat's first name" {
+  var world = World(1)
+  expect world.rename(0, "Queenie") is none and world.rename(0, "Button") is none
+  expect Market(world.flock(), 2).lots[23].member.name == "Sprout"
+  run_for(edit world, 46)
+  expect world.bodies[23].name == "Sprout"
+}
+
+test "there are names for all 23 fresh goats, even if I've used up as many as I can" {
+  members = List.filled_by(36, k => Member {
+    ..largest_flock().members[k],
+    birth_name: family.names[72 + k],
+  })
+
+  expect Set.of(Market(Flock(members, 0), 2).lots.map(lot => lot.member.name)).size == 36 + 23
+}
+
+// Its names are replaced by the numbers of the goats that they mean.
+fn nameless(world: World) -> List<(Body, Size?)> {
+  world.bodies.map(
+    body => (
+      Body { ..body, name: "", birth_name: none, mother: none },
+      world.bodies.find_where(other => body.mother == other.name),
+    )
+  )
+}
+
+// The names are from the game's own list, so that many clash with a goat's or with the next kid's.
+test "whatever I call my goats, they do just what they would have, on this hill and the next" (
+  renamings: [[(u8, u8); 8]; 3],
+) {
+  set_time_limit(120s)
+  var plain = World(1), renamed = World(1)
+  for turn, choices in renamings {
+    for (goat, name) in choices {
+      _ = renamed.rename(goat % renamed.bodies.size, family.names[name % 48])
+    }
+
+    if turn == 1 {
+      (plain, renamed) = (next_hillside(plain, 2), next_hillside(renamed, 2))
+    }
+
+    for _ in 0..2 {
+      bear_kid(edit plain)
+      bear_kid(edit renamed)
+    }
+
+    run_for(edit plain, 1)
+    run_for(edit renamed, 1)
+    expect nameless(renamed) == nameless(plain) and renamed.pasture == plain.pasture
   }
 }

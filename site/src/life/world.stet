@@ -108,7 +108,14 @@ pub fn World.arrive(seed: Int, flock: Flock) -> World {
     invariant world.is_new_job() and world.bodies.size == done
     invariant every id in 0..done { world.has_goat(id, flock.members[id]) }
 
-    world.line_up(member.goat, member.name, member.breed, member.mother, growth: member.growth)
+    world.line_up(
+      member.goat,
+      member.name,
+      member.breed,
+      member.mother,
+      growth: member.growth,
+      birth_name: member.birth_name,
+    )
   }
 
   world
@@ -121,6 +128,7 @@ pub fn World.flock(self) -> Flock {
 
   members = @bodies.map(body => Member {
     name: body.name,
+    birth_name: body.birth_name,
     breed: body.breed,
     mother: body.mother,
     growth: body.growth,
@@ -135,6 +143,7 @@ pub spec fn World.has_goat(self, id: Int, member: Member) -> Bool {
   spec body = Body {
     id: 0,
     name: member.name,
+    birth_name: member.birth_name,
     breed: member.breed,
     mother: member.mother,
     growth: member.growth,
@@ -183,20 +192,28 @@ fn survey(pasture: Pasture) -> Survey {
 }
 
 // A new herd stands in two staggered lines.
-fn World.line_up(edit self, goat: Goat, name: Str, breed: Breed, mother: Text?, growth: F32 = 1) {
+fn World.line_up(
+  edit self,
+  goat: Goat,
+  name: Str,
+  breed: Breed,
+  mother: Text?,
+  growth: F32 = 1,
+  birth_name: Text? = none,
+) {
   proved require every body in @bodies { body.name != name }
   spec id = old @bodies.size
 
   claim @pasture.goats == old @pasture.goats + [goat] and @pasture.plants == old @pasture.plants
   claim @job == old @job and every other, was in old @bodies { is_same_goat(@bodies[other], was) }
   claim @bodies[id].name == name and @bodies[id].breed == breed and @bodies[id].mother == mother
-  claim identical(@bodies[id].growth, growth)
+  claim identical(@bodies[id].growth, growth) and @bodies[id].birth_name == birth_name
 
   k = @goats_of(breed).size
   offset = vec2(F32(k) - F32(breed.head_count) / 2, F32(k % 2) * 2 - 0.8)
   at = inside_walls(somewhere_near(edit @rng, @herd(breed).camp + offset, 0.3))
   walker = Walker { at, facing: if @rng.chance(0.5) { 1 } else { -1 } }
-  @admit(goat, Body { id: @bodies.size, name, breed, mother, growth, walker })
+  @admit(goat, Body { id: @bodies.size, name, birth_name, breed, mother, growth, walker })
 }
 
 fn World.admit(edit self, goat: Goat, body: Body) {
@@ -269,10 +286,12 @@ pub fn World.wash_tree(edit self, at: Vec2) -> Bool {
 pub fn World.rename(edit self, id: Size, typed: Str) -> naming.Refusal? {
   name = unicode.trim(typed)
   present = copy @bodies[id].name
+  if name == present { return none }
   if naming.refusal_of(name, present, @bodies) is some(refusal) { return refusal }
 
+  if @bodies[id].birth_name is none { @bodies[id].birth_name = present }
+  @bodies[id].name = name
   for edit body in @bodies {
-    if body.name == present { body.name = name }
     if body.mother == present { body.mother = name }
   }
 

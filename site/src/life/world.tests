@@ -14,6 +14,8 @@ pub fn run_for(edit world: World, seconds: Int) {
   for _ in 0..seconds * 10 { world.step(0.1) }
 }
 
+pub fn bear_kid(edit world: World) { world.give_birth() }
+
 pub fn send(edit world: World, breed: Breed, to: Vec2) {
   world.lead(breed, to)
   world.put_down_bucket()

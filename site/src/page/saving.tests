@@ -74,3 +74,46 @@ test "a saved market can't have a herd under strength, or more than 36 goats" {
   extra = json.encode(flock_with(0).members[0]).replace("Mabel", "Extra")
   expect decode(text.replace(`"members":[`, `"members":[` + extra + ",")) is none
 }
+
+// This is what the game wrote before goats could be renamed, at the market after hill 2.
+pub const old_save: List<Text> = [
+  `{"stamp":"5f1c","career":{"ledger":{"entries":[{"bill":{"pay":530,"stars":2}},{"purchase":{"goats":0,"pots":1}},{"bill":{"pay":-50,"stars":0}}]},"stage":{"between_jobs":{"members":[`,
+  `{"name":"Mabel","breed":"toggenburg","growth":1,"goat":{"tastes":[{"tried":52},{"tried":82},"unknown","unknown",{"tried":-83},"unknown"],"eaten":[0,0,0,0,0,0],"recent_meals":[],"hunger":40,"caution":48}},`,
+  `{"name":"Hazel","breed":"toggenburg","growth":1,"goat":{"tastes":[{"tried":56},{"tried":84},"unknown","unknown",{"tried":-73},"unknown"],"eaten":[0,0,0,0,0,0],"recent_meals":[],"hunger":40,"caution":11}},`,
+  `{"name":"Nutmeg","breed":"toggenburg","growth":1,"goat":{"tastes":[{"tried":44},{"tried":82},"unknown","unknown",{"tried":-79},"unknown"],"eaten":[0,0,0,0,0,0],"recent_meals":[],"hunger":40,"caution":36}},`,
+  `{"name":"Truffle","breed":"toggenburg","growth":1,"goat":{"tastes":[{"tried":54},{"tried":73},"unknown","unknown",{"tried":-93},"unknown"],"eaten":[0,0,0,0,0,0],"recent_meals":[],"hunger":40,"caution":24}},`,
+  `{"name":"Daisy","breed":"saanen","growth":1,"goat":{"tastes":[{"tried":42},"unknown","unknown","unknown","unknown","unknown"],"eaten":[0,0,0,0,0,0],"recent_meals":[],"hunger":40,"caution":29}},`,
+  `{"name":"Pearl","breed":"saanen","growth":1,"goat":{"tastes":[{"tried":40},"unknown","unknown","unknown","unknown","unknown"],"eaten":[0,0,0,0,0,0],"recent_meals":[],"hunger":40,"caution":41}},`,
+  `{"name":"Snowdrop","breed":"saanen","growth":1,"goat":{"tastes":[{"tried":60},"unknown","unknown","unknown","unknown","unknown"],"eaten":[0,0,0,0,0,0],"recent_meals":[],"hunger":40,"caution":9}},`,
+  `{"name":"Blanche","breed":"saanen","growth":1,"goat":{"tastes":[{"tried":40},"unknown","unknown","unknown","unknown","unknown"],"eaten":[0,0,0,0,0,0],"recent_meals":[],"hunger":40,"caution":31}},`,
+  `{"name":"Ivy","breed":"saanen","growth":1,"goat":{"tastes":[{"tried":37},"unknown","unknown","unknown","unknown","unknown"],"eaten":[0,0,0,0,0,0],"recent_meals":[],"hunger":40,"caution":48}},`,
+  `{"name":"Dora","breed":"saanen","growth":1,"goat":{"tastes":[{"tried":49},"unknown","unknown","unknown","unknown","unknown"],"eaten":[0,0,0,0,0,0],"recent_meals":[],"hunger":40,"caution":46}},`,
+  `{"name":"Tilly","breed":"saanen","growth":1,"goat":{"tastes":[{"tried":65},"unknown","unknown","unknown","unknown","unknown"],"eaten":[0,0,0,0,0,0],"recent_meals":[],"hunger":40,"caution":44}},`,
+  `{"name":"Marge","breed":"saanen","growth":1,"goat":{"tastes":[{"tried":53},"unknown","unknown","unknown","unknown","unknown"],"eaten":[0,0,0,0,0,0],"recent_meals":[],"hunger":40,"caution":38}},`,
+  `{"name":"Magpie","breed":"bagot","growth":1,"goat":{"tastes":[{"tried":56},"unknown",{"tried":80},{"tried":57},{"tried":5},"unknown"],"eaten":[0,0,0,0,0,0],"recent_meals":[],"hunger":40,"caution":18}},`,
+  `{"name":"Domino","breed":"bagot","growth":1,"goat":{"tastes":[{"tried":50},"unknown",{"tried":93},{"tried":55},{"tried":24},"unknown"],"eaten":[0,0,0,0,0,0],"recent_meals":[],"hunger":40,"caution":21}},`,
+  `{"name":"Sloe","breed":"bagot","growth":1,"goat":{"tastes":[{"tried":44},"unknown",{"tried":78},{"tried":62},{"tried":21},"unknown"],"eaten":[0,0,0,0,0,0],"recent_meals":[],"hunger":40,"caution":20}},`,
+  `{"name":"Inky","breed":"bagot","growth":1,"goat":{"tastes":[{"tried":63},"unknown",{"tried":92},{"tried":66},{"tried":33},"unknown"],"eaten":[0,0,0,0,0,0],"recent_meals":[],"hunger":40,"caution":40}},`,
+  `{"name":"Juniper","breed":"bagot","growth":1,"goat":{"tastes":[{"tried":49},"unknown",{"tried":86},{"tried":40},{"tried":7},"unknown"],"eaten":[0,0,0,0,0,0],"recent_meals":[],"hunger":40,"caution":45}},`,
+  `{"name":"Honey","breed":"guernsey","growth":1,"goat":{"tastes":[{"tried":65},{"tried":55},"unknown","unknown","unknown",{"tried":81}],"eaten":[0,0,0,0,0,0],"recent_meals":[],"hunger":40,"caution":27}},`,
+  `{"name":"Pippin","breed":"guernsey","growth":1,"goat":{"tastes":[{"tried":58},{"tried":50},"unknown","unknown","unknown",{"tried":62}],"eaten":[0,0,0,0,0,0],"recent_meals":[],"hunger":40,"caution":12}},`,
+  `{"name":"Saffron","breed":"guernsey","growth":1,"goat":{"tastes":[{"tried":51},{"tried":50},"unknown","unknown","unknown",{"tried":64}],"eaten":[0,0,0,0,0,0],"recent_meals":[],"hunger":40,"caution":41}},`,
+  `{"name":"Biscuit","breed":"guernsey","growth":1,"goat":{"tastes":[{"tried":60},{"tried":68},"unknown","unknown","unknown",{"tried":84}],"eaten":[0,0,0,0,0,0],"recent_meals":[],"hunger":40,"caution":28}},`,
+  `{"name":"Marigold","breed":"guernsey","growth":1,"goat":{"tastes":[{"tried":52},{"tried":70},"unknown","unknown","unknown",{"tried":74}],"eaten":[0,0,0,0,0,0],"recent_meals":[],"hunger":40,"caution":31}},`,
+  `{"name":"Toffee","breed":"guernsey","growth":1,"goat":{"tastes":[{"tried":49},{"tried":73},"unknown","unknown","unknown",{"tried":85}],"eaten":[0,0,0,0,0,0],"recent_meals":[],"hunger":40,"caution":30}}],"pots":5}}}}`,
+]
+
+test "a game that was saved before goats could be renamed reads as it was written" {
+  career = decode(old_save.join("")) else panic("It can't be read.")
+  expect encode(career, stamp: "5f1c") == old_save.join("")
+}
+
+test "a renamed goat is saved with both of her names" {
+  var career = Career(), world = world_of(Career())
+  name = each("Queenie", "Zoë 🐐", `"a\b"`)
+  expect world.rename(0, name) is none
+  world.give_up()
+  career.end_job(world)
+  mabel = market_of(decode(encode(career)) else panic("It can't be read.")).lots[0].member
+  expect mabel.name == name and mabel.birth_name == "Mabel"
+}
