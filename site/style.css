@@ -57,9 +57,17 @@ dialog h2 { font: 700 1.4rem var(--font-heading); }
 .plants { display: grid; grid-template-columns: repeat(auto-fit, minmax(17rem, 1fr)); gap: 6px 18px; }
 .plants p { display: grid; grid-template-columns: 30px 1fr; gap: 8px; align-items: center; margin: 0; }
 .help dl.shortcuts { display: block; columns: 13rem; }
-.book { width: 73rem; }
+.book { width: 75rem; }
 .book .more { display: flex; gap: 6px; align-items: center; justify-content: end; max-width: none; font-weight: 700; }
 .book td { padding-block: 0.25rem; }
+.name { min-width: 0; white-space: pre-wrap; overflow-wrap: anywhere; line-height: 1.15; text-align: left; }
+.goat-name { display: flex; gap: 2px; align-items: center; justify-content: space-between; }
+.goat-name button { flex: none; color: var(--muted-foreground); }
+#name-form { display: grid; grid-template-columns: 1fr 1fr; gap: 4px; padding: 3px 0 3px 3px; }
+#name-form input, #name-form p { grid-column: 1 / -1; width: 100%; min-width: 0; margin: 0; }
+#name-form p { color: #b3261e; font-size: 0.8rem; line-height: 1.2; white-space: normal; }
+#name-form p:empty { position: absolute; }
+#name-form button { width: 100%; padding-inline: 0; }
 .ledger { width: 32rem; }
 .ledger tr { --row-background: var(--paper); }
 .ledger th { background: var(--paper); }

@@ -99,7 +99,7 @@ test "if saving fails the page says so and plays on, and a later save has it all
 }
 
 // It has £410 and five pots.
-fn on_second_hill() -> Career {
+pub fn on_second_hill() -> Career {
   var career = career_after([cleared_job(490)], flock_with(2))
   var market = market_of(career)
   market.buy_pots(2)

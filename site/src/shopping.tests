@@ -188,7 +188,7 @@ test "all 36 goats are shown, and all 23 places can be filled with fresh ones" {
   }
 }
 
-fn tab_to(tab: BrowserTab, target: Str) {
+pub fn tab_to(tab: BrowserTab, target: Str) {
   for _ in 0..80 {
     if tab.is_focused(target) { return }
     tab.press("tab")

@@ -19,8 +19,8 @@ pub const names: List<Text> = [
   "Mallow", "Maple", "Millie", "Minnow", "Nancy", "Nettle", "Parsley", "Plum", "Primrose", "Quince",
   "Rosie", "Rowan", "Sage", "Teasel", "Violet", "Yarrow", "Amber", "Aster", "Betsy", "Birdie",
   "Briar", "Bunty", "Campion", "Celia", "Clara", "Cocoa", "Custard", "Dolly", "Dulcie", "Effie",
-  "Ember", "Enid", "Flora", "Fudge", "Greta", "Hetty", "Laurel", "Lilac", "Mavis", "Meadow", "Molly",
-  "Nell", "Opal", "Patch", "Polly", "Robin", "Ruby", "Sukey", "Thimble", "Tulip", "Vera",
+  "Ember", "Enid", "Flora", "Fudge", "Greta", "Hetty", "Laurel", "Lilac", "Mavis", "Meadow",
+  "Molly", "Nell", "Opal", "Patch", "Polly", "Robin", "Ruby", "Sukey", "Thimble", "Tulip", "Vera",
 ]
 
 // Each goat at a market may have a birth name too, and a mother who isn't there, and every place

@@ -18,8 +18,7 @@ pub data Member {
   mother: Text?,
   growth: F32,
   goat: Goat,
-}
-  where 0 <= growth <= 1 and mother != name and has_lawful_diet(goat)
+} where 0 <= growth <= 1 and mother != name and has_lawful_diet(goat)
 
 // A count has to leave room for adding up, and no goat lives to eat 2^31 mouthfuls.
 fn has_lawful_diet(goat: Goat) -> Bool {

@@ -9,6 +9,7 @@ import ../life/breed { Breed }
 import ../life/career { Career }
 import ../life/crowd { goat_covering }
 import ../life/market { Market }
+import ../life/naming
 import ../life/world { World }
 import ../rules/job { forfeit }
 import ./census { Census }
@@ -100,6 +101,9 @@ pub fn toggle_wash() { @is_washing = not @is_washing and @world.pots_of_wash > 0
 pub fn toggle_herd_view() { @is_seeing_as_herd = not @is_seeing_as_herd }
 
 pub fn open(pages: Reading?) { @reading = pages }
+
+// It isn't a save. Returns the reason if the name is refused.
+pub fn rename(id: Size, typed: Str) -> naming.Refusal? { @world.rename(id, typed) }
 
 pub action ask_to_give_up() {
   skip if running

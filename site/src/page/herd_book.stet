@@ -8,9 +8,11 @@ import ../life/body { Body }
 import ../rules/food { Food }
 import ../rules/goat { Goat }
 import ./game
+import ./name_form { Draft, NameForm }
 
 // A liking is none if the goat has never tried that food.
 pub data Entry {
+  id: Size,
   name: Text,
   herd: Text,
   mother: Text,
@@ -27,6 +29,7 @@ pub Entry is fields.Fields
 
 fn entry_for(body: Body, goat: Goat) -> Entry {
   Entry {
+    id: body.id,
     name: body.name,
     herd: body.breed.label,
     mother: body.mother else "",
@@ -53,9 +56,9 @@ fn is_curious(name: Str, food: Food) -> Bool {
 // Each has room for its heading and the arrow that shows a sort.
 fn columns() -> List<data_table.Column> {
   [
-    column("name", "Goat", width: 96),
+    column("name", "Goat", width: 144),
     column("herd", "Herd", width: 120),
-    column("mother", "Mother", width: 104),
+    column("mother", "Mother", width: 112),
   ]
     + Food.all.map(food => {
       column(food.name, food.title(), width: if food == :apple { 128 } else { 104 }, numeric: true)
@@ -67,18 +70,40 @@ pub view HerdBook(on.close) {
   live entries = game.world.bodies.map(body => entry_for(body, game.world.pasture.goats[body.id]))
   live table = data_table.table(
     @entries,
-    entry => entry.name,
+    entry => "{entry.id}",
     columns(),
     default_sort: "herd",
     is_paged: false,
   )
   var has_more_columns = false
 
+  // These are kept here, since a row loses its vars when it's scrolled away.
+  var renaming: Size? = none
+  var draft = Draft { text: "" }
+
+  fn begin_renaming(entry: Entry) {
+    (@renaming, @draft) = (entry.id, Draft { text: entry.name })
+    name_form.show()
+  }
+
+  fn end_renaming() {
+    id = @renaming else return
+    @renaming = none
+    Window.focus("rename-{id}")
+  }
+
+  // While a goat is being renamed, Escape ends that and leaves the book open.
+  fn press(event: KeyEvent) {
+    if event.key != "Escape" or @renaming is none { return }
+    event.prevent_default()
+    end_renaming()
+  }
+
   fn watch_width(frame: HTMLElement) {
     ResizeObserver(_ => @has_more_columns = frame.scroll_width > frame.client_width).observe(frame)
   }
 
-  <Dialog aria-label="Herd book" class="book" on.close={on.close()}>
+  <Dialog aria-label="Herd book" class="book" on.close={on.close()} on.keydown={press(event)}>
     <div class="row">
       <h2>"Herd book"</h2><button class="end" on.click={on.close()}>"Close"</button>
     </div>
@@ -99,7 +124,23 @@ pub view HerdBook(on.close) {
     >
       view cell(entry, field) {
         text = @table.cell_text(entry, field)
-        if Food.from_name(field) is not none and text.to_int() is some(amount) {
+        if field == "name" and @renaming == entry.id {
+          <NameForm id={entry.id} name={entry.name} draft={edit @draft} on.end={end_renaming()}/>
+        } else if field == "name" {
+          <div class="goat-name">
+            <span class="name">{entry.name}</span>
+            <button
+              id="rename-{entry.id}"
+              class="ghost icon small"
+              aria-label="Rename {entry.name}"
+              on.click={begin_renaming(entry)}
+            >
+              <Icon name={icons.pencil}/>
+            </button>
+          </div>
+        } else if field == "mother" {
+          <span class="name">{entry.mother}</span>
+        } else if Food.from_name(field) is not none and text.to_int() is some(amount) {
           <span class="badge" class.success={amount > 0} class.danger={amount <= 0}>{text}</span>
         } else if Food.from_name(field) is some(food) and is_curious(entry.name, food) {
           <span class="muted">"curious"</span>

@@ -1,0 +1,165 @@
+// These tests rename goats in the herd book.
+import test_tabs { BrowserTab, css, open_tab, wait }
+import ./life/career { world_of }
+import ./life/world { run_for }
+import ./looking { colors_near, open_game, play_for, twin_at_opening }
+import ./reloading { herd_book, on_second_hill }
+import ./shopping { tab_to }
+
+with test_tabs
+
+const field = "#new-name"
+
+// Opens the herd book, renames a goat and closes it.
+pub fn rename(tab: BrowserTab, present: Str, name: Str) {
+  tab.press("b")
+  tab.click("Rename {present}")
+  tab.type(css(field), name)
+  tab.click("Save")
+  expect tab.is_focused("Rename {name}")
+  tab.click("Close")
+}
+
+fn names(tab: BrowserTab) -> List<Text> { tab.texts(css(".goat-name")) }
+
+fn refusal(tab: BrowserTab) -> Text { tab.texts(css("#name-refusal")).join("") }
+
+test "renaming Mabel changes her name in the book, and nothing else there or on the hill" {
+  set_time_limit(12m)
+  tab = open_game()
+  tab.press("p")
+  play_for(tab, 2s)
+  mabel = twin_at_opening().bodies[0].walker.at
+  outline = [F32(0), 0.5, 1, 1.5].map(height => colors_near(tab, mabel, height))
+  before = herd_book(tab)
+
+  rename(tab, "Mabel", "Queenie")
+  after = herd_book(tab)
+  expect after.has("Queenie|Toggenburgs||52|82|||-83||0")
+  expect after == before.map(line => line.replace("Mabel", "Queenie"))
+  play_for(tab, 0s)
+  expect [F32(0), 0.5, 1, 1.5].map(height => colors_near(tab, mabel, height)) == outline
+}
+
+test "a name is trimmed and shown as typed, or else refused with a reason and left to correct" {
+  tab = open_tab("/")
+  tab.click("Herd book")
+  var present = "Hazel"
+  for typed in ["  Old Meg ", "Zoë", "<b>Bo</b>", "Wilhelmina B", "Wilhelmina B"] {
+    tab.click("Rename {present}")
+    expect tab.value("New name for {present}") == present
+    tab.type(css(field), typed)
+    tab.press("enter")
+    present = typed.trim()
+    expect names(tab)[20] == present and tab.count(css("form")) == 0
+  }
+
+  before = names(tab)
+  for (typed, reason) in [
+    ("Wilhelmina II", "A name can have at most 12 characters."),
+    ("", "She needs a name."),
+    ("   ", "She needs a name."),
+    ("Mabel", "Another goat has that name."),
+  ] {
+    tab.click("Rename Wilhelmina B")
+    expect refusal(tab) == "" and tab.value(css(field)) == "Wilhelmina B"
+    tab.type(css(field), typed)
+    tab.click("Save")
+    expect refusal(tab) == reason and tab.value(css(field)) == typed and tab.is_focused(css(field))
+    tab.click("Cancel")
+    expect names(tab) == before and tab.is_focused("Rename Wilhelmina B")
+  }
+}
+
+fn press_keys(tab: BrowserTab, text: Str) {
+  for key in text.chars {
+    tab.press(if key == ' ' { "space" } else { "{key}" })
+  }
+}
+
+test "the keyboard alone can rename a goat or cancel, and typing sets off no shortcut" {
+  set_time_limit(12m)
+  name = each("pebble flew?", "wep4+f")
+  tab = open_game()
+  before = (tab.screen(), herd_book(tab))
+  tab.press("b")
+  tab_to(tab, "Rename Daisy")
+  for (last_key, her_name) in [("escape", "Daisy"), ("enter", name)] {
+    tab.press("enter")
+    press_keys(tab, name)
+    expect tab.value(css(field)) == name
+    tab.press(last_key)
+    expect tab.count(css("dialog")) == 1 and tab.is_focused("Rename {her_name}")
+  }
+
+  tab.press("escape")
+  expect tab.screen() == before.0
+  expect herd_book(tab) == before.1.map(line => line.replace("Daisy", name))
+}
+
+test "a name that's typed is dropped by Escape anywhere in the book, by Close or by another pencil" {
+  set_time_limit(12m)
+  tab = open_tab("/")
+  tab.resize(1280, 800)
+  before = herd_book(tab)
+  tab.press("b")
+  for target in ["Save", "Cancel", "Rename Pearl", "Close"] {
+    tab.click("Rename Daisy")
+    tab.type(css(field), "Buttercup")
+    tab.press_in(target, "escape")
+    expect tab.is_focused("Rename Daisy")
+  }
+
+  for present in ["Daisy", "Pearl"] {
+    tab.click("Rename {present}")
+    expect tab.value(css(field)) == present
+    tab.type(css(field), "Buttercup")
+  }
+
+  tab.click("Close")
+  expect herd_book(tab) == before
+}
+
+test "in a book that's sorted by name, the focus follows a renamed goat to her new place" {
+  tab = open_tab("/")
+  tab.resize(780, 390)
+  tab.click("Herd book")
+  tab.click("Goat")
+  tab.click("Rename Biscuit")
+  tab.type(css(field), "Zelda")
+  tab.press("enter")
+  expect names(tab).last() == "Zelda" and tab.is_focused("Rename Zelda")
+}
+
+// That's in fast forward, rounded up to whole frames so that the page keeps in step with its twin.
+const between_births = 11300ms
+
+fn news(tab: BrowserTab) -> List<Text> { tab.texts(css(".toast > :first-child")) }
+
+test "a renamed mother has her new name in her kid's entry and in later news, and that isn't news" {
+  set_time_limit(12m)
+
+  // The twin finds the first goat to bear twice, and the births at which she does.
+  var twin = world_of(on_second_hill())
+  run_for(edit twin, 600)
+  kids = twin.bodies[23..]
+  second = kids.find_where(kid => twin.bodies[23..kid.id].any(elder => elder.mother == kid.mother))
+    else panic("No goat bears twice.")
+  mother = kids[second].mother else panic("The kid has no mother.")
+  first = kids.find_where(kid => kid.mother == mother) else panic("There's no first kid.")
+
+  tab = open_game(saved: on_second_hill())
+  tab.click("Fast forward")
+  wait(between_births * (first + 1))
+  told = news(tab)
+  expect told.has("{kids[first].name} is born, with {mother}'s tastes.")
+  rename(tab, mother, "Duchess")
+  expect herd_book(tab).any(line => {
+    line.starts_with("{kids[first].name}|{kids[first].breed.label}|Duchess|")
+  })
+
+  wait(500ms)
+  expect news(tab).all(story => told.has(story))
+  wait(between_births * (second - first))
+  expect news(tab).has("{kids[second].name} is born, with Duchess's tastes.")
+}
