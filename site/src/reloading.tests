@@ -27,7 +27,7 @@ fn is_new_game(tab: BrowserTab) -> Bool {
     and names.sorted() == World(1).bodies.map(body => body.name).sorted()
 }
 
-fn notices(tab: BrowserTab) -> List<Text> {
+pub fn notices(tab: BrowserTab) -> List<Text> {
   tab.texts(css(".toast[data-kind=error] > :first-child"))
 }
 
@@ -107,7 +107,7 @@ pub fn on_second_hill() -> Career {
   career
 }
 
-fn is_stopped(tab: BrowserTab) -> Bool {
+pub fn is_stopped(tab: BrowserTab) -> Bool {
   tab.is_visible("The game has moved to another tab")
     and tab.texts(css("dialog button")) == ["Load that game"]
 }

@@ -1,9 +1,11 @@
 // These tests rename goats in the herd book.
 import test_tabs { BrowserTab, css, open_tab, wait }
+import ./earning { give_up, purse }
 import ./life/career { world_of }
-import ./life/world { run_for }
-import ./looking { colors_near, open_game, play_for, twin_at_opening }
-import ./reloading { herd_book, on_second_hill }
+import ./life/world { World, run_for }
+import ./looking { colors_near, open_game, open_saved, play_for, twin_at_opening }
+import ./page/saving
+import ./reloading { herd_book, is_stopped, on_second_hill }
 import ./shopping { tab_to }
 
 with test_tabs
@@ -162,4 +164,66 @@ test "a renamed mother has her new name in her kid's entry and in later news, an
   expect news(tab).all(story => told.has(story))
   wait(between_births * (second - first))
   expect news(tab).has("{kids[second].name} is born, with Duchess's tastes.")
+}
+
+fn at_market(tab: BrowserTab) -> List<Text> { tab.texts(css(".goat .name")) }
+
+test "names that are given during a job or after it reach the market and the next two hills" {
+  set_time_limit(12m)
+  tab = open_tab("/")
+  rename(tab, "Mabel", "Queenie")
+  give_up(tab)
+  tab.click("Stay and watch")
+  rename(tab, "Daisy", "Buttercup")
+  expect purse(tab) == "−£50"
+
+  for hill in 2..=3 {
+    tab.click("Next hill")
+    before = at_market(tab)
+    tab.reload()
+    expect at_market(tab) == before and (before[0], before[4]) == ("Queenie", "Buttercup")
+
+    tab.click("Set off")
+    book = herd_book(tab)
+    expect book.has("Queenie|Toggenburgs||52|82|||-83||0")
+    expect book.has("Buttercup|Saanens||42||||||0")
+
+    career = saving.decode(tab.stored(:local, saving.key) else "") else panic("It isn't saved.")
+    expect world_of(career).pasture.plants == World(hill).pasture.plants
+    give_up(tab)
+  }
+
+  expect World(3).pasture.plants != World(2).pasture.plants
+}
+
+test "renaming isn't a save, so it stops no other tab, and a reload undoes it until the job ends" {
+  set_time_limit(12m)
+  tab = open_tab("/")
+  rename(tab, "Mabel", "Queenie")
+  give_up(tab)
+  tab.click("Next hill")
+  tab.click("Set off")
+
+  (other, saved) = (open_tab("/"), tab.stored(:local, saving.key))
+  rename(tab, "Queenie", "Bess")
+  expect not is_stopped(other) and tab.stored(:local, saving.key) == saved
+
+  tab.reload()
+  rename(tab, "Queenie", "Bess")
+  give_up(tab)
+  expect is_stopped(other)
+  tab.reload()
+  expect at_market(tab)[0] == "Bess"
+}
+
+test "a retired mother keeps her name in her kid's entry, and no other goat can take it" {
+  set_time_limit(12m)
+  tab = open_saved(on_second_hill())
+  tab.press("b")
+  tab.click("Rename Button")
+  tab.type(css(field), "Daisy")
+  tab.press("enter")
+  expect refusal(tab) == "A retired mother in this book has that name."
+  tab.click("Close")
+  expect herd_book(tab).any(line => line.starts_with("Button|Saanens|Daisy|"))
 }

@@ -4,6 +4,7 @@ import ../rules/job { Outcome }
 import ./breed { Breed }
 import ./career { Career, market_of, world_of }
 import ./ground { root_of }
+import ./naming { id_of }
 import ./world { World, fans_of, next_hillside, run_for, send }
 
 // Every few seconds, each herd that has run out of brambles is led to some more. A careful player
@@ -129,4 +130,22 @@ test "a careful player can cure herds that learned to eat apple leaves, and clea
   }
 
   for breed in [Breed.toggenburg, :saanen, :bagot] { expect fans_of(world, breed, :apple) == 0 }
+}
+
+test "a job ends at the same moment with the same bill, if I rename a mother and her newborn kid" {
+  set_time_limit(120s)
+  herds = [Breed.toggenburg, :saanen, :bagot]
+  var plain = play(World(1), herds, 40, is_careful: true)
+  while plain.bodies.size == 23 { plain.step(0.1) }
+
+  var renamed = copy plain
+  mother = id_of(renamed, renamed.bodies[23].mother else panic("The kid has no mother."))
+  expect renamed.rename(mother, "Duchess") is none and renamed.rename(23, "Little Miss") is none
+  work(edit plain, herds, 600, true)
+  work(edit renamed, herds, 600, true)
+
+  // The books count the seconds of hire, and stop when the job ends.
+  expect plain.job.outcome() == Outcome.cleared and renamed.job == plain.job
+  expect renamed.time == plain.time and renamed.pasture == plain.pasture
+  expect renamed.bodies[24..].map(kid => kid.name) == plain.bodies[24..].map(kid => kid.name)
 }
