@@ -45,7 +45,7 @@ canvas:focus-visible + .aim { display: block; }
 
 /* News mustn't get in the way of leading a herd. */
 .toasts { --toasts-inset: 54px 12px auto auto; pointer-events: none; }
-.toast { padding-block: 0.3rem; background: var(--paper); font-size: 0.85rem; pointer-events: none; }
+.toast { padding-block: 0.3rem; background: var(--paper); font-size: 0.85rem; white-space: pre-wrap; pointer-events: none; }
 .toast button { pointer-events: auto; }
 
 dialog { --background: var(--paper); --card: var(--paper); background: var(--paper); }

@@ -1,18 +1,22 @@
 // These tests check that what a player needs is in sight, in windows of several sizes.
 import shading { Vec2, vec2 }
-import test_tabs { BoundingBox, BrowserTab, TestColor, css, open_tab, wait }
+import test_tabs { BoundingBox, BrowserTab, TestColor, css, open_blank_tab, open_tab, wait }
 import ./app { strip_four_trees }
 import ./art/slope
-import ./earning { give_up }
+import ./earning { give_up, ledger_lines, purse }
 import ./life/breed { Breed }
 import ./life/career { career_after, market_of }
 import ./life/ground { root_of }
-import ./life/market { largest_flock, replace_one }
+import ./life/market { flock_with, largest_flock, replace_one }
 import ./life/world { World }
 import ./looking {
   colors_around, is_blue, is_coat_of, is_red, open_game, open_saved, play_for, twin_at_opening,
 }
+import ./page/saving { old_save }
+import ./reloading { notices }
+import ./renaming { rename }
 import ./rules/ledger { cleared_job }
+import ./shopping { till }
 
 with test_tabs
 
@@ -266,7 +270,7 @@ test "a given-up job's bill and the ledger fit a desktop, and a phone that's hel
 
   market.buy_pots(5)
   expect career.set_off(market)
-  for (width, height) in [(1280, 800), (390, 780), (780, 390)] {
+  for (width, height) in three_windows {
     tab = open_saved(career)
     tab.resize(width, height)
     give_up(tab)
@@ -279,5 +283,87 @@ test "a given-up job's bill and the ledger fit a desktop, and a phone that's hel
     expect not tab.overflows_horizontally(css(".ledger .data-table"))
     expect is_within(tab.bounding_box(css(".ledger .data-table")), tab.bounding_box(css(".ledger")))
     tab.close()
+  }
+}
+
+const three_windows = [(1280, 800), (390, 780), (780, 390)]
+const widest_name = "WWWWWWWWWWWW"
+
+// Every name keeps to its own cell.
+fn are_names_in_cells(tab: BrowserTab, table: Str) -> Bool {
+  cells = tab.bounding_boxes(css("{table} tr > :has(.name:not(:empty))"))
+  names = tab.bounding_boxes(css("{table} .name:not(:empty)"))
+  cells.size == names.size and every k, name in names { is_within(name, cells[k]) }
+}
+
+test "an older save opens as it was, and the widest name covers no liking in the book or market" {
+  set_time_limit(12m)
+  tab = open_blank_tab()
+  tab.store(:local, saving.key, old_save.join(""))
+  tab.visit("/")
+  expect notices(tab) == [] and purse(tab) == "£440" and till(tab) == ["£0", "£440", "6"]
+  expect ledger_lines(tab) == ["Hill 1|★★☆|£530", "1 pot||−£40", "Hill 2|☆☆☆|−£50"]
+  expect tab.texts(css(".goat .name")) == World(1).bodies.map(body => body.name)
+
+  tab.click("Set off")
+  rename(tab, "Honey", widest_name)
+  for (width, height) in three_windows {
+    tab.resize(width, height)
+    tab.press("b")
+    expect are_names_in_cells(tab, ".book")
+
+    // Her name stays put while each of her likings is scrolled out from under it.
+    row = ".book tr:has([aria-label='Rename {widest_name}'])"
+    expect tab.texts(css("{row} .badge")) == ["65", "55", "81"]
+    for column in 4..=9 {
+      (pinned, cell) = (css("{row} > :first-child"), css("{row} > :nth-child({column})"))
+      distance = tab.bounding_box(cell).x - right_of(tab.bounding_box(pinned))
+      tab.scroll_by(css(".book .data-table"), distance, 0)
+      expect tab.bounding_box(cell).x >= right_of(tab.bounding_box(pinned)) - 1
+      expect right_of(tab.bounding_box(cell))
+        <= right_of(tab.bounding_box(css(".book .data-table")))
+    }
+
+    tab.click("Close")
+  }
+
+  give_up(tab)
+  tab.click("Next hill")
+  for (width, height) in three_windows {
+    tab.resize(width, height)
+    expect tab.is_visible(widest_name) and are_names_in_cells(tab, ".pen")
+    expect not tab.overflows_horizontally(css(".stalls"))
+    expect not tab.overflows_horizontally(css(".pen.guernsey .data-table"))
+    pen = tab.bounding_box(css(".pen.guernsey"))
+    cells = tab.bounding_boxes(css(".pen tr:has([aria-label='Take {widest_name}']) > *"))
+    expect cells.size == 7 and cells.all(cell => is_within(cell, pen) and cell.width > 35)
+    expect is_within(tab.bounding_boxes(css(".pen.guernsey .raider"))[0], cells[0])
+  }
+}
+
+test "a mother's long name keeps to its column, and the renaming form comes wholly into sight" {
+  set_time_limit(12m)
+  tab = open_saved(career_after([cleared_job(530)], flock_with(2)))
+  for name in ["Daisy", "Ivy"] { tab.click("Take {name}") }
+  tab.click("Set off")
+  rename(tab, "Daisy", widest_name)
+  for (width, height) in three_windows {
+    tab.resize(width, height)
+    tab.press("b")
+    expect tab.count(css(".book .name", text: widest_name)) == 2
+      and are_names_in_cells(tab, ".book")
+
+    // Hers is the last entry, so the form opens past the foot of the table.
+    tab.click("Rename Truffle")
+    for _ in 0..2 {
+      for frame in tab.bounding_boxes(css(".book, .book .data-table")) {
+        expect is_within(tab.bounding_box(css("#name-form")), frame)
+      }
+
+      tab.type(css("#new-name"), "Pearl")
+      tab.press("enter")
+    }
+
+    tab.click("Close")
   }
 }

@@ -2,6 +2,7 @@
 import widgets/dialog { Dialog }
 import widgets/shortcuts
 import ../life/flock { first_pots, most_pots }
+import ../life/naming { most_characters }
 import ../rules/food { Food }
 import ../rules/job { forfeit, thistles_for_a_star, trees_to_be_dismissed }
 import ../rules/ledger { farm_price, goat_price, pot_price }
@@ -56,6 +57,11 @@ pub view Help(on.close) {
         "A washed tree is safe: goats leave its last {spared_mouthfuls} mouthfuls, and what they do eat gives a stomachache."
       </li>
       <li><b>"Mothers. "</b>"A kid is born with its mother's likes and dislikes."</li>
+      <li>
+        <b>"Names. "</b>
+        "To rename a goat, press the pencil beside her in the herd book. It's free, and takes any name of "
+        "up to {most_characters} characters that isn't in the book already. It's kept with the next save."
+      </li>
     </ul>
     <div class="key">
       <span><i class="keen"></i>"keen"</span>
