@@ -407,7 +407,10 @@ test "the keys choose a herd, pause, and open the help" {
 
   tab.press("?")
   expect tab.has_text(css(".help"), "Lose 4 trees and you're sent home.")
-  expect tab.has_text(css(".help"), "To rename a goat, press the pencil beside her in the herd book.")
+  expect tab.has_text(
+    css(".help"),
+    "To rename a goat, press the pencil beside her in the herd book.",
+  )
   expect tab.has_text(css(".help"), "A washed tree is safe: goats leave its last 6 mouthfuls")
   expect tab.has_text(css(".help"), "To move sideways, drag with two fingers")
   expect tab.has_text(css(".help"), "Reach £2,000 to earn a farm of your own.")

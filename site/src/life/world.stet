@@ -44,6 +44,14 @@ pub type World {
   claim every id, body in @bodies {
     every earlier in 0..id { @bodies[earlier].name != body.name }
   }
+  // A goat keeps her names, and her mother's, until the player renames one of them.
+  claim every pub method except [rename] {
+    @bodies.size >= old @bodies.size and every id, was in old @bodies {
+      @bodies[id].name == was.name
+        and @bodies[id].birth_name == was.birth_name
+        and @bodies[id].mother == was.mother
+    }
+  }
   // Each pot of wash is either in hand or on a tree.
   claim @pots_of_wash + @pasture.plants.count(plant => plant.is_washed) == @pots_brought
   claim every method { @pots_brought == old @pots_brought }
@@ -284,6 +292,33 @@ pub fn World.wash_tree(edit self, at: Vec2) -> Bool {
 
 // Her kids call her by the new name too. Returns the reason if it's refused.
 pub fn World.rename(edit self, id: Size, typed: Str) -> naming.Refusal? {
+  spec wanted = unicode.trim(typed)
+  spec was_called = old @bodies[id].name
+
+  claim (result is none)
+    == (wanted == was_called or naming.is_usable(wanted, was_called, old @bodies))
+  claim if result is not none or wanted == was_called { identical(self, old self) }
+  claim if result is none { @bodies[id].name == wanted }
+
+  // Nothing changes but her name, wherever it's written.
+  claim identical(self, World { ..old self, bodies: @bodies }) and @bodies.size == old @bodies.size
+  claim every k, was in old @bodies {
+    identical(@bodies[k], Body {
+      ..was,
+      name: if k == id { @bodies[id].name } else { was.name },
+      birth_name: @bodies[k].birth_name,
+      mother: if was.mother == was_called { @bodies[id].name } else { was.mother },
+    })
+  }
+
+  // No goat changes her build, and no kid loses its mother or gains another.
+  claim every k, was in old @bodies { @bodies[k].first_name() == was.first_name() }
+  claim every kid, was in old @bodies {
+    every k, other in old @bodies {
+      (@bodies[kid].mother == @bodies[k].name) == (was.mother == other.name)
+    }
+  }
+
   name = unicode.trim(typed)
   present = copy @bodies[id].name
   if name == present { return none }

@@ -103,7 +103,11 @@ pub fn toggle_herd_view() { @is_seeing_as_herd = not @is_seeing_as_herd }
 pub fn open(pages: Reading?) { @reading = pages }
 
 // It isn't a save. Returns the reason if the name is refused.
-pub fn rename(id: Size, typed: Str) -> naming.Refusal? { @world.rename(id, typed) }
+pub fn rename(id: Size, typed: Str) -> naming.Refusal? {
+  claim never uses Storage
+
+  @world.rename(id, typed)
+}
 
 pub action ask_to_give_up() {
   skip if running
