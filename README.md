@@ -100,6 +100,12 @@ These are **proved** of the `World` that runs the pasture, and of the page's fig
 - **A kid has exactly the likes and dislikes of the mother that it's named for,** and joins her
   herd. Kids, and the goats of a new game, start with a hunger of 40 and have seen nothing eaten. No
   two goats have the same name.
+- **Renaming changes a goat's name, there and in her kids' entries, and nothing else in the world.**
+  Every goat keeps her first name, and every kid the same mother. A new name is accepted just when
+  it's of the right length and isn't another goat's or mother's, and a refused one, or her present
+  one, changes nothing. Nothing else changes a name, and renaming doesn't touch the saved game. That
+  goats are then drawn and behave as they would have, that Cancel changes nothing, and what counts
+  as a space or a character, are only tested.
 - **The books** count the brambles, thistles and living trees that are standing, and the herds whose
   camps are above the lane. They're made up once a second, and never change after the job is over.
   Giving up closes them as they stand.
@@ -121,12 +127,13 @@ These are **proved** of the `Career`, which goes from hill to hill, and of its l
   takes the purse below zero, and no entry in the ledger ever changes.
 - **Setting off** succeeds just when a job has ended, every herd is at strength, and the cost is £0
   or the purse covers it. A refusal changes nothing. The reasons that are shown are only tested.
-- **The ticked goats, and no others, reach the next hill,** with the same name, mother, size,
-  tastes, stomach and count, and each herd in its order. The youngest are ticked at first. That a
-  goat is drawn at the same size is only tested.
-- **A fresh goat** is grown, has no mother, and has eaten and seen nothing. Her name isn't that of
-  any goat at the market, or of any mother of one, and she comes after the goats that were kept.
-  Her breed's likings, and the buttons that add and remove her, are only tested.
+- **The ticked goats, and no others, reach the next hill,** with the same name, first name, mother,
+  size, tastes, stomach and count, and each herd in its order. The youngest are ticked at first.
+  That a goat is drawn at the same size is only tested.
+- **A fresh goat** is grown, has no mother, and has eaten and seen nothing. Her name isn't the name
+  or first name of any goat at the market, or that of any mother of one, and she comes after the
+  goats that were kept. Her breed's likings, and the buttons that add and remove her, are only
+  tested.
 - **The pots on arrival** are those that were left, one free unless there were six, and those that
   were paid for. That's never more than six.
 - **The farm** is earned by an entry just when the purse is £2,000 or more after it, and never was
@@ -143,9 +150,9 @@ tree is washed, that a goat's number is a real one, that a name is left for a ki
 and that goats come to market with no herd under strength and no more than 36 in all.
 
 A saved game is **checked as it's read,** against the rules on every type in it. Those cover the
-number of pots and goats, each herd's strength, names, likings, hunger, stomachs and counts, the
-range of a bill's pay and stars, and that each purchase came after a bill and could be afforded. A
-game that was edited by hand and keeps to those is believed.
+number of pots and goats, each herd's strength, likings, hunger, stomachs and counts, the range of a
+bill's pay and stars, that no two goats share a name, and that each purchase came after a bill and
+could be afforded. A game that was edited by hand and keeps to those is believed.
 
 The rest is **only tested**. That includes where goats walk and what they choose, how far a liking
 falls in a stomachache (25 for each recent mouthful) or moves in company or sleep, the layout of a
@@ -162,11 +169,14 @@ hill and how it grows, and all that's drawn or written on the page.
   purse, the pots and the goats. page/saving.tests cuts saved games short and breaks their rules.
 - earning.tests, shopping.tests and reloading.tests give up, shop, reload, fill the storage, open a
   second tab and start over, on the page.
+- life/naming.tests renames goats at random, and compares the world with one where none was renamed.
+  renaming.tests does it on the page, with a mouse and by keyboard, and follows the names to the
+  news, the market and later hills. page/saving.tests has a game from before there was renaming.
 - pressing.tests leads, holds and washes with a mouse, a finger and the keyboard, and chooses herds
   at each stage of a press.
 - fitting.tests checks that the controls are clear of the hill in fifteen common windows, that the
-  market fits them, that a phone can show all of the hill, and that the herd book shows every column
-  or says that there are more.
+  market fits them, that a phone can show all of the hill, that the herd book shows every column
+  or says that there are more, and that the widest name covers no liking.
 - app.tests opens the page with a software GPU, presses it, reads its text, and looks in the picture
   for the plants, goats, goatherd, bubbles and signs. Many of those compare the page with a twin
   that runs the same code, so they check the page and not the rules.
@@ -201,7 +211,7 @@ It's all in site/src, and each folder uses only those above it.
 | Folder | What's in it | Start with |
 |-|-|-|
 | rules/ | Tastes, digestion, mouthfuls, the bill and the ledger, with their claims | pasture.stet |
-| life/ | Walking, choosing, growing, being born, and going to market | world.stet, career.stet |
+| life/ | Walking, choosing, growing, being born and named, and going to market | world.stet, career.stet |
 | art/ | The picture. It has no images: everything is painted from three kinds of brush mark | scene.stet |
 | page/ | The page's state, its input, saving, and the cards, market and dialogs | game.stet |
 
@@ -209,4 +219,6 @@ The page uses Stet's look, icons, dialog, toasts, tooltips, menus, shortcuts, da
 gestures, and zoomable's buttons. It leaves `Zoomable` itself, which enlarges markup and pans on a
 drag. Here a drag carries the bucket, and a zoom has to draw the hill again to stay sharp. It also
 leaves `storage.slot`, which takes up another tab's save and writes over it, where this page has to
-stop.
+stop. And it leaves data_table's `grid`, which edits in place as a spreadsheet does. That would turn
+the whole herd book into cells for a cursor, and keeps an edit on Tab, where a name is kept only by
+Enter or "Save".
