@@ -60,7 +60,7 @@ dialog h2 { font: 700 1.4rem var(--font-heading); }
 .book { width: 75rem; }
 .book .more { display: flex; gap: 6px; align-items: center; justify-content: end; max-width: none; font-weight: 700; }
 .book td { padding-block: 0.25rem; }
-.name { min-width: 0; white-space: pre-wrap; overflow-wrap: anywhere; line-height: 1.15; text-align: left; }
+.name { min-width: 0; overflow-x: clip; white-space: pre-wrap; overflow-wrap: anywhere; line-height: 1.15; text-align: left; }
 .goat-name { display: flex; gap: 2px; align-items: center; justify-content: space-between; }
 .goat-name button { flex: none; color: var(--muted-foreground); }
 #name-form { display: grid; grid-template-columns: 1fr 1fr; gap: 4px; padding: 3px 0 3px 3px; }
