@@ -9,7 +9,7 @@ import ./life/breed { Breed }
 import ./life/ground { root_of }
 import ./looking {
   color_above, color_at, colors_near, is_blue, is_coat_of, is_red, open_game, pixel_of, play_for,
-  press, shows_goat, tap, twin_at_opening,
+  press, reload_when_painted, shows_goat, tap, twin_at_opening,
 }
 import ./page/commands
 import ./rules/food { Food }
@@ -570,7 +570,7 @@ test "the bill lights the stars for brambles and thistles, and not the one for a
   expect tab.texts(css(".bill dd"))[4] == pay and purse(tab) == pay
   tab.click("Stay and watch")
   wait(15s)
-  for _ in 0..2 { tab.reload() }
+  for _ in 0..2 { reload_when_painted(tab) }
   expect tab.is_visible("The market") and purse(tab) == pay
   expect ledger_lines(tab) == ["Hill 1|★★☆|{pay}"]
 }

@@ -2,7 +2,7 @@
 import test_tabs { BrowserTab, css, open_tab, wait }
 import ./life/career { career_after }
 import ./life/world { World, run_for }
-import ./looking { open_game, twin_at_opening }
+import ./looking { open_game, reload_when_painted, twin_at_opening }
 import ./rules/ledger { cleared_job }
 
 with test_tabs
@@ -96,7 +96,7 @@ test "the bill that takes the purse to £2,000 celebrates, and no later one does
   expect not tab.bounding_boxes(css(".bill .row button")).any(box => box.y + box.height > 370)
 
   // Shopping takes the purse just under, and the next bill takes it over again.
-  tab.reload()
+  reload_when_painted(tab)
   for name in tab.texts(css(".guernsey .goat:has(:checked) .name")) {
     if pounds_in(tab.texts(css(".till dd"))[1]) < 2000 { break }
     tab.click("Take {name}")

@@ -50,6 +50,13 @@ pub fn play_for(tab: BrowserTab, time: Duration) {
   tab.set_gpu_drawing(false)
 }
 
+// The tests' GPU can fall far behind on a busy machine, and a reload waits only 30 seconds for it.
+// Taking a screenshot lets it catch up first.
+pub fn reload_when_painted(tab: BrowserTab) {
+  tab.screenshot("before_reload")
+  tab.reload()
+}
+
 fn unmoved_camera(tab: BrowserTab) -> Camera {
   box = tab.bounding_box(css("canvas"))
   var camera = Camera()

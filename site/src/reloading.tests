@@ -5,7 +5,7 @@ import ./life/career { Career, career_after, market_of, world_of }
 import ./life/ground { root_of }
 import ./life/market { flock_with }
 import ./life/world { World, with_books }
-import ./looking { open_game, open_saved, tap }
+import ./looking { open_game, open_saved, reload_when_painted, tap }
 import ./page/saving
 import ./rules/ledger { cleared_job }
 import ./shopping { till }
@@ -44,7 +44,7 @@ test "after a job, a reload opens the market with the bill paid and the goats as
   if goes_to_market { tab.click("Next hill") }
 
   for _ in 0..2 {
-    tab.reload()
+    reload_when_painted(tab)
     expect tab.is_visible("The market") and notices(tab) == []
     expect purse(tab) == "−£50" and ledger_lines(tab) == ["Hill 1|☆☆☆|−£50"]
     expect (tab.count(css(".goat")), till(tab)[2])

@@ -7,7 +7,7 @@ import ./life/flock { Pots }
 import ./life/ground { root_of }
 import ./life/market { flock_with, largest_flock }
 import ./life/world { World }
-import ./looking { open_game, open_saved, tap }
+import ./looking { open_game, open_saved, reload_when_painted, tap }
 import ./reloading { herd_book }
 import ./rules/food { Food }
 import ./rules/ledger { cleared_job }
@@ -107,7 +107,7 @@ test "I arrive with just what the market showed, and a reload brings the same ag
   set_time_limit(12m)
   tab = open_game(saved: career_after([cleared_job(530)], flock_with(2)))
   go_shopping(tab)
-  tab.reload()
+  reload_when_painted(tab)
   expect purse(tab) == "£530" and till(tab) == ["£0", "£530", "3"]
   expect retiring(tab) == ["Daisy", "Pearl"]
 
@@ -133,7 +133,7 @@ test "I arrive with just what the market showed, and a reload brings the same ag
   tap(tab, root_of(World(2).plots_with(:apple)[0]))
   expect tab.texts(css(".wash")) == ["Wash × 4"] and herd_book(tab) != arrived
 
-  tab.reload()
+  reload_when_painted(tab)
   expect herd_book(tab) == arrived
   expect tab.texts(css(".day, .purse b, .wash")) == ["Hill 2, day 1", "£410", "Wash × 5"]
   expect ledger_lines(tab) == ["Hill 1|★★☆|£530", "2 fresh goats, 2 pots||−£120"]
