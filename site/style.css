@@ -138,7 +138,8 @@ button.herd[aria-pressed="true"] { background: var(--paper); box-shadow: 0 0 0 3
 .market nav { display: flex; gap: 6px; }
 .market nav button { background: var(--paper); box-shadow: 0 2px 8px #0003; }
 
-.stalls { grid-area: stalls; position: relative; display: grid; grid-template-columns: repeat(auto-fit, minmax(min(27rem, 100%), 1fr)); grid-auto-rows: max-content; gap: 12px; padding: 6px 12px 12px; overflow-y: auto; }
+/* The stalls have a layer of their own. Without it, a software GPU takes seconds to paint their pictures. */
+.stalls { grid-area: stalls; position: relative; display: grid; grid-template-columns: repeat(auto-fit, minmax(min(27rem, 100%), 1fr)); grid-auto-rows: max-content; gap: 12px; padding: 6px 12px 12px; overflow-y: auto; will-change: scroll-position; }
 .legend { grid-column: 1 / -1; max-width: none; margin: 0; padding: 4px 12px; border-radius: 10px; background: var(--soil); color: var(--paper); font-size: 0.85rem; text-align: center; }
 .legend > span { display: inline-block; margin-left: 0.6em; }
 
