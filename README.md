@@ -60,22 +60,23 @@ The browser keeps the game when a job ends, when you enter the market, and when 
   one wins and the other stops. A browser that's killed can lose its last minute's saves.
 
 ## The rules, and how they're checked
-Plants and goats' tastes are whole numbers in a `Pasture`, which the rest of the program can change
-only through its methods. These rules are **proved** of it. Claims on the type say which method may
-make each kind of change, so a method that's added later can't go around them. A plain function in
-pasture.stet could, and none there edits a Pasture.
+The rules in the next three lists are **proved,** except for the parts that say otherwise. They all
+share one gap: the page around them is only tested. That covers passing a press or a key to the
+right goat, herd or tree, keeping time running, ending the job, saving and loading at the right
+moments, all that two tabs do, and all that's drawn or written.
 
+### Eating and learning
 - **Every mouthful is subtracted from one plant and credited to one goat.** The plant is on the
   goat's plot or one of the eight around it. Nothing but a bite shrinks a plant or changes a goat's
-  count. For each kind of plant, what's standing and what's been eaten always add up to all that has
-  been supplied.
-- **A goat samples an unfamiliar plant only when it's very hungry, or after seeing it eaten.** A
-  familiar one it eats only if it likes it. A bite within reach that meets those terms always
-  succeeds, unless it's of a washed tree's last 6 mouthfuls. It teaches just the goats within three
-  plots, and only about that plant. Nothing else counts as seeing a plant eaten, and a refused bite
-  changes nothing.
+  count of mouthfuls. For each kind of plant, what's standing and what's been eaten add up to all
+  that there has ever been.
+- **A goat samples an unfamiliar plant only when it's very hungry, or after seeing it eaten.** It
+  eats a familiar one only if it likes it. Such a bite always succeeds if the plant is in reach,
+  unless it's one of a washed tree's last 6 mouthfuls. A refused bite changes nothing.
+- **A bite is seen by just the goats within three plots,** and teaches them only about that plant.
+  Nothing else counts as seeing a plant eaten.
 - **A goat comes to like a food only by eating it or seeing it eaten,** unless it was born or raised
-  liking it. Sleep wears a dislike down, but never turns it into a liking.
+  liking it. Each night's sleep wears a dislike down, but never turns it into a liking.
 - **Hunger** rises by 2 a second, up to 100, and falls by 3 a mouthful. Nothing else changes it. A
   goat is very hungry from 80.
 - **A stomachache lowers a goat's liking only for foods in its recent meals,** and lowers it for
@@ -86,64 +87,62 @@ pasture.stet could, and none there edits a Pasture.
 - **Ragwort and washed trees are bitter, and nothing else is.** A stomachache comes in the fifth
   second after a bitter mouthful that's still recent, and at no other time.
 - **A washed tree never dies.** It stays washed, and loses none of its last 6 mouthfuls. Washing
-  adds no leaves. That goats and herds turn away from it then is only tested.
+  adds no leaves. That goats and herds then turn away from it is only tested.
 - **A stripped tree stays dead,** and no living plant is ever replaced.
 
-These are **proved** of the `World` that runs the pasture, and of the page's figures:
+These go by the plot that each goat is on, which is brought up to date whenever time moves on. That
+it's really the plot under the goat as it bites is only tested.
 
-- **Time.** A step that passes a whole second has every goat digest once, and one that passes a
-  morning makes every dislike fade. After each step, the pasture has each goat on the plot under its
-  body. Finding the plot under a place is only tested, and so is its still being there when it
-  bites.
-- **Only a step changes a goat's tastes, stomach or count, or the size of a plant,** whatever the
-  player does.
-- **A kid has exactly the likes and dislikes of the mother that it's named for,** and joins her
-  herd. Kids, and the goats of a new game, start with a hunger of 40 and have seen nothing eaten. No
-  two goats have the same name.
-- **Renaming changes a goat's name, there and in her kids' entries, and nothing else in the world.**
-  Every goat keeps her first name, and every kid the same mother. A new name is accepted just when
-  it's of the right length and isn't another goat's or mother's, and a refused one, or her present
-  one, changes nothing. Nothing else changes a name, and renaming doesn't touch the saved game. That
-  goats are then drawn and behave as they would have, that Cancel changes nothing, and what counts
-  as a space or a character, are only tested.
-- **The books** count the brambles, thistles and living trees that are standing, and the herds whose
-  camps are above the lane. They're made up once a second, and never change after the job is over.
-  Giving up closes them as they stand.
-- **The bill.** A job counts as cleared, and earns the whole bramble fee, only if the books show no
-  brambles. Each charge, the forfeit and each star follow the landowner's terms, and worse work
-  never earns more. Adding them up, and putting the right label on a star, are only tested.
-- **Wash.** The pots in hand and the washed trees always add up to the pots that were brought, which
-  is three in a new game. That a press washes the tree under it is only tested.
-- **Choosing a herd by key or card gives it no order.** Choosing a different one ends the press
-  that's under way, and choosing the same one leaves the press and the view under it as they were.
-  That the bucket is then put down, and that the ended press leads nobody, are only tested.
-- **A poll of a herd** counts the goats that are keen on a food, curious about it and put off it.
-  That the card is given the right herd's goats, and shows those counts, is only tested.
+### On a hill
+- **Goats and plants change only as time passes.** No order of yours directly changes a goat's
+  tastes, stomach or count, or a plant's size. Every goat digests once a second, and every dislike
+  fades each morning.
+- **A kid is born with exactly her mother's likes and dislikes,** and joins her herd. Kids, and the
+  goats of a new game, start with a hunger of 40 and have seen nothing eaten.
+- **No two goats have the same name,** and only renaming changes one.
+- **Renaming changes a goat's name, in her own entry and her kids', and nothing else.** It doesn't
+  save the game, and every kid keeps the same mother. A new name is accepted just when it's of the
+  right length and isn't another goat's or mother's. A refused name, or her present one, changes
+  nothing. That goats then look and behave as before, that Cancel changes nothing, and what counts
+  as a space or a character, are only tested. Goats that come later may get other names, and so
+  slightly different sizes.
+- **The job's books** are made up once a second, from the brambles, thistles and living trees that
+  are standing. They never change after the job is over, and giving up closes them as they stand.
+- **Hire** goes up each second for each herd that's camped above the lane. That nothing else adds to
+  it is only tested.
+- **The bill** pays £6 for each 1% of the brambles that's gone, and £2 for each 1% of the thistles.
+  It charges £80 for a lost tree, £1 for 8 seconds of a herd's hire, and £50 for giving up. A job
+  counts as cleared, and earns the whole £600, only if the books show no brambles. Each star is
+  earned as "Finish the job" says above, and worse work never earns more. Adding up the bill's lines
+  is only tested.
+- **No pot of wash is lost.** Those in hand and those on trees add up to the pots that you brought,
+  which is three in a new game. That the brush does wash a tree is only tested.
+- **Choosing a herd by key or card gives it no order.** If you're holding the bucket, choosing a
+  different herd ends that press, and choosing the same one leaves it be. That the bucket is then
+  put down, and that the ended press leads nobody, are only tested.
+- **A herd's card** is drawn from true counts of the goats that are keen on a food, curious about it
+  and put off it.
 
-These are **proved** of the `Career`, which goes from hill to hill, and of its ledger and market:
-
-- **The purse is the bills less the purchases.** Ending a job adds its bill just once, however often
-  it's ended, and setting off takes £20 for each fresh goat and £40 for each bought pot. No purchase
-  takes the purse below zero, and no entry in the ledger ever changes.
+### From hill to hill
+- **The purse is the bills less the purchases.** A job's bill is added just once, and setting off
+  takes £20 for each fresh goat and £40 for each bought pot. No purchase takes the purse below zero,
+  and no entry in the ledger ever changes.
 - **Setting off** succeeds just when a job has ended, every herd is at strength, and the cost is £0
-  or the purse covers it. A refusal changes nothing. The reasons that are shown are only tested.
-- **The ticked goats, and no others, reach the next hill,** with the same name, first name, mother,
-  size, tastes, stomach and count, and each herd in its order. The youngest are ticked at first.
-  That a goat is drawn at the same size is only tested.
-- **A fresh goat** is grown, has no mother, and has eaten and seen nothing. Her name isn't the name
-  or first name of any goat at the market, or that of any mother of one, and she comes after the
-  goats that were kept. Her breed's likings, and the buttons that add and remove her, are only
-  tested.
+  or the purse covers it. A refusal changes nothing.
+- **The ticked goats, and no others, reach the next hill,** with the same name, mother, growth,
+  tastes, stomach and count, and each herd in its order of age. The youngest are ticked at first.
+- **A fresh goat** is grown, has no mother, has eaten and seen nothing, and counts as younger than
+  the goats that you kept. Her name isn't that of any of your goats or their mothers, or one that
+  any of your goats was born with. Her likings, and adding and removing her, are only tested.
 - **The pots on arrival** are those that were left, one free unless there were six, and those that
   were paid for. That's never more than six.
-- **The farm** is earned by an entry just when the purse is £2,000 or more after it, and never was
-  before.
+- **The farm** is earned the first time that the purse reaches £2,000, and only then.
 - **A saved game reads back as it was written.**
-- **The page gives up a job, or erases the game, only after a yes.**
+- **A job is given up only after a yes,** and "Start over" erases the browser's save only after one.
+  That nothing else replaces your game with a new one, as after "Cancel", is only tested. An
+  unreadable save is replaced by the next save, without asking.
 
-That the page ends the job, saves and loads at the right moments, and sets off with the choices from
-this career's own market, is only tested. So is all that two tabs do.
-
+### Checked or tested, but not proved
 A proof says nothing about a call that panics, and none says that the page never does. A few limits
 are **checked at run time**, where they aren't proved: that a plant's size is in range, that only a
 tree is washed, that a goat's number is a real one, that a name is left for a kid or a fresh goat,
@@ -155,8 +154,8 @@ bill's pay and stars, that no two goats share a name, and that each purchase cam
 could be afforded. A game that was edited by hand and keeps to those is believed.
 
 The rest is **only tested**. That includes where goats walk and what they choose, how far a liking
-falls in a stomachache (25 for each recent mouthful) or moves in company or sleep, the layout of a
-hill and how it grows, and all that's drawn or written on the page.
+falls in a stomachache (25 for each recent mouthful) or moves in company or sleep, and the layout of
+a hill and how it grows.
 
 - life/onlooker.tests keeps its own notes from where goats stand and what they eat, and checks the
   brief's three rules, the washed trees and the thought bubbles after every step, under scripted and
