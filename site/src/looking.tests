@@ -51,9 +51,9 @@ pub fn play_for(tab: BrowserTab, time: Duration) {
 }
 
 // The tests' GPU can fall far behind on a busy machine, and a reload waits only 30 seconds for it.
-// Taking a screenshot lets it catch up first.
+// Losing it for an instant lets it catch up first. A screenshot would too, but may never return.
 pub fn reload_when_painted(tab: BrowserTab) {
-  tab.screenshot("before_reload")
+  tab.lose_gpu(missing_for: 0s)
   tab.reload()
 }
 
