@@ -55,3 +55,64 @@ I tried each of these. The first three are known from README.md.
 
 Not tried: a real GPU or phone, an input method that composes text, and two tabs that save in the
 same millisecond.
+
+## 2027-01-09, of 9684261
+
+The program is the same as above, so those findings stand. This review looked at playing on the hill
+and at touch screens. It found three more bugs, all seen on the page with the tests' GPU at 10
+frames a second. None loses a saved game or makes the purse add up wrongly. Points are in pixels
+from the canvas's top left.
+
+### Bugs, worst first
+
+**1. A finger that drags from a goat leads a different herd, which can cost trees.**
+- Input: in a new game at 780×390 with a touch screen, pause, and choose the Guernseys by their
+  card. Put a finger on the Saanen at (160, 237), slide it straight away to the brambles at
+  (230, 200), and lift it. Unpause, and give no order for a minute.
+- Right answer: the Saanens are chosen and led there, with 10 of 10 trees and £46 earned. That's what
+  a mouse does, and so does a finger that first rests for half a second. The ticket in 7353a79 says
+  "Dragging from a goat still leads its herd."
+- What it did: the Saanens stayed waiting, and the Guernseys were led there. A tree was dead within
+  40 seconds, and the minute ended at −£28. Resting for 0.3 seconds first made no difference.
+- At 390×780, with the Saanens chosen, a drag up from the Bagot at (339, 518) hired the Saanens.
+
+**2. Pressing a goat's head doesn't choose her herd, and leads the chosen herd to her.**
+- Input: in a new game at 1280×800, press 4, and at once click Mabel's eye at (533, 512). She's the
+  leftmost Toggenburg. Give no order for a minute.
+- Right answer: the Toggenburgs are chosen, and no herd moves. README.md says that a herd is chosen
+  "by its card or by one of its goats", and a click on a goat's flank does that.
+- What it did: the Guernseys stayed chosen, were led up the hill, and killed a tree within 40 seconds.
+- A click on the eye missed 17 of the 23 goats as the game opened, and 21 of them ten seconds later.
+  About a fifth of a grazing goat's picture misses, and two fifths of one that's rearing at a tree.
+
+**3. On a touch screen that's held sideways, the zoom buttons cover the help and the menu after a job.**
+- Input: with a touch screen at 780×390 or 740×360, give up, and choose "Stay and watch".
+- Right answer: every button is clear of the others, as it is with a mouse. The ticket in 30e760a
+  asks for everything to work at 780×390, and fitting.tests asks for this at both sizes.
+- What it did: at 780×390 they covered the lowest third of "How to play", and part of "Menu". At
+  740×360 they covered the middle of both, and a tap on the middle of "How to play" zoomed in.
+  "In any common window every control is on the screen…" fails if its tab has a touch screen.
+
+### For the owner to decide
+- **A small phone that's held sideways shows almost none of the hill.** At 667×375 and 640×360 with
+  a touch screen, the canvas is under 160 pixels high, the controls cover nine of the ten trees, and
+  "Zoom out" is disabled. At 701×390 they cover none. No ticket names these sizes.
+- **The advice can recommend the Guernseys as teachers.** Lead the Toggenburgs to the verge and the
+  Guernseys up the hill, and choose the Saanens. It says "Press the hill beside the Guernseys, and
+  they'll learn by watching", with no word of apple leaves, even just after they've killed a tree.
+- **A double click with the brush washes the tree, and then leads the chosen herd to it,** which
+  puts that herd on hire. It's like the first review's bug 1, but here both clicks are on the hill.
+
+### Tried, and nothing found
+- In the rules: a careful player on hills 1 to 8 at 10, 30, 60 and 144 frames a second, who cleared
+  them all for similar pay. Twenty hills left alone for three minutes, where no tree died. On twenty
+  hills, every part of every tree's picture is within the brush's reach, and of that tree alone.
+- A finger that's down as the herd book opens, a job that ends with the menu open, and Escape four
+  times on "The game has moved to another tab". Going Back to a tab after another has saved stops it.
+- A herd book of 36 on a touch screen, and sorting it by likings and mouthfuls. The bill, the
+  renaming form and the market on a touch screen, by eye.
+- With input sent through Chromium's debugging protocol: a name composed in Japanese, with Enter and
+  Escape in mid-composition, and shortcuts with Caps Lock, a Russian layout and AZERTY's shifted digits.
+- Memory stayed at about 16.6 MB over 15 short hills.
+
+Not tried: a real GPU, phone or input method, another browser, and two mouse buttons at once.
