@@ -5,11 +5,11 @@ import ./art/slope
 import ./life/breed { Breed }
 import ./life/ground { root_of }
 import ./life/world { World }
-import ./looking { open_game, pixel_of, play_for, press, shows_goat, twin_at_opening }
+import ./looking { open_game, pixel_of, play_for, shows_goat, twin_at_opening }
 
 with test_tabs
 
-type Device = mouse | finger | keyboard
+pub type Device = mouse | finger | keyboard
 
 // Tabs to the hill, and presses the arrow keys until the mark is as near to a pixel as it will go.
 fn aim_at(tab: BrowserTab, x: F64, y: F64) {
@@ -32,8 +32,16 @@ fn aim_at(tab: BrowserTab, x: F64, y: F64) {
 
 fn Device.press(self, tab: BrowserTab, ground: Vec2) {
   (x, y) = pixel_of(tab, slope.to_picture(ground))
+  @press_at(tab, x, y)
+}
+
+// These are pixels from the canvas's top left.
+pub fn Device.press_at(self, tab: BrowserTab, x: F64, y: F64) {
   match self {
-    :mouse => press(tab, ground)
+    :mouse => {
+      tab.point_at(css("canvas"), x.round(), y.round())
+      tab.pointer_down()
+    }
     :finger => tab.finger_down(css("canvas"), x, y)
     :keyboard => {
       aim_at(tab, x, y)
@@ -52,7 +60,7 @@ fn Device.move(self, tab: BrowserTab, ground: Vec2) {
   }
 }
 
-fn Device.lift(self, tab: BrowserTab) {
+pub fn Device.lift(self, tab: BrowserTab) {
   match self {
     :mouse => tab.pointer_up()
     :finger => tab.finger_up()
@@ -60,11 +68,16 @@ fn Device.lift(self, tab: BrowserTab) {
   }
 }
 
+pub fn Device.click_at(self, tab: BrowserTab, x: F64, y: F64) {
+  @press_at(tab, x, y)
+  @lift(tab)
+}
+
 fn saanens(tab: BrowserTab) -> Text { tab.texts(css(".saanen small")).join("") }
 
-fn guernseys(tab: BrowserTab) -> Text { tab.texts(css(".guernsey small")).join("") }
+pub fn guernseys(tab: BrowserTab) -> Text { tab.texts(css(".guernsey small")).join("") }
 
-fn chosen(tab: BrowserTab) -> Text { tab.texts(css(".herd[aria-pressed=true] strong")).join("") }
+pub fn chosen(tab: BrowserTab) -> Text { tab.texts(css(".herd[aria-pressed=true] strong")).join("") }
 
 test "every device can lead a herd, hold it until it's very hungry, let it go, and wash a tree" {
   set_time_limit(12m)
