@@ -10,6 +10,9 @@ pub fn next_hillside(world: World, seed: Int) -> World {
 // It's as if the job had gone as these books say.
 pub fn with_books(world: World, job: Job) -> World { World { ..world, job } }
 
+// Its goats stand, and hold themselves, as these bodies do.
+pub fn with_bodies(world: World, bodies: [Body]) -> World { World { ..world, bodies } }
+
 pub fn run_for(edit world: World, seconds: Int) {
   for _ in 0..seconds * 10 { world.step(0.1) }
 }
