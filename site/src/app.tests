@@ -2,6 +2,7 @@
 import shading { Vec2, vec2 }
 import test_tabs { BrowserTab, TestColor, becomes_true, css, open_tab, wait }
 import ./life/world { World, run_for, send }
+import ./art/scene { goat_at }
 import ./art/slope
 import ./earning { ledger_lines, purse }
 import ./life/body { Body }
@@ -17,6 +18,9 @@ import ./rules/plant { Plant }
 import ./rules/plots { plot_count, plots_around }
 
 with test_tabs
+
+// It's among them as a new game opens, but not so near to one that a press would choose her.
+const beside_toggenburgs = vec2(24.6, 20)
 
 // The root of a grown plant that has only its own kind around it, on the first hillside.
 fn heart_of_patch(food: Food) -> Vec2 {
@@ -92,7 +96,7 @@ test "a goat that's learning has a bubble over its head, and so does one that's 
   tab = open_game()
   var twin = twin_at_opening()
 
-  send(edit twin, :saanen, tap(tab, vec2(24, 19)))
+  send(edit twin, :saanen, tap(tab, beside_toggenburgs))
   while not twin.bodies.any(is_deep_in_thought) {
     twin.step(0.1)
     wait(100ms)
@@ -160,7 +164,7 @@ test "the cards say what each herd likes, and follow what it learns" {
 
   tab.click("Bagots")
   expect tab.texts(css(".herd[aria-pressed=true] strong")) == ["Bagots"]
-  tap(tab, vec2(24, 20))
+  tap(tab, beside_toggenburgs)
   wait(40s)
   expect tab.texts(css(".bagot small")) == ["5 on hire"]
   expect opinion(tab, :bagot, :bramble) != "Brambles: unfamiliar"
@@ -174,7 +178,7 @@ test "a card's bar shows the shares of its goats that are keen, curious and put 
   expect bar(tab, :saanen, :bramble) == [0, 0, 0]
 
   // While the bucket is held, the Saanens can watch but not eat.
-  press(tab, vec2(24, 20))
+  press(tab, beside_toggenburgs)
   expect becomes_true(30s, () => opinion(tab, :saanen, :bramble) == "Brambles: 8 curious")
   expect bar(tab, :saanen, :bramble) == [0, 100, 0]
 }
@@ -295,7 +299,7 @@ test "the first advice works, and the news says so" {
   tab = open_game()
   expect advice(tab)
     .ends_with("Press the hill beside the Toggenburgs, and they'll learn by watching.")
-  tap(tab, vec2(24, 20))
+  tap(tab, beside_toggenburgs)
   expect becomes_true(45s, () => tab.is_visible("The Saanens have taken to brambles."))
 }
 
@@ -446,7 +450,7 @@ test "the keyboard can bring up every tip, apart from those on the cards' bars" 
 test "the herd book says which goats are curious about a food, as the tip on their card does" {
   set_time_limit(12m)
   tab = open_game()
-  press(tab, vec2(24, 20))
+  press(tab, beside_toggenburgs)
   expect becomes_true(30s, () => opinion(tab, :saanen, :bramble) == "Brambles: 8 curious")
   tab.press("b")
   rows = tab.texts(css(".book tbody tr > *")).chunks(10).map(cells => cells[1] + " " + cells[4])
@@ -484,7 +488,7 @@ fn take_a_turn(tab: BrowserTab, edit twin: World, weed_for_bagots: Food = :bramb
     weed = twin.plots_with(food).map(root_of).min_by(root => (root - camp).length()) else continue
 
     // A press on a goat would choose its herd.
-    is_near_a_goat = twin.bodies.any(body => body.walker.distance_to(weed + vec2(0, 0.85)) < 1)
+    is_near_a_goat = goat_at(twin, slope.to_picture(weed)) is not none
     if (weed - camp).length() < 3 or is_near_a_goat { continue }
     tab.click(breed.label)
     send(edit twin, breed, tap(tab, weed))
@@ -503,7 +507,7 @@ test "a whole job can be won with the bucket, and the last brambles are pointed 
   tab.click("Fast forward")
   for breed in [Breed.saanen, :bagot] {
     tab.click(breed.label)
-    send(edit twin, breed, tap(tab, vec2(24, 20)))
+    send(edit twin, breed, tap(tab, beside_toggenburgs))
   }
 
   while twin.plots_with(:bramble).size > 14 and twin.job.outcome() is none {
@@ -537,8 +541,8 @@ test "the bill lights the stars for brambles and thistles, and not the one for a
   var twin = twin_at_opening()
   tab.click("Fast forward")
   for (breed, to) in [
-    (Breed.saanen, vec2(24, 20)),
-    (Breed.bagot, vec2(24, 20)),
+    (Breed.saanen, beside_toggenburgs),
+    (Breed.bagot, beside_toggenburgs),
     (Breed.guernsey, trees()[1]),
   ] {
     tab.click(breed.label)
@@ -584,7 +588,7 @@ test "eaten brambles leave bare earth, a kid is drawn, and a goat with a stomach
   tab = open_game()
   var twin = twin_at_opening()
   tab.click("Fast forward")
-  send(edit twin, :saanen, tap(tab, vec2(24, 20)))
+  send(edit twin, :saanen, tap(tab, beside_toggenburgs))
   wait(11s)
   run_for(edit twin, 44)
 

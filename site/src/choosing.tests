@@ -1,6 +1,12 @@
 // These tests check which herd a press on the hill chooses, and which it leads.
+import shading { Vec2, vec2 }
 import test_tabs { BrowserTab, css, wait }
-import ./looking { open_game }
+import ./art/camera { Camera }
+import ./art/scene { goat_marks, shown_at }
+import ./art/slope
+import ./life/breed { Breed }
+import ./life/world { World }
+import ./looking { open_game, pixel_of, twin_at_opening }
 import ./pressing { Device, chosen, guernseys }
 
 with test_tabs
@@ -22,4 +28,103 @@ test "a click on Mabel's eye chooses her herd, as one on her flank does, and one
   Device.mouse.click_at(tab, x, y)
   wait(10s)
   expect (chosen(tab), guernseys(tab)) == (herd, card)
+}
+
+// The tips of each goat's horns, ears, tail and legs, and her eye and muzzle, with her herd. Those
+// that have another goat within a few pixels are left out.
+fn extremities(world: World) -> List<(Breed, Vec2)> {
+  marks = goat_marks(world)
+  var found = List<(Breed, Vec2)>()
+  for body in world.bodies {
+    others = marks.filter(((id, mark)) => {
+      id != body.id and (mark.from - slope.to_picture(body.walker.at)).length() < 4
+    })
+
+    for (id, mark) in marks {
+      is_slender = id == body.id and mark.to_radius < 0.08 and mark.color.r > 0.1
+      if is_slender and others.all(((_, other)) => other.distance_to(mark.to) > 0.2) {
+        found.push((body.breed, mark.to))
+      }
+    }
+  }
+
+  found
+}
+
+// Presses each place while another herd is chosen, for as long as there's a place like that left.
+fn choose_in_turn(tab: BrowserTab, device: Device, take pixels: List<(Breed, F64, F64)>) -> Int {
+  var count = 0
+  loop {
+    herd = chosen(tab)
+    (breed, x, y) = pixels.remove(pixels.find_where(pixel => pixel.0.label != herd) else break)
+    device.click_at(tab, x, y)
+    expect (x, y, chosen(tab)) == (x, y, breed.label)
+    count += 1
+  }
+
+  count
+}
+
+test "a mouse or a finger chooses a herd by any end of a goat, zoomed in or not, and leads nobody" {
+  set_time_limit(12m)
+  (device, zoom) = each((Device.mouse, 1), (:mouse, 2), (:finger, 1), (:finger, 2))
+  tab = open_game(has_touch_screen: device == :finger)
+  tab.press("p")
+  box = tab.bounding_box(css("canvas"))
+  var camera = Camera()
+  camera.resize(F32(box.width / box.height))
+  if zoom == 2 {
+    tab.click("Zoom in")
+    tab.press("3")
+    camera.zoom_about(vec2(0.5, 0.5), 2)
+    camera.bring_into_view(slope.to_picture(twin_at_opening().herd(:bagot).camp))
+  }
+
+  view = camera.view()
+  var pixels = List<(Breed, F64, F64)>()
+  for k, (breed, at) in extremities(twin_at_opening()) {
+    uv = (at - view.top_left) / view.size
+    if k % 5 == 0 and 0 < uv.x < 1 and 0 < uv.y < 1 {
+      pixels.push((breed, F64(uv.x) * box.width, F64(uv.y) * box.height))
+    }
+  }
+
+  expect choose_in_turn(tab, device, pixels) >= 12
+  tab.press("p")
+  wait(10s)
+  expect cards(tab) == at_opening
+}
+
+test "the keyboard's mark chooses a herd by a goat's head or legs, and leads nobody" {
+  set_time_limit(12m)
+  tab = open_game()
+  tab.press("p")
+  twin = twin_at_opening()
+  marks = goat_marks(twin)
+
+  // The mark moves a plot at a time. Of its places, these are on a goat but far from her middle.
+  var pixels = List<(Breed, F64, F64)>()
+  for k in 0..52 * 10 {
+    at = vec2(F32(k / 10), F32(k % 10) + 10.1)
+    (id, _) = shown_at(marks, at) else continue
+    body = twin.bodies[id]
+    if (slope.to_picture(body.walker.at) - vec2(0, 0.6) - at).length() < 0.55 { continue }
+    (x, y) = pixel_of(tab, at)
+    pixels.push((body.breed, x, y))
+  }
+
+  expect choose_in_turn(tab, :keyboard, pixels) >= 4
+  tab.press("p")
+  wait(10s)
+  expect cards(tab) == at_opening
+}
+
+test "a press on one of the chosen herd's own goats leads the herd to her" {
+  set_time_limit(12m)
+  tab = open_game(width: 1280, height: 800)
+  tab.press("1")
+  Device.mouse.press_at(tab, 533, 512)
+  tab.press("f")
+  wait(8s)
+  expect cards(tab)[0] == "4 of 4 very hungry"
 }

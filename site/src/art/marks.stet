@@ -19,19 +19,34 @@ pub fn Mark.quad(self, blur: F32) -> Quad {
   }
 }
 
-pub fn Mark.color_at(self, at: Vec2, blur: F32) -> Rgba {
+// How far along the mark a place is, from 0.0 to 1.0, and its offset from the mark's middle there.
+fn Mark.locate(self, at: Vec2) -> (F32, Vec2) {
   span = @to - @from
   along = saturate((at - @from).dot(span) / max(span.length_squared(), 1e-8))
-  offset = at - @from - span * along
+  (along, at - @from - span * along)
+}
+
+fn Mark.half_width(self, along: F32) -> F32 {
   radius = mix(@from_radius, @to_radius, along)
+  if @shape == :leaf { radius * 4 * along * (1 - along) } else { radius }
+}
+
+// How far a place is outside the edge of a limb or a leaf. It's negative inside.
+pub fn Mark.distance_to(self, at: Vec2) -> F32 {
+  (along, offset) = @locate(at)
+  offset.length() - @half_width(along)
+}
+
+pub fn Mark.color_at(self, at: Vec2, blur: F32) -> Rgba {
+  (along, offset) = @locate(at)
+  width = @half_width(along)
   if @shape == :haze {
-    distance = vec2(along * 2 - 1, offset.length() / max(radius, 1e-4)).length()
+    distance = vec2(along * 2 - 1, offset.length() / max(width, 1e-4)).length()
     return @color.rgb().with_alpha(@color.a * smoothstep(1, 0.3, distance))
   }
 
   // A leaf is folded along its rib, and a limb is rounded. Both are lighter on top.
-  width = if @shape == :leaf { radius * 4 * along * (1 - along) } else { radius }
-  fold = if @shape == :leaf { blur } else { max(radius, blur) }
+  fold = if @shape == :leaf { blur } else { max(width, blur) }
   shade = 1 - smoothstep(-fold, fold, offset.y) * 0.24
 
   // A mark that's thinner than a pixel is drawn fainter.

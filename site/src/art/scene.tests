@@ -1,5 +1,4 @@
-import ../life/body { Activity, Body }
-import ../life/crowd { goat_covering }
+import ../life/body { Activity }
 import ../life/ground { root_of }
 import ../life/walker { Walker }
 import ../life/world { with_bodies }
@@ -68,7 +67,7 @@ test "a press finds the goat that's drawn on top there, and finds none that isn'
   places = marks.map(((_, mark)) => mark.from.mix(mark.to, 0.9))
     + List.filled_by(100, k => root + vec2(F32(k % 10) * 0.6 - 1.5, F32(k / 10) * 0.4 - 2.4))
   for at in places {
-    found = goat_covering(world.bodies, slope.to_ground(at))?.id
+    found = goat_at(world, at)?.id
     if shown_at(marks, at) is some((id, coverage)) and coverage == 1 { expect found == id }
     expect found is none or marks.any(((id, mark)) => found == id and is_near(mark, at))
   }

@@ -1,5 +1,4 @@
-// Where the goats are in relation to each other, and to the pointer.
-import shading { Vec2, vec2 }
+// Where the goats are in relation to each other.
 import ./body { Body }
 import ./ground { inside_walls }
 
@@ -16,11 +15,4 @@ pub fn make_room(edit bodies: [Body], seconds: F32) {
       body.walker.at = inside_walls(body.walker.at + push)
     }
   }
-}
-
-// The goat whose body covers this part of the ground, as seen from the foot of the hill.
-pub fn goat_covering(bodies: [Body], at: Vec2) -> Body? {
-  feet = at + vec2(0, 0.85)
-  body = try bodies.min_by(body => body.walker.distance_to(feet))
-  if body.walker.distance_to(feet) < 0.8 { body } else { none }
 }

@@ -4,10 +4,10 @@ import storage
 import widgets/dialog
 import widgets/toasts
 import ../art/camera { Camera }
+import ../art/scene { goat_at }
 import ../art/slope
 import ../life/breed { Breed }
 import ../life/career { Career }
-import ../life/crowd { goat_covering }
 import ../life/market { Market }
 import ../life/naming
 import ../life/world { World }
@@ -179,11 +179,11 @@ pub fn is_pressing(device: Device) -> Bool { @held?.device == device }
 // there.
 pub fn press(device: Device, uv: Vec2) {
   if not is_pressing(device) { return }
-  at = slope.to_ground(@camera.place_of(uv))
+  at = @camera.place_of(uv)
   if @is_washing {
     release()
-    wash_tree(at)
-  } else if goat_covering(@world.bodies, at)?.breed is some(breed) and breed != @chosen_herd {
+    wash_tree(slope.to_ground(at))
+  } else if goat_at(@world, at)?.breed is some(breed) and breed != @chosen_herd {
     @chosen_herd = breed
   } else {
     carry_bucket_to(device, uv)
