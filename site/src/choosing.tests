@@ -6,8 +6,10 @@ import ./art/scene { goat_marks, shown_at }
 import ./art/slope
 import ./life/breed { Breed }
 import ./life/world { World }
-import ./looking { open_game, pixel_of, twin_at_opening }
-import ./pressing { Device, chosen, guernseys }
+import ./looking {
+  colors_around, is_red, open_game, pixel_of, play_for, shows_goat, twin_at_opening,
+}
+import ./pressing { Device, chosen, goat_of, guernseys }
 
 with test_tabs
 
@@ -127,4 +129,64 @@ test "a press on one of the chosen herd's own goats leads the herd to her" {
   tab.press("f")
   wait(8s)
   expect cards(tab)[0] == "4 of 4 very hungry"
+}
+
+// The game is paused, with the Guernseys chosen.
+fn open_touch_screen() -> BrowserTab {
+  tab = open_game(has_touch_screen: true, width: 1280, height: 800)
+  for key in ["p", "4"] { tab.press(key) }
+  tab
+}
+
+test "a finger that slides from Mabel leads her herd, however long it rests first" {
+  set_time_limit(12m)
+  tab = open_touch_screen()
+  tab.finger_down(css("canvas"), 518, 522)
+  wait(each(0ms, 300ms, 500ms))
+  tab.finger_move(css("canvas"), 780, 480)
+  tab.finger_up()
+  play_for(tab, 0s)
+  expect colors_around(tab, 789, 431).any(is_red)  // This is their flag.
+  tab.press("p")
+  wait(10s)
+  expect (chosen(tab), cards(tab)) == ("Toggenburgs", at_opening)
+}
+
+test "a finger that slides at once from a Saanen up the hill leads the Saanens" {
+  set_time_limit(12m)
+  tab = open_touch_screen()
+  (x, y) = pixel_of(tab, slope.to_picture(goat_of(:saanen)))
+  tab.finger_down(css("canvas"), x, y)
+  tab.finger_move(css("canvas"), x, y - 240)
+  tab.finger_up()
+  tab.press("p")
+  wait(10s)
+  expect cards(tab) == ["4 on hire", "8 on hire", "5 waiting", "6 waiting"]
+}
+
+test "a finger that slides from the grass across the Bagots leads the herd that was chosen" {
+  set_time_limit(12m)
+  tab = open_touch_screen()
+  tab.finger_down(css("canvas"), 880, 610)
+  tab.finger_move(css("canvas"), 480, 610)
+  tab.finger_up()
+  tab.press("p")
+  play_for(tab, 10s)
+  expect (chosen(tab), cards(tab)) == ("Guernseys", at_opening)
+  expect any k in 0..12 { shows_goat(tab, vec2(15 + F32(k), 27), :guernsey) }
+}
+
+test "a pinch that begins with one finger on Mabel chooses and leads nobody" {
+  set_time_limit(12m)
+  tab = open_touch_screen()
+  tab.finger_down(css("canvas"), 518, 522, finger: 1)
+  wait(100ms)
+  tab.finger_down(css("canvas"), 600, 400, finger: 2)
+  tab.finger_move(css("canvas"), 400, 450, finger: 1)
+  tab.finger_move(css("canvas"), 800, 300, finger: 2)
+  wait(1s)
+  for finger in 1..=2 { tab.finger_up(finger: finger) }
+  tab.press("p")
+  wait(10s)
+  expect (chosen(tab), cards(tab)) == ("Guernseys", at_opening) and tab.is_enabled("Zoom out")
 }

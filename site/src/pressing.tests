@@ -163,7 +163,7 @@ fn choose_by_card(tab: BrowserTab, breed: Breed, holder: Device) {
 }
 
 // The game has to be paused at its opening. A press on this place lands on one of a herd's goats.
-fn goat_of(breed: Breed) -> Vec2 {
+pub fn goat_of(breed: Breed) -> Vec2 {
   body = twin_at_opening().bodies.first_where(body => body.breed == breed) else panic("No goats.")
   body.walker.at - vec2(0, 0.85)
 }
