@@ -5,9 +5,10 @@ import ./art/camera { Camera }
 import ./art/scene { goat_marks, shown_at }
 import ./art/slope
 import ./life/breed { Breed }
-import ./life/world { World }
+import ./life/ground { root_of }
+import ./life/world { World, send }
 import ./looking {
-  colors_around, is_red, open_game, pixel_of, play_for, shows_goat, twin_at_opening,
+  colors_around, is_red, open_game, pixel_of, play_for, shows_goat, tap, twin_at_opening,
 }
 import ./pressing { Device, chosen, goat_of, guernseys }
 
@@ -189,4 +190,60 @@ test "a pinch that begins with one finger on Mabel chooses and leads nobody" {
   tab.press("p")
   wait(10s)
   expect (chosen(tab), cards(tab)) == ("Guernseys", at_opening) and tab.is_enabled("Zoom out")
+}
+
+type Landing = saanen | guernsey | grass | tree_with_brush | grass_with_brush
+
+// The Guernseys were chosen, and the press ends up the hill. This is the herd that's then chosen,
+// those that were led, and the brush's button.
+table outcome(landing: Landing) -> (Str, Str, Str) {
+  :saanen           => ("Saanens", "Saanens", "Wash × 3")
+  :guernsey         => ("Guernseys", "Guernseys", "Wash × 3")
+  :grass            => ("Guernseys", "Guernseys", "Wash × 3")
+  :tree_with_brush  => ("Guernseys", "", "Wash × 2")
+  :grass_with_brush => ("Guernseys", "", "Wash × 3")
+}
+
+test "what a press does depends on where it lands, and not on the device or on what it moves to" {
+  set_time_limit(12m)
+  landing = each(Landing.all)
+  (device, rest, is_to_tree) =
+    each((Device.mouse, 0ms, true), (Device.finger, 0ms, true), (Device.finger, 300ms, false))
+  tab = open_game(has_touch_screen: device == :finger)
+  for key in ["p", "4"] { tab.press(key) }
+  if landing is :tree_with_brush | :grass_with_brush { tab.press("w") }
+
+  trees = World(1).plots_with(:apple).map(root_of)
+  device.press(tab, match landing {
+    :saanen => goat_of(:saanen)
+    :guernsey => goat_of(:guernsey)
+    :tree_with_brush => trees[0] + vec2(0, 0.8)
+    :grass | :grass_with_brush => vec2(38, 27)
+  })
+
+  wait(rest)
+  device.move(tab, if is_to_tree { trees[9] } else { goat_of(:toggenburg) })
+  device.lift(tab)
+  tab.press("f")
+  wait(3s)
+  led = Breed.all[1..].filter(breed => cards(tab)[Int(breed)].ends_with(" on hire"))
+  expect (chosen(tab), led.map(breed => breed.label).join(""), tab.texts(css(".wash"))[0])
+    == outcome(landing)
+}
+
+test "a finger chooses the goat that it landed on, though she has run on by the time it's judged" {
+  set_time_limit(12m)
+  tab = open_game(has_touch_screen: true)
+  var twin = twin_at_opening()
+  send(edit twin, :saanen, tap(tab, vec2(4, 27)))
+  wait(1500ms)
+  for _ in 0..15 { twin.step(0.1) }
+  for key in ["4", "f"] { tab.press(key) }
+
+  runner = twin.bodies.max_by(body => body.walker.velocity.length()) else panic("No goats.")
+  expect runner.breed == :saanen and runner.walker.velocity.length() > 4
+  Device.finger.press(tab, runner.walker.at - vec2(0, 0.85))
+  wait(each(300ms, 500ms))
+  Device.finger.lift(tab)
+  expect chosen(tab) == "Saanens"
 }

@@ -30,7 +30,7 @@ fn aim_at(tab: BrowserTab, x: F64, y: F64) {
   panic("The keys can't reach it.")
 }
 
-fn Device.press(self, tab: BrowserTab, ground: Vec2) {
+pub fn Device.press(self, tab: BrowserTab, ground: Vec2) {
   (x, y) = pixel_of(tab, slope.to_picture(ground))
   @press_at(tab, x, y)
 }
@@ -51,7 +51,7 @@ pub fn Device.press_at(self, tab: BrowserTab, x: F64, y: F64) {
 }
 
 // Moves it without pressing or lifting.
-fn Device.move(self, tab: BrowserTab, ground: Vec2) {
+pub fn Device.move(self, tab: BrowserTab, ground: Vec2) {
   (x, y) = pixel_of(tab, slope.to_picture(ground))
   match self {
     :mouse => tab.point_at(css("canvas"), x, y)
