@@ -14,7 +14,8 @@ spreads. So does a taste for apple leaves.
   grazes where you leave it, and drifts toward what it likes. You pay while it's above the lane.
   Choosing a different herd puts the bucket down: the one that you were leading goes on to where it
   was, and the new one waits for a fresh press. A press on any part of another herd's goat, or just
-  beside her, chooses her herd and moves nobody. Where goats overlap, the one in front counts.
+  beside her, chooses her herd and moves nobody. Where goats overlap, the one in front counts. A
+  finger goes by what's under it as it lands, as a mouse does, with the bucket or the brush.
 - **Teach it,** by leaving it beside goats that eat something new. Or hold the bucket until it's
   very hungry, and let it loose on whatever you want it to try.
 - **Cure it.** A pot of bitter wash paints one tree. Its leaves then give a stomachache, as

@@ -77,7 +77,9 @@ fn saanens(tab: BrowserTab) -> Text { tab.texts(css(".saanen small")).join("") }
 
 pub fn guernseys(tab: BrowserTab) -> Text { tab.texts(css(".guernsey small")).join("") }
 
-pub fn chosen(tab: BrowserTab) -> Text { tab.texts(css(".herd[aria-pressed=true] strong")).join("") }
+pub fn chosen(tab: BrowserTab) -> Text {
+  tab.texts(css(".herd[aria-pressed=true] strong")).join("")
+}
 
 test "every device can lead a herd, hold it until it's very hungry, let it go, and wash a tree" {
   set_time_limit(12m)

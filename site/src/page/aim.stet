@@ -13,8 +13,8 @@ pub fn press_key(event: KeyEvent) {
   if not is_pressing_key(event) { return steer(event) }
   event.prevent_default()
   if event.repeat { return }
-  game.begin_press(:keyboard)
-  game.press(:keyboard, @uv)
+  game.begin_press(:keyboard, @uv)
+  game.take_hold(:keyboard)
 }
 
 // An arrow moves by a tenth of the frame that it's given, so here that's about one plot.

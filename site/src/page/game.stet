@@ -27,9 +27,13 @@ pub type Reading = herd_book | ledger | help | bill
 
 pub type Device = pointer | keyboard
 
-// `bucket_at` is where it's holding the bucket, from (0, 0) to (1, 1) across the canvas. That's
-// none while a finger is undecided, and until a press on a goat is dragged.
-data Press { device: Device, bucket_at: Vec2? = none }
+// What a press is for, which is settled by what's under it as it lands.
+type Intent = wash(ground: Vec2) | choose(Breed) | lead(uv: Vec2)
+
+// It keeps its `intent` until it takes hold. `bucket_at` is where it's holding the bucket, from
+// (0, 0) to (1, 1) across the canvas. That's none until then, and until a press on a goat is
+// dragged.
+data Press { device: Device, intent: Intent? = none, bucket_at: Vec2? = none }
 
 pub var career = saving.saved_career() else Career()
 
@@ -167,37 +171,59 @@ pub fn move_view(about: Vec2, drag_by: Vec2, zoom_by: F32) {
 
 pub fn track(uv: Vec2, step: Vec2) -> Vec2 { @camera.track(uv, step) }
 
-// It takes over from any press that's under way.
-pub fn begin_press(device: Device) {
+// It takes over from any press that's under way, but does nothing more until it takes hold.
+pub fn begin_press(device: Device, uv: Vec2) {
+  claim @held?.device == device and @held?.bucket_at is none
+  claim @chosen_herd == old @chosen_herd and World.lead never called
+
   release()
-  @held = Press { device }
+  @held = Press { device, intent: intent_at(uv) }
+}
+
+// Pressing another herd's goat chooses that herd, and pressing anywhere else leads the chosen herd
+// there.
+fn intent_at(uv: Vec2) -> Intent {
+  at = @camera.place_of(uv)
+  if @is_washing { return :wash(slope.to_ground(at)) }
+  breed = goat_at(@world, at)?.breed else @chosen_herd
+  if breed == @chosen_herd { :lead(uv) } else { :choose(breed) }
 }
 
 pub fn is_pressing(device: Device) -> Bool { @held?.device == device }
 
-// Pressing another herd's goat chooses that herd, and pressing anywhere else leads the chosen herd
-// there.
-pub fn press(device: Device, uv: Vec2) {
+// Does what the press landed to do, unless that's been done.
+pub fn take_hold(device: Device) {
+  claim @held?.device != device or @held?.intent is none
+  claim if old @held?.device == device and old @held?.intent is some(:choose(hers)) {
+    @chosen_herd == hers and @held?.bucket_at is none
+  }
+
   if not is_pressing(device) { return }
-  at = @camera.place_of(uv)
-  if @is_washing {
-    release()
-    wash_tree(slope.to_ground(at))
-  } else if goat_at(@world, at)?.breed is some(breed) and breed != @chosen_herd {
-    @chosen_herd = breed
-  } else {
-    carry_bucket_to(device, uv)
+  intent = @held?.intent else return
+  @held = Press { device }
+  match intent {
+    :wash(at) => wash_tree(at)
+    :choose(breed) => @chosen_herd = breed
+    :lead(uv) => hold_bucket_at(device, uv)
   }
 }
 
 // A miss leaves the brush in hand, for another try.
 fn wash_tree(at: Vec2) {
-  @is_washing = not @world.wash_tree(at)
+  if @world.wash_tree(at) { @is_washing = false }
   take_census()
+  release()
 }
 
 pub fn carry_bucket_to(device: Device, uv: Vec2) {
-  if not is_pressing(device) { return }
+  take_hold(device)
+  if is_pressing(device) { hold_bucket_at(device, uv) }
+}
+
+fn hold_bucket_at(device: Device, uv: Vec2) {
+  // However soon a press moves, it leads no herd before it has chosen the one that it landed on.
+  proved require @held?.intent is none
+
   @held = Press { device, bucket_at: uv }
   lead_to(uv)
 }

@@ -6,12 +6,11 @@ import ./game
 
 var pointers = Pointers()
 
-// What the gesture that's under way is doing. A finger is `undecided` until it moves, lifts or has
-// rested for a moment, since it may be the first of two.
-type Purpose = undecided | pressing | looking
+// Whether the gesture that's under way moves the view.
+var is_looking = false
 
-var purpose = Purpose.looking
-
+// A finger may be the first of two, so it doesn't take hold until it moves, lifts or has rested
+// for this long.
 const time_for_a_second_finger = 400ms
 
 // From (0, 0) to (1, 1) across the canvas.
@@ -23,44 +22,31 @@ fn fraction_of(x: F64, y: F64, width: F64, height: F64) -> Vec2 {
 
 pub fn press(event: PointerEvent) {
   @pointers.press(event)
-  if @pointers.count() > 1 or event.button != 0 {
-    game.release()
-    @purpose = :looking
-    return
-  }
+  @is_looking = @pointers.count() > 1 or event.button != 0
+  if @is_looking { return game.release() }
 
-  game.begin_press(:pointer)
-  if event.touch {
-    @purpose = :undecided
-    take_hold_if_left_alone(uv_of(event))
-  } else {
-    take_hold(uv_of(event))
-  }
+  game.begin_press(:pointer, uv_of(event))
+  if event.touch { take_hold_if_left_alone() } else { game.take_hold(:pointer) }
 }
 
-action take_hold_if_left_alone(uv: Vec2) {
+action take_hold_if_left_alone() {
   restart if running
 
   await sleep(time_for_a_second_finger)
-  if @purpose == :undecided and @pointers.count() == 1 { take_hold(uv) }
-}
-
-fn take_hold(uv: Vec2) {
-  @purpose = :pressing
-  game.press(:pointer, uv)
+  game.take_hold(:pointer)
 }
 
 pub fn move(event: PointerEvent) {
   motion = @pointers.move(event) else return
-  match @purpose {
-    :undecided => take_hold(uv_of(event))
-    :pressing => game.carry_bucket_to(:pointer, uv_of(event))
-    :looking => look(motion, event.width, event.height)
+  if @is_looking {
+    look(motion, event.width, event.height)
+  } else {
+    game.carry_bucket_to(:pointer, uv_of(event))
   }
 }
 
 pub fn lift(event: PointerEvent) {
-  if @pointers.lift(event) and @purpose == :undecided { take_hold(uv_of(event)) }
+  if @pointers.lift(event) { game.take_hold(:pointer) }
   game.end_press(:pointer)
 }
 
