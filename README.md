@@ -55,6 +55,9 @@ The browser keeps the game when a job ends, when you enter the market, and when 
 - "Start over" erases it all. It's in the hill's menu and at the market, as the ledger is.
 
 ## Limits
+- **A double click gives no order.** After a click or tap that's on a button, closes a dialog or
+  washes a tree, the hill ignores a press that begins within half a second and 20 pixels of it, even
+  one that you meant. That's real time, at any pace. Other presses, and keys, work at once.
 - **Hunger doesn't bring back a food that a goat has gone off.** Only company does, so if every goat
   went off brambles at once, no hill could be cleared without fresh goats. In debt, that can mean
   starting over.

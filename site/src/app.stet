@@ -6,6 +6,7 @@ import ./life/world { World }
 import ./page/advice { advise }
 import ./page/commands
 import ./page/controls { Controls, ZoomButtons }
+import ./page/double_clicks
 import ./page/game
 import ./page/help { Help }
 import ./page/herd_book { HerdBook }
@@ -23,7 +24,7 @@ claim before saving.erase() { confirm returned true }
 view Page() {
   live advice = advise(game.census, game.chosen_herd, game.is_washing)
 
-  <main class="light" on.keydown={commands.press(event)}>
+  <main class="light" on.keydown={commands.press(event)} on.pointerup={double_clicks.hear(event)}>
     // The canvas is only hidden, so that it still hears the end of a press that began on it.
     <div class="stage" hidden={game.market is not none}>
       <Hill/>

@@ -79,8 +79,14 @@ fn does_drag_lead(tab: BrowserTab, device: Device, x: F64, y: F64) -> Bool {
   cards(tab).count(card => card.ends_with(" waiting")) < 3
 }
 
-fn expect_no_second_click(tab: BrowserTab, device: Device, target: Str, dx: F64 = 14) {
-  (x, y) = click_by(tab, device, target, dx: dx)
+fn expect_no_second_click(
+  tab: BrowserTab,
+  device: Device,
+  target: Str,
+  dx: F64 = 14,
+  dy: F64 = -4,
+) {
+  (x, y) = click_by(tab, device, target, dx: dx, dy: dy)
   wait(200ms)
   expect (target, dx, does_drag_lead(tab, device, x, y + 15)) == (target, dx, false)
 }
@@ -97,9 +103,9 @@ test "the hill ignores a second click after any button near it, and after any di
 
   // A click beside these closes them too.
   for key in ["b", "l", "?"] {
-    for (target, dx) in [("Close", 14.0), (css("dialog"), -15.0)] {
+    for (target, dx, dy) in [("Close", 14.0, -4.0), (css("dialog"), -15.0, -200.0)] {
       tab.press(key)
-      expect_no_second_click(tab, device, target, dx: dx)
+      expect_no_second_click(tab, device, target, dx: dx, dy: dy)
     }
   }
 

@@ -2,12 +2,18 @@
 // the view.
 import shading { Vec2, vec2 }
 import extra/gestures { Motion, Pointers }
+import ./double_clicks { Click }
 import ./game
 
 var pointers = Pointers()
 
 // Whether the gesture that's under way moves the view.
 var is_looking = false
+
+// The press that's under way, and the wash that was left as it landed.
+data Landing { click: Click, pots_of_wash: Int }
+
+var landing: Landing? = none
 
 // A finger may be the first of two, so it doesn't take hold until it moves, lifts or has rested
 // for this long.
@@ -25,6 +31,10 @@ pub fn press(event: PointerEvent) {
   @is_looking = @pointers.count() > 1 or event.button != 0
   if @is_looking { return game.release() }
 
+  click = Click.of(event)
+  if double_clicks.is_second(click) { return }
+
+  @landing = Landing { click, pots_of_wash: game.world.pots_of_wash }
   game.begin_press(:pointer, uv_of(event))
   if event.touch { take_hold_if_left_alone() } else { game.take_hold(:pointer) }
 }
@@ -48,10 +58,16 @@ pub fn move(event: PointerEvent) {
 pub fn lift(event: PointerEvent) {
   if @pointers.lift(event) { game.take_hold(:pointer) }
   game.end_press(:pointer)
+
+  // Washing a tree puts the brush away, so a second click would carry the bucket.
+  if @landing.take() is some(landed) and game.world.pots_of_wash < landed.pots_of_wash {
+    double_clicks.remember(Click { ..landed.click, time: event.time_stamp })
+  }
 }
 
 pub fn cancel(event: PointerEvent) {
   @pointers.cancel(event)
+  @landing = none
   game.end_press(:pointer)
 }
 
