@@ -209,6 +209,39 @@ test "in any common window every control is on the screen, apart, and clear of t
   }
 }
 
+const sideways_phones = [(780, 390), (740, 360), (667, 375), (640, 360)]
+
+test "a sideways phone shows the whole hill, and after a job a tap opens the help and the menu" {
+  set_time_limit(12m)
+  (width, height) = each(sideways_phones)
+  tab = open_game(has_touch_screen: true, width: width, height: height)
+  whole = whole_hill(tab)
+  expect tab.is_disabled("Show all") and controls_over_hill(tab) == []
+  for wall in [vec2(-0.9, 10), vec2(52.9, 10)] {
+    (x, y) = whole.pixel(wall, height: 0.3)
+    expect is_stone(tab.color_at(css("canvas"), x, y))
+  }
+
+  twin = twin_at_opening()
+  for tree in twin.plots_with(:apple) {
+    expect shows_apple(tab, whole.pixel(root_of(tree), height: 2.4))
+  }
+
+  for body in twin.bodies {
+    expect whole.colors(tab, body.walker.at, 0.7).any(c => is_coat_of(body.breed, c))
+  }
+
+  give_up(tab)
+  tab.click("Stay and watch")
+  for (button, opened) in [("How to play", ".help"), ("Menu", "[role=menu]")] {
+    box = tab.bounding_box(button)
+    tab.finger_down(button, box.width / 2, box.height / 2)
+    tab.finger_up()
+    expect tab.is_visible(css(opened))
+    tab.press("escape")
+  }
+}
+
 test "the bill's stars and buttons are all in sight on a phone that's held sideways" {
   set_time_limit(12m)
   tab = open_game()
