@@ -182,13 +182,14 @@ test "no control covers the hill or the verge while all of it shows" {
 
 // Phones held both ways, tablets and desktops.
 const common_windows = [
-  (360, 740), (390, 780), (430, 932), (740, 360), (780, 390), (844, 390), (932, 430), (768, 1024),
-  (1024, 768), (1024, 500), (1024, 600), (1280, 600), (1280, 800), (1366, 650), (1920, 1080),
+  (360, 740), (390, 780), (430, 932), (640, 360), (667, 375), (736, 414), (740, 360), (780, 390),
+  (844, 390), (932, 430), (768, 1024), (1024, 768), (1024, 500), (1024, 600), (1280, 600),
+  (1280, 800), (1366, 650), (1920, 1080),
 ]
 
 test "in any common window every control is on the screen, apart, and clear of the hill" {
   set_time_limit(12m)
-  tab = open_game()
+  tab = open_game(has_touch_screen: each(false, true))
 
   // The end of a job adds a button.
   if each(false, true) {
@@ -198,14 +199,48 @@ test "in any common window every control is on the screen, apart, and clear of t
   }
 
   tab.click("Pause")
-  for (width, height) in common_windows {
-    tab.resize(width, height)
-    expect (width, height, controls_over_hill(tab)) == (width, height, [])
-    boxes = tab.bounding_boxes(css(controls))
-    for k, box in boxes {
-      expect box.x >= 0 and right_of(box) <= F64(width) and box.y + box.height <= F64(height)
-      expect (width, height, boxes[..k].filter(other => other.overlaps(box))) == (width, height, [])
-    }
+  for (width, height) in common_windows { expect_controls_to_fit(tab, width, height) }
+}
+
+fn expect_controls_to_fit(tab: BrowserTab, width: Int, height: Int) {
+  tab.resize(width, height)
+  expect (width, height, controls_over_hill(tab)) == (width, height, [])
+  boxes = tab.bounding_boxes(css("{controls}, .advice"))
+  for k, box in boxes {
+    expect box.x >= 0 and right_of(box) <= F64(width)
+    expect box.y >= 0 and box.y + box.height <= F64(height)
+    expect (width, height, boxes[..k].filter(other => other.overlaps(box))) == (width, height, [])
+  }
+}
+
+fn are_at_least(tab: BrowserTab, selector: Str, width: F64, height: F64) -> Bool {
+  tab.bounding_boxes(css(selector)).all(box => box.width >= width and box.height >= height)
+}
+
+test "on a sideways phone the controls fit at full size, round a hill that's 300 pixels or wider" {
+  set_time_limit(12m)
+  (has_touch_screen, is_over) = (each(false, true), each(false, true))
+  tab = open_game(has_touch_screen: has_touch_screen)
+  if is_over {
+    give_up(tab)
+    tab.click("Stay and watch")
+  }
+
+  tab.press("p")
+  for (width, height) in sideways_phones[..] + [(700, 360), (700, 400), (701, 360), (844, 410)] {
+    expect_controls_to_fit(tab, width, height)
+    wait(200ms)
+    whole = whole_hill(tab)
+    expect tab.is_disabled("Show all") and whole.canvas.width / whole.across * 52 >= 300
+    expect tab.bounding_boxes(css(".figure, .purse"))
+      .all(box => is_within(box, tab.bounding_box(css(".job"))))
+
+    side = if has_touch_screen { 44.0 } else { 32.0 }
+    expect are_at_least(tab, ".controls .icon", side, side)
+    expect are_at_least(tab, ".controls button:not(.icon)", 108, side)
+    expect are_at_least(tab, ".zoomable-buttons button", 32, 32)
+    card_width = if width > 700 { F64(width - 54) / 4 } else { F64(width - 32) / 2 }
+    expect are_at_least(tab, "button.herd", card_width, 74)
   }
 }
 
