@@ -61,6 +61,8 @@ The browser keeps the game when a job ends, when you enter the market, and when 
 - **Hunger doesn't bring back a food that a goat has gone off.** Only company does, so if every goat
   went off brambles at once, no hill could be cleared without fresh goats. In debt, that can mean
   starting over.
+- **A sideways window needs 640×360 pixels.** In a smaller one, the controls may cover each other
+  or the hill. In any window, news may lie over the hill for a few seconds.
 - **A browser has no lock on its storage.** If two tabs save within a few milliseconds, the later
   one wins and the other stops. A browser that's killed can lose its last minute's saves.
 
@@ -178,9 +180,10 @@ a hill and how it grows.
   news, the market and later hills. page/saving.tests has a game from before there was renaming.
 - pressing.tests leads, holds and washes with a mouse, a finger and the keyboard, and chooses herds
   at each stage of a press.
-- fitting.tests checks that the controls are clear of the hill in fifteen common windows, that the
-  market fits them, that a phone can show all of the hill, that the herd book shows every column
-  or says that there are more, and that the widest name covers no liking.
+- fitting.tests checks that the controls are clear of the hill in eighteen common windows, with a
+  touch screen and without, and that the market fits them. It checks that a phone can show all of
+  the hill, at 300 pixels or more if it's held sideways, that the herd book shows every column or
+  says that there are more, and that the widest name covers no liking.
 - app.tests opens the page with a software GPU, presses it, reads its text, and looks in the picture
   for the plants, goats, goatherd, bubbles and signs. Many of those compare the page with a twin
   that runs the same code, so they check the page and not the rules.

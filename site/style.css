@@ -247,8 +247,11 @@ main:has(.market) .toasts { --toasts-inset: 54px auto auto 12px; }
 }
 
 /* A low, wide window has too little sky for the job and the controls, so they stand beside the hill. */
-@media (min-width: 701px) and (max-height: 560px) and (min-aspect-ratio: 7/4) {
-  .stage { display: grid; grid-template: "job hill controls" minmax(0, 1fr) "job hill zoom" auto / 132px minmax(0, 1fr) 124px; background: var(--soil); }
+@media (min-width: 701px) and (max-height: 560px) and (min-aspect-ratio: 7/4),
+  (min-width: 640px) and (min-height: 360px) and (max-height: 560px) and (min-aspect-ratio: 7/4),
+  (pointer: coarse) and (max-width: 1200px) and (min-height: 561px) and (max-height: 700px) and (min-aspect-ratio: 5/3) {
+  :root { --controls-width: 124px; }
+  .stage { display: grid; grid-template: "job hill controls" minmax(0, 1fr) "job hill zoom" auto / 132px minmax(0, 1fr) var(--controls-width); background: var(--soil); }
   canvas, .aim { grid-area: hill; }
   .stage > header { display: contents; }
   .job { grid-area: job; flex-direction: column; gap: 0; align-items: start; justify-content: space-evenly; margin: 8px 8px 0; padding: 0 8px; }
@@ -258,7 +261,7 @@ main:has(.market) .toasts { --toasts-inset: 54px auto auto 12px; }
   .controls button:not(.icon) { width: 100%; }
   .stage .zoomable-buttons { grid-area: zoom; margin: 0 8px; }
   .stage > header .controls button[aria-pressed="true"] { box-shadow: 0 0 0 2px var(--paper); }
-  .toasts { --toasts-inset: 0 130px auto auto; }
+  .toasts { --toasts-inset: 0 calc(var(--controls-width) + 6px) auto auto; }
   .bill { width: 40rem; padding-block: 0.75rem; }
   .bill > * { margin-block: 0 0.35rem; }
   .bill p { max-width: none; }
@@ -267,6 +270,29 @@ main:has(.market) .toasts { --toasts-inset: 54px auto auto 12px; }
   .farm { padding-block: 4px; }
   .stars > span { display: flex; gap: 6px; align-items: center; }
   .stars svg { width: 1.6rem; height: 1.6rem; }
+}
+
+/* A finger's buttons are larger, and here there's height for them only if they're three to a row. */
+@media (pointer: coarse) and (min-width: 701px) and (max-height: 409px) and (min-aspect-ratio: 7/4) {
+  :root { --controls-width: 160px; }
+}
+
+/* The cards take two rows here, so the controls run down beside the advice as well as the hill. */
+@media (min-width: 640px) and (max-width: 700px) and (min-height: 360px) and (min-aspect-ratio: 7/4) {
+  main:has(> footer) {
+    grid-template: "job hill zoom controls" minmax(0, 1fr) "advice advice advice controls" 32px "herds herds herds herds" auto / 100px minmax(0, 1fr) 42px 150px;
+    background: var(--soil);
+  }
+  .stage, main > footer { display: contents; }
+  .job { margin: 6px 6px 0; padding: 0 6px; }
+  .figure, .job .purse { line-height: 1.05; }
+  .controls { gap: 4px 6px; margin: 6px 6px 0 0; }
+  .controls .icon { flex: 1 0 44px; }
+  .stage .zoomable-buttons { flex-direction: column; align-self: start; margin: 6px 5px 0; }
+  .advice { grid-area: advice; height: auto; padding-inline: 6px; font-size: 0.75rem; }
+  .herds { grid-area: herds; row-gap: 6px; padding: 0 12px 6px; }
+  .toasts { --toasts-inset: -6px 196px auto auto; }
+  .toast { padding-block: 0; }
 }
 
 @media (min-width: 560px) and (max-height: 560px) {
