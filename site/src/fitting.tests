@@ -293,7 +293,7 @@ test "the bill's stars and buttons are all in sight on a phone that's held sidew
   }
 }
 
-fn is_within(box: BoundingBox, frame: BoundingBox) -> Bool {
+pub fn is_within(box: BoundingBox, frame: BoundingBox) -> Bool {
   box.x >= frame.x - 0.5
     and right_of(box) <= right_of(frame) + 0.5
     and box.y >= frame.y - 0.5

@@ -1,11 +1,12 @@
 // These tests use the market's page.
 import test_tabs { BrowserTab, css, open_tab, wait }
 import ./earning { give_up, ledger_lines, purse }
+import ./fitting { is_within }
 import ./life/breed { Breed }
 import ./life/career { career_after }
 import ./life/flock { Pots }
 import ./life/ground { root_of }
-import ./life/market { flock_with, largest_flock }
+import ./life/market { flock_with, flock_with_herd_of, largest_flock }
 import ./life/world { World }
 import ./looking { open_game, open_saved, reload_when_painted, tap }
 import ./reloading { herd_book }
@@ -185,6 +186,24 @@ test "all 36 goats are shown, and all 23 places can be filled with fresh ones" {
   expect Set.of(tab.texts(css(".goat .name"))).size == 36 + 23
   for breed in Breed.all {
     expect tab.count(css(".pen.{breed.name} .paddock svg")) == breed.head_count
+  }
+}
+
+test "a herd of 18 or 21 Saanens is listed with all eight fresh ones, and I can read the last" {
+  set_time_limit(12m)
+  (own, rows) = each((18, 26), (21, 29))
+  tab = open_saved(career_after([cleared_job(530)], flock_with_herd_of(own, :saanen)))
+  for _ in 0..8 { tab.click("One more fresh Saanen") }
+  expect tab.count(css(".saanen tbody tr")) == rows and tab.count(css(".saanen .fresh")) == 8
+  expect till(tab)[0] == "£160"
+
+  last = ".saanen tbody tr:last-child"
+  for (width, height) in [(1280, 800), (390, 780), (780, 390)] {
+    tab.resize(width, height)
+    stalls = tab.bounding_box(css(".stalls"))
+    tab.scroll_by(css(".stalls"), 0, tab.bounding_box(css(last)).y - stalls.y - 100)
+    expect is_within(tab.bounding_box(css(last)), stalls)
+    expect tab.count(css("{last} .fresh")) == 1 and tab.texts(css("{last} .badge")).size == 1
   }
 }
 

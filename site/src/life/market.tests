@@ -15,6 +15,14 @@ pub fn flock_with(pots: Pots) -> Flock {
   Flock(members, pots)
 }
 
+// A new game's goats, with as many more of one herd as it takes to make this many.
+pub fn flock_with_herd_of(count: Int, breed: Breed) -> Flock {
+  first = World(1).flock().members
+  eldest = first.first_where(member => member.breed == breed) else panic("The herd is empty.")
+  more = List.filled_by(count - breed.head_count, k => Member { ..eldest, name: "Kid {k + 1}" })
+  Flock(first + more, 0)
+}
+
 pub fn names_of(members: [Member], breed: Breed) -> List<Text> {
   members.filter(member => member.breed == breed).map(member => member.name)
 }
