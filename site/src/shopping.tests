@@ -4,9 +4,10 @@ import ./earning { give_up, ledger_lines, purse }
 import ./fitting { is_within }
 import ./life/breed { Breed }
 import ./life/career { career_after }
+import ./life/family
 import ./life/flock { Pots }
 import ./life/ground { root_of }
-import ./life/market { flock_with, flock_with_herd_of, largest_flock }
+import ./life/market { flock_with, flock_with_herd_of, largest_flock, names_of }
 import ./life/world { World }
 import ./looking { open_game, open_saved, reload_when_painted, tap }
 import ./reloading { herd_book }
@@ -204,6 +205,21 @@ test "a herd of 18 or 21 Saanens is listed with all eight fresh ones, and I can 
     tab.scroll_by(css(".stalls"), 0, tab.bounding_box(css(last)).y - stalls.y - 100)
     expect is_within(tab.bounding_box(css(last)), stalls)
     expect tab.count(css("{last} .fresh")) == 1 and tab.texts(css("{last} .badge")).size == 1
+  }
+}
+
+test "however large a herd is, its pen lists all its own goats and each one that I'm charged for" {
+  set_time_limit(12m)
+  breed = each(Breed.all)
+  flock = flock_with_herd_of(breed.head_count + 13, breed)
+  expect flock.members.size == family.most_goats
+  own = names_of(flock.members, breed)
+  tab = open_saved(career_after([cleared_job(530)], flock))
+  for added in 1..=breed.head_count {
+    tab.click("One more fresh {breed.label.strip_suffix("s") else ""}")
+    expect till(tab)[0] == "£{20 * tab.count(css(".goat .fresh"))}"
+    listed = tab.texts(css(".pen.{breed.name} .name"))
+    expect listed.size == own.size + added and listed[..own.size] == own
   }
 }
 
