@@ -35,6 +35,7 @@ spreads. So does a taste for apple leaves.
   deducted, and play goes on.
 - **Go to market,** by "Next hill". Each herd has to leave at its old strength of 4, 8, 5 or 6. Its
   youngest are ticked, any other of its goats is free, and a fresh one is £20. The rest retire.
+  A herd's pen lists all of its goats, and every fresh one that you've added.
   Nothing is paid until "Set off", which needs a purse that covers the cost, unless that's £0.
 - **Make the wash last.** You start with three pots, and unused ones come along. Each later hill
   adds one free, and more are £40 each, but you never arrive with more than six.

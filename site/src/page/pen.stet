@@ -1,7 +1,7 @@
 // One herd's pen at the market: who is going, what each likes, and the fresh goats for sale.
 import fields
 import icons { Icon }
-import extra/data_table { Column, column }
+import extra/data_table { Column, Query, column }
 import ../life/breed { Breed }
 import ../life/market { Lot, Market }
 import ../rules/food { Food }
@@ -34,7 +34,13 @@ fn rows_of(lots: [Lot], breed: Breed) -> List<Row> {
 }
 
 pub view Pen(breed: Breed, edit choices: Market) {
-  live table = data_table.table(rows_of(@choices.lots, breed), row => row.name, columns())
+  // The pens scroll together and have no pages to turn, so one page has room for every lot.
+  live table = data_table.table(
+    rows_of(@choices.lots, breed),
+    row => row.name,
+    columns(),
+    query: Query { page_size: @choices.lots.size },
+  )
   live going = @choices.going(breed)
 
   <section class="pen {breed.name}" aria-label={breed.label}>
