@@ -1,11 +1,11 @@
 // These tests rename goats in the herd book.
-import test_tabs { BrowserTab, css, open_tab, wait }
+import test_tabs { BrowserTab, css, open_blank_tab, open_tab, wait }
 import ./earning { give_up, purse }
 import ./life/career { world_of }
 import ./life/world { World, run_for }
 import ./looking { colors_near, open_game, open_saved, play_for, twin_at_opening }
-import ./page/saving
-import ./reloading { herd_book, is_stopped, on_second_hill }
+import ./page/saving { old_save }
+import ./reloading { herd_book, is_stopped, notices, on_second_hill }
 import ./shopping { tab_to }
 
 with test_tabs
@@ -226,4 +226,49 @@ test "a retired mother keeps her name in her kid's entry, and no other goat can 
   expect refusal(tab) == "A retired mother in this book has that name."
   tab.click("Close")
   expect herd_book(tab).any(line => line.starts_with("Button|Saanens|Daisy|"))
+}
+
+test "a name that would be invisible, or another goat's but for what's invisible, is refused" {
+  tab = open_tab("/")
+  tab.click("Herd book")
+  before = names(tab)
+  for (typed, reason) in [
+    ("\u{200b}", "She needs a name."),
+    ("\u{200b} \u{200b}", "She needs a name."),
+    ("Mabel\u{200b}", "Another goat has that name."),
+    ("Ma\u{2060}bel", "Another goat has that name."),
+  ] {
+    tab.click("Rename Hazel")
+    tab.type(css(field), typed)
+    tab.click("Save")
+    expect refusal(tab) == reason
+    tab.click("Cancel")
+    expect names(tab) == before
+  }
+
+  farmer = "\u{1f469}\u{200d}\u{1f33e}"
+  tab.click("Close")
+  rename(tab, "Hazel", farmer)
+  tab.press("b")
+  expect names(tab)[20] == farmer
+}
+
+test "a game that was saved with such names opens with them, and either goat can be renamed" {
+  set_time_limit(12m)
+  (blank, double) = ("\u{200b}", "Mabel\u{200b}")
+  tab = open_blank_tab()
+  text = old_save.join("").replace("Hazel", blank).replace("Nutmeg", double)
+  tab.store(:local, saving.key, text)
+  tab.visit("/")
+  expect notices(tab) == [] and at_market(tab)[..3] == ["Mabel", blank, double]
+
+  tab.click("Set off")
+  tab.press("b")
+  for (id, name) in [(1, "Bess"), (2, "Nell")] {
+    tab.click(css("#rename-{id}"))
+    tab.type(css(field), name)
+    tab.press("enter")
+  }
+
+  expect names(tab)[19..] == ["Mabel", "Bess", "Nell", "Truffle"]
 }
