@@ -135,3 +135,51 @@ test "whatever I call my goats, they do just what they would have, on this hill 
     expect nameless(renamed) == nameless(plain) and renamed.pasture == plain.pasture
   }
 }
+
+const unseen = ['\u{200b}', '\u{200c}', '\u{200d}', '\u{2060}', '\u{feff}']
+
+// Each of `places` puts one that can't be seen among the letters, or round a space at either end.
+fn disguised(name: Str, places: [u8]) -> Text {
+  var letters = List<Text>()
+  for letter in " {name} ".chars { letters.push("{letter}") }
+  for place in places {
+    letters.insert(place / 5 % (letters.size + 1), "{unseen[place % 5]}")
+  }
+
+  letters.join("")
+}
+
+test "characters that can't be seen never make an empty or taken name usable" (places: [u8; 3]) {
+  (name, refusal) = each(
+    ("", Refusal.empty),
+    ("Mabel", :another_goats),
+    ("Zoe\u{308}", :another_goats),
+    ("Daisy", :retired_mothers),
+  )
+
+  var world = second_hill()
+  expect world.rename(id_of(world, "Hazel"), "Zoë") is none
+  expect world.rename(id_of(world, "Button"), disguised(name, places)) == refusal
+}
+
+test "a name with such characters is kept as typed, and no other goat is then given it without" (
+  places: [u8; 3],
+) {
+  // It's the name that the next kid or fresh goat would get.
+  typed = disguised("Button", places)
+  var world = World(1)
+  expect world.rename(0, typed) is none and world.bodies[0].name == unicode.trim(typed)
+  expect world.rename(1, "Button") == Refusal.another_goats
+  expect Market(world.flock(), 2).lots[23].member.name == "Sprout"
+  bear_kid(edit world)
+  expect world.bodies[23].name == "Sprout"
+}
+
+test "nor is a newcomer given the name of a retired mother who had such characters in hers" {
+  var members = copy second_hill().flock().members
+  members[0].mother = "Pickle\u{200b}"
+  expect Market(Flock(members, 0), 2).lots.all(lot => lot.member.name != "Pickle")
+  var world = World.arrive(2, Flock(members, 0))
+  for _ in 0..4 { bear_kid(edit world) }
+  expect world.bodies.size == 27 and world.bodies.all(body => body.name != "Pickle")
+}
