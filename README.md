@@ -25,7 +25,9 @@ spreads. So does a taste for apple leaves.
   turns gray every plant that the chosen herd doesn't like.
 - **Name a goat,** by the pencil beside her name in the herd book, during a job or after it. It's
   free, and changes nothing else. A name has 1 to 12 characters, once the spaces at its ends are
-  dropped. It can't be another goat's, or that of a retired mother who is still in the book.
+  dropped. It can't be another goat's, or that of a retired mother who is still in the book. To
+  judge whether it's empty or taken, U+200B to U+200D, U+2060 and U+FEFF are left out, since they have
+  no width, and then any spaces at the ends. An accepted name is shown as it was typed.
 - **Finish the job.** It ends when the last bramble is eaten, or the fourth tree dies. A cleared job
   earns a star for the brambles, one if 75% of the thistles are gone, and one if no tree was lost.
   Any other earns none.
@@ -62,6 +64,8 @@ The browser keeps the game when a job ends, when you enter the market, and when 
 - **Hunger doesn't bring back a food that a goat has gone off.** Only company does, so if every goat
   went off brambles at once, no hill could be cleared without fresh goats. In debt, that can mean
   starting over.
+- **Other lookalike names are allowed,** such as "Mabel" with a Cyrillic "а", or a name made of some
+  other blank character. A saved game keeps its names, even those that would now be refused.
 - **A sideways window needs 640×360 pixels.** In a smaller one, the controls may cover each other
   or the hill. In any window, news may lie over the hill for a few seconds.
 - **A browser has no lock on its storage.** If two tabs save within a few milliseconds, the later
@@ -110,10 +114,10 @@ it's really the plot under the goat as it bites is only tested.
 - **No two goats have the same name,** and only renaming changes one.
 - **Renaming changes a goat's name, in her own entry and her kids', and nothing else.** It doesn't
   save the game, and every kid keeps the same mother. A new name is accepted just when it's of the
-  right length and isn't another goat's or mother's. A refused name, or her present one, changes
-  nothing. That goats then look and behave as before, that Cancel changes nothing, and what counts
-  as a space or a character, are only tested. Goats that come later may get other names, and so
-  slightly different sizes.
+  right length and doesn't read as empty, or as another goat's or mother's. A refused name, or her
+  present one, changes nothing. That goats then look and behave as before, that Cancel changes
+  nothing, what counts as a space or a character, and which characters a reading leaves out, are
+  only tested. Goats that come later may get other names, and so slightly different sizes.
 - **The job's books** are made up once a second, from the brambles, thistles and living trees that
   are standing. They never change after the job is over, and giving up closes them as they stand.
 - **Hire** goes up each second for each herd that's camped above the lane. That nothing else adds to
@@ -204,7 +208,8 @@ Nothing checks the insects or the smoke, and it hasn't been run on a real GPU.
   reader would call one, such as an accented letter or an emoji, however it was typed.
 - A renamed goat keeps the size that her first name gave her. While she's with you, no kid or fresh
   goat is given that name, though you may give it to any goat. A newcomer whose name you've already
-  used takes the next on the list.
+  used, even with characters of no width in it, takes the next on the list. Those characters still
+  count toward a name's length.
 - A stomachache's bubble stays up for its full time, even if the goat grows curious meanwhile.
 - A job that was lost or given up counts as a hill, in the ledger and toward the farm's tally.
 - A market's fresh goats are taken as they come, and a reload offers the same ones. Adding one

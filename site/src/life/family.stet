@@ -3,6 +3,7 @@ import random { Rng }
 import ../rules/goat { Goat }
 import ./body { Body }
 import ./breed { Breed }
+import ./naming { reading_of }
 
 pub const most_goats = 36
 pub const seconds_between_births = 45.0
@@ -32,12 +33,24 @@ expect Set.of(names).size >= 3 * most_goats + Breed.all.sum(breed => breed.head_
 // build.
 pub fn unused_name(bodies: [Body]) -> Text {
   claim every body in bodies {
-    body.name != result and body.birth_name != result and body.mother != result
+    reading_of(body.name) != reading_of(result)
+      and body.birth_name != result
+      and if body.mother is some(mother) { reading_of(mother) != reading_of(result) }
   }
 
-  names.first_where(name => {
-    bodies.all(body => body.name != name and body.birth_name != name and body.mother != name)
-  }) else panic("No names are left.")
+  name_unlike(
+    bodies.map(body => body.name)
+      + bodies.map(body => body.birth_name else "")
+      + bodies.map(body => body.mother else "")
+  )
+}
+
+// The first on the list that doesn't read as any of these.
+pub fn name_unlike(in_use: [Text]) -> Text {
+  claim every name in in_use { reading_of(name) != reading_of(result) }
+
+  readings = in_use.map(name => reading_of(name))
+  names.first_where(name => not readings.has(reading_of(name))) else panic("No names are left.")
 }
 
 // A mother has to be grown, well fed, and not still looking after her last kid.

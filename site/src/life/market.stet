@@ -5,6 +5,7 @@ import ../rules/ledger { Ledger, Purchase }
 import ./breed { Breed }
 import ./family
 import ./flock { Flock, Member, Pots, most_pots }
+import ./naming { reading_of }
 
 // One of the player's own goats, or a fresh one that's for sale. It goes if it `is_ticked`.
 pub data Lot { member: Member, is_fresh: Bool, is_ticked: Bool }
@@ -80,11 +81,16 @@ fn unused_name(lots: [Lot]) -> Text {
     lot.member.name != result and lot.member.birth_name != result and lot.member.mother != result
   }
 
-  family.names.first_where(name => {
-    lots.all(lot => {
-      lot.member.name != name and lot.member.birth_name != name and lot.member.mother != name
-    })
-  }) else panic("No names are left.")
+  claim every lot in lots {
+    reading_of(lot.member.name) != reading_of(result)
+      and if lot.member.mother is some(mother) { reading_of(mother) != reading_of(result) }
+  }
+
+  family.name_unlike(
+    lots.map(lot => lot.member.name)
+      + lots.map(lot => lot.member.birth_name else "")
+      + lots.map(lot => lot.member.mother else "")
+  )
 }
 
 // ## Choosing

@@ -6,11 +6,22 @@ pub const most_characters = 12
 
 pub type Refusal = empty | too_long | another_goats | retired_mothers
 
+// Names are compared by how they read. These characters have no width, and an accent can be typed
+// with its letter or after it.
+pub fn reading_of(name: Str) -> Text {
+  var visible = ""
+  for c in name.chars {
+    if c is not '\u{200b}'..='\u{200d}' | '\u{2060}' | '\u{feff}' { visible.push_char(c) }
+  }
+
+  unicode.nfc(unicode.trim(visible))
+}
+
 pub spec fn is_usable(name: Str, present: Str, bodies: [Body]) -> Bool {
-  name != "" and unicode.grapheme_count(name) <= 12 and every body in bodies {
-    (body.name == present or unicode.nfc(body.name) != unicode.nfc(name))
+  reading_of(name) != "" and unicode.grapheme_count(name) <= 12 and every body in bodies {
+    (body.name == present or reading_of(body.name) != reading_of(name))
       and if body.mother is some(mother) {
-        mother == present or unicode.nfc(mother) != unicode.nfc(name)
+        mother == present or reading_of(mother) != reading_of(name)
       }
   }
 }
@@ -20,7 +31,7 @@ pub spec fn is_usable(name: Str, present: Str, bodies: [Body]) -> Bool {
 pub fn refusal_of(name: Str, present: Str, bodies: [Body]) -> Refusal? {
   claim (result is none) == is_usable(name, present, bodies)
 
-  if name.is_empty() { return :empty }
+  if reading_of(name).is_empty() { return :empty }
   if unicode.grapheme_count(name) > most_characters { return :too_long }
   if bodies.any(body => is_taken_by(body.name, name, present)) { return :another_goats }
   if bodies.any(body => body.mother is some(mother) and is_taken_by(mother, name, present)) {
@@ -30,7 +41,6 @@ pub fn refusal_of(name: Str, present: Str, bodies: [Body]) -> Refusal? {
   none
 }
 
-// An accent can be typed with its letter or after it, and it's the same name either way.
 fn is_taken_by(listed: Str, name: Str, present: Str) -> Bool {
-  listed != present and unicode.nfc(listed) == unicode.nfc(name)
+  listed != present and reading_of(listed) == reading_of(name)
 }
