@@ -64,6 +64,10 @@ The browser keeps the game when a job ends, when you enter the market, and when 
 - **Hunger doesn't bring back a food that a goat has gone off.** Only company does, so if every goat
   went off brambles at once, no hill could be cleared without fresh goats. In debt, that can mean
   starting over.
+- **The advice may suggest teachers that also like apple leaves.** It looks only for a herd on the
+  hill that likes brambles, so check its card before you bring another beside it.
+- **Removing the save from the browser stops an open game,** as another tab's save does. Its one
+  button then begins a new game.
 - **Other lookalike names are allowed,** such as "Mabel" with a Cyrillic "а", or a name made of some
   other blank character. A saved game keeps its names, even those that would now be refused.
 - **A sideways window needs 640×360 pixels.** In a smaller one, the controls may cover each other
@@ -132,6 +136,9 @@ it's really the plot under the goat as it bites is only tested.
 - **Choosing a herd by key or card gives it no order.** If you're holding the bucket, choosing a
   different herd ends that press, and choosing the same one leaves it be. That the bucket is then
   put down, and that the ended press leads nobody, are only tested.
+- **A press can't pick up the bucket before it has done what it landed to do.** If that's choosing
+  another herd, that herd is then the chosen one, and the bucket is still down. Finding the goat
+  under a press, and ignoring the second half of a double click, are only tested.
 - **A herd's card** is drawn from true counts of the goats that are keen on a food, curious about it
   and put off it.
 
@@ -179,12 +186,15 @@ a hill and how it grows.
 - life/career.tests makes random choices at four markets in a row, and keeps its own count of the
   purse, the pots and the goats. page/saving.tests cuts saved games short and breaks their rules.
 - earning.tests, shopping.tests and reloading.tests give up, shop, reload, fill the storage, open a
-  second tab and start over, on the page.
+  second tab and start over, on the page. They count each herd's rows against the cost, at its
+  largest.
 - life/naming.tests renames goats at random, and compares the world with one where none was renamed.
   renaming.tests does it on the page, with a mouse and by keyboard, and follows the names to the
   news, the market and later hills. page/saving.tests has a game from before there was renaming.
 - pressing.tests leads, holds and washes with a mouse, a finger and the keyboard, and chooses herds
-  at each stage of a press.
+  at each stage of a press. choosing.tests presses the ends of goats, and drags from each kind of
+  place. art/scene.tests compares the goat that a press finds with the one that's drawn on top, in
+  random crowds and postures. doubling.tests clicks twice on buttons, dialogs and trees.
 - fitting.tests checks that the controls are clear of the hill in eighteen common windows, with a
   touch screen and without, and that the market fits them. It checks that a phone can show all of
   the hill, at 300 pixels or more if it's held sideways, that the herd book shows every column or
