@@ -26,8 +26,8 @@ spreads. So does a taste for apple leaves.
 - **Name a goat,** by the pencil beside her name in the herd book, during a job or after it. It's
   free, and changes nothing else. A name has 1 to 12 characters, once the spaces at its ends are
   dropped. It can't be another goat's, or that of a retired mother who is still in the book. To
-  judge whether it's empty or taken, U+200B to U+200D, U+2060 and U+FEFF are left out, since they have
-  no width, and then any spaces at the ends. An accepted name is shown as it was typed.
+  judge whether it's empty or taken, U+200B to U+200D, U+2060 and U+FEFF are left out, since they
+  have no width, and then any spaces at the ends. An accepted name is shown as it was typed.
 - **Finish the job.** It ends when the last bramble is eaten, or the fourth tree dies. A cleared job
   earns a star for the brambles, one if 75% of the thistles are gone, and one if no tree was lost.
   Any other earns none.

@@ -284,6 +284,7 @@ main:has(.market) .toasts { --toasts-inset: 54px auto auto 12px; }
     background: var(--soil);
   }
   .stage, main > footer { display: contents; }
+  .no-gpu { grid-area: hill; color: var(--paper); }
   .job { margin: 6px 6px 0; padding: 0 6px; }
   .figure, .job .purse { line-height: 1.05; }
   .controls { gap: 4px 6px; margin: 6px 6px 0 0; }
