@@ -13,9 +13,10 @@ spreads. So does a taste for apple leaves.
 - **Lead a herd.** Choose it by its card or by one of its goats, and press or drag on the hill. It
   grazes where you leave it, and drifts toward what it likes. You pay while it's above the lane.
   Choosing a different herd puts the bucket down: the one that you were leading goes on to where it
-  was, and the new one waits for a fresh press. A press on any part of another herd's goat, or just
-  beside her, chooses her herd and moves nobody. Where goats overlap, the one in front counts. A
-  finger goes by what's under it as it lands, as a mouse does, with the bucket or the brush.
+  was, and the new one waits for a fresh press. A press on any part of another herd's goat, or
+  within a quarter of a plot of her, chooses her herd and moves nobody. Where goats overlap, the one
+  in front counts. A finger goes by what's under it as it lands, as a mouse does, with the bucket or
+  the brush.
 - **Teach it,** by leaving it beside goats that eat something new. Or hold the bucket until it's
   very hungry, and let it loose on whatever you want it to try.
 - **Cure it.** A pot of bitter wash paints one tree. Its leaves then give a stomachache, as
@@ -60,7 +61,8 @@ The browser keeps the game when a job ends, when you enter the market, and when 
 ## Limits
 - **A double click gives no order.** After a click or tap that's on a button, closes a dialog or
   washes a tree, the hill ignores a press that begins within half a second and 20 pixels of it, even
-  one that you meant. That's real time, at any pace. Other presses, and keys, work at once.
+  one that you meant, and even if it's then dragged. The half second runs from when the click is
+  lifted, and is real time, at any pace. Other presses, and keys, work at once.
 - **Hunger doesn't bring back a food that a goat has gone off.** Only company does, so if every goat
   went off brambles at once, no hill could be cleared without fresh goats. In debt, that can mean
   starting over.
