@@ -13,6 +13,7 @@ import ./looking {
   press, reload_when_painted, shows_goat, tap, twin_at_opening,
 }
 import ./page/commands
+import ./pressing { Device }
 import ./rules/food { Food }
 import ./rules/plant { Plant }
 import ./rules/plots { plot_count, plots_around }
@@ -623,4 +624,15 @@ test "the page doesn't panic or hang when it's used at random" {
 
 test "a browser without a GPU is told so" {
   expect open_tab("/").is_visible("This page needs WebGPU.")
+}
+
+test "with no herd on the hill to learn from, the advice is just to lead the Saanens there" {
+  set_time_limit(12m)
+  tab = open_game(width: 1280, height: 800)
+  tab.press("1")
+  Device.mouse.click_at(tab, 100, 665)
+  tab.press("2")
+  wait(10s)
+  expect advice(tab)
+    == "Dairy goats, raised on nothing but clover. Press the hill to lead them there."
 }

@@ -176,3 +176,17 @@ test "a key works at once, and so does a press after a key or after a click that
     }
   }
 }
+
+test "the half second runs from when a wash's click is lifted, even if a herd was chosen meanwhile" {
+  set_time_limit(12m)
+  device = each(Device.mouse, :finger)
+  tab = open_desktop(device)
+  tab.press("w")
+  device.press_at(tab, 932, 445)
+  wait(1s)
+  tab.press("3")
+  device.lift(tab)
+  wait(300ms)
+  expect not does_drag_lead(tab, device, 932, 445) and tab.texts(css(".wash")) == ["Wash × 2"]
+  expect does_drag_lead(tab, device, 932, 445)
+}

@@ -2,7 +2,7 @@
 import test_tabs { BrowserTab, css, open_tab, wait }
 import ./life/career { career_after }
 import ./life/world { World, run_for }
-import ./looking { open_game, reload_when_painted, twin_at_opening }
+import ./looking { open_game, open_saved, reload_when_painted, twin_at_opening }
 import ./rules/ledger { cleared_job }
 
 with test_tabs
@@ -106,4 +106,11 @@ test "the bill that takes the purse to £2,000 celebrates, and no later one does
   expect pounds_in(tab.texts(css(".till dd"))[1]) < 2000
   earn_a_little(tab)
   expect pounds_in(purse(tab)) >= 2000 and tab.count(css(".farm")) == 0
+}
+
+test "the farm is still mine if the purse falls back below its price" {
+  jobs = List.filled(4, cleared_job(500)) + [cleared_job(-50)]
+  tab = open_saved(career_after(jobs, World(1).flock()))
+  tab.press("l")
+  expect tab.texts(css(".standing")) == ["You have £1,950. The farm is yours."]
 }

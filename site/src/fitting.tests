@@ -438,3 +438,23 @@ test "a mother's long name keeps to its column, and the renaming form comes whol
     tab.click("Close")
   }
 }
+
+test "each layout leaves the hill just this much of the window" {
+  set_time_limit(12m)
+  has_touch_screen = each(false, true)
+  tab = open_game(has_touch_screen: has_touch_screen)
+  for (window, with_finger, with_mouse) in [
+    ((1280, 800), (1280.0, 680.0), (1280.0, 680.0)),
+    ((390, 780), (390.0, 562.0), (390.0, 562.0)),
+    ((1024, 600), (768.0, 480.0), (1024.0, 480.0)),
+    ((780, 390), (488.0, 270.0), (524.0, 270.0)),
+    ((740, 360), (448.0, 240.0), (484.0, 240.0)),
+    ((667, 375), (375.0, 183.0), (375.0, 183.0)),
+    ((640, 360), (348.0, 168.0), (348.0, 168.0)),
+  ] {
+    tab.resize(window.0, window.1)
+    canvas = tab.bounding_box(css("canvas"))
+    expected = if has_touch_screen { with_finger } else { with_mouse }
+    expect (window, (canvas.width, canvas.height)) == (window, expected)
+  }
+}

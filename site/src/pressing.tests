@@ -259,3 +259,63 @@ test "choosing the same herd leaves the bucket in hand, and where it was" {
   wait(6s)
   expect saanens(tab) == "8 of 8 very hungry"
 }
+
+test "the right mouse button and the wheel move the view, and choose and lead nobody" {
+  set_time_limit(12m)
+  tab = open_game(width: 1280, height: 800)
+  tab.press("4")
+
+  // The first is on Mabel, and the second is on the grass.
+  for (x, y) in [(518.0, 522.0), (500.0, 450.0)] {
+    tab.point_at(css("canvas"), x, y)
+    tab.right_click(css("canvas"))
+  }
+
+  tab.scroll_by(css("canvas"), 0, -200)
+  expect tab.is_enabled("Zoom out")
+  tab.scroll_by(css("canvas"), 0, 1000)
+  expect tab.is_disabled("Zoom out")
+  wait(10s)
+  expect chosen(tab) == "Guernseys"
+  expect tab.texts(css(".herd small")) == ["4 on hire", "8 waiting", "5 waiting", "6 waiting"]
+}
+
+test "holding the bucket at the edge of a phone scrolls the view, and in the middle it doesn't" {
+  set_time_limit(12m)
+  (held_at, herd_then_pressed) = each((385.0, "Guernseys"), (195.0, "Saanens"))
+  tab = open_game(width: 390, height: 780)
+  tab.press("p")
+  Device.mouse.press_at(tab, held_at, 300)
+  wait(5s)
+  Device.mouse.lift(tab)
+  Device.mouse.click_at(tab, 210, 508)
+  expect chosen(tab) == herd_then_pressed
+}
+
+// Returns what the brush's button then says, and whether the brush is still in hand.
+fn dab(tab: BrowserTab, x: F64, y: F64) -> (Text, Bool) {
+  wait(1s)
+  Device.mouse.click_at(tab, x, y)
+  wait(1s)
+  (tab.texts(css(".wash"))[0], tab.attribute("Bitter wash", "aria-pressed") == "true")
+}
+
+test "the brush stays in hand until it washes a tree, and can't be taken once the wash is gone" {
+  set_time_limit(12m)
+  tab = open_game(width: 1280, height: 800)
+  tab.press("4")
+  tab.click("Bitter wash")
+  expect dab(tab, 500, 450) == ("Wash × 3", true)  // This is grass.
+  expect dab(tab, 932, 445) == ("Wash × 2", false)
+  tab.click("Bitter wash")
+  expect dab(tab, 932, 445) == ("Wash × 2", true)
+  expect dab(tab, 1147, 437) == ("Wash × 1", false)
+  tab.click("Bitter wash")
+  expect dab(tab, 720, 405) == ("Wash × 0", false)
+  expect tab.is_disabled("Bitter wash") and guernseys(tab) == "6 waiting"
+
+  tab.press("w")
+  Device.mouse.click_at(tab, 500, 450)
+  wait(10s)
+  expect guernseys(tab) == "6 on hire"
+}

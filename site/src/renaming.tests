@@ -272,3 +272,17 @@ test "a game that was saved with such names opens with them, and either goat can
 
   expect names(tab)[19..] == ["Mabel", "Bess", "Nell", "Truffle"]
 }
+
+test "a renamed goat is saved in just these words, and the market offers the same fresh goats" {
+  tab = open_tab("/")
+  rename(tab, "Mabel", "Queenie")
+  give_up(tab)
+  tab.click("Next hill")
+  expect (tab.stored(:local, saving.key) else "").contains(
+    `{"name":"Queenie","birth_name":"Mabel","breed":"toggenburg","growth":1,"goat":{"tastes":[{"tried":52},{"tried":82},"unknown","unknown",{"tried":-83},"unknown"],"eaten":[0,0,0,0,0,0],"recent_meals":[],"hunger":40,"caution":48}}`
+  )
+
+  for breed in ["Toggenburg", "Saanen", "Bagot", "Guernsey"] { tab.click("One more fresh {breed}") }
+  expect tab.texts(css("tr:has(.fresh) > *")).chunks(7).map(cells => cells.join("|"))
+    == ["Button|51|69|||-73|", "Fig|45|||||", "Olive|39||75|50|15|", "Willow|45|51||||70"]
+}

@@ -10,6 +10,7 @@ import ./life/ground { root_of }
 import ./life/market { flock_with, flock_with_herd_of, largest_flock, names_of }
 import ./life/world { World }
 import ./looking { open_game, open_saved, reload_when_painted, tap }
+import ./pressing { Device }
 import ./reloading { herd_book }
 import ./rules/food { Food }
 import ./rules/ledger { cleared_job }
@@ -255,4 +256,32 @@ test "the keyboard alone can give up, shop, set off and start over" {
 test "the market doesn't panic or hang when it's used at random" {
   set_time_limit(12m)
   market_with(530, 2).run_random_steps(120)
+}
+
+test "goats that have only seen a food eaten have a question mark for it at the market" {
+  set_time_limit(12m)
+  tab = open_game(width: 1280, height: 800)
+  Device.mouse.press_at(tab, 620, 500)
+  wait(30s)
+  expect tab.attribute(css(".saanen .opinion.bramble"), "aria-label") == "Brambles: 8 curious"
+  Device.mouse.lift(tab)
+  give_up(tab)
+  tab.click("Next hill")
+  expect tab.texts(css(".saanen tbody tr > :nth-child(3)")) == List.filled(8, "?")
+  for row in 1..=8 {
+    expect tab.name_of(css(".saanen tbody tr:nth-child({row}) > :nth-child(3) .badge")) == "curious"
+  }
+}
+
+test "the till says how much wash I have, and when I can carry no more" {
+  set_time_limit(12m)
+  tab = market_in_debt()
+  for pots in 3..=5 {
+    expect tab.texts(css(".till small")) == ["You have {pots}, get 1 free, and can carry 6."]
+    tab.click("Set off")
+    give_up(tab)
+    tab.click("Next hill")
+  }
+
+  expect tab.texts(css(".till small")) == ["You have 6, and can carry no more."]
 }

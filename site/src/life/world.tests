@@ -311,3 +311,11 @@ test "giving up closes the books, and a job that's over can't be given up" {
   world.give_up()
   expect world.job.bill().forfeit == 0 and world.job.stars() > 0
 }
+
+test "a hill that's left alone for 200 seconds always goes the same way" {
+  var world = World(1)
+  run_for(edit world, 200)
+  expect (world.day(), world.job.brambles_cleared(), world.job.bill().total()) == (3, 12, 47)
+  expect world.bodies[23..].map(kid => (kid.name, kid.mother else ""))
+    == [("Button", "Tilly"), ("Sprout", "Pippin"), ("Pickle", "Snowdrop"), ("Midge", "Domino")]
+}
