@@ -13,16 +13,18 @@ import ./page/herd_book { HerdBook }
 import ./page/herd_cards { HerdCards }
 import ./page/hill { Hill }
 import ./page/job_bar { FinalBill, JobBar }
+import ./page/keeping
 import ./page/ledger_book { LedgerBook }
 import ./page/market_place { MarketPlace }
 import ./page/saving
+import ./page/settings
 
 // Neither can be undone, so each needs a yes.
 claim before World.give_up(_) { confirm returned true }
 claim before saving.erase() { confirm returned true }
 
 view Page() {
-  live advice = advise(game.census, game.chosen_herd, game.is_washing)
+  live advice = advise(game.census, settings.outlook.chosen_herd, settings.switches.is_washing)
 
   <main class="light" on.keydown={commands.press(event)} on.pointerup={double_clicks.hear(event)}>
     // The canvas is only hidden, so that it still hears the end of a press that began on it.
@@ -38,17 +40,17 @@ view Page() {
         <HerdCards/>
       </footer>
     }
-    if game.is_stopped {
+    if keeping.is_stopped {
       <Stopped/>
-    } else if game.reading is some(reading) {
-      match reading {
-        :herd_book => <HerdBook on.close={game.open(none)}/>
-        :ledger => <LedgerBook book={game.career.ledger} on.close={game.open(none)}/>
-        :help => <Help on.close={game.open(none)}/>
+    } else if settings.switches.dialog is some(opened) {
+      match opened {
+        :herd_book => <HerdBook on.close={settings.close_dialog()}/>
+        :ledger => <LedgerBook book={game.career.ledger} on.close={settings.close_dialog()}/>
+        :help => <Help on.close={settings.close_dialog()}/>
         :bill => <FinalBill
           job={game.census.job}
           book={game.career.ledger}
-          on.close={game.open(none)}
+          on.close={settings.close_dialog()}
         />
       }
     }
@@ -63,6 +65,6 @@ view Stopped() {
   <AlertDialog aria-label="Stopped" class="stopped" on.close={}>
     <h2 tabindex="-1" autofocus>"The game has moved to another tab"</h2>
     <p>"That tab has saved or started over, so this one has stopped."</p>
-    <button class="primary" on.click={game.load()}>"Load that game"</button>
+    <button class="primary" on.click={keeping.load()}>"Load that game"</button>
   </AlertDialog>
 }

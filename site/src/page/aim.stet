@@ -2,7 +2,8 @@
 // Space or Enter presses there for as long as it's held.
 import shading { Vec2, vec2 }
 import extra/gestures
-import ./game
+import ./press
+import ./settings
 
 // From (0, 0) to (1, 1) across the canvas.
 pub var uv = vec2(0.5, 0.5)
@@ -13,16 +14,15 @@ pub fn press_key(event: KeyEvent) {
   if not is_pressing_key(event) { return steer(event) }
   event.prevent_default()
   if event.repeat { return }
-  game.begin_press(:keyboard, @uv)
-  game.take_hold(:keyboard)
+  press.land_key(@uv)
 }
 
 // An arrow moves by a tenth of the frame that it's given, so here that's about one plot.
 fn steer(event: KeyEvent) {
   motion = gestures.key(event, 10, 10) else return
-  game.move_view(@uv, Vec2.zero(), F32(motion.scale))
-  @uv = game.track(@uv, -vec2(F32(motion.dx), F32(motion.dy)))
-  game.carry_bucket_to(:keyboard, @uv)
+  settings.move_view(@uv, Vec2.zero(), F32(motion.scale))
+  @uv = settings.track(@uv, -vec2(F32(motion.dx), F32(motion.dy)))
+  press.drag(:keyboard, @uv)
 }
 
 pub fn lift_key(event: KeyEvent) {
@@ -30,4 +30,4 @@ pub fn lift_key(event: KeyEvent) {
 }
 
 // The hill won't hear a key come up once it has lost the focus, so that calls this too.
-pub fn let_go() { game.end_press(:keyboard) }
+pub fn let_go() { press.lift_key() }

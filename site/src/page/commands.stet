@@ -2,8 +2,11 @@
 import widgets/shortcuts { Command, Listener }
 import ../life/breed { Breed }
 import ./game
+import ./keeping
+import ./press
+import ./settings
 
-pub type Action = choose(Breed) | wash | see_as_herd | pause | fast_forward | open(game.Reading)
+pub type Action = choose(Breed) | wash | see_as_herd | pause | fast_forward | open(settings.Dialog)
 
 pub const all: List<Command<Action>> = [
   Command { id: :choose(:toggenburg), label: "Toggenburgs", keys: "1" },
@@ -22,15 +25,15 @@ pub const all: List<Command<Action>> = [
 var listener = Listener()
 
 pub fn press(event: KeyEvent) {
-  if event.repeat or game.is_stopped { return }
+  if event.repeat or keeping.is_stopped { return }
   chosen = @listener.press(event, all) else return
   if game.market is not none and chosen is not :open(:ledger | :help) { return }
   match chosen {
-    :choose(breed) => game.choose_herd(breed)
-    :wash => game.toggle_wash()
-    :see_as_herd => game.toggle_herd_view()
-    :pause => game.toggle_pace(:paused)
-    :fast_forward => game.toggle_pace(:fast)
-    :open(reading) => game.open(reading)
+    :choose(breed) => press.choose_herd(breed)
+    :wash => press.toggle_brush()
+    :see_as_herd => settings.toggle_herd_view()
+    :pause => settings.toggle_pace(:paused)
+    :fast_forward => settings.toggle_pace(:fast)
+    :open(dialog) => settings.open(dialog)
   }
 }

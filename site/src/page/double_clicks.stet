@@ -14,10 +14,22 @@ const most_pixels = 20.0
 
 var first_clicks: List<Click> = []
 
-pub fn remember(click: Click) {
+// A click on the hill that has washed a tree, and is still held down.
+var unlifted: Click? = none
+
+fn remember(click: Click) {
   @first_clicks.retain(earlier => click.time - earlier.time <= most_milliseconds)
   @first_clicks.push(click)
 }
+
+// Its half second runs from its lift, however long it's held.
+pub fn remember_once_lifted(click: Click) { @unlifted = click }
+
+pub fn lift(time: F64) {
+  if @unlifted.take() is some(click) { remember(Click { ..click, time }) }
+}
+
+pub fn forget_unlifted() { @unlifted = none }
 
 pub fn is_second(click: Click) -> Bool {
   @first_clicks.any(first => {

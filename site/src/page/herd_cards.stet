@@ -2,6 +2,8 @@
 import ./census { HerdCensus, Opinion }
 import ./game
 import ./pictures { FoodPicture, GoatPicture }
+import ./press
+import ./settings
 
 pub view HerdCards() {
   <div class="herds" role="group" aria-label="Herds">
@@ -14,9 +16,9 @@ view HerdCard(herd: HerdCensus) {
   <button
     class="plain herd {herd.breed.name}"
     aria-label={herd.breed.label}
-    aria-pressed={game.chosen_herd == herd.breed}
-    on.mousedown={if game.is_pressing(:keyboard) { event.prevent_default() }}
-    on.click={game.choose_herd(herd.breed)}
+    aria-pressed={settings.outlook.chosen_herd == herd.breed}
+    on.mousedown={if press.is_by(:keyboard) { event.prevent_default() }}
+    on.click={press.choose_herd(herd.breed)}
   >
     <GoatPicture breed={herd.breed}/>
     <strong>{herd.breed.label}</strong>

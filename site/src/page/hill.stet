@@ -4,8 +4,10 @@ import gpu
 import graphics
 import ../art/scene { Scene }
 import ./aim
+import ./frame
 import ./game
 import ./pointer
+import ./settings
 
 var screen: HTMLCanvasElement? = none
 var has_gpu: Bool? = none
@@ -36,9 +38,11 @@ task play {
     seconds = F32(min(now - last_frame, 100.0) / 1000.0)
     last_frame = now
     graphics.resize_to_display(canvas)
-    game.advance(seconds, F32(canvas.width) / F32(max(canvas.height, 1)))
-    scene.follow(game.world, if game.is_seeing_as_herd { game.chosen_herd } else { none }, seconds)
-    scene.draw(game.world, game.camera, game.chosen_herd, canvas)
+    frame.advance(seconds, F32(canvas.width) / F32(max(canvas.height, 1)))
+    chosen = settings.outlook.chosen_herd
+    seen_by = if settings.outlook.is_seeing_as_herd { some(chosen) } else { none }
+    scene.follow(game.world, seen_by, seconds)
+    scene.draw(game.world, settings.camera, chosen, canvas)
   }
 }
 
@@ -46,10 +50,10 @@ pub view Hill() {
   <canvas
     role="application"
     aria-label="An overgrown hillside with apple trees and goats. Aim with the arrow keys, and press Space to lead the chosen herd."
-    class.washing={game.is_washing}
+    class.washing={settings.switches.is_washing}
     on.mount={@screen = element}
     tabindex="0"
-    on.pointerdown={pointer.press(event)}
+    on.pointerdown={pointer.land(event)}
     on.pointermove={pointer.move(event)}
     on.pointerup={pointer.lift(event)}
     on.pointercancel={pointer.cancel(event)}

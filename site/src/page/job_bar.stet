@@ -6,6 +6,7 @@ import ../rules/food { Food }
 import ../rules/job { Job, Percent, Star, thistles_for_a_star }
 import ../rules/ledger { Ledger }
 import ./game
+import ./journey
 import ./ledger_book { Purse }
 import ./money { pounds }
 import ./pictures { FoodPicture }
@@ -93,7 +94,7 @@ pub view FinalBill(job: Job, book: Ledger, on.close) {
     </p>
     <div class="row">
       <button on.click={on.close()}>"Stay and watch"</button>
-      <button class="primary end" on.click={game.go_to_market()}>"Next hill"</button>
+      <button class="primary end" on.click={journey.go_to_market()}>"Next hill"</button>
     </div>
   </AlertDialog>
 }

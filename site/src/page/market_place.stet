@@ -6,10 +6,12 @@ import ../life/market { Market, Refusal }
 import ../rules/ledger { pot_price }
 import ./controls { IconButton }
 import ./game
+import ./journey
 import ./ledger_book { Purse }
 import ./money { pounds }
 import ./pen { Pen }
 import ./pictures { FairPicture }
+import ./settings
 import ./stepper { Stepper }
 
 pub view MarketPlace(opened: Market) {
@@ -26,16 +28,16 @@ pub view MarketPlace(opened: Market) {
         <Purse amount={game.career.ledger.purse()}/>
       </div>
       <nav aria-label="Controls">
-        <button aria-label="Ledger" on.click={game.open(:ledger)}>
+        <button aria-label="Ledger" on.click={settings.open(:ledger)}>
           <Icon name={icons.scroll_text}/><span class="wide-only">"Ledger"</span>
         </button>
-        <button aria-label="Start over" on.click={game.ask_to_start_over()}>
+        <button aria-label="Start over" on.click={journey.ask_to_start_over()}>
           <Icon name={icons.rotate_ccw}/><span class="wide-only">"Start over"</span>
         </button>
         <IconButton
           label="How to play"
           icon={icons.circle_question_mark}
-          on.click={game.open(:help)}
+          on.click={settings.open(:help)}
         />
       </nav>
     </header>
@@ -82,7 +84,7 @@ view Till(edit choices: Market) {
       class="primary"
       aria-disabled={not @refusals.is_empty()}
       aria-describedby="refusals"
-      on.click={game.set_off(@choices)}
+      on.click={journey.set_off(@choices)}
     >
       "Set off"
     </button>
