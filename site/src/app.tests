@@ -1,47 +1,24 @@
 // These tests open the page in a tab that has a GPU, and look at what it draws.
-import shading { Vec2, vec2 }
+import shading { vec2 }
 import test_tabs { BrowserTab, TestColor, becomes_true, css, open_tab, wait }
-import ./life/world { World, run_for, send }
 import ./art/scene { goat_at }
 import ./art/slope
-import ./earning { ledger_lines, purse }
+import ./helpers/devices { Device, press, tap }
+import ./helpers/looking {
+  color_above, color_at, colors_near, is_blue, is_coat_of, is_red, pixel_of, shows_goat,
+}
+import ./helpers/opening { open_game, play_for, reload_when_painted, twin_at_opening }
+import ./helpers/places { beside_toggenburgs, heart_of_patch, trees }
+import ./helpers/steps { strip_four_trees }
+import ./helpers/texts { advice, figures, ledger_lines, opinion, purse }
 import ./life/body { Body }
 import ./life/breed { Breed }
 import ./life/ground { root_of }
-import ./looking {
-  color_above, color_at, colors_near, is_blue, is_coat_of, is_red, open_game, pixel_of, play_for,
-  press, reload_when_painted, shows_goat, tap, twin_at_opening,
-}
+import ./life/world { World, run_for, send }
 import ./page/commands
-import ./pressing { Device }
 import ./rules/food { Food }
-import ./rules/plant { Plant }
-import ./rules/plots { plot_count, plots_around }
 
 with test_tabs
-
-// It's among them as a new game opens, but not so near to one that a press would choose her.
-const beside_toggenburgs = vec2(24.6, 20)
-
-// The root of a grown plant that has only its own kind around it, on the first hillside.
-fn heart_of_patch(food: Food) -> Vec2 {
-  plants = World(1).pasture.plants
-  for plot in reverse 0..plot_count {
-    is_surrounded = plots_around(plot, 1).all(other => plants[other] == Plant.grown(food))
-    if is_surrounded { return root_of(plot) }
-  }
-
-  panic("There's no patch of {food.label}.")
-}
-
-fn trees() -> List<Vec2> {
-  var roots = List<Vec2>()
-  for plot, plant in World(1).pasture.plants {
-    if plant.is_tree() { roots.push(root_of(plot)) }
-  }
-
-  roots
-}
 
 test "each kind of plant is drawn where it grows" {
   set_time_limit(12m)
@@ -143,10 +120,6 @@ test "the sky is blue, the verge is green and the lane is dusty, until night fal
   expect 60 < night.r < 140 and night.b > night.r
 }
 
-fn opinion(tab: BrowserTab, breed: Breed, food: Food) -> Text? {
-  tab.attribute(css(".{breed.name} .opinion.{food.name}"), "aria-label")
-}
-
 // The percentages of a bar that are filled as keen, curious and put off.
 fn bar(tab: BrowserTab, breed: Breed, food: Food) -> List<Int> {
   ["keen", "curious", "wary"].map(part => {
@@ -184,8 +157,6 @@ test "a card's bar shows the shares of its goats that are keen, curious and put 
   expect bar(tab, :saanen, :bramble) == [0, 100, 0]
 }
 
-fn figures(tab: BrowserTab) -> List<Text> { tab.texts(css(".figure b")) }
-
 test "the job's figures follow the work, at the pace that's chosen" {
   set_time_limit(12m)
   tab = open_game()
@@ -202,15 +173,6 @@ test "the job's figures follow the work, at the pace that's chosen" {
   percent = twin.job.brambles_cleared()
   expect percent > 3 and tab.texts(css(".day")) == ["Hill 1, day 2"]
   expect figures(tab) == ["{percent}% gone", "0% gone", "10 of 10", "£{percent * 6 - 12}"]
-}
-
-pub fn strip_four_trees(tab: BrowserTab) {
-  tab.click("Guernseys")
-  tab.click("Fast forward")
-  for k, tree in trees()[..4] {
-    tap(tab, tree)
-    expect becomes_true(30s, () => figures(tab)[2] == "{9 - k} of 10")
-  }
 }
 
 fn spoken_stars(tab: BrowserTab) -> List<Text> {
@@ -292,8 +254,6 @@ test "a washed tree is painted blue, and the Guernseys who eat from it go off ap
   tap(tab, tree)
   expect becomes_true(15s, () => opinion(tab, :guernsey, :apple) == "Apple leaves: 6 put off")
 }
-
-fn advice(tab: BrowserTab) -> Text { tab.texts(css(".advice")).join("") }
 
 test "the first advice works, and the news says so" {
   set_time_limit(12m)

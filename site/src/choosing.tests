@@ -4,19 +4,16 @@ import test_tabs { BrowserTab, css, wait }
 import ./art/camera { Camera }
 import ./art/scene { goat_marks, shown_at }
 import ./art/slope
+import ./helpers/devices { Device, tap }
+import ./helpers/looking { colors_around, is_red, pixel_of, shows_goat }
+import ./helpers/opening { open_game, play_for, twin_at_opening }
+import ./helpers/places { goat_of }
+import ./helpers/texts { at_opening, cards, chosen, guernseys }
 import ./life/breed { Breed }
 import ./life/ground { root_of }
 import ./life/world { World, send }
-import ./looking {
-  colors_around, is_red, open_game, pixel_of, play_for, shows_goat, tap, twin_at_opening,
-}
-import ./pressing { Device, chosen, goat_of, guernseys }
 
 with test_tabs
-
-pub const at_opening: List<Text> = ["4 on hire", "8 waiting", "5 waiting", "6 waiting"]
-
-pub fn cards(tab: BrowserTab) -> List<Text> { tab.texts(css(".herd small")) }
 
 test "a click on Mabel's eye chooses her herd, as one on her flank does, and one on the grass leads" {
   set_time_limit(12m)

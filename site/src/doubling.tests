@@ -1,11 +1,11 @@
 // These tests click twice, and check that the second click gives no order that wasn't meant.
 import shading { vec2 }
 import test_tabs { BrowserTab, css, wait }
-import ./choosing { at_opening, cards }
-import ./earning { choose_from_menu, give_up }
-import ./looking { open_game }
+import ./helpers/devices { Device }
+import ./helpers/opening { open_game }
+import ./helpers/steps { choose_from_menu, give_up }
+import ./helpers/texts { at_opening, cards, guernseys }
 import ./page/saving
-import ./pressing { Device, guernseys }
 
 with test_tabs
 

@@ -1,21 +1,13 @@
 // These tests follow the money, from a job's bill to the purse and the ledger.
 import test_tabs { BrowserTab, css, open_tab, wait }
+import ./helpers/opening { open_game, open_saved, reload_when_painted, twin_at_opening }
+import ./helpers/steps { choose_from_menu, give_up }
+import ./helpers/texts { ledger_lines, purse }
 import ./life/career { career_after }
 import ./life/world { World, run_for }
-import ./looking { open_game, open_saved, reload_when_painted, twin_at_opening }
 import ./rules/ledger { cleared_job }
 
 with test_tabs
-
-pub fn choose_from_menu(tab: BrowserTab, item: Str) {
-  tab.click("Menu")
-  tab.click(item)
-}
-
-pub fn give_up(tab: BrowserTab) {
-  choose_from_menu(tab, "Give up this job")
-  tab.click("Give up")
-}
 
 test "no time passes while I think of giving up, and the job goes on if I don't" {
   set_time_limit(12m)
@@ -45,16 +37,6 @@ test "a job can't be given up twice" {
   tab.click("Stay and watch")
   tab.click("Menu")
   expect not tab.is_visible("Give up this job") and tab.is_visible("Next hill")
-}
-
-pub fn purse(tab: BrowserTab) -> Text { tab.texts(css(".purse b")).join("") }
-
-// Opens the ledger, reads its lines and closes it.
-pub fn ledger_lines(tab: BrowserTab) -> List<Text> {
-  tab.press("l")
-  cells = tab.texts(css(".ledger tbody tr[aria-rowindex] > *"))
-  tab.click("Close")
-  cells.chunks(3).map(line => line.join("|"))
 }
 
 test "the purse starts at £0 with an empty ledger, and each bill goes into both" {

@@ -1,26 +1,20 @@
 // These tests check that what a player needs is in sight, in windows of several sizes.
 import shading { Vec2, vec2 }
 import test_tabs { BoundingBox, BrowserTab, TestColor, css, open_blank_tab, open_tab, wait }
-import ./app { strip_four_trees }
 import ./art/slope
-import ./earning { give_up, ledger_lines, purse }
+import ./helpers/looking { colors_around, is_blue, is_coat_of, is_red, is_within, right_of }
+import ./helpers/opening { open_game, open_saved, play_for, three_windows, twin_at_opening }
+import ./helpers/steps { give_up, name_field, rename, strip_four_trees }
+import ./helpers/texts { ledger_lines, notices, purse, till }
 import ./life/breed { Breed }
 import ./life/career { career_after, market_of }
 import ./life/ground { root_of }
 import ./life/market { flock_with, largest_flock, replace_one }
 import ./life/world { World }
-import ./looking {
-  colors_around, is_blue, is_coat_of, is_red, open_game, open_saved, play_for, twin_at_opening,
-}
 import ./page/saving { old_save }
-import ./reloading { notices }
-import ./renaming { rename }
 import ./rules/ledger { cleared_job }
-import ./shopping { till }
 
 with test_tabs
-
-fn right_of(box: BoundingBox) -> F64 { box.x + box.width }
 
 fn shows_every_column(tab: BrowserTab) -> Bool {
   frame = tab.bounding_box(css(".book .data-table"))
@@ -293,13 +287,6 @@ test "the bill's stars and buttons are all in sight on a phone that's held sidew
   }
 }
 
-pub fn is_within(box: BoundingBox, frame: BoundingBox) -> Bool {
-  box.x >= frame.x - 0.5
-    and right_of(box) <= right_of(frame) + 0.5
-    and box.y >= frame.y - 0.5
-    and box.y + box.height <= frame.y + frame.height + 0.5
-}
-
 test "in any common window the market's till is in sight, and no goat's line is cut off" {
   set_time_limit(12m)
   tab = open_saved(career_after([cleared_job(-1230)], largest_flock()))
@@ -357,7 +344,6 @@ test "a given-up job's bill and the ledger fit a desktop, and a phone that's hel
   }
 }
 
-const three_windows = [(1280, 800), (390, 780), (780, 390)]
 const widest_name = "WWWWWWWWWWWW"
 
 // Every name keeps to its own cell.
@@ -431,7 +417,7 @@ test "a mother's long name keeps to its column, and the renaming form comes whol
         expect is_within(tab.bounding_box(css("#name-form")), frame)
       }
 
-      tab.type(css("#new-name"), "Pearl")
+      tab.type(css(name_field), "Pearl")
       tab.press("enter")
     }
 

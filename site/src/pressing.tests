@@ -2,84 +2,16 @@
 import shading { Vec2, vec2 }
 import test_tabs { BrowserTab, css, wait }
 import ./art/slope
+import ./helpers/devices { Device }
+import ./helpers/looking { shows_goat }
+import ./helpers/opening { open_game, play_for }
+import ./helpers/places { goat_of }
+import ./helpers/texts { chosen, guernseys, saanens }
 import ./life/breed { Breed }
 import ./life/ground { root_of }
 import ./life/world { World }
-import ./looking { open_game, pixel_of, play_for, shows_goat, twin_at_opening }
 
 with test_tabs
-
-pub type Device = mouse | finger | keyboard
-
-// Tabs to the hill, and presses the arrow keys until the mark is as near to a pixel as it will go.
-fn aim_at(tab: BrowserTab, x: F64, y: F64) {
-  while not tab.is_focused(css("canvas")) { tab.press("shift+tab") }
-  for _ in 0..40 {
-    mark = tab.bounding_box(css(".aim"))
-    (across, down) = (x - mark.x - mark.width / 2, y - mark.y - mark.height / 2)
-    if across.abs() < 10 and down.abs() < 10 { return }
-    if across.abs() >= 10 {
-      tab.press(if across < 0 { "left" } else { "right" })
-    }
-
-    if down.abs() >= 10 {
-      tab.press(if down < 0 { "up" } else { "down" })
-    }
-  }
-
-  panic("The keys can't reach it.")
-}
-
-pub fn Device.press(self, tab: BrowserTab, ground: Vec2) {
-  (x, y) = pixel_of(tab, slope.to_picture(ground))
-  @press_at(tab, x, y)
-}
-
-// These are pixels from the canvas's top left.
-pub fn Device.press_at(self, tab: BrowserTab, x: F64, y: F64) {
-  match self {
-    :mouse => {
-      tab.point_at(css("canvas"), x.round(), y.round())
-      tab.pointer_down()
-    }
-    :finger => tab.finger_down(css("canvas"), x, y)
-    :keyboard => {
-      aim_at(tab, x, y)
-      tab.key_down("space")
-    }
-  }
-}
-
-// Moves it without pressing or lifting.
-pub fn Device.move(self, tab: BrowserTab, ground: Vec2) {
-  (x, y) = pixel_of(tab, slope.to_picture(ground))
-  match self {
-    :mouse => tab.point_at(css("canvas"), x, y)
-    :finger => tab.finger_move(css("canvas"), x, y)
-    :keyboard => aim_at(tab, x, y)
-  }
-}
-
-pub fn Device.lift(self, tab: BrowserTab) {
-  match self {
-    :mouse => tab.pointer_up()
-    :finger => tab.finger_up()
-    :keyboard => tab.key_up("space")
-  }
-}
-
-pub fn Device.click_at(self, tab: BrowserTab, x: F64, y: F64) {
-  @press_at(tab, x, y)
-  @lift(tab)
-}
-
-fn saanens(tab: BrowserTab) -> Text { tab.texts(css(".saanen small")).join("") }
-
-pub fn guernseys(tab: BrowserTab) -> Text { tab.texts(css(".guernsey small")).join("") }
-
-pub fn chosen(tab: BrowserTab) -> Text {
-  tab.texts(css(".herd[aria-pressed=true] strong")).join("")
-}
 
 test "every device can lead a herd, hold it until it's very hungry, let it go, and wash a tree" {
   set_time_limit(12m)
@@ -162,12 +94,6 @@ test "choosing another herd puts the bucket down, and that herd waits for a new 
 // A mouse that's holding the bucket isn't free to press a card, so then the keyboard does.
 fn choose_by_card(tab: BrowserTab, breed: Breed, holder: Device) {
   if holder == :mouse { tab.press_in(breed.label, "enter") } else { tab.click(breed.label) }
-}
-
-// The game has to be paused at its opening. A press on this place lands on one of a herd's goats.
-pub fn goat_of(breed: Breed) -> Vec2 {
-  body = twin_at_opening().bodies.first_where(body => body.breed == breed) else panic("No goats.")
-  body.walker.at - vec2(0, 0.85)
 }
 
 type Moment = at_once | after_resting | after_dragging

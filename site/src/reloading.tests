@@ -1,34 +1,23 @@
 // These tests reload the page, and damage or fill its storage.
 import test_tabs { BrowserTab, css, open_tab, wait }
-import ./earning { choose_from_menu, give_up, ledger_lines, purse }
-import ./life/career { Career, career_after, market_of, world_of }
+import ./helpers/devices { tap }
+import ./helpers/opening { open_game, open_saved, reload_when_painted }
+import ./helpers/steps { choose_from_menu, give_up }
+import ./helpers/texts { herd_book, is_stopped, ledger_lines, notices, purse, till }
+import ./life/career { career_after, on_second_hill, world_of }
 import ./life/ground { root_of }
 import ./life/market { flock_with }
 import ./life/world { World, with_books }
-import ./looking { open_game, open_saved, reload_when_painted, tap }
 import ./page/saving
 import ./rules/ledger { cleared_job }
-import ./shopping { till }
 
 with test_tabs
-
-// Opens the herd book, reads every goat's line and closes it.
-pub fn herd_book(tab: BrowserTab) -> List<Text> {
-  tab.press("b")
-  cells = tab.texts(css(".book tbody tr > *"))
-  tab.click("Close")
-  cells.chunks(10).map(line => line.join("|"))
-}
 
 fn is_new_game(tab: BrowserTab) -> Bool {
   names = herd_book(tab).map(line => Text(line.cut('|').0))
   tab.texts(css(".day, .purse b, .wash")) == ["Hill 1, day 1", "£0", "Wash × 3"]
     and ledger_lines(tab) == []
     and names.sorted() == World(1).bodies.map(body => body.name).sorted()
-}
-
-pub fn notices(tab: BrowserTab) -> List<Text> {
-  tab.texts(css(".toast[data-kind=error] > :first-child"))
 }
 
 test "after a job, a reload opens the market with the bill paid and the goats as last saved" {
@@ -96,20 +85,6 @@ test "if saving fails the page says so and plays on, and a later save has it all
   tab.reload()
   expect purse(tab) == "£440"
   expect ledger_lines(tab) == ["Hill 1|★★☆|£530", "1 pot||−£40", "Hill 2|☆☆☆|−£50"]
-}
-
-// It has £410 and five pots.
-pub fn on_second_hill() -> Career {
-  var career = career_after([cleared_job(490)], flock_with(2))
-  var market = market_of(career)
-  market.buy_pots(2)
-  expect career.set_off(market)
-  career
-}
-
-pub fn is_stopped(tab: BrowserTab) -> Bool {
-  tab.is_visible("The game has moved to another tab")
-    and tab.texts(css("dialog button")) == ["Load that game"]
 }
 
 test "starting over, on a hill or at the market, erases it all unless it's canceled" {

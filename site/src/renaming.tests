@@ -1,26 +1,14 @@
 // These tests rename goats in the herd book.
 import test_tabs { BrowserTab, css, open_blank_tab, open_tab, wait }
-import ./earning { give_up, purse }
-import ./life/career { world_of }
+import ./helpers/looking { colors_near }
+import ./helpers/opening { open_game, open_saved, play_for, twin_at_opening }
+import ./helpers/steps { give_up, name_field, rename, tab_to }
+import ./helpers/texts { herd_book, is_stopped, notices, purse }
+import ./life/career { on_second_hill, world_of }
 import ./life/world { World, run_for }
-import ./looking { colors_near, open_game, open_saved, play_for, twin_at_opening }
 import ./page/saving { old_save }
-import ./reloading { herd_book, is_stopped, notices, on_second_hill }
-import ./shopping { tab_to }
 
 with test_tabs
-
-const field = "#new-name"
-
-// Opens the herd book, renames a goat and closes it.
-pub fn rename(tab: BrowserTab, present: Str, name: Str) {
-  tab.press("b")
-  tab.click("Rename {present}")
-  tab.type(css(field), name)
-  tab.click("Save")
-  expect tab.is_focused("Rename {name}")
-  tab.click("Close")
-}
 
 fn names(tab: BrowserTab) -> List<Text> { tab.texts(css(".goat-name")) }
 
@@ -50,7 +38,7 @@ test "a name is trimmed and shown as typed, or else refused with a reason and le
   for typed in ["  Old Meg ", "Zoë", "<b>Bo</b>", "Wilhelmina B", "Wilhelmina B"] {
     tab.click("Rename {present}")
     expect tab.value("New name for {present}") == present
-    tab.type(css(field), typed)
+    tab.type(css(name_field), typed)
     tab.press("enter")
     present = typed.trim()
     expect names(tab)[20] == present and tab.count(css("form")) == 0
@@ -64,10 +52,12 @@ test "a name is trimmed and shown as typed, or else refused with a reason and le
     ("Mabel", "Another goat has that name."),
   ] {
     tab.click("Rename Wilhelmina B")
-    expect refusal(tab) == "" and tab.value(css(field)) == "Wilhelmina B"
-    tab.type(css(field), typed)
+    expect refusal(tab) == "" and tab.value(css(name_field)) == "Wilhelmina B"
+    tab.type(css(name_field), typed)
     tab.click("Save")
-    expect refusal(tab) == reason and tab.value(css(field)) == typed and tab.is_focused(css(field))
+    expect refusal(tab) == reason
+      and tab.value(css(name_field)) == typed
+      and tab.is_focused(css(name_field))
     tab.click("Cancel")
     expect names(tab) == before and tab.is_focused("Rename Wilhelmina B")
   }
@@ -89,7 +79,7 @@ test "the keyboard alone can rename a goat or cancel, and typing sets off no sho
   for (last_key, her_name) in [("escape", "Daisy"), ("enter", name)] {
     tab.press("enter")
     press_keys(tab, name)
-    expect tab.value(css(field)) == name
+    expect tab.value(css(name_field)) == name
     tab.press(last_key)
     expect tab.count(css("dialog")) == 1 and tab.is_focused("Rename {her_name}")
   }
@@ -107,15 +97,15 @@ test "a name that's typed is dropped by Escape anywhere in the book, by Close or
   tab.press("b")
   for target in ["Save", "Cancel", "Rename Pearl", "Close"] {
     tab.click("Rename Daisy")
-    tab.type(css(field), "Buttercup")
+    tab.type(css(name_field), "Buttercup")
     tab.press_in(target, "escape")
     expect tab.is_focused("Rename Daisy")
   }
 
   for present in ["Daisy", "Pearl"] {
     tab.click("Rename {present}")
-    expect tab.value(css(field)) == present
-    tab.type(css(field), "Buttercup")
+    expect tab.value(css(name_field)) == present
+    tab.type(css(name_field), "Buttercup")
   }
 
   tab.click("Close")
@@ -128,7 +118,7 @@ test "in a book that's sorted by name, the focus follows a renamed goat to her n
   tab.click("Herd book")
   tab.click("Goat")
   tab.click("Rename Biscuit")
-  tab.type(css(field), "Zelda")
+  tab.type(css(name_field), "Zelda")
   tab.press("enter")
   expect names(tab).last() == "Zelda" and tab.is_focused("Rename Zelda")
 }
@@ -221,7 +211,7 @@ test "a retired mother keeps her name in her kid's entry, and no other goat can 
   tab = open_saved(on_second_hill())
   tab.press("b")
   tab.click("Rename Button")
-  tab.type(css(field), "Daisy")
+  tab.type(css(name_field), "Daisy")
   tab.press("enter")
   expect refusal(tab) == "A retired mother in this book has that name."
   tab.click("Close")
@@ -239,7 +229,7 @@ test "a name that would be invisible, or another goat's but for what's invisible
     ("Ma\u{2060}bel", "Another goat has that name."),
   ] {
     tab.click("Rename Hazel")
-    tab.type(css(field), typed)
+    tab.type(css(name_field), typed)
     tab.click("Save")
     expect refusal(tab) == reason
     tab.click("Cancel")
@@ -266,7 +256,7 @@ test "a game that was saved with such names opens with them, and either goat can
   tab.press("b")
   for (id, name) in [(1, "Bess"), (2, "Nell")] {
     tab.click(css("#rename-{id}"))
-    tab.type(css(field), name)
+    tab.type(css(name_field), name)
     tab.press("enter")
   }
 

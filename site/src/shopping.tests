@@ -1,7 +1,10 @@
 // These tests use the market's page.
 import test_tabs { BrowserTab, css, open_tab, wait }
-import ./earning { give_up, ledger_lines, purse }
-import ./fitting { is_within }
+import ./helpers/devices { Device, tap }
+import ./helpers/looking { is_within }
+import ./helpers/opening { open_game, open_saved, reload_when_painted }
+import ./helpers/steps { give_up, tab_to }
+import ./helpers/texts { herd_book, ledger_lines, purse, till }
 import ./life/breed { Breed }
 import ./life/career { career_after }
 import ./life/family
@@ -9,16 +12,10 @@ import ./life/flock { Pots }
 import ./life/ground { root_of }
 import ./life/market { flock_with, flock_with_herd_of, largest_flock, names_of }
 import ./life/world { World }
-import ./looking { open_game, open_saved, reload_when_painted, tap }
-import ./pressing { Device }
-import ./reloading { herd_book }
 import ./rules/food { Food }
 import ./rules/ledger { cleared_job }
 
 with test_tabs
-
-// The cost, what would be left, and the pots on arrival.
-pub fn till(tab: BrowserTab) -> List<Text> { tab.texts(css(".till dd")) }
 
 fn reasons(tab: BrowserTab) -> Text { tab.texts(css("#refusals")).join("") }
 
@@ -222,15 +219,6 @@ test "however large a herd is, its pen lists all its own goats and each one that
     listed = tab.texts(css(".pen.{breed.name} .name"))
     expect listed.size == own.size + added and listed[..own.size] == own
   }
-}
-
-pub fn tab_to(tab: BrowserTab, target: Str) {
-  for _ in 0..80 {
-    if tab.is_focused(target) { return }
-    tab.press("tab")
-  }
-
-  panic("Tab never reaches {target}.")
 }
 
 test "the keyboard alone can give up, shop, set off and start over" {

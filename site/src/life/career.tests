@@ -16,6 +16,15 @@ pub fn market_of(career: Career) -> Market { career.market() else panic("It's on
 
 pub fn world_of(career: Career) -> World { career.world() else panic("It's between jobs.") }
 
+// It has earned £490 and spent £80, so it has £410 and five pots.
+pub fn on_second_hill() -> Career {
+  var career = career_after([cleared_job(490)], flock_with(2))
+  var market = market_of(career)
+  market.buy_pots(2)
+  expect career.set_off(market)
+  career
+}
+
 test "a bill is paid once, and the goats go to market as they were when the hill was left" {
   var career = Career(), world = world_of(Career())
   world.give_up()
@@ -42,7 +51,7 @@ test "a purchase is paid for once" {
 data Visit { swaps: List<(Breed, u8)>, fresh: List<Breed>, pots: Pots, washes: Pots }
 
 // She keeps her own count of the money and the wash, and her own copy of each goat that she picks.
-test "the purse, the pots and the goats follow the ticket's words, whatever is chosen" (
+test "whatever is chosen at four markets, the purse, the pots and the goats match my own count" (
   pay: u8,
   visits: [Visit; 4],
 ) {

@@ -1,4 +1,4 @@
-import ../life/career { career_after, market_of, world_of }
+import ../life/career { career_after, market_of, on_second_hill, world_of }
 import ../life/ground { root_of }
 import ../life/market { flock_with, largest_flock }
 import ../life/world { run_for, send }
@@ -25,17 +25,8 @@ test "a saved game reads back exactly, with its kids' sizes and its full stomach
   expect career.set_off(market_of(career)) and decode(encode(career)) == career
 }
 
-// It's on hill 2, having earned £530 and spent £80.
-fn on_second_hill() -> Text {
-  var career = career_after([cleared_job(530)], flock_with(2))
-  var market = market_of(career)
-  market.buy_pots(2)
-  expect career.set_off(market)
-  encode(career)
-}
-
 test "a saved game that's cut short anywhere can't be read" {
-  text = on_second_hill()
+  text = encode(on_second_hill())
   for size in 0..text.size by 7 { expect decode(text[..size]) is none }
 }
 
@@ -55,14 +46,14 @@ test "a saved game that breaks a rule can't be read" {
     (`"recent_meals":[]`, `"recent_meals":[{"food":"clover","is_bitter":true,"age":0}]`),
     (`"recent_meals":[]`, `"recent_meals":[{"food":"ragwort","is_bitter":true,"age":0}]`),
     (`"stars":2`, `"stars":4`),
-    (`"pay":530`, `"pay":801`),
-    (`"pay":530`, `"pay":79`),
+    (`"pay":490`, `"pay":801`),
+    (`"pay":490`, `"pay":79`),
     (`"goats":0`, `"goats":-1`),
     (`"pots":2}}`, `"pots":2}},{"purchase":{"goats":1,"pots":0}}`),
     (`"later_hill"`, `"between_jobs"`),
   )
 
-  text = on_second_hill()
+  text = encode(on_second_hill())
   expect decode(text) is not none and text.contains(right)
   expect decode(text.replace(right, wrong)) is none
 }

@@ -1,0 +1,38 @@
+// Places on the first hill.
+import shading { Vec2, vec2 }
+import ../life/breed { Breed }
+import ../life/ground { root_of }
+import ../life/world { World }
+import ../rules/food { Food }
+import ../rules/plant { Plant }
+import ../rules/plots { plot_count, plots_around }
+import ./opening { twin_at_opening }
+
+// It's among them as a new game opens, but not so near to one that a press would choose her.
+pub const beside_toggenburgs = vec2(24.6, 20)
+
+// The root of a grown plant that has only its own kind around it, on the first hillside.
+pub fn heart_of_patch(food: Food) -> Vec2 {
+  plants = World(1).pasture.plants
+  for plot in reverse 0..plot_count {
+    is_surrounded = plots_around(plot, 1).all(other => plants[other] == Plant.grown(food))
+    if is_surrounded { return root_of(plot) }
+  }
+
+  panic("There's no patch of {food.label}.")
+}
+
+pub fn trees() -> List<Vec2> {
+  var roots = List<Vec2>()
+  for plot, plant in World(1).pasture.plants {
+    if plant.is_tree() { roots.push(root_of(plot)) }
+  }
+
+  roots
+}
+
+// The game has to be paused at its opening. A press on this place lands on one of a herd's goats.
+pub fn goat_of(breed: Breed) -> Vec2 {
+  body = twin_at_opening().bodies.first_where(body => body.breed == breed) else panic("No goats.")
+  body.walker.at - vec2(0, 0.85)
+}
