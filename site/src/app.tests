@@ -3,18 +3,21 @@ import shading { vec2 }
 import test_tabs { BrowserTab, TestColor, becomes_true, css, open_tab, wait }
 import ./art/scene { goat_at }
 import ./art/slope
-import ./helpers/devices { Device, press, tap }
+import ./helpers/devices { Device, ground_under_mouse }
 import ./helpers/looking {
   color_above, color_at, colors_near, is_blue, is_coat_of, is_red, pixel_of, shows_goat,
 }
 import ./helpers/opening { open_game, play_for, reload_when_painted, twin_at_opening }
-import ./helpers/places { beside_toggenburgs, heart_of_patch, trees }
-import ./helpers/steps { strip_four_trees }
-import ./helpers/texts { advice, figures, ledger_lines, opinion, purse }
+import ./helpers/places { beside_toggenburgs, flank_of, heart_of_patch, trees }
+import ./helpers/steps { send_both, strip_four_trees }
+import ./helpers/texts {
+  advice, at_opening, book_rows, card, cards, chosen, figures, ledger_lines, opinion, purse,
+  wash_button,
+}
 import ./life/body { Body }
 import ./life/breed { Breed }
 import ./life/ground { root_of }
-import ./life/world { World, run_for, send }
+import ./life/world { World, run_for }
 import ./page/commands
 import ./rules/food { Food }
 
@@ -54,7 +57,7 @@ test "pressing a goat chooses its herd, and dragging brings it along behind the 
   expect not colors_near(tab, goal, 1.0).any(is_blue)
 
   guernsey = twin_at_opening().bodies.last() else panic("There are no goats.")
-  press(tab, guernsey.walker.at, 0.6)
+  Device.mouse.press(tab, flank_of(guernsey))
   (x, y) = pixel_of(tab, slope.to_picture(goal))
   tab.point_at(css("canvas"), x - 50, y)
   tab.point_at(css("canvas"), x, y)
@@ -74,7 +77,7 @@ test "a goat that's learning has a bubble over its head, and so does one that's 
   tab = open_game()
   var twin = twin_at_opening()
 
-  send(edit twin, :saanen, tap(tab, beside_toggenburgs))
+  send_both(tab, edit twin, :saanen, beside_toggenburgs)
   while not twin.bodies.any(is_deep_in_thought) {
     twin.step(0.1)
     wait(100ms)
@@ -88,7 +91,8 @@ test "a goat that's learning has a bubble over its head, and so does one that's 
   bubble = colors_near(tab, pupil.walker.at + vec2(pupil.walker.facing * 0.4 + 0.45, 0), 2.4)
   expect bubble.count(color => min(color.r, color.b) > 210) > 12 and bubble.any(is_blue)
 
-  twin.lead(:saanen, press(tab, vec2(8, 24)))
+  Device.mouse.press(tab, vec2(8, 24))
+  twin.lead(:saanen, ground_under_mouse(tab, vec2(8, 24)))
   play_for(tab, 40s)
   run_for(edit twin, 40)
   for body in twin.bodies.filter(body => body.breed == :saanen) {
@@ -131,16 +135,16 @@ fn bar(tab: BrowserTab, breed: Breed, food: Food) -> List<Int> {
 test "the cards say what each herd likes, and follow what it learns" {
   set_time_limit(12m)
   tab = open_game()
-  expect tab.texts(css(".herd small")) == ["4 on hire", "8 waiting", "5 waiting", "6 waiting"]
+  expect cards(tab) == at_opening
   expect opinion(tab, :toggenburg, :ragwort) == "Ragwort: 4 put off"
   expect opinion(tab, :guernsey, :apple) == "Apple leaves: 6 keen"
   expect opinion(tab, :bagot, :bramble) == "Brambles: unfamiliar"
 
   tab.click("Bagots")
-  expect tab.texts(css(".herd[aria-pressed=true] strong")) == ["Bagots"]
-  tap(tab, beside_toggenburgs)
+  expect chosen(tab) == "Bagots"
+  Device.mouse.click(tab, beside_toggenburgs)
   wait(40s)
-  expect tab.texts(css(".bagot small")) == ["5 on hire"]
+  expect card(tab, :bagot) == "5 on hire"
   expect opinion(tab, :bagot, :bramble) != "Brambles: unfamiliar"
 }
 
@@ -152,7 +156,7 @@ test "a card's bar shows the shares of its goats that are keen, curious and put 
   expect bar(tab, :saanen, :bramble) == [0, 0, 0]
 
   // While the bucket is held, the Saanens can watch but not eat.
-  press(tab, beside_toggenburgs)
+  Device.mouse.press(tab, beside_toggenburgs)
   expect becomes_true(30s, () => opinion(tab, :saanen, :bramble) == "Brambles: 8 curious")
   expect bar(tab, :saanen, :bramble) == [0, 100, 0]
 }
@@ -244,14 +248,14 @@ test "a washed tree is painted blue, and the Guernseys who eat from it go off ap
   expect not colors_near(tab, tree, 0.4).any(is_blue)
 
   tab.click("Bitter wash")
-  tap(tab, tree, 2.4)
-  expect tab.texts(css(".wash")) == ["Wash × 2"]
+  Device.mouse.click(tab, tree, height: 2.4)
+  expect wash_button(tab) == "Wash × 2"
   play_for(tab, 0s)
   expect colors_near(tab, tree, 0.4).any(is_blue)
 
   tab.click("Guernseys")
   tab.click("Fast forward")
-  tap(tab, tree)
+  Device.mouse.click(tab, tree)
   expect becomes_true(15s, () => opinion(tab, :guernsey, :apple) == "Apple leaves: 6 put off")
 }
 
@@ -260,7 +264,7 @@ test "the first advice works, and the news says so" {
   tab = open_game()
   expect advice(tab)
     .ends_with("Press the hill beside the Toggenburgs, and they'll learn by watching.")
-  tap(tab, beside_toggenburgs)
+  Device.mouse.click(tab, beside_toggenburgs)
   expect becomes_true(45s, () => tab.is_visible("The Saanens have taken to brambles."))
 }
 
@@ -271,7 +275,7 @@ test "a raid on a tree sets off an alarm" {
   expect not colors_near(tab, tree, 4.3).any(is_red)
 
   tab.click("Guernseys")
-  tap(tab, tree)
+  Device.mouse.click(tab, tree)
   play_for(tab, 9s)
   expect advice(tab) == "The Guernseys are eating a tree! Lead them away, or wash it."
   expect colors_near(tab, tree, 4.3).any(is_red)
@@ -286,7 +290,7 @@ test "zooming in enlarges the picture about its middle, and a press still lands 
   enlarged = slope.to_ground(middle + (slope.to_picture(tree) - middle) * 2)
 
   tab.click("Bitter wash")
-  tap(tab, enlarged)
+  Device.mouse.click(tab, enlarged)
   play_for(tab, 0s)
   expect colors_near(tab, enlarged, 0.8).any(is_blue)
     and not colors_near(tab, tree, 0.4).any(is_blue)
@@ -304,12 +308,12 @@ test "two fingers move the view without leading a herd, and one finger leads it"
   tab.finger_move(css("canvas"), 380, 200, finger: 1)
   tab.finger_up(finger: 1)
   wait(8s)
-  expect tab.texts(css(".saanen small")) == ["8 waiting"] and not tab.is_disabled("Zoom out")
+  expect card(tab, :saanen) == "8 waiting" and not tab.is_disabled("Zoom out")
 
   tab.finger_down(css("canvas"), 400, 200)
   tab.finger_up()
   wait(8s)
-  expect tab.texts(css(".saanen small")) == ["8 on hire"]
+  expect card(tab, :saanen) == "8 on hire"
 }
 
 fn is_gray(c: TestColor) -> Bool { max(c.r, max(c.g, c.b)) - min(c.r, min(c.g, c.b)) < 25 }
@@ -352,7 +356,7 @@ test "the herd book puts every goat's liking for each food under that food's hea
     == "Goat|Herd|Mother|Clover|Brambles|Thistles|Bracken|Ragwort|Apple leaves|Mouthfuls"
 
   world = World(1)
-  rows = tab.texts(css(".book tbody tr > *")).chunks(10).map(cells => cells.join("|"))
+  rows = book_rows(tab).map(cells => cells.join("|"))
   expect rows.size == 23
   for body in world.bodies {
     likings = Food.all.map(food => {
@@ -367,7 +371,7 @@ test "the keys choose a herd, pause, and open the help" {
   tab = open_tab("/")
   tab.press("4")
   tab.press("p")
-  expect tab.texts(css(".herd[aria-pressed=true] strong")) == ["Guernseys"]
+  expect chosen(tab) == "Guernseys"
   expect tab.attribute("Pause", "aria-pressed") == "true"
 
   tab.press("?")
@@ -411,10 +415,10 @@ test "the keyboard can bring up every tip, apart from those on the cards' bars" 
 test "the herd book says which goats are curious about a food, as the tip on their card does" {
   set_time_limit(12m)
   tab = open_game()
-  press(tab, beside_toggenburgs)
+  Device.mouse.press(tab, beside_toggenburgs)
   expect becomes_true(30s, () => opinion(tab, :saanen, :bramble) == "Brambles: 8 curious")
   tab.press("b")
-  rows = tab.texts(css(".book tbody tr > *")).chunks(10).map(cells => cells[1] + " " + cells[4])
+  rows = book_rows(tab).map(cells => cells[1] + " " + cells[4])
   expect rows.count(row => row == "Saanens curious") == 8
   expect rows.count(row => row == "Bagots ") == 5
 }
@@ -434,7 +438,7 @@ test "the job goes on from where it was after the GPU is lost" {
   tab = open_game()
   tree = trees().last() else panic("There are no trees.")
   tab.click("Bitter wash")
-  tap(tab, tree)
+  Device.mouse.click(tab, tree)
   tab.lose_gpu(missing_for: 1s)
   play_for(tab, 5s)
   expect colors_near(tab, tree, 0.4).any(is_blue)
@@ -452,7 +456,7 @@ fn take_a_turn(tab: BrowserTab, edit twin: World, weed_for_bagots: Food = :bramb
     is_near_a_goat = goat_at(twin, slope.to_picture(weed)) is not none
     if (weed - camp).length() < 3 or is_near_a_goat { continue }
     tab.click(breed.label)
-    send(edit twin, breed, tap(tab, weed))
+    send_both(tab, edit twin, breed, weed)
   }
 
   wait(2s)
@@ -468,7 +472,7 @@ test "a whole job can be won with the bucket, and the last brambles are pointed 
   tab.click("Fast forward")
   for breed in [Breed.saanen, :bagot] {
     tab.click(breed.label)
-    send(edit twin, breed, tap(tab, beside_toggenburgs))
+    send_both(tab, edit twin, breed, beside_toggenburgs)
   }
 
   while twin.plots_with(:bramble).size > 14 and twin.job.outcome() is none {
@@ -507,7 +511,7 @@ test "the bill lights the stars for brambles and thistles, and not the one for a
     (Breed.guernsey, trees()[1]),
   ] {
     tab.click(breed.label)
-    send(edit twin, breed, tap(tab, to))
+    send_both(tab, edit twin, breed, to)
   }
 
   while twin.job.trees_lost() == 0 {
@@ -515,7 +519,7 @@ test "the bill lights the stars for brambles and thistles, and not the one for a
     run_for(edit twin, 2)
   }
 
-  send(edit twin, :guernsey, tap(tab, vec2(50, 24)))
+  send_both(tab, edit twin, :guernsey, vec2(50, 24))
   while twin.job.outcome() is none {
     weed = if twin.job.thistles_cleared() < 80 { Food.thistle } else { Food.bramble }
     take_a_turn(tab, edit twin, weed_for_bagots: weed)
@@ -549,13 +553,13 @@ test "eaten brambles leave bare earth, a kid is drawn, and a goat with a stomach
   tab = open_game()
   var twin = twin_at_opening()
   tab.click("Fast forward")
-  send(edit twin, :saanen, tap(tab, beside_toggenburgs))
+  send_both(tab, edit twin, :saanen, beside_toggenburgs)
   wait(11s)
   run_for(edit twin, 44)
 
   // The Bagots are brought to the ragwort, which some of them still think is food.
   tab.click("Bagots")
-  send(edit twin, :bagot, tap(tab, heart_of_patch(:ragwort)))
+  send_both(tab, edit twin, :bagot, heart_of_patch(:ragwort))
   tab.click("Fast forward")
   while not twin.bodies.any(is_feeling_sick) {
     twin.step(0.1)

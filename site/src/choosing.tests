@@ -4,30 +4,29 @@ import test_tabs { BrowserTab, css, wait }
 import ./art/camera { Camera }
 import ./art/scene { goat_marks, shown_at }
 import ./art/slope
-import ./helpers/devices { Device, tap }
+import ./helpers/devices { Device }
 import ./helpers/looking { colors_around, is_red, pixel_of, shows_goat }
-import ./helpers/opening { open_game, play_for, twin_at_opening }
-import ./helpers/places { goat_of }
-import ./helpers/texts { at_opening, cards, chosen, guernseys }
+import ./helpers/opening { open_game, open_with_guernseys, play_for, twin_at_opening }
+import ./helpers/places { flank_of, goat_of, trees }
+import ./helpers/steps { send_both }
+import ./helpers/texts { at_opening, card, cards, chosen, wash_button }
 import ./life/breed { Breed }
-import ./life/ground { root_of }
-import ./life/world { World, send }
+import ./life/world { World }
 
 with test_tabs
 
 test "a click on Mabel's eye chooses her herd, as one on her flank does, and one on the grass leads" {
   set_time_limit(12m)
-  (x, y, herd, card) = each(
+  (x, y, herd, status) = each(
     (533.0, 512.0, "Toggenburgs", "6 waiting"),
     (518.0, 522.0, "Toggenburgs", "6 waiting"),
     (500.0, 450.0, "Guernseys", "6 on hire"),
   )
 
-  tab = open_game(width: 1280, height: 800)
-  tab.press("4")
+  tab = open_with_guernseys(:mouse)
   Device.mouse.click_at(tab, x, y)
   wait(10s)
-  expect (chosen(tab), guernseys(tab)) == (herd, card)
+  expect (chosen(tab), card(tab, :guernsey)) == (herd, status)
 }
 
 // The tips of each goat's horns, ears, tail and legs, and her eye and muzzle, with her herd. Those
@@ -126,19 +125,12 @@ test "a press on one of the chosen herd's own goats leads the herd to her" {
   Device.mouse.press_at(tab, 533, 512)
   tab.press("f")
   wait(8s)
-  expect cards(tab)[0] == "4 of 4 very hungry"
-}
-
-// The game is paused, with the Guernseys chosen.
-fn open_touch_screen() -> BrowserTab {
-  tab = open_game(has_touch_screen: true, width: 1280, height: 800)
-  for key in ["p", "4"] { tab.press(key) }
-  tab
+  expect card(tab, :toggenburg) == "4 of 4 very hungry"
 }
 
 test "a finger that slides from Mabel leads her herd, however long it rests first" {
   set_time_limit(12m)
-  tab = open_touch_screen()
+  tab = open_with_guernseys(:finger, is_paused: true)
   tab.finger_down(css("canvas"), 518, 522)
   wait(each(0ms, 300ms, 500ms))
   tab.finger_move(css("canvas"), 780, 480)
@@ -152,7 +144,7 @@ test "a finger that slides from Mabel leads her herd, however long it rests firs
 
 test "a finger that slides at once from a Saanen up the hill leads the Saanens" {
   set_time_limit(12m)
-  tab = open_touch_screen()
+  tab = open_with_guernseys(:finger, is_paused: true)
   (x, y) = pixel_of(tab, slope.to_picture(goat_of(:saanen)))
   tab.finger_down(css("canvas"), x, y)
   tab.finger_move(css("canvas"), x, y - 240)
@@ -164,7 +156,7 @@ test "a finger that slides at once from a Saanen up the hill leads the Saanens" 
 
 test "a finger that slides from the grass across the Bagots leads the herd that was chosen" {
   set_time_limit(12m)
-  tab = open_touch_screen()
+  tab = open_with_guernseys(:finger, is_paused: true)
   tab.finger_down(css("canvas"), 880, 610)
   tab.finger_move(css("canvas"), 480, 610)
   tab.finger_up()
@@ -176,7 +168,7 @@ test "a finger that slides from the grass across the Bagots leads the herd that 
 
 test "a pinch that begins with one finger on Mabel chooses and leads nobody" {
   set_time_limit(12m)
-  tab = open_touch_screen()
+  tab = open_with_guernseys(:finger, is_paused: true)
   tab.finger_down(css("canvas"), 518, 522, finger: 1)
   wait(100ms)
   tab.finger_down(css("canvas"), 600, 400, finger: 2)
@@ -210,36 +202,34 @@ test "what a press does depends on where it lands, and not on the device or on w
   for key in ["p", "4"] { tab.press(key) }
   if landing is :tree_with_brush | :grass_with_brush { tab.press("w") }
 
-  trees = World(1).plots_with(:apple).map(root_of)
   device.press(tab, match landing {
     :saanen => goat_of(:saanen)
     :guernsey => goat_of(:guernsey)
-    :tree_with_brush => trees[0] + vec2(0, 0.8)
+    :tree_with_brush => trees()[0] + vec2(0, 0.8)
     :grass | :grass_with_brush => vec2(38, 27)
   })
 
   wait(rest)
-  device.move(tab, if is_to_tree { trees[9] } else { goat_of(:toggenburg) })
+  device.move(tab, if is_to_tree { trees()[9] } else { goat_of(:toggenburg) })
   device.lift(tab)
   tab.press("f")
   wait(3s)
-  led = Breed.all[1..].filter(breed => cards(tab)[Int(breed)].ends_with(" on hire"))
-  expect (chosen(tab), led.map(breed => breed.label).join(""), tab.texts(css(".wash"))[0])
-    == outcome(landing)
+  led = Breed.all[1..].filter(breed => card(tab, breed).ends_with(" on hire"))
+  expect (chosen(tab), led.map(breed => breed.label).join(""), wash_button(tab)) == outcome(landing)
 }
 
 test "a finger chooses the goat that it landed on, though she has run on by the time it's judged" {
   set_time_limit(12m)
   tab = open_game(has_touch_screen: true)
   var twin = twin_at_opening()
-  send(edit twin, :saanen, tap(tab, vec2(4, 27)))
+  send_both(tab, edit twin, :saanen, vec2(4, 27))
   wait(1500ms)
   for _ in 0..15 { twin.step(0.1) }
   for key in ["4", "f"] { tab.press(key) }
 
   runner = twin.bodies.max_by(body => body.walker.velocity.length()) else panic("No goats.")
   expect runner.breed == :saanen and runner.walker.velocity.length() > 4
-  Device.finger.press(tab, runner.walker.at - vec2(0, 0.85))
+  Device.finger.press(tab, flank_of(runner))
   wait(each(300ms, 500ms))
   Device.finger.lift(tab)
   expect chosen(tab) == "Saanens"

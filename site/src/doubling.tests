@@ -2,51 +2,44 @@
 import shading { vec2 }
 import test_tabs { BrowserTab, css, wait }
 import ./helpers/devices { Device }
-import ./helpers/opening { open_game }
+import ./helpers/opening { open_with_guernseys }
 import ./helpers/steps { choose_from_menu, give_up }
-import ./helpers/texts { at_opening, cards, guernseys }
+import ./helpers/texts { at_opening, card, cards, wash_button }
 import ./page/saving
 
 with test_tabs
 
-// The Guernseys are chosen. The canvas's top left is the window's.
-fn open_desktop(device: Device) -> BrowserTab {
-  tab = open_game(has_touch_screen: device == :finger, width: 1280, height: 800)
-  tab.press("4")
-  tab
-}
-
 test "a double click on Set off leaves the new hill as one click does" {
   set_time_limit(12m)
-  tab = open_desktop(:mouse)
+  tab = open_with_guernseys(:mouse)
   give_up(tab)
   tab.click("Next hill")
   tab.double_click("Set off")
   wait(1m)
-  expect guernseys(tab).ends_with(" waiting")
+  expect card(tab, :guernsey).ends_with(" waiting")
   expect tab.texts(css(".trees b, .pay b")) == ["10 of 10", "£17"]
 }
 
 test "a double click with the brush washes the tree and leads nobody, in fast forward too" {
   set_time_limit(12m)
   is_fast = each(false, true)
-  tab = open_desktop(:mouse)
+  tab = open_with_guernseys(:mouse)
   if is_fast { tab.press("f") }
   tab.click("Bitter wash")
   Device.mouse.click_at(tab, 932, 445)
   wait(300ms)
   Device.mouse.click_at(tab, 932, 445)
   wait(if is_fast { 3s } else { 10s })
-  expect tab.texts(css(".wash")) == ["Wash × 2"] and cards(tab) == at_opening
+  expect wash_button(tab) == "Wash × 2" and cards(tab) == at_opening
 }
 
 test "with no brush, a double click on the grass leads the chosen herd there" {
   set_time_limit(12m)
-  tab = open_desktop(:mouse)
+  tab = open_with_guernseys(:mouse)
   tab.point_at(css("canvas"), 500, 450)
   tab.double_click(css("canvas"))
   wait(10s)
-  expect guernseys(tab) == "6 on hire"
+  expect card(tab, :guernsey) == "6 on hire"
 }
 
 // Clicks or taps this far from a target's bottom left corner, and returns where that is.
@@ -76,7 +69,7 @@ fn does_drag_lead(tab: BrowserTab, device: Device, x: F64, y: F64) -> Bool {
   device.lift(tab)
   if tab.attribute("Fast forward", "aria-pressed") == "false" { tab.press("f") }
   wait(1500ms)
-  cards(tab).count(card => card.ends_with(" waiting")) < 3
+  cards(tab).count(status => status.ends_with(" waiting")) < 3
 }
 
 fn expect_no_second_click(
@@ -94,7 +87,7 @@ fn expect_no_second_click(
 test "the hill ignores a second click after any button near it, and after any dialog is closed" {
   set_time_limit(12m)
   device = each(Device.mouse, :finger)
-  tab = open_desktop(device)
+  tab = open_with_guernseys(device)
 
   // "Show all" is disabled.
   for button in ["Show all", "See as the herd does", "Pause", "Fast forward"] {
@@ -130,7 +123,7 @@ test "the hill ignores a second click after any button near it, and after any di
   (x, y) = (932.0, 445.0)
   tab.press("w")
   device.click_at(tab, x, y)
-  expect not does_drag_lead(tab, device, x, y) and tab.texts(css(".wash")) == ["Wash × 2"]
+  expect not does_drag_lead(tab, device, x, y) and wash_button(tab) == "Wash × 2"
   expect does_drag_lead(tab, device, x, y)
 }
 
@@ -144,7 +137,7 @@ test "only a press within half a second and 20 pixels is ignored, at any pace" {
     ("e", 0ms, -100.0, 0.0, true),
   )
 
-  tab = open_desktop(:mouse)
+  tab = open_with_guernseys(:mouse)
   for key in [pace, "b"] { tab.press(key) }
   (x, y) = click_by(tab, :mouse, "Close")
   wait(delay)
@@ -155,7 +148,7 @@ type Lead = after_a_key | after_a_click_that_closed_nothing | by_key
 
 test "a key works at once, and so does a press after a key or after a click that closed nothing" {
   set_time_limit(12m)
-  tab = open_desktop(:mouse)
+  tab = open_with_guernseys(:mouse)
   tab.press("b")
   match each(Lead.all) {
     :after_a_key => {
@@ -172,7 +165,7 @@ test "a key works at once, and so does a press after a key or after a click that
       tab.click("Close")
       tab.press_in(css("canvas"), "enter")
       wait(6s)
-      expect guernseys(tab) == "6 on hire"
+      expect card(tab, :guernsey) == "6 on hire"
     }
   }
 }
@@ -180,13 +173,13 @@ test "a key works at once, and so does a press after a key or after a click that
 test "the half second runs from when a wash's click is lifted, even if a herd was chosen meanwhile" {
   set_time_limit(12m)
   device = each(Device.mouse, :finger)
-  tab = open_desktop(device)
+  tab = open_with_guernseys(device)
   tab.press("w")
   device.press_at(tab, 932, 445)
   wait(1s)
   tab.press("3")
   device.lift(tab)
   wait(300ms)
-  expect not does_drag_lead(tab, device, 932, 445) and tab.texts(css(".wash")) == ["Wash × 2"]
+  expect not does_drag_lead(tab, device, 932, 445) and wash_button(tab) == "Wash × 2"
   expect does_drag_lead(tab, device, 932, 445)
 }

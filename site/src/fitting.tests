@@ -1,11 +1,13 @@
 // These tests check that what a player needs is in sight, in windows of several sizes.
 import shading { Vec2, vec2 }
-import test_tabs { BoundingBox, BrowserTab, TestColor, css, open_blank_tab, open_tab, wait }
+import test_tabs { BoundingBox, BrowserTab, TestColor, css, open_tab, wait }
 import ./art/slope
 import ./helpers/looking { colors_around, is_blue, is_coat_of, is_red, is_within, right_of }
-import ./helpers/opening { open_game, open_saved, play_for, three_windows, twin_at_opening }
+import ./helpers/opening {
+  open_game, open_saved, open_saved_text, play_for, three_windows, twin_at_opening,
+}
 import ./helpers/steps { give_up, name_field, rename, strip_four_trees }
-import ./helpers/texts { ledger_lines, notices, purse, till }
+import ./helpers/texts { book_rows, ledger_lines, notices, purse, till, wash_button }
 import ./life/breed { Breed }
 import ./life/career { career_after, market_of }
 import ./life/ground { root_of }
@@ -34,8 +36,8 @@ test "at 1280×800 the herd book shows all ten columns, before and after kids ar
 
     world = World(1)
     id = world.bodies.find_where(body => body.name == "Honey") else panic("There's no Honey.")
-    honey = tab.texts(css(".book tbody tr > *")).chunks(10).first_where(row => row[0] == "Honey")
-      else panic("Honey isn't in the book.")
+    honey =
+      book_rows(tab).first_where(row => row[0] == "Honey") else panic("Honey isn't in the book.")
     expect honey[8] == "{world.pasture.goats[id].taste(:apple).liking()}"
     tab.click("Close")
     if goats == 23 { wait(23s) }
@@ -134,7 +136,7 @@ test "a phone opens on part of the hill, and its buttons or a pinch bring all of
   tab.finger_down(css("canvas"), x, y)
   tab.finger_up()
   play_for(tab, 0s)
-  expect tab.texts(css(".wash")) == ["Wash × 2"] and whole.colors(tab, tree, 0.4).any(is_blue)
+  expect wash_button(tab) == "Wash × 2" and whole.colors(tab, tree, 0.4).any(is_blue)
 }
 
 // News comes and goes, so its buttons aren't counted.
@@ -160,7 +162,7 @@ fn controls_over_hill(tab: BrowserTab) -> List<BoundingBox> {
 
 test "no control covers the hill or the verge while all of it shows" {
   set_time_limit(12m)
-  (width, height) = each((1280, 800), (780, 390), (390, 780))
+  (width, height) = each(three_windows)
   tab = open_game(width: width, height: height)
   if width == 390 { tab.click("Show all") }
   play_for(tab, 0s)
@@ -355,9 +357,7 @@ fn are_names_in_cells(tab: BrowserTab, table: Str) -> Bool {
 
 test "an older save opens as it was, and the widest name covers no liking in the book or market" {
   set_time_limit(12m)
-  tab = open_blank_tab()
-  tab.store(:local, saving.key, old_save.join(""))
-  tab.visit("/")
+  tab = open_saved_text(old_save.join(""))
   expect notices(tab) == [] and purse(tab) == "£440" and till(tab) == ["£0", "£440", "6"]
   expect ledger_lines(tab) == ["Hill 1|★★☆|£530", "1 pot||−£40", "Hill 2|☆☆☆|−£50"]
   expect tab.texts(css(".goat .name")) == World(1).bodies.map(body => body.name)

@@ -4,12 +4,10 @@ import test_tabs { BrowserTab, css, wait }
 import ./art/slope
 import ./helpers/devices { Device }
 import ./helpers/looking { shows_goat }
-import ./helpers/opening { open_game, play_for }
-import ./helpers/places { goat_of }
-import ./helpers/texts { chosen, guernseys, saanens }
+import ./helpers/opening { open_game, open_with_guernseys, play_for }
+import ./helpers/places { goat_of, trees }
+import ./helpers/texts { at_opening, card, cards, chosen, wash_button }
 import ./life/breed { Breed }
-import ./life/ground { root_of }
-import ./life/world { World }
 
 with test_tabs
 
@@ -18,25 +16,24 @@ test "every device can lead a herd, hold it until it's very hungry, let it go, a
   device = each(Device.mouse, :finger, :keyboard)
   tab = open_game(has_touch_screen: device == :finger)
   tab.click("Fast forward")
-  device.press(tab, vec2(8, 20))
-  device.lift(tab)
+  device.click(tab, vec2(8, 20))
   wait(2s)
-  expect saanens(tab) == "8 on hire"
+  expect card(tab, :saanen) == "8 on hire"
 
   device.press(tab, vec2(8, 27))
   wait(8s)
-  expect saanens(tab) == "8 of 8 very hungry"
+  expect card(tab, :saanen) == "8 of 8 very hungry"
   device.lift(tab)
   wait(10s)  // Clover takes the edge off their hunger by about 1 a second.
-  expect saanens(tab).ends_with(" waiting")
+  expect card(tab, :saanen).ends_with(" waiting")
 
   // The herd stays where it is, since this press holds the brush.
   tab.click("Bitter wash")
-  device.press(tab, root_of(World(1).plots_with(:apple)[0]))
+  device.press(tab, trees()[0])
   wait(2s)
   device.lift(tab)
   wait(2s)
-  expect tab.texts(css(".wash")) == ["Wash × 2"] and saanens(tab).ends_with(" waiting")
+  expect wash_button(tab) == "Wash × 2" and card(tab, :saanen).ends_with(" waiting")
 }
 
 test "Enter on the hill leads the chosen herd there" {
@@ -44,7 +41,7 @@ test "Enter on the hill leads the chosen herd there" {
   tab = open_game()
   tab.press_in(css("canvas"), "enter")
   wait(5s)
-  expect saanens(tab) == "8 on hire"
+  expect card(tab, :saanen) == "8 on hire"
 }
 
 test "a held key carries the bucket where the arrows go, and drops it if the hill loses the focus" {
@@ -54,14 +51,14 @@ test "a held key carries the bucket where the arrows go, and drops it if the hil
   expect not tab.is_visible(css(".aim"))
   Device.keyboard.press(tab, vec2(8, 21))
   wait(2s)
-  expect saanens(tab) == "8 on hire"
+  expect card(tab, :saanen) == "8 on hire"
 
   for _ in 0..4 { tab.press("down") }
   wait(6s)
-  expect saanens(tab) == "8 of 8 very hungry"
+  expect card(tab, :saanen) == "8 of 8 very hungry"
   tab.press("tab")
   wait(10s)
-  expect saanens(tab).ends_with(" waiting")
+  expect card(tab, :saanen).ends_with(" waiting")
 }
 
 fn shows_saanens_around(tab: BrowserTab, ground: Vec2) -> Bool {
@@ -82,13 +79,13 @@ test "choosing another herd puts the bucket down, and that herd waits for a new 
   wait(7s)
   device.lift(tab)
   play_for(tab, 0s)
-  expect (chosen(tab), guernseys(tab), saanens(tab)) == ("Guernseys", "6 waiting", "8 on hire")
+  expect (chosen(tab), card(tab, :guernsey), card(tab, :saanen))
+    == ("Guernseys", "6 waiting", "8 on hire")
   expect shows_saanens_around(tab, held_at) and not shows_saanens_around(tab, moved_to)
 
-  device.press(tab, moved_to)
-  device.lift(tab)
+  device.click(tab, moved_to)
   wait(7s)
-  expect guernseys(tab) == "6 on hire"
+  expect card(tab, :guernsey) == "6 on hire"
 }
 
 // A mouse that's holding the bucket isn't free to press a card, so then the keyboard does.
@@ -130,7 +127,7 @@ test "no press that began before a herd was chosen ever leads it" {
       tab.press("f")
       wait(3s)
       tab.press("p")
-      expect (moment, choice, guernseys(tab).ends_with(" waiting")) == (moment, choice, true)
+      expect (moment, choice, card(tab, :guernsey).ends_with(" waiting")) == (moment, choice, true)
     }
   }
 }
@@ -151,7 +148,7 @@ test "a drag from a goat leads its herd, unless another herd is chosen first" {
 
   tab.press("f")
   wait(3s)
-  expect tab.texts(css(".herd small")) == ["4 on hire", "8 on hire", "5 waiting", "6 waiting"]
+  expect cards(tab) == ["4 on hire", "8 on hire", "5 waiting", "6 waiting"]
 }
 
 test "a goat that's pressed while a key holds the bucket isn't fetched to it" {
@@ -163,7 +160,8 @@ test "a goat that's pressed while a key holds the bucket isn't fetched to it" {
   tab.press("f")
   tab.press("up")
   wait(3s)
-  expect (chosen(tab), guernseys(tab), saanens(tab)) == ("Guernseys", "6 waiting", "8 on hire")
+  expect (chosen(tab), card(tab, :guernsey), card(tab, :saanen))
+    == ("Guernseys", "6 waiting", "8 on hire")
 }
 
 test "choosing the same herd leaves the bucket in hand, and where it was" {
@@ -181,15 +179,14 @@ test "choosing the same herd leaves the bucket in hand, and where it was" {
   choose_by_card(tab, :saanen, device)
   tab.press("f")
   wait(4s)
-  expect saanens(tab) == "8 on hire"
+  expect card(tab, :saanen) == "8 on hire"
   wait(6s)
-  expect saanens(tab) == "8 of 8 very hungry"
+  expect card(tab, :saanen) == "8 of 8 very hungry"
 }
 
 test "the right mouse button and the wheel move the view, and choose and lead nobody" {
   set_time_limit(12m)
-  tab = open_game(width: 1280, height: 800)
-  tab.press("4")
+  tab = open_with_guernseys(:mouse)
 
   // The first is on Mabel, and the second is on the grass.
   for (x, y) in [(518.0, 522.0), (500.0, 450.0)] {
@@ -203,7 +200,7 @@ test "the right mouse button and the wheel move the view, and choose and lead no
   expect tab.is_disabled("Zoom out")
   wait(10s)
   expect chosen(tab) == "Guernseys"
-  expect tab.texts(css(".herd small")) == ["4 on hire", "8 waiting", "5 waiting", "6 waiting"]
+  expect cards(tab) == at_opening
 }
 
 test "holding the bucket at the edge of a phone scrolls the view, and in the middle it doesn't" {
@@ -223,13 +220,12 @@ fn dab(tab: BrowserTab, x: F64, y: F64) -> (Text, Bool) {
   wait(1s)
   Device.mouse.click_at(tab, x, y)
   wait(1s)
-  (tab.texts(css(".wash"))[0], tab.attribute("Bitter wash", "aria-pressed") == "true")
+  (wash_button(tab), tab.attribute("Bitter wash", "aria-pressed") == "true")
 }
 
 test "the brush stays in hand until it washes a tree, and can't be taken once the wash is gone" {
   set_time_limit(12m)
-  tab = open_game(width: 1280, height: 800)
-  tab.press("4")
+  tab = open_with_guernseys(:mouse)
   tab.click("Bitter wash")
   expect dab(tab, 500, 450) == ("Wash × 3", true)  // This is grass.
   expect dab(tab, 932, 445) == ("Wash × 2", false)
@@ -238,10 +234,10 @@ test "the brush stays in hand until it washes a tree, and can't be taken once th
   expect dab(tab, 1147, 437) == ("Wash × 1", false)
   tab.click("Bitter wash")
   expect dab(tab, 720, 405) == ("Wash × 0", false)
-  expect tab.is_disabled("Bitter wash") and guernseys(tab) == "6 waiting"
+  expect tab.is_disabled("Bitter wash") and card(tab, :guernsey) == "6 waiting"
 
   tab.press("w")
   Device.mouse.click_at(tab, 500, 450)
   wait(10s)
-  expect guernseys(tab) == "6 on hire"
+  expect card(tab, :guernsey) == "6 on hire"
 }

@@ -1,11 +1,11 @@
 // These tests reload the page, and damage or fill its storage.
 import test_tabs { BrowserTab, css, open_tab, wait }
-import ./helpers/devices { tap }
+import ./helpers/devices { Device }
 import ./helpers/opening { open_game, open_saved, reload_when_painted }
+import ./helpers/places { trees }
 import ./helpers/steps { choose_from_menu, give_up }
 import ./helpers/texts { herd_book, is_stopped, ledger_lines, notices, purse, till }
 import ./life/career { career_after, on_second_hill, world_of }
-import ./life/ground { root_of }
 import ./life/market { flock_with }
 import ./life/world { World, with_books }
 import ./page/saving
@@ -27,7 +27,7 @@ test "after a job, a reload opens the market with the bill paid and the goats as
   give_up(tab)
   tab.click("Stay and watch")
   tab.click("Bitter wash")
-  tap(tab, root_of(World(1).plots_with(:apple)[0]))
+  Device.mouse.click(tab, trees()[0])
   tab.click("Fast forward")
   wait(15s)
   if goes_to_market { tab.click("Next hill") }

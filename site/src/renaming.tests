@@ -1,7 +1,7 @@
 // These tests rename goats in the herd book.
-import test_tabs { BrowserTab, css, open_blank_tab, open_tab, wait }
+import test_tabs { BrowserTab, css, open_tab, wait }
 import ./helpers/looking { colors_near }
-import ./helpers/opening { open_game, open_saved, play_for, twin_at_opening }
+import ./helpers/opening { open_game, open_saved, open_saved_text, play_for, twin_at_opening }
 import ./helpers/steps { give_up, name_field, rename, tab_to }
 import ./helpers/texts { herd_book, is_stopped, notices, purse }
 import ./life/career { on_second_hill, world_of }
@@ -246,10 +246,7 @@ test "a name that would be invisible, or another goat's but for what's invisible
 test "a game that was saved with such names opens with them, and either goat can be renamed" {
   set_time_limit(12m)
   (blank, double) = ("\u{200b}", "Mabel\u{200b}")
-  tab = open_blank_tab()
-  text = old_save.join("").replace("Hazel", blank).replace("Nutmeg", double)
-  tab.store(:local, saving.key, text)
-  tab.visit("/")
+  tab = open_saved_text(old_save.join("").replace("Hazel", blank).replace("Nutmeg", double))
   expect notices(tab) == [] and at_market(tab)[..3] == ["Mabel", blank, double]
 
   tab.click("Set off")

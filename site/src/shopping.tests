@@ -1,10 +1,10 @@
 // These tests use the market's page.
 import test_tabs { BrowserTab, css, open_tab, wait }
-import ./helpers/devices { Device, tap }
+import ./helpers/devices { Device }
 import ./helpers/looking { is_within }
-import ./helpers/opening { open_game, open_saved, reload_when_painted }
+import ./helpers/opening { open_game, open_saved, reload_when_painted, three_windows }
 import ./helpers/steps { give_up, tab_to }
-import ./helpers/texts { herd_book, ledger_lines, purse, till }
+import ./helpers/texts { chosen, herd_book, ledger_lines, opinion, purse, till, wash_button }
 import ./life/breed { Breed }
 import ./life/career { career_after }
 import ./life/family
@@ -74,7 +74,7 @@ test "the hill's keys do nothing at the market" {
   for key in ["4", "e", "b"] { tab.press(key) }
   expect tab.count(css("dialog")) == 0
   tab.click("Set off")
-  expect tab.texts(css(".herd[aria-pressed=true] strong")) == ["Saanens"]
+  expect chosen(tab) == "Saanens"
   expect tab.attribute("See as the herd does", "aria-pressed") == "false"
 }
 
@@ -130,8 +130,8 @@ test "I arrive with just what the market showed, and a reload brings the same ag
   tab.click("Fast forward")
   wait(15s)
   tab.click("Bitter wash")
-  tap(tab, root_of(World(2).plots_with(:apple)[0]))
-  expect tab.texts(css(".wash")) == ["Wash × 4"] and herd_book(tab) != arrived
+  Device.mouse.click(tab, root_of(World(2).plots_with(:apple)[0]))
+  expect wash_button(tab) == "Wash × 4" and herd_book(tab) != arrived
 
   reload_when_painted(tab)
   expect herd_book(tab) == arrived
@@ -168,7 +168,7 @@ test "with four pots left I can buy one, and with five or six none" {
   for _ in 0..3 { tab.press_in("One more pot", "enter") }
   expect till(tab)[0] == cost and tab.is_disabled("One more pot")
   tab.click("Set off")
-  expect tab.texts(css(".wash")) == ["Wash × 6"]
+  expect wash_button(tab) == "Wash × 6"
 }
 
 test "all 36 goats are shown, and all 23 places can be filled with fresh ones" {
@@ -197,7 +197,7 @@ test "a herd of 18 or 21 Saanens is listed with all eight fresh ones, and I can 
   expect till(tab)[0] == "£160"
 
   last = ".saanen tbody tr:last-child"
-  for (width, height) in [(1280, 800), (390, 780), (780, 390)] {
+  for (width, height) in three_windows {
     tab.resize(width, height)
     stalls = tab.bounding_box(css(".stalls"))
     tab.scroll_by(css(".stalls"), 0, tab.bounding_box(css(last)).y - stalls.y - 100)
@@ -251,7 +251,7 @@ test "goats that have only seen a food eaten have a question mark for it at the 
   tab = open_game(width: 1280, height: 800)
   Device.mouse.press_at(tab, 620, 500)
   wait(30s)
-  expect tab.attribute(css(".saanen .opinion.bramble"), "aria-label") == "Brambles: 8 curious"
+  expect opinion(tab, :saanen, :bramble) == "Brambles: 8 curious"
   Device.mouse.lift(tab)
   give_up(tab)
   tab.click("Next hill")

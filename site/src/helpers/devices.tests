@@ -25,8 +25,9 @@ fn aim_at(tab: BrowserTab, x: F64, y: F64) {
   panic("The keys can't reach it.")
 }
 
-pub fn Device.press(self, tab: BrowserTab, ground: Vec2) {
-  (x, y) = pixel_of(tab, slope.to_picture(ground))
+// It presses this high above a place on the ground.
+pub fn Device.press(self, tab: BrowserTab, ground: Vec2, height: F32 = 0) {
+  (x, y) = pixel_of(tab, slope.to_picture(ground) - vec2(0, height))
   @press_at(tab, x, y)
 }
 
@@ -63,25 +64,20 @@ pub fn Device.lift(self, tab: BrowserTab) {
   }
 }
 
+pub fn Device.click(self, tab: BrowserTab, ground: Vec2, height: F32 = 0) {
+  @press(tab, ground, height: height)
+  @lift(tab)
+}
+
 pub fn Device.click_at(self, tab: BrowserTab, x: F64, y: F64) {
   @press_at(tab, x, y)
   @lift(tab)
 }
 
-// A pointer lands on a whole pixel, so this returns the place on the ground that was really
-// pressed.
-pub fn press(tab: BrowserTab, ground: Vec2, height: F32 = 0) -> ignorable Vec2 {
-  (x, y) = pixel_of(tab, slope.to_picture(ground) - vec2(0, height))
-  tab.point_at(css("canvas"), x.round(), y.round())
-  tab.pointer_down()
-
+// A mouse lands on a whole pixel, so this is the place that it really presses when it's aimed here.
+pub fn ground_under_mouse(tab: BrowserTab, aimed_at: Vec2) -> Vec2 {
+  (x, y) = pixel_of(tab, slope.to_picture(aimed_at))
   box = tab.bounding_box(css("canvas"))
   uv = vec2(F32(x.round() / box.width), F32(y.round() / box.height))
   slope.to_ground(unmoved_camera(tab).place_of(uv))
-}
-
-pub fn tap(tab: BrowserTab, ground: Vec2, height: F32 = 0) -> ignorable Vec2 {
-  pressed = press(tab, ground, height)
-  tab.pointer_up()
-  pressed
 }

@@ -3,6 +3,7 @@ import test_tabs { BrowserTab, open_blank_tab, wait }
 import ../life/career { Career }
 import ../life/world { World }
 import ../page/saving
+import ./devices { Device }
 
 pub fn open_game(
   has_touch_screen: Bool = false,
@@ -22,10 +23,21 @@ pub fn open_game(
   tab
 }
 
+// The window is 1280×800, and its top left is the canvas's. The Guernseys are chosen, since they're
+// waiting on the verge, and their card shows it if they're led.
+pub fn open_with_guernseys(device: Device, is_paused: Bool = false) -> BrowserTab {
+  tab = open_game(has_touch_screen: device == :finger, width: 1280, height: 800)
+  if is_paused { tab.press("p") }
+  tab.press("4")
+  tab
+}
+
 // It has no GPU, so no time passes on a hill.
-pub fn open_saved(career: Career) -> BrowserTab {
+pub fn open_saved(career: Career) -> BrowserTab { open_saved_text(saving.encode(career)) }
+
+pub fn open_saved_text(text: Str) -> BrowserTab {
   tab = open_blank_tab()
-  tab.store(:local, saving.key, saving.encode(career))
+  tab.store(:local, saving.key, text)
   tab.visit("/")
   tab
 }

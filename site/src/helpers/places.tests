@@ -1,5 +1,8 @@
 // Places on the first hill.
 import shading { Vec2, vec2 }
+import ../art/goats
+import ../art/slope
+import ../life/body { Body }
 import ../life/breed { Breed }
 import ../life/ground { root_of }
 import ../life/world { World }
@@ -22,17 +25,17 @@ pub fn heart_of_patch(food: Food) -> Vec2 {
   panic("There's no patch of {food.label}.")
 }
 
-pub fn trees() -> List<Vec2> {
-  var roots = List<Vec2>()
-  for plot, plant in World(1).pasture.plants {
-    if plant.is_tree() { roots.push(root_of(plot)) }
-  }
+pub fn trees() -> List<Vec2> { World(1).plots_with(:apple).map(root_of) }
 
-  roots
+// The ground that's behind the thickest part of a goat, as she's drawn on all fours.
+pub fn flank_of(body: Body) -> Vec2 {
+  solid = goats.paint(body, false, 0).filter(mark => mark.shape != :haze)
+  belly = solid.max_by(mark => mark.to_radius) else panic("She isn't drawn.")
+  slope.to_ground(belly.to)
 }
 
 // The game has to be paused at its opening. A press on this place lands on one of a herd's goats.
 pub fn goat_of(breed: Breed) -> Vec2 {
   body = twin_at_opening().bodies.first_where(body => body.breed == breed) else panic("No goats.")
-  body.walker.at - vec2(0, 0.85)
+  flank_of(body)
 }

@@ -1,6 +1,9 @@
 // Things that a player does in several steps.
+import shading { Vec2 }
 import test_tabs { BrowserTab, becomes_true, css }
-import ./devices { tap }
+import ../life/breed { Breed }
+import ../life/world { World, send }
+import ./devices { Device, ground_under_mouse }
 import ./places { trees }
 import ./texts { figures }
 
@@ -14,11 +17,18 @@ pub fn give_up(tab: BrowserTab) {
   tab.click("Give up")
 }
 
+// Clicks the hill to send off the chosen herd, which has to be `breed`, and sends its twin there
+// too.
+pub fn send_both(tab: BrowserTab, edit twin: World, breed: Breed, to: Vec2) {
+  Device.mouse.click(tab, to)
+  send(edit twin, breed, ground_under_mouse(tab, to))
+}
+
 pub fn strip_four_trees(tab: BrowserTab) {
   tab.click("Guernseys")
   tab.click("Fast forward")
   for k, tree in trees()[..4] {
-    tap(tab, tree)
+    Device.mouse.click(tab, tree)
     expect becomes_true(30s, () => figures(tab)[2] == "{9 - k} of 10")
   }
 }
