@@ -176,6 +176,16 @@ test "no control covers the hill or the verge while all of it shows" {
   expect controls_over_hill(tab) == []
 }
 
+test "on a phone, the hill has most of the screen and every control fits" {
+  set_time_limit(12m)
+  tab = open_game()
+  tab.resize(360, 740)
+  expect tab.bounding_box(css("canvas")).height > 480
+  for box in tab.bounding_boxes(css("button, .figure, .advice")) {
+    expect box.x >= 0 and box.x + box.width <= 360 and box.y + box.height <= 740
+  }
+}
+
 // Phones held both ways, tablets and desktops.
 const common_windows = [
   (360, 740), (390, 780), (430, 932), (640, 360), (667, 375), (736, 414), (740, 360), (780, 390),

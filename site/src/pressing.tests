@@ -241,3 +241,23 @@ test "the brush stays in hand until it washes a tree, and can't be taken once th
   wait(10s)
   expect card(tab, :guernsey) == "6 on hire"
 }
+
+test "two fingers move the view without leading a herd, and one finger leads it" {
+  set_time_limit(12m)
+  tab = open_game(has_touch_screen: true)
+  tab.finger_down(css("canvas"), 400, 200, finger: 1)
+  wait(200ms)
+  tab.finger_down(css("canvas"), 500, 200, finger: 2)
+  wait(1s)
+  tab.finger_move(css("canvas"), 600, 200, finger: 2)
+  tab.finger_up(finger: 2)
+  tab.finger_move(css("canvas"), 380, 200, finger: 1)
+  tab.finger_up(finger: 1)
+  wait(8s)
+  expect card(tab, :saanen) == "8 waiting" and not tab.is_disabled("Zoom out")
+
+  tab.finger_down(css("canvas"), 400, 200)
+  tab.finger_up()
+  wait(8s)
+  expect card(tab, :saanen) == "8 on hire"
+}
