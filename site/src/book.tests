@@ -43,7 +43,7 @@ test "the herd book puts every goat's liking for each food under that food's hea
       if world.pasture.goats[body.id].taste(food) is :tried(liking) { "{liking}" } else { "" }
     })
 
-    expect rows.has("{body.name}|{body.breed.label}||{likings.join("|")}|0")
+    expect rows.has("{body.who.name}|{body.who.breed.label}||{likings.join("|")}|0")
   }
 }
 

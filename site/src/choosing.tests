@@ -42,7 +42,7 @@ fn extremities(world: World) -> List<(Breed, Vec2)> {
     for (id, mark) in marks {
       is_slender = id == body.id and mark.to_radius < 0.08 and mark.color.r > 0.1
       if is_slender and others.all(((_, other)) => other.distance_to(mark.to) > 0.2) {
-        found.push((body.breed, mark.to))
+        found.push((body.who.breed, mark.to))
       }
     }
   }
@@ -109,7 +109,7 @@ test "the keyboard's mark chooses a herd by a goat's head or legs, and leads nob
     body = twin.bodies[id]
     if (slope.to_picture(body.walker.at) - vec2(0, 0.6) - at).length() < 0.55 { continue }
     (x, y) = pixel_of(tab, at)
-    pixels.push((body.breed, x, y))
+    pixels.push((body.who.breed, x, y))
   }
 
   expect choose_in_turn(tab, :keyboard, pixels) >= 4
@@ -228,7 +228,7 @@ test "a finger chooses the goat that it landed on, though she has run on by the 
   for key in ["4", "f"] { tab.press(key) }
 
   runner = twin.bodies.max_by(body => body.walker.velocity.length()) else panic("No goats.")
-  expect runner.breed == :saanen and runner.walker.velocity.length() > 4
+  expect runner.who.breed == :saanen and runner.walker.velocity.length() > 4
   Device.finger.press(tab, flank_of(runner))
   wait(each(300ms, 500ms))
   Device.finger.lift(tab)

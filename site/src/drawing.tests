@@ -35,7 +35,7 @@ test "each kind of plant is drawn where it grows" {
 test "every goat is drawn where it stands, in its herd's coat" {
   set_time_limit(12m)
   tab = open_game()
-  for body in twin_at_opening().bodies { expect shows_goat(tab, body.walker.at, body.breed) }
+  for body in twin_at_opening().bodies { expect shows_goat(tab, body.walker.at, body.who.breed) }
 
   for breed in Breed.all { expect not shows_goat(tab, vec2(5, 27), breed) }
 }
@@ -89,7 +89,7 @@ test "a goat that's learning has a bubble over its head, and so does one that's 
   twin.lead(:saanen, ground_under_mouse(tab, vec2(8, 24)))
   play_for(tab, 40s)
   run_for(edit twin, 40)
-  for body in twin.bodies.filter(body => body.breed == :saanen) {
+  for body in twin.bodies.filter(body => body.who.breed == :saanen) {
     expect colors_near(tab, body.walker.at, 2.1)
       .any(c => c.r > 215 and 160 < c.g < 205 and c.b < 125)
   }
@@ -205,8 +205,8 @@ test "eaten brambles leave bare earth, a kid is drawn, and a goat with a stomach
   expect colors_near(tab, patient.walker.at + vec2(patient.walker.facing * 0.4, 0), 2.5)
     .any(c => c.g > 215 and c.g > c.r + 15 and c.r > c.b + 35 and c.b > 130)
 
-  kid = twin.bodies.last_where(body => not body.is_grown()) else panic("There's no kid.")
-  expect colors_near(tab, kid.walker.at, 0.4).any(color => is_coat_of(kid.breed, color))
+  kid = twin.bodies.last_where(body => not body.who.is_grown()) else panic("There's no kid.")
+  expect colors_near(tab, kid.walker.at, 0.4).any(color => is_coat_of(kid.who.breed, color))
 
   cleared = World(1).plots_with(:bramble).filter(plot => twin.pasture.plants[plot].is_bare())
   colors = cleared.map(plot => color_above(tab, root_of(plot), 0.3))

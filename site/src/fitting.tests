@@ -35,7 +35,7 @@ test "at 1280×800 the herd book shows all ten columns, before and after kids ar
     expect not tab.overflows_horizontally(css(".book .data-table"))
 
     world = World(1)
-    id = world.bodies.find_where(body => body.name == "Honey") else panic("There's no Honey.")
+    id = world.bodies.find_where(body => body.who.name == "Honey") else panic("There's no Honey.")
     honey =
       book_rows(tab).first_where(row => row[0] == "Honey") else panic("Honey isn't in the book.")
     expect honey[8] == "{world.pasture.goats[id].taste(:apple).liking()}"
@@ -126,7 +126,7 @@ test "a phone opens on part of the hill, and its buttons or a pinch bring all of
 
   for tree in trees { expect shows_apple(tab, whole.pixel(tree, height: 2.4)) }
   for body in twin.bodies {
-    expect whole.colors(tab, body.walker.at, 0.7).any(c => is_coat_of(body.breed, c))
+    expect whole.colors(tab, body.walker.at, 0.7).any(c => is_coat_of(body.who.breed, c))
   }
 
   tree = trees.max_by(tree => tree.x) else panic("There are no trees.")
@@ -271,7 +271,8 @@ test "a sideways phone shows the whole hill, and after a job a tap opens the hel
   // A goat is only a few pixels across here, so each herd is looked for, and not each goat.
   for breed in Breed.all {
     expect twin.bodies.any(body => {
-      body.breed == breed and whole.colors(tab, body.walker.at, 0.7).any(c => is_coat_of(breed, c))
+      body.who.breed == breed
+        and whole.colors(tab, body.walker.at, 0.7).any(c => is_coat_of(breed, c))
     })
   }
 
@@ -370,7 +371,7 @@ test "an older save opens as it was, and the widest name covers no liking in the
   tab = open_saved_text(old_save.join(""))
   expect notices(tab) == [] and purse(tab) == "£440" and till(tab) == ["£0", "£440", "6"]
   expect ledger_lines(tab) == ["Hill 1|★★☆|£530", "1 pot||−£40", "Hill 2|☆☆☆|−£50"]
-  expect tab.texts(css(".goat .name")) == World(1).bodies.map(body => body.name)
+  expect tab.texts(css(".goat .name")) == World(1).bodies.map(body => body.who.name)
 
   tab.click("Set off")
   rename(tab, "Honey", widest_name)

@@ -17,7 +17,7 @@ fn is_new_game(tab: BrowserTab) -> Bool {
   names = herd_book(tab).map(line => Text(line.cut('|').0))
   tab.texts(css(".day, .purse b, .wash")) == ["Hill 1, day 1", "£0", "Wash × 3"]
     and ledger_lines(tab) == []
-    and names.sorted() == World(1).bodies.map(body => body.name).sorted()
+    and names.sorted() == World(1).bodies.map(body => body.who.name).sorted()
 }
 
 test "after a job, a reload opens the market with the bill paid and the goats as last saved" {

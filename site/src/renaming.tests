@@ -135,25 +135,26 @@ test "a renamed mother has her new name in her kid's entry and in later news, an
   var twin = world_of(on_second_hill())
   run_for(edit twin, 600)
   kids = twin.bodies[23..]
-  second = kids.find_where(kid => twin.bodies[23..kid.id].any(elder => elder.mother == kid.mother))
-    else panic("No goat bears twice.")
-  mother = kids[second].mother else panic("The kid has no mother.")
-  first = kids.find_where(kid => kid.mother == mother) else panic("There's no first kid.")
+  second = kids.find_where(
+    kid => twin.bodies[23..kid.id].any(elder => elder.who.mother == kid.who.mother)
+  ) else panic("No goat bears twice.")
+  mother = kids[second].who.mother else panic("The kid has no mother.")
+  first = kids.find_where(kid => kid.who.mother == mother) else panic("There's no first kid.")
 
   tab = open_game(saved: on_second_hill())
   tab.click("Fast forward")
   wait(between_births * (first + 1))
   told = news(tab)
-  expect told.has("{kids[first].name} is born, with {mother}'s tastes.")
+  expect told.has("{kids[first].who.name} is born, with {mother}'s tastes.")
   rename(tab, mother, "Duchess")
   expect herd_book(tab).any(line => {
-    line.starts_with("{kids[first].name}|{kids[first].breed.label}|Duchess|")
+    line.starts_with("{kids[first].who.name}|{kids[first].who.breed.label}|Duchess|")
   })
 
   wait(500ms)
   expect news(tab).all(story => told.has(story))
   wait(between_births * (second - first))
-  expect news(tab).has("{kids[second].name} is born, with Duchess's tastes.")
+  expect news(tab).has("{kids[second].who.name} is born, with Duchess's tastes.")
 }
 
 fn at_market(tab: BrowserTab) -> List<Text> { tab.texts(css(".goat .name")) }

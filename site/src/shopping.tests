@@ -37,7 +37,7 @@ test "the market shows every goat's likings, and marks those that like apple lea
       if member.goat.taste(food) is :tried(liking) { "{liking}" } else { "" }
     })
 
-    "{member.name}|{likings.join("|")}"
+    "{member.who.name}|{likings.join("|")}"
   })
 
   expect tab.texts(css(".goat:has(.raider) .name"))
@@ -177,8 +177,8 @@ test "all 36 goats are shown, and all 23 places can be filled with fresh ones" {
   tab = open_saved(career_after([cleared_job(460)], flock))
   expect tab.count(css(".goat")) == 36
   for member in flock.members[13..] {
-    tab.click("Take {member.name}")
-    tab.click("One more fresh {member.breed.label.strip_suffix("s") else ""}")
+    tab.click("Take {member.who.name}")
+    tab.click("One more fresh {member.who.breed.label.strip_suffix("s") else ""}")
   }
 
   expect till(tab) == ["£460", "£0", "1"] and reasons(tab) == ""

@@ -3,6 +3,7 @@ import math { pi }
 import shading { Rgb, Vec2, cos, direction, mix, random, saturate, sin, srgb, vec2 }
 import ../life/body { Body }
 import ../life/breed { Breed }
+import ../life/identity { Identity }
 import ../life/walker { Walker }
 import ./marks { Mark, Sketch }
 import ./slope
@@ -35,21 +36,21 @@ data Pose { hip: Vec2, shoulder: Vec2, head: Vec2, nose: Vec2, gait: F32, swing:
 pub fn paint(body: Body, is_browsing_tree: Bool, time: F32) -> List<Mark> {
   walker = body.walker
 
-  // Her build goes by her first name, since her number changes from hill to hill.
-  build = random(body.first_name().bytes.sum(letter => Int(letter)))
-  scale = (0.98 + build * 0.14) * mix(0.56, 1, body.growth)
+  // Her build goes by her birth name, since her number changes from hill to hill.
+  build = random((body.who.birth_name else body.who.name).bytes.sum(letter => Int(letter)))
+  scale = (0.98 + build * 0.14) * mix(0.56, 1, body.who.growth)
   facing = if walker.facing < 0 { min(walker.facing, -0.3) } else { max(walker.facing, 0.3) }
   var sketch = Sketch { origin: slope.to_picture(walker.at), scale, facing }
   sketch.shadow(0.85)
 
   // A kid skips along.
   sketch.origin.y -= sin(walker.stride * 2.1).abs() * saturate(walker.velocity.length())
-    * (1 - body.growth) * 0.4
+    * (1 - body.who.growth) * 0.4
 
   own_time = time + F32(body.id) * 1.7
   pose = if is_browsing_tree { rearing(body, own_time) } else { on_all_fours(body, own_time) }
-  var coat = coat_of(body.breed)
-  coat.horn_length *= body.growth
+  var coat = coat_of(body.who.breed)
+  coat.horn_length *= body.who.growth
   if body.activity == :aching {
     (coat.front, coat.back) = (coat.front.mix(queasy, 0.2), coat.back.mix(queasy, 0.5))
   }
@@ -61,7 +62,7 @@ pub fn paint(body: Body, is_browsing_tree: Bool, time: F32) -> List<Mark> {
 // A goat that's standing still, with its feet at (0, 0).
 pub fn portrait(breed: Breed) -> List<Mark> {
   var sketch = Sketch { origin: Vec2.zero() }
-  model = Body { id: 0, name: "", breed, walker: Walker { at: Vec2.zero() } }
+  model = Body { id: 0, who: Identity { name: "", breed }, walker: Walker { at: Vec2.zero() } }
   paint_goat(edit sketch, on_all_fours(model, 0), coat_of(breed), 0)
   sketch.marks
 }

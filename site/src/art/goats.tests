@@ -11,8 +11,12 @@ fn reach_of(body: Body) -> Vec2 {
   reach
 }
 
-fn nanny() -> Body {
-  Body { id: 0, name: "", breed: :saanen, walker: Walker { at: vec2(9, 9) } }
+fn nanny(growth: F32 = 1) -> Body {
+  Body {
+    id: 0,
+    who: Identity { name: "", breed: :saanen, growth },
+    walker: Walker { at: vec2(9, 9) },
+  }
 }
 
 test "a goat's head is at the end that it's facing, and goes down when it eats or rests" {
@@ -23,7 +27,7 @@ test "a goat's head is at the end that it's facing, and goes down when it eats o
 }
 
 test "a newborn kid is about half its mother's height" {
-  expect 0.4 < reach_of(Body { ..nanny(), growth: 0 }).y / reach_of(nanny()).y < 0.6
+  expect 0.4 < reach_of(nanny(growth: 0)).y / reach_of(nanny()).y < 0.6
 }
 
 test "a goat is drawn the same size on the next hill, where she has another number" {
@@ -35,7 +39,9 @@ fn portraits(world: World) -> List<List<Mark>> { world.bodies.map(body => paint(
 
 test "renamed goats are drawn as they would have been, and so are later kids, on the next hill too" {
   var plain = World(1), renamed = World(1)
-  expect paint(Body { ..plain.bodies[0], name: "Queenie" }, false, 0) != portraits(plain)[0]
+  var born_queenie = copy plain.bodies[0]
+  born_queenie.who.name = "Queenie"
+  expect paint(born_queenie, false, 0) != portraits(plain)[0]
   for name in ["Queenie", "Bess"] {
     for id in 0..23 { expect renamed.rename(id, "{name} {id}") is none }
     expect portraits(renamed) == portraits(plain)

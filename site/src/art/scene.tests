@@ -36,7 +36,7 @@ fn crowd_at_tree(stances: [Stance; 4]) -> (World, Vec2) {
   var bodies = copy world.bodies
   for k, stance in stances {
     edit body = bodies[[0, 4, 12, 17][k]]
-    body.growth = min(F32(stance.growth) / 128, 1)
+    body.who.growth = min(F32(stance.growth) / 128, 1)
     body.walker = Walker {
       at: root_of(tree) + vec2(F32(stance.across) / 100, F32(stance.down) / 150),
       facing: (F32(stance.facing) / 32).clamp(-1, 1),

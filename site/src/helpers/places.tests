@@ -36,6 +36,7 @@ pub fn flank_of(body: Body) -> Vec2 {
 
 // The game has to be paused at its opening. A press on this place lands on one of a herd's goats.
 pub fn goat_of(breed: Breed) -> Vec2 {
-  body = twin_at_opening().bodies.first_where(body => body.breed == breed) else panic("No goats.")
+  body =
+    twin_at_opening().bodies.first_where(body => body.who.breed == breed) else panic("No goats.")
   flank_of(body)
 }

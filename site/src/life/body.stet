@@ -4,11 +4,11 @@ import random { Rng }
 import shading { Vec2, direction, mix, vec2 }
 import ../rules/food { Food }
 import ../rules/pasture { Pasture }
-import ../rules/plots { Plot, hill_rows, lane_rows }
+import ../rules/plots { Plot }
 import ./appetite { most_tempting }
-import ./breed { Breed }
 import ./ground { between, inside_walls, root_of, somewhere_near }
 import ./herd { Herd }
+import ./identity { Identity }
 import ./thought { Idea, Thought, thought_seconds }
 import ./walker { Walker }
 
@@ -30,15 +30,10 @@ pub type Activity =
   | aching
 
 // `patience` is the number of seconds until it next does something. `stoop` and `slump` ease up to
-// 1.0 as it puts its head down and as it lies down. A kid's `growth` starts at 0.0.
-// `birth_name` is none until it's renamed.
+// 1.0 as it puts its head down and as it lies down.
 pub data Body {
   id: Size,
-  name: Text,
-  birth_name: Text? = none,
-  breed: Breed,
-  mother: Text? = none,
-  growth: F32 = 1,
+  who: Identity,
   walker: Walker,
   activity: Activity = :looking_around,
   patience: F32 = 0,
@@ -46,10 +41,6 @@ pub data Body {
   slump: F32 = 0,
   thought: Thought? = none,
 }
-
-pub fn Body.is_grown(self) -> Bool { @growth >= 1 }
-
-pub fn Body.first_name(self) -> Str { @birth_name else @name }
 
 // The plot that it's eating from, or is on its way to.
 pub fn Body.plot_in_mind(self) -> Plot? {
@@ -103,7 +94,7 @@ pub fn Body.is_undecided(self) -> Bool { @activity == :looking_around and @patie
 // Returns the food that it took a mouthful of, if any.
 pub fn Body.act(edit self, edit pasture: Pasture, edit rng: Rng, seconds: F32) -> Food? {
   @patience -= seconds
-  @growth = min(@growth + seconds / seconds_to_grow_up, 1)
+  @who.growth = min(@who.growth + seconds / seconds_to_grow_up, 1)
 
   // A tree may have been washed, or eaten down, since the goat chose it.
   if @plot_in_mind() is some(plot) and pasture.plants[plot].is_spared() {

@@ -3,7 +3,8 @@ import ../rules/plant { bare }
 import ../rules/plots { plot_count }
 
 test "a stomachache's bubble lasts its three seconds, even if a companion makes the goat curious" {
-  var body = Body { id: 0, name: "Mabel", breed: :saanen, walker: Walker { at: vec2(9, 9) } }
+  who = Identity { name: "Mabel", breed: :saanen }
+  var body = Body { id: 0, who, walker: Walker { at: vec2(9, 9) } }
   var pasture = Pasture(List.filled(plot_count, bare)), rng = random.new(1)
   body.think(:queasy([:ragwort]))
   for _ in 0..30 {

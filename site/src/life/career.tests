@@ -64,11 +64,11 @@ test "whatever is chosen at four markets, the purse, the pots and the goats matc
     var kept = List<Member>(), bought = 0
     for breed in Breed.all {
       fresh = min(visit.fresh.count(other => other == breed), breed.head_count)
-      var herd = own.filter(member => member.breed == breed)
-      for member in herd { market.tick(member.name, false) }
+      var herd = own.filter(member => member.who.breed == breed)
+      for member in herd { market.tick(member.who.name, false) }
       for (_, k) in visit.swaps.filter(swap => swap.0 == breed) { herd.swap(0, k % herd.size) }
       herd.truncate(breed.head_count - fresh)
-      for member in herd { market.tick(member.name, true) }
+      for member in herd { market.tick(member.who.name, true) }
       for _ in 0..fresh { market.add_fresh(breed) }
       kept.extend(herd)
       bought += fresh
@@ -85,7 +85,7 @@ test "whatever is chosen at four markets, the purse, the pots and the goats matc
     arrived = world.flock().members
     expect (career.ledger.purse(), world.pots_of_wash) == (purse, pots)
     expect arrived.size == 23 and kept.all(member => arrived.has(member))
-    expect arrived.count(member => own.all(was => was.name != member.name)) == bought
+    expect arrived.count(member => own.all(was => was.who.name != member.who.name)) == bought
 
     for tree in world.plots_with(:apple)[..visit.washes] { _ = world.wash_tree(root_of(tree)) }
     run_for(edit world, 1)

@@ -33,15 +33,15 @@ expect Set.of(names).size >= 3 * most_goats + Breed.all.sum(breed => breed.head_
 // build.
 pub fn unused_name(bodies: [Body]) -> Text {
   claim every body in bodies {
-    reading_of(body.name) != reading_of(result)
-      and body.birth_name != result
-      and if body.mother is some(mother) { reading_of(mother) != reading_of(result) }
+    reading_of(body.who.name) != reading_of(result)
+      and body.who.birth_name != result
+      and if body.who.mother is some(mother) { reading_of(mother) != reading_of(result) }
   }
 
   name_unlike(
-    bodies.map(body => body.name)
-      + bodies.map(body => body.birth_name else "")
-      + bodies.map(body => body.mother else "")
+    bodies.map(body => body.who.name)
+      + bodies.map(body => body.who.birth_name else "")
+      + bodies.map(body => body.who.mother else "")
   )
 }
 
@@ -55,8 +55,8 @@ pub fn name_unlike(in_use: [Text]) -> Text {
 
 // A mother has to be grown, well fed, and not still looking after her last kid.
 pub spec fn may_bear(body: Body, bodies: [Body], goats: [Goat]) -> Bool {
-  body.growth >= 1 and goats[body.id].hunger < 50 and every kid in bodies {
-    if kid.mother == body.name { kid.growth >= 1 }
+  body.who.growth >= 1 and goats[body.id].hunger < 50 and every kid in bodies {
+    if kid.who.mother == body.who.name { kid.who.growth >= 1 }
   }
 }
 
@@ -70,13 +70,17 @@ pub fn choose_mother(bodies: [Body], goats: [Goat], edit rng: Rng) -> Body? {
 
   if bodies.size >= most_goats { return none }
   rng.choice(bodies.filter(body => {
-    body.is_grown()
+    body.who.is_grown()
       and goats[body.id].hunger < 50
-      and bodies.all(kid => kid.is_grown() or kid.mother != body.name)
+      and bodies.all(kid => kid.who.is_grown() or kid.who.mother != body.who.name)
   }))
 }
 
 // A kid stays by its mother until it's grown.
 pub fn guardian_of(kid: Body, bodies: [Body]) -> read Body? {
-  if kid.is_grown() { none } else { bodies.first_where(body => kid.mother == body.name) }
+  if kid.who.is_grown() {
+    none
+  } else {
+    bodies.first_where(body => kid.who.mother == body.who.name)
+  }
 }

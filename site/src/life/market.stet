@@ -5,6 +5,7 @@ import ../rules/ledger { Ledger, Purchase }
 import ./breed { Breed }
 import ./family
 import ./flock { Flock, Member, Pots, most_pots }
+import ./identity { Identity }
 import ./naming { reading_of }
 
 // One of the player's own goats, or a fresh one that's for sale. It goes if it `is_ticked`.
@@ -19,7 +20,7 @@ pub type Market {
   pub readonly pots_bought: Int = 0,
 }
   claim every k, lot in @lots {
-    every earlier in 0..k { @lots[earlier].member.name != lot.member.name }
+    every earlier in 0..k { @lots[earlier].member.who.name != lot.member.who.name }
   }
   // No pot is paid for that couldn't be carried.
   claim @pots_bought == 0 or 0 < @pots_bought <= 5 - @pots_left
@@ -35,11 +36,11 @@ pub type Market {
 pub fn Market.new(flock: Flock, seed: Int) -> Market {
   claim result.pots_left == flock.pots and result.pots_bought == 0
   claim result.lots.size >= flock.members.size and every k, member in flock.members {
-    spec younger = flock.members[k + 1..].count(other => other.breed == member.breed)
+    spec younger = flock.members[k + 1..].count(other => other.who.breed == member.who.breed)
     identical(result.lots[k], Lot {
       member,
       is_fresh: false,
-      is_ticked: younger < member.breed.head_count,
+      is_ticked: younger < member.who.breed.head_count,
     })
   }
 
@@ -49,8 +50,8 @@ pub fn Market.new(flock: Flock, seed: Int) -> Market {
 
   var lots = List<Lot>()
   for k, member in flock.members {
-    younger = flock.members[k + 1..].count(other => other.breed == member.breed)
-    lots.push(Lot { member, is_fresh: false, is_ticked: younger < member.breed.head_count })
+    younger = flock.members[k + 1..].count(other => other.who.breed == member.who.breed)
+    lots.push(Lot { member, is_fresh: false, is_ticked: younger < member.who.breed.head_count })
   }
 
   // The hill has a generator of its own, so that what's bought can't change how it's laid out.
@@ -58,7 +59,7 @@ pub fn Market.new(flock: Flock, seed: Int) -> Market {
   for breed in Breed.all {
     for _ in 0..breed.head_count {
       goat = breed.raise_goat(edit rng)
-      member = Member { name: unused_name(lots), breed, mother: none, growth: 1, goat }
+      member = Member { who: Identity { name: unused_name(lots), breed }, goat }
       lots.push(Lot { member, is_fresh: true, is_ticked: false })
     }
   }
@@ -67,29 +68,33 @@ pub fn Market.new(flock: Flock, seed: Int) -> Market {
 }
 
 spec fn is_newcomer(member: Member, flock: Flock) -> Bool {
-  member.growth == 1
-    and member.mother is none
+  member.who.growth == 1
+    and member.who.mother is none
     and member.goat.is_fresh()
     and (every food: Food { member.goat.taste(food) is not :seen(_) })
     and every other in flock.members {
-      other.name != member.name and other.birth_name != member.name and other.mother != member.name
+      other.who.name != member.who.name
+        and other.who.birth_name != member.who.name
+        and other.who.mother != member.who.name
     }
 }
 
 fn unused_name(lots: [Lot]) -> Text {
   claim every lot in lots {
-    lot.member.name != result and lot.member.birth_name != result and lot.member.mother != result
+    lot.member.who.name != result
+      and lot.member.who.birth_name != result
+      and lot.member.who.mother != result
   }
 
   claim every lot in lots {
-    reading_of(lot.member.name) != reading_of(result)
-      and if lot.member.mother is some(mother) { reading_of(mother) != reading_of(result) }
+    reading_of(lot.member.who.name) != reading_of(result)
+      and if lot.member.who.mother is some(mother) { reading_of(mother) != reading_of(result) }
   }
 
   family.name_unlike(
-    lots.map(lot => lot.member.name)
-      + lots.map(lot => lot.member.birth_name else "")
-      + lots.map(lot => lot.member.mother else "")
+    lots.map(lot => lot.member.who.name)
+      + lots.map(lot => lot.member.who.birth_name else "")
+      + lots.map(lot => lot.member.who.mother else "")
   )
 }
 
@@ -97,21 +102,23 @@ fn unused_name(lots: [Lot]) -> Text {
 
 pub fn Market.tick(edit self, name: Str, is_ticked: Bool) {
   claim every k, was in old @lots {
-    @lots[k].is_ticked == (if was.member.name == name { is_ticked } else { was.is_ticked })
+    @lots[k].is_ticked == (if was.member.who.name == name { is_ticked } else { was.is_ticked })
   }
 
-  if @lots.find_where(lot => lot.member.name == name) is some(k) { @lots[k].is_ticked = is_ticked }
+  if @lots.find_where(lot => lot.member.who.name == name) is some(k) {
+    @lots[k].is_ticked = is_ticked
+  }
 }
 
 // Fresh goats are taken as they come, and the last to be taken is the first to be put back.
 pub fn Market.add_fresh(edit self, breed: Breed) {
-  k = @lots.find_where(lot => lot.is_fresh and lot.member.breed == breed and not lot.is_ticked)
+  k = @lots.find_where(lot => lot.is_fresh and lot.member.who.breed == breed and not lot.is_ticked)
     else return
   @lots[k].is_ticked = true
 }
 
 pub fn Market.remove_fresh(edit self, breed: Breed) {
-  k = @lots.find_last_where(lot => lot.is_fresh and lot.member.breed == breed and lot.is_ticked)
+  k = @lots.find_last_where(lot => lot.is_fresh and lot.member.who.breed == breed and lot.is_ticked)
     else return
   @lots[k].is_ticked = false
 }
@@ -130,11 +137,11 @@ pub fn Market.buy_pots(edit self, count: Int) {
 // ## The reckoning
 
 pub fn Market.going(self, breed: Breed) -> Int {
-  @lots.count(lot => lot.is_ticked and lot.member.breed == breed)
+  @lots.count(lot => lot.is_ticked and lot.member.who.breed == breed)
 }
 
 pub fn Market.fresh_going(self, breed: Breed) -> Int {
-  @lots.count(lot => lot.is_ticked and lot.is_fresh and lot.member.breed == breed)
+  @lots.count(lot => lot.is_ticked and lot.is_fresh and lot.member.who.breed == breed)
 }
 
 pub fn Market.purchase(self) -> Purchase {
@@ -164,8 +171,8 @@ pub fn Market.refusals(self, ledger: Ledger) -> List<Refusal> {
 // Just the ticked goats leave, as they are, and each herd stays in the order of its births.
 pub spec fn Market.sends(self, members: [Member], breed: Breed) -> Bool {
   identical(
-    members.filter(member => member.breed == breed),
-    @lots.filter(lot => lot.is_ticked and lot.member.breed == breed).map(lot => lot.member),
+    members.filter(member => member.who.breed == breed),
+    @lots.filter(lot => lot.is_ticked and lot.member.who.breed == breed).map(lot => lot.member),
   )
 }
 
@@ -176,10 +183,10 @@ pub fn Market.leavers(self) -> Flock {
   var members = List<Member>()
   for done, breed in Breed.all {
     // The proof is far quicker if it takes the herds one at a time.
-    invariant every member in members { Int(member.breed) < done }
+    invariant every member in members { Int(member.who.breed) < done }
     invariant every other: Breed { Int(other) >= done or @sends(members, other) }
 
-    herd = @lots.filter(lot => lot.is_ticked and lot.member.breed == breed)
+    herd = @lots.filter(lot => lot.is_ticked and lot.member.who.breed == breed)
     members.extend(herd.map(lot => lot.member))
   }
 

@@ -9,22 +9,27 @@ pub fn flock_with(pots: Pots) -> Flock {
   var members = copy world.flock().members
   for (name, mother) in [("Button", 4), ("Sprout", 5)] {
     dam = copy members[mother]
-    members.push(Member { ..dam, name, mother: dam.name, growth: 0.5, goat: dam.goat.kid() })
+    who = Identity { name, breed: dam.who.breed, mother: dam.who.name, growth: 0.5 }
+    members.push(Member { who, goat: dam.goat.kid() })
   }
 
   Flock(members, pots)
 }
 
+fn copy_of(member: Member, name: Str, mother: Text? = none) -> Member {
+  Member { ..member, who: Identity { ..member.who, name, mother } }
+}
+
 // A new game's goats, with as many more of one herd as it takes to make this many.
 pub fn flock_with_herd_of(count: Int, breed: Breed) -> Flock {
   first = World(1).flock().members
-  eldest = first.first_where(member => member.breed == breed) else panic("The herd is empty.")
-  more = List.filled_by(count - breed.head_count, k => Member { ..eldest, name: "Kid {k + 1}" })
+  eldest = first.first_where(member => member.who.breed == breed) else panic("The herd is empty.")
+  more = List.filled_by(count - breed.head_count, k => copy_of(eldest, "Kid {k + 1}"))
   Flock(first + more, 0)
 }
 
 pub fn names_of(members: [Member], breed: Breed) -> List<Text> {
-  members.filter(member => member.breed == breed).map(member => member.name)
+  members.filter(member => member.who.breed == breed).map(member => member.who.name)
 }
 
 fn ledger_with(pay: Int) -> Ledger {
@@ -35,9 +40,9 @@ fn ledger_with(pay: Int) -> Ledger {
 
 // Leaves out the eldest of a herd that's still ticked, and takes a fresh goat in her place.
 pub fn replace_one(edit market: Market, breed: Breed) {
-  eldest = copy market.lots.first_where(lot => lot.is_ticked and lot.member.breed == breed)
+  eldest = copy market.lots.first_where(lot => lot.is_ticked and lot.member.who.breed == breed)
     else panic("None is ticked.")
-  market.tick(eldest.member.name, false)
+  market.tick(eldest.member.who.name, false)
   market.add_fresh(breed)
 }
 
@@ -45,7 +50,7 @@ test "the youngest of each herd are ticked at first, and cost nothing" {
   market = Market(flock_with(2), 2)
   expect market.lots
       .filter(lot => not lot.is_fresh and not lot.is_ticked)
-      .map(lot => lot.member.name)
+      .map(lot => lot.member.who.name)
     == ["Daisy", "Pearl"]
   expect market.purchase().cost() == 0 and market.refusals(ledger_with(-230)) == []
   expect market.leavers().pots == 3
@@ -70,7 +75,7 @@ test "I can take the eldest in place of the youngest, and buy fresh goats and wa
   expect arrived[..21].all(member => flock.members.has(member))
   for fresh in arrived[21..] {
     goat = fresh.goat
-    expect (fresh.breed, fresh.mother, fresh.growth) == (Breed.guernsey, none, 1)
+    expect (fresh.who.breed, fresh.who.mother, fresh.who.growth) == (Breed.guernsey, none, 1)
     expect is_between(goat.taste(:clover), 35, 65) and is_between(goat.taste(:bramble), 50, 80)
     expect is_between(goat.taste(:apple), 55, 85)
     expect [Food.thistle, :bracken, :ragwort].all(food => goat.taste(food) == :unknown)
@@ -109,10 +114,8 @@ test "the free pot counts first, and I never arrive with more than six" {
 // Thirty-six goats, each with a mother who has retired. That uses up as many names as can be.
 pub fn largest_flock() -> Flock {
   first = World(1).flock().members
-  members = List.filled_by(36, k => Member {
-    ..first[k % 23],
-    name: family.names[36 + k],
-    mother: family.names[k],
+  members = List.filled_by(36, k => {
+    copy_of(first[k % 23], family.names[36 + k], mother: family.names[k])
   })
 
   Flock(members, 0)
@@ -128,13 +131,15 @@ test "every place can get a fresh goat with a name of its own, and so can the ki
 
   expect market.purchase().cost() == 460 and market.refusals(ledger_with(460)) == []
   var world = World.arrive(2, market.leavers())
-  expect Set.of(world.bodies.map(body => body.name)).size == 23
+  expect Set.of(world.bodies.map(body => body.who.name)).size == 23
   for body in world.bodies {
-    expect flock.members.all(was => was.name != body.name and was.mother != body.name)
+    expect flock.members.all(
+      was => was.who.name != body.who.name and was.who.mother != body.who.name
+    )
   }
 
   run_for(edit world, 700)
-  expect Set.of(world.bodies.map(body => body.name)).size == 36
+  expect Set.of(world.bodies.map(body => body.who.name)).size == 36
 }
 
 test "at a later market a fresh goat is younger than those it left with, and older than any kid" {
@@ -144,6 +149,6 @@ test "at a later market a fresh goat is younger than those it left with, and old
   fresh = names_of(members, :saanen)[7]
   expect not names_of(flock_with(0).members, :saanen).has(fresh)
 
-  for k in 0..7 { members.push(Member { ..members[4], name: "Kid {k}" }) }
+  for k in 0..7 { members.push(copy_of(members[4], "Kid {k}")) }
   expect names_of(Market(Flock(members, 0), 3).leavers().members, :saanen)[..2] == [fresh, "Kid 0"]
 }

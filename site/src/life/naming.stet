@@ -19,8 +19,8 @@ pub fn reading_of(name: Str) -> Text {
 
 pub spec fn is_usable(name: Str, present: Str, bodies: [Body]) -> Bool {
   reading_of(name) != "" and unicode.grapheme_count(name) <= 12 and every body in bodies {
-    (body.name == present or reading_of(body.name) != reading_of(name))
-      and if body.mother is some(mother) {
+    (body.who.name == present or reading_of(body.who.name) != reading_of(name))
+      and if body.who.mother is some(mother) {
         mother == present or reading_of(mother) != reading_of(name)
       }
   }
@@ -33,8 +33,8 @@ pub fn refusal_of(name: Str, present: Str, bodies: [Body]) -> Refusal? {
 
   if reading_of(name).is_empty() { return :empty }
   if unicode.grapheme_count(name) > most_characters { return :too_long }
-  if bodies.any(body => is_taken_by(body.name, name, present)) { return :another_goats }
-  if bodies.any(body => body.mother is some(mother) and is_taken_by(mother, name, present)) {
+  if bodies.any(body => is_taken_by(body.who.name, name, present)) { return :another_goats }
+  if bodies.any(body => body.who.mother is some(mother) and is_taken_by(mother, name, present)) {
     return :retired_mothers
   }
 

@@ -1,10 +1,11 @@
 import ./family
 import ./flock { Flock, Member }
+import ./identity { Identity }
 import ./market { Market, flock_with, largest_flock }
 import ./world { World, bear_kid, next_hillside, run_for }
 
 pub fn id_of(world: World, name: Str) -> Size {
-  world.bodies.find_where(body => body.name == name) else panic("There's no {name}.")
+  world.bodies.find_where(body => body.who.name == name) else panic("There's no {name}.")
 }
 
 // Daisy has retired, but her kid Button is here, and so are Pearl and her kid Sprout.
@@ -27,7 +28,7 @@ test "a name loses the spaces at its ends, and is otherwise kept as it was typed
   )
 
   var world = World(1)
-  expect world.rename(1, typed) is none and world.bodies[1].name == name
+  expect world.rename(1, typed) is none and world.bodies[1].who.name == name
 }
 
 test "an accented letter or an emoji is one character, however it's typed" {
@@ -35,7 +36,7 @@ test "an accented letter or an emoji is one character, however it's typed" {
   var world = World(1)
   expect world.rename(1, character.repeat(12)) is none
   expect world.rename(1, character.repeat(13)) == Refusal.too_long
-  expect world.bodies[1].name == character.repeat(12)
+  expect world.bodies[1].who.name == character.repeat(12)
 }
 
 test "a refused name changes nothing" {
@@ -66,46 +67,43 @@ test "a name is free once its goat has given it up, or has retired and left no k
   var world = second_hill()
   (pearl, sprout) = (id_of(world, "Pearl"), id_of(world, "Sprout"))
   expect world.rename(pearl, "Ivy") is none and world.rename(sprout, "Pearl") is none
-  expect (world.bodies[sprout].name, world.bodies[sprout].mother) == ("Pearl", "Ivy")
+  expect (world.bodies[sprout].who.name, world.bodies[sprout].who.mother) == ("Pearl", "Ivy")
 }
 
 test "a kid keeps to her renamed mother until she's grown, on this hill and the next" {
   var world = World(1)
   run_for(edit world, 46)
-  mother = id_of(world, world.bodies[23].mother else panic("The kid has no mother."))
-  expect world.rename(mother, "Duchess") is none and world.bodies[23].mother == "Duchess"
+  mother = id_of(world, world.bodies[23].who.mother else panic("The kid has no mother."))
+  expect world.rename(mother, "Duchess") is none and world.bodies[23].who.mother == "Duchess"
 
   next = next_hillside(world, 2)
-  expect family.guardian_of(next.bodies[id_of(next, "Button")], next.bodies)?.name == "Duchess"
-  while not world.bodies[23].is_grown() {
+  expect family.guardian_of(next.bodies[id_of(next, "Button")], next.bodies)?.who.name == "Duchess"
+  while not world.bodies[23].who.is_grown() {
     expect family.guardian_of(world.bodies[23], world.bodies)?.id == mother
     run_for(edit world, 1)
   }
 }
 
-test "no kid or fresh goat is given a name that I've used, or a renamed goat's first name" {
+test "no kid or fresh goat is given a name that I've used, or a renamed goat's birth name" {
   var world = World(1)
   expect world.rename(0, "Queenie") is none and world.rename(0, "Button") is none
-  expect Market(world.flock(), 2).lots[23].member.name == "Sprout"
+  expect Market(world.flock(), 2).lots[23].member.who.name == "Sprout"
   run_for(edit world, 46)
-  expect world.bodies[23].name == "Sprout"
+  expect world.bodies[23].who.name == "Sprout"
 }
 
 test "there are names for all 23 fresh goats, even if I've used up as many as I can" {
-  members = List.filled_by(36, k => Member {
-    ..largest_flock().members[k],
-    birth_name: family.names[72 + k],
-  })
-
-  expect Set.of(Market(Flock(members, 0), 2).lots.map(lot => lot.member.name)).size == 36 + 23
+  var members = copy largest_flock().members
+  for k, edit member in members { member.who.birth_name = family.names[72 + k] }
+  expect Set.of(Market(Flock(members, 0), 2).lots.map(lot => lot.member.who.name)).size == 36 + 23
 }
 
 // Its names are replaced by the numbers of the goats that they mean.
 fn nameless(world: World) -> List<(Body, Size?)> {
   world.bodies.map(
     body => (
-      Body { ..body, name: "", birth_name: none, mother: none },
-      world.bodies.find_where(other => body.mother == other.name),
+      Body { ..body, who: Identity { ..body.who, name: "", birth_name: none, mother: none } },
+      world.bodies.find_where(other => body.who.mother == other.who.name),
     )
   )
 }
@@ -168,18 +166,18 @@ test "a name with such characters is kept as typed, and no other goat is then gi
   // It's the name that the next kid or fresh goat would get.
   typed = disguised("Button", places)
   var world = World(1)
-  expect world.rename(0, typed) is none and world.bodies[0].name == unicode.trim(typed)
+  expect world.rename(0, typed) is none and world.bodies[0].who.name == unicode.trim(typed)
   expect world.rename(1, "Button") == Refusal.another_goats
-  expect Market(world.flock(), 2).lots[23].member.name == "Sprout"
+  expect Market(world.flock(), 2).lots[23].member.who.name == "Sprout"
   bear_kid(edit world)
-  expect world.bodies[23].name == "Sprout"
+  expect world.bodies[23].who.name == "Sprout"
 }
 
 test "nor is a newcomer given the name of a retired mother who had such characters in hers" {
   var members = copy second_hill().flock().members
-  members[0].mother = "Pickle\u{200b}"
-  expect Market(Flock(members, 0), 2).lots.all(lot => lot.member.name != "Pickle")
+  members[0].who.mother = "Pickle\u{200b}"
+  expect Market(Flock(members, 0), 2).lots.all(lot => lot.member.who.name != "Pickle")
   var world = World.arrive(2, Flock(members, 0))
   for _ in 0..4 { bear_kid(edit world) }
-  expect world.bodies.size == 27 and world.bodies.all(body => body.name != "Pickle")
+  expect world.bodies.size == 27 and world.bodies.all(body => body.who.name != "Pickle")
 }

@@ -79,7 +79,7 @@ fn Onlooker.check_eating(edit self, before: World, after: World) {
     if goat.mouthfuls() == was.mouthfuls() { continue }
 
     eater = before.bodies[id]
-    :eating(plot, _) = eater.activity else panic("{eater.name} wasn't drawn eating.")
+    :eating(plot, _) = eater.activity else panic("{eater.who.name} wasn't drawn eating.")
     plant = after.pasture.plants[plot]
     food = plant.food
     expect plots_apart(eater.walker.at, root_of(plot)) <= 1
@@ -123,7 +123,7 @@ fn Onlooker.check_left_alone(edit self, world: World, tree: Plot) {
 }
 
 fn birthplace(before: World, after: World, kid: Int) -> Vec2 {
-  mother = before.bodies.first_where(body => after.bodies[kid].mother == body.name)
+  mother = before.bodies.first_where(body => after.bodies[kid].who.mother == body.who.name)
     else panic("The kid has no mother.")
   vec2(mother.walker.at.x, min(mother.walker.at.y + 0.6, 28.7))
 }

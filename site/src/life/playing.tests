@@ -44,7 +44,9 @@ test "a careful player can clear each of the first eight hills in ten minutes" {
 
 // The herd book finds a mother by her name, so that must never come to mean a younger goat.
 fn are_mothers_elders(world: World) -> Bool {
-  world.bodies.all(body => world.bodies[body.id..].all(younger => body.mother != younger.name))
+  world.bodies.all(
+    body => world.bodies[body.id..].all(younger => body.who.mother != younger.who.name)
+  )
 }
 
 test "a careful player can clear the first eight hills in a row, with the herds from the hill before" {
@@ -139,7 +141,7 @@ test "a job ends at the same moment with the same bill, if I rename a mother and
   while plain.bodies.size == 23 { plain.step(0.1) }
 
   var renamed = copy plain
-  mother = id_of(renamed, renamed.bodies[23].mother else panic("The kid has no mother."))
+  mother = id_of(renamed, renamed.bodies[23].who.mother else panic("The kid has no mother."))
   expect renamed.rename(mother, "Duchess") is none and renamed.rename(23, "Little Miss") is none
   work(edit plain, herds, 600, true)
   work(edit renamed, herds, 600, true)
@@ -147,5 +149,6 @@ test "a job ends at the same moment with the same bill, if I rename a mother and
   // The books count the seconds of hire, and stop when the job ends.
   expect plain.job.outcome() == Outcome.cleared and renamed.job == plain.job
   expect renamed.time == plain.time and renamed.pasture == plain.pasture
-  expect renamed.bodies[24..].map(kid => kid.name) == plain.bodies[24..].map(kid => kid.name)
+  expect renamed.bodies[24..].map(kid => kid.who.name)
+    == plain.bodies[24..].map(kid => kid.who.name)
 }

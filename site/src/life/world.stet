@@ -17,6 +17,7 @@ import ./goatherd { Errand, Goatherd }
 import ./ground { inside_walls, plot_under, root_of, somewhere_near }
 import ./herd { Herd }
 import ./hillside
+import ./identity { Identity }
 import ./naming
 import ./thought
 import ./walker { Walker }
@@ -42,14 +43,14 @@ pub type World {
   // doubt.
   claim @bodies.size == @pasture.goats.size and every id, body in @bodies { body.id == id }
   claim every id, body in @bodies {
-    every earlier in 0..id { @bodies[earlier].name != body.name }
+    every earlier in 0..id { @bodies[earlier].who.name != body.who.name }
   }
   // A goat keeps her names, and her mother's, until the player renames one of them.
   claim every pub method except [rename] {
     @bodies.size >= old @bodies.size and every id, was in old @bodies {
-      @bodies[id].name == was.name
-        and @bodies[id].birth_name == was.birth_name
-        and @bodies[id].mother == was.mother
+      @bodies[id].who.name == was.who.name
+        and @bodies[id].who.birth_name == was.who.birth_name
+        and @bodies[id].who.mother == was.who.mother
     }
   }
   // Each pot of wash is either in hand or on a tree.
@@ -96,7 +97,7 @@ pub fn World.new(seed: Int) -> World {
   for breed in Breed.all {
     for _ in 0..breed.head_count {
       goat = breed.raise_goat(edit world.rng)
-      world.line_up(goat, family.unused_name(world.bodies), breed, none)
+      world.line_up(Identity { name: family.unused_name(world.bodies), breed }, goat)
     }
   }
 
@@ -116,14 +117,7 @@ pub fn World.arrive(seed: Int, flock: Flock) -> World {
     invariant world.is_new_job() and world.bodies.size == done
     invariant every id in 0..done { world.has_goat(id, flock.members[id]) }
 
-    world.line_up(
-      member.goat,
-      member.name,
-      member.breed,
-      member.mother,
-      growth: member.growth,
-      birth_name: member.birth_name,
-    )
+    world.line_up(member.who, member.goat)
   }
 
   world
@@ -134,30 +128,13 @@ pub fn World.flock(self) -> Flock {
   claim result.pots == @pots_of_wash and result.members.size == @bodies.size
   claim every id, member in result.members { @has_goat(id, member) }
 
-  members = @bodies.map(body => Member {
-    name: body.name,
-    birth_name: body.birth_name,
-    breed: body.breed,
-    mother: body.mother,
-    growth: body.growth,
-    goat: @pasture.goats[body.id],
-  })
-
+  members = @bodies.map(body => Member { who: body.who, goat: @pasture.goats[body.id] })
   Flock(members, @pots_of_wash)
 }
 
 // It compares whole bodies, so that a field that's added to them can't be left behind.
 pub spec fn World.has_goat(self, id: Int, member: Member) -> Bool {
-  spec body = Body {
-    id: 0,
-    name: member.name,
-    birth_name: member.birth_name,
-    breed: member.breed,
-    mother: member.mother,
-    growth: member.growth,
-    walker: @bodies[id].walker,
-  }
-
+  spec body = Body { id: 0, who: member.who, walker: @bodies[id].walker }
   is_same_goat(@bodies[id], body) and @pasture.goats[id] == member.goat
 }
 
@@ -200,32 +177,25 @@ fn survey(pasture: Pasture) -> Survey {
 }
 
 // A new herd stands in two staggered lines.
-fn World.line_up(
-  edit self,
-  goat: Goat,
-  name: Str,
-  breed: Breed,
-  mother: Text?,
-  growth: F32 = 1,
-  birth_name: Text? = none,
-) {
-  proved require every body in @bodies { body.name != name }
+fn World.line_up(edit self, who: Identity, goat: Goat) {
+  proved require every body in @bodies { body.who.name != who.name }
   spec id = old @bodies.size
 
   claim @pasture.goats == old @pasture.goats + [goat] and @pasture.plants == old @pasture.plants
   claim @job == old @job and every other, was in old @bodies { is_same_goat(@bodies[other], was) }
-  claim @bodies[id].name == name and @bodies[id].breed == breed and @bodies[id].mother == mother
-  claim identical(@bodies[id].growth, growth) and @bodies[id].birth_name == birth_name
+  claim identical(@bodies[id].who, who)
 
+  breed = who.breed
   k = @goats_of(breed).size
   offset = vec2(F32(k) - F32(breed.head_count) / 2, F32(k % 2) * 2 - 0.8)
   at = inside_walls(somewhere_near(edit @rng, @herd(breed).camp + offset, 0.3))
   walker = Walker { at, facing: if @rng.chance(0.5) { 1 } else { -1 } }
-  @admit(goat, Body { id: @bodies.size, name, birth_name, breed, mother, growth, walker })
+  @admit(goat, Body { id: @bodies.size, who, walker })
 }
 
 fn World.admit(edit self, goat: Goat, body: Body) {
-  proved require body.id == @bodies.size and every other in @bodies { other.name != body.name }
+  proved require body.id == @bodies.size
+    and every other in @bodies { other.who.name != body.who.name }
 
   @pasture.admit(goat, plot_under(body.walker.at))
   @bodies.push(body)
@@ -246,7 +216,7 @@ pub fn World.destination_of(self, breed: Breed) -> Herd {
 }
 
 pub fn World.goats_of(self, breed: Breed) -> List<Goat> {
-  @bodies.filter(body => body.breed == breed).map(body => @pasture.goats[body.id])
+  @bodies.filter(body => body.who.breed == breed).map(body => @pasture.goats[body.id])
 }
 
 pub fn World.plots_with(self, food: Food) -> List<Plot> {
@@ -293,41 +263,47 @@ pub fn World.wash_tree(edit self, at: Vec2) -> Bool {
 // Her kids call her by the new name too. Returns the reason if it's refused.
 pub fn World.rename(edit self, id: Size, typed: Str) -> naming.Refusal? {
   spec wanted = unicode.trim(typed)
-  spec was_called = old @bodies[id].name
+  spec was_called = old @bodies[id].who.name
 
   claim (result is none)
     == (wanted == was_called or naming.is_usable(wanted, was_called, old @bodies))
   claim if result is not none or wanted == was_called { identical(self, old self) }
-  claim if result is none { @bodies[id].name == wanted }
+  claim if result is none { @bodies[id].who.name == wanted }
 
   // Nothing changes but her name, wherever it's written.
   claim identical(self, World { ..old self, bodies: @bodies }) and @bodies.size == old @bodies.size
   claim every k, was in old @bodies {
     identical(@bodies[k], Body {
       ..was,
-      name: if k == id { @bodies[id].name } else { was.name },
-      birth_name: @bodies[k].birth_name,
-      mother: if was.mother == was_called { @bodies[id].name } else { was.mother },
+      who: Identity {
+        ..was.who,
+        name: if k == id { @bodies[id].who.name } else { was.who.name },
+        birth_name: @bodies[k].who.birth_name,
+        mother: if was.who.mother == was_called { @bodies[id].who.name } else { was.who.mother },
+      },
     })
   }
 
   // No goat changes her build, and no kid loses its mother or gains another.
-  claim every k, was in old @bodies { @bodies[k].first_name() == was.first_name() }
+  claim every k, was in old @bodies {
+    (@bodies[k].who.birth_name else @bodies[k].who.name) == (was.who.birth_name else was.who.name)
+  }
+
   claim every kid, was in old @bodies {
     every k, other in old @bodies {
-      (@bodies[kid].mother == @bodies[k].name) == (was.mother == other.name)
+      (@bodies[kid].who.mother == @bodies[k].who.name) == (was.who.mother == other.who.name)
     }
   }
 
   name = unicode.trim(typed)
-  present = copy @bodies[id].name
+  present = copy @bodies[id].who.name
   if name == present { return none }
   if naming.refusal_of(name, present, @bodies) is some(refusal) { return refusal }
 
-  if @bodies[id].birth_name is none { @bodies[id].birth_name = present }
-  @bodies[id].name = name
+  if @bodies[id].who.birth_name is none { @bodies[id].who.birth_name = present }
+  @bodies[id].who.name = name
   for edit body in @bodies {
-    if body.mother == present { body.mother = name }
+    if body.who.mother == present { body.who.mother = name }
   }
 
   none
@@ -457,19 +433,17 @@ fn World.give_birth(edit self) {
   // A kid joins the herd of the mother that it's named for, and has exactly her likes and dislikes.
   claim if @bodies.size > id {
     any parent in old @bodies {
-      @bodies[id].mother == parent.name
-        and @bodies[id].breed == parent.breed
+      @bodies[id].who.mother == parent.who.name
+        and @bodies[id].who.breed == parent.who.breed
         and @pasture.goats[id].takes_after(@pasture.goats[parent.id])
     }
   }
 
   mother = family.choose_mother(@bodies, @pasture.goats, edit @rng) else return
+  name = family.unused_name(@bodies)
   kid = Body {
     id: @bodies.size,
-    name: family.unused_name(@bodies),
-    breed: mother.breed,
-    mother: mother.name,
-    growth: 0,
+    who: Identity { name, breed: mother.who.breed, mother: mother.who.name, growth: 0 },
     walker: Walker { at: inside_walls(mother.walker.at + vec2(0, 0.6)) },
   }
 
@@ -498,7 +472,7 @@ fn World.look_for_grazing(edit self) {
 }
 
 fn World.step_goat(edit self, id: Size, seconds: F32) {
-  herd = @herd(@bodies[id].breed)
+  herd = @herd(@bodies[id].who.breed)
   if @goatherd.is_followed_by(herd.breed) {
     @bodies[id].hurry_to(@goatherd.walker.at - @goatherd.walker.velocity * 0.25)
   } else if @bodies[id].is_undecided() {

@@ -25,7 +25,7 @@ pub fn send(edit world: World, breed: Breed, to: Vec2) {
 }
 
 fn is_gathered(world: World, breed: Breed, at: Vec2) -> Bool {
-  world.bodies.all(body => body.breed != breed or body.walker.distance_to(at) < 7)
+  world.bodies.all(body => body.who.breed != breed or body.walker.distance_to(at) < 7)
 }
 
 pub fn eaten_by(world: World, breed: Breed, food: Food) -> Int {
@@ -48,7 +48,7 @@ test "herds that wait on the verge stay fed, eat only clover and learn nothing" 
   // Nobody is on the hill, since a herd that works beside the lane can be seen from the verge.
   var world = World(2)
   world.herds[0] = Herd.waiting(:toggenburg)
-  for edit body in world.bodies { body.walker.at = world.herds[Int(body.breed)].camp }
+  for edit body in world.bodies { body.walker.at = world.herds[Int(body.who.breed)].camp }
   for _ in 0..20 {
     run_for(edit world, 10)
     for breed in Breed.all {
@@ -103,7 +103,7 @@ test "a kid is born with its mother's likings, and keeps close to her" {
   while world.bodies.size == 23 { world.step(0.1) }
   kid = copy world.bodies[23]
   mother = copy family.guardian_of(kid, world.bodies) else panic("The kid has no mother.")
-  expect kid.breed == mother.breed
+  expect kid.who.breed == mother.who.breed
   for food in Food.all {
     expect world.pasture.goats[23].taste(food).liking()
       == world.pasture.goats[mother.id].taste(food).liking()
@@ -123,7 +123,7 @@ fn world_of_individuals(seed: Int) -> World {
   var world = World.without_goats(seed)
   for id, body in World(seed).bodies {
     goat = Goat([:tried(50), :tried(id * 8 - 90), :seen(2), :unknown, :unknown, :unknown])
-    world.line_up(goat, body.name, body.breed, none)
+    world.line_up(body.who, goat)
   }
 
   world
@@ -133,11 +133,11 @@ test "a kid takes after the mother that it's named for, and not the rest of her 
   var world = world_of_individuals(each(1..=3))
   for id in 23..36 {
     world.give_birth()
-    mother = world.bodies.find_where(body => world.bodies[id].mother == body.name)
+    mother = world.bodies.find_where(body => world.bodies[id].who.mother == body.who.name)
       else panic("The kid has no mother.")
     kid = world.pasture.goats[id]
     expect kid.taste(:bramble) == :tried(mother * 8 - 90) and kid.taste(:thistle) == :unknown
-    expect kid.hunger == 40 and world.bodies[id].breed == world.bodies[mother].breed
+    expect kid.hunger == 40 and world.bodies[id].who.breed == world.bodies[mother].who.breed
   }
 }
 
@@ -148,8 +148,8 @@ test "the herds stop growing, and take their youngest goats and their tastes to 
   expect world.bodies.size == family.most_goats
 
   next = next_hillside(world, 2)
-  expect next.bodies.size == 23 and Set.of(next.bodies.map(body => body.name)).size == 23
-  expect next.bodies.count(body => body.mother is not none) > 8
+  expect next.bodies.size == 23 and Set.of(next.bodies.map(body => body.who.name)).size == 23
+  expect next.bodies.count(body => body.who.mother is not none) > 8
   expect fans_of(next, :saanen, :bramble) >= 6
   expect next.job.brambles_cleared() == 0
   expect Breed.all.map(breed => next.goats_of(breed).size) == [4, 8, 5, 6]
@@ -157,7 +157,8 @@ test "the herds stop growing, and take their youngest goats and their tastes to 
   // What a goat has only seen, and the mouthfuls that it has taken, go with it too.
   expect next.pasture.goats.any(goat => Food.all.any(food => goat.taste(food) is :seen(_)))
   for body in next.bodies {
-    id = world.bodies.find_where(was => was.name == body.name) else panic("It's a stranger.")
+    id = world.bodies.find_where(was => was.who.name == body.who.name)
+      else panic("It's a stranger.")
     expect next.pasture.goats[body.id] == world.pasture.goats[id]
   }
 }
@@ -166,9 +167,9 @@ test "a newborn is still a kid at its mother's heel on the next hillside" {
   var world = World(1)
   run_for(edit world, 46)
   next = next_hillside(world, 2)
-  kid = next.bodies.first_where(body => body.mother is not none) else panic("There's no kid.")
-  expect kid.growth == world.bodies[23].growth and not kid.is_grown()
-  expect family.guardian_of(kid, next.bodies)?.name == kid.mother
+  kid = next.bodies.first_where(body => body.who.mother is not none) else panic("There's no kid.")
+  expect kid.who.growth == world.bodies[23].who.growth and not kid.who.is_grown()
+  expect family.guardian_of(kid, next.bodies)?.who.name == kid.who.mother
 }
 
 test "however the herds are led, the rules' view of each goat matches the one that's drawn" (
@@ -227,7 +228,7 @@ test "any tree that's washed before the Guernseys come lives, and puts them off 
     world.step(0.1)
     expect world.pasture.plants[tree].size >= 6
     for body in world.bodies {
-      if body.breed == :guernsey and body.activity == :aching { sufferers.add(body.name) }
+      if body.who.breed == :guernsey and body.activity == :aching { sufferers.add(body.who.name) }
     }
   }
 
@@ -242,7 +243,7 @@ test "keen goats graze around a tree that's washed at 3 mouthfuls, until it has 
   (world.pasture, world.bodies) = (Pasture(plants), [])
   world.herds[Int(Breed.guernsey)].camp = root_of(tree)
   for name in ["Honey", "Pippin"] {
-    world.line_up(Breed.guernsey.raise_goat(edit world.rng), name, :guernsey, none)
+    world.line_up(Identity { name, breed: :guernsey }, Breed.guernsey.raise_goat(edit world.rng))
   }
 
   expect world.wash_tree(root_of(tree))
@@ -286,12 +287,9 @@ test "the survey counts the mouthfuls of brambles and of thistles, and the livin
 test "a dislike fades once each morning, however quickly the frames come" {
   frames_a_second = each(10, 60, 144)
   var world = World.without_goats(1)
-  world.line_up(
-    Goat([:tried(50), :unknown, :unknown, :unknown, :tried(-80), :unknown]),
-    "Mabel",
-    :saanen,
-    none,
-  )
+  world.line_up(Identity { name: "Mabel", breed: :saanen }, Goat([
+    :tried(50), :unknown, :unknown, :unknown, :tried(-80), :unknown,
+  ]))
   for (time, day, liking) in [(89.9, 1, -80), (90.0, 2, -68), (179.9, 2, -68), (180.0, 3, -56)] {
     while world.time < time { world.step(1 / F32(frames_a_second)) }
     expect world.day() == day and world.pasture.goats[0].taste(:ragwort) == :tried(liking)
@@ -316,6 +314,6 @@ test "a hill that's left alone for 200 seconds always goes the same way" {
   var world = World(1)
   run_for(edit world, 200)
   expect (world.day(), world.job.brambles_cleared(), world.job.bill().total()) == (3, 12, 47)
-  expect world.bodies[23..].map(kid => (kid.name, kid.mother else ""))
+  expect world.bodies[23..].map(kid => (kid.who.name, kid.who.mother else ""))
     == [("Button", "Tilly"), ("Sprout", "Pippin"), ("Pickle", "Snowdrop"), ("Midge", "Domino")]
 }

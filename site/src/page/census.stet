@@ -35,8 +35,8 @@ pub fn Census.new(world: World) -> Census {
     job: world.job,
     pots_of_wash: world.pots_of_wash,
     herds: Breed.all.map(breed => count_herd(world, breed)),
-    births: world.bodies.filter_map(body => (body.name, try body.mother)),
-    tree_raiders: world.bodies.first_where(body => is_raiding(world, body))?.breed,
+    births: world.bodies.filter_map(body => (body.who.name, try body.who.mother)),
+    tree_raiders: world.bodies.first_where(body => is_raiding(world, body))?.who.breed,
   }
 }
 

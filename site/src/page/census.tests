@@ -21,12 +21,12 @@ test "a herd's count follows its own goats, as they watch, go hungry and give bi
   expect census.herd(:saanen).opinions[Int(Food.bramble)].summary() == "Brambles: 8 curious"
   expect census.herd(:bagot).opinions[Int(Food.bramble)].summary() == "Brambles: unfamiliar"
 
-  heads = Breed.all.map(breed => world.bodies.count(body => body.breed == breed))
+  heads = Breed.all.map(breed => world.bodies.count(body => body.who.breed == breed))
   expect census.herds.map(herd => herd.status())
     == ["{heads[0]} on hire", "8 of 8 very hungry", "{heads[2]} waiting", "{heads[3]} waiting"]
   expect census.herds.map(herd => herd.is_short_of_food) == [false, true, false, false]
 
-  mother = world.bodies[23].mother else panic("The kid has no mother.")
+  mother = world.bodies[23].who.mother else panic("The kid has no mother.")
   expect heads.sum() == 24 and census.births == [("Button", mother)]
 }
 

@@ -30,9 +30,9 @@ pub Entry is fields.Fields
 fn entry_for(body: Body, goat: Goat) -> Entry {
   Entry {
     id: body.id,
-    name: body.name,
-    herd: body.breed.label,
-    mother: body.mother else "",
+    name: body.who.name,
+    herd: body.who.breed.label,
+    mother: body.who.mother else "",
     clover: liking(goat, :clover),
     bramble: liking(goat, :bramble),
     thistle: liking(goat, :thistle),
@@ -49,7 +49,7 @@ fn liking(goat: Goat, food: Food) -> Int? {
 
 fn is_curious(name: Str, food: Food) -> Bool {
   game.world.bodies.any(body => {
-    body.name == name and game.world.pasture.goats[body.id].taste(food) is :seen(_)
+    body.who.name == name and game.world.pasture.goats[body.id].taste(food) is :seen(_)
   })
 }
 

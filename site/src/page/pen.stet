@@ -25,8 +25,8 @@ fn columns() -> List<Column> {
 fn rows_of(lots: [Lot], breed: Breed) -> List<Row> {
   var rows = List<Row>()
   for k, lot in lots {
-    if lot.member.breed == breed and (lot.is_ticked or not lot.is_fresh) {
-      rows.push(Row { name: lot.member.name, lot: k })
+    if lot.member.who.breed == breed and (lot.is_ticked or not lot.is_fresh) {
+      rows.push(Row { name: lot.member.who.name, lot: k })
     }
   }
 
@@ -88,11 +88,13 @@ pub view Pen(breed: Breed, edit choices: Market) {
 
 // The goats that are going stand at the fence, with a gap for each place that's still to fill.
 view Paddock(breed: Breed, lots: [Lot]) {
-  going = lots.filter(lot => lot.is_ticked and lot.member.breed == breed)
+  going = lots.filter(lot => lot.is_ticked and lot.member.who.breed == breed)
 
   <div class="paddock" aria-hidden="true">
-    for lot in going key lot.member.name {
-      <span style.scale={F64(0.56 + 0.44 * lot.member.growth)}><GoatPicture breed={breed}/></span>
+    for lot in going key lot.member.who.name {
+      <span style.scale={F64(0.56 + 0.44 * lot.member.who.growth)}>
+        <GoatPicture breed={breed}/>
+      </span>
     }
     for k in going.size..breed.head_count { <span class="gap"><GoatPicture breed={breed}/></span> }
   </div>
@@ -107,12 +109,12 @@ view GoatName(lot: Lot, on.tick: Bool) {
     } else {
       <input
         type="checkbox"
-        aria-label="Take {member.name}"
+        aria-label="Take {member.who.name}"
         checked={lot.is_ticked}
         on.change={on.tick(checked)}
       />
     }
-    <span class="name">{member.name}</span>
+    <span class="name">{member.who.name}</span>
     if member.goat.taste(:apple).is_liked() {
       <span class="raider" role="img" aria-label="Likes apple leaves" data-tip="Likes apple leaves">
         <Icon name={icons.apple}/>

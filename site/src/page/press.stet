@@ -60,7 +60,7 @@ fn intent_at(uv: Vec2, click: Click?) -> Intent {
   at = settings.camera.place_of(uv)
   if settings.switches.is_washing { return :wash(slope.to_ground(at), click) }
   chosen = settings.outlook.chosen_herd
-  breed = goat_at(game.world, at)?.breed else chosen
+  breed = goat_at(game.world, at)?.who.breed else chosen
   if breed == chosen { :lead(uv) } else { :choose(breed) }
 }
 

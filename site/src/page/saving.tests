@@ -106,5 +106,5 @@ test "a renamed goat is saved with both of her names" {
   world.give_up()
   career.end_job(world)
   mabel = market_of(decode(encode(career)) else panic("It can't be read.")).lots[0].member
-  expect mabel.name == name and mabel.birth_name == "Mabel"
+  expect mabel.who.name == name and mabel.who.birth_name == "Mabel"
 }
