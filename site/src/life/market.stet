@@ -3,10 +3,9 @@ import random
 import ../rules/food { Food }
 import ../rules/ledger { Ledger, Purchase }
 import ./breed { Breed }
-import ./family
 import ./flock { Flock, Member, Pots, most_pots }
 import ./identity { Identity }
-import ./naming { reading_of }
+import ./naming
 
 // One of the player's own goats, or a fresh one that's for sale. It goes if it `is_ticked`.
 pub data Lot { member: Member, is_fresh: Bool, is_ticked: Bool }
@@ -59,7 +58,8 @@ pub fn Market.new(flock: Flock, seed: Int) -> Market {
   for breed in Breed.all {
     for _ in 0..breed.head_count {
       goat = breed.raise_goat(edit rng)
-      member = Member { who: Identity { name: unused_name(lots), breed }, goat }
+      name = naming.unused_name(lots.map(lot => lot.member.who))
+      member = Member { who: Identity { name, breed }, goat }
       lots.push(Lot { member, is_fresh: true, is_ticked: false })
     }
   }
@@ -77,25 +77,6 @@ spec fn is_newcomer(member: Member, flock: Flock) -> Bool {
         and other.who.birth_name != member.who.name
         and other.who.mother != member.who.name
     }
-}
-
-fn unused_name(lots: [Lot]) -> Text {
-  claim every lot in lots {
-    lot.member.who.name != result
-      and lot.member.who.birth_name != result
-      and lot.member.who.mother != result
-  }
-
-  claim every lot in lots {
-    reading_of(lot.member.who.name) != reading_of(result)
-      and if lot.member.who.mother is some(mother) { reading_of(mother) != reading_of(result) }
-  }
-
-  family.name_unlike(
-    lots.map(lot => lot.member.who.name)
-      + lots.map(lot => lot.member.who.birth_name else "")
-      + lots.map(lot => lot.member.who.mother else "")
-  )
 }
 
 // ## Choosing

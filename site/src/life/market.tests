@@ -115,7 +115,7 @@ test "the free pot counts first, and I never arrive with more than six" {
 pub fn largest_flock() -> Flock {
   first = World(1).flock().members
   members = List.filled_by(36, k => {
-    copy_of(first[k % 23], family.names[36 + k], mother: family.names[k])
+    copy_of(first[k % 23], naming.names[36 + k], mother: naming.names[k])
   })
 
   Flock(members, 0)

@@ -1,6 +1,6 @@
+import ./body { Body }
 import ./family
 import ./flock { Flock, Member }
-import ./identity { Identity }
 import ./market { Market, flock_with, largest_flock }
 import ./world { World, bear_kid, next_hillside, run_for }
 
@@ -94,7 +94,7 @@ test "no kid or fresh goat is given a name that I've used, or a renamed goat's b
 
 test "there are names for all 23 fresh goats, even if I've used up as many as I can" {
   var members = copy largest_flock().members
-  for k, edit member in members { member.who.birth_name = family.names[72 + k] }
+  for k, edit member in members { member.who.birth_name = names[72 + k] }
   expect Set.of(Market(Flock(members, 0), 2).lots.map(lot => lot.member.who.name)).size == 36 + 23
 }
 
@@ -116,7 +116,7 @@ test "whatever I call my goats, they do just what they would have, on this hill 
   var plain = World(1), renamed = World(1)
   for turn, choices in renamings {
     for (goat, name) in choices {
-      _ = renamed.rename(goat % renamed.bodies.size, family.names[name % 48])
+      _ = renamed.rename(goat % renamed.bodies.size, names[name % 48])
     }
 
     if turn == 1 {

@@ -97,7 +97,7 @@ pub fn World.new(seed: Int) -> World {
   for breed in Breed.all {
     for _ in 0..breed.head_count {
       goat = breed.raise_goat(edit world.rng)
-      world.line_up(Identity { name: family.unused_name(world.bodies), breed }, goat)
+      world.line_up(Identity { name: naming.unused_name(world.identities()), breed }, goat)
     }
   }
 
@@ -215,6 +215,8 @@ pub fn World.destination_of(self, breed: Breed) -> Herd {
   herd
 }
 
+fn World.identities(self) -> List<Identity> { @bodies.map(body => body.who) }
+
 pub fn World.goats_of(self, breed: Breed) -> List<Goat> {
   @bodies.filter(body => body.who.breed == breed).map(body => @pasture.goats[body.id])
 }
@@ -266,7 +268,8 @@ pub fn World.rename(edit self, id: Size, typed: Str) -> naming.Refusal? {
   spec was_called = old @bodies[id].who.name
 
   claim (result is none)
-    == (wanted == was_called or naming.is_usable(wanted, was_called, old @bodies))
+    == (wanted == was_called
+      or naming.is_usable(wanted, was_called, (old @bodies).map(body => body.who)))
   claim if result is not none or wanted == was_called { identical(self, old self) }
   claim if result is none { @bodies[id].who.name == wanted }
 
@@ -298,14 +301,8 @@ pub fn World.rename(edit self, id: Size, typed: Str) -> naming.Refusal? {
   name = unicode.trim(typed)
   present = copy @bodies[id].who.name
   if name == present { return none }
-  if naming.refusal_of(name, present, @bodies) is some(refusal) { return refusal }
-
-  if @bodies[id].who.birth_name is none { @bodies[id].who.birth_name = present }
-  @bodies[id].who.name = name
-  for edit body in @bodies {
-    if body.who.mother == present { body.who.mother = name }
-  }
-
+  if naming.refusal_of(name, present, @identities()) is some(refusal) { return refusal }
+  for edit body in @bodies { body.who = naming.after_renaming(body.who, present, name) }
   none
 }
 
@@ -440,7 +437,7 @@ fn World.give_birth(edit self) {
   }
 
   mother = family.choose_mother(@bodies, @pasture.goats, edit @rng) else return
-  name = family.unused_name(@bodies)
+  name = naming.unused_name(@identities())
   kid = Body {
     id: @bodies.size,
     who: Identity { name, breed: mother.who.breed, mother: mother.who.name, growth: 0 },
