@@ -1,7 +1,7 @@
 // These tests play whole jobs on the page, and read the bill at the end.
 import shading { vec2 }
 import test_tabs { BrowserTab, css, wait }
-import ./art/scene { goat_at }
+import ./art/picking { goat_at }
 import ./art/slope
 import ./helpers/looking { colors_near, is_red }
 import ./helpers/opening { open_game, play_for, reload_when_painted, twin_at_opening }

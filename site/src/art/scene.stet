@@ -22,9 +22,6 @@ import ./trees
 import ./turf
 import ./undergrowth { Undergrowth }
 
-// It's in plots, and is enough to fill the gaps between her legs.
-const margin_round_goat: F32 = 0.25
-
 // What's kept from one frame to the next. It's lost with the GPU, and made again from the world.
 pub type Scene {
   scenery: gpu.Buffer<Mark>,
@@ -109,26 +106,12 @@ fn figures_by_row(world: World, lens: Lens) -> List<List<Mark>> {
   figures
 }
 
-fn from_back_to_front(world: World) -> List<Body> {
+pub fn from_back_to_front(world: World) -> List<Body> {
   world.bodies.sorted_by(body => body.walker.at.y)
 }
 
-fn paint_goat(body: Body, world: World) -> List<Mark> {
+pub fn paint_goat(body: Body, world: World) -> List<Mark> {
   goats.paint(body, world.tree_being_eaten_by(body) is not none, F32(world.time))
-}
-
-// The goat that's drawn at this place in the picture, or the one in front if there are several.
-// Where there's none, it's the nearest that's within the margin.
-pub fn goat_at(world: World, at: Vec2) -> Body? {
-  var found: Body? = none, least_gap = margin_round_goat
-  for body in from_back_to_front(world) {
-    for mark in paint_goat(body, world) {
-      gap = max(mark.distance_to(at), 0)
-      if mark.shape != :haze and gap <= least_gap { (found, least_gap) = (some(body), gap) }
-    }
-  }
-
-  found
 }
 
 // A figure is drawn a row later than it should be, so that a thicket hides only its legs.

@@ -19,6 +19,12 @@ const wash_blue = srgb(0x7fe0f0)
 const fork = vec2(0, 1.15)
 pub const crown = vec2(0, 2.15)
 
+// A press finds a tree anywhere on its target, which is a circle of the ground behind it. That has
+// to cover all that's drawn here from the root to the top of the crown, as trees.tests checks. So
+// if the tree changes size, change these too. They're in plots of ground, which the slope shortens.
+pub const target_to_root = vec2(0, 2.2)
+pub const target_radius: F32 = 3.2
+
 // Turning by this much each time spreads things evenly around a point.
 const golden_angle: F32 = 2.4
 

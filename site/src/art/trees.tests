@@ -1,4 +1,5 @@
 import ../life/world { World }
+import ./picking { tree_at }
 
 test "a press on a tree's trunk or crown washes that tree" (seed: u16) {
   world = World(seed)
@@ -11,9 +12,16 @@ test "a press on a tree's trunk or crown washes that tree" (seed: u16) {
       crown - vec2(1.2, 0),
       vec2(0, 3.4),
     ] {
+      tree = tree_at(world, slope.to_picture(root_of(plot)) - part) else panic("It's missed.")
       var washed = copy world
-      expect washed.wash_tree(slope.to_ground(slope.to_picture(root_of(plot)) - part))
-      expect washed.pasture.plants[plot].is_washed
+      expect washed.wash_tree(tree) and washed.pasture.plants[plot].is_washed
     }
+  }
+}
+
+test "a press on the verge, or just in front of a tree, finds no tree" {
+  world = World(1)
+  for ground in [vec2(20, 27), root_of(world.plots_with(:apple)[0]) + vec2(0, 1.5)] {
+    expect tree_at(world, slope.to_picture(ground)) is none
   }
 }

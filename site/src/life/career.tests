@@ -1,7 +1,6 @@
 import ../rules/job { Job }
 import ../rules/ledger { cleared_job }
 import ./flock { Member, Pots }
-import ./ground { root_of }
 import ./market { flock_with }
 import ./world { run_for }
 
@@ -32,7 +31,7 @@ test "a bill is paid once, and the goats go to market as they were when the hill
   expect (career.ledger.purse(), career.hill_number(), market_of(career).pots_left) == (-50, 1, 3)
 
   run_for(edit world, 60)
-  expect world.wash_tree(root_of(world.plots_with(:apple)[0]))
+  expect world.wash_tree(world.plots_with(:apple)[0])
   career.end_job(world)
   expect (career.ledger.purse(), career.ledger.hills(), market_of(career).pots_left) == (-50, 1, 2)
   expect market_of(career).lots.count(lot => not lot.is_fresh) == 24
@@ -87,7 +86,7 @@ test "whatever is chosen at four markets, the purse, the pots and the goats matc
     expect arrived.size == 23 and kept.all(member => arrived.has(member))
     expect arrived.count(member => own.all(was => was.who.name != member.who.name)) == bought
 
-    for tree in world.plots_with(:apple)[..visit.washes] { _ = world.wash_tree(root_of(tree)) }
+    for tree in world.plots_with(:apple)[..visit.washes] { _ = world.wash_tree(tree) }
     run_for(edit world, 1)
     world.give_up()
     career.end_job(world)

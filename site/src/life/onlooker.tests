@@ -6,7 +6,7 @@ import ../rules/food { Food }
 import ../rules/goat { Goat }
 import ../rules/plots { Plot }
 import ./breed { Breed }
-import ./ground { root_of }
+import ./ground { plot_under, root_of }
 import ./thought { Idea }
 import ./world { World, send }
 
@@ -173,7 +173,7 @@ test "the brief's rules hold through mixing, starving, ragwort and a washed tree
   (seed, frame) = each((1, F32(0.1)), (2, F32(0.1)), (3, F32(1) / 60))
   var world = World(seed), onlooker = Onlooker {}
   tree = middle_of(world, :apple)
-  expect world.wash_tree(tree)
+  expect world.wash_tree(plot_under(tree))
   send(edit world, :guernsey, tree)
   send(edit world, :bagot, middle_of(world, :ragwort))
   world.lead(:saanen, middle_of(world, :thistle))
@@ -200,7 +200,7 @@ test "goats and herds turn away from a washed tree as soon as it's down to 6 mou
     onlooker.watch_step(edit world, 0.1)
   }
 
-  expect world.wash_tree(root_of(tree))
+  expect world.wash_tree(tree)
   onlooker.watch(edit world, 15)
   expect onlooker.steps_with_a_spent_tree > 0
 }
@@ -214,7 +214,7 @@ fn watch_orders(seed: Int, orders: [Order]) {
       :lead(breed, x, y) => send(edit world, breed, vec2(F32(x % 53), F32(y % 30)))
       :hold(breed, x, y) => world.lead(breed, vec2(F32(x % 53), F32(y % 30)))
       :wash(k) => if world.plots_with(:apple).get(k % 10) is some(tree) {
-        _ = world.wash_tree(root_of(tree))
+        _ = world.wash_tree(tree)
       }
     }
 

@@ -19,7 +19,7 @@ fn work(edit world: World, herds: [Breed], seconds: Int, is_careful: Bool) {
     }
 
     for tree in world.bodies.filter_map(body => world.tree_being_eaten_by(body)) {
-      if is_careful { _ = world.wash_tree(root_of(tree)) }
+      if is_careful { _ = world.wash_tree(tree) }
     }
 
     run_for(edit world, 5)

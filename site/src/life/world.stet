@@ -249,15 +249,11 @@ pub fn World.lead(edit self, breed: Breed, to: Vec2) {
 
 pub fn World.put_down_bucket(edit self) { @goatherd.put_down_bucket() }
 
-// Paints the tree whose trunk or crown covers this part of the ground. Returns false if there's no
-// wash left, or no tree there that needs it.
-pub fn World.wash_tree(edit self, at: Vec2) -> Bool {
+// Returns false if there's no wash left, or no tree on this plot that needs it.
+pub fn World.wash_tree(edit self, tree: Plot) -> Bool {
   claim @pots_of_wash == old @pots_of_wash - (if result { 1 } else { 0 })
 
-  middle = at + vec2(0, 2.2)
-  tree = @plots_with(:apple).min_by(plot => (root_of(plot) - middle).length()) else return false
-  if @pots_of_wash == 0 or (root_of(tree) - middle).length() > 3.2 { return false }
-  if not @pasture.wash(tree) { return false }
+  if @pots_of_wash == 0 or not @pasture.wash(tree) { return false }
   @pots_of_wash -= 1
   true
 }

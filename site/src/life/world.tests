@@ -188,9 +188,9 @@ test "however the herds are led, the rules' view of each goat matches the one th
 
 test "a washed tree survives the Guernseys, and puts most of them off apple leaves" {
   var world = World(each(1..=8))
-  tree = root_of(world.plots_with(:apple).last() else panic("There are no trees."))
+  tree = world.plots_with(:apple).last() else panic("There are no trees.")
   expect world.wash_tree(tree) and not world.wash_tree(tree)
-  send(edit world, :guernsey, tree)
+  send(edit world, :guernsey, root_of(tree))
   run_for(edit world, 40)
   expect eaten_by(world, :guernsey, :apple) > 10
   expect world.job.trees_lost() == 0 and fans_of(world, :guernsey, :apple) <= 1
@@ -201,7 +201,7 @@ fn raid(edit world: World, tree: Plot, seconds_to_wash: Int) {
   send(edit world, :guernsey, root_of(tree))
   while eaten_by(world, :guernsey, :apple) == 0 { world.step(0.1) }
   run_for(edit world, seconds_to_wash)
-  expect world.wash_tree(root_of(tree))
+  expect world.wash_tree(tree)
 }
 
 test "a tree that's washed in the middle of a raid keeps its last 6 mouthfuls" {
@@ -222,7 +222,7 @@ test "a tree that's washed in the middle of a raid keeps its last 6 mouthfuls" {
 test "any tree that's washed before the Guernseys come lives, and puts them off apple leaves" {
   var world = World(1), sufferers = Set<Text>()
   tree = world.plots_with(:apple)[each(0..10)]
-  expect world.wash_tree(root_of(tree))
+  expect world.wash_tree(tree)
   send(edit world, :guernsey, root_of(tree))
   for _ in 0..400 {
     world.step(0.1)
@@ -246,7 +246,7 @@ test "keen goats graze around a tree that's washed at 3 mouthfuls, until it has 
     world.line_up(Identity { name, breed: :guernsey }, Breed.guernsey.raise_goat(edit world.rng))
   }
 
-  expect world.wash_tree(root_of(tree))
+  expect world.wash_tree(tree)
   expect world.pots_of_wash == 2 and world.pasture.plants[tree].size == 3
   while world.pasture.plants[tree].size < 7 and world.time < 300 {
     expect world.bodies.all(body => body.plot_in_mind() != tree)
@@ -265,10 +265,9 @@ test "keen goats graze around a tree that's washed at 3 mouthfuls, until it has 
 
 test "there's wash for three trees, and a miss wastes none" {
   var world = World(1), washed = 0
-  expect not world.wash_tree(vec2(20, 27))
-  expect not world.wash_tree(root_of(world.plots_with(:apple)[0]) + vec2(0, 1.5))
+  expect not world.wash_tree(world.plots_with(:clover)[0])
   for tree in world.plots_with(:apple) {
-    if world.wash_tree(root_of(tree)) { washed += 1 }
+    if world.wash_tree(tree) { washed += 1 }
   }
 
   expect washed == 3 and world.pasture.plants.count(plant => plant.is_washed) == 3

@@ -33,9 +33,9 @@ test "a herd's count follows its own goats, as they watch, go hungry and give bi
 test "a herd that's after a tree is reported, unless the tree is washed" {
   is_washed = each(false, true)
   var world = World(1)
-  tree = root_of(world.plots_with(:apple).last() else panic("There are no trees."))
+  tree = world.plots_with(:apple).last() else panic("There are no trees.")
   if is_washed { expect world.wash_tree(tree) }
-  send(edit world, :guernsey, tree)
+  send(edit world, :guernsey, root_of(tree))
   for _ in 0..300 {
     if world.bodies.any(body => world.tree_being_eaten_by(body) is not none) { break }
     world.step(0.1)

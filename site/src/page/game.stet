@@ -5,6 +5,7 @@ import ../life/career { Career }
 import ../life/market { Market }
 import ../life/naming
 import ../life/world { World }
+import ../rules/plots { Plot }
 import ./census { Census }
 import ./news { Reporter }
 import ./notices
@@ -65,7 +66,7 @@ pub fn lead(breed: Breed, to: Vec2) { @world.lead(breed, to) }
 
 pub fn put_down_bucket() { @world.put_down_bucket() }
 
-pub fn wash_tree(at: Vec2) -> Bool { @world.wash_tree(at) }
+pub fn wash_tree(tree: Plot) -> Bool { @world.wash_tree(tree) }
 
 pub fn give_up() { @world.give_up() }
 

@@ -3,7 +3,7 @@
 //
 // A `uv` is a point from (0, 0) to (1, 1) across the canvas.
 import shading { Vec2 }
-import ../art/scene { goat_at }
+import ../art/picking { goat_at, tree_at }
 import ../art/slope
 import ../life/breed { Breed }
 import ../life/world { World }
@@ -13,8 +13,9 @@ import ./settings
 
 pub type Device = pointer | keyboard
 
-// A wash that isn't by key has its `click`, which may be the first half of a double click.
-type Intent = wash(ground: Vec2, click: Click?) | choose(Breed) | lead(uv: Vec2)
+// A wash is `at` a place in the picture. Unless it's by key, its `click` may be the first half of a
+// double click.
+type Intent = wash(at: Vec2, click: Click?) | choose(Breed) | lead(uv: Vec2)
 
 // A press that has `landed` has done nothing yet. One that has chosen a herd is `empty_handed`
 // until it's dragged, and one that's `leading` has the bucket.
@@ -58,7 +59,7 @@ fn land(device: Device, uv: Vec2, click: Click?) {
 // there.
 fn intent_at(uv: Vec2, click: Click?) -> Intent {
   at = settings.camera.place_of(uv)
-  if settings.switches.is_washing { return :wash(slope.to_ground(at), click) }
+  if settings.switches.is_washing { return :wash(at, click) }
   chosen = settings.outlook.chosen_herd
   breed = goat_at(game.world, at)?.who.breed else chosen
   if breed == chosen { :lead(uv) } else { :choose(breed) }
@@ -84,15 +85,15 @@ fn take_hold(device: Device) {
   some(:landed(intent)) = copy @held?.stage else return
   @held = Press { device, stage: :empty_handed }
   match intent {
-    :wash(ground, click) => wash_tree(ground, click)
+    :wash(at, click) => wash_tree(at, click)
     :choose(breed) => settings.set_chosen_herd(breed)
     :lead(uv) => hold_bucket_at(device, uv)
   }
 }
 
 // A miss leaves the brush in hand, for another try.
-fn wash_tree(ground: Vec2, click: Click?) {
-  if game.wash_tree(ground) {
+fn wash_tree(at: Vec2, click: Click?) {
+  if tree_at(game.world, at) is some(tree) and game.wash_tree(tree) {
     settings.set_washing(false)
 
     // The brush is now put away, so a second click would carry the bucket.

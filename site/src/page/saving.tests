@@ -7,9 +7,9 @@ import ../rules/ledger { cleared_job }
 test "a saved game reads back exactly, with its kids' sizes and its full stomachs" {
   var career = Career(), world = world_of(Career())
   expect decode(encode(career)) == career
-  tree = root_of(world.plots_with(:apple)[0])
+  tree = world.plots_with(:apple)[0]
   expect world.wash_tree(tree)
-  send(edit world, :guernsey, tree)
+  send(edit world, :guernsey, root_of(tree))
   send(edit world, :saanen, world.herd(:toggenburg).camp)
   world.give_up()
 
