@@ -2,7 +2,7 @@
 import gpu
 import shading { Rgb, Rgba, Vec2, floor, noise, sin, smoothstep, srgb, transparent, vec2 }
 import ../rules/plant { Plant }
-import ../rules/plots { columns, hill_rows, lane_rows, plot_count, rows }
+import ../rules/plots { columns, hill_rows, lane_rows, rows }
 import ./lens { Lens, fade }
 import ./slope
 

@@ -3,7 +3,7 @@
 import gpu
 import graphics { RenderPass }
 import random
-import shading { Camera2d, Vec2, Vec4, saturate, sin, vec2 }
+import shading { Vec2, saturate, sin, vec2 }
 import ../life/ground { root_of }
 import ../rules/food { Food }
 import ../rules/plant { Plant }

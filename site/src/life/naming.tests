@@ -1,6 +1,6 @@
 import ./body { Body }
 import ./family
-import ./flock { Flock, Member }
+import ./flock { Flock }
 import ./market { Market, flock_with, largest_flock }
 import ./world { World, bear_kid, next_hillside, run_for }
 

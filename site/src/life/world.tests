@@ -47,7 +47,7 @@ test "the first herd gets to work on the brambles" {
 test "herds that wait on the verge stay fed, eat only clover and learn nothing" {
   // Nobody is on the hill, since a herd that works beside the lane can be seen from the verge.
   var world = World(2)
-  world.herds[0] = Herd.waiting(:toggenburg)
+  world.herds[Int(Breed.toggenburg)] = Herd.waiting(:toggenburg)
   for edit body in world.bodies { body.walker.at = world.herds[Int(body.who.breed)].camp }
   for _ in 0..20 {
     run_for(edit world, 10)
