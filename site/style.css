@@ -37,6 +37,18 @@ canvas:focus-visible + .aim { display: block; }
 .purse { display: grid; min-width: 3em; padding: 2px 10px; border-radius: 9px; background: var(--gold); line-height: 1.2; font-variant-numeric: tabular-nums; }
 .purse small { font: 0.72rem/1.2 var(--font-sans); color: var(--soil); }
 
+/* In any layout, the job drops its pictures in a window that's narrow, or that has sky for only one
+   row and not the width for all of it. In a narrow one it drops its title too. */
+@media (width <= 700px), (width <= 1200px) and (561px <= height <= 700px) {
+  .figure { grid-template-columns: auto; }
+  .figure .food-picture { display: none; }
+}
+@media (width <= 700px) {
+  .job { font-size: 0.8rem; }
+  .job h1 { display: none; }
+  .job .purse { padding-inline: 5px; }
+}
+
 .controls { display: flex; flex-wrap: wrap; gap: 6px; justify-content: end; margin-left: auto; }
 .stage .zoomable-buttons { position: static; gap: 6px; }
 .stage > header button:not([role=menuitem]) { box-shadow: 0 2px 8px #0003; }
@@ -47,6 +59,8 @@ canvas:focus-visible + .aim { display: block; }
 .toasts { --toasts-inset: 54px 12px auto auto; pointer-events: none; }
 .toast { padding-block: 0.3rem; background: var(--paper); font-size: 0.85rem; white-space: pre-wrap; pointer-events: none; }
 .toast button { pointer-events: auto; }
+
+/* The dialogs */
 
 dialog { --background: var(--paper); --card: var(--paper); background: var(--paper); }
 dialog h2 { font: 700 1.4rem var(--font-heading); }
@@ -125,6 +139,105 @@ button.herd[aria-pressed="true"] { background: var(--paper); box-shadow: 0 0 0 3
 .keen { background: var(--keen); }
 .curious { background: var(--curious); }
 .wary { background: var(--wary); }
+
+/* In any layout, a card drops its goat when there's little width. */
+@media (width <= 1000px) {
+  button.herd { grid-template-columns: auto 1fr; }
+  .herd .goat-picture { display: none; }
+  .herd strong { font-size: 0.9rem; }
+  .herd small { font-size: 0.7rem; }
+  .opinions { grid-column: 1 / -1; gap: 3px; }
+}
+
+/* The hill's layouts
+
+   A window gets just one of these, the first that it fits. Sideways is 7:4 or wider.
+
+   Small   Sideways, 640 to 700px wide, and at least 360px high. The job and the controls stand beside
+           the hill, and the cards take two rows.
+   Side    Sideways, over 700px wide, and at most 560px high, which leaves too little sky for the job and
+           the controls, so they stand beside the hill. A finger's buttons need more sky, so a touch
+           screen that's 5:3 or wider also gets this from there up to 1200×700.
+   Narrow  At most 700px wide. The job has a row of the sky to itself, and the cards take two rows.
+   Wide    Any other. The job and the controls float over the sky, by the rules above.
+
+   fitting.tests measures the hill in each. */
+
+/* Narrow */
+@media (width <= 700px) and ((width < 640px) or (height < 360px) or (aspect-ratio < 7/4)) {
+  .job { flex: 1 0 100%; gap: 8px; justify-content: space-between; padding: 5px 10px; }
+  .stage .zoomable-buttons { margin-left: auto; }
+  .advice { height: 52px; font-size: 0.8rem; }
+  .herds { grid-template-columns: repeat(2, minmax(0, 1fr)); gap: 8px; }
+
+  /* News starts below the job and the buttons. */
+  .toasts { --toasts-inset: 132px 12px auto; }
+}
+
+/* Side and Small. 561px is just the first height that's over 560px. */
+@media (height <= 560px) and ((width >= 701px) or ((width >= 640px) and (height >= 360px))) and (aspect-ratio >= 7/4),
+  (width <= 1200px) and (561px <= height <= 700px) and (pointer: coarse) and (aspect-ratio >= 5/3) {
+  canvas, .aim { grid-area: hill; }
+  .stage > header { display: contents; }
+  .job { grid-area: job; flex-direction: column; gap: 0; align-items: start; justify-content: space-evenly; }
+  .figure, .job .purse { font-size: 0.8rem; }
+  .controls { grid-area: controls; align-self: start; justify-content: start; }
+  .controls button:not(.icon) { width: 100%; }
+  .stage > header .controls button[aria-pressed="true"] { box-shadow: 0 0 0 2px var(--paper); }
+  .stage .zoomable-buttons { grid-area: zoom; }
+
+  /* The bill spreads out, so that it needs less height. */
+  .bill { width: 40rem; padding-block: 0.75rem; }
+  .bill > * { margin-block: 0 0.35rem; }
+  .bill p { max-width: none; }
+  .bill dl { grid-template-columns: 1fr 1fr; gap: 0 2rem; }
+  .bill dl div:last-child { grid-column: 1 / -1; }
+  .farm { padding-block: 4px; }
+  .stars > span { display: flex; gap: 6px; align-items: center; }
+  .stars svg { width: 1.6rem; height: 1.6rem; }
+
+  /* Side */
+  @media (width > 700px) {
+    /* The column holds its buttons two to a row. After a job, a finger's make five rows of 44px and the
+       zoom's one of 32px. With 6px between rows, 8px above, and 120px for the advice and the cards,
+       that takes 410px. In any less height, they go three to a row. */
+    :root { --controls-width: 124px; }
+    @media (pointer: coarse) and (width >= 701px) and (height <= 409px) {
+      :root { --controls-width: 160px; }
+    }
+
+    .stage { display: grid; grid-template: "job hill controls" minmax(0, 1fr) "job hill zoom" auto / 132px minmax(0, 1fr) var(--controls-width); background: var(--soil); }
+    .job { margin: 8px 8px 0; padding: 0 8px; }
+    .job h1 { font-size: 0.9rem; }
+    .controls { margin: 8px 8px 0; }
+    .stage .zoomable-buttons { margin: 0 8px; }
+
+    /* News keeps to the left of the buttons. */
+    .toasts { --toasts-inset: 0 calc(var(--controls-width) + 6px) auto auto; }
+  }
+
+  /* Small. The cards leave little height, so the controls run down beside the advice too. */
+  @media (width <= 700px) {
+    :root { --zoom-width: 42px; --controls-width: 150px; }
+    main:has(> footer) {
+      grid-template: "job hill zoom controls" minmax(0, 1fr) "advice advice advice controls" 32px "herds herds herds herds" auto / 100px minmax(0, 1fr) var(--zoom-width) var(--controls-width);
+      background: var(--soil);
+    }
+    .stage, main > footer { display: contents; }
+    .no-gpu { grid-area: hill; color: var(--paper); }
+    .job { margin: 6px 6px 0; padding: 0 6px; }
+    .figure, .job .purse { line-height: 1.05; }
+    .controls { gap: 4px 6px; margin: 6px 6px 0 0; }
+    .controls .icon { flex: 1 0 44px; }
+    .stage .zoomable-buttons { flex-direction: column; align-self: start; margin: 6px 5px 0; }
+    .advice { grid-area: advice; height: auto; padding-inline: 6px; font-size: 0.75rem; }
+    .herds { grid-area: herds; grid-template-columns: repeat(2, minmax(0, 1fr)); gap: 6px 8px; padding: 0 12px 6px; }
+
+    /* News keeps to the left of both columns of buttons. */
+    .toasts { --toasts-inset: -6px calc(var(--zoom-width) + var(--controls-width) + 4px) auto auto; }
+    .toast { padding-block: 0; }
+  }
+}
 
 /* The market */
 
@@ -209,100 +322,43 @@ button.herd[aria-pressed="true"] { background: var(--paper); box-shadow: 0 0 0 3
 #refusals:empty { position: absolute; }
 main:has(.market) .toasts { --toasts-inset: 54px auto auto 12px; }
 
-@media (max-width: 1000px) {
-  button.herd { grid-template-columns: auto 1fr; }
-  .herd .goat-picture { display: none; }
-  .herd strong { font-size: 0.9rem; }
-  .herd small { font-size: 0.7rem; }
-  .opinions { grid-column: 1 / -1; gap: 3px; }
-}
-
-/* There's sky for only one row here, so the pictures make way for the purse and the menu. */
-@media (max-width: 1200px) and (min-height: 561px) and (max-height: 700px) {
-  .figure { grid-template-columns: auto; }
-  .figure .food-picture { display: none; }
-}
-
-@media (max-width: 700px) {
-  .job { flex: 1 0 100%; gap: 8px; justify-content: space-between; padding: 5px 10px; font-size: 0.8rem; }
-  .job h1, .figure .food-picture { display: none; }
-  .figure { grid-template-columns: auto; }
-  .job .purse { padding-inline: 5px; }
-  .advice { height: 52px; font-size: 0.8rem; }
-  .stage .zoomable-buttons { margin-left: auto; }
-  .toasts { --toasts-inset: 132px 12px auto; }
-  .herds { grid-template-columns: repeat(2, minmax(0, 1fr)); gap: 8px; }
-  .market { grid-template: "sky" 120px "stalls" minmax(0, 1fr) "till" auto / minmax(0, 1fr); }
+/* In any layout, the market is set tighter when there's little width. */
+@media (width <= 700px) {
   .market .sign { gap: 10px; padding-left: 12px; }
   .market nav button { padding-inline: 8px; }
-  .fair-picture { height: 80px; }
   .stalls { padding-inline: 8px; }
   .pen thead th { font-size: 0.55rem; }
   .pen thead th:first-child { width: 7.2rem; font-size: 0.7rem; }
   .goat { gap: 5px; padding-left: 8px; font-size: 0.85rem; }
-  .till { grid-template-columns: 1fr auto; gap: 6px 16px; align-items: center; max-height: none; margin: 0; padding: 8px 12px; border-radius: 14px 14px 0 0; }
-  .till .offer, #refusals { grid-column: 1 / -1; flex-wrap: nowrap; }
-  .till dl { display: flex; justify-content: space-between; padding: 0; border: 0; }
-  .till dl div { display: grid; line-height: 1.2; }
+  .till { align-items: center; }
+  .till dl { justify-content: space-between; border: 0; }
+  .till dl div { line-height: 1.2; }
 }
 
-/* A low, wide window has too little sky for the job and the controls, so they stand beside the hill. */
-@media (min-width: 701px) and (max-height: 560px) and (min-aspect-ratio: 7/4),
-  (min-width: 640px) and (min-height: 360px) and (max-height: 560px) and (min-aspect-ratio: 7/4),
-  (pointer: coarse) and (max-width: 1200px) and (min-height: 561px) and (max-height: 700px) and (min-aspect-ratio: 5/3) {
-  :root { --controls-width: 124px; }
-  .stage { display: grid; grid-template: "job hill controls" minmax(0, 1fr) "job hill zoom" auto / 132px minmax(0, 1fr) var(--controls-width); background: var(--soil); }
-  canvas, .aim { grid-area: hill; }
-  .stage > header { display: contents; }
-  .job { grid-area: job; flex-direction: column; gap: 0; align-items: start; justify-content: space-evenly; margin: 8px 8px 0; padding: 0 8px; }
-  .job h1 { font-size: 0.9rem; }
-  .figure, .job .purse { font-size: 0.8rem; }
-  .controls { grid-area: controls; align-self: start; justify-content: start; margin: 8px 8px 0; }
-  .controls button:not(.icon) { width: 100%; }
-  .stage .zoomable-buttons { grid-area: zoom; margin: 0 8px; }
-  .stage > header .controls button[aria-pressed="true"] { box-shadow: 0 0 0 2px var(--paper); }
-  .toasts { --toasts-inset: 0 calc(var(--controls-width) + 6px) auto auto; }
-  .bill { width: 40rem; padding-block: 0.75rem; }
-  .bill > * { margin-block: 0 0.35rem; }
-  .bill p { max-width: none; }
-  .bill dl { grid-template-columns: 1fr 1fr; gap: 0 2rem; }
-  .bill dl div:last-child { grid-column: 1 / -1; }
-  .farm { padding-block: 4px; }
-  .stars > span { display: flex; gap: 6px; align-items: center; }
-  .stars svg { width: 1.6rem; height: 1.6rem; }
-}
+/* The market's layouts
 
-/* A finger's buttons are larger, and here there's height for them only if they're three to a row. */
-@media (pointer: coarse) and (min-width: 701px) and (max-height: 409px) and (min-aspect-ratio: 7/4) {
-  :root { --controls-width: 160px; }
-}
+   A window gets just one of these, the first that it fits.
 
-/* The cards take two rows here, so the controls run down beside the advice as well as the hill. */
-@media (min-width: 640px) and (max-width: 700px) and (min-height: 360px) and (min-aspect-ratio: 7/4) {
-  main:has(> footer) {
-    grid-template: "job hill zoom controls" minmax(0, 1fr) "advice advice advice controls" 32px "herds herds herds herds" auto / 100px minmax(0, 1fr) 42px 150px;
-    background: var(--soil);
-  }
-  .stage, main > footer { display: contents; }
-  .no-gpu { grid-area: hill; color: var(--paper); }
-  .job { margin: 6px 6px 0; padding: 0 6px; }
-  .figure, .job .purse { line-height: 1.05; }
-  .controls { gap: 4px 6px; margin: 6px 6px 0 0; }
-  .controls .icon { flex: 1 0 44px; }
-  .stage .zoomable-buttons { flex-direction: column; align-self: start; margin: 6px 5px 0; }
-  .advice { grid-area: advice; height: auto; padding-inline: 6px; font-size: 0.75rem; }
-  .herds { grid-area: herds; row-gap: 6px; padding: 0 12px 6px; }
-  .toasts { --toasts-inset: -6px 196px auto auto; }
-  .toast { padding-block: 0; }
-}
+   Low     At least 560px wide, and at most 560px high. The till has the whole right side.
+   Narrow  At most 700px wide. The till is a bar under the stalls.
+   Wide    Any other. The till is a card beside the stalls, by the rules above. */
 
-@media (min-width: 560px) and (max-height: 560px) {
+/* Low */
+@media (width >= 560px) and (height <= 560px) {
   .market { grid-template: "sky till" 64px "stalls till" minmax(0, 1fr) / minmax(0, 1fr) 15rem; }
   .market > header { padding-block: 8px; }
   .fair-picture { height: 64px; }
   .till { align-self: stretch; grid-template-columns: 1fr; align-content: start; gap: 8px; max-height: none; margin: 0; padding: 10px 12px; border-radius: 0; }
-  .till .offer { flex-wrap: wrap; }
-  .till dl { display: grid; gap: 0; padding-top: 4px; }
-  .till dl div { display: flex; }
+  .till dl { gap: 0; padding-top: 4px; }
   #refusals { font-size: 0.75rem; }
+}
+
+/* Narrow */
+@media (width <= 700px) and ((width < 560px) or (height > 560px)) {
+  .market { grid-template: "sky" 120px "stalls" minmax(0, 1fr) "till" auto / minmax(0, 1fr); }
+  .fair-picture { height: 80px; }
+  .till { grid-template-columns: 1fr auto; gap: 6px 16px; max-height: none; margin: 0; padding: 8px 12px; border-radius: 14px 14px 0 0; }
+  .till .offer, #refusals { grid-column: 1 / -1; flex-wrap: nowrap; }
+  .till dl { display: flex; padding: 0; }
+  .till dl div { display: grid; }
 }
