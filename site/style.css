@@ -107,11 +107,8 @@ main > footer { padding: 0 12px 10px; background: var(--soil); }
 .advice { display: grid; place-content: center; height: 36px; max-width: none; margin: 0; color: var(--paper); line-height: 1.2; text-align: center; }
 .advice.urgent { color: #ffc2a8; font-weight: 700; }
 .herds { display: grid; grid-template-columns: repeat(4, minmax(0, 340px)); gap: 10px; justify-content: center; }
-.toggenburg { --ribbon: #e5484d; }
-.saanen { --ribbon: #3b8df0; }
-.bagot { --ribbon: #b05cf0; }
-.guernsey { --ribbon: #14b8a6; }
 
+/* A card and a pen are given their herd's color as --ribbon, from art/goats.stet. */
 button.herd {
   display: grid;
   grid-template-columns: 58px auto 1fr;

@@ -1,8 +1,9 @@
 // These tests read what's written round the hill: the herds' cards, the figures and the advice.
-import test_tabs { BrowserTab, becomes_true, css, wait }
+import test_tabs { BrowserTab, becomes_true, css, open_tab, wait }
 import ./helpers/devices { Device }
 import ./helpers/opening { open_game, twin_at_opening }
 import ./helpers/places { beside_toggenburgs }
+import ./helpers/steps { give_up }
 import ./helpers/texts { advice, at_opening, card, cards, chosen, figures, opinion }
 import ./life/breed { Breed }
 import ./life/world { run_for }
@@ -83,4 +84,17 @@ test "with no herd on the hill to learn from, the advice is just to lead the Saa
   wait(10s)
   expect advice(tab)
     == "Dairy goats, raised on nothing but clover. Press the hill to lead them there."
+}
+
+fn ribbon_on(tab: BrowserTab, selector: Str) -> Text {
+  (tab.attribute(css(selector), "style") else "").replace("--ribbon:", "").replace(";", "").trim()
+}
+
+test "a herd's card and its pen have the color of its ribbon" {
+  tab = open_tab("/")
+  colors: List<Text> = ["#e5484d", "#3b8df0", "#b05cf0", "#14b8a6"]
+  expect Breed.all.map(breed => ribbon_on(tab, ".herd.{breed.name}")) == colors
+  give_up(tab)
+  tab.click("Next hill")
+  expect Breed.all.map(breed => ribbon_on(tab, ".pen.{breed.name}")) == colors
 }

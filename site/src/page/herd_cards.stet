@@ -1,4 +1,5 @@
 // A card for each herd, which shows what it believes and chooses it to be led.
+import ../art/goats { ribbon_of }
 import ./census { HerdCensus, Opinion }
 import ./game
 import ./pictures { FoodPicture, GoatPicture }
@@ -15,6 +16,7 @@ pub view HerdCards() {
 view HerdCard(herd: HerdCensus) {
   <button
     class="plain herd {herd.breed.name}"
+    style.--ribbon={ribbon_of(herd.breed)}
     aria-label={herd.breed.label}
     aria-pressed={settings.outlook.chosen_herd == herd.breed}
     on.mousedown={if press.is_by(:keyboard) { event.prevent_default() }}

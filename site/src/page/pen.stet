@@ -2,6 +2,7 @@
 import fields
 import icons { Icon }
 import extra/data_table { Column, Query, column }
+import ../art/goats { ribbon_of }
 import ../life/breed { Breed }
 import ../life/market { Lot, Market }
 import ../rules/food { Food }
@@ -43,7 +44,7 @@ pub view Pen(breed: Breed, edit choices: Market) {
   )
   live going = @choices.going(breed)
 
-  <section class="pen {breed.name}" aria-label={breed.label}>
+  <section class="pen {breed.name}" style.--ribbon={ribbon_of(breed)} aria-label={breed.label}>
     <header>
       <h2>{breed.label}</h2>
       <p class="strength" class.danger={@going != breed.head_count}>
