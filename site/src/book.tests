@@ -1,8 +1,9 @@
 // These tests read the herd book. Those that rename goats in it are in renaming.tests.
-import test_tabs { becomes_true, css, open_tab, wait }
+import test_tabs { BrowserTab, becomes_true, css, open_tab, wait }
 import ./helpers/devices { Device }
 import ./helpers/opening { open_game, twin_at_opening }
 import ./helpers/places { beside_toggenburgs }
+import ./helpers/steps { give_up }
 import ./helpers/texts { book_rows, opinion }
 import ./life/world { World, run_for }
 import ./rules/food { Food }
@@ -56,4 +57,20 @@ test "the herd book says which goats are curious about a food, as the tip on the
   rows = book_rows(tab).map(cells => cells[1] + " " + cells[4])
   expect rows.count(row => row == "Saanens curious") == 8
   expect rows.count(row => row == "Bagots ") == 5
+}
+
+// In a new game the only dislikes are the Toggenburgs', for ragwort.
+fn expect_colors(tab: BrowserTab, table: Str) {
+  expect tab.texts(css("{table} .badge.danger")) == ["-83", "-73", "-79", "-93"]
+  expect tab.count(css("{table} .badge.success")) == tab.count(css("{table} .badge")) - 4
+}
+
+test "a liking is green if it's above 0 and otherwise red, in the book and at the market" {
+  tab = open_tab("/")
+  tab.press("b")
+  expect_colors(tab, ".book")
+  tab.click("Close")
+  give_up(tab)
+  tab.click("Next hill")
+  expect_colors(tab, ".pen")
 }

@@ -5,7 +5,7 @@ import ./helpers/looking { is_within }
 import ./helpers/opening { open_game, open_saved, reload_when_painted, three_windows }
 import ./helpers/steps { give_up, tab_to }
 import ./helpers/texts { chosen, herd_book, ledger_lines, opinion, purse, till, wash_button }
-import ./life/breed { Breed }
+import ./life/breed { Breed, singular_of }
 import ./life/career { career_after }
 import ./life/family
 import ./life/flock { Pots }
@@ -178,7 +178,7 @@ test "all 36 goats are shown, and all 23 places can be filled with fresh ones" {
   expect tab.count(css(".goat")) == 36
   for member in flock.members[13..] {
     tab.click("Take {member.who.name}")
-    tab.click("One more fresh {member.who.breed.label.strip_suffix("s") else ""}")
+    tab.click("One more fresh {singular_of(member.who.breed)}")
   }
 
   expect till(tab) == ["£460", "£0", "1"] and reasons(tab) == ""
@@ -214,7 +214,7 @@ test "however large a herd is, its pen lists all its own goats and each one that
   own = names_of(flock.members, breed)
   tab = open_saved(career_after([cleared_job(530)], flock))
   for added in 1..=breed.head_count {
-    tab.click("One more fresh {breed.label.strip_suffix("s") else ""}")
+    tab.click("One more fresh {singular_of(breed)}")
     expect till(tab)[0] == "£{20 * tab.count(css(".goat .fresh"))}"
     listed = tab.texts(css(".pen.{breed.name} .name"))
     expect listed.size == own.size + added and listed[..own.size] == own

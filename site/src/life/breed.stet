@@ -14,6 +14,14 @@ pub table Breed | label: Str    | head_count: Int | upbringing: Str {
 
 pub Breed is Json
 
+// What one goat of the herd is called.
+pub table singular_of(breed: Breed) -> Str {
+  :toggenburg => "Toggenburg"
+  :saanen     => "Saanen"
+  :bagot      => "Bagot"
+  :guernsey   => "Guernsey"
+}
+
 // The food is unfamiliar if this is none.
 table usual_liking(breed: Breed, food: Food) -> Int? {
   _           | :clover  => 50

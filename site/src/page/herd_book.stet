@@ -8,9 +8,10 @@ import ../life/body { Body }
 import ../rules/food { Food }
 import ../rules/goat { Goat }
 import ./game
+import ./liking { Liking }
 import ./name_form { Draft, NameForm }
 
-// A liking is none if the goat has never tried that food.
+// The likings are here for the table to sort by. One is none if she has never tried that food.
 pub data Entry {
   id: Size,
   name: Text,
@@ -33,24 +34,18 @@ fn entry_for(body: Body, goat: Goat) -> Entry {
     name: body.who.name,
     herd: body.who.breed.label,
     mother: body.who.mother else "",
-    clover: liking(goat, :clover),
-    bramble: liking(goat, :bramble),
-    thistle: liking(goat, :thistle),
-    bracken: liking(goat, :bracken),
-    ragwort: liking(goat, :ragwort),
-    apple: liking(goat, :apple),
+    clover: amount_of(goat, :clover),
+    bramble: amount_of(goat, :bramble),
+    thistle: amount_of(goat, :thistle),
+    bracken: amount_of(goat, :bracken),
+    ragwort: amount_of(goat, :ragwort),
+    apple: amount_of(goat, :apple),
     mouthfuls: goat.mouthfuls(),
   }
 }
 
-fn liking(goat: Goat, food: Food) -> Int? {
+fn amount_of(goat: Goat, food: Food) -> Int? {
   if goat.taste(food) is :tried(amount) { amount } else { none }
-}
-
-fn is_curious(name: Str, food: Food) -> Bool {
-  game.world.bodies.any(body => {
-    body.who.name == name and game.world.pasture.goats[body.id].taste(food) is :seen(_)
-  })
 }
 
 // Each has room for its heading and the arrow that shows a sort.
@@ -123,7 +118,6 @@ pub view HerdBook(on.close) {
       on.mount={watch_width(element)}
     >
       view cell(entry, field) {
-        text = @table.cell_text(entry, field)
         if field == "name" and @renaming == entry.id {
           <NameForm id={entry.id} name={entry.name} draft={edit @draft} on.end={end_renaming()}/>
         } else if field == "name" {
@@ -140,12 +134,10 @@ pub view HerdBook(on.close) {
           </div>
         } else if field == "mother" {
           <span class="name">{entry.mother}</span>
-        } else if Food.from_name(field) is not none and text.to_int() is some(amount) {
-          <span class="badge" class.success={amount > 0} class.danger={amount <= 0}>{text}</span>
-        } else if Food.from_name(field) is some(food) and is_curious(entry.name, food) {
-          <span class="muted">"curious"</span>
+        } else if Food.from_name(field) is some(food) {
+          <Liking taste={game.world.pasture.goats[entry.id].taste(food)}/>
         } else {
-          {text}
+          {@table.cell_text(entry, field)}
         }
       }
     </data_table.Table>

@@ -3,11 +3,11 @@ import fields
 import icons { Icon }
 import extra/data_table { Column, Query, column }
 import ../art/goats { ribbon_of }
-import ../life/breed { Breed }
+import ../life/breed { Breed, singular_of }
 import ../life/market { Lot, Market }
 import ../rules/food { Food }
 import ../rules/ledger { goat_price }
-import ../rules/taste { Taste }
+import ./liking { Liking }
 import ./money { pounds }
 import ./pictures { FoodPicture, GoatPicture }
 import ./stepper { Stepper }
@@ -59,7 +59,7 @@ pub view Pen(breed: Breed, edit choices: Market) {
         <small>{breed.upbringing}</small>
       </span>
       <Stepper
-        noun="fresh {breed.label[..breed.label.size - 1]}"
+        noun="fresh {singular_of(breed)}"
         count={@choices.fresh_going(breed)}
         most={breed.head_count}
         on.more={@choices.add_fresh(breed)}
@@ -78,7 +78,7 @@ pub view Pen(breed: Breed, edit choices: Market) {
       view cell(row, field) {
         lot = @choices.lots[row.lot]
         if Food.from_name(field) is some(food) {
-          <Liking taste={lot.member.goat.taste(food)}/>
+          <Liking taste={lot.member.goat.taste(food)} is_terse={true}/>
         } else {
           <GoatName lot={lot} on.tick={@choices.tick(row.name, value)}/>
         }
@@ -122,14 +122,4 @@ view GoatName(lot: Lot, on.tick: Bool) {
       </span>
     }
   </label>
-}
-
-view Liking(taste: Taste) {
-  match taste {
-    :tried(amount) => <span class="badge" class.success={amount > 0} class.danger={amount <= 0}>
-      "{amount}"
-    </span>
-    :seen(_) => <span class="badge seen" role="img" aria-label="curious">"?"</span>
-    :unknown => {}
-  }
 }
