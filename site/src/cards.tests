@@ -1,4 +1,5 @@
 // These tests read what's written round the hill: the herds' cards, the figures and the advice.
+import shading { vec2 }
 import test_tabs { BrowserTab, becomes_true, css, open_tab, wait }
 import ./helpers/devices { Device }
 import ./helpers/opening { open_game, twin_at_opening }
@@ -73,6 +74,19 @@ test "the first advice works, and the news says so" {
     .ends_with("Press the hill beside the Toggenburgs, and they'll learn by watching.")
   Device.mouse.click(tab, beside_toggenburgs)
   expect becomes_true(45s, () => tab.is_visible("The Saanens have taken to brambles."))
+}
+
+test "README.md's first job goes as it says" {
+  set_time_limit(12m)
+  tab = open_game(width: 1280, height: 800)
+  tab.press("p")
+  expect advice(tab)
+    == "Dairy goats, raised on nothing but clover. Press the hill beside the Toggenburgs, and they'll learn by watching."
+  Device.mouse.click(tab, twin_at_opening().herd(:toggenburg).camp - vec2(0, 3.5))
+  expect chosen(tab) == "Saanens"
+  tab.press("p")
+  expect becomes_true(10s, () => card(tab, :saanen) == "8 on hire")
+  expect becomes_true(35s, () => tab.is_visible("The Saanens have taken to brambles."))
 }
 
 test "with no herd on the hill to learn from, the advice is just to lead the Saanens there" {
