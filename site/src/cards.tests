@@ -106,7 +106,7 @@ fn ribbon_on(tab: BrowserTab, selector: Str) -> Text {
 
 test "a herd's card and its pen have the color of its ribbon" {
   tab = open_tab("/")
-  colors: List<Text> = ["#e5484d", "#3b8df0", "#b05cf0", "#14b8a6"]
+  colors: List<Text> = ["rgb(229 72 77)", "rgb(59 141 240)", "rgb(176 92 240)", "rgb(20 184 166)"]
   expect Breed.all.map(breed => ribbon_on(tab, ".herd.{breed.name}")) == colors
   give_up(tab)
   tab.click("Next hill")

@@ -8,27 +8,19 @@ import ../life/walker { Walker }
 import ./marks { Mark, Sketch }
 import ./slope
 
-// `trim` is the color of the ears, the muzzle and the shins. `ribbon` is the herd's own color.
+// `trim` is the color of the ears, the muzzle and the shins. `ribbon` is the herd's own color,
+// which its card and its pen on the page have too.
 pub data Coat { front: Rgb, back: Rgb, trim: Rgb, ribbon: Rgb, horn_length: F32 }
 
-// It's written for CSS, since the herd's card and pen have it too.
-pub table ribbon_of(breed: Breed) -> Literal {
-  :toggenburg => "#e5484d"
-  :saanen     => "#3b8df0"
-  :bagot      => "#b05cf0"
-  :guernsey   => "#14b8a6"
-}
-
-// There's one for each Breed, in order.
+// There's one for each Breed.
 const coats = [
-  coat(:toggenburg, 0xb07a52, 0xb07a52, trim: 0xfff3e0, horn_length: 0.3),
-  coat(:saanen, 0xfffdf6, 0xfffdf6, trim: 0xffdcd2, horn_length: 0.14),
-  coat(:bagot, 0x38343e, 0xf4f0ea, trim: 0x4c4752, horn_length: 0.5),
-  coat(:guernsey, 0xf2b24e, 0xf2b24e, trim: 0xffdf9e, horn_length: 0.22),
+  coat(0xb07a52, 0xb07a52, trim: 0xfff3e0, ribbon: 0xe5484d, horn_length: 0.3),
+  coat(0xfffdf6, 0xfffdf6, trim: 0xffdcd2, ribbon: 0x3b8df0, horn_length: 0.14),
+  coat(0x38343e, 0xf4f0ea, trim: 0x4c4752, ribbon: 0xb05cf0, horn_length: 0.5),
+  coat(0xf2b24e, 0xf2b24e, trim: 0xffdf9e, ribbon: 0x14b8a6, horn_length: 0.22),
 ]
 
-fn coat(breed: Breed, front: u32, back: u32, trim: u32 = 0, horn_length: F32 = 0) -> Coat {
-  ribbon = u32(ribbon_of(breed)[1..].parse_digits(16) else panic("A ribbon isn't in hex."))
+fn coat(front: u32, back: u32, trim: u32 = 0, ribbon: u32 = 0, horn_length: F32 = 0) -> Coat {
   Coat { front: srgb(front), back: srgb(back), trim: srgb(trim), ribbon: srgb(ribbon), horn_length }
 }
 

@@ -1,8 +1,7 @@
 // A card for each herd, which shows what it believes and chooses it to be led.
-import ../art/goats { ribbon_of }
 import ./census { HerdCensus, Opinion }
 import ./game
-import ./pictures { FoodPicture, GoatPicture }
+import ./pictures { FoodPicture, GoatPicture, ribbon_of }
 import ./press
 import ./settings
 
@@ -14,9 +13,11 @@ pub view HerdCards() {
 
 // A click leaves the focus on the hill while a key is held there, or the bucket would be dropped.
 view HerdCard(herd: HerdCensus) {
+  (red, green, blue) = ribbon_of(herd.breed)
+
   <button
     class="plain herd {herd.breed.name}"
-    style.--ribbon={ribbon_of(herd.breed)}
+    style.--ribbon="rgb({red} {green} {blue})"
     aria-label={herd.breed.label}
     aria-pressed={settings.outlook.chosen_herd == herd.breed}
     on.mousedown={if press.is_by(:keyboard) { event.prevent_default() }}

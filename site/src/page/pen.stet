@@ -2,14 +2,13 @@
 import fields
 import icons { Icon }
 import extra/data_table { Column, Query, column }
-import ../art/goats { ribbon_of }
 import ../life/breed { Breed, singular_of }
 import ../life/market { Lot, Market }
 import ../rules/food { Food }
 import ../rules/ledger { goat_price }
 import ./liking { Liking }
 import ./money { pounds }
-import ./pictures { FoodPicture, GoatPicture }
+import ./pictures { FoodPicture, GoatPicture, ribbon_of }
 import ./stepper { Stepper }
 
 // The table needs only this much, since its cells are drawn from the lots themselves.
@@ -43,8 +42,13 @@ pub view Pen(breed: Breed, edit choices: Market) {
     query: Query { page_size: @choices.lots.size },
   )
   live going = @choices.going(breed)
+  (red, green, blue) = ribbon_of(breed)
 
-  <section class="pen {breed.name}" style.--ribbon={ribbon_of(breed)} aria-label={breed.label}>
+  <section
+    class="pen {breed.name}"
+    style.--ribbon="rgb({red} {green} {blue})"
+    aria-label={breed.label}
+  >
     <header>
       <h2>{breed.label}</h2>
       <p class="strength" class.danger={@going != breed.head_count}>

@@ -7,6 +7,12 @@ import ../art/weeds
 import ../life/breed { Breed }
 import ../rules/food { Food }
 
+// The red, green and blue of a herd's own color, from 0 to 255, for style.css's --ribbon.
+pub fn ribbon_of(breed: Breed) -> (F32, F32, F32) {
+  color = goats.coat_of(breed).ribbon.to_srgb() * 255
+  (color.r.round(), color.g.round(), color.b.round())
+}
+
 pub view FoodPicture(food: Food) {
   <svg class="food-picture" viewBox="-0.75 -1.25 1.5 1.4" aria-hidden="true">
     for k, mark in weeds.specimen(food, shading.Vec2.zero(), 1) key k { <Stroke mark={mark}/> }
