@@ -34,9 +34,9 @@ the hill, aim with the arrows, and press with Space or Enter.
     stet test    # runs the tests, which takes a good while, since many draw in Chromium
 
 Each rule below is listed under one of two labels. A rule that's **proved** holds for every input. A
-rule that's **only tested** has held in the cases that the tests try. In short, what goats eat and
-learn, the money, and what goes from hill to hill are proved. Where goats walk, and all that you see
-and press, are only tested.
+rule that's **only tested** has no proof, and rests on the cases that the tests try. In short, how
+goats learn, the money, and what goes from hill to hill are mostly proved. Where goats walk, and
+what you see and press, are mostly only tested.
 
 The proofs all share two gaps.
 - The page around them is only tested. That covers passing a press or a key to the right goat, herd
@@ -51,7 +51,7 @@ Nothing checks the insects or the smoke, and the game hasn't been run on a real 
 
 ## The rules
 
-The ground is a grid of plots, each about as wide as a goat.
+The ground is a grid of plots, 52 from wall to wall.
 
 ### Eating and learning
 
@@ -244,7 +244,7 @@ over" erases it all. It's in the hill's menu and at the market, as the ledger is
   and could be afforded. A game that was edited by hand and keeps to those is believed.
 - If the saved game can't be read or breaks a rule, the page says so and begins a new one. The
   unreadable game stays in the browser, and brings its notice again, until the next save replaces it
-  without asking. Nothing else but a yes to "Start over" replaces your game with a new one.
+  without asking. Nothing else replaces your game unasked, and canceling "Start over" keeps it.
 - If a save fails, the page says so and plays on.
 - When another tab saves or starts over, this one stops, and offers only to load that game. Opening
   or loading a game isn't a save, so it stops no other tab.

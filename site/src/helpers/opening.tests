@@ -65,4 +65,5 @@ pub fn reload_when_painted(tab: BrowserTab) {
   tab.reload()
 }
 
+// A desktop, and a phone that's held either way.
 pub const three_windows = [(1280, 800), (390, 780), (780, 390)]
