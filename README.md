@@ -64,8 +64,8 @@ hungry, and let it loose on whatever you want it to try.
   of mouthfuls. For each kind of plant, what's standing and what's been eaten add up to all that
   there has ever been.
 - A goat samples an unfamiliar plant only when it's very hungry, or after seeing it eaten. It eats a
-  familiar one only if it likes it, however hungry it is. Such a bite always succeeds if the plant is
-  in reach and isn't a washed tree's last 6 mouthfuls. A refused bite changes nothing.
+  familiar one only if it likes it, however hungry it is. Such a bite always succeeds if the plant
+  is in reach and isn't a washed tree's last 6 mouthfuls. A refused bite changes nothing.
 - A bite is seen by just the goats within three plots, whichever herd they're from, and teaches them
   only about that plant. Nothing else counts as seeing a plant eaten.
 - A goat that wasn't born or raised liking a food comes to like it only by eating it or seeing it
@@ -95,8 +95,8 @@ hungry, and let it loose on whatever you want it to try.
   as 0, and from there only the company of goats that eat the stuff raises it.
 - A kid is born every 45 seconds, until there are 36 goats, if there's a grown, well-fed goat that
   has no kid at heel.
-- Nothing more is proved about how far a liking moves in company or sleep, where goats walk and what they
-  choose, and how a hill is laid out and grows.
+- Nothing more is proved about how far a liking moves in company or sleep, where goats walk and what
+  they choose, and how a hill is laid out and grows.
 
 ### Leading a herd
 
@@ -112,8 +112,8 @@ where you leave it, and drifts toward what it likes.
 **Only tested**
 - When choosing a herd ends a press, the bucket is put down. The herd that you were leading goes on
   to where the bucket was, and the new one waits for a fresh press.
-- A press on any part of another herd's goat, or within a quarter of a plot of her, chooses her herd,
-  and moves nobody unless it's dragged. Where goats overlap, the one in front counts.
+- A press on any part of another herd's goat, or within a quarter of a plot of her, chooses her
+  herd, and moves nobody unless it's dragged. Where goats overlap, the one in front counts.
 - A finger goes by what's under it as it lands, as a mouse does, with the bucket or the brush.
 - A double click gives no order. After a click or tap that's on a button, closes a dialog or washes
   a tree, the hill ignores a press that begins within half a second and 20 pixels of it, even one
